@@ -1,0 +1,21 @@
+# Notes
+
+## Open questions about the spec
+- **What is a table?** The spec doesn't say. Here it's a list of sections. In each section the first
+  row that matches yields an amount, and the sections add up.
+- **Can whole shares be both equal and exact?** Not always: two interchangeable changes can't split
+  one cent. So a share is an exact fraction, and rounding it is a separate step.
+- **How many changes are too many?** More than 20, with a group counted as one. The orders of 21
+  changes can't be counted in an Int, and each further change doubles the time and the memory.
+- **What if a mixture has no amount,** as when a new row reads a fact that the old facts lack? It's
+  refused, since any stand-in for that amount would move the shares.
+
+## Rules that must always hold
+1. The shares add up exactly to the new amount minus the old one.
+2. A change that never affects the amount gets zero.
+3. Interchangeable changes get equal shares.
+4. A share is the change's effect, averaged over every order in which the changes could have happened.
+5. The old and new amounts are the ones that the old and new tables really yield, and every
+   difference between the two versions is listed exactly once.
+6. Nothing is estimated or guessed. Too many changes, a missing fact or a number that doesn't fit is
+   refused, with the reason.
