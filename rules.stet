@@ -1,0 +1,168 @@
+// Facts, tables of rules, and the amount that a table yields for some facts.
+
+// A number is whole, so count money in cents, and a rate in hundredths of a percent or the like.
+pub type Value = number(Int) | text(Text) | flag(Bool)
+
+// What a condition asks of a fact. Only `given` and `missing` accept a fact that isn't there.
+pub type Check =
+  | equals(Value)
+  | one_of(List<Value>)
+  | none_of(List<Value>)
+  | below(Int)
+  | at_most(Int)
+  | at_least(Int)
+  | above(Int)
+  | given
+  | missing
+
+pub data Condition { fact: Text, check: Check }
+
+pub type Formula =
+  | fixed(Int)
+  | fact(Text)
+  | plus(Formula, Formula)
+  | minus(Formula, Formula)
+  | times(Formula, Formula)
+  | divided(Formula, Formula, Round)
+  | lesser(Formula, Formula)
+  | greater(Formula, Formula)
+
+// A row matches if all of its conditions hold. They're tried in order until one doesn't, so an
+// earlier one can make sure that a later one's fact is there.
+pub data Row { name: Text, when: List<Condition> = [], amount: Formula }
+
+// A section yields the amount of its first row that matches, or 0 if none does.
+pub data Section { name: Text, rows: List<Row> }
+
+// The facts and the table as they stood at one time. The table yields the sum of its sections.
+pub data Version { facts: Map<Text, Value>, sections: List<Section> }
+
+// Why a row couldn't be evaluated. The texts are the names of facts.
+pub type Flaw = missing_fact(Text) | wrong_kind(Text) | division_by_zero | overflow
+
+// Why a table yields no amount. The texts are the names of a section and of a row in it.
+pub type NoAmount =
+  | duplicate_section(Text)
+  | duplicate_row(Text, Text)
+  | flawed_row(Text, Text, Flaw)
+  | total_overflow
+
+Flaw is Shown {
+  fn text(self) -> Text {
+    match self {
+      :missing_fact(fact) => "needs the fact '{fact}', which is missing"
+      :wrong_kind(fact) => "needs another kind of value for the fact '{fact}'"
+      :division_by_zero => "divides by zero"
+      :overflow => "works out a number that doesn't fit in an Int"
+    }
+  }
+}
+
+NoAmount is Shown {
+  fn text(self) -> Text {
+    match self {
+      :duplicate_section(section) => "two sections are named '{section}'"
+      :duplicate_row(section, row) => "two rows of '{section}' are named '{row}'"
+      :flawed_row(section, row, flaw) => "row '{row}' of '{section}' {flaw}"
+      :total_overflow => "the sum of the sections doesn't fit in an Int"
+    }
+  }
+}
+
+// Returns what the table yields for the facts.
+pub fn Version.amount(self) -> Int fails NoAmount {
+  @check_names()
+  var total = i128(0)
+  for section in @sections { total += section.amount(@facts) }
+  Int.of(total) else fail NoAmount.total_overflow
+}
+
+// Two versions are compared by the names of their sections and rows, so those have to be unique.
+fn Version.check_names(self) fails NoAmount {
+  if first_repeat(@sections.map(section => section.name)) is some(name) {
+    fail NoAmount.duplicate_section(name)
+  }
+
+  for section in @sections {
+    if first_repeat(section.rows.map(row => row.name)) is some(name) {
+      fail NoAmount.duplicate_row(section.name, name)
+    }
+  }
+}
+
+fn first_repeat(names: [Text]) -> Text? {
+  var seen = Set<Text>()
+  for name in names {
+    if seen.has(name) { return name }
+    seen.add(name)
+  }
+
+  none
+}
+
+fn Section.amount(self, facts: Map<Text, Value>) -> Int fails NoAmount {
+  for row in @rows {
+    {
+      if row.when.all(condition => condition.holds(facts.get(condition.fact))) {
+        return row.amount.evaluate(name => number_of(name, facts.get(name)))
+      }
+    } catch flaw {
+      fail NoAmount.flawed_row(@name, row.name, flaw)
+    }
+  }
+
+  0
+}
+
+// Says whether the condition holds when its fact has this value, or none.
+internal fn Condition.holds(self, value: read Value?) -> Bool fails Flaw {
+  match @check {
+    :equals(wanted) => is_among(@fact, value, [wanted])
+    :one_of(wanted) => is_among(@fact, value, wanted)
+    :none_of(unwanted) => not is_among(@fact, value, unwanted)
+    :below(limit) => number_of(@fact, value) < limit
+    :at_most(limit) => number_of(@fact, value) <= limit
+    :at_least(limit) => number_of(@fact, value) >= limit
+    :above(limit) => number_of(@fact, value) > limit
+    :given => value is not none
+    :missing => value is none
+  }
+}
+
+// Comparing different kinds is refused, or the text "3" would quietly fail to match the number 3.
+fn is_among(fact: Str, value: read Value?, choices: [Value]) -> Bool fails Flaw {
+  found = value else fail Flaw.missing_fact(fact)
+  if choices.any(choice => not is_same_kind(choice, found)) { fail Flaw.wrong_kind(fact) }
+  choices.has(found)
+}
+
+fn is_same_kind(a: Value, b: Value) -> Bool {
+  (a, b) is (:number(_), :number(_)) | (:text(_), :text(_)) | (:flag(_), :flag(_))
+}
+
+internal fn number_of(fact: Str, value: read Value?) -> Int fails Flaw {
+  found = value else fail Flaw.missing_fact(fact)
+  :number(number) = found else fail Flaw.wrong_kind(fact)
+  number
+}
+
+// Works out the formula, and calls `lookup` for the value of each fact that it names.
+internal fn Formula.evaluate(self, lookup: fn(Str) -> Int fails Flaw) -> Int fails Flaw {
+  amount: Int? = match self {
+    :fixed(number) => number
+    :fact(name) => lookup(name)
+    :plus(a, b) => a.evaluate(lookup).checked_add(b.evaluate(lookup))
+    :minus(a, b) => a.evaluate(lookup).checked_sub(b.evaluate(lookup))
+    :times(a, b) => a.evaluate(lookup).checked_mul(b.evaluate(lookup))
+    :divided(a, b, rounding) => {
+      dividend = a.evaluate(lookup)
+      divisor = b.evaluate(lookup)
+      if divisor == 0 { fail Flaw.division_by_zero }
+      dividend.mul_div(1, divisor, rounding)
+    }
+    :lesser(a, b) => min(a.evaluate(lookup), b.evaluate(lookup))
+    :greater(a, b) => max(a.evaluate(lookup), b.evaluate(lookup))
+  }
+
+  amount else fail Flaw.overflow
+}
