@@ -3,6 +3,8 @@
 // A cause is a change, or a group of changes that happen as one. Here it's only a position, and
 // `amounts[mixture]` is the amount once just the causes in that mixture have happened.
 
+part proofs/shapley
+
 // The orders of more causes than this can't be counted in an Int.
 pub const max_causes = 20
 
@@ -24,7 +26,11 @@ const factorials: List<Int> = List.filled_by(max_causes + 1, n => {
 })
 
 // The number of orders in which `count` causes can happen.
-pub fn orders(count: Count) -> Int { factorials[count] }
+pub fn orders(count: Count) -> Int {
+  claim result == factorial(count) by { cases count }
+
+  factorials[count]
+}
 
 // The number of those orders in which a cause comes right after a given set of `earlier` others.
 pub fn orders_after(earlier: Count, count: Count) -> Int {
@@ -37,13 +43,91 @@ pub fn orders_after(earlier: Count, count: Count) -> Int {
 // The total is at most 20! times 2^64, so it fits whatever the amounts are.
 pub fn total_effect(amounts: [Int], count: Count, cause: Position) -> i128 {
   require amounts.size == 1 << count, cause < count
+  claim result == exact_total(amounts, count, cause)
 
   var total = i128(0)
   for mixture in 0..amounts.size {
+    invariant total == range_list(0, mixture).sum(m => weighted_effect(amounts, count, cause, m))
+
     if has(mixture, cause) { continue }
     effect = i128(amounts[toggled(mixture, cause)]) - amounts[mixture]
     total += effect * orders_after(mixture.count_ones(), count)
   }
 
   total
+}
+
+// Returns every cause's total effect.
+pub fn total_effects(amounts: [Int], count: Count) -> List<i128> {
+  require amounts.size == 1 << count
+  claim result.size == count
+
+  // The shares add up to the difference between the last amount and the first.
+  claim result.sum() == (amounts[amounts.size - 1] - amounts[0]) * factorial(count)
+
+  claim every cause in 0..count {
+    if never_matters(amounts, cause) { result[cause] == 0 }
+  }
+
+  claim every a in 0..count {
+    every b in 0..count {
+      if are_interchangeable(amounts, a, b) { result[a] == result[b] }
+    }
+  }
+
+  totals = List.filled_by(count, cause => total_effect(amounts, count, cause))
+  prove every cause in 0..count { totals[cause] == exact_total(amounts, count, cause) }
+  prove totals.sum() == range_list(0, count).sum(cause => exact_total(amounts, count, cause))
+  proof totals_add_up(amounts, count)
+  prove every cause in 0..count {
+    if never_matters(amounts, cause) { totals[cause] == 0 }
+  } by {
+    idle_total_is_zero(amounts, count, cause)
+  }
+
+  prove every a in 0..count {
+    every b in 0..count {
+      if are_interchangeable(amounts, a, b) { totals[a] == totals[b] }
+    }
+  } by {
+    interchangeable_totals_agree(amounts, count, a, b)
+  }
+
+  totals
+}
+
+pub spec fn factorial(n: Int) -> Int {
+  claim result >= 1
+
+  if n <= 0 { 1 } else { n * factorial(n - 1) }
+}
+
+// Whatever else has happened, the cause leaves the amount as it was.
+pub spec fn never_matters(amounts: [Int], cause: Int) -> Bool {
+  every mixture in 0..amounts.size {
+    contains(mixture, cause) or amount_at(amounts, flip(mixture, cause)) == amounts[mixture]
+  }
+}
+
+// Whatever else has happened, it's the same to the amount which of the two causes comes next.
+pub spec fn are_interchangeable(amounts: [Int], a: Int, b: Int) -> Bool {
+  every mixture in 0..amounts.size {
+    contains(mixture, a)
+      or contains(mixture, b)
+      or amount_at(amounts, flip(mixture, a)) == amount_at(amounts, flip(mixture, b))
+  }
+}
+
+spec fn amount_at(amounts: [Int], mixture: Int) -> Int { amounts.get(mixture) else 0 }
+
+spec fn contains(mixture: Int, cause: Int) -> Bool {
+  0 <= mixture < 1 << max_causes and 0 <= cause < max_causes and (mixture >> cause) & 1 == 1
+}
+
+spec fn flip(mixture: Int, cause: Int) -> Int {
+  if 0 <= mixture < 1 << max_causes and 0 <= cause < max_causes {
+    mixture ^ (1 << cause)
+  } else {
+    mixture
+  }
 }

@@ -1,7 +1,3 @@
-fn total_effects(amounts: [Int], count: Count) -> List<i128> {
-  List.filled_by(count, cause => total_effect(amounts, count, cause))
-}
-
 test "one left glove is worth four times as much as either of two right gloves" {
   expect total_effects([0, 0, 0, 1, 0, 1, 0, 1], 3) == [4, 1, 1]
   expect orders(3) == 6
