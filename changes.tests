@@ -1,0 +1,71 @@
+import ./rules { Section, Value }
+
+// Each letter names a row. A capital letter is the same row with another amount.
+fn version(letters: Str) -> Version {
+  rows = letters.char_list().map(letter => {
+    Row { name: "{letter.lower_ascii()}", amount: :fixed(Int(letter)) }
+  })
+
+  Version { facts: Map(), sections: [Section { name: "s", rows }] }
+}
+
+fn row_changes(before: Str, after: Str) -> List<Change> { between(version(before), version(after)) }
+
+test row_changes {
+  "abc", "abc"  => []
+  "abc", "aBc"  => [:row("s", "b")]
+  "abc", "xac"  => [:row("s", "b"), :row("s", "x")]
+  "abc", "cab"  => [:order("s")]
+  "abc", "CxAb" => [:row("s", "a"), :row("s", "c"), :row("s", "x"), :order("s")]
+}
+
+test "a fact counts if it was changed, added or removed, and not if it only moved" {
+  one = Value.number(1)
+  before: Map<Text, Value> = Map.of_pairs([("same", one), ("changed", one), ("removed", one)])
+  after: Map<Text, Value> = Map.of_pairs([("added", one), ("changed", :text("1")), ("same", one)])
+  expect between(Version { facts: before, sections: [] }, Version { facts: after, sections: [] })
+    == [:fact("changed"), :fact("removed"), :fact("added")]
+}
+
+test "a section that comes or goes is a change to each of its rows" {
+  empty = Version { facts: Map(), sections: [] }
+  expect between(empty, version("ab")) == [:row("s", "a"), :row("s", "b")]
+  expect between(version("ab"), empty) == [:row("s", "a"), :row("s", "b")]
+}
+
+test "the order of the sections isn't a change" {
+  first = version("ab").sections[0]
+  second = Section { ..version("AB").sections[0], name: "t" }
+  before = Version { facts: Map(), sections: [first, second] }
+  expect between(before, Version { facts: Map(), sections: [second, first] }) == []
+}
+
+fn lineup(before: Str, after: Str, is_reordered: Bool) -> Text {
+  pair = SectionPair {
+    before: by_name(version(before).sections[0].rows),
+    after: by_name(version(after).sections[0].rows),
+  }
+
+  pair.lineup(is_reordered).join("")
+}
+
+test lineup {
+  "abc", "xayc", false => "xaybc"
+  "abc", "xayc", true  => "xaybc"
+  "arb", "bxya", false => "arbxy"
+  "arb", "bxya", true  => "bxyar"
+  "ab", "xy", false    => "xyab"
+}
+
+type Letter = a | b | c | d | e
+
+fn spelled(letters: [Letter]) -> Text {
+  Set.of(letters).keys().map(each_one => each_one.name).join("")
+}
+
+test "a lineup keeps its own version's order" (first: List<Letter>, second: List<Letter>) {
+  before = spelled(first)
+  after = spelled(second)
+  expect lineup(before, after, false).bytes.filter(letter => before.has(letter)) == before.bytes
+  expect lineup(before, after, true).bytes.filter(letter => after.has(letter)) == after.bytes
+}
