@@ -166,3 +166,25 @@ internal fn Formula.evaluate(self, lookup: fn(Str) -> Int fails Flaw) -> Int fai
 
   amount else fail Flaw.overflow
 }
+
+// Adds the names of the facts that the row might read.
+internal fn Row.add_facts(self, edit names: Set<Text>) {
+  for condition in @when { names.add(condition.fact) }
+  @amount.add_facts(edit names)
+}
+
+fn Formula.add_facts(self, edit names: Set<Text>) {
+  match self {
+    :fixed(_) => {}
+    :fact(name) => names.add(name)
+    :plus(a, b)
+        | :minus(a, b)
+        | :times(a, b)
+        | :divided(a, b, _)
+        | :lesser(a, b)
+        | :greater(a, b) => {
+      a.add_facts(edit names)
+      b.add_facts(edit names)
+    }
+  }
+}

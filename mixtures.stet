@@ -1,0 +1,177 @@
+// Works out the amount for every mixture of old and new.
+//
+// Running the table once for each of a million mixtures would be slow. So each section is run only
+// on the mixtures of the causes that it depends on, and each row's conditions are tried once, on a
+// whole region of mixtures.
+
+import ./changes { Change, SectionPair }
+import ./regions { Region }
+import ./rules { Condition, Flaw, NoAmount, Row, Value, Version }
+import ./shapley { Count, Mixture, Position }
+
+// A mixture for which the table yields no amount.
+pub data Undefined { mixture: Mixture, reason: NoAmount }
+
+// The row that a section uses in some mixture, by its place in the old lineup, and what it yields.
+data Pick { row: Int, amount: Int }
+
+// A fact's value in each version, and the cause that takes it from one to the other.
+data Fact { before: Value?, after: Value?, cause: Position? }
+
+// Returns each mixture's amount. `causes` gives every change the position of its cause.
+pub fn amounts(
+  before: Version,
+  after: Version,
+  causes: Map<Change, Position>,
+  count: Count,
+) -> List<Int> fails Undefined {
+  claim if succeeds { result.size == 1 << count }
+
+  var totals = List.filled(1 << count, i128(0))
+  var picks: List<Pick?> = List.filled(1 << count, none)
+  for name, rows in changes.paired_sections(before, after) {
+    section = MixedSection.new(name, rows, before, after, causes)
+    section.pick_rows(edit picks)
+    for mixture in 0..totals.size {
+      if picks[mixture & section.depends_on] is some(pick) { totals[mixture] += pick.amount }
+    }
+  }
+
+  var narrowed = List<Int>()
+  for mixture, total in totals {
+    narrowed.push(Int.of(total) else fail Undefined { mixture, reason: :total_overflow })
+  }
+
+  narrowed
+}
+
+// Both versions of a section, with all that's needed to run any mixture of them.
+type MixedSection {
+  name: Str,
+  rows: read SectionPair,
+  row_names: List<Text>,
+  row_causes: List<Position?>,
+  order_cause: Position?,
+  facts: Map<Text, Fact>,
+  depends_on: Mixture,
+}
+
+fn MixedSection.new(
+  name: Str,
+  rows: SectionPair,
+  before: Version,
+  after: Version,
+  causes: Map<Change, Position>,
+) -> MixedSection {
+  var fact_names = Set<Text>()
+  for _, row in rows.before { row.add_facts(edit fact_names) }
+  for _, row in rows.after { row.add_facts(edit fact_names) }
+  facts = Map.of(fact_names.keys(), fact => {
+    cause = causes.get(Change.fact(fact))
+    (fact, Fact { before: before.facts.get(fact), after: after.facts.get(fact), cause })
+  })
+
+  row_names = rows.lineup(is_reordered: false)
+  row_causes: List<Position?> = row_names.map(row => causes.get(Change.row(name, row)))
+  order_cause: Position? = causes.get(Change.order(name))
+
+  var depends_on: Mixture = 0
+  for cause in facts.map((_, fact) => fact.cause) + row_causes + [order_cause] {
+    if cause is some(position) { depends_on |= 1 << position }
+  }
+
+  MixedSection { name, rows, row_names, row_causes, order_cause, facts, depends_on }
+}
+
+// Sets `picks` for each mixture of the causes that the section depends on, and leaves the rest.
+fn MixedSection.pick_rows(self, edit picks: [Pick?]) fails Undefined {
+  whole = Region.over(@depends_on)
+  for mixture in whole.mixtures() { picks[mixture] = none }
+
+  (in_old_order, in_new_order) = whole.split(@order_cause)
+  if in_old_order is some(region) {
+    for row in 0..@row_names.size { @offer_row(row, region, edit picks) }
+  }
+
+  if in_new_order is some(region) {
+    places = Map.of(List.filled_by(@row_names.size, row => row), row => (@row_names[row], row))
+    for name in @rows.lineup(is_reordered: true) {
+      row = places.get(name) else panic("both lineups have the same rows")
+      @offer_row(row, region, edit picks)
+    }
+  }
+}
+
+// Offers each mixture the version of the row that it has, if any.
+fn MixedSection.offer_row(self, row: Int, region: Region, edit picks: [Pick?]) fails Undefined {
+  (unedited, edited) = region.split(@row_causes[row])
+  if unedited is some(part) and @rows.before.get(@row_names[row]) is some(version) {
+    @offer_version(row, version, part, edit picks)
+  }
+
+  if edited is some(part) and @rows.after.get(@row_names[row]) is some(version) {
+    @offer_version(row, version, part, edit picks)
+  }
+}
+
+// Picks the row wherever it matches and no earlier row has been picked.
+fn MixedSection.offer_version(self, row: Int, version: Row, region: Region, edit picks: [Pick?])
+    fails Undefined {
+  var matching = region
+  for condition in version.when {
+    fact = @fact(condition.fact)
+    (unchanged, changed) = matching.split(fact.cause)
+    with_old = @where_holds(version, condition, fact.before, unchanged, picks)
+    with_new = @where_holds(version, condition, fact.after, changed, picks)
+    matching = match (with_old, with_new) {
+      (some(_), some(_)) => matching
+      (some(part), none) | (none, some(part)) => part
+      (none, none) => return
+    }
+  }
+
+  for mixture in matching.mixtures() {
+    if picks[mixture] is not none { continue }
+    amount = version.amount.evaluate(name => @number_in(mixture, name)) catch flaw {
+      fail @undefined(mixture, version, flaw)
+    }
+
+    picks[mixture] = Pick { row, amount }
+  }
+}
+
+// Returns the region if the condition holds for the value that its fact has there. A condition
+// that can't be evaluated is only a failure if some mixture gets as far as this row.
+fn MixedSection.where_holds(
+  self,
+  row: Row,
+  condition: Condition,
+  value: Value?,
+  region: Region?,
+  picks: [Pick?],
+) -> Region? fails Undefined {
+  part = try region
+  holds = condition.holds(value) catch flaw {
+    reached = try part.mixtures().first_where(mixture => picks[mixture] is none)
+    fail @undefined(reached, row, flaw)
+  }
+
+  if holds { part } else { none }
+}
+
+fn MixedSection.number_in(self, mixture: Mixture, name: Str) -> Int fails Flaw {
+  fact = @fact(name)
+  if fact.cause is some(cause) and shapley.has(mixture, cause) {
+    rules.number_of(name, fact.after)
+  } else {
+    rules.number_of(name, fact.before)
+  }
+}
+
+fn MixedSection.fact(self, name: Str) -> read Fact {
+  @facts.get(name) else panic("every fact that a row names was collected")
+}
+
+fn MixedSection.undefined(self, mixture: Mixture, row: Row, flaw: Flaw) -> Undefined {
+  Undefined { mixture, reason: :flawed_row(@name, row.name, flaw) }
+}

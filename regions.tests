@@ -1,0 +1,25 @@
+type Small = Int where 0 <= it < 32
+type Cause = Int where 0 <= it < 5
+
+fn listed(region: Region?) -> List<Int> {
+  found = region else return []
+  found.mixtures().map(mixture => Int(mixture))
+}
+
+test "a region is narrowed as a list would be" (causes: Small, steps: List<(Cause, Bool)>) {
+  var region = Region.over(causes)
+  var model = List.filled_by(32, mixture => mixture).filter(mixture => mixture & ~causes == 0)
+  expect listed(region) == model
+  for (cause, has_happened) in steps {
+    (without, within) = region.split(cause)
+    model.retain(mixture => (mixture / 2.pow(cause) % 2 == 1) == has_happened)
+    narrowed = if has_happened { within } else { without }
+    expect listed(narrowed) == model
+    region = narrowed else return
+  }
+}
+
+test "what has no cause never happens" {
+  (without, within) = Region.over(0b101).split(none)
+  expect listed(without) == [0, 1, 4, 5] and within is none
+}
