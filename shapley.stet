@@ -19,6 +19,16 @@ pub fn has(mixture: Mixture, cause: Position) -> Bool { (mixture >> cause) & 1 =
 // Adds the cause to the mixture, or takes it out if it's there.
 pub fn toggled(mixture: Mixture, cause: Position) -> Mixture { mixture ^ (1 << cause) }
 
+// Picks out the causes that a mixture has.
+pub fn members<Cause: Copy + Owned>(mixture: Mixture, causes: [Cause]) -> List<Cause> {
+  var found = List<Cause>()
+  for position, cause in causes {
+    if has(mixture, position) { found.push(cause) }
+  }
+
+  found
+}
+
 const factorials: List<Int> = List.filled_by(max_causes + 1, n => {
   var product = 1
   for factor in 1..=n { product *= factor }

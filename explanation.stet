@@ -1,0 +1,64 @@
+// What a caller gets back, and how it's put together from the mixtures' amounts.
+
+import ./changes { Change }
+import ./fractions { Fraction }
+import ./shapley { Count, Position }
+
+// A cause's part in the difference.
+pub data Share {
+  cause: Change,
+
+  // How far the cause moves the amount, averaged over all the orders.
+  exact: Fraction,
+}
+
+pub type Explanation {
+  pub readonly old_amount: Int,
+  pub readonly new_amount: Int,
+
+  // The number of orders in which the causes could have happened. It's a common denominator of
+  // the shares.
+  pub readonly orders: Int,
+
+  // One for each cause, even if it had no effect.
+  pub readonly shares: List<Share>,
+}
+  // The shares add up exactly to the difference.
+  claim @orders >= 1 and every share in @shares { share.exact.is_in_units_of(@orders) }
+  claim @shares.sum(share => share.exact.in_units_of(@orders))
+    == (@new_amount - @old_amount) * @orders
+
+pub Explanation is Equal
+
+// Returns the share of a cause, or none if there was no such change.
+pub fn Explanation.share_of(self, cause: Change) -> read Share? {
+  @shares.first_where(share => share.cause == cause)
+}
+
+// Divides the difference among the causes, given the amount for each mixture of them.
+pub fn divide(causes: [Change], amounts: [Int]) -> Explanation {
+  require causes.size <= shapley.max_causes, amounts.size == 1 << causes.size
+  claim result.old_amount == amounts[0] and result.new_amount == amounts[amounts.size - 1]
+  claim result.shares.size == causes.size
+  claim every at, share in result.shares { share.cause == causes[at] }
+
+  claim every at, share in result.shares {
+    if shapley.never_matters(amounts, at) { share.exact.numerator == 0 }
+  }
+
+  claim every a in 0..causes.size {
+    every b in 0..causes.size {
+      if shapley.are_interchangeable(amounts, a, b) {
+        result.shares[a].exact == result.shares[b].exact
+      }
+    }
+  }
+
+  orders = shapley.orders(causes.size)
+  totals = shapley.total_effects(amounts, causes.size)
+  shares = List.filled_by(causes.size, at => {
+    Share { cause: causes[at], exact: Fraction(totals[at], orders) }
+  })
+
+  Explanation { old_amount: amounts[0], new_amount: amounts[amounts.size - 1], orders, shares }
+}

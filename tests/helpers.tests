@@ -1,0 +1,29 @@
+// Short ways to write versions.
+
+import why_changed { Condition, Formula, Row, Section, Value, Version }
+
+pub fn version(facts: [(Str, Int)], rows: [Row]) -> Version {
+  Version {
+    facts: Map.of(facts, ((name, number)) => (Text(name), Value.number(number))),
+    sections: [Section { name: "fee", rows: copy rows }],
+  }
+}
+
+// A row that matches if all of these facts are above 0.
+pub fn row(name: Str, needs: [Str], amount: Formula) -> Row {
+  Row { name, when: needs.map(fact => Condition { fact, check: :above(0) }), amount }
+}
+
+// The facts f0, f1 and so on, all with the same value, and a table that adds them up.
+pub fn sum_of_facts(count: Size, value: Int) -> Version {
+  names = List.filled_by(count, at => "f{at}")
+  Version {
+    facts: Map.of(names, name => (name, Value.number(value))),
+    sections: names.map(name => Section { name, rows: [row("all", [], :fact(name))] }),
+  }
+}
+
+pub fn refusal(before: Version, after: Version) -> Text {
+  _ = why_changed.explain(before, after) catch refused { return "{refused}" }
+  "not refused"
+}

@@ -1,0 +1,53 @@
+import why_changed { Explanation, Fraction, explain }
+import ./helpers { row, sum_of_facts, version }
+
+fn summary(explanation: Explanation) -> List<Text> {
+  explanation.shares.map(share => "{share.cause}: {share.exact}")
+}
+
+test "a distance and a rate split what they add together" {
+  before = version([("km", 10)], [row("rate", [], :times(:fact("km"), :fixed(2)))])
+  after = version([("km", 13)], [row("rate", [], :times(:fact("km"), :fixed(3)))])
+  explanation = explain(before, after)
+  expect explanation.old_amount == 20 and explanation.new_amount == 39
+  expect summary(explanation) == ["fact 'km': 15/2", "row 'rate' of 'fee': 23/2"]
+  expect explanation.share_of(:fact("km"))?.exact == Fraction(15, 2)
+  expect explanation.share_of(:fact("miles")) is none
+}
+
+test "interchangeable changes get equal shares, and an idle one gets zero" {
+  rows = [row("bonus", ["a", "b", "c"], :fixed(100))]
+  before = version([("a", 0), ("b", 0), ("idle", 0), ("c", 0)], rows)
+  after = version([("a", 1), ("b", 2), ("idle", 3), ("c", 4)], rows)
+  expect summary(explain(before, after))
+    == ["fact 'a': 100/3", "fact 'b': 100/3", "fact 'idle': 0", "fact 'c': 100/3"]
+}
+
+test "changes that cancel still get their shares" {
+  rows = [row("net", [], :minus(:fact("in"), :fact("out")))]
+  before = version([("in", 5), ("out", 1)], rows)
+  after = version([("in", 9), ("out", 5)], rows)
+  expect summary(explain(before, after)) == ["fact 'in': 4", "fact 'out': -4"]
+}
+
+test "with no changes, there's nothing to share" {
+  explanation = explain(sum_of_facts(30, 2), sum_of_facts(30, 2))
+  expect explanation.old_amount == 60 and explanation.new_amount == 60
+  expect explanation.shares == []
+}
+
+test "21 changes are too many" {
+  expect explain(sum_of_facts(21, 0), sum_of_facts(21, 1)) fails :too_many_causes(_)
+}
+
+test "a refusal says which version or mixture has no amount, and why" {
+  good = version([("a", 1), ("b", 0)], [row("ratio", [], :divided(:fixed(6), :fact("a"), :down))])
+  bad = version([], good.sections[0].rows)
+  other = version([("a", 0), ("b", 1)], [row("ratio", [], :divided(:fixed(6), :fact("b"), :down))])
+  expect helpers.refusal(bad, good)
+    == "in the old version, row 'ratio' of 'fee' needs the fact 'a', which is missing"
+  expect helpers.refusal(good, bad)
+    == "in the new version, row 'ratio' of 'fee' needs the fact 'a', which is missing"
+  expect helpers.refusal(good, other)
+    == "after changing only fact 'a', row 'ratio' of 'fee' divides by zero"
+}
