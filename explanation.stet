@@ -1,12 +1,16 @@
 // What a caller gets back, and how it's put together from the mixtures' amounts.
 
+import ./causes { Cause }
 import ./changes { Change }
 import ./fractions { Fraction }
-import ./shapley { Count, Position }
+import ./shapley
 
 // A cause's part in the difference.
 pub data Share {
-  cause: Change,
+  cause: Cause,
+
+  // The change, or those of the group's changes that happened.
+  changes: List<Change>,
 
   // How far the cause moves the amount, averaged over all the orders.
   exact: Fraction,
@@ -31,33 +35,37 @@ pub type Explanation {
 pub Explanation is Equal
 
 // Returns the share of a cause, or none if there was no such change.
-pub fn Explanation.share_of(self, cause: Change) -> read Share? {
+pub fn Explanation.share_of(self, cause: Cause) -> read Share? {
   @shares.first_where(share => share.cause == cause)
 }
 
 // Divides the difference among the causes, given the amount for each mixture of them.
-pub fn divide(causes: [Change], amounts: [Int]) -> Explanation {
-  require causes.size <= shapley.max_causes, amounts.size == 1 << causes.size
+pub fn divide(gathered: [MapEntry<Cause, List<Change>>], amounts: [Int]) -> Explanation {
+  require gathered.size <= shapley.max_causes, amounts.size == 1 << gathered.size
   claim result.old_amount == amounts[0] and result.new_amount == amounts[amounts.size - 1]
-  claim result.shares.size == causes.size
-  claim every at, share in result.shares { share.cause == causes[at] }
+  claim result.shares.size == gathered.size
+  claim every at, share in result.shares { share.cause == gathered[at].key }
 
   claim every at, share in result.shares {
     if shapley.never_matters(amounts, at) { share.exact.numerator == 0 }
   }
 
-  claim every a in 0..causes.size {
-    every b in 0..causes.size {
+  claim every a in 0..gathered.size {
+    every b in 0..gathered.size {
       if shapley.are_interchangeable(amounts, a, b) {
         result.shares[a].exact == result.shares[b].exact
       }
     }
   }
 
-  orders = shapley.orders(causes.size)
-  totals = shapley.total_effects(amounts, causes.size)
-  shares = List.filled_by(causes.size, at => {
-    Share { cause: causes[at], exact: Fraction(totals[at], orders) }
+  orders = shapley.orders(gathered.size)
+  totals = shapley.total_effects(amounts, gathered.size)
+  shares = List.filled_by(gathered.size, at => {
+    Share {
+      cause: gathered[at].key,
+      changes: gathered[at].value,
+      exact: Fraction(totals[at], orders),
+    }
   })
 
   Explanation { old_amount: amounts[0], new_amount: amounts[amounts.size - 1], orders, shares }

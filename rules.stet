@@ -90,7 +90,7 @@ fn Version.check_names(self) fails NoAmount {
   }
 }
 
-fn first_repeat(names: [Text]) -> Text? {
+internal fn first_repeat(names: [Text]) -> Text? {
   var seen = Set<Text>()
   for name in names {
     if seen.has(name) { return name }

@@ -4,6 +4,7 @@
 
 pub module
 
+import ./causes
 import ./changes
 import ./explanation
 import ./fractions
@@ -24,6 +25,9 @@ pub type Flaw = rules.Flaw
 pub type NoAmount = rules.NoAmount
 
 pub type Change = changes.Change
+pub type Group = causes.Group
+pub type Cause = causes.Cause
+pub type GroupError = causes.GroupError
 
 pub type Explanation = explanation.Explanation
 pub type Share = explanation.Share
@@ -35,41 +39,49 @@ pub const max_causes = shapley.max_causes
 pub type Refusal =
   | old_version(NoAmount)
   | new_version(NoAmount)
-  | mixture(List<Change>, NoAmount)  // There's no amount once just these causes have happened.
-  | too_many_causes(List<Change>)
+  | mixture(List<Cause>, NoAmount)  // There's no amount once just these causes have happened.
+  | too_many_causes(List<Cause>)    // These are all of them, to choose groups from.
+  | bad_groups(GroupError)
 
 Refusal is Shown {
   fn text(self) -> Text {
     match self {
       :old_version(reason) => "in the old version, {reason}"
       :new_version(reason) => "in the new version, {reason}"
-      :mixture(causes, reason) => {
-        "after changing only {causes.map(cause => "{cause}").join(" and ")}, {reason}"
+      :mixture(happened, reason) => {
+        "after changing only {happened.map(cause => "{cause}").join(" and ")}, {reason}"
       }
-      :too_many_causes(causes) => {
-        "{causes.size} causes are too many to weigh exactly, so group them into at most {max_causes}"
+      :bad_groups(reason) => "{reason}"
+      :too_many_causes(all) => {
+        "{all.size} causes are too many to weigh exactly, so group them into at most {max_causes}"
       }
     }
   }
 }
 
-// Divides the difference between the two versions' amounts among the changes.
-pub fn explain(before: Version, after: Version) -> Explanation fails Refusal {
+// Divides the difference between the two versions' amounts among the changes. Each group gets one
+// share, and so does each change that's in no group.
+pub fn explain(before: Version, after: Version, groups: [Group] = []) -> Explanation fails Refusal {
   old_amount = before.amount() catch reason { fail Refusal.old_version(reason) }
   new_amount = after.amount() catch reason { fail Refusal.new_version(reason) }
 
-  causes = changes.between(before, after)
-  if causes.size > max_causes { fail Refusal.too_many_causes(causes) }
-  var positions = Map<Change, Position>()
-  for position, change in causes { positions[change] = position }
+  gathered = causes.gather(changes.between(before, after), groups) catch reason {
+    fail Refusal.bad_groups(reason)
+  }
 
-  amounts = mixtures.amounts(before, after, positions, causes.size) catch undefined {
-    fail Refusal.mixture(shapley.members(undefined.mixture, causes), undefined.reason)
+  if gathered.size > max_causes { fail Refusal.too_many_causes(gathered.keys()) }
+  var positions = Map<Change, Position>()
+  for position, members in gathered.values() {
+    for change in members { positions[change] = position }
+  }
+
+  amounts = mixtures.amounts(before, after, positions, gathered.size) catch undefined {
+    fail Refusal.mixture(shapley.members(undefined.mixture, gathered.keys()), undefined.reason)
   }
 
   if amounts[0] != old_amount or amounts[amounts.size - 1] != new_amount {
     panic("the first and last mixtures are the two versions")
   }
 
-  explanation.divide(causes, amounts)
+  explanation.divide(gathered.entry_list(), amounts)
 }

@@ -1,6 +1,6 @@
-// Short ways to write versions.
+// Short ways to write versions, and to read what's said of them.
 
-import why_changed { Condition, Formula, Row, Section, Value, Version }
+import why_changed { Condition, Explanation, Formula, Group, Row, Section, Value, Version }
 
 pub fn version(facts: [(Str, Int)], rows: [Row]) -> Version {
   Version {
@@ -23,7 +23,11 @@ pub fn sum_of_facts(count: Size, value: Int) -> Version {
   }
 }
 
-pub fn refusal(before: Version, after: Version) -> Text {
-  _ = why_changed.explain(before, after) catch refused { return "{refused}" }
+pub fn refusal(before: Version, after: Version, groups: [Group] = []) -> Text {
+  _ = why_changed.explain(before, after, groups) catch refused { return "{refused}" }
   "not refused"
+}
+
+pub fn summary(explanation: Explanation) -> List<Text> {
+  explanation.shares.map(share => "{share.cause}: {share.exact}")
 }

@@ -1,9 +1,5 @@
-import why_changed { Explanation, Fraction, explain }
-import ./helpers { row, sum_of_facts, version }
-
-fn summary(explanation: Explanation) -> List<Text> {
-  explanation.shares.map(share => "{share.cause}: {share.exact}")
-}
+import why_changed { Fraction, explain }
+import ./helpers { refusal, row, sum_of_facts, summary, version }
 
 test "a distance and a rate split what they add together" {
   before = version([("km", 10)], [row("rate", [], :times(:fact("km"), :fixed(2)))])
@@ -11,8 +7,8 @@ test "a distance and a rate split what they add together" {
   explanation = explain(before, after)
   expect explanation.old_amount == 20 and explanation.new_amount == 39
   expect summary(explanation) == ["fact 'km': 15/2", "row 'rate' of 'fee': 23/2"]
-  expect explanation.share_of(:fact("km"))?.exact == Fraction(15, 2)
-  expect explanation.share_of(:fact("miles")) is none
+  expect explanation.share_of(:change(:fact("km")))?.exact == Fraction(15, 2)
+  expect explanation.share_of(:change(:fact("miles"))) is none
 }
 
 test "interchangeable changes get equal shares, and an idle one gets zero" {
@@ -44,10 +40,10 @@ test "a refusal says which version or mixture has no amount, and why" {
   good = version([("a", 1), ("b", 0)], [row("ratio", [], :divided(:fixed(6), :fact("a"), :down))])
   bad = version([], good.sections[0].rows)
   other = version([("a", 0), ("b", 1)], [row("ratio", [], :divided(:fixed(6), :fact("b"), :down))])
-  expect helpers.refusal(bad, good)
+  expect refusal(bad, good)
     == "in the old version, row 'ratio' of 'fee' needs the fact 'a', which is missing"
-  expect helpers.refusal(good, bad)
+  expect refusal(good, bad)
     == "in the new version, row 'ratio' of 'fee' needs the fact 'a', which is missing"
-  expect helpers.refusal(good, other)
+  expect refusal(good, other)
     == "after changing only fact 'a', row 'ratio' of 'fee' divides by zero"
 }

@@ -1,0 +1,56 @@
+import why_changed { Change, Group, explain }
+import ./helpers { refusal, row, sum_of_facts, summary, version }
+
+fn facts(from: Size, to: Size) -> List<Change> {
+  List.filled_by(to - from, at => Change.fact("f{from + at}"))
+}
+
+test "too many changes are refused until they're grouped" {
+  before = sum_of_facts(100, 0)
+  after = sum_of_facts(100, 1)
+  expect refusal(before, after, [Group { name: "most", changes: facts(0, 80) }])
+    == "21 causes are too many to weigh exactly, so group them into at most 20"
+
+  groups = [
+    Group { name: "high", changes: facts(41, 100) },
+    Group { name: "low", changes: facts(0, 40) },
+  ]
+  expect summary(explain(before, after, groups))
+    == ["group 'low': 40", "fact 'f40': 1", "group 'high': 59"]
+}
+
+test "a group counts as one cause, however many changes it has" {
+  rows = [row("bonus", ["f0", "f1", "c"], :fixed(90))]
+  before = version([("f0", 0), ("f1", 0), ("c", 0)], rows)
+  after = version([("f0", 1), ("f1", 1), ("c", 1)], rows)
+  expect summary(explain(before, after, [Group { name: "pair", changes: facts(0, 2) }]))
+    == ["group 'pair': 45", "fact 'c': 45"]
+}
+
+test "a group keeps a new row with the new fact that it needs" {
+  before = version([], [])
+  after = version([("pets", 2)], [row("pets", [], :fact("pets"))])
+  expect explain(before, after) fails :mixture([:change(:row("fee", "pets"))], _)
+
+  group = Group { name: "pet fee", changes: [:fact("pets"), :row("fee", "pets")] }
+  expect summary(explain(before, after, [group])) == ["group 'pet fee': 2"]
+}
+
+test "a group may list changes that didn't happen, or list one twice" {
+  groups = [
+    Group { name: "some", changes: facts(1, 5) + facts(1, 2) },
+    Group { name: "quiet", changes: facts(5, 9) },
+  ]
+
+  explanation = explain(sum_of_facts(3, 0), sum_of_facts(3, 1), groups)
+  expect explanation.shares.map(share => share.changes) == [facts(0, 1), facts(1, 3)]
+}
+
+test "groups can't overlap or share a name" {
+  same = sum_of_facts(3, 0)
+  first = Group { name: "a", changes: facts(0, 2) }
+  expect refusal(same, same, [first, Group { name: "b", changes: facts(1, 3) }])
+    == "fact 'f1' is in two groups"
+  expect refusal(same, same, [first, Group { name: "a", changes: facts(2, 3) }])
+    == "two groups are named 'a'"
+}
