@@ -1,0 +1,65 @@
+import random
+import why_changed { Cause, Change, Explanation, Fraction, Version, explain }
+import ./drawing { Comparison }
+import ./model
+
+fn cause_of(drawn: Comparison, change: Change) -> Cause {
+  owner = drawn.groups.first_where(group => group.changes.has(change)) else return :change(change)
+  :group(owner.name)
+}
+
+// The version in which just these causes have happened.
+fn after_only(drawn: Comparison, causes: [Cause]) -> Version {
+  all = model.differences(drawn.before, drawn.after).keys()
+  model.mixed(drawn.before, drawn.after, all.filter(change => causes.has(cause_of(drawn, change))))
+}
+
+fn check_changes(drawn: Comparison, explanation: Explanation) {
+  listed = explanation.shares.flat_map(share => share.changes)
+  all = model.differences(drawn.before, drawn.after)
+  expect Set.of(listed) == all and listed.size == all.size
+  for share in explanation.shares {
+    expect not share.changes.is_empty()
+    expect share.changes.all(change => cause_of(drawn, change) == share.cause)
+  }
+}
+
+fn check_shares(drawn: Comparison, explanation: Explanation) {
+  expect explanation.old_amount == model.amount(drawn.before)
+  expect explanation.new_amount == model.amount(drawn.after)
+
+  orders = model.all_orders(explanation.shares.size)
+  var totals = List.filled(explanation.shares.size, 0)
+  for order in orders {
+    causes = order.map(at => explanation.shares[at].cause)
+    amounts =
+      List.filled_by(order.size + 1, done => model.amount(after_only(drawn, causes[..done])))
+    for step, at in order { totals[at] += amounts[step + 1] - amounts[step] }
+  }
+
+  expect explanation.orders == orders.size
+  expect explanation.shares.map(share => share.exact)
+    == totals.map(total => Fraction(total, orders.size))
+}
+
+test "an explanation or a refusal is what the model gives" (seed: u64) {
+  set_time_limit(120s)
+  var rng = random.new(seed)
+  for _ in 0..10 {
+    drawn = drawing.comparison(edit rng)
+    explanation = explain(drawn.before, drawn.after, drawn.groups) catch refusal {
+      blamed = match refusal {
+        :old_version(_) => drawn.before
+        :new_version(_) => drawn.after
+        :mixture(causes, _) => after_only(drawn, causes)
+        :too_many_causes(_) | :bad_groups(_) => panic("the groups are sound: {refusal}")
+      }
+
+      expect model.amount(blamed) fails model.NoAnswer {}
+      continue
+    }
+
+    check_changes(drawn, explanation)
+    check_shares(drawn, explanation)
+  }
+}
