@@ -3,7 +3,9 @@
 import ./causes { Cause }
 import ./changes { Change }
 import ./fractions { Fraction }
+import ./mixtures { Outcomes }
 import ./shapley
+import ./switches { Switch }
 
 // A cause's part in the difference.
 pub data Share {
@@ -14,6 +16,9 @@ pub data Share {
 
   // How far the cause moves the amount, averaged over all the orders.
   exact: Fraction,
+
+  // The rows that it switches in at least one order, section by section.
+  switches: List<Switch>,
 }
 
 pub type Explanation {
@@ -40,8 +45,10 @@ pub fn Explanation.share_of(self, cause: Cause) -> read Share? {
 }
 
 // Divides the difference among the causes, given the amount for each mixture of them.
-pub fn divide(gathered: [MapEntry<Cause, List<Change>>], amounts: [Int]) -> Explanation {
-  require gathered.size <= shapley.max_causes, amounts.size == 1 << gathered.size
+pub fn divide(gathered: [MapEntry<Cause, List<Change>>], outcomes: Outcomes) -> Explanation {
+  require gathered.size <= shapley.max_causes, outcomes.amounts.size == 1 << gathered.size
+  spec amounts = outcomes.amounts
+
   claim result.old_amount == amounts[0] and result.new_amount == amounts[amounts.size - 1]
   claim result.shares.size == gathered.size
   claim every at, share in result.shares { share.cause == gathered[at].key }
@@ -59,14 +66,17 @@ pub fn divide(gathered: [MapEntry<Cause, List<Change>>], amounts: [Int]) -> Expl
   }
 
   orders = shapley.orders(gathered.size)
-  totals = shapley.total_effects(amounts, gathered.size)
+  totals = shapley.total_effects(outcomes.amounts, gathered.size)
   shares = List.filled_by(gathered.size, at => {
     Share {
       cause: gathered[at].key,
       changes: gathered[at].value,
       exact: Fraction(totals[at], orders),
+      switches: outcomes.switches[at],
     }
   })
 
-  Explanation { old_amount: amounts[0], new_amount: amounts[amounts.size - 1], orders, shares }
+  old_amount = outcomes.amounts[0]
+  new_amount = outcomes.amounts[outcomes.amounts.size - 1]
+  Explanation { old_amount, new_amount, orders, shares }
 }

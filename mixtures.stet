@@ -1,4 +1,4 @@
-// Works out the amount for every mixture of old and new.
+// Works out the amount for every mixture of old and new, and the rows that each cause switches.
 //
 // Running the table once for each of a million mixtures would be slow. So each section is run only
 // on the mixtures of the causes that it depends on, and each row's conditions are tried once, on a
@@ -8,6 +8,12 @@ import ./changes { Change, SectionPair }
 import ./regions { Region }
 import ./rules { Condition, Flaw, NoAmount, Row, Value, Version }
 import ./shapley { Count, Mixture, Position }
+import ./switches { Switch }
+
+pub data Outcomes {
+  amounts: List<Int>,            // By mixture.
+  switches: List<List<Switch>>,  // By cause.
+}
 
 // A mixture for which the table yields no amount.
 pub data Undefined { mixture: Mixture, reason: NoAmount }
@@ -18,31 +24,35 @@ data Pick { row: Int, amount: Int }
 // A fact's value in each version, and the cause that takes it from one to the other.
 data Fact { before: Value?, after: Value?, cause: Position? }
 
-// Returns each mixture's amount. `causes` gives every change the position of its cause.
-pub fn amounts(
+// `causes` gives every change the position of its cause.
+pub fn evaluate(
   before: Version,
   after: Version,
   causes: Map<Change, Position>,
   count: Count,
-) -> List<Int> fails Undefined {
-  claim if succeeds { result.size == 1 << count }
+) -> Outcomes fails Undefined {
+  require causes.all((_, position) => position < count)
+  claim if succeeds { result.amounts.size == 1 << count }
 
   var totals = List.filled(1 << count, i128(0))
   var picks: List<Pick?> = List.filled(1 << count, none)
+  var switched = List.filled(count, List<Switch>())
   for name, rows in changes.paired_sections(before, after) {
     section = MixedSection.new(name, rows, before, after, causes)
     section.pick_rows(edit picks)
     for mixture in 0..totals.size {
       if picks[mixture & section.depends_on] is some(pick) { totals[mixture] += pick.amount }
     }
+
+    for cause in 0..count { switched[cause].append(section.switches(cause, picks)) }
   }
 
-  var narrowed = List<Int>()
+  var amounts = List<Int>()
   for mixture, total in totals {
-    narrowed.push(Int.of(total) else fail Undefined { mixture, reason: :total_overflow })
+    amounts.push(Int.of(total) else fail Undefined { mixture, reason: :total_overflow })
   }
 
-  narrowed
+  Outcomes { amounts, switches: switched }
 }
 
 // Both versions of a section, with all that's needed to run any mixture of them.
@@ -157,6 +167,10 @@ fn MixedSection.where_holds(
   }
 
   if holds { part } else { none }
+}
+
+fn MixedSection.switches(self, cause: Position, picks: [Pick?]) -> List<Switch> {
+  switches.in_section(@name, @row_names, @depends_on, cause, mixture => picks[mixture]?.row)
 }
 
 fn MixedSection.number_in(self, mixture: Mixture, name: Str) -> Int fails Flaw {

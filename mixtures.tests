@@ -17,7 +17,7 @@ fn only_if(fact: Str, check: Check, row: Row) -> Row {
 fn all_amounts(before: Version, after: Version) -> List<Int> {
   var causes = Map<Change, Position>()
   for position, change in changes.between(before, after) { causes[change] = position }
-  amounts(before, after, causes, causes.size)
+  evaluate(before, after, causes, causes.size).amounts
 }
 
 test "facts and rows are mixed" {

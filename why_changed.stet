@@ -11,6 +11,7 @@ import ./fractions
 import ./mixtures
 import ./rules
 import ./shapley { Position }
+import ./switches
 
 pub type Denominator = fractions.Denominator
 
@@ -31,6 +32,7 @@ pub type GroupError = causes.GroupError
 
 pub type Explanation = explanation.Explanation
 pub type Share = explanation.Share
+pub type Switch = switches.Switch
 pub type Fraction = fractions.Fraction
 
 // The most causes that `explain` accepts.
@@ -75,13 +77,13 @@ pub fn explain(before: Version, after: Version, groups: [Group] = []) -> Explana
     for change in members { positions[change] = position }
   }
 
-  amounts = mixtures.amounts(before, after, positions, gathered.size) catch undefined {
+  outcomes = mixtures.evaluate(before, after, positions, gathered.size) catch undefined {
     fail Refusal.mixture(shapley.members(undefined.mixture, gathered.keys()), undefined.reason)
   }
 
-  if amounts[0] != old_amount or amounts[amounts.size - 1] != new_amount {
+  if outcomes.amounts.first() != old_amount or outcomes.amounts.last() != new_amount {
     panic("the first and last mixtures are the two versions")
   }
 
-  explanation.divide(gathered.entry_list(), amounts)
+  explanation.divide(gathered.entry_list(), outcomes)
 }

@@ -1,5 +1,5 @@
 import random
-import why_changed { Cause, Change, Explanation, Fraction, Version, explain }
+import why_changed { Cause, Change, Explanation, Fraction, Switch, Version, explain }
 import ./drawing { Comparison }
 import ./model
 
@@ -42,6 +42,30 @@ fn check_shares(drawn: Comparison, explanation: Explanation) {
     == totals.map(total => Fraction(total, orders.size))
 }
 
+fn check_switches(drawn: Comparison, explanation: Explanation) {
+  orders = model.all_orders(explanation.shares.size)
+  var counts = List.filled(explanation.shares.size, Map<(Text, Text?, Text?), Int>())
+  for order in orders {
+    causes = order.map(at => explanation.shares[at].cause)
+    versions = List.filled_by(order.size + 1, done => after_only(drawn, causes[..done]))
+    for step, at in order {
+      for section in versions[step].sections {
+        from: Text? = model.row_in_use(versions[step], section.name)?.name
+        to: Text? = model.row_in_use(versions[step + 1], section.name)?.name
+        if from != to { counts[at].increment((section.name, from, to)) }
+      }
+    }
+  }
+
+  for at, share in explanation.shares {
+    expected = counts[at].map(((section, from, to), count) => {
+      Switch { section, from, to, how_often: Fraction(count, orders.size) }
+    })
+
+    expect share.switches.size == expected.size and expected.all(one => share.switches.has(one))
+  }
+}
+
 test "an explanation or a refusal is what the model gives" (seed: u64) {
   set_time_limit(120s)
   var rng = random.new(seed)
@@ -61,5 +85,6 @@ test "an explanation or a refusal is what the model gives" (seed: u64) {
 
     check_changes(drawn, explanation)
     check_shares(drawn, explanation)
+    check_switches(drawn, explanation)
   }
 }
