@@ -6,6 +6,7 @@ import ./fractions { Fraction }
 import ./mixtures { Outcomes }
 import ./shapley
 import ./switches { Switch }
+import ./together { Together }
 
 // A cause's part in the difference.
 pub data Share {
@@ -31,6 +32,9 @@ pub type Explanation {
 
   // One for each cause, even if it had no effect.
   pub readonly shares: List<Share>,
+
+  // The causes that matter only together. Their effects are already part of the shares.
+  pub readonly together: List<Together>,
 }
   // The shares add up exactly to the difference.
   claim @orders >= 1 and every share in @shares { share.exact.is_in_units_of(@orders) }
@@ -78,5 +82,6 @@ pub fn divide(gathered: [MapEntry<Cause, List<Change>>], outcomes: Outcomes) -> 
 
   old_amount = outcomes.amounts[0]
   new_amount = outcomes.amounts[outcomes.amounts.size - 1]
-  Explanation { old_amount, new_amount, orders, shares }
+  sets = together.find(gathered.map(entry => entry.key), outcomes.amounts)
+  Explanation { old_amount, new_amount, orders, shares, together: sets }
 }

@@ -12,6 +12,7 @@ import ./mixtures
 import ./rules
 import ./shapley { Position }
 import ./switches
+import ./together
 
 pub type Denominator = fractions.Denominator
 
@@ -33,6 +34,7 @@ pub type GroupError = causes.GroupError
 pub type Explanation = explanation.Explanation
 pub type Share = explanation.Share
 pub type Switch = switches.Switch
+pub type Together = together.Together
 pub type Fraction = fractions.Fraction
 
 // The most causes that `explain` accepts.

@@ -1,5 +1,5 @@
 import random
-import why_changed { Cause, Change, Explanation, Fraction, Switch, Version, explain }
+import why_changed { Cause, Change, Explanation, Fraction, Switch, Together, Version, explain }
 import ./drawing { Comparison }
 import ./model
 
@@ -66,6 +66,35 @@ fn check_switches(drawn: Comparison, explanation: Explanation) {
   }
 }
 
+fn subsets(causes: [Cause]) -> List<List<Cause>> {
+  last = causes.last() else return [[]]
+  without = subsets(causes[..causes.size - 1])
+  without + without.map(subset => subset + [last])
+}
+
+// What `last` does to the amount once the others in the set have happened.
+fn effect(drawn: Comparison, set: [Cause], last: Cause) -> Int {
+  others = set.filter(cause => cause != last)
+  model.amount(after_only(drawn, set)) - model.amount(after_only(drawn, others))
+}
+
+fn check_together(drawn: Comparison, explanation: Explanation) {
+  var expected = List<Together>()
+  for set in subsets(explanation.shares.map(share => share.cause)) {
+    parts = subsets(set).filter(part => part != set)
+    dependents = set.filter(cause => {
+      effect(drawn, set, cause) != 0 and parts.all(part => effect(drawn, part, cause) == 0)
+    })
+
+    if set.size < 2 or dependents.is_empty() { continue }
+    joint = effect(drawn, set, dependents[0])
+    expect dependents.all(cause => effect(drawn, set, cause) == joint)
+    expected.push(Together { causes: set, dependents, effect: joint })
+  }
+
+  expect explanation.together == expected.sorted_by(set => set.causes.size)
+}
+
 test "an explanation or a refusal is what the model gives" (seed: u64) {
   set_time_limit(120s)
   var rng = random.new(seed)
@@ -86,5 +115,6 @@ test "an explanation or a refusal is what the model gives" (seed: u64) {
     check_changes(drawn, explanation)
     check_shares(drawn, explanation)
     check_switches(drawn, explanation)
+    check_together(drawn, explanation)
   }
 }

@@ -1,0 +1,48 @@
+// Finds the causes that matter only together with others.
+
+import ./causes { Cause }
+import ./shapley { Mixture, has, members, toggled }
+
+// Two or more causes, of which some move the amount once the rest have happened, but not alone or
+// with only part of the rest. Causes outside the set are taken not to have happened.
+pub data Together {
+  causes: List<Cause>,
+
+  // Those that need all of the rest. The others also matter with less company.
+  dependents: List<Cause>,
+
+  // How far a dependent moves the amount when it comes last, which is the same for each of them.
+  effect: i128,
+}
+
+// Returns every such set, the smallest first.
+pub fn find(causes: [Cause], amounts: [Int]) -> List<Together> {
+  require causes.size <= shapley.max_causes, amounts.size == 1 << causes.size
+
+  // For each mixture, the causes that have an effect in it or in any part of it.
+  var mattering: List<Mixture> = List.filled(amounts.size, 0)
+  var found = List<Together>()
+  for mixture, amount in amounts {
+    var in_a_part: Mixture = 0, in_the_whole: Mixture = 0
+    for cause in 0..causes.size {
+      if not has(mixture, cause) { continue }
+      rest = toggled(mixture, cause)
+      in_a_part |= mattering[rest]
+      if amounts[rest] != amount { in_the_whole |= 1 << cause }
+    }
+
+    mattering[mixture] = in_a_part | in_the_whole
+    dependents = in_the_whole & ~in_a_part
+    if dependents != 0 and mixture.count_ones() >= 2 {
+      // With one dependent gone the others do nothing, so it's the same to take them all out.
+      found.push(Together {
+        causes: members(mixture, causes),
+        dependents: members(dependents, causes),
+        effect: i128(amount) - amounts[mixture & ~dependents],
+      })
+    }
+  }
+
+  found.sort_by_int(set => set.causes.size)
+  found
+}
