@@ -4,6 +4,7 @@ import ./causes { Cause }
 import ./changes { Change }
 import ./fractions { Fraction }
 import ./mixtures { Outcomes }
+import ./rounding
 import ./shapley
 import ./switches { Switch }
 import ./together { Together }
@@ -17,6 +18,10 @@ pub data Share {
 
   // How far the cause moves the amount, averaged over all the orders.
   exact: Fraction,
+
+  // The exact share rounded up or down, so that these add up to the difference too. Equal shares
+  // can end up one apart.
+  rounded: i128,
 
   // The rows that it switches in at least one order, section by section.
   switches: List<Switch>,
@@ -41,7 +46,16 @@ pub type Explanation {
   claim @shares.sum(share => share.exact.in_units_of(@orders))
     == (@new_amount - @old_amount) * @orders
 
+  // So do the rounded ones, and each is less than 1 away from its exact share.
+  claim @shares.sum(share => share.rounded) == @new_amount - @old_amount
+  claim every share in @shares {
+    -@orders < share.exact.in_units_of(@orders) - share.rounded * @orders < @orders
+  }
+
 pub Explanation is Equal
+
+// The new amount minus the old one. Like a share, it can be too large for an Int.
+pub fn Explanation.difference(self) -> i128 { i128(@new_amount) - @old_amount }
 
 // Returns the share of a cause, or none if there was no such change.
 pub fn Explanation.share_of(self, cause: Cause) -> read Share? {
@@ -58,7 +72,7 @@ pub fn divide(gathered: [MapEntry<Cause, List<Change>>], outcomes: Outcomes) -> 
   claim every at, share in result.shares { share.cause == gathered[at].key }
 
   claim every at, share in result.shares {
-    if shapley.never_matters(amounts, at) { share.exact.numerator == 0 }
+    if shapley.never_matters(amounts, at) { share.exact.numerator == 0 and share.rounded == 0 }
   }
 
   claim every a in 0..gathered.size {
@@ -69,19 +83,21 @@ pub fn divide(gathered: [MapEntry<Cause, List<Change>>], outcomes: Outcomes) -> 
     }
   }
 
+  old_amount = outcomes.amounts[0]
+  new_amount = outcomes.amounts[outcomes.amounts.size - 1]
   orders = shapley.orders(gathered.size)
   totals = shapley.total_effects(outcomes.amounts, gathered.size)
+  rounded = rounding.apportion(totals, orders, i128(new_amount) - old_amount)
   shares = List.filled_by(gathered.size, at => {
     Share {
       cause: gathered[at].key,
       changes: gathered[at].value,
       exact: Fraction(totals[at], orders),
+      rounded: rounded[at],
       switches: outcomes.switches[at],
     }
   })
 
-  old_amount = outcomes.amounts[0]
-  new_amount = outcomes.amounts[outcomes.amounts.size - 1]
   sets = together.find(gathered.map(entry => entry.key), outcomes.amounts)
   Explanation { old_amount, new_amount, orders, shares, together: sets }
 }

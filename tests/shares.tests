@@ -17,6 +17,7 @@ test "interchangeable changes get equal shares, and an idle one gets zero" {
   after = version([("a", 1), ("b", 2), ("idle", 3), ("c", 4)], rows)
   expect summary(explain(before, after))
     == ["fact 'a': 100/3", "fact 'b': 100/3", "fact 'idle': 0", "fact 'c': 100/3"]
+  expect explain(before, after).shares.map(share => share.rounded) == [34, 33, 0, 33]
 }
 
 test "changes that cancel still get their shares" {
@@ -30,6 +31,15 @@ test "with no changes, there's nothing to share" {
   explanation = explain(sum_of_facts(30, 2), sum_of_facts(30, 2))
   expect explanation.old_amount == 60 and explanation.new_amount == 60
   expect explanation.shares == []
+}
+
+test "the amounts can be as far apart as Ints go" {
+  rows = [row("high", ["a", "b"], :fixed(Int.max_value())), row("low", [], :fixed(Int.min_value()))]
+  explanation = explain(version([("a", 1), ("b", 1)], rows), version([("a", 0), ("b", 0)], rows))
+  swing: i128 = -18_446_744_073_709_551_615
+  expect explanation.difference() == swing
+  expect explanation.shares.all(share => share.exact == Fraction(swing, 2))
+  expect explanation.shares.map(share => share.rounded) == [swing / 2, swing / 2 - 1]
 }
 
 test "21 changes are too many" {
