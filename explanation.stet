@@ -7,7 +7,7 @@ import ./mixtures { Outcomes }
 import ./rounding
 import ./shapley
 import ./switches { Switch }
-import ./together { Together }
+import ./together { Packed, TogetherSets }
 
 // A cause's part in the difference.
 pub data Share {
@@ -38,8 +38,7 @@ pub type Explanation {
   // One for each cause, even if it had no effect.
   pub readonly shares: List<Share>,
 
-  // The causes that matter only together. Their effects are already part of the shares.
-  pub readonly together: List<Together>,
+  together_sets: List<Packed>,
 }
   // The shares add up exactly to the difference.
   claim @orders >= 1 and every share in @shares { share.exact.is_in_units_of(@orders) }
@@ -60,6 +59,12 @@ pub fn Explanation.difference(self) -> i128 { i128(@new_amount) - @old_amount }
 // Returns the share of a cause, or none if there was no such change.
 pub fn Explanation.share_of(self, cause: Cause) -> read Share? {
   @shares.first_where(share => share.cause == cause)
+}
+
+// Goes through the sets of causes that matter only together, the smallest first. Their effects are
+// already part of the shares.
+pub fn Explanation.together(self) -> TogetherSets {
+  together.unpack(@together_sets, @shares.map(share => share.cause))
 }
 
 // Divides the difference among the causes, given the amount for each mixture of them.
@@ -98,6 +103,6 @@ pub fn divide(gathered: [MapEntry<Cause, List<Change>>], outcomes: Outcomes) -> 
     }
   })
 
-  sets = together.find(gathered.map(entry => entry.key), outcomes.amounts)
-  Explanation { old_amount, new_amount, orders, shares, together: sets }
+  together_sets = together.find(outcomes.amounts, gathered.size)
+  Explanation { old_amount, new_amount, orders, shares, together_sets }
 }

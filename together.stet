@@ -1,7 +1,7 @@
 // Finds the causes that matter only together with others.
 
 import ./causes { Cause }
-import ./shapley { Mixture, has, members, toggled }
+import ./shapley { Count, Mixture, has, members, toggled }
 
 // Two or more causes, of which some move the amount once the rest have happened, but not alone or
 // with only part of the rest. Causes outside the set are taken not to have happened.
@@ -15,16 +15,38 @@ pub data Together {
   effect: i128,
 }
 
+// The same in a few bytes, since twenty causes can make hundreds of thousands of such sets.
+pub data Packed { causes: Mixture, dependents: Mixture, effect: i128 }
+
+// Unpacks the sets one at a time.
+pub type TogetherSets { causes: List<Cause>, rest: [Packed] }
+
+pub TogetherSets is Iterator {
+  fn next(edit self) -> Together? {
+    set = try @rest.first()
+    @rest = @rest[1..]
+    Together {
+      causes: members(set.causes, @causes),
+      dependents: members(set.dependents, @causes),
+      effect: set.effect,
+    }
+  }
+}
+
+pub fn unpack(sets: [Packed], take causes: List<Cause>) -> TogetherSets {
+  TogetherSets { causes, rest: sets }
+}
+
 // Returns every such set, the smallest first.
-pub fn find(causes: [Cause], amounts: [Int]) -> List<Together> {
-  require causes.size <= shapley.max_causes, amounts.size == 1 << causes.size
+pub fn find(amounts: [Int], count: Count) -> List<Packed> {
+  require amounts.size == 1 << count
 
   // For each mixture, the causes that have an effect in it or in any part of it.
   var mattering: List<Mixture> = List.filled(amounts.size, 0)
-  var found = List<Together>()
+  var found = List<Packed>()
   for mixture, amount in amounts {
     var in_a_part: Mixture = 0, in_the_whole: Mixture = 0
-    for cause in 0..causes.size {
+    for cause in 0..count {
       if not has(mixture, cause) { continue }
       rest = toggled(mixture, cause)
       in_a_part |= mattering[rest]
@@ -35,14 +57,11 @@ pub fn find(causes: [Cause], amounts: [Int]) -> List<Together> {
     dependents = in_the_whole & ~in_a_part
     if dependents != 0 and mixture.count_ones() >= 2 {
       // With one dependent gone the others do nothing, so it's the same to take them all out.
-      found.push(Together {
-        causes: members(mixture, causes),
-        dependents: members(dependents, causes),
-        effect: i128(amount) - amounts[mixture & ~dependents],
-      })
+      effect = i128(amount) - amounts[mixture & ~dependents]
+      found.push(Packed { causes: mixture, dependents, effect })
     }
   }
 
-  found.sort_by_int(set => set.causes.size)
+  found.sort_by_int(set => set.causes.count_ones())
   found
 }

@@ -35,6 +35,7 @@ pub type Explanation = explanation.Explanation
 pub type Share = explanation.Share
 pub type Switch = switches.Switch
 pub type Together = together.Together
+pub type TogetherSets = together.TogetherSets
 pub type Fraction = fractions.Fraction
 
 // The most causes that `explain` accepts.

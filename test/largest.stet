@@ -35,7 +35,7 @@ fn many_sections() {
 
   explanation = explain_all("1,000 sections", sections)
   confirm("each fact gets 150", explanation.shares.all(share => share.exact == Fraction(150)))
-  confirm("each run matters only together", explanation.together.size == max_causes)
+  confirm("each run matters only together", explanation.together().count() == max_causes)
 }
 
 // Every row matches somewhere, and the section depends on every fact.
@@ -57,7 +57,7 @@ fn any_half() {
 
   explanation = explain_all("any ten of twenty", [Section { name: "s", rows: [row] }])
   confirm("each fact gets 1/20", explanation.shares.all(share => share.exact == Fraction(1, 20)))
-  confirm("every ten are listed", explanation.together.size == 184_756)
+  confirm("every ten are listed", explanation.together().count() == 184_756)
 }
 
 fn main() {

@@ -92,7 +92,7 @@ fn check_together(drawn: Comparison, explanation: Explanation) {
     expected.push(Together { causes: set, dependents, effect: joint })
   }
 
-  expect explanation.together == expected.sorted_by(set => set.causes.size)
+  expect explanation.together().list() == expected.sorted_by(set => set.causes.size)
 }
 
 test "an explanation or a refusal is what the model gives" (seed: u64) {

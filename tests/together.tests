@@ -6,7 +6,7 @@ fn facts(names: [Str]) -> List<Cause> { names.map(name => Cause.change(:fact(nam
 // The facts a, b and c each go from 0 to 1.
 fn together(rows: [Row]) -> List<Together> {
   before = version([("a", 0), ("b", 0), ("c", 0)], rows)
-  explain(before, version([("a", 1), ("b", 1), ("c", 1)], rows)).together
+  explain(before, version([("a", 1), ("b", 1), ("c", 1)], rows)).together().list()
 }
 
 test "two changes that do nothing alone are listed, without an idle third" {
