@@ -19,3 +19,21 @@
    difference between the two versions is listed exactly once.
 6. Nothing is estimated or guessed. Too many changes, a missing fact or a number that doesn't fit is
    refused, with the reason.
+
+## Other rules that a user would notice
+- Every change counts toward the limit of 20, even a fact that no row reads.
+- A renamed row, or one that moved to another section, is a removal and an addition.
+- The order of the facts and of the sections isn't a change.
+- In a mixture, an added or removed row follows the kept row that it follows in its own version.
+  Where an added row and a removed one compete for a place, the added one goes first.
+- A row's conditions are tried in order, until one doesn't hold. A row that's never reached may lack
+  its facts.
+- Comparing a fact with a value of another kind is refused, and texts are compared byte for byte.
+- Shares are listed with the facts first, and then section by section. A group stands where its
+  first change would have.
+- A group may list changes that didn't happen, and is left out if none of them did.
+- Rounding is by the largest remainder, and a tie goes to the share that's listed first.
+- A switch between two rows that yield the same amount is listed. A new amount for a row that stays
+  in use isn't a switch.
+- "Only together" is judged from the old version, so causes that each move the old amount alone
+  aren't listed, even if they interact.
