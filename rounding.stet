@@ -14,7 +14,6 @@ pub fn apportion(numerators: [i128], denominator: Denominator, whole: i128) -> L
   var rounded = List<i128>(), losses = List<i128>(), left = whole
   for at, numerator in numerators {
     invariant rounded.size == at and losses.size == at and rounded.sum() + left == whole
-    invariant every i in 0..at { losses[i] == numerators[i] - rounded[i] * denominator }
     invariant every loss in losses { 0 <= loss < denominator }
     invariant losses.sum() == numerators[..at].sum() - rounded.sum() * denominator
 

@@ -37,7 +37,7 @@ const factorials: List<Int> = List.filled_by(max_causes + 1, n => {
 
 // The number of orders in which `count` causes can happen.
 pub fn orders(count: Count) -> Int {
-  claim result == factorial(count) by { cases count }
+  claim result == factorial(count)
 
   factorials[count]
 }
@@ -87,7 +87,6 @@ pub fn total_effects(amounts: [Int], count: Count) -> List<i128> {
 
   totals = List.filled_by(count, cause => total_effect(amounts, count, cause))
   prove every cause in 0..count { totals[cause] == exact_total(amounts, count, cause) }
-  prove totals.sum() == range_list(0, count).sum(cause => exact_total(amounts, count, cause))
   proof totals_add_up(amounts, count)
   prove every cause in 0..count {
     if never_matters(amounts, cause) { totals[cause] == 0 }

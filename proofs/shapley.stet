@@ -23,10 +23,6 @@ spec fn exact_total(amounts: [Int], count: Int, cause: Int) -> Int {
 
 proof fn idle_total_is_zero(amounts: [Int], count: Int, cause: Int) {
   claim if never_matters(amounts, cause) { exact_total(amounts, count, cause) == 0 }
-
-  if never_matters(amounts, cause) {
-    sum_bounds(range_list(0, amounts.size), m => weighted_effect(amounts, count, cause, m), 0, 0)
-  }
 }
 
 // Swapping the two causes in each mixture turns one's sum into the other's.
@@ -71,7 +67,6 @@ proof fn swapping(count: Count, m: Mixture, a: Position, b: Position) {
   flipping(count, flip(m, a), b)
   flipping(count, m, b)
   flipping_both(m, a, b)
-  flipping_both(m, b, a)
   flipping_both(flip(m, a), b, a)
 }
 
@@ -82,20 +77,11 @@ proof fn swapped_effects_agree(amounts: [Int], count: Count, m: Mixture, a: Posi
     == weighted_effect(amounts, count, b, swapped(m, a, b))
 
   swapping(count, m, a, b)
-  if not contains(m, a) {
-    if contains(m, b) {
-      flipping(count, m, a)
-      flipping(count, m, b)
-      flipping(count, flip(m, a), b)
-      flipping_both(m, a, b)
-      flipping_both(m, b, a)
-      neither = flip(m, b)
-      prove amount_at(amounts, flip(neither, a)) == amount_at(amounts, flip(neither, b))
-      prove amount_at(amounts, swapped(m, a, b)) == amount_at(amounts, m)
-      prove flip(swapped(m, a, b), b) == flip(m, a)
-    } else {
-      prove amount_at(amounts, flip(m, a)) == amount_at(amounts, flip(m, b))
-    }
+  if contains(m, b) and not contains(m, a) {
+    flipping(count, m, a)
+    flipping(count, m, b)
+    flipping(count, flip(m, a), b)
+    flipping_both(m, b, a)
   }
 }
 
@@ -133,7 +119,6 @@ proof fn totals_add_up(amounts: [Int], count: Count) {
   )
   sum_of_one(amounts.size, last, top)
   sum_of_one(amounts.size, 0, bottom)
-  prove mixtures.sum(m => only_at(last, top, m) - only_at(0, bottom, m)) == top - bottom
 }
 
 spec fn gain(amounts: [Int], count: Int, mixture: Int) -> Int {
@@ -161,12 +146,6 @@ proof fn total_by_amounts(amounts: [Int], count: Count, cause: Position) {
   require amounts.size == 1 << count, cause < count
   claim exact_total(amounts, count, cause)
     == range_list(0, amounts.size).sum(m => contribution(amounts, count, cause, m))
-
-  prove every m in 0..amounts.size {
-    0 <= flip(m, cause) < amounts.size and flip(flip(m, cause), cause) == m
-  } by {
-    flipping(count, m, cause)
-  }
 
   sum_by_partners(
     amounts.size,
@@ -211,6 +190,7 @@ proof fn weights_cancel(count: Int, size: Int, amount: Int) {
   claim size * (amount * weight(size - 1, count)) - (count - size) * (amount * weight(size, count))
     == only_at(count, amount * factorial(count), size) - only_at(0, amount * factorial(count), size)
 
+  // The gains and the losses have the same total weight, unless there are none of one kind.
   both = factorial(size) * factorial(count - size)
   prove size * weight(size - 1, count) == if size == 0 { 0 } else { both }
   prove (count - size) * weight(size, count) == if size == count { 0 } else { both }
@@ -245,10 +225,7 @@ proof fn sum_over_causes(count: Count, m: Mixture, inside: Int, outside: Int) {
     top = count - 1
     rest = if contains(m, top) { flip(m, top) } else { m }
     flipping(count, m, top)
-    prove rest < 1 << top
-    prove every cause in 0..top { contains(rest, cause) == contains(m, cause) } by {
-      flipping_both(m, top, cause)
-    }
+    prove every cause in 0..top { contains(rest, cause) == contains(m, cause) }
 
     sum_over_causes(top, rest, inside, outside)
     sum_same(
