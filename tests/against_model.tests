@@ -1,5 +1,6 @@
 import random
-import why_changed { Cause, Change, Explanation, Fraction, Switch, Together, Version, explain }
+import why_changed { Cause, Change, Explanation, Fraction, NoAmount, Refusal, Switch, Together }
+import why_changed { Version, explain }
 import ./drawing { Comparison }
 import ./model
 
@@ -29,7 +30,7 @@ fn check_shares(drawn: Comparison, explanation: Explanation) {
   expect explanation.new_amount == model.amount(drawn.after)
 
   orders = model.all_orders(explanation.shares.size)
-  var totals = List.filled(explanation.shares.size, 0)
+  var totals = List.filled(explanation.shares.size, i128(0))
   for order in orders {
     causes = order.map(at => explanation.shares[at].cause)
     amounts =
@@ -73,7 +74,7 @@ fn subsets(causes: [Cause]) -> List<List<Cause>> {
 }
 
 // What `last` does to the amount once the others in the set have happened.
-fn effect(drawn: Comparison, set: [Cause], last: Cause) -> Int {
+fn effect(drawn: Comparison, set: [Cause], last: Cause) -> i128 {
   others = set.filter(cause => cause != last)
   model.amount(after_only(drawn, set)) - model.amount(after_only(drawn, others))
 }
@@ -95,20 +96,27 @@ fn check_together(drawn: Comparison, explanation: Explanation) {
   expect explanation.together().list() == expected.sorted_by(set => set.causes.size)
 }
 
+// The version or mixture that a refusal blames has no amount, for just the reason that it gives.
+fn check_refusal(drawn: Comparison, refusal: Refusal) {
+  (blamed, reason) = match refusal {
+    :old_version(reason) => (drawn.before, reason)
+    :new_version(reason) => (drawn.after, reason)
+    :mixture(causes, reason) => (after_only(drawn, causes), reason)
+    :too_many_causes(_) | :bad_groups(_) => panic("the groups are sound: {refusal}")
+  }
+
+  expect model.amount(blamed) fails found and found == reason
+  if refusal is not :old_version(_) { expect model.amount(drawn.before) succeeds }
+  if refusal is :mixture(_, _) { expect model.amount(drawn.after) succeeds }
+}
+
 test "an explanation or a refusal is what the model gives" (seed: u64) {
   set_time_limit(120s)
   var rng = random.new(seed)
   for _ in 0..10 {
     drawn = drawing.comparison(edit rng)
     explanation = explain(drawn.before, drawn.after, drawn.groups) catch refusal {
-      blamed = match refusal {
-        :old_version(_) => drawn.before
-        :new_version(_) => drawn.after
-        :mixture(causes, _) => after_only(drawn, causes)
-        :too_many_causes(_) | :bad_groups(_) => panic("the groups are sound: {refusal}")
-      }
-
-      expect model.amount(blamed) fails model.NoAnswer {}
+      check_refusal(drawn, refusal)
       continue
     }
 
@@ -117,4 +125,35 @@ test "an explanation or a refusal is what the model gives" (seed: u64) {
     check_switches(drawn, explanation)
     check_together(drawn, explanation)
   }
+}
+
+fn kind_of(reason: NoAmount) -> Str {
+  match reason {
+    :flawed_row(_, _, :missing_fact(_)) => "missing fact"
+    :flawed_row(_, _, :wrong_kind(_)) => "wrong kind"
+    :flawed_row(_, _, :division_by_zero) => "division by zero"
+    :flawed_row(_, _, :overflow) => "overflow"
+    :total_overflow => "total overflow"
+    :duplicate_section(_) | :duplicate_row(_, _) => "repeated name"
+  }
+}
+
+// A mixture that has no amount between two sound versions is too rare to leave to chance.
+test "most drawn comparisons are explained, and the rest have a mixture with each flaw" {
+  set_time_limit(120s)
+  var rng = random.new(1), explained = 0, flaws = Set<Text>()
+  for _ in 0..10_000 {
+    drawn = drawing.comparison(edit rng)
+    _ = explain(drawn.before, drawn.after, drawn.groups) catch refusal {
+      check_refusal(drawn, refusal)
+      if refusal is :mixture(_, reason) { flaws.add(kind_of(reason)) }
+      continue
+    }
+
+    explained += 1
+  }
+
+  expect explained > 7000
+  expect flaws.keys().sorted()
+    == ["division by zero", "missing fact", "overflow", "total overflow", "wrong kind"]
 }

@@ -4,14 +4,17 @@ import random { Rng }
 import why_changed { Check, Condition, Formula, Group, Row, Section, Value, Version }
 import ./model
 
-const fact_names: List<Text> = ["a", "b", "c"]
+const number_names: List<Text> = ["a", "b", "c"]
+const fact_names: List<Text> = number_names + ["city", "member"]
 const row_names: List<Text> = ["p", "q", "r", "s", "t"]
+const cities: List<Text> = ["Oslo", "oslo", "1"]
+const extremes: List<Int> = [Int.max_value(), Int.min_value(), 1 << 62, 1 << 32, -1]
 
 pub data Comparison { before: Version, after: Version, groups: List<Group> }
 
 pub fn comparison(edit rng: Rng) -> Comparison {
   var before = Version { facts: Map(), sections: [] }
-  for name in fact_names { before.facts[name] = :number(rng.below(4)) }
+  for name in fact_names { before.facts[name] = value_for(edit rng, name) }
   for _ in 0..rng.below(10) { set_row(edit rng, edit before) }
 
   var after = before
@@ -30,11 +33,16 @@ pub fn comparison(edit rng: Rng) -> Comparison {
 }
 
 fn alter(edit rng: Rng, edit version: Version) {
-  match rng.below(16) {
+  match rng.below(20) {
     0 => _ = version.facts.swap_remove(fact_name(edit rng))
-    1..=6 => version.facts[fact_name(edit rng)] = :number(rng.below(4))
-    7..=11 => set_row(edit rng, edit version)
-    12 | 13 => for edit section in version.sections { rng.shuffle(edit section.rows) }
+    1..=8 => {
+      name = fact_name(edit rng)
+      version.facts[name] = value_for(edit rng, name)
+    }
+    9..=13 => set_row(edit rng, edit version)
+    14 | 15 => for edit section in version.sections { rng.shuffle(edit section.rows) }
+    16 => version.sections.reverse()
+    17 => _ = version.sections.pop()
     else => if not version.sections.is_empty() {
       name = row_names[rng.below(row_names.size)]
       version.sections[rng.below(version.sections.size)].rows.retain(row => row.name != name)
@@ -44,16 +52,15 @@ fn alter(edit rng: Rng, edit version: Version) {
 
 // Edits a row, or adds one at any place.
 fn set_row(edit rng: Rng, edit version: Version) {
-  at = rng.below(2)
-  if at >= version.sections.size {
-    version.sections.push(Section { name: "s{version.sections.size}", rows: [] })
-  }
+  name = "s{rng.below(2)}"
+  at = version.sections.find_where(section => section.name == name) else version.sections.size
+  if at == version.sections.size { version.sections.push(Section { name, rows: [] }) }
 
   var when = List<Condition>()
   for _ in 0..rng.below(4) { when.push(condition(edit rng)) }
-  row = Row { name: row_names[rng.below(row_names.size)], when, amount: formula(edit rng) }
+  row = Row { name: row_names[rng.below(row_names.size)], when, amount: formula(edit rng, 2) }
 
-  edit rows = version.sections[min(at, version.sections.size - 1)].rows
+  edit rows = version.sections[at].rows
   match rows.find_where(other => other.name == row.name) {
     some(place) => rows[place] = row
     none => rows.insert(rng.below(rows.size + 1), row)
@@ -62,21 +69,62 @@ fn set_row(edit rng: Rng, edit version: Version) {
 
 fn fact_name(edit rng: Rng) -> Text { fact_names[rng.below(fact_names.size)] }
 
-fn condition(edit rng: Rng) -> Condition {
-  check: Check = match rng.below(8) {
-    0 => :given
-    1 => :missing
-    2..=4 => :below(1 + rng.below(3))
-    else => :at_least(1 + rng.below(3))
-  }
-
-  Condition { fact: fact_name(edit rng), check }
+// A fact that should be a number, though now and then it isn't one.
+fn number_name(edit rng: Rng) -> Text {
+  if rng.below(60) == 0 { fact_name(edit rng) } else { number_names[rng.below(number_names.size)] }
 }
 
-fn formula(edit rng: Rng) -> Formula {
-  match rng.below(5) {
-    0 => :times(:fact(fact_name(edit rng)), :fact(fact_name(edit rng)))
-    1 => :minus(:fixed(rng.below(9)), :fact(fact_name(edit rng)))
-    else => :fixed(rng.below(20) - 5)
+// Mostly a small number, so that it often lands on a condition's limit or is a divisor of 0.
+fn number(edit rng: Rng) -> Int {
+  if rng.below(20) == 0 { extremes[rng.below(extremes.size)] } else { rng.below(4) }
+}
+
+// A value of the fact's usual kind, or now and then of another fact's.
+fn value_for(edit rng: Rng, name: Str) -> Value {
+  like: Text = if rng.below(60) == 0 { fact_name(edit rng) } else { name }
+  match like {
+    "city" => :text(cities[rng.below(cities.size)])
+    "member" => :flag(rng.below(2) == 0)
+    else => :number(number(edit rng))
+  }
+}
+
+fn condition(edit rng: Rng) -> Condition {
+  kind = rng.below(9)
+  fact = if kind < 4 { number_name(edit rng) } else { fact_name(edit rng) }
+  choices = List.filled_by(rng.below(3), _ => value_for(edit rng, fact))
+  check: Check = match kind {
+    0 => :below(number(edit rng))
+    1 => :at_most(number(edit rng))
+    2 => :at_least(number(edit rng))
+    3 => :above(number(edit rng))
+    4 => :equals(value_for(edit rng, fact))
+    5 => :one_of(choices)
+    6 => :none_of(choices)
+    7 => :given
+    else => :missing
+  }
+
+  Condition { fact, check }
+}
+
+fn formula(edit rng: Rng, depth: Int) -> Formula {
+  if depth == 0 or rng.below(2) == 0 {
+    return match rng.below(5) {
+      0 | 1 => :fact(number_name(edit rng))
+      2 => :fixed(number(edit rng))
+      else => :fixed(rng.below(20) - 5)
+    }
+  }
+
+  a = formula(edit rng, depth - 1)
+  b = formula(edit rng, depth - 1)
+  match rng.below(6) {
+    0 => :plus(a, b)
+    1 => :minus(a, b)
+    2 => :times(a, b)
+    3 => :divided(a, b, Round.all[rng.below(Round.all.size)])
+    4 => :lesser(a, b)
+    else => :greater(a, b)
   }
 }

@@ -1,7 +1,7 @@
 // A slow, plain version of the package, which uses its types and none of its functions. It builds
 // each mixture as a version of its own, and walks through every order.
 
-import why_changed { Change, Formula, Row, Section, Value, Version }
+import why_changed { Change, Condition, Flaw, Formula, NoAmount, Row, Section, Value, Version }
 
 fn rows_of(version: Version, section: Str) -> List<Row> {
   version.sections.filter(found => found.name == section).flat_map(found => found.rows)
@@ -63,41 +63,98 @@ fn mixed_rows(section: Str, was: [Row], now: [Row], happened: [Change]) -> List<
   })
 }
 
-pub data NoAnswer {}
-
 fn number(version: Version, fact: Str) -> Int {
-  some(:number(found)) = version.facts.get(fact) else fail NoAnswer {}
-  found
-}
-
-fn matches(version: Version, row: Row) -> Bool {
-  row.when.all(condition => match condition.check {
-    :given => version.facts.has(condition.fact)
-    :missing => not version.facts.has(condition.fact)
-    :below(limit) => number(version, condition.fact) < limit
-    :at_least(limit) => number(version, condition.fact) >= limit
-    else => panic("no other check is drawn")
-  })
-}
-
-fn value(version: Version, formula: Formula) -> Int {
-  match formula {
-    :fixed(amount) => amount
-    :fact(name) => number(version, name)
-    :minus(a, b) => value(version, a) - value(version, b)
-    :times(a, b) => value(version, a) * value(version, b)
-    else => panic("no other formula is drawn")
+  match version.facts.get(fact) {
+    some(:number(found)) => found
+    some(_) => fail Flaw.wrong_kind(fact)
+    none => fail Flaw.missing_fact(fact)
   }
 }
 
-pub fn row_in_use(version: Version, section: Str) -> Row? {
-  rows_of(version, section).first_where(row => matches(version, row))
+fn kind(value: Value) -> Str {
+  match value {
+    :number(_) => "number"
+    :text(_) => "text"
+    :flag(_) => "flag"
+  }
 }
 
-pub fn amount(version: Version) -> Int {
-  version.sections
-    .filter_map(section => row_in_use(version, section.name))
-    .sum(row => value(version, row.amount))
+fn count_equal(version: Version, fact: Str, choices: [Value]) -> Int {
+  found = version.facts.get(fact) else fail Flaw.missing_fact(fact)
+  if not choices.all(choice => kind(choice) == kind(found)) { fail Flaw.wrong_kind(fact) }
+  choices.count(choice => choice == found)
+}
+
+fn holds(version: Version, condition: Condition) -> Bool {
+  fact = condition.fact
+  match condition.check {
+    :equals(wanted) => count_equal(version, fact, [wanted]) == 1
+    :one_of(wanted) => count_equal(version, fact, wanted) > 0
+    :none_of(unwanted) => count_equal(version, fact, unwanted) == 0
+    :below(limit) => number(version, fact) < limit
+    :at_most(limit) => not (number(version, fact) > limit)
+    :at_least(limit) => not (number(version, fact) < limit)
+    :above(limit) => number(version, fact) > limit
+    :given => version.facts.has(fact)
+    :missing => not version.facts.has(fact)
+  }
+}
+
+fn quotient(dividend: i128, divisor: i128, rounding: Round) -> i128 {
+  if divisor == 0 { fail Flaw.division_by_zero }
+  is_negative = (dividend < 0) != (divisor < 0)
+  whole = dividend.abs() / divisor.abs()
+  rest = dividend.abs() % divisor.abs()
+  moves_away_from_zero = match rounding {
+    :up => true
+    :down => false
+    :ceiling => not is_negative
+    :floor => is_negative
+    :half_up => 2 * rest >= divisor.abs()
+    :half_down => 2 * rest > divisor.abs()
+    :half_even => 2 * rest + whole % 2 > divisor.abs()
+  }
+
+  size = if rest > 0 and moves_away_from_zero { whole + 1 } else { whole }
+  if is_negative { -size } else { size }
+}
+
+// Each step is worked out exactly, and then has to fit in an Int.
+fn value(version: Version, formula: Formula) -> i128 {
+  exact: i128 = match formula {
+    :fixed(amount) => amount
+    :fact(name) => number(version, name)
+    :plus(a, b) => value(version, a) + value(version, b)
+    :minus(a, b) => value(version, a) - value(version, b)
+    :times(a, b) => value(version, a) * value(version, b)
+    :divided(a, b, rounding) => quotient(value(version, a), value(version, b), rounding)
+    :lesser(a, b) => [value(version, a), value(version, b)].sorted()[0]
+    :greater(a, b) => [value(version, a), value(version, b)].sorted()[1]
+  }
+
+  if Int.of(exact) is none { fail Flaw.overflow }
+  exact
+}
+
+pub fn row_in_use(version: Version, section: Str) -> Row? {
+  rows_of(version, section).first_where(row => {
+    row.when.all(condition => holds(version, condition)) catch flaw {
+      fail NoAmount.flawed_row(section, row.name, flaw)
+    }
+  })
+}
+
+pub fn amount(version: Version) -> i128 {
+  var total = i128(0)
+  for section in version.sections {
+    row = row_in_use(version, section.name) else continue
+    total += value(version, row.amount) catch flaw {
+      fail NoAmount.flawed_row(section.name, row.name, flaw)
+    }
+  }
+
+  if Int.of(total) is none { fail NoAmount.total_overflow }
+  total
 }
 
 // Lists every order of the positions below `count`.
