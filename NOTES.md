@@ -29,8 +29,9 @@
 - A row's conditions are tried in order, until one doesn't hold. A row that's never reached may lack
   its facts.
 - Comparing a fact with a value of another kind is refused, and texts are compared byte for byte.
-- Shares are listed with the facts first, and then section by section. A group stands where its
-  first change would have.
+- Shares are listed with the facts first, and then section by section, with a section's order after
+  its rows. Facts, sections and rows go in the old version's order, followed by those that are new.
+  A group stands where its first change would have.
 - A group may list changes that didn't happen, and is left out if none of them did.
 - Rounding is by the largest remainder, and a tie goes to the share that's listed first.
 - A switch between two rows that yield the same amount is listed. A new amount for a row that stays

@@ -16,12 +16,12 @@ fn after_only(drawn: Comparison, causes: [Cause]) -> Version {
 }
 
 fn check_changes(drawn: Comparison, explanation: Explanation) {
-  listed = explanation.shares.flat_map(share => share.changes)
-  all = model.differences(drawn.before, drawn.after)
-  expect Set.of(listed) == all and listed.size == all.size
+  all = model.differences(drawn.before, drawn.after).keys()
+  causes = Set.of(all.map(change => cause_of(drawn, change))).keys()
+  expect explanation.shares.map(share => share.cause) == causes
   for share in explanation.shares {
-    expect not share.changes.is_empty()
-    expect share.changes.all(change => cause_of(drawn, change) == share.cause)
+    expect share.changes == all.filter(change => cause_of(drawn, change) == share.cause)
+    expect explanation.share_of(share.cause) == share
   }
 }
 
@@ -41,6 +41,7 @@ fn check_shares(drawn: Comparison, explanation: Explanation) {
   expect explanation.orders == orders.size
   expect explanation.shares.map(share => share.exact)
     == totals.map(total => Fraction(total, orders.size))
+  expect explanation.shares.map(share => share.rounded) == model.rounded(totals, orders.size)
 }
 
 fn check_switches(drawn: Comparison, explanation: Explanation) {

@@ -17,6 +17,7 @@ fn section_names(before: Version, after: Version) -> Set<Text> {
   Set.of((before.sections + after.sections).map(section => section.name))
 }
 
+// Lists the facts, and then each section's rows and its order, with what's old before what's new.
 pub fn differences(before: Version, after: Version) -> Set<Change> {
   var found = Set<Change>()
   for name in before.facts.keys() + after.facts.keys() {
@@ -26,10 +27,11 @@ pub fn differences(before: Version, after: Version) -> Set<Change> {
   for section in section_names(before, after) {
     was = rows_of(before, section)
     now = rows_of(after, section)
-    if names_in_both(was, now) != names_in_both(now, was) { found.add(:order(section)) }
     for row in was + now {
       if named(was, row.name) != named(now, row.name) { found.add(:row(section, row.name)) }
     }
+
+    if names_in_both(was, now) != names_in_both(now, was) { found.add(:order(section)) }
   }
 
   found
@@ -155,6 +157,17 @@ pub fn amount(version: Version) -> i128 {
 
   if Int.of(total) is none { fail NoAmount.total_overflow }
   total
+}
+
+// Rounds each total over `orders` down, and then up if few enough others have a better claim.
+pub fn rounded(totals: [i128], orders: Int) -> List<i128> {
+  remainders = totals.map(total => (total % orders + orders) % orders)
+  spare = remainders.sum() / orders
+  List.filled_by(totals.size, at => {
+    ahead = remainders[..at].count(other => other >= remainders[at])
+      + remainders[at..].count(other => other > remainders[at])
+    (totals[at] - remainders[at]) / orders + if ahead < spare { 1 } else { 0 }
+  })
 }
 
 // Lists every order of the positions below `count`.
