@@ -38,10 +38,14 @@ fn check_shares(drawn: Comparison, explanation: Explanation) {
     for step, at in order { totals[at] += amounts[step + 1] - amounts[step] }
   }
 
-  expect explanation.orders == orders.size
+  check_totals(explanation, totals, orders.size)
+}
+
+fn check_totals(explanation: Explanation, totals: [i128], orders: Int) {
+  expect explanation.orders == orders
   expect explanation.shares.map(share => share.exact)
-    == totals.map(total => Fraction(total, orders.size))
-  expect explanation.shares.map(share => share.rounded) == model.rounded(totals, orders.size)
+    == totals.map(total => Fraction(total, orders))
+  expect explanation.shares.map(share => share.rounded) == model.rounded(totals, orders)
 }
 
 fn check_switches(drawn: Comparison, explanation: Explanation) {
@@ -125,6 +129,61 @@ test "an explanation or a refusal is what the model gives" (seed: u64) {
     check_shares(drawn, explanation)
     check_switches(drawn, explanation)
     check_together(drawn, explanation)
+  }
+}
+
+// Counts the orders by the set that a cause comes after, since there are too many to walk through.
+fn totals_by_sets(drawn: Comparison, causes: [Cause]) -> List<i128> {
+  amounts = Map.of(subsets(causes), set => (set, model.amount(after_only(drawn, set))))
+  var totals = List.filled(causes.size, i128(0))
+  for set, amount in amounts {
+    for at, cause in causes {
+      if not set.has(cause) { continue }
+      earlier = set.filter(other => other != cause)
+      orders = model.factorial(earlier.size) * model.factorial(causes.size - set.size)
+      totals[at] += (amount - amounts[earlier]) * orders
+    }
+  }
+
+  totals
+}
+
+test "each of up to ten causes gets its own share" (seed: u64) {
+  set_time_limit(120s)
+  var rng = random.new(seed)
+  for _ in 0..3 {
+    drawn = drawing.busy_comparison(edit rng)
+    explanation = explain(drawn.before, drawn.after, drawn.groups) catch refusal {
+      check_refusal(drawn, refusal)
+      continue
+    }
+
+    check_changes(drawn, explanation)
+    totals = totals_by_sets(drawn, explanation.shares.map(share => share.cause))
+    check_totals(explanation, totals, model.factorial(totals.size))
+  }
+}
+
+test "facts that no row reads get nothing, and leave the rest as it was" (seed: u64) {
+  set_time_limit(120s)
+  var rng = random.new(seed)
+  drawn = drawing.busy_comparison(edit rng)
+  plain = explain(drawn.before, drawn.after, drawn.groups) catch _ { return }
+
+  // They're listed among the other facts, so they move the rows' causes to the highest positions.
+  var before = drawn.before
+  idle = List.filled_by(13 - plain.shares.size, at => "idle{at}")
+  for name in idle { before.facts[name] = :flag(true) }
+  padded = explain(before, drawn.after, drawn.groups)
+
+  expect padded.shares.size == 13
+  expect padded.shares.filter(share => plain.share_of(share.cause) is not none) == plain.shares
+  expect padded.together().list() == plain.together().list()
+  for name in idle {
+    expect padded.share_of(:change(:fact(name))) is some(share)
+      and share.exact == Fraction(0)
+      and share.rounded == 0
+      and share.switches == []
   }
 }
 

@@ -12,21 +12,36 @@ const extremes: List<Int> = [Int.max_value(), Int.min_value(), 1 << 62, 1 << 32,
 
 pub data Comparison { before: Version, after: Version, groups: List<Group> }
 
+// At most three changes stay out of the groups, so that there are few orders to walk through.
 pub fn comparison(edit rng: Rng) -> Comparison {
+  alterations = 1 + rng.below(7)
+  (before, after) = versions(edit rng, alterations)
+  grouped(edit rng, before, after, 3)
+}
+
+// Has up to ten causes, which is too many to walk through every order.
+pub fn busy_comparison(edit rng: Rng) -> Comparison {
+  alterations = 10 + rng.below(10)
+  (before, after) = versions(edit rng, alterations)
+  grouped(edit rng, before, after, 8)
+}
+
+fn versions(edit rng: Rng, alterations: Int) -> (Version, Version) {
   var before = Version { facts: Map(), sections: [] }
   for name in fact_names { before.facts[name] = value_for(edit rng, name) }
   for _ in 0..rng.below(10) { set_row(edit rng, edit before) }
 
   var after = before
-  for _ in 0..1 + rng.below(7) { alter(edit rng, edit after) }
-  if rng.below(2) == 0 { swap(edit before, edit after) }
+  for _ in 0..alterations { alter(edit rng, edit after) }
+  if rng.below(2) == 0 { (after, before) } else { (before, after) }
+}
 
-  // At most three changes stay out of the groups, so that there are few orders to walk through.
+fn grouped(edit rng: Rng, before: Version, after: Version, most_alone: Int) -> Comparison {
   var happened = model.differences(before, after).keys()
   rng.shuffle(edit happened)
   var groups: List<Group> = [Group { name: "g", changes: [] }, Group { name: "h", changes: [] }]
   for at, change in happened {
-    if at >= 3 or rng.below(6) == 0 { groups[rng.below(2)].changes.push(change) }
+    if at >= most_alone or rng.below(6) == 0 { groups[rng.below(2)].changes.push(change) }
   }
 
   Comparison { before, after, groups }

@@ -170,6 +170,10 @@ pub fn rounded(totals: [i128], orders: Int) -> List<i128> {
   })
 }
 
+pub fn factorial(n: Int) -> Int {
+  if n == 0 { 1 } else { n * factorial(n - 1) }
+}
+
 // Lists every order of the positions below `count`.
 pub fn all_orders(count: Int) -> List<List<Int>> {
   if count == 0 { return [[]] }
