@@ -2,7 +2,7 @@
 
 import arrays
 import why_changed { Condition, Explanation, Formula, Fraction, Row, Section, Value, Version }
-import why_changed { max_causes }
+import why_changed { Cause, Change, Group, Switch, max_causes }
 
 data Wrong { check: Text }
 
@@ -24,6 +24,31 @@ fn explain_all(shape: Str, sections: [Section]) -> Explanation {
   explanation
 }
 
+fn has(mixture: Int, cause: Int) -> Bool { (mixture >> cause) & 1 == 1 }
+
+// Works out the shares from the amount for each mixture, in which bit 0 stands for the first cause.
+// A cause is as likely to have one number of others before it as another, so its share is the mean
+// of its mean effects after each number.
+fn confirm_shares(shape: Str, explanation: Explanation, amount_in: fn(Int) -> Int) {
+  amounts = List.filled_by(1 << max_causes, mixture => amount_in(mixture))
+  for cause, share in explanation.shares {
+    var effects = [i128(0); max_causes], sets = [0; max_causes]
+    for earlier, amount in amounts {
+      if has(earlier, cause) { continue }
+      effects[earlier.count_ones()] += amounts[earlier + (1 << cause)] - amount
+      sets[earlier.count_ones()] += 1
+    }
+
+    common = 232_792_560  // This is a multiple of 20 times each of `sets`.
+    var total = i128(0)
+    for size in 0..max_causes { total += effects[size] * (common / max_causes / sets[size]) }
+    confirm("{shape}: {share.cause} has its own share", share.exact == Fraction(total, common))
+  }
+
+  shares = Set.of(explanation.shares.map(share => "{share.exact}"))
+  confirm("{shape}: no two shares could be swapped unnoticed", shares.size == max_causes)
+}
+
 fn is_set(fact: Int) -> Condition { Condition { fact: "f{fact % max_causes}", check: :above(0) } }
 
 // Each section pays 3 for a run of three facts.
@@ -40,13 +65,17 @@ fn many_sections() {
 
 // Every row matches somewhere, and the section depends on every fact.
 fn many_rows() {
+  needs = List.filled_by(1000, at => [at, at + 1 + at / 20 % 7, at + 8 + at / 140])
   rows = List.filled_by(1000, at => {
-    when = [is_set(at), is_set(at + 1 + at / 20 % 7), is_set(at + 8 + at / 140)]
-    Row { name: "r{at}", when, amount: :fixed(at + 20) }
+    Row { name: "r{at}", when: needs[at].map(is_set), amount: :fixed(at + 20) }
   })
 
   explanation = explain_all("1,000 rows", [Section { name: "s", rows }])
   confirm("the first row is used at last", explanation.shares.sum(share => share.rounded) == 20)
+  confirm_shares("1,000 rows", explanation, mixture => {
+    row = needs.find_where(facts => facts.all(fact => has(mixture, fact % max_causes)))
+    if row is some(at) { at + 20 } else { 0 }
+  })
 }
 
 // Any ten of the facts are needed, which makes a great many sets that matter only together.
@@ -60,8 +89,62 @@ fn any_half() {
   confirm("every ten are listed", explanation.together().count() == 184_756)
 }
 
+// Six facts, a group of two more, ten edited rates, a removed row, an added one and a new order.
+fn every_kind() {
+  [before, after] = arrays.map([0, 1], now => {
+    facts = Map.of_pairs(List.filled_by(8, at => ("f{at}", Value.number(now * (at + 1)))))
+    rates = List.filled_by(10, at => {
+      amount = Formula.times(:fact("f{at % 8}"), :fixed(3 + now * (at + 1) * (at + 1)))
+      Section { name: "s{at}", rows: [Row { name: "rate", amount }] }
+    })
+
+    high = Row { name: "high", when: [is_set(0)], amount: :fixed(7000) }
+    low = Row { name: "low", when: [is_set(7)], amount: :fixed(300) }
+    gone = Row { name: "gone", amount: :fixed(50) }
+    come = Row { name: "come", when: [is_set(3)], amount: :fixed(900) }
+    rows: List<Row> = if now == 0 { [high, low, gone] } else { [come, low, high] }
+    Version { facts, sections: rates + [Section { name: "bonus", rows }] }
+  })
+
+  pair = Group { name: "pair", changes: [:fact("f7"), :fact("f6")] }
+  explanation = why_changed.explain(before, after, [pair])
+  causes = List.filled_by(6, at => Cause.change(:fact("f{at}")))
+    + [Cause.group("pair")]
+    + List.filled_by(10, at => Cause.change(:row("s{at}", "rate")))
+    + [Change.row("bonus", "gone"), :row("bonus", "come"), :order("bonus")].map(Cause.change)
+  confirm("the causes are in order", explanation.shares.map(share => share.cause) == causes)
+
+  confirm_shares("every kind of cause", explanation, mixture => {
+    var total = 0
+    for at in 0..10 {
+      fact = if has(mixture, min(at % 8, 6)) { at % 8 + 1 } else { 0 }
+      total += fact * if has(mixture, 7 + at) { 3 + (at + 1) * (at + 1) } else { 3 }
+    }
+
+    if has(mixture, 18) and has(mixture, 3) { return total + 900 }
+
+    // In the new order, the row that's yet to be removed moves up along with the one above it.
+    if has(mixture, 19) and has(mixture, 6) { return total + 300 }
+    if has(mixture, 19) and not has(mixture, 17) { return total + 50 }
+    if has(mixture, 0) { return total + 7000 }
+    if has(mixture, 6) { return total + 300 }
+    if has(mixture, 17) { total } else { total + 50 }
+  })
+
+  // The new order displaces "high" if it comes after f0, and not after both f3 and the added row.
+  // It brings in "low" if it's after the pair (1/3 - 1/5), or else "gone" if that's still
+  // there (1/12 - 1/60).
+  switches = [
+    Switch { section: "bonus", from: "high", to: "gone", how_often: Fraction(1, 15) },
+    Switch { section: "bonus", from: "high", to: "low", how_often: Fraction(2, 15) },
+  ]
+
+  confirm("the last cause has its own switches", explanation.shares[19].switches == switches)
+}
+
 fn main() {
   many_sections()
   many_rows()
   any_half()
+  every_kind()
 }
