@@ -74,7 +74,14 @@ pub fn divide(gathered: [MapEntry<Cause, List<Change>>], outcomes: Outcomes) -> 
 
   claim result.old_amount == amounts[0] and result.new_amount == amounts[amounts.size - 1]
   claim result.shares.size == gathered.size
-  claim every at, share in result.shares { share.cause == gathered[at].key }
+  claim every at, share in result.shares {
+    share.cause == gathered[at].key and share.changes == gathered[at].value
+  }
+
+  claim result.orders == shapley.all_orders(gathered.size).size
+  claim every at, share in result.shares {
+    share.exact.in_units_of(result.orders) == shapley.total_over_orders(amounts, gathered.size, at)
+  }
 
   claim every at, share in result.shares {
     if shapley.never_matters(amounts, at) { share.exact.numerator == 0 and share.rounded == 0 }

@@ -3,7 +3,7 @@
 // A cause is a change, or a group of changes that happen as one. Here it's only a position, and
 // `amounts[mixture]` is the amount once just the causes in that mixture have happened.
 
-part proofs/shapley
+part proofs/shapley, proofs/orders
 
 // The orders of more causes than this can't be counted in an Int.
 pub const max_causes = 20
@@ -37,8 +37,9 @@ const factorials: List<Int> = List.filled_by(max_causes + 1, n => {
 
 // The number of orders in which `count` causes can happen.
 pub fn orders(count: Count) -> Int {
-  claim result == factorial(count)
+  claim result == factorial(count), result == all_orders(count).size
 
+  proof continuations_are_counted(count, 0, count)
   factorials[count]
 }
 
@@ -71,6 +72,7 @@ pub fn total_effect(amounts: [Int], count: Count, cause: Position) -> i128 {
 pub fn total_effects(amounts: [Int], count: Count) -> List<i128> {
   require amounts.size == 1 << count
   claim result.size == count
+  claim every cause in 0..count { result[cause] == total_over_orders(amounts, count, cause) }
 
   // The shares add up to the difference between the last amount and the first.
   claim result.sum() == (amounts[amounts.size - 1] - amounts[0]) * factorial(count)
@@ -87,6 +89,10 @@ pub fn total_effects(amounts: [Int], count: Count) -> List<i128> {
 
   totals = List.filled_by(count, cause => total_effect(amounts, count, cause))
   prove every cause in 0..count { totals[cause] == exact_total(amounts, count, cause) }
+  prove every cause in 0..count { totals[cause] == total_over_orders(amounts, count, cause) } by {
+    weights_count_orders(amounts, count, cause)
+  }
+
   proof totals_add_up(amounts, count)
   prove every cause in 0..count {
     if never_matters(amounts, cause) { totals[cause] == 0 }
@@ -109,6 +115,34 @@ pub spec fn factorial(n: Int) -> Int {
   claim result >= 1
 
   if n <= 0 { 1 } else { n * factorial(n - 1) }
+}
+
+// Every order in which the causes could happen.
+pub spec fn all_orders(count: Int) -> [List<Int>] { continuations(count, 0, count) }
+
+// Every way for `steps` more causes to happen, one by one, after those in the mixture.
+spec fn continuations(count: Int, mixture: Int, steps: Int) -> [List<Int>] {
+  decreases steps
+
+  if steps <= 0 { return [[]] }
+  range_list(0, count).flat_map(next => {
+    if contains(mixture, next) { return [] }
+    continuations(count, flip(mixture, next), steps - 1).map(rest => [next] + rest)
+  })
+}
+
+// How far the cause moves the amount, if the causes go on from the mixture in this order.
+spec fn effect_in(amounts: [Int], mixture: Int, order: [Int], cause: Int) -> Int {
+  next = order.first() else return 0
+  if next == cause {
+    return amount_at(amounts, flip(mixture, next)) - amount_at(amounts, mixture)
+  }
+
+  effect_in(amounts, flip(mixture, next), order[1..], cause)
+}
+
+pub spec fn total_over_orders(amounts: [Int], count: Int, cause: Int) -> Int {
+  all_orders(count).sum(order => effect_in(amounts, 0, order, cause))
 }
 
 // Whatever else has happened, the cause leaves the amount as it was.
