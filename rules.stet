@@ -1,5 +1,7 @@
 // Facts, tables of rules, and the amount that a table yields for some facts.
 
+import ./meaning { Facts }
+
 // A number is whole, so count money in cents, and a rate in hundredths of a percent or the like.
 pub type Value = number(Int) | text(Text) | flag(Bool)
 
@@ -71,14 +73,25 @@ NoAmount is Shown {
 
 // Returns what the table yields for the facts.
 pub fn Version.amount(self) -> Int fails NoAmount {
+  claim meaning.amount(self) == if succeeds { result } else { none }
+
   @check_names()
+  spec verdicts = @sections.map(section => meaning.verdict(section.rows, SpecMap.of(@facts)))
   var total = i128(0)
-  for section in @sections { total += section.amount(@facts) }
+  for at, section in @sections {
+    invariant not verdicts[..at].has(:flawed) and total == verdicts[..at].sum(done => done.amount())
+
+    prove verdicts[at] == meaning.verdict(section.rows, SpecMap.of(@facts))
+    total += section.amount(@facts)
+  }
+
   Int.of(total) else fail NoAmount.total_overflow
 }
 
 // Two versions are compared by the names of their sections and rows, so those have to be unique.
 fn Version.check_names(self) fails NoAmount {
+  claim succeeds == meaning.has_unique_names(self)
+
   if first_repeat(@sections.map(section => section.name)) is some(name) {
     fail NoAmount.duplicate_section(name)
   }
@@ -91,8 +104,13 @@ fn Version.check_names(self) fails NoAmount {
 }
 
 internal fn first_repeat(names: [Text]) -> Text? {
+  claim (result is none) == names.all_distinct(name => name)
+
   var seen = Set<Text>()
-  for name in names {
+  for at, name in names {
+    invariant every other: Text { seen.has(other) == names[..at].has(other) }
+    invariant names[..at].all_distinct(earlier => earlier)
+
     if seen.has(name) { return name }
     seen.add(name)
   }
@@ -101,9 +119,16 @@ internal fn first_repeat(names: [Text]) -> Text? {
 }
 
 fn Section.amount(self, facts: Map<Text, Value>) -> Int fails NoAmount {
-  for row in @rows {
+  spec known = SpecMap.of(facts)
+  claim fails == (meaning.verdict(@rows, known) is :flawed)
+  claim if succeeds { result == meaning.verdict(@rows, known).amount() }
+
+  for at, row in @rows {
+    invariant meaning.verdict(@rows[..at], known) is :no_match
+
+    proof meaning.rows_stop(@rows, at + 1, known)
     {
-      if row.when.all(condition => condition.holds(facts.get(condition.fact))) {
+      if row.matches(facts) {
         return row.amount.evaluate(name => number_of(name, facts.get(name)))
       }
     } catch flaw {
@@ -114,8 +139,23 @@ fn Section.amount(self, facts: Map<Text, Value>) -> Int fails NoAmount {
   0
 }
 
+fn Row.matches(self, facts: Map<Text, Value>) -> Bool fails Flaw {
+  claim meaning.all_hold(@when, SpecMap.of(facts)) == if succeeds { result } else { none }
+
+  for at, condition in @when {
+    invariant meaning.all_hold(@when[..at], SpecMap.of(facts)) == true
+
+    proof meaning.conditions_stop(@when, at + 1, SpecMap.of(facts))
+    if not condition.holds(facts.get(condition.fact)) { return false }
+  }
+
+  true
+}
+
 // Says whether the condition holds when its fact has this value, or none.
 internal fn Condition.holds(self, value: read Value?) -> Bool fails Flaw {
+  claim meaning.passes(value, @check) == if succeeds { result } else { none }
+
   match @check {
     :equals(wanted) => is_among(@fact, value, [wanted])
     :one_of(wanted) => is_among(@fact, value, wanted)
@@ -131,6 +171,8 @@ internal fn Condition.holds(self, value: read Value?) -> Bool fails Flaw {
 
 // Comparing different kinds is refused, or the text "3" would quietly fail to match the number 3.
 fn is_among(fact: Str, value: read Value?, choices: [Value]) -> Bool fails Flaw {
+  claim meaning.is_one_of(value, choices) == if succeeds { result } else { none }
+
   found = value else fail Flaw.missing_fact(fact)
   if choices.any(choice => not is_same_kind(choice, found)) { fail Flaw.wrong_kind(fact) }
   choices.has(found)
@@ -148,6 +190,14 @@ internal fn number_of(fact: Str, value: read Value?) -> Int fails Flaw {
 
 // Works out the formula, and calls `lookup` for the value of each fact that it names.
 internal fn Formula.evaluate(self, lookup: fn(Str) -> Int fails Flaw) -> Int fails Flaw {
+  claim every facts: Facts {
+    if every name: Text {
+      meaning.number(facts.get(name)) == ((lookup(name)) catch _ { none })
+    } {
+      meaning.value_of(self, facts) == if succeeds { result } else { none }
+    }
+  }
+
   amount: Int? = match self {
     :fixed(number) => number
     :fact(name) => lookup(name)
