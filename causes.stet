@@ -29,27 +29,88 @@ GroupError is Shown {
   }
 }
 
+// The group that lists the change, or else the change by itself.
+pub spec fn cause_of(change: Change, groups: [Group]) -> Cause {
+  if groups.first_where(group => group.changes.has(change)) is some(group) {
+    :group(group.name)
+  } else {
+    :change(change)
+  }
+}
+
+// No two groups share a name or a change.
+pub spec fn are_apart(groups: [Group]) -> Bool {
+  every b in 0..groups.size {
+    every a in 0..b {
+      groups[a].name != groups[b].name
+        and every change in groups[b].changes { not groups[a].changes.has(change) }
+    }
+  }
+}
+
 // Returns each cause with its changes. A group stands where its first change would have, and is
 // left out if it has none.
 pub fn gather(happened: [Change], groups: [Group]) -> Map<Cause, List<Change>> fails GroupError {
+  claim succeeds == are_apart(groups)
+  claim if succeeds {
+    every change in happened { result.has(cause_of(change, groups)) }
+  }
+
+  claim if succeeds {
+    every cause, members in result {
+      members.size > 0 and members == happened.filter(change => cause_of(change, groups) == cause)
+    }
+  }
+
   owners = group_of_each(groups)
   var gathered = Map<Cause, List<Change>>()
-  for change in happened {
+  for at, change in happened {
+    invariant every cause: Cause {
+      (gathered.get(cause) else [])
+        == happened[..at].filter(done => cause_of(done, groups) == cause)
+    }
+
+    invariant every _, members in gathered { members.size > 0 }
+    invariant every done in happened[..at] { gathered.has(cause_of(done, groups)) }
+
     cause: Cause = if owners.get(change) is some(name) { :group(name) } else { :change(change) }
+    prove cause == cause_of(change, groups)
     gathered.get_or_insert(cause, []).push(change)
   }
 
   gathered
 }
 
+spec fn owner(change: Change, groups: [Group]) -> Text? {
+  if groups.first_where(group => group.changes.has(change)) is some(group) {
+    group.name
+  } else {
+    none
+  }
+}
+
 fn group_of_each(groups: [Group]) -> Map<Change, Text> fails GroupError {
+  claim succeeds == are_apart(groups)
+  claim if succeeds {
+    every change: Change { result.get(change) == owner(change, groups) }
+  }
+
   if rules.first_repeat(groups.map(group => group.name)) is some(name) {
     fail GroupError.duplicate_name(name)
   }
 
   var owners = Map<Change, Text>()
-  for group in groups {
-    for change in group.changes {
+  for at, group in groups {
+    invariant are_apart(groups[..at])
+    invariant every change: Change { owners.get(change) == owner(change, groups[..at]) }
+
+    for done, change in group.changes {
+      invariant every earlier in group.changes[..done] { owner(earlier, groups[..at]) is none }
+      invariant every other: Change {
+        owners.get(other)
+          == if group.changes[..done].has(other) { group.name } else { owner(other, groups[..at]) }
+      }
+
       if owners.get_or_insert(change, group.name) != group.name {
         fail GroupError.in_two_groups(change)
       }

@@ -1,5 +1,9 @@
 // Finds what differs between two versions.
 
+part proofs/changes
+
+import ./meaning
+import ./mixing
 import ./rules { Row, Version }
 
 pub type Change =
@@ -20,42 +24,136 @@ Change is Shown {
 // A section's rows in each version, by name and in order. A version that lacks it has no rows.
 pub data SectionPair { before: Map<Text, Row> = Map(), after: Map<Text, Row> = Map() }
 
+pub spec fn keys_of<T: Copy>(map: Map<Text, T>) -> [Text] {
+  map.entry_list().map(entry => entry.key)
+}
+
+// The map has just these rows, in this order.
+pub spec fn is_index_of(map: Map<Text, Row>, rows: [Row]) -> Bool {
+  keys_of(map) == mixing.names(rows)
+    and every name: Text { map.get(name) == mixing.named(rows, name) }
+}
+
+pub spec fn SectionPair.is_of(self, before: Version, after: Version, section: Text) -> Bool {
+  is_index_of(@before, mixing.rows_of(before, section))
+    and is_index_of(@after, mixing.rows_of(after, section))
+}
+
 // Lists the changed facts, and then each section's changes. The names in each version have to be
 // unique, which `Version.amount` checks.
 pub fn between(before: Version, after: Version) -> List<Change> {
-  var found = differing_keys(before.facts, after.facts).map(name => Change.fact(name))
-  for section, pair in paired_sections(before, after) {
-    for row in differing_keys(pair.before, pair.after) { found.push(:row(section, row)) }
-    if shared_keys(pair.before, pair.after) != shared_keys(pair.after, pair.before) {
-      found.push(:order(section))
+  proved require meaning.has_unique_names(before), meaning.has_unique_names(after)
+  claim every change: Change {
+    result.count_of(change) == if mixing.differs(before, after, change) { 1 } else { 0 }
+  }
+
+  facts = differing_keys(before.facts, after.facts)
+  var found = facts.map(name => Change.fact(name))
+  prove every change: Change {
+    found.count_of(change) == if change is :fact(name) { facts.count_of(name) } else { 0 }
+  } by {
+    only_facts(facts, change)
+  }
+
+  pairs = paired_sections(before, after)
+  proof keys_are_listed_once(pairs)
+  prove every name: Text {
+    pairs.has(name) or (mixing.rows_of(before, name) == [] and mixing.rows_of(after, name) == [])
+  }
+
+  for section, pair in pairs {
+    invariant every change: Change {
+      is_done = match change {
+        :fact(_) => true
+        :row(name, _) | :order(name) => not _rest.has(name)
+      }
+
+      found.count_of(change)
+        == if is_done and mixing.differs(before, after, change) { 1 } else { 0 }
     }
+
+    found.append(pair.changes(section))
   }
 
   found
 }
 
+fn SectionPair.changes(self, section: Text) -> List<Change> {
+  claim every change: Change {
+    is_change = match change {
+      :fact(_) => false
+      :row(name, row) => name == section and @before.get(row) != @after.get(row)
+      :order(name) => name == section
+        and mixing.kept(keys_of(@before), keys_of(@after))
+          != mixing.kept(keys_of(@after), keys_of(@before))
+    }
+
+    result.count_of(change) == if is_change { 1 } else { 0 }
+  }
+
+  var found = differing_keys(@before, @after).map(row => Change.row(section, row))
+  if shared_keys(@before, @after) != shared_keys(@after, @before) { found.push(:order(section)) }
+  found
+}
+
 pub fn paired_sections(before: Version, after: Version) -> Map<Text, SectionPair> {
+  proved require meaning.has_unique_names(before), meaning.has_unique_names(after)
+  claim keys_of(result) == mixing.section_names(before, after)
+  claim every name, pair in result { pair.is_of(before, after, name) }
+
   var pairs = Map<Text, SectionPair>()
-  for section in before.sections {
+  for at, section in before.sections {
+    invariant keys_of(pairs) == mixing.own_sections(before)[..at]
+    invariant every name, pair in pairs {
+      is_index_of(pair.before, mixing.rows_of(before, name)) and is_index_of(pair.after, [])
+    }
+
+    prove mixing.rows_of(before, section.name) == section.rows
     pairs.get_or_insert(section.name, SectionPair {}).before = by_name(section.rows)
   }
 
-  for section in after.sections {
+  for at, section in after.sections {
+    spec done = mixing.own_sections(after)[..at]
+
+    invariant keys_of(pairs)
+      == mixing.own_sections(before)
+        + done.filter(name => not mixing.own_sections(before).has(name))
+    invariant every name, pair in pairs { is_index_of(pair.before, mixing.rows_of(before, name)) }
+    invariant every name, pair in pairs {
+      is_index_of(pair.after, if done.has(name) { mixing.rows_of(after, name) } else { [] })
+    }
+
+    prove mixing.rows_of(after, section.name) == section.rows
     pairs.get_or_insert(section.name, SectionPair {}).after = by_name(section.rows)
   }
 
   pairs
 }
 
-fn by_name(rows: [Row]) -> Map<Text, Row> { Map.of(rows, row => (row.name, row)) }
+fn by_name(rows: [Row]) -> Map<Text, Row> {
+  claim if rows.all_distinct(row => row.name) { is_index_of(result, rows) }
 
-fn differing_keys<T: Equal + Owned>(before: Map<Text, T>, after: Map<Text, T>) -> List<Text> {
+  Map.of(rows, row => (row.name, row))
+}
+
+fn differing_keys<T: Equal + Owned + Copy>(
+  before: Map<Text, T>,
+  after: Map<Text, T>,
+) -> List<Text> {
+  claim every key: Text {
+    result.count_of(key) == if before.get(key) != after.get(key) { 1 } else { 0 }
+  }
+
+  proof keys_are_listed_once(before)
+  proof keys_are_listed_once(after)
   before.keys().filter(key => before.get(key) != after.get(key))
     + after.keys().filter(key => not before.has(key))
 }
 
 // Returns the names that both have, in the order that `leading` has them.
 fn shared_keys(leading: Map<Text, Row>, other: Map<Text, Row>) -> List<Text> {
+  claim result == mixing.kept(keys_of(leading), keys_of(other))
+
   leading.keys().filter(name => other.has(name))
 }
 

@@ -5,6 +5,7 @@
 // whole region of mixtures.
 
 import ./changes { Change, SectionPair }
+import ./meaning
 import ./regions { Region }
 import ./rules { Condition, Flaw, NoAmount, Row, Value, Version }
 import ./shapley { Count, Mixture, Position }
@@ -31,6 +32,7 @@ pub fn evaluate(
   causes: Map<Change, Position>,
   count: Count,
 ) -> Outcomes fails Undefined {
+  proved require meaning.has_unique_names(before), meaning.has_unique_names(after)
   require causes.all((_, position) => position < count)
   claim if succeeds { result.amounts.size == 1 << count }
 
