@@ -163,13 +163,19 @@ fn shared_keys(leading: Map<Text, Row>, other: Map<Text, Row>) -> List<Text> {
 // the shared row that it follows in its own version, and where an added row and a removed one
 // compete for a place, the added one goes first.
 pub fn SectionPair.lineup(self, is_reordered: Bool) -> List<Text> {
+  spec was = keys_of(@before)
+  spec now = keys_of(@after)
+  claim result == mixing.lineup(was, now, is_reordered)
+
   var followers = Map<Text?, List<Text>>()
   add_followers(edit followers, @after, @before)
   add_followers(edit followers, @before, @after)
 
   var names = followers.swap_remove(none) else List<Text>()
   common = if is_reordered { shared_keys(@after, @before) } else { shared_keys(@before, @after) }
-  for name in common {
+  for at, name in common {
+    invariant names == mixing.woven(common[..at], was, now)
+
     names.push(name)
     if followers.get(name) is some(following) { names.extend(following) }
   }
@@ -183,8 +189,22 @@ fn add_followers(
   rows: Map<Text, Row>,
   other: Map<Text, Row>,
 ) {
+  claim every key: Text? {
+    (followers.get(key) else [])
+      == ((old followers).get(key) else []) + mixing.followers(keys_of(rows), keys_of(other), key)
+  }
+
+  proof keys_are_listed_once(other)
   var leader: Text? = none
-  for name, _ in rows {
+  for at, name in rows.keys() {
+    spec above = keys_of(rows)[..at]
+
+    invariant leader == mixing.kept(above, keys_of(other)).last()
+    invariant every key: Text? {
+      (followers.get(key) else [])
+        == ((old followers).get(key) else []) + mixing.followers(above, keys_of(other), key)
+    }
+
     if other.has(name) { leader = name } else { followers.get_or_insert(leader, []).push(name) }
   }
 }
