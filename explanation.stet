@@ -39,7 +39,7 @@ pub type Explanation {
   pub readonly shares: List<Share>,
 
   together_sets: List<Packed>,
-}
+} where shares.size <= shapley.max_causes
   // The shares add up exactly to the difference.
   claim @orders >= 1 and every share in @shares { share.exact.is_in_units_of(@orders) }
   claim @shares.sum(share => share.exact.in_units_of(@orders))
@@ -70,6 +70,7 @@ pub fn Explanation.together(self) -> TogetherSets {
 // Divides the difference among the causes, given the amount for each mixture of them.
 pub fn divide(gathered: [MapEntry<Cause, List<Change>>], outcomes: Outcomes) -> Explanation {
   require gathered.size <= shapley.max_causes, outcomes.amounts.size == 1 << gathered.size
+  require outcomes.switches.size == gathered.size
   spec amounts = outcomes.amounts
 
   claim result.old_amount == amounts[0] and result.new_amount == amounts[amounts.size - 1]
@@ -99,7 +100,7 @@ pub fn divide(gathered: [MapEntry<Cause, List<Change>>], outcomes: Outcomes) -> 
   new_amount = outcomes.amounts[outcomes.amounts.size - 1]
   orders = shapley.orders(gathered.size)
   totals = shapley.total_effects(outcomes.amounts, gathered.size)
-  rounded = rounding.apportion(totals, orders, i128(new_amount) - old_amount)
+  rounded = rounding.apportion(totals, orders)
   shares = List.filled_by(gathered.size, at => {
     Share {
       cause: gathered[at].key,

@@ -34,7 +34,9 @@ pub fn evaluate(
 ) -> Outcomes fails Undefined {
   proved require meaning.has_unique_names(before), meaning.has_unique_names(after)
   require causes.all((_, position) => position < count)
-  claim if succeeds { result.amounts.size == 1 << count }
+  claim if succeeds {
+    result.amounts.size == 1 << count and result.switches.size == count
+  }
 
   var totals = List.filled(1 << count, i128(0))
   var picks: List<Pick?> = List.filled(1 << count, none)

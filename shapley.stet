@@ -3,7 +3,11 @@
 // A cause is a change, or a group of changes that happen as one. Here it's only a position, and
 // `amounts[mixture]` is the amount once just the causes in that mixture have happened.
 
+must not panic
+
 part proofs/shapley, proofs/orders
+
+import arrays
 
 // The orders of more causes than this can't be counted in an Int.
 pub const max_causes = 20
@@ -19,8 +23,27 @@ pub fn has(mixture: Mixture, cause: Position) -> Bool { (mixture >> cause) & 1 =
 // Adds the cause to the mixture, or takes it out if it's there.
 pub fn toggled(mixture: Mixture, cause: Position) -> Mixture { mixture ^ (1 << cause) }
 
+// Adds a cause that the mixture lacks, which makes another mixture of the same `count` causes.
+pub fn with_cause(mixture: Mixture, cause: Position, count: Count) -> Mixture {
+  require mixture < 1 << count, cause < count, not has(mixture, cause)
+  claim result < 1 << count
+
+  toggled(mixture, cause)
+}
+
+// The number of causes in a mixture that lacks at least one of the `count`.
+fn size_without(mixture: Mixture, cause: Position, count: Count) -> Count {
+  require mixture < 1 << count, cause < count, not has(mixture, cause)
+  claim result < count
+  claim result == size_of(mixture)
+
+  mixture.count_ones()
+}
+
 // Picks out the causes that a mixture has.
 pub fn members<Cause: Copy + Owned>(mixture: Mixture, causes: [Cause]) -> List<Cause> {
+  require causes.size <= max_causes
+
   var found = List<Cause>()
   for position, cause in causes {
     if has(mixture, position) { found.push(cause) }
@@ -29,14 +52,22 @@ pub fn members<Cause: Copy + Owned>(mixture: Mixture, causes: [Cause]) -> List<C
   found
 }
 
-const factorials: List<Int> = List.filled_by(max_causes + 1, n => {
+// A number of orders, which is at most 20!.
+pub type Orders = Int where 1 <= it <= 2_432_902_008_176_640_000
+
+const factorials: List<Orders> = List.filled_by(max_causes + 1, n => {
   var product = 1
   for factor in 1..=n { product *= factor }
   product
 })
 
+// By the number of causes, and then the number that came earlier. The rest is only padding.
+const weights: [[Orders; 21]; 21] = arrays.filled_by(count => {
+  arrays.filled_by(earlier => factorials[earlier] * (factorials.get(count - 1 - earlier) else 1))
+})
+
 // The number of orders in which `count` causes can happen.
-pub fn orders(count: Count) -> Int {
+pub fn orders(count: Count) -> Orders {
   claim result == factorial(count), result == all_orders(count).size
 
   proof continuations_are_counted(count, 0, count)
@@ -44,14 +75,17 @@ pub fn orders(count: Count) -> Int {
 }
 
 // The number of those orders in which a cause comes right after a given set of `earlier` others.
-pub fn orders_after(earlier: Count, count: Count) -> Int {
+pub fn orders_after(earlier: Count, count: Count) -> Orders {
   require earlier < count
+  claim result == weight(earlier, count)
 
-  orders(earlier) * orders(count - 1 - earlier)
+  weights[count][earlier]
 }
 
+// A total is at most 20! times 2^64, so it's within this whatever the amounts are.
+const total_limit: i128 = 1 << 126
+
 // Adds up how far a cause moves the amount in each order. Its share is that over `orders(count)`.
-// The total is at most 20! times 2^64, so it fits whatever the amounts are.
 pub fn total_effect(amounts: [Int], count: Count, cause: Position) -> i128 {
   require amounts.size == 1 << count, cause < count
   claim result == exact_total(amounts, count, cause)
@@ -59,10 +93,13 @@ pub fn total_effect(amounts: [Int], count: Count, cause: Position) -> i128 {
   var total = i128(0)
   for mixture in 0..amounts.size {
     invariant total == range_list(0, mixture).sum(m => weighted_effect(amounts, count, cause, m))
+    invariant -total_limit <= total <= total_limit by {
+      totals_are_bounded(amounts, count, cause, mixture)
+    }
 
     if has(mixture, cause) { continue }
-    effect = i128(amounts[toggled(mixture, cause)]) - amounts[mixture]
-    total += effect * orders_after(mixture.count_ones(), count)
+    effect = i128(amounts[with_cause(mixture, cause, count)]) - amounts[mixture]
+    total += effect * orders_after(size_without(mixture, cause, count), count)
   }
 
   total

@@ -1,7 +1,7 @@
 // Finds the causes that matter only together with others.
 
 import ./causes { Cause }
-import ./shapley { Count, Mixture, has, members, toggled }
+import ./shapley { Count, Mixture, has, members }
 
 // Two or more causes, of which some move the amount once the rest have happened, but not alone or
 // with only part of the rest. Causes outside the set are taken not to have happened.
@@ -20,9 +20,12 @@ pub data Packed { causes: Mixture, dependents: Mixture, effect: i128 }
 
 // Unpacks the sets one at a time.
 pub type TogetherSets { causes: List<Cause>, rest: [Packed] }
+  where causes.size <= shapley.max_causes
 
 pub TogetherSets is Iterator {
   fn next(edit self) -> Together? {
+    claim result is none or @rest.size < old @rest.size
+
     set = try @rest.first()
     @rest = @rest[1..]
     Together {
@@ -34,6 +37,8 @@ pub TogetherSets is Iterator {
 }
 
 pub fn unpack(sets: [Packed], take causes: List<Cause>) -> TogetherSets {
+  require causes.size <= shapley.max_causes
+
   TogetherSets { causes, rest: sets }
 }
 
@@ -48,7 +53,7 @@ pub fn find(amounts: [Int], count: Count) -> List<Packed> {
     var in_a_part: Mixture = 0, in_the_whole: Mixture = 0
     for cause in 0..count {
       if not has(mixture, cause) { continue }
-      rest = toggled(mixture, cause)
+      rest = mixture & ~(1 << cause)
       in_a_part |= mattering[rest]
       if amounts[rest] != amount { in_the_whole |= 1 << cause }
     }

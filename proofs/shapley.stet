@@ -196,6 +196,87 @@ proof fn weights_cancel(count: Int, size: Int, amount: Int) {
   prove (count - size) * weight(size, count) == if size == count { 0 } else { both }
 }
 
+// Why a total fits in an i128, even when it's only partly added up.
+
+proof fn totals_are_bounded(amounts: [Int], count: Count, cause: Position, end: Int) {
+  require amounts.size == 1 << count, cause < count, 0 <= end <= amounts.size
+  require every amount in amounts { Int.min_value() <= amount <= Int.max_value() }
+  claim -total_limit
+    <= range_list(0, end).sum(m => weighted_effect(amounts, count, cause, m))
+    <= total_limit
+
+  weights_add_up(count, cause)
+  effects_are_bounded(amounts, count, cause, end)
+  weights_only_grow(count, cause, end, amounts.size)
+  prove factorial(count) <= 2_432_902_008_176_640_000 by { cases count }
+}
+
+spec fn weight_for(count: Int, cause: Int, mixture: Int) -> Int {
+  claim result >= 0
+
+  if contains(mixture, cause) { 0 } else { weight(size_of(mixture), count) }
+}
+
+proof fn effects_are_bounded(amounts: [Int], count: Int, cause: Int, end: Int) {
+  require every amount in amounts { Int.min_value() <= amount <= Int.max_value() }
+
+  limit = (1 << 64) * range_list(0, end).sum(m => weight_for(count, cause, m))
+  claim -limit <= range_list(0, end).sum(m => weighted_effect(amounts, count, cause, m)) <= limit
+
+  if end > 0 {
+    effects_are_bounded(amounts, count, cause, end - 1)
+    most = (1 << 64) * weight_for(count, cause, end - 1)
+    prove -most <= weighted_effect(amounts, count, cause, end - 1) <= most
+  }
+}
+
+proof fn weights_only_grow(count: Int, cause: Int, end: Int, size: Int) {
+  require 0 <= end <= size
+  claim range_list(0, end).sum(m => weight_for(count, cause, m))
+    <= range_list(0, size).sum(m => weight_for(count, cause, m))
+}
+
+// If one cause adds 1 and the others do nothing, its total is just its weights, and is the whole.
+proof fn weights_add_up(count: Count, cause: Position) {
+  require cause < count
+  claim range_list(0, 1 << count).sum(m => weight_for(count, cause, m)) == factorial(count)
+
+  amounts = range_list(0, 1 << count).map(m => if contains(m, cause) { 1 } else { 0 })
+  prove every m in 0..1 << count {
+    weighted_effect(amounts, count, cause, m) == weight_for(count, cause, m)
+  } by {
+    flipping(count, m, cause)
+  }
+
+  sum_same(
+    range_list(0, 1 << count),
+    m => weighted_effect(amounts, count, cause, m),
+    m => weight_for(count, cause, m),
+  )
+  own = exact_total(amounts, count, cause)
+  prove every other in 0..count {
+    exact_total(amounts, count, other) == only_at(cause, own, other)
+  } by {
+    if other != cause {
+      prove every m in 0..1 << count { amount_at(amounts, flip(m, other)) == amounts[m] } by {
+        flipping(count, m, other)
+        flipping_both(m, other, cause)
+      }
+
+      idle_total_is_zero(amounts, count, other)
+    }
+  }
+
+  sum_same(
+    range_list(0, count),
+    other => exact_total(amounts, count, other),
+    other => only_at(cause, own, other),
+  )
+  sum_of_one(count, cause, own)
+  totals_add_up(amounts, count)
+  prove contains((1 << count) - 1, cause) and not contains(0, cause)
+}
+
 // Facts about the bits of a mixture.
 
 proof fn flipping(count: Count, m: Mixture, cause: Position) {
