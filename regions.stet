@@ -1,9 +1,23 @@
 // Sets of mixtures that can be narrowed one cause at a time, without listing them.
 
-import ./shapley { Mixture, Position, has, toggled }
+must not panic
+
+import ./shapley { Mixture, Position, has, max_causes, toggled }
 
 // The mixtures that have all the causes in `happened`, any of those in `undecided`, and no others.
-pub type Region { happened: Mixture, undecided: Mixture }
+pub type Region { pub readonly happened: Mixture, pub readonly undecided: Mixture }
+  claim @happened & @undecided == 0
+
+pub spec fn Region.has(self, mixture: Int) -> Bool {
+  0 <= mixture < 1 << max_causes and mixture & ~@undecided == @happened
+}
+
+pub spec fn is_in(region: Region?, mixture: Int) -> Bool {
+  region is some(part) and part.has(mixture)
+}
+
+// The last of its mixtures.
+pub fn Region.largest(self) -> Int { @happened + @undecided }
 
 // Every mixture of these causes.
 pub fn Region.over(causes: Mixture) -> Region { Region { happened: 0, undecided: causes } }
@@ -11,6 +25,17 @@ pub fn Region.over(causes: Mixture) -> Region { Region { happened: 0, undecided:
 // Returns the part where a cause hasn't happened and the part where it has, with none for an empty
 // part. Something that didn't change has no cause, so it's as it was in the whole region.
 pub fn Region.split(self, cause: Position?) -> (Region?, Region?) {
+  claim every m: Mixture {
+    is_in(result.0, m) == (@has(m) and not shapley.has_happened(m, cause))
+  }
+
+  claim every m: Mixture {
+    is_in(result.1, m) == (@has(m) and shapley.has_happened(m, cause))
+  }
+
+  claim if result.0 is some(part) { part.largest() <= @largest() }
+  claim if result.1 is some(part) { part.largest() <= @largest() }
+
   position = cause else return (self, none)
   if has(@happened, position) { return (none, self) }
   if not has(@undecided, position) { return (self, none) }
@@ -25,15 +50,35 @@ pub fn Region.split(self, cause: Position?) -> (Region?, Region?) {
 // Goes through the mixtures in rising order, so that each comes after all of its subsets.
 pub fn Region.mixtures(self) -> Mixtures { Mixtures { region: self, chosen: 0 } }
 
-pub type Mixtures { region: Region, chosen: Mixture? }
+// `chosen` is the undecided causes that the next mixture has, or is above them all at the end.
+pub type Mixtures { pub readonly region: Region, pub readonly chosen: Size }
+  claim @chosen == @region.undecided + 1 or @chosen & @region.undecided == @chosen
+
+// Whether the mixture is still to come.
+pub spec fn Mixtures.has(self, mixture: Int) -> Bool {
+  @region.has(mixture) and mixture >= @region.happened + @chosen
+}
 
 pub Mixtures is Iterator {
   fn next(edit self) -> Mixture? {
-    chosen = try @chosen
+    claim result is none or old @chosen < @chosen <= 1 << max_causes
+    claim if result is some(found) { found <= @region.largest() }
+    claim if result is some(found) {
+      (old self).has(found) and found == @region.happened + old @chosen
+    }
+
+    claim every m: Mixture { (old self).has(m) == (@has(m) or result == m) }
+    claim if result is some(found) { not @has(found) }
+    claim if result is none {
+      every m: Mixture { not @has(m) }
+    }
+
+    chosen = @chosen
     undecided = @region.undecided
+    if chosen > undecided { return none }
 
     // This counts upward in just the undecided bits, by carrying across the others.
-    @chosen = if chosen == undecided { none } else { (chosen - undecided) & undecided }
+    @chosen = if chosen == undecided { chosen + 1 } else { (chosen - undecided) & undecided }
     @region.happened | chosen
   }
 }

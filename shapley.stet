@@ -20,6 +20,11 @@ pub type Mixture = Int where 0 <= it < 1 << max_causes
 
 pub fn has(mixture: Mixture, cause: Position) -> Bool { (mixture >> cause) & 1 == 1 }
 
+// Something that didn't change has no cause, and so never happens.
+pub fn has_happened(mixture: Mixture, cause: Position?) -> Bool {
+  cause is some(position) and has(mixture, position)
+}
+
 // Adds the cause to the mixture, or takes it out if it's there.
 pub fn toggled(mixture: Mixture, cause: Position) -> Mixture { mixture ^ (1 << cause) }
 
