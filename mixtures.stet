@@ -25,6 +25,36 @@ data Pick { row: Int, amount: Int }
 // A fact's value in each version, and the cause that takes it from one to the other.
 data Fact { before: Value?, after: Value?, cause: Position? }
 
+const unknown_fact = Fact { before: none, after: none, cause: none }
+
+// The two versions, and the position of each change's cause.
+type Comparison {
+  before: read Version,
+  after: read Version,
+  causes: read Map<Change, Position>,
+  facts: Map<Text, Fact>,
+}
+
+fn Comparison.new(before: Version, after: Version, causes: Map<Change, Position>) -> Comparison {
+  facts = Map.of(before.facts.keys() + after.facts.keys(), name => {
+    cause = causes.get(Change.fact(name))
+    (name, Fact { before: before.facts.get(name), after: after.facts.get(name), cause })
+  })
+
+  Comparison { before, after, causes, facts }
+}
+
+fn Comparison.fact(self, name: Str) -> read Fact { @facts.get(name) else unknown_fact }
+
+fn Comparison.number_in(self, mixture: Mixture, name: Str) -> Int fails Flaw {
+  fact = @fact(name)
+  if shapley.has_happened(mixture, fact.cause) {
+    rules.number_of(name, fact.after)
+  } else {
+    rules.number_of(name, fact.before)
+  }
+}
+
 // `causes` gives every change the position of its cause.
 pub fn evaluate(
   before: Version,
@@ -38,11 +68,12 @@ pub fn evaluate(
     result.amounts.size == 1 << count and result.switches.size == count
   }
 
+  comparison = Comparison.new(before, after, causes)
   var totals = List.filled(1 << count, i128(0))
   var picks: List<Pick?> = List.filled(1 << count, none)
   var switched = List.filled(count, List<Switch>())
   for name, rows in changes.paired_sections(before, after) {
-    section = MixedSection.new(name, rows, before, after, causes)
+    section = MixedSection.new(comparison, name, rows)
     section.pick_rows(edit picks)
     for mixture in 0..totals.size {
       if picks[mixture & section.depends_on] is some(pick) { totals[mixture] += pick.amount }
@@ -61,40 +92,31 @@ pub fn evaluate(
 
 // Both versions of a section, with all that's needed to run any mixture of them.
 type MixedSection {
+  comparison: read Comparison,
   name: Str,
   rows: read SectionPair,
   row_names: List<Text>,
   row_causes: List<Position?>,
   order_cause: Position?,
-  facts: Map<Text, Fact>,
   depends_on: Mixture,
 }
 
-fn MixedSection.new(
-  name: Str,
-  rows: SectionPair,
-  before: Version,
-  after: Version,
-  causes: Map<Change, Position>,
-) -> MixedSection {
+fn MixedSection.new(comparison: Comparison, name: Str, rows: SectionPair) -> MixedSection {
   var fact_names = Set<Text>()
   for _, row in rows.before { row.add_facts(edit fact_names) }
   for _, row in rows.after { row.add_facts(edit fact_names) }
-  facts = Map.of(fact_names.keys(), fact => {
-    cause = causes.get(Change.fact(fact))
-    (fact, Fact { before: before.facts.get(fact), after: after.facts.get(fact), cause })
-  })
+  fact_causes = fact_names.keys().map(fact => comparison.fact(fact).cause)
 
   row_names = rows.lineup(is_reordered: false)
-  row_causes: List<Position?> = row_names.map(row => causes.get(Change.row(name, row)))
-  order_cause: Position? = causes.get(Change.order(name))
+  row_causes: List<Position?> = row_names.map(row => comparison.causes.get(Change.row(name, row)))
+  order_cause: Position? = comparison.causes.get(Change.order(name))
 
   var depends_on: Mixture = 0
-  for cause in facts.map((_, fact) => fact.cause) + row_causes + [order_cause] {
+  for cause in fact_causes + row_causes + [order_cause] {
     if cause is some(position) { depends_on |= 1 << position }
   }
 
-  MixedSection { name, rows, row_names, row_causes, order_cause, facts, depends_on }
+  MixedSection { comparison, name, rows, row_names, row_causes, order_cause, depends_on }
 }
 
 // Sets `picks` for each mixture of the causes that the section depends on, and leaves the rest.
@@ -133,7 +155,7 @@ fn MixedSection.offer_version(self, row: Int, version: Row, region: Region, edit
     fails Undefined {
   var matching = region
   for condition in version.when {
-    fact = @fact(condition.fact)
+    fact = @comparison.fact(condition.fact)
     (unchanged, changed) = matching.split(fact.cause)
     with_old = @where_holds(version, condition, fact.before, unchanged, picks)
     with_new = @where_holds(version, condition, fact.after, changed, picks)
@@ -146,7 +168,7 @@ fn MixedSection.offer_version(self, row: Int, version: Row, region: Region, edit
 
   for mixture in matching.mixtures() {
     if picks[mixture] is not none { continue }
-    amount = version.amount.evaluate(name => @number_in(mixture, name)) catch flaw {
+    amount = version.amount.evaluate(name => @comparison.number_in(mixture, name)) catch flaw {
       fail @undefined(mixture, version, flaw)
     }
 
@@ -175,19 +197,6 @@ fn MixedSection.where_holds(
 
 fn MixedSection.switches(self, cause: Position, picks: [Pick?]) -> List<Switch> {
   switches.in_section(@name, @row_names, @depends_on, cause, mixture => picks[mixture]?.row)
-}
-
-fn MixedSection.number_in(self, mixture: Mixture, name: Str) -> Int fails Flaw {
-  fact = @fact(name)
-  if fact.cause is some(cause) and shapley.has(mixture, cause) {
-    rules.number_of(name, fact.after)
-  } else {
-    rules.number_of(name, fact.before)
-  }
-}
-
-fn MixedSection.fact(self, name: Str) -> read Fact {
-  @facts.get(name) else panic("every fact that a row names was collected")
 }
 
 fn MixedSection.undefined(self, mixture: Mixture, row: Row, flaw: Flaw) -> Undefined {
