@@ -98,3 +98,21 @@ pub spec fn amount(version: Version) -> Int? {
   if not has_unique_names(version) { return none }
   total(version.sections.map(section => verdict(section.rows, SpecMap.of(version.facts))))
 }
+
+// Whether the row names this fact, in a condition or in its amount.
+pub spec fn reads(row: Row, fact: Text) -> Bool {
+  uses_fact(row.amount, fact) or any condition in row.when { condition.fact == fact }
+}
+
+pub spec fn uses_fact(formula: Formula, fact: Text) -> Bool {
+  match formula {
+    :fixed(_) => false
+    :fact(name) => name == fact
+    :plus(a, b)
+      | :minus(a, b)
+      | :times(a, b)
+      | :divided(a, b, _)
+      | :lesser(a, b)
+      | :greater(a, b) => uses_fact(a, fact) or uses_fact(b, fact)
+  }
+}

@@ -1,9 +1,10 @@
 // What differs between two versions, said plainly for the claims to use. None of this is run, and
 // it calls none of the code that it judges.
 
-part proofs/lineups
+part proofs/lineups, proofs/mixing
 
 import ./changes { Change }
+import ./meaning { Facts, Verdict }
 import ./rules { Row, Version }
 
 pub spec fn rows_of(version: Version, section: Text) -> [Row] {
@@ -79,4 +80,124 @@ pub proof fn lineups_keep_each_order(was: [Text], now: [Text]) {
   weaving_keeps_both(kept(now, was), was, now)
   rebuilding_restores(was, now)
   rebuilding_restores(now, was)
+}
+
+// What the table yields once just these changes have happened, or none if it yields no amount.
+pub spec fn amount_after(before: Version, after: Version, happened: [Change]) -> Int? {
+  meaning.total(
+    section_names(before, after).map(section => verdict_after(before, after, happened, section))
+  )
+}
+
+pub spec fn verdict_after(
+  before: Version,
+  after: Version,
+  happened: [Change],
+  section: Text,
+) -> Verdict {
+  order = lineup_of(before, after, section, happened.has(:order(section)))
+  meaning.verdict(
+    rows_after(before, after, happened, section, order),
+    facts_after(before, after, happened),
+  )
+}
+
+pub spec fn lineup_of(
+  before: Version,
+  after: Version,
+  section: Text,
+  is_reordered: Bool,
+) -> [Text] {
+  lineup(names(rows_of(before, section)), names(rows_of(after, section)), is_reordered)
+}
+
+pub spec fn facts_after(before: Version, after: Version, happened: [Change]) -> Facts {
+  claim every name: Text {
+    result.get(name)
+      == if happened.has(:fact(name)) { after.facts.get(name) } else { before.facts.get(name) }
+  }
+
+  last = happened.last() else return SpecMap.of(before.facts)
+  earlier = facts_after(before, after, happened[..happened.size - 1])
+  :fact(name) = last else return earlier
+  if after.facts.get(name) is some(value) {
+    earlier.with_entry(name, value)
+  } else {
+    earlier.without(name)
+  }
+}
+
+// The rows with these names, leaving out those that have been removed or are yet to be added.
+pub spec fn rows_after(
+  before: Version,
+  after: Version,
+  happened: [Change],
+  section: Text,
+  order: [Text],
+) -> [Row] {
+  last = order.last() else return []
+  earlier = rows_after(before, after, happened, section, order[..order.size - 1])
+  if row_after(before, after, happened, section, last) is some(row) {
+    earlier + [row]
+  } else {
+    earlier
+  }
+}
+
+pub spec fn row_after(
+  before: Version,
+  after: Version,
+  happened: [Change],
+  section: Text,
+  name: Text,
+) -> Row? {
+  if happened.has(:row(section, name)) {
+    named(rows_of(after, section), name)
+  } else {
+    named(rows_of(before, section), name)
+  }
+}
+
+// The mixture with none of the changes is the old version, and the one with all of them is the new.
+pub proof fn mixtures_run_from_old_to_new(before: Version, after: Version, happened: [Change]) {
+  require meaning.has_unique_names(before), meaning.has_unique_names(after)
+  claim if has_none(before, after, happened) {
+    amount_after(before, after, happened) == meaning.amount(before)
+  }
+
+  claim if has_all(before, after, happened) {
+    amount_after(before, after, happened) == meaning.amount(after)
+  }
+
+  if has_none(before, after, happened) {
+    prove every section in section_names(before, after) {
+      verdict_after(before, after, happened, section) == own_verdict(before, section)
+    } by {
+      section_is_old(before, after, happened, section)
+    }
+
+    sections_add_up(before, after, happened, before)
+  }
+
+  if has_all(before, after, happened) {
+    prove every section in section_names(before, after) {
+      verdict_after(before, after, happened, section) == own_verdict(after, section)
+    } by {
+      section_is_new(before, after, happened, section)
+    }
+
+    sections_add_up(before, after, happened, after)
+  }
+}
+
+pub spec fn has_none(before: Version, after: Version, happened: [Change]) -> Bool {
+  every change: Change {
+    if differs(before, after, change) { not happened.has(change) }
+  }
+}
+
+pub spec fn has_all(before: Version, after: Version, happened: [Change]) -> Bool {
+  every change: Change {
+    if differs(before, after, change) { happened.has(change) }
+  }
 }

@@ -17,3 +17,38 @@ pub proof fn rows_stop(rows: [Row], tried: Int, facts: Facts) {
     verdict(rows, facts) == verdict(rows[..tried], facts)
   }
 }
+
+// Rows depend on nothing but the facts that they name.
+pub proof fn only_read_facts_matter(rows: [Row], one: Facts, other: Facts) {
+  require every row in rows {
+    every fact: Text {
+      if reads(row, fact) { one.get(fact) == other.get(fact) }
+    }
+  }
+
+  claim verdict(rows, one) == verdict(rows, other)
+
+  if rows.last() is some(last) {
+    only_read_facts_matter(rows[..rows.size - 1], one, other)
+    prove every condition in last.when { reads(last, condition.fact) }
+    prove every fact: Text {
+      if uses_fact(last.amount, fact) { reads(last, fact) }
+    }
+
+    conditions_agree(last.when, one, other)
+    formulas_agree(last.amount, one, other)
+  }
+}
+
+proof fn conditions_agree(when: [Condition], one: Facts, other: Facts) {
+  require every condition in when { one.get(condition.fact) == other.get(condition.fact) }
+  claim all_hold(when, one) == all_hold(when, other)
+}
+
+proof fn formulas_agree(formula: Formula, one: Facts, other: Facts) {
+  require every fact: Text {
+    if uses_fact(formula, fact) { one.get(fact) == other.get(fact) }
+  }
+
+  claim value_of(formula, one) == value_of(formula, other)
+}
