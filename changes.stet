@@ -208,3 +208,38 @@ fn add_followers(
     if other.has(name) { leader = name } else { followers.get_or_insert(leader, []).push(name) }
   }
 }
+
+// Lists the changes that could affect the section: to its rows, their order and the facts they
+// name.
+pub fn SectionPair.possible_changes(self, section: Text) -> List<Change> {
+  claim every change: Change {
+    if @could_have(section, change) { result.has(change) }
+  }
+
+  var facts = Set<Text>()
+  add_facts(@before, edit facts)
+  add_facts(@after, edit facts)
+  facts.keys().map(fact => Change.fact(fact))
+    + (@before.keys() + @after.keys()).map(row => Change.row(section, row))
+    + [Change.order(section)]
+}
+
+pub spec fn SectionPair.could_have(self, section: Text, change: Change) -> Bool {
+  match change {
+    :fact(name) => is_read_in(@before, name) or is_read_in(@after, name)
+    :row(owner, name) => owner == section and (@before.has(name) or @after.has(name))
+    :order(owner) => owner == section
+  }
+}
+
+spec fn is_read_in(rows: Map<Text, Row>, fact: Text) -> Bool {
+  any _, row in rows { meaning.reads(row, fact) }
+}
+
+fn add_facts(rows: Map<Text, Row>, edit facts: Set<Text>) {
+  claim every fact: Text {
+    if (old facts).has(fact) or is_read_in(rows, fact) { facts.has(fact) }
+  }
+
+  for _, row in rows { row.add_facts(edit facts) }
+}

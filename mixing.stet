@@ -6,6 +6,7 @@ part proofs/lineups, proofs/mixing
 import ./changes { Change }
 import ./meaning { Facts, Verdict }
 import ./rules { Row, Version }
+import ./shapley
 
 pub spec fn rows_of(version: Version, section: Text) -> [Row] {
   if version.sections.first_where(found => found.name == section) is some(found) {
@@ -200,4 +201,68 @@ pub spec fn has_all(before: Version, after: Version, happened: [Change]) -> Bool
   every change: Change {
     if differs(before, after, change) { happened.has(change) }
   }
+}
+
+// The changes of the causes that a mixture has, given each cause's changes.
+pub spec fn changes_in(causes: [List<Change>], mixture: Int) -> [Change] {
+  claim every change: Change {
+    result.has(change)
+      == any at in 0..causes.size { shapley.contains(mixture, at) and causes[at].has(change) }
+  }
+
+  last = causes.last() else return []
+  earlier = changes_in(causes[..causes.size - 1], mixture)
+  if shapley.contains(mixture, causes.size - 1) { earlier + last } else { earlier }
+}
+
+// Whether the change is to the section, or to a fact that one of its rows names in either version.
+pub spec fn bears_on(before: Version, after: Version, section: Text, change: Change) -> Bool {
+  rows = rows_of(before, section) + rows_of(after, section)
+  match change {
+    :fact(name) => any row in rows { meaning.reads(row, name) }
+    :row(owner, name) => owner == section and any row in rows { row.name == name }
+    :order(owner) => owner == section
+  }
+}
+
+// A section depends on no other changes.
+pub proof fn sections_are_independent(
+  before: Version,
+  after: Version,
+  section: Text,
+  one: [Change],
+  other: [Change],
+) {
+  require every change: Change {
+    if bears_on(before, after, section, change) { one.has(change) == other.has(change) }
+  }
+
+  claim verdict_after(before, after, one, section) == verdict_after(before, after, other, section)
+
+  prove bears_on(before, after, section, :order(section))
+
+  order = lineup_of(before, after, section, one.has(:order(section)))
+  rows = rows_after(before, after, one, section, order)
+  prove every name in order {
+    row_after(before, after, one, section, name) == row_after(before, after, other, section, name)
+  } by {
+    cases bears_on(before, after, section, :row(section, name))
+  }
+
+  same_rows(before, after, section, one, other, order)
+  prove every row in rows {
+    every fact: Text {
+      if meaning.reads(row, fact) {
+        facts_after(before, after, one).get(fact) == facts_after(before, after, other).get(fact)
+      }
+    }
+  } by {
+    cases bears_on(before, after, section, :fact(fact))
+  }
+
+  meaning.only_read_facts_matter(
+    rows,
+    facts_after(before, after, one),
+    facts_after(before, after, other),
+  )
 }

@@ -5,10 +5,12 @@
 // whole region of mixtures.
 
 import ./changes { Change, SectionPair }
+import ./comparisons { Comparison }
 import ./meaning
+import ./mixing
 import ./regions { Region }
 import ./rules { Condition, Flaw, NoAmount, Row, Value, Version }
-import ./shapley { Count, Mixture, Position }
+import ./shapley { Mixture, Position }
 import ./switches { Switch }
 
 pub data Outcomes {
@@ -22,52 +24,17 @@ pub data Undefined { mixture: Mixture, reason: NoAmount }
 // The row that a section uses in some mixture, by its place in the old lineup, and what it yields.
 data Pick { row: Int, amount: Int }
 
-// A fact's value in each version, and the cause that takes it from one to the other.
-data Fact { before: Value?, after: Value?, cause: Position? }
-
-const unknown_fact = Fact { before: none, after: none, cause: none }
-
-// The two versions, and the position of each change's cause.
-type Comparison {
-  before: read Version,
-  after: read Version,
-  causes: read Map<Change, Position>,
-  facts: Map<Text, Fact>,
-}
-
-fn Comparison.new(before: Version, after: Version, causes: Map<Change, Position>) -> Comparison {
-  facts = Map.of(before.facts.keys() + after.facts.keys(), name => {
-    cause = causes.get(Change.fact(name))
-    (name, Fact { before: before.facts.get(name), after: after.facts.get(name), cause })
-  })
-
-  Comparison { before, after, causes, facts }
-}
-
-fn Comparison.fact(self, name: Str) -> read Fact { @facts.get(name) else unknown_fact }
-
-fn Comparison.number_in(self, mixture: Mixture, name: Str) -> Int fails Flaw {
-  fact = @fact(name)
-  if shapley.has_happened(mixture, fact.cause) {
-    rules.number_of(name, fact.after)
-  } else {
-    rules.number_of(name, fact.before)
-  }
-}
-
-// `causes` gives every change the position of its cause.
-pub fn evaluate(
-  before: Version,
-  after: Version,
-  causes: Map<Change, Position>,
-  count: Count,
-) -> Outcomes fails Undefined {
+// `causes` has the changes of each cause.
+pub fn evaluate(before: Version, after: Version, causes: [List<Change>]) -> Outcomes
+    fails Undefined {
+  require causes.size <= shapley.max_causes
   proved require meaning.has_unique_names(before), meaning.has_unique_names(after)
-  require causes.all((_, position) => position < count)
+  proved require comparisons.share_no_change(causes)
   claim if succeeds {
-    result.amounts.size == 1 << count and result.switches.size == count
+    result.amounts.size == 1 << causes.size and result.switches.size == causes.size
   }
 
+  count = causes.size
   comparison = Comparison.new(before, after, causes)
   var totals = List.filled(1 << count, i128(0))
   var picks: List<Pick?> = List.filled(1 << count, none)
@@ -93,7 +60,7 @@ pub fn evaluate(
 // Both versions of a section, with all that's needed to run any mixture of them.
 type MixedSection {
   comparison: read Comparison,
-  name: Str,
+  name: read Text,
   rows: read SectionPair,
   row_names: List<Text>,
   row_causes: List<Position?>,
@@ -101,21 +68,13 @@ type MixedSection {
   depends_on: Mixture,
 }
 
-fn MixedSection.new(comparison: Comparison, name: Str, rows: SectionPair) -> MixedSection {
-  var fact_names = Set<Text>()
-  for _, row in rows.before { row.add_facts(edit fact_names) }
-  for _, row in rows.after { row.add_facts(edit fact_names) }
-  fact_causes = fact_names.keys().map(fact => comparison.fact(fact).cause)
+fn MixedSection.new(comparison: Comparison, name: Text, rows: SectionPair) -> MixedSection {
+  proved require rows.is_of(comparison.before, comparison.after, name)
 
   row_names = rows.lineup(is_reordered: false)
-  row_causes: List<Position?> = row_names.map(row => comparison.causes.get(Change.row(name, row)))
-  order_cause: Position? = comparison.causes.get(Change.order(name))
-
-  var depends_on: Mixture = 0
-  for cause in fact_causes + row_causes + [order_cause] {
-    if cause is some(position) { depends_on |= 1 << position }
-  }
-
+  row_causes: List<Position?> = row_names.map(row => comparison.cause_of(:row(name, row)))
+  order_cause = comparison.cause_of(:order(name))
+  depends_on = comparison.causes_bearing_on(name, rows)
   MixedSection { comparison, name, rows, row_names, row_causes, order_cause, depends_on }
 }
 

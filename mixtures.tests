@@ -15,9 +15,8 @@ fn only_if(fact: Str, check: Check, row: Row) -> Row {
 
 // Makes each change a cause of its own, so the facts have the lowest bits.
 fn all_amounts(before: Version, after: Version) -> List<Int> {
-  var causes = Map<Change, Position>()
-  for position, change in changes.between(before, after) { causes[change] = position }
-  evaluate(before, after, causes, causes.size).amounts
+  causes: List<List<Change>> = changes.between(before, after).map(change => [change])
+  evaluate(before, after, causes).amounts
 }
 
 test "facts and rows are mixed" {

@@ -219,11 +219,26 @@ internal fn Formula.evaluate(self, lookup: fn(Str) -> Int fails Flaw) -> Int fai
 
 // Adds the names of the facts that the row might read.
 internal fn Row.add_facts(self, edit names: Set<Text>) {
-  for condition in @when { names.add(condition.fact) }
+  claim every name: Text {
+    names.has(name) == ((old names).has(name) or meaning.reads(self, name))
+  }
+
+  for at, condition in @when {
+    invariant every name: Text {
+      names.has(name) == ((old names).has(name) or any done in @when[..at] { done.fact == name })
+    }
+
+    names.add(condition.fact)
+  }
+
   @amount.add_facts(edit names)
 }
 
 fn Formula.add_facts(self, edit names: Set<Text>) {
+  claim every name: Text {
+    names.has(name) == ((old names).has(name) or meaning.uses_fact(self, name))
+  }
+
   match self {
     :fixed(_) => {}
     :fact(name) => names.add(name)

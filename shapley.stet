@@ -205,7 +205,7 @@ pub spec fn are_interchangeable(amounts: [Int], a: Int, b: Int) -> Bool {
 
 spec fn amount_at(amounts: [Int], mixture: Int) -> Int { amounts.get(mixture) else 0 }
 
-spec fn contains(mixture: Int, cause: Int) -> Bool {
+pub spec fn contains(mixture: Int, cause: Int) -> Bool {
   0 <= mixture < 1 << max_causes and 0 <= cause < max_causes and (mixture >> cause) & 1 == 1
 }
 

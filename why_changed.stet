@@ -10,7 +10,7 @@ import ./explanation
 import ./fractions
 import ./mixtures
 import ./rules
-import ./shapley { Position }
+import ./shapley
 import ./switches
 import ./together
 
@@ -75,12 +75,7 @@ pub fn explain(before: Version, after: Version, groups: [Group] = []) -> Explana
   }
 
   if gathered.size > max_causes { fail Refusal.too_many_causes(gathered.keys()) }
-  var positions = Map<Change, Position>()
-  for position, members in gathered.values() {
-    for change in members { positions[change] = position }
-  }
-
-  outcomes = mixtures.evaluate(before, after, positions, gathered.size) catch undefined {
+  outcomes = mixtures.evaluate(before, after, gathered.values()) catch undefined {
     fail Refusal.mixture(shapley.members(undefined.mixture, gathered.keys()), undefined.reason)
   }
 

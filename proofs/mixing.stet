@@ -188,3 +188,28 @@ proof fn sum_at_name(list: [Text], name: Text, value: Int) {
   claim list.sum(other => if name == other { value } else { 0 })
     == if list.has(name) { value } else { 0 }
 }
+
+proof fn same_rows(
+  before: Version,
+  after: Version,
+  section: Text,
+  one: [Change],
+  other: [Change],
+  order: [Text],
+) {
+  require every name in order {
+    row_after(before, after, one, section, name) == row_after(before, after, other, section, name)
+  }
+
+  claim identical(
+    rows_after(before, after, one, section, order),
+    rows_after(before, after, other, section, order),
+  )
+  claim every row in rows_after(before, after, one, section, order) {
+    (rows_of(before, section) + rows_of(after, section)).has(row)
+  }
+
+  if order.size > 0 {
+    same_rows(before, after, section, one, other, order[..order.size - 1])
+  }
+}

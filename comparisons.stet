@@ -1,0 +1,156 @@
+// Two versions, with the cause that each of their differences belongs to.
+
+part proofs/comparisons
+
+import ./changes { Change, SectionPair }
+import ./meaning { Facts }
+import ./mixing
+import ./rules { Flaw, Row, Value, Version }
+import ./shapley { Mixture, Position, has_happened }
+
+// A fact's value in each version, and the cause that takes it from one to the other.
+pub data Fact { before: Value?, after: Value?, cause: Position? }
+
+const unknown_fact = Fact { before: none, after: none, cause: none }
+
+pub type Comparison {
+  pub readonly before: read Version,
+  pub readonly after: read Version,
+
+  // The changes of each cause.
+  pub readonly causes: [List<Change>],
+
+  positions: Map<Change, Position>,
+  facts: Map<Text, Fact>,
+} where causes.size <= shapley.max_causes
+  claim meaning.has_unique_names(@before) and meaning.has_unique_names(@after)
+  claim are_positions(@positions, @causes)
+  claim every name: Text {
+    @facts.has(name) == (@before.facts.has(name) or @after.facts.has(name))
+  }
+  claim every name, fact in @facts {
+    fact.before == @before.facts.get(name)
+      and fact.after == @after.facts.get(name)
+      and fact.cause == @positions.get(:fact(name))
+  }
+
+pub spec fn share_no_change(causes: [List<Change>]) -> Bool {
+  every b in 0..causes.size {
+    every a in 0..b {
+      every change in causes[a] { not causes[b].has(change) }
+    }
+  }
+}
+
+spec fn are_positions(positions: Map<Change, Position>, causes: [List<Change>]) -> Bool {
+  (every change, at in positions { at < causes.size and causes[at].has(change) })
+    and every at, members in causes {
+      every change in members { positions.get(change) == at }
+    }
+}
+
+pub spec fn Comparison.changes_in(self, mixture: Int) -> [Change] {
+  mixing.changes_in(@causes, mixture)
+}
+
+pub spec fn Comparison.facts_in(self, mixture: Int) -> Facts {
+  mixing.facts_after(@before, @after, @changes_in(mixture))
+}
+
+pub fn Comparison.new(before: Version, after: Version, causes: [List<Change>]) -> Comparison {
+  require causes.size <= shapley.max_causes
+  proved require meaning.has_unique_names(before), meaning.has_unique_names(after)
+  proved require share_no_change(causes)
+  claim identical(result.before, before)
+    and identical(result.after, after)
+    and result.causes == causes
+
+  var positions = Map<Change, Position>()
+  for position, members in causes {
+    invariant are_positions(positions, causes[..position])
+
+    for done, change in members {
+      invariant every other, at in positions { at <= position and causes[at].has(other) }
+      invariant every at in 0..position {
+        every other in causes[at] { positions.get(other) == at }
+      }
+
+      invariant every other in members[..done] { positions.get(other) == position }
+
+      positions[change] = position
+    }
+  }
+
+  facts = Map.of(before.facts.keys() + after.facts.keys(), name => {
+    cause = positions.get(Change.fact(name))
+    (name, Fact { before: before.facts.get(name), after: after.facts.get(name), cause })
+  })
+
+  Comparison { before, after, causes, positions, facts }
+}
+
+// Returns none for something that didn't change.
+pub fn Comparison.cause_of(self, change: Change) -> Position? {
+  claim result == @positions.get(change)
+  claim every m: Mixture { @changes_in(m).has(change) == has_happened(m, result) }
+
+  @positions.get(change)
+}
+
+pub fn Comparison.fact(self, name: Str) -> read Fact {
+  claim every m: Mixture {
+    @facts_in(m).get(name)
+      == if has_happened(m, result.cause) { result.after } else { result.before }
+  }
+
+  prove every m: Mixture {
+    @changes_in(m).has(:fact(name)) == has_happened(m, @positions.get(:fact(name)))
+  }
+
+  @facts.get(name) else unknown_fact
+}
+
+pub fn Comparison.number_in(self, mixture: Mixture, name: Str) -> Int fails Flaw {
+  claim meaning.number(@facts_in(mixture).get(name)) == if succeeds { result } else { none }
+
+  fact = @fact(name)
+  if has_happened(mixture, fact.cause) {
+    rules.number_of(name, fact.after)
+  } else {
+    rules.number_of(name, fact.before)
+  }
+}
+
+pub spec fn Comparison.verdict_in(self, mixture: Int, section: Text) -> meaning.Verdict {
+  mixing.verdict_after(@before, @after, @changes_in(mixture), section)
+}
+
+// Returns the causes that a section may depend on.
+pub fn Comparison.causes_bearing_on(self, section: Text, rows: SectionPair) -> Mixture {
+  proved require rows.is_of(@before, @after, section)
+  claim result < 1 << @causes.size
+  claim every m: Mixture { @verdict_in(m & result, section) == @verdict_in(m, section) }
+
+  bearing = rows.possible_changes(section)
+  var found: Mixture = 0
+  for done, change in bearing {
+    invariant found < 1 << @causes.size
+    invariant every earlier in bearing[..done] {
+      if @positions.get(earlier) is some(at) { shapley.has(found, at) }
+    }
+
+    if @cause_of(change) is some(position) { found |= 1 << position }
+  }
+
+  prove every change: Change {
+    if mixing.bears_on(@before, @after, section, change) { bearing.has(change) }
+  } by {
+    all_are_possible(@before, @after, section, rows, change)
+  }
+
+  prove every m: Mixture { @verdict_in(m & found, section) == @verdict_in(m, section) } by {
+    other_causes_are_ignored(self, section, found, m)
+  }
+
+  found
+}
