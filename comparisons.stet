@@ -5,7 +5,7 @@ part proofs/comparisons
 import ./changes { Change, SectionPair }
 import ./meaning { Facts }
 import ./mixing
-import ./rules { Flaw, Row, Value, Version }
+import ./rules { Flaw, Formula, Row, Value, Version }
 import ./shapley { Mixture, Position, has_happened }
 
 // A fact's value in each version, and the cause that takes it from one to the other.
@@ -110,7 +110,13 @@ pub fn Comparison.fact(self, name: Str) -> read Fact {
   @facts.get(name) else unknown_fact
 }
 
-pub fn Comparison.number_in(self, mixture: Mixture, name: Str) -> Int fails Flaw {
+pub fn Comparison.value_in(self, mixture: Mixture, formula: Formula) -> Int fails Flaw {
+  claim meaning.value_of(formula, @facts_in(mixture)) == if succeeds { result } else { none }
+
+  formula.evaluate(name => @number_in(mixture, name))
+}
+
+fn Comparison.number_in(self, mixture: Mixture, name: Str) -> Int fails Flaw {
   claim meaning.number(@facts_in(mixture).get(name)) == if succeeds { result } else { none }
 
   fact = @fact(name)
