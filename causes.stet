@@ -1,7 +1,9 @@
 // Gathers changes into the causes that get a share each.
 
 import ./changes { Change }
-import ./rules
+import ./meaning
+import ./mixing
+import ./rules { Version }
 
 // Changes that are taken to happen together, and get one share. It may list changes that didn't
 // happen, so the same groups can be used for many comparisons.
@@ -48,9 +50,47 @@ pub spec fn are_apart(groups: [Group]) -> Bool {
   }
 }
 
+// These are the causes of the differences, and each has its own differences once and no others.
+pub spec fn are_causes(
+  gathered: [MapEntry<Cause, List<Change>>],
+  before: Version,
+  after: Version,
+  groups: [Group],
+) -> Bool {
+  gathered.all_distinct(entry => entry.key)
+    and (every change: Change {
+      if mixing.differs(before, after, change) {
+        any entry in gathered { entry.key == cause_of(change, groups) }
+      }
+    })
+    and every entry in gathered {
+      entry.value.size > 0 and every change: Change {
+        entry.value.count_of(change)
+          == if mixing.differs(before, after, change) and cause_of(change, groups) == entry.key {
+            1
+          } else {
+            0
+          }
+      }
+    }
+}
+
+// Lists the causes of the differences between two versions, each with its changes.
+pub fn between(
+  before: Version,
+  after: Version,
+  groups: [Group],
+) -> List<MapEntry<Cause, List<Change>>> fails GroupError {
+  proved require meaning.has_unique_names(before), meaning.has_unique_names(after)
+  claim succeeds == are_apart(groups)
+  claim if succeeds { are_causes(result, before, after, groups) }
+
+  gather(changes.between(before, after), groups).entry_list()
+}
+
 // Returns each cause with its changes. A group stands where its first change would have, and is
 // left out if it has none.
-pub fn gather(happened: [Change], groups: [Group]) -> Map<Cause, List<Change>> fails GroupError {
+fn gather(happened: [Change], groups: [Group]) -> Map<Cause, List<Change>> fails GroupError {
   claim succeeds == are_apart(groups)
   claim if succeeds {
     every change in happened { result.has(cause_of(change, groups)) }

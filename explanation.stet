@@ -27,6 +27,8 @@ pub data Share {
   switches: List<Switch>,
 }
 
+pub spec fn Share.is_zero(self) -> Bool { @exact.numerator == 0 and @rounded == 0 }
+
 pub type Explanation {
   pub readonly old_amount: Int,
   pub readonly new_amount: Int,
@@ -52,6 +54,10 @@ pub type Explanation {
   }
 
 pub Explanation is Equal
+
+pub spec fn Explanation.changes_by_cause(self) -> [List<Change>] {
+  @shares.map(share => share.changes)
+}
 
 // The new amount minus the old one. Like a share, it can be too large for an Int.
 pub fn Explanation.difference(self) -> i128 { i128(@new_amount) - @old_amount }
@@ -85,7 +91,7 @@ pub fn divide(gathered: [MapEntry<Cause, List<Change>>], outcomes: Outcomes) -> 
   }
 
   claim every at, share in result.shares {
-    if shapley.never_matters(amounts, at) { share.exact.numerator == 0 and share.rounded == 0 }
+    if shapley.never_matters(amounts, at) { share.is_zero() }
   }
 
   claim every a in 0..gathered.size {

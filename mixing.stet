@@ -215,6 +215,18 @@ pub spec fn changes_in(causes: [List<Change>], mixture: Int) -> [Change] {
   if shapley.contains(mixture, causes.size - 1) { earlier + last } else { earlier }
 }
 
+pub spec fn has_every_amount(before: Version, after: Version, causes: [List<Change>]) -> Bool {
+  every mixture in 0..1 << causes.size {
+    amount_after(before, after, changes_in(causes, mixture)) is not none
+  }
+}
+
+// The amount in each mixture of the causes. This only means something if they all have one.
+pub spec fn amounts(before: Version, after: Version, causes: [List<Change>]) -> [Int] {
+  range_list(0, 1 << causes.size)
+    .map(mixture => amount_after(before, after, changes_in(causes, mixture)) else 0)
+}
+
 // Whether the change is to the section, or to a fact that one of its rows names in either version.
 pub spec fn bears_on(before: Version, after: Version, section: Text, change: Change) -> Bool {
   rows = rows_of(before, section) + rows_of(after, section)

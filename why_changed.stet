@@ -4,10 +4,15 @@
 
 pub module
 
+part proofs/explain
+
 import ./causes
 import ./changes
+import ./comparisons
 import ./explanation
 import ./fractions
+import ./meaning
+import ./mixing
 import ./mixtures
 import ./rules
 import ./shapley
@@ -67,21 +72,89 @@ Refusal is Shown {
 // Divides the difference between the two versions' amounts among the changes. Each group gets one
 // share, and so does each change that's in no group.
 pub fn explain(before: Version, after: Version, groups: [Group] = []) -> Explanation fails Refusal {
-  old_amount = before.amount() catch reason { fail Refusal.old_version(reason) }
-  new_amount = after.amount() catch reason { fail Refusal.new_version(reason) }
-
-  gathered = causes.gather(changes.between(before, after), groups) catch reason {
-    fail Refusal.bad_groups(reason)
+  // The old and new amounts are what the two tables yield.
+  claim if succeeds {
+    meaning.amount(before) == result.old_amount and meaning.amount(after) == result.new_amount
   }
 
-  if gathered.size > max_causes { fail Refusal.too_many_causes(gathered.keys()) }
-  outcomes = mixtures.evaluate(before, after, gathered.values()) catch undefined {
-    fail Refusal.mixture(shapley.members(undefined.mixture, gathered.keys()), undefined.reason)
+  // Every difference is listed once, under its group or else by itself, and nothing else is listed.
+  claim if succeeds { result.shares.all_distinct(share => share.cause) }
+  claim if succeeds {
+    every change: Change {
+      if mixing.differs(before, after, change) {
+        any share in result.shares { share.cause == causes.cause_of(change, groups) }
+      }
+    }
   }
 
-  if outcomes.amounts.first() != old_amount or outcomes.amounts.last() != new_amount {
-    panic("the first and last mixtures are the two versions")
+  claim if succeeds {
+    every share in result.shares {
+      share.changes.size > 0 and every change: Change {
+        share.changes.count_of(change)
+          == if is_due_to([share.cause], change, before, after, groups) { 1 } else { 0 }
+      }
+    }
   }
 
-  explanation.divide(gathered.entry_list(), outcomes)
+  // The table yields an amount in every mixture of the causes, so none is guessed.
+  claim if succeeds {
+    mixing.has_every_amount(before, after, result.changes_by_cause())
+  }
+
+  // A share is its cause's effect on those amounts, averaged over every order.
+  claim if succeeds {
+    count = result.shares.size
+    amounts = mixing.amounts(before, after, result.changes_by_cause())
+    result.orders == shapley.all_orders(count).size and every at, share in result.shares {
+      share.exact.in_units_of(result.orders) == shapley.total_over_orders(amounts, count, at)
+    }
+  }
+
+  // A cause that never moves the amount gets zero.
+  claim if succeeds {
+    amounts = mixing.amounts(before, after, result.changes_by_cause())
+    every at, share in result.shares {
+      if shapley.never_matters(amounts, at) { share.is_zero() }
+    }
+  }
+
+  // Interchangeable causes get the same exact share.
+  claim if succeeds {
+    amounts = mixing.amounts(before, after, result.changes_by_cause())
+    every a, first in result.shares {
+      every b, second in result.shares {
+        if shapley.are_interchangeable(amounts, a, b) { first.exact == second.exact }
+      }
+    }
+  }
+
+  _ = before.amount() catch reason { fail Refusal.old_version(reason) }
+  _ = after.amount() catch reason { fail Refusal.new_version(reason) }
+
+  gathered = causes.between(before, after, groups) catch reason { fail Refusal.bad_groups(reason) }
+  named = gathered.map(entry => entry.key)
+  members = gathered.map(entry => entry.value)
+  proof causes_divide_the_changes(before, after, groups, gathered)
+  if gathered.size > max_causes { fail Refusal.too_many_causes(named) }
+
+  outcomes = mixtures.evaluate(before, after, members) catch undefined {
+    fail Refusal.mixture(shapley.members(undefined.mixture, named), undefined.reason)
+  }
+
+  proof ends_are_the_versions(before, after, members)
+  prove outcomes.amounts == mixing.amounts(before, after, members)
+  explained = explanation.divide(gathered, outcomes)
+  prove explained.changes_by_cause() == members
+  explained
+}
+
+// Whether the versions differ by this change, and it belongs to one of these causes.
+spec fn is_due_to(
+  named: [Cause],
+  change: Change,
+  before: Version,
+  after: Version,
+  groups: [Group],
+) -> Bool {
+  mixing.differs(before, after, change) and named.has(causes.cause_of(change, groups))
 }
