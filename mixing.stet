@@ -278,3 +278,32 @@ pub proof fn sections_are_independent(
     facts_after(before, after, other),
   )
 }
+
+pub spec fn is_unread_fact(before: Version, after: Version, change: Change) -> Bool {
+  change is :fact(name) and every section in before.sections + after.sections {
+    every row in section.rows { not meaning.reads(row, name) }
+  }
+}
+
+// The amount depends on nothing but which changes have happened, and not on unread facts.
+pub proof fn mixtures_agree(before: Version, after: Version, one: [Change], other: [Change]) {
+  require every change: Change {
+    is_unread_fact(before, after, change) or one.has(change) == other.has(change)
+  }
+
+  claim amount_after(before, after, one) == amount_after(before, after, other)
+
+  sections = section_names(before, after)
+  prove every section in sections {
+    verdict_after(before, after, one, section) == verdict_after(before, after, other, section)
+  } by {
+    prove every change: Change {
+      not (bears_on(before, after, section, change) and is_unread_fact(before, after, change))
+    }
+
+    sections_are_independent(before, after, section, one, other)
+  }
+
+  prove sections.map(section => verdict_after(before, after, one, section))
+    == sections.map(section => verdict_after(before, after, other, section))
+}

@@ -209,7 +209,7 @@ pub spec fn contains(mixture: Int, cause: Int) -> Bool {
   0 <= mixture < 1 << max_causes and 0 <= cause < max_causes and (mixture >> cause) & 1 == 1
 }
 
-spec fn flip(mixture: Int, cause: Int) -> Int {
+pub spec fn flip(mixture: Int, cause: Int) -> Int {
   if 0 <= mixture < 1 << max_causes and 0 <= cause < max_causes {
     mixture ^ (1 << cause)
   } else {

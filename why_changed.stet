@@ -128,6 +128,15 @@ pub fn explain(before: Version, after: Version, groups: [Group] = []) -> Explana
     }
   }
 
+  // Facts that no row names in either version get zero, whatever else changed.
+  claim if succeeds {
+    every share in result.shares {
+      if every change in share.changes { mixing.is_unread_fact(before, after, change) } {
+        share.is_zero()
+      }
+    }
+  }
+
   _ = before.amount() catch reason { fail Refusal.old_version(reason) }
   _ = after.amount() catch reason { fail Refusal.new_version(reason) }
 
@@ -145,6 +154,14 @@ pub fn explain(before: Version, after: Version, groups: [Group] = []) -> Explana
   prove outcomes.amounts == mixing.amounts(before, after, members)
   explained = explanation.divide(gathered, outcomes)
   prove explained.changes_by_cause() == members
+  prove every at, share in explained.shares {
+    if every change in share.changes { mixing.is_unread_fact(before, after, change) } {
+      shapley.never_matters(outcomes.amounts, at)
+    }
+  } by {
+    unread_facts_never_matter(before, after, members, at)
+  }
+
   explained
 }
 
