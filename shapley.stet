@@ -46,11 +46,18 @@ fn size_without(mixture: Mixture, cause: Position, count: Count) -> Count {
 }
 
 // Picks out the causes that a mixture has.
-pub fn members<Cause: Copy + Owned>(mixture: Mixture, causes: [Cause]) -> List<Cause> {
+pub fn members<Cause: Copy + Owned + Equal>(mixture: Mixture, causes: [Cause]) -> List<Cause> {
   require causes.size <= max_causes
+  claim every cause: Cause {
+    result.has(cause) == any at in 0..causes.size { contains(mixture, at) and causes[at] == cause }
+  }
 
   var found = List<Cause>()
   for position, cause in causes {
+    invariant every other: Cause {
+      found.has(other) == any at in 0..position { contains(mixture, at) and causes[at] == other }
+    }
+
     if has(mixture, position) { found.push(cause) }
   }
 

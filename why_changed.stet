@@ -137,6 +137,26 @@ pub fn explain(before: Version, after: Version, groups: [Group] = []) -> Explana
     }
   }
 
+  // Each refusal has a real cause, so whatever has none of these faults is explained.
+  claim if fails :old_version(_) { meaning.amount(before) is none }
+  claim if fails :new_version(_) { meaning.amount(after) is none }
+  claim if fails :bad_groups(_) { not causes.are_apart(groups) }
+  claim if fails :too_many_causes(all) {
+    all.size > 20 and are_the_causes(all, before, after, groups)
+  }
+
+  claim if fails :mixture(blamed, _) {
+    every happened: List<Change> {
+      if every change: Change {
+        happened.has(change) == is_due_to(blamed, change, before, after, groups)
+      } {
+        mixing.amount_after(before, after, happened) is none
+      }
+    }
+  }
+
+  claim if succeeds { causes.are_apart(groups) and result.shares.size <= 20 }
+
   _ = before.amount() catch reason { fail Refusal.old_version(reason) }
   _ = after.amount() catch reason { fail Refusal.new_version(reason) }
 
@@ -147,7 +167,9 @@ pub fn explain(before: Version, after: Version, groups: [Group] = []) -> Explana
   if gathered.size > max_causes { fail Refusal.too_many_causes(named) }
 
   outcomes = mixtures.evaluate(before, after, members) catch undefined {
-    fail Refusal.mixture(shapley.members(undefined.mixture, named), undefined.reason)
+    blamed = shapley.members(undefined.mixture, named)
+    proof blaming(before, after, groups, gathered, undefined.mixture, blamed)
+    fail Refusal.mixture(blamed, undefined.reason)
   }
 
   proof ends_are_the_versions(before, after, members)
@@ -174,4 +196,15 @@ spec fn is_due_to(
   groups: [Group],
 ) -> Bool {
   mixing.differs(before, after, change) and named.has(causes.cause_of(change, groups))
+}
+
+// The list has each cause of a difference once, and nothing else.
+spec fn are_the_causes(all: [Cause], before: Version, after: Version, groups: [Group]) -> Bool {
+  all.all_distinct(cause => cause)
+    and (every change: Change {
+      mixing.differs(before, after, change) == is_due_to(all, change, before, after, groups)
+    })
+    and every cause in all {
+      any change: Change { is_due_to([cause], change, before, after, groups) }
+    }
 }

@@ -13,6 +13,12 @@ proof fn causes_divide_the_changes(
   members = gathered.map(entry => entry.value)
   claim comparisons.share_no_change(members)
   claim cover_the_differences(members, before, after)
+  claim are_the_causes(gathered.map(entry => entry.key), before, after, groups)
+  claim every entry in gathered {
+    every change: Change {
+      entry.value.has(change) == is_due_to([entry.key], change, before, after, groups)
+    }
+  }
 
   prove every entry in gathered {
     every change: Change {
@@ -20,6 +26,10 @@ proof fn causes_divide_the_changes(
     }
   } by {
     prove entry.value.has(change) == (entry.value.count_of(change) > 0)
+  }
+
+  prove every entry in gathered {
+    is_due_to([entry.key], entry.value[0], before, after, groups)
   }
 }
 
@@ -72,5 +82,38 @@ proof fn unread_facts_never_matter(
       mixing.changes_in(members, shapley.flip(m, cause)),
       mixing.changes_in(members, m),
     )
+  }
+}
+
+proof fn blaming(
+  before: Version,
+  after: Version,
+  groups: [Group],
+  gathered: [MapEntry<Cause, List<Change>>],
+  m: Int,
+  blamed: [Cause],
+) {
+  members = gathered.map(entry => entry.value)
+
+  require causes.are_causes(gathered, before, after, groups)
+  require every cause: Cause {
+    blamed.has(cause)
+      == any at in 0..gathered.size { shapley.contains(m, at) and gathered[at].key == cause }
+  }
+
+  claim every happened: List<Change> {
+    if every change: Change {
+      happened.has(change) == is_due_to(blamed, change, before, after, groups)
+    } {
+      mixing.amount_after(before, after, happened)
+        == mixing.amount_after(before, after, mixing.changes_in(members, m))
+    }
+  } by {
+    causes_divide_the_changes(before, after, groups, gathered)
+    prove every other: Change {
+      mixing.changes_in(members, m).has(other) == is_due_to(blamed, other, before, after, groups)
+    }
+
+    mixing.mixtures_agree(before, after, happened, mixing.changes_in(members, m))
   }
 }
