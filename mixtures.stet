@@ -13,7 +13,7 @@ import ./mixing
 import ./regions { Region }
 import ./rules { Condition, Flaw, NoAmount, Row, Value, Version }
 import ./shapley { Mixture, Position }
-import ./switches { Switch }
+import ./switches { Pick, Switch }
 
 pub data Outcomes {
   amounts: List<Int>,            // By mixture.
@@ -22,9 +22,6 @@ pub data Outcomes {
 
 // A mixture for which the table yields no amount.
 pub data Undefined { mixture: Mixture, reason: NoAmount }
-
-// The row that a section uses in some mixture, by its place in the old lineup, and what it yields.
-data Pick { row: Int, amount: Int }
 
 // `causes` has the changes of each cause.
 pub fn evaluate(before: Version, after: Version, causes: [List<Change>]) -> Outcomes
@@ -67,6 +64,10 @@ pub fn evaluate(before: Version, after: Version, causes: [List<Change>]) -> Outc
     }
 
     spec earlier = totals
+    prove every m, total in totals { -(1 << 126) <= total <= 1 << 126 } by {
+      totals_are_bounded(comparison, names[..at], m, total)
+    }
+
     section.add_amounts(picks, edit totals)
     prove every m, total in totals { is_total_of(comparison, names[..at + 1], m, total) } by {
       one_more_section(comparison, names, at, m, earlier[m])
@@ -117,7 +118,7 @@ fn MixedSection.new(comparison: Comparison, name: Text, rows: SectionPair) -> Mi
 
 // Sets `picks` for each mixture of the causes that the section depends on, and leaves the rest.
 fn MixedSection.pick_rows(self, edit picks: [Pick?]) fails Undefined {
-  proved require @depends_on < picks.size
+  require @depends_on < picks.size
   claim if succeeds { @has_picked(picks) }
   claim if fails undefined {
     undefined.mixture < picks.size and @comparison.verdict_in(undefined.mixture, @name) is :flawed
@@ -140,7 +141,7 @@ fn MixedSection.pick_rows(self, edit picks: [Pick?]) fails Undefined {
 // Offers the rows one by one, in their old order or their new one.
 fn MixedSection.offer_rows(self, region: Region, edit picks: [Pick?], is_reordered: Bool)
     fails Undefined {
-  proved require region.largest() < picks.size
+  require region.largest() < picks.size
   proved require every m in 0..picks.size {
     if region.has(m) {
       picks[m] is none and @comparison.changes_in(m).has(:order(@name)) == is_reordered
@@ -198,7 +199,7 @@ fn MixedSection.offer_rows(self, region: Region, edit picks: [Pick?], is_reorder
 
 // Offers each mixture the version of the row that it has, if any.
 fn MixedSection.offer_row(self, row: Size, region: Region, edit picks: [Pick?]) fails Undefined {
-  proved require row < @row_names.size, region.largest() < picks.size
+  require row < @row_names.size, region.largest() < picks.size
   claim if succeeds {
     every m, pick in picks {
       if is_open(region, old picks, m) {
@@ -228,7 +229,7 @@ fn MixedSection.offer_row(self, row: Size, region: Region, edit picks: [Pick?]) 
 // Picks the row wherever it matches and no earlier row has been picked.
 fn MixedSection.offer_version(self, row: Size, version: Row, region: Region, edit picks: [Pick?])
     fails Undefined {
-  proved require row < @row_names.size, region.largest() < picks.size
+  require row < @row_names.size, region.largest() < picks.size
   claim if succeeds {
     every m, pick in picks {
       if is_open(region, old picks, m) {
@@ -267,7 +268,7 @@ fn MixedSection.offer_version(self, row: Size, version: Row, region: Region, edi
 // Narrows the region to where the row's conditions hold, as far as the mixtures without a pick go.
 fn MixedSection.where_matches(self, row: Row, region: Region, picks: [Pick?]) -> Region?
     fails Undefined {
-  proved require region.largest() < picks.size
+  require region.largest() < picks.size
   claim if succeeds and result is some(part) { part.largest() <= region.largest() }
   claim if succeeds {
     every m in 0..picks.size {
@@ -345,7 +346,7 @@ fn MixedSection.where_holds(
   picks: [Pick?],
 ) -> Region? fails Undefined {
   spec passes = meaning.passes(value, condition.check)
-  proved require if region is some(part) { part.largest() < picks.size }
+  require if region is some(part) { part.largest() < picks.size }
   claim if succeeds {
     result == if passes == true { region } else { none }
   }
@@ -368,7 +369,7 @@ fn MixedSection.where_holds(
 }
 
 fn first_open(region: Region, picks: [Pick?]) -> Mixture? {
-  proved require region.largest() < picks.size
+  require region.largest() < picks.size
   claim if result is some(found) {
     is_open(region, picks, found)
   } else {
@@ -386,9 +387,9 @@ fn first_open(region: Region, picks: [Pick?]) -> Mixture? {
 }
 
 fn MixedSection.add_amounts(self, picks: [Pick?], edit totals: [i128]) {
-  proved require picks.size == totals.size,
-    totals.size == 1 << @comparison.causes.size,
-    @has_picked(picks)
+  require picks.size == totals.size
+  proved require totals.size == 1 << @comparison.causes.size, @has_picked(picks)
+  proved require every total in totals { -(1 << 126) <= total <= 1 << 126 }
   claim every m, total in totals {
     verdict = @comparison.verdict_in(m, @name)
     verdict is not :flawed and total == (old totals)[m] + verdict.amount()
@@ -413,7 +414,10 @@ fn MixedSection.add_amounts(self, picks: [Pick?], edit totals: [i128]) {
 }
 
 fn MixedSection.switches(self, cause: Position, picks: [Pick?]) -> List<Switch> {
-  switches.in_section(@name, @row_names, @depends_on, cause, mixture => picks[mixture]?.row)
+  require @depends_on < picks.size
+  proved require @has_picked(picks)
+
+  switches.in_section(@name, @row_names, @depends_on, cause, picks)
 }
 
 fn MixedSection.undefined(self, mixture: Mixture, row: Row, flaw: Flaw) -> Undefined {

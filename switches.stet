@@ -1,8 +1,13 @@
 // Finds where a cause makes a section use another row.
 
+must not panic
+
 import ./fractions { Fraction }
 import ./regions { Region }
 import ./shapley { Mixture, Position }
+
+// The row that a section uses in some mixture, by its place in the old lineup, and what it yields.
+pub data Pick { row: Int, amount: Int }
 
 // A section stops using one row and starts using another. None means that no row matches. An edit
 // to the amount of a row that stays in use isn't a switch.
@@ -15,23 +20,37 @@ pub data Switch {
   how_often: Fraction,
 }
 
-// Returns the switches that a cause makes in a section. `row_in` gives the place in `row_names` of
-// the row that's used, for any mixture of the causes that the section depends on.
+// Returns the switches that a cause makes in a section, given its pick for each mixture of the
+// causes that it depends on.
 pub fn in_section(
   section: Str,
   row_names: [Text],
   depends_on: Mixture,
   cause: Position,
-  row_in: fn(Mixture) -> Int?,
+  picks: [Pick?],
 ) -> List<Switch> {
+  require depends_on < picks.size
+  proved require every m, pick in picks {
+    if Region.over(depends_on).has(m) { is_place(pick?.row, row_names) }
+  }
+
   if not shapley.has(depends_on, cause) { return [] }
 
   // Where the other causes fall in an order makes no difference here, so they aren't counted.
   count = depends_on.count_ones()
-  var orders = Map<(Int?, Int?), Int>()
-  for earlier in Region.over(shapley.toggled(depends_on, cause)).mixtures() {
-    from = row_in(earlier)
-    to = row_in(shapley.toggled(earlier, cause))
+  others = Region.over(shapley.toggled(depends_on, cause))
+  var orders = Map<(Int?, Int?), i128>()
+  for earlier in others.mixtures() {
+    invariant _rest.region == others
+    invariant every rows, switching in orders {
+      is_place(rows.0, row_names)
+        and is_place(rows.1, row_names)
+        and 0 <= switching <= _rest.chosen * Int.max_value()
+    }
+
+    proof fewer_come_earlier(depends_on, cause, earlier)
+    from = picks[earlier]?.row
+    to = picks[shapley.toggled(earlier, cause)]?.row
     if from != to {
       orders.get_or_insert((from, to), 0) += shapley.orders_after(earlier.count_ones(), count)
     }
@@ -43,4 +62,13 @@ pub fn in_section(
     to: to.map(row => row_names[row]),
     how_often: Fraction(switching, shapley.orders(count)),
   })
+}
+
+pub spec fn is_place(row: Int?, row_names: [Text]) -> Bool {
+  if row is some(at) { 0 <= at < row_names.size } else { true }
+}
+
+proof fn fewer_come_earlier(all: Mixture, cause: Position, earlier: Mixture) {
+  require shapley.has(all, cause), earlier & ~shapley.toggled(all, cause) == 0
+  claim earlier.count_ones() < all.count_ones()
 }

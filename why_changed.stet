@@ -4,6 +4,8 @@
 
 pub module
 
+must only panic explicitly
+
 part proofs/explain
 
 import ./causes
@@ -156,6 +158,10 @@ pub fn explain(before: Version, after: Version, groups: [Group] = []) -> Explana
   }
 
   claim if succeeds { causes.are_apart(groups) and result.shares.size <= 20 }
+
+  // Only a formula that's nested too deeply for the stack can make it panic.
+  claim never panics except ["deep recursion", "deep values"]
+  claim terminates
 
   _ = before.amount() catch reason { fail Refusal.old_version(reason) }
   _ = after.amount() catch reason { fail Refusal.new_version(reason) }

@@ -105,3 +105,11 @@ proof fn one_flaw_is_enough(comparison: Comparison, m: Int, at: Int) {
 
   prove sections.map(section => comparison.verdict_in(m, section))[at] is :flawed
 }
+
+proof fn totals_are_bounded(comparison: Comparison, sections: [Text], m: Int, total: Int) {
+  require is_total_of(comparison, sections, m, total)
+  claim sections.size * Int.min_value() <= total <= sections.size * Int.max_value()
+
+  verdicts = sections.map(section => comparison.verdict_in(m, section))
+  sum_bounds(verdicts, verdict => verdict.amount(), Int.min_value(), Int.max_value())
+}
