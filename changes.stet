@@ -51,8 +51,6 @@ pub fn between(before: Version, after: Version) -> List<Change> {
   var found = facts.map(name => Change.fact(name))
   prove every change: Change {
     found.count_of(change) == if change is :fact(name) { facts.count_of(name) } else { 0 }
-  } by {
-    only_facts(facts, change)
   }
 
   pairs = paired_sections(before, after)

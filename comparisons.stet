@@ -140,7 +140,6 @@ pub fn Comparison.causes_bearing_on(self, section: Text, rows: SectionPair) -> M
   bearing = rows.possible_changes(section)
   var found: Mixture = 0
   for done, change in bearing {
-    invariant found < 1 << @causes.size
     invariant every earlier in bearing[..done] {
       if @positions.get(earlier) is some(at) { shapley.has(found, at) }
     }

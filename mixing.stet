@@ -80,7 +80,7 @@ pub proof fn lineups_keep_each_order(was: [Text], now: [Text]) {
   weaving_keeps_both(kept(was, now), was, now)
   weaving_keeps_both(kept(now, was), was, now)
   rebuilding_restores(was, now)
-  rebuilding_restores(now, was)
+  rebuilding_restores(now, was)  // The new order is kept for the same reason as the old.
 }
 
 // What the table yields once just these changes have happened, or none if it yields no amount.
@@ -251,26 +251,10 @@ pub proof fn sections_are_independent(
 
   claim verdict_after(before, after, one, section) == verdict_after(before, after, other, section)
 
-  prove bears_on(before, after, section, :order(section))
-
   order = lineup_of(before, after, section, one.has(:order(section)))
   rows = rows_after(before, after, one, section, order)
-  prove every name in order {
-    row_after(before, after, one, section, name) == row_after(before, after, other, section, name)
-  } by {
-    cases bears_on(before, after, section, :row(section, name))
-  }
 
   same_rows(before, after, section, one, other, order)
-  prove every row in rows {
-    every fact: Text {
-      if meaning.reads(row, fact) {
-        facts_after(before, after, one).get(fact) == facts_after(before, after, other).get(fact)
-      }
-    }
-  } by {
-    cases bears_on(before, after, section, :fact(fact))
-  }
 
   meaning.only_read_facts_matter(
     rows,
@@ -297,13 +281,6 @@ pub proof fn mixtures_agree(before: Version, after: Version, one: [Change], othe
   prove every section in sections {
     verdict_after(before, after, one, section) == verdict_after(before, after, other, section)
   } by {
-    prove every change: Change {
-      not (bears_on(before, after, section, change) and is_unread_fact(before, after, change))
-    }
-
     sections_are_independent(before, after, section, one, other)
   }
-
-  prove sections.map(section => verdict_after(before, after, one, section))
-    == sections.map(section => verdict_after(before, after, other, section))
 }

@@ -52,7 +52,6 @@ pub fn evaluate(before: Version, after: Version, causes: [List<Change>]) -> Outc
   pairs = changes.paired_sections(before, after)
   spec names = mixing.section_names(before, after)
   for at in 0..pairs.size {
-    invariant totals.size == 1 << causes.size and picks.size == totals.size
     invariant switched.size == causes.size
     invariant every m, total in totals { is_total_of(comparison, names[..at], m, total) }
 
@@ -63,15 +62,11 @@ pub fn evaluate(before: Version, after: Version, causes: [List<Change>]) -> Outc
       fail undefined
     }
 
-    spec earlier = totals
     prove every m, total in totals { -(1 << 126) <= total <= 1 << 126 } by {
       totals_are_bounded(comparison, names[..at], m, total)
     }
 
     section.add_amounts(picks, edit totals)
-    prove every m, total in totals { is_total_of(comparison, names[..at + 1], m, total) } by {
-      one_more_section(comparison, names, at, m, earlier[m])
-    }
 
     for cause in 0..causes.size { switched[cause].append(section.switches(cause, picks)) }
   }
@@ -247,7 +242,6 @@ fn MixedSection.offer_version(self, row: Size, version: Row, region: Region, edi
 
   matching = @where_matches(version, region, picks) else return
   for mixture in matching.mixtures() {
-    invariant _rest.region == matching
     invariant every m, pick in picks {
       if is_open(matching, old picks, m) and not _rest.has(m) {
         @agrees(pick, meaning.row_verdict(version, @comparison.facts_in(m)))
@@ -377,7 +371,6 @@ fn first_open(region: Region, picks: [Pick?]) -> Mixture? {
   }
 
   for mixture in region.mixtures() {
-    invariant _rest.region == region
     invariant every m in 0..picks.size { _rest.has(m) or not is_open(region, picks, m) }
 
     if picks[mixture] is none { return mixture }

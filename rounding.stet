@@ -16,7 +16,6 @@ pub fn apportion(numerators: [i128], denominator: Denominator) -> List<i128> {
   var rounded = List<i128>(), losses = List<Int>(), lost = i128(0)
   for at, numerator in numerators {
     invariant rounded.size == at and losses.size == at and 0 <= lost <= at * Int.max_value()
-    invariant every loss in losses { 0 <= loss < denominator }
     invariant lost == losses.sum() and lost == numerators[..at].sum() - rounded.sum() * denominator
 
     loss = Int(numerator.floor_mod(denominator))
@@ -28,12 +27,9 @@ pub fn apportion(numerators: [i128], denominator: Denominator) -> List<i128> {
   var left = lost / denominator
   while left > 0 {
     decreases left
-    invariant rounded.size == numerators.size and losses.size == numerators.size
     invariant left >= 0 and losses.sum() == left * denominator
-    invariant left == 0 or losses.size > 0
     invariant (rounded.sum() + left) * denominator == numerators.sum()
     invariant every i, loss in losses { loss == numerators[i] - rounded[i] * denominator }
-    invariant every loss in losses { -denominator < loss < denominator }
 
     at = losses.find_max_by(loss => loss) else never
     prove losses[at] > 0

@@ -81,7 +81,6 @@ pub fn Version.amount(self) -> Int fails NoAmount {
   for at, section in @sections {
     invariant not verdicts[..at].has(:flawed) and total == verdicts[..at].sum(done => done.amount())
 
-    prove verdicts[at] == meaning.verdict(section.rows, SpecMap.of(@facts))
     total += section.amount(@facts)
   }
 
@@ -109,7 +108,6 @@ internal fn first_repeat(names: [Text]) -> Text? {
   var seen = Set<Text>()
   for at, name in names {
     invariant every other: Text { seen.has(other) == names[..at].has(other) }
-    invariant names[..at].all_distinct(earlier => earlier)
 
     if seen.has(name) { return name }
     seen.add(name)

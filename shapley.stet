@@ -54,10 +54,6 @@ pub fn members<Cause: Copy + Owned + Equal>(mixture: Mixture, causes: [Cause]) -
 
   var found = List<Cause>()
   for position, cause in causes {
-    invariant every other: Cause {
-      found.has(other) == any at in 0..position { contains(mixture, at) and causes[at] == other }
-    }
-
     if has(mixture, position) { found.push(cause) }
   }
 

@@ -33,10 +33,6 @@ proof fn other_causes_are_ignored(
 
   claim comparison.verdict_in(m & causes, section) == comparison.verdict_in(m, section)
 
-  prove every at: Position {
-    if shapley.has(causes, at) { shapley.contains(m & causes, at) == shapley.contains(m, at) }
-  }
-
   mixing.sections_are_independent(
     comparison.before,
     comparison.after,

@@ -21,14 +21,6 @@ proof fn causes_divide_the_changes(
   }
 
   prove every entry in gathered {
-    every change: Change {
-      entry.value.has(change) == is_due_to([entry.key], change, before, after, groups)
-    }
-  } by {
-    prove entry.value.has(change) == (entry.value.count_of(change) > 0)
-  }
-
-  prove every entry in gathered {
     is_due_to([entry.key], entry.value[0], before, after, groups)
   }
 }
@@ -109,7 +101,6 @@ proof fn blaming(
         == mixing.amount_after(before, after, mixing.changes_in(members, m))
     }
   } by {
-    causes_divide_the_changes(before, after, groups, gathered)
     prove every other: Change {
       mixing.changes_in(members, m).has(other) == is_due_to(blamed, other, before, after, groups)
     }

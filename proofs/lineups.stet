@@ -33,11 +33,9 @@ proof fn rebuilding_restores(own: [Text], other: [Text]) {
     rebuilding_restores(above, other)
     prove own == above + [last]
     if other.has(last) {
-      prove kept(own, other) == leaders + [last]
       other_leaders_are_untouched(leaders, above, last, other)
       only_names_lead(above, other, last)
     } else {
-      prove kept(own, other) == leaders
       if leaders.last() is some(leader) {
         kept_names_are_distinct(above, other)
         other_leaders_are_untouched(leaders[..leaders.size - 1], above, last, other)

@@ -31,18 +31,9 @@ pub proof fn only_read_facts_matter(rows: [Row], one: Facts, other: Facts) {
   if rows.last() is some(last) {
     only_read_facts_matter(rows[..rows.size - 1], one, other)
     prove every condition in last.when { reads(last, condition.fact) }
-    prove every fact: Text {
-      if uses_fact(last.amount, fact) { reads(last, fact) }
-    }
 
-    conditions_agree(last.when, one, other)
     formulas_agree(last.amount, one, other)
   }
-}
-
-proof fn conditions_agree(when: [Condition], one: Facts, other: Facts) {
-  require every condition in when { one.get(condition.fact) == other.get(condition.fact) }
-  claim all_hold(when, one) == all_hold(when, other)
 }
 
 proof fn formulas_agree(formula: Formula, one: Facts, other: Facts) {

@@ -15,23 +15,13 @@ proof fn section_is_old(before: Version, after: Version, happened: [Change], sec
   rows = rows_of(before, section)
   order = lineup_of(before, after, section, false)
   lineups_keep_each_order(names(rows), names(rows_of(after, section)))
-  prove if not differs(before, after, :order(section)) {
-    lineup_of(before, after, section, true) == order
-  }
 
   prove every name in order {
     row_after(before, after, happened, section, name) == named(rows, name)
-  } by {
-    cases differs(before, after, :row(section, name))
   }
 
   rows_come_from(before, after, happened, section, order, rows)
   rows_by_their_names(rows, rows.size)
-  prove every name: Text {
-    facts_after(before, after, happened).get(name) == before.facts.get(name)
-  } by {
-    cases differs(before, after, :fact(name))
-  }
 
   meaning.only_read_facts_matter(
     rows,
@@ -49,23 +39,13 @@ proof fn section_is_new(before: Version, after: Version, happened: [Change], sec
   rows = rows_of(after, section)
   order = lineup_of(before, after, section, true)
   lineups_keep_each_order(names(rows_of(before, section)), names(rows))
-  prove if not differs(before, after, :order(section)) {
-    lineup_of(before, after, section, false) == order
-  }
 
   prove every name in order {
     row_after(before, after, happened, section, name) == named(rows, name)
-  } by {
-    cases differs(before, after, :row(section, name))
   }
 
   rows_come_from(before, after, happened, section, order, rows)
   rows_by_their_names(rows, rows.size)
-  prove every name: Text {
-    facts_after(before, after, happened).get(name) == after.facts.get(name)
-  } by {
-    cases differs(before, after, :fact(name))
-  }
 
   meaning.only_read_facts_matter(
     rows,
@@ -99,8 +79,6 @@ proof fn rows_come_from(
     earlier = order[..order.size - 1]
     rows_come_from(before, after, happened, section, earlier, rows)
     prove names(rows).has(last) == (named(rows, last) is not none)
-    prove kept(order, names(rows))
-      == kept(earlier, names(rows)) + if names(rows).has(last) { [last] } else { [] }
   }
 }
 
@@ -108,10 +86,7 @@ proof fn rows_by_their_names(rows: [Row], end: Int) {
   require rows.all_distinct(row => row.name), 0 <= end <= rows.size
   claim looked_up(rows, names(rows)[..end]) == rows[..end]
 
-  if end > 0 {
-    rows_by_their_names(rows, end - 1)
-    prove named(rows, rows[end - 1].name) == rows[end - 1]
-  }
+  if end > 0 { rows_by_their_names(rows, end - 1) }
 }
 
 // A version's sections may come in another order, and among others that it has no rows in.
@@ -129,14 +104,9 @@ proof fn sections_add_up(before: Version, after: Version, happened: [Change], ve
   own = own_sections(version)
   mixed = all.map(section => verdict_after(before, after, happened, section))
   plain = version.sections.map(section => meaning.verdict(section.rows, SpecMap.of(version.facts)))
-  prove every at, section in version.sections { rows_of(version, own[at]) == section.rows }
   prove plain == own.map(section => own_verdict(version, section))
   prove mixed == all.map(section => own_verdict(version, section))
-  prove every section in all {
-    own.has(section) or own_verdict(version, section) is :no_match
-  }
 
-  prove every section in own { all.has(section) }
   section_names_are_distinct(before, after)
   totals_agree(all, own, section => own_verdict(version, section))
 }
@@ -144,10 +114,6 @@ proof fn sections_add_up(before: Version, after: Version, happened: [Change], ve
 proof fn section_names_are_distinct(before: Version, after: Version) {
   require meaning.has_unique_names(before), meaning.has_unique_names(after)
   claim section_names(before, after).all_distinct(name => name)
-
-  prove own_sections(after)
-    .filter(name => not own_sections(before).has(name))
-    .all_distinct(name => name)
 }
 
 proof fn totals_agree(all: [Text], own: [Text], verdict: fn(Text) -> Verdict) {
@@ -156,23 +122,6 @@ proof fn totals_agree(all: [Text], own: [Text], verdict: fn(Text) -> Verdict) {
   require every name in all { own.has(name) or verdict(name) is :no_match }
   claim meaning.total(all.map(verdict)) == meaning.total(own.map(verdict))
 
-  prove every a in all {
-    verdict(a).amount() == own.sum(b => if a == b { verdict(a).amount() } else { 0 })
-  } by {
-    sum_at_name(own, a, verdict(a).amount())
-  }
-
-  prove every b in own {
-    verdict(b).amount() == all.sum(a => if a == b { verdict(a).amount() } else { 0 })
-  } by {
-    sum_at_name(all, b, verdict(b).amount())
-    sum_same(
-      all,
-      a => if a == b { verdict(a).amount() } else { 0 },
-      a => if b == a { verdict(b).amount() } else { 0 },
-    )
-  }
-
   sum_by_rows_or_columns(
     all,
     own,
@@ -180,13 +129,6 @@ proof fn totals_agree(all: [Text], own: [Text], verdict: fn(Text) -> Verdict) {
     a => verdict(a).amount(),
     b => verdict(b).amount(),
   )
-  prove all.map(verdict).has(:flawed) == own.map(verdict).has(:flawed)
-}
-
-proof fn sum_at_name(list: [Text], name: Text, value: Int) {
-  require list.all_distinct(each_one => each_one)
-  claim list.sum(other => if name == other { value } else { 0 })
-    == if list.has(name) { value } else { 0 }
 }
 
 proof fn same_rows(

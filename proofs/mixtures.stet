@@ -59,30 +59,17 @@ proof fn one_more_row(section: MixedSection, names: [Text], at: Int, m: Int) {
 
 proof fn later_rows_are_ignored(section: MixedSection, names: [Text], tried: Int, m: Int) {
   require 0 <= tried <= names.size
-  decreases names.size - tried
   claim if section.verdict_among(names[..tried], m) is :flawed {
     section.verdict_among(names, m) is :flawed
   }
 
-  if tried < names.size {
-    one_more_row(section, names, tried, m)
-    later_rows_are_ignored(section, names, tried + 1, m)
-  }
+  if tried < names.size { later_rows_are_ignored(section, names, tried + 1, m) }
 }
 
 // Each of these sections yields an amount in the mixture, and they add up to the total.
 spec fn is_total_of(comparison: Comparison, sections: [Text], m: Int, total: Int) -> Bool {
   verdicts = sections.map(section => comparison.verdict_in(m, section))
   not verdicts.has(:flawed) and total == verdicts.sum(verdict => verdict.amount())
-}
-
-proof fn one_more_section(comparison: Comparison, sections: [Text], at: Int, m: Int, total: Int) {
-  require 0 <= at < sections.size, is_total_of(comparison, sections[..at], m, total)
-
-  verdict = comparison.verdict_in(m, sections[at])
-  claim if verdict is not :flawed {
-    is_total_of(comparison, sections[..at + 1], m, total + verdict.amount())
-  }
 }
 
 proof fn all_sections(comparison: Comparison, m: Int, total: Int) {
@@ -102,8 +89,6 @@ proof fn one_flaw_is_enough(comparison: Comparison, m: Int, at: Int) {
   require 0 <= at < sections.size, comparison.verdict_in(m, sections[at]) is :flawed
 
   claim mixing.amount_after(comparison.before, comparison.after, comparison.changes_in(m)) is none
-
-  prove sections.map(section => comparison.verdict_in(m, section))[at] is :flawed
 }
 
 proof fn totals_are_bounded(comparison: Comparison, sections: [Text], m: Int, total: Int) {

@@ -6,17 +6,10 @@ proof fn weights_count_orders(amounts: [Int], count: Count, cause: Position) {
   require amounts.size == 1 << count, cause < count
   claim total_over_orders(amounts, count, cause) == exact_total(amounts, count, cause)
 
-  sizes(count, 0)
   walking_on(amounts, count, cause, 0, count)
   prove every m in 0..amounts.size {
     later_effect(amounts, count, cause, 0, m) == weighted_effect(amounts, count, cause, m)
   }
-
-  sum_same(
-    range_list(0, amounts.size),
-    m => later_effect(amounts, count, cause, 0, m),
-    m => weighted_effect(amounts, count, cause, m),
-  )
 }
 
 // The continuations that start with one cause.
@@ -110,7 +103,6 @@ proof fn walking_on(amounts: [Int], count: Count, cause: Position, start: Mixtur
   } by {
     flipping(count, start, next)
     if next != cause and not contains(start, next) {
-      flipping_both(start, next, cause)
       walking_on(amounts, count, cause, flip(start, next), steps - 1)
     }
 
@@ -163,7 +155,6 @@ proof fn one_step(
 
   mixtures = range_list(0, amounts.size)
   rests = continuations(count, after, steps - 1)
-  flipping(count, start, next)
   if contains(start, next) {
     sum_bounds(mixtures, m => effect_via(amounts, count, cause, start, next, m), 0, 0)
   } else if next == cause {
@@ -203,7 +194,6 @@ proof fn ways_to_reach(amounts: [Int], count: Count, cause: Position, start: Mix
   claim later_effect(amounts, count, cause, start, m)
     == range_list(0, count).sum(next => effect_via(amounts, count, cause, start, next, m))
 
-  causes = range_list(0, count)
   if m == start {
     whole = later_effect(amounts, count, cause, start, m)
     prove every next in 0..count {
@@ -213,17 +203,10 @@ proof fn ways_to_reach(amounts: [Int], count: Count, cause: Position, start: Mix
     }
 
     sum_of_one(count, cause, whole)
-    sum_same(
-      causes,
-      next => effect_via(amounts, count, cause, start, next, m),
-      next => only_at(cause, whole, next),
-    )
   } else if contains(m, cause) or not is_within(start, m) {
     prove every next in 0..count { effect_via(amounts, count, cause, start, next, m) == 0 } by {
       growing(count, start, m, next)
     }
-
-    sum_bounds(causes, next => effect_via(amounts, count, cause, start, next, m), 0, 0)
   } else {
     added = size_of(m) - size_of(start)
     each_one =
@@ -238,11 +221,6 @@ proof fn ways_to_reach(amounts: [Int], count: Count, cause: Position, start: Mix
     }
 
     sum_over_causes(count, start ^ m, each_one, 0)
-    sum_same(
-      causes,
-      next => effect_via(amounts, count, cause, start, next, m),
-      next => if contains(start ^ m, next) { each_one } else { 0 },
-    )
     prove factorial(added) == added * factorial(added - 1)
     prove later_effect(amounts, count, cause, start, m) == added * each_one
   }
@@ -273,10 +251,5 @@ proof fn sum_of_pieces(count: Int, piece: fn(Int) -> [List<Int>], f: fn([Int]) -
   claim range_list(0, count).flat_map(piece).sum(order => f(order))
     == range_list(0, count).sum(at => piece(at).sum(order => f(order)))
 
-  if count > 0 {
-    sum_of_pieces(count - 1, piece, f)
-    prove range_list(0, count).flat_map(piece)
-      == range_list(0, count - 1).flat_map(piece) + piece(count - 1)
-    sum_join(range_list(0, count - 1).flat_map(piece), piece(count - 1), order => f(order))
-  }
+  if count > 0 { sum_of_pieces(count - 1, piece, f) }
 }

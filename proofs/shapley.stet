@@ -78,7 +78,6 @@ proof fn swapped_effects_agree(amounts: [Int], count: Count, m: Mixture, a: Posi
 
   swapping(count, m, a, b)
   if contains(m, b) and not contains(m, a) {
-    flipping(count, m, a)
     flipping(count, m, b)
     flipping(count, flip(m, a), b)
     flipping_both(m, b, a)
@@ -190,9 +189,12 @@ proof fn weights_cancel(count: Int, size: Int, amount: Int) {
   claim size * (amount * weight(size - 1, count)) - (count - size) * (amount * weight(size, count))
     == only_at(count, amount * factorial(count), size) - only_at(0, amount * factorial(count), size)
 
-  // The gains and the losses have the same total weight, unless there are none of one kind.
   both = factorial(size) * factorial(count - size)
+
+  // The gains have this total weight, unless there are none.
   prove size * weight(size - 1, count) == if size == 0 { 0 } else { both }
+
+  // So do the losses.
   prove (count - size) * weight(size, count) == if size == count { 0 } else { both }
 }
 
@@ -207,8 +209,7 @@ proof fn totals_are_bounded(amounts: [Int], count: Count, cause: Position, end: 
 
   weights_add_up(count, cause)
   effects_are_bounded(amounts, count, cause, end)
-  weights_only_grow(count, cause, end, amounts.size)
-  prove factorial(count) <= 2_432_902_008_176_640_000 by { cases count }
+  prove factorial(count) <= 2_432_902_008_176_640_000
 }
 
 spec fn weight_for(count: Int, cause: Int, mixture: Int) -> Int {
@@ -228,12 +229,6 @@ proof fn effects_are_bounded(amounts: [Int], count: Int, cause: Int, end: Int) {
     most = (1 << 64) * weight_for(count, cause, end - 1)
     prove -most <= weighted_effect(amounts, count, cause, end - 1) <= most
   }
-}
-
-proof fn weights_only_grow(count: Int, cause: Int, end: Int, size: Int) {
-  require 0 <= end <= size
-  claim range_list(0, end).sum(m => weight_for(count, cause, m))
-    <= range_list(0, size).sum(m => weight_for(count, cause, m))
 }
 
 // If one cause adds 1 and the others do nothing, its total is just its weights, and is the whole.
