@@ -7,8 +7,6 @@ must not panic
 
 part proofs/shapley, proofs/orders
 
-import arrays
-
 // The orders of more causes than this can't be counted in an Int.
 pub const max_causes = 20
 
@@ -69,9 +67,11 @@ const factorials: List<Orders> = List.filled_by(max_causes + 1, n => {
   product
 })
 
-// By the number of causes, and then the number that came earlier. The rest is only padding.
-const weights: [[Orders; 21]; 21] = arrays.filled_by(count => {
-  arrays.filled_by(earlier => factorials[earlier] * (factorials.get(count - 1 - earlier) else 1))
+// A row for each number of causes, with a column for each number that came earlier. The columns
+// beyond those are only padding.
+const weights: List<Orders> = List.filled_by((max_causes + 1) * max_causes, at => {
+  (count, earlier) = (at / max_causes, at % max_causes)
+  factorials[earlier] * (factorials.get(count - 1 - earlier) else 1)
 })
 
 // The number of orders in which `count` causes can happen.
@@ -85,9 +85,9 @@ pub fn orders(count: Count) -> Orders {
 // The number of those orders in which a cause comes right after a given set of `earlier` others.
 pub fn orders_after(earlier: Count, count: Count) -> Orders {
   require earlier < count
-  claim result == weight(earlier, count)
+  claim result == weight(earlier, count) by { cases count, earlier }
 
-  weights[count][earlier]
+  weights[count * max_causes + earlier]
 }
 
 // A total is at most 20! times 2^64, so it's within this whatever the amounts are.
