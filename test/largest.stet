@@ -142,9 +142,23 @@ fn every_kind() {
   confirm("the last cause has its own switches", explanation.shares[19].switches == switches)
 }
 
+// The stack is the one limit that no claim covers, and a long sum nests a level for each term.
+fn long_formula() {
+  [before, after] = arrays.map([1, 3], value => {
+    var amount = Formula.fixed(0)
+    for _ in 0..100_000 { amount = :plus(amount, :fact("f0")) }
+    sections: List<Section> = [Section { name: "s", rows: [Row { name: "sum", amount }] }]
+    Version { facts: Map.of_pairs([("f0", Value.number(value))]), sections }
+  })
+
+  shares = why_changed.explain(before, after).shares
+  confirm("100,000 terms fit on the stack", shares.map(share => share.rounded) == [200_000])
+}
+
 fn main() {
   many_sections()
   many_rows()
   any_half()
   every_kind()
+  long_formula()
 }

@@ -28,7 +28,10 @@ pub fn busy_comparison(edit rng: Rng) -> Comparison {
 
 fn versions(edit rng: Rng, alterations: Int) -> (Version, Version) {
   var before = Version { facts: Map(), sections: [] }
-  for name in fact_names { before.facts[name] = value_for(edit rng, name) }
+  for name in fact_names {
+    if rng.below(40) != 0 { before.facts[name] = value_for(edit rng, name) }
+  }
+
   for _ in 0..rng.below(10) { set_row(edit rng, edit before) }
 
   var after = before

@@ -1,4 +1,4 @@
-import why_changed { Fraction, explain }
+import why_changed { Condition, Fraction, Row, explain }
 import ./helpers { refusal, row, sum_of_facts, summary, version }
 
 test "a distance and a rate split what they add together" {
@@ -18,6 +18,17 @@ test "interchangeable changes get equal shares, and an idle one gets zero" {
   expect summary(explain(before, after))
     == ["fact 'a': 100/3", "fact 'b': 100/3", "fact 'idle': 0", "fact 'c': 100/3"]
   expect explain(before, after).shares.map(share => share.rounded) == [34, 33, 0, 33]
+}
+
+test "a fact that neither version has is missing in every mixture" {
+  default = Row {
+    name: "default",
+    when: [Condition { fact: "plan", check: :missing }],
+    amount: :fact("km"),
+  }
+
+  expect summary(explain(version([("km", 1)], [default]), version([("km", 4)], [default])))
+    == ["fact 'km': 3"]
 }
 
 test "changes that cancel still get their shares" {
