@@ -77,19 +77,40 @@ Each cause doubles the work. Twenty causes and 1,000 rows took about a second an
 that depends on all twenty costs far more than the others, at about a third of a second.
 
 ## What's proved
-For every explanation that's returned:
-- The exact shares add up to the new amount minus the old one.
-- So do the rounded shares, and each is less than one unit from its exact share.
-
-And for whatever amounts the mixtures of old and new come to:
-- A cause that never moves the amount gets zero, both exact and rounded.
+These are proved of `explain`, for any facts, tables and groups:
+- The old and new amounts are what the two tables yield.
+- Every difference between the versions is listed exactly once, under its group or else by itself,
+  and nothing else is listed.
+- Each exact share is its cause's effect on what the table yields, averaged over every order.
+- The exact shares add up to the new amount minus the old one. So do the rounded shares, and each is
+  less than one unit from its exact share.
+- A cause that never moves the amount gets zero, both exact and rounded. In particular, so does a
+  fact that no row names in either version, or a group of only such facts.
 - Two causes that are interchangeable in every mixture get the same exact share.
+- Nothing is guessed. There's an explanation only if the table yields an amount in every mixture.
+- Nothing is refused needlessly. The version or mixture that a refusal names really has no amount,
+  or the groups really clash, or there really are more than 20 causes.
+- It always ends, and it doesn't panic unless it runs out of memory or stack.
 
-Working out those amounts from the tables is only tested, though each call checks that the first and
-last are what the two versions yield.
+### Where the proofs stop
+- What a table yields is defined in [meaning.stet](meaning.stet), and what a difference and a mixture
+  are in [mixing.stet](mixing.stet). The code is proved to match those definitions. That they say
+  what's written above and in NOTES.md is only tested.
+- Both the code and the definition of `divided` leave its rounding to std's `mul_div`, so the rounding
+  modes are only tested here.
+- A formula takes stack for each level that it's nested, and has no limit on those. A test nests one
+  100,000 deep in a native program's `main`. A smaller stack, such as a browser's, holds fewer.
+
+`stet add` reports three unproved guards. Two are on that stack depth. The other is on adding up the
+sections, which the claims show can't overflow. No rule relies on a check at run time.
 
 ## What's only tested
-Generated versions are compared with a slow model that builds each mixture and walks through every
-order. That covers the list of changes, the groups, the size of each share, the switches, the causes
-that matter only together, and the refusal of a missing fact. Examples cover each check and formula,
-the other refusals, the ends of Int's range, and twenty causes at once.
+- Which shares are rounded up, and the order that shares and their changes are listed in.
+- The switches, and the causes that matter only together.
+- The row and the flaw that a refusal gives as its reason, its wording, and which refusal comes first.
+- That a fraction is in its lowest terms, and `difference` and `share_of`.
+
+Generated versions, with every kind of fact, check and formula, are compared with a slow model that
+builds each mixture. It walks through every order of up to five causes, and checks the shares of up
+to ten. A script checks each share of twenty causes, in two tables where no two shares are equal.
+Examples cover the refusals' wording, repeated names, bad groups and the ends of Int's range.

@@ -1,5 +1,5 @@
-// What differs between two versions, said plainly for the claims to use. None of this is run, and
-// it calls none of the code that it judges.
+// What differs between two versions, and what a mixture of them yields, said plainly for the claims
+// to use. None of this is run, and it calls none of the code that it judges.
 
 part proofs/lineups, proofs/mixing
 

@@ -139,7 +139,7 @@ pub fn explain(before: Version, after: Version, groups: [Group] = []) -> Explana
     }
   }
 
-  // Each refusal has a real cause, so whatever has none of these faults is explained.
+  // Each refusal is for a real fault, so whatever has none of these is explained.
   claim if fails :old_version(_) { meaning.amount(before) is none }
   claim if fails :new_version(_) { meaning.amount(after) is none }
   claim if fails :bad_groups(_) { not causes.are_apart(groups) }
@@ -163,6 +163,7 @@ pub fn explain(before: Version, after: Version, groups: [Group] = []) -> Explana
   claim never panics except ["deep recursion", "deep values"]
   claim terminates
 
+  // These only check the versions. Their amounts come back as the first and last mixtures'.
   _ = before.amount() catch reason { fail Refusal.old_version(reason) }
   _ = after.amount() catch reason { fail Refusal.new_version(reason) }
 
