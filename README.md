@@ -4,7 +4,8 @@ and this year's, among the facts that changed and the rules that were edited. Ea
 its Shapley value: its effect, averaged over every order in which the changes could have happened.
 
 Add it to your project with `stet add PATH/TO/THIS/FOLDER acme/why_changed`, with a scope of your own
-in place of `acme`. It uses no ports, so it needs no grants.
+in place of `acme`. It uses no ports, so it needs no grants. Adding it checks the proof that its guards
+hold, which can take a minute or two the first time.
 
 ```stet
 import acme/why_changed { Row, Section, Version }
