@@ -69,3 +69,24 @@ test "a lineup keeps its own version's order" (first: List<Letter>, second: List
   expect lineup(before, after, false).bytes.filter(letter => before.has(letter)) == before.bytes
   expect lineup(before, after, true).bytes.filter(letter => after.has(letter)) == after.bytes
 }
+
+// The letters above this one that `kept` has, in alphabetical order.
+fn kept_above(letters: Str, letter: u8, kept: Str) -> List<u8> {
+  letters.cut(letter).0.bytes.filter(above => kept.has(above)).sorted()
+}
+
+test "a row that comes or goes keeps its place among the others, if they leave it one" (
+  first: List<Letter>,
+  second: List<Letter>,
+) {
+  own = spelled(first)
+  other = spelled(second)
+  kept = other.bytes.filter(letter => own.has(letter))
+  for letter in own.bytes {
+    above = kept_above(own, letter, other)
+    if other.has(letter) or kept[..above.size].sorted() != above { continue }
+    for mixed in [lineup(own, other, true), lineup(other, own, false)] {
+      expect kept_above(mixed, letter, kept.utf8_lossy()) == above
+    }
+  }
+}

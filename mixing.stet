@@ -83,6 +83,25 @@ pub proof fn lineups_keep_each_order(was: [Text], now: [Text]) {
   rebuilding_restores(now, was)  // The new order is kept for the same reason as the old.
 }
 
+// No mixture tries an added or removed row before one that's above it in its own version. So a row
+// that's kept out of use by another can't slip past it.
+pub proof fn no_row_overtakes(was: [Text], now: [Text], is_reordered: Bool) {
+  require was.all_distinct(name => name), now.all_distinct(name => name)
+  claim stay_below(lineup(was, now, is_reordered), now, was)
+  claim stay_below(lineup(was, now, is_reordered), was, now)
+}
+
+// In this order, each name that `other` lacks comes after all the names that are above it in `own`.
+spec fn stay_below(order: [Text], own: [Text], other: [Text]) -> Bool {
+  every at, name in own {
+    every place, placed in order {
+      if placed == name and not other.has(name) {
+        every above in own[..at] { order[..place].has(above) }
+      }
+    }
+  }
+}
+
 // What the table yields once just these changes have happened, or none if it yields no amount.
 pub spec fn amount_after(before: Version, after: Version, happened: [Change]) -> Int? {
   meaning.total(

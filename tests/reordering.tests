@@ -1,6 +1,8 @@
 // Where a mixture tries an added or removed row, when the rows around it were reordered too.
 
-import why_changed { Formula, Row, Version, explain }
+import random { Rng }
+import why_changed { Formula, Fraction, Row, Section, Version, explain }
+import ./drawing
 import ./helpers { refusal, row, summary, version }
 
 // A senior's fee. Nobody is both a student and a senior, so the order of those rows doesn't matter.
@@ -25,4 +27,35 @@ test "a fallback that's added or removed at the bottom gets zero if a row above 
 test "such a fallback may lack its facts" {
   extended = fees(is_swapped: true, fallback: Formula.fact("income"))
   expect refusal(fees(is_swapped: false), extended) == "not refused"
+}
+
+// Puts the row anywhere in the section s0, as long as that's below any row named "floor".
+fn insert(edit rng: Rng, edit table: Version, take new: Row) {
+  at = table.sections.find_where(section => section.name == "s0") else table.sections.size
+  if at == table.sections.size { table.sections.push(Section { name: "s0", rows: [] }) }
+
+  edit rows = table.sections[at].rows
+  first = (rows.find_where(other => other.name == "floor") else -1) + 1
+  rows.insert(first + rng.below(rows.size + 1 - first), new)
+}
+
+test "a row that comes or goes below one that always matches changes nothing" (seed: u64) {
+  set_time_limit(120s)
+  var rng = random.new(seed)
+  for _ in 0..10 {
+    drawn = drawing.comparison(edit rng)
+    var before = drawn.before, after = drawn.after
+    insert(edit rng, edit before, row("floor", [], :fixed(7)))
+    insert(edit rng, edit after, row("floor", [], :fixed(7)))
+    plain = explain(before, after, drawn.groups) catch _ { continue }
+
+    // Any mixture that reached this row would be refused.
+    unreachable = row("unreachable", [], :fact("absent"))
+    edit owner = if rng.below(2) == 0 { before } else { after }
+    insert(edit rng, edit owner, unreachable)
+    padded = explain(before, after, drawn.groups)
+
+    expect padded.shares.filter(share => plain.share_of(share.cause) is not none) == plain.shares
+    expect padded.share_of(:change(:row("s0", "unreachable")))?.exact == Fraction(0)
+  }
 }
