@@ -19,13 +19,14 @@
    difference between the two versions is listed exactly once.
 6. Nothing is estimated or guessed. Too many changes, a missing fact or a number that doesn't fit is
    refused, with the reason.
+7. No mixture tries an added or removed row before a row that's above it in its own version.
 
 ## Other rules that a user would notice
 - Every change counts toward the limit of 20, even a fact that no row reads.
 - A renamed row, or one that moved to another section, is a removal and an addition.
 - The order of the facts and of the sections isn't a change.
-- In a mixture, an added or removed row follows the kept row that it follows in its own version.
-  Where an added row and a removed one compete for a place, the added one goes first.
+- In a mixture, an added or removed row goes in the first place that's below all the rows above it in
+  its own version. Where an added row and a removed one compete for a place, the added one goes first.
 - A row's conditions are tried in order, until one doesn't hold. A row that's never reached may lack
   its facts.
 - Comparing a fact with a value of another kind is refused, and texts are compared byte for byte.

@@ -87,6 +87,7 @@ These are proved of `explain`, for any facts, tables and groups:
   less than one unit from its exact share.
 - A cause that never moves the amount gets zero, both exact and rounded. In particular, so does a
   fact that no row names in either version, or a group of only such facts.
+- No mixture tries an added or removed row before a row that's above it in its own version.
 - Two causes that are interchangeable in every mixture get the same exact share.
 - Nothing is guessed. There's an explanation only if the table yields an amount in every mixture.
 - Nothing is refused needlessly. The version or mixture that a refusal names really has no amount,

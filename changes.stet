@@ -157,54 +157,55 @@ fn shared_keys(leading: Map<Text, Row>, other: Map<Text, Row>) -> List<Text> {
 
 // Returns the names of the rows of both versions, in the order that a mixture tries them.
 //
-// The rows that both versions have go in their old order or their new one. Any other row follows
-// the shared row that it follows in its own version, and where an added row and a removed one
-// compete for a place, the added one goes first.
+// The rows that both versions have go in their old order or their new one. Any other row goes in
+// the first gap between those that's below all the rows above it in its own version. Where an added
+// row and a removed one compete for a gap, the added one goes first.
 pub fn SectionPair.lineup(self, is_reordered: Bool) -> List<Text> {
   spec was = keys_of(@before)
   spec now = keys_of(@after)
   claim result == mixing.lineup(was, now, is_reordered)
 
-  var followers = Map<Text?, List<Text>>()
-  add_followers(edit followers, @after, @before)
-  add_followers(edit followers, @before, @after)
-
-  var names = followers.swap_remove(none) else List<Text>()
   common = if is_reordered { shared_keys(@after, @before) } else { shared_keys(@before, @after) }
+  proof keys_are_listed_once(@before)
+  proof keys_are_listed_once(@after)
+  proof mixing.kept_names_are_distinct(was, now)
+  proof mixing.kept_names_are_distinct(now, was)
+  added = fillers_by_gap(@after.keys(), common)
+  removed = fillers_by_gap(@before.keys(), common)
+
+  var names = added[0] + removed[0]
   for at, name in common {
-    invariant names == mixing.woven(common[..at], was, now)
+    invariant names == mixing.woven(common, at, was, now)
 
     names.push(name)
-    if followers.get(name) is some(following) { names.extend(following) }
+    names.extend(added[at + 1])
+    names.extend(removed[at + 1])
   }
 
   names
 }
 
-// Files each row that `other` lacks under the last shared row above it, or under none.
-fn add_followers(
-  edit followers: Map<Text?, List<Text>>,
-  rows: Map<Text, Row>,
-  other: Map<Text, Row>,
-) {
-  claim every key: Text? {
-    (followers.get(key) else [])
-      == ((old followers).get(key) else []) + mixing.followers(keys_of(rows), keys_of(other), key)
-  }
+// Files each of a version's own rows under the number of `common` rows that have to come before it.
+fn fillers_by_gap(own: [Text], common: [Text]) -> List<List<Text>> {
+  proved require common.all_distinct(name => name)
+  claim result.size == common.size + 1
+  claim every gap, names in result { names == mixing.fillers(own, common, gap) }
 
-  proof keys_are_listed_once(other)
-  var leader: Text? = none
-  for at, name in rows.keys() {
-    spec above = keys_of(rows)[..at]
+  places = Map.of(List.filled_by(common.size, place => place), place => (common[place], place))
+  prove every place, name in common { places.get(name) == place }
+  var fillers = List.filled(common.size + 1, List<Text>()), gap = 0
+  for at, name in own {
+    invariant gap == mixing.gap_below(own[..at], common)
+    invariant every other, names in fillers { names == mixing.fillers(own[..at], common, other) }
 
-    invariant leader == mixing.kept(above, keys_of(other)).last()
-    invariant every key: Text? {
-      (followers.get(key) else [])
-        == ((old followers).get(key) else []) + mixing.followers(above, keys_of(other), key)
+    proof mixing.one_more_above(own, at, common)
+    match places.get(name) {
+      some(place) => gap = max(gap, place + 1)
+      none => fillers[gap].push(name)
     }
-
-    if other.has(name) { leader = name } else { followers.get_or_insert(leader, []).push(name) }
   }
+
+  fillers
 }
 
 // Lists the changes that could affect the section: to its rows, their order and the facts they

@@ -54,6 +54,9 @@ test lineup {
   "abc", "xayc", true  => "xaybc"
   "arb", "bxya", false => "arbxy"
   "arb", "bxya", true  => "bxyar"
+  "abr", "bxay", false => "abxyr"
+  "abr", "bxay", true  => "bxayr"
+  "abr", "ba", true    => "bar"
   "ab", "xy", false    => "xyab"
 }
 

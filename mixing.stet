@@ -48,26 +48,33 @@ pub spec fn section_names(before: Version, after: Version) -> [Text] {
 
 // The order in which a mixture tries a section's rows, given their names in each version.
 pub spec fn lineup(was: [Text], now: [Text], is_reordered: Bool) -> [Text] {
-  woven(if is_reordered { kept(now, was) } else { kept(was, now) }, was, now)
+  common = if is_reordered { kept(now, was) } else { kept(was, now) }
+  woven(common, common.size, was, now)
 }
 
-// These kept rows, each followed by its added rows and then its removed ones.
-pub spec fn woven(leaders: [Text], was: [Text], now: [Text]) -> [Text] {
-  last = leaders.last() else return followers(now, was, none) + followers(was, now, none)
-  woven(leaders[..leaders.size - 1], was, now)
-    + [last]
-    + followers(now, was, last)
-    + followers(was, now, last)
+// The first `count` kept rows, with the added rows and then the removed ones in each gap around
+// them.
+pub spec fn woven(common: [Text], count: Int, was: [Text], now: [Text]) -> [Text] {
+  decreases count
+
+  in_gap = fillers(now, common, count) + fillers(was, common, count)
+  last = common.get(count - 1) else return in_gap
+  woven(common, count - 1, was, now) + [last] + in_gap
 }
 
-// The names that `other` lacks, and that have `leader` as the last kept name above them.
-pub spec fn followers(own: [Text], other: [Text], leader: Text?) -> [Text] {
-  claim every name in result { own.has(name) and not other.has(name) }
+// The names that aren't kept, and that go in this gap. Gap 0 is before the first kept name.
+pub spec fn fillers(own: [Text], common: [Text], gap: Int) -> [Text] {
+  claim every name in result { own.has(name) and not common.has(name) }
 
   last = own.last() else return []
   above = own[..own.size - 1]
-  follows = not other.has(last) and kept(above, other).last() == leader
-  followers(above, other, leader) + if follows { [last] } else { [] }
+  belongs = not common.has(last) and gap_below(above, common) == gap
+  fillers(above, common, gap) + if belongs { [last] } else { [] }
+}
+
+// The first gap that comes after all of these names.
+pub spec fn gap_below(above: [Text], common: [Text]) -> Int {
+  (common.find_last_where(name => above.has(name)) else -1) + 1
 }
 
 // Whatever is done with added and removed rows, each version's own rows are all there, in its
@@ -77,10 +84,10 @@ pub proof fn lineups_keep_each_order(was: [Text], now: [Text]) {
   claim kept(lineup(was, now, false), was) == was
   claim kept(lineup(was, now, true), now) == now
 
-  weaving_keeps_both(kept(was, now), was, now)
-  weaving_keeps_both(kept(now, was), was, now)
-  rebuilding_restores(was, now)
-  rebuilding_restores(now, was)  // The new order is kept for the same reason as the old.
+  weaving_keeps_both(kept(was, now), kept(was, now).size, was, now)
+  weaving_keeps_both(kept(now, was), kept(now, was).size, was, now)
+  rebuilding_restores(was, now, was.size)
+  rebuilding_restores(now, was, now.size)  // The new order is kept for the same reason as the old.
 }
 
 // No mixture tries an added or removed row before one that's above it in its own version. So a row
@@ -89,6 +96,9 @@ pub proof fn no_row_overtakes(was: [Text], now: [Text], is_reordered: Bool) {
   require was.all_distinct(name => name), now.all_distinct(name => name)
   claim stay_below(lineup(was, now, is_reordered), now, was)
   claim stay_below(lineup(was, now, is_reordered), was, now)
+
+  common = if is_reordered { kept(now, was) } else { kept(was, now) }
+  weaving_keeps_below(common, common.size, was, now)
 }
 
 // In this order, each name that `other` lacks comes after all the names that are above it in `own`.

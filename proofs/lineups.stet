@@ -1,84 +1,212 @@
-// Why a lineup has each version's rows in their own order.
+// Why a lineup has each version's rows in their own order, and lets none overtake another.
 
 part of mixing
 
+spec fn are_the_kept(common: [Text], was: [Text], now: [Text]) -> Bool {
+  every name: Text { common.has(name) == (was.has(name) and now.has(name)) }
+}
+
 // Like `woven`, with the rows of only one version.
-spec fn rebuilt(leaders: [Text], own: [Text], other: [Text]) -> [Text] {
-  last = leaders.last() else return followers(own, other, none)
-  rebuilt(leaders[..leaders.size - 1], own, other) + [last] + followers(own, other, last)
+spec fn rebuilt(common: [Text], count: Int, own: [Text]) -> [Text] {
+  decreases count
+
+  last = common.get(count - 1) else return fillers(own, common, count)
+  rebuilt(common, count - 1, own) + [last] + fillers(own, common, count)
 }
 
-proof fn weaving_keeps_both(leaders: [Text], was: [Text], now: [Text]) {
-  require every name in leaders { was.has(name) and now.has(name) }
-  claim kept(woven(leaders, was, now), was) == rebuilt(leaders, was, now)
-  claim kept(woven(leaders, was, now), now) == rebuilt(leaders, now, was)
+proof fn weaving_keeps_both(common: [Text], count: Int, was: [Text], now: [Text]) {
+  require are_the_kept(common, was, now), 0 <= count <= common.size
+  claim kept(woven(common, count, was, now), was) == rebuilt(common, count, was)
+  claim kept(woven(common, count, was, now), now) == rebuilt(common, count, now)
 
-  followers_belong_to_one(was, now, leaders.last())
-  followers_belong_to_one(now, was, leaders.last())
-  if leaders.size > 0 { weaving_keeps_both(leaders[..leaders.size - 1], was, now) }
+  fillers_belong_to_one(common, count, was, now)
+  fillers_belong_to_one(common, count, now, was)
+  if count > 0 { weaving_keeps_both(common, count - 1, was, now) }
 }
 
-proof fn followers_belong_to_one(own: [Text], other: [Text], leader: Text?) {
-  claim kept(followers(own, other, leader), own) == followers(own, other, leader)
-  claim kept(followers(own, other, leader), other) == []
+proof fn fillers_belong_to_one(common: [Text], gap: Int, own: [Text], other: [Text]) {
+  require are_the_kept(common, own, other)
+  claim kept(fillers(own, common, gap), own) == fillers(own, common, gap)
+  claim kept(fillers(own, common, gap), other) == []
 }
 
-proof fn rebuilding_restores(own: [Text], other: [Text]) {
-  require own.all_distinct(name => name)
-  claim rebuilt(kept(own, other), own, other) == own
+proof fn rebuilding_restores(own: [Text], other: [Text], end: Int) {
+  common = kept(own, other)
 
-  if own.last() is some(last) {
-    above = own[..own.size - 1]
-    leaders = kept(above, other)
-    rebuilding_restores(above, other)
-    prove own == above + [last]
+  require own.all_distinct(name => name), 0 <= end <= own.size
+
+  claim rebuilt(common, kept(own[..end], other).size, own[..end]) == own[..end]
+
+  if end > 0 {
+    above = own[..end - 1]
+    last = own[end - 1]
+    gap = kept(above, other).size
+    rebuilding_restores(own, other, end - 1)
+    gaps_count_the_kept(own, other, end - 1)
+    gaps_count_the_kept(own, other, end)
+    prove own[..end] == above + [last]
     if other.has(last) {
-      other_leaders_are_untouched(leaders, above, last, other)
-      only_names_lead(above, other, last)
-    } else {
-      if leaders.last() is some(leader) {
-        kept_names_are_distinct(above, other)
-        other_leaders_are_untouched(leaders[..leaders.size - 1], above, last, other)
-      }
+      prove common[gap] == last
+      earlier_gaps_are_untouched(common, gap, above, last)
+      later_gaps_are_empty(above, common, gap + 1)
+    } else if gap > 0 {
+      earlier_gaps_are_untouched(common, gap - 1, above, last)
     }
   }
 }
 
-proof fn other_leaders_are_untouched(leaders: [Text], above: [Text], last: Text, other: [Text]) {
-  require other.has(last) or (kept(above, other).last() is some(leader) and not leaders.has(leader))
-  claim rebuilt(leaders, above + [last], other) == rebuilt(leaders, above, other)
+pub proof fn kept_names_are_distinct(own: [Text], other: [Text]) {
+  require own.all_distinct(name => name)
+  claim kept(own, other).all_distinct(name => name)
+}
 
-  if leaders.size > 0 {
-    other_leaders_are_untouched(leaders[..leaders.size - 1], above, last, other)
+pub proof fn one_more_above(own: [Text], at: Int, common: [Text]) {
+  require common.all_distinct(name => name), 0 <= at < own.size
+  claim gap_below(own[..at + 1], common)
+    == max(gap_below(own[..at], common), (common.find(own[at]) else -1) + 1)
+
+  prove every name: Text {
+    own[..at + 1].has(name) == (own[..at].has(name) or name == own[at])
   }
 }
 
-proof fn only_names_lead(own: [Text], other: [Text], leader: Text) {
-  require not own.has(leader)
-  claim followers(own, other, leader) == []
+// In a version's own order, a row's gap is just the number of kept rows above it.
+proof fn gaps_count_the_kept(own: [Text], other: [Text], end: Int) {
+  require own.all_distinct(name => name), 0 <= end <= own.size
+  claim kept(own, other) == kept(own[..end], other) + kept(own[end..], other)
+  claim gap_below(own[..end], kept(own, other)) == kept(own[..end], other).size
+
+  prove own == own[..end] + own[end..]
+  prove every name in kept(own[end..], other) { not own[..end].has(name) }
 }
 
-proof fn kept_names_are_distinct(own: [Text], other: [Text]) {
-  require own.all_distinct(name => name)
-  claim kept(own, other).all_distinct(name => name)
+proof fn earlier_gaps_are_untouched(common: [Text], count: Int, above: [Text], last: Text) {
+  require 0 <= count <= common.size, common.has(last) or count < gap_below(above, common)
+  claim rebuilt(common, count, above + [last]) == rebuilt(common, count, above)
+
+  if count > 0 { earlier_gaps_are_untouched(common, count - 1, above, last) }
+}
+
+proof fn later_gaps_are_empty(own: [Text], common: [Text], gap: Int) {
+  require gap > gap_below(own, common)
+  claim fillers(own, common, gap) == []
+
+  if own.size > 0 { later_gaps_are_empty(own[..own.size - 1], common, gap) }
+}
+
+proof fn fillers_are_complete(own: [Text], common: [Text], gap: Int) {
+  claim every at, name in own {
+    if not common.has(name) and gap_below(own[..at], common) == gap {
+      fillers(own, common, gap).has(name)
+    }
+  }
+
+  if own.size > 0 { fillers_are_complete(own[..own.size - 1], common, gap) }
+}
+
+// The order has the first `count` kept rows, and this version's rows for the first `gaps` gaps.
+spec fn has_start(order: [Text], own: [Text], common: [Text], count: Int, gaps: Int) -> Bool {
+  (every at, name in common { at >= count or order.has(name) }) and every at, name in own {
+    common.has(name) or gap_below(own[..at], common) >= gaps or order.has(name)
+  }
+}
+
+proof fn weaving_drops_nothing(common: [Text], count: Int, was: [Text], now: [Text]) {
+  require 0 <= count <= common.size
+  claim has_start(woven(common, count, was, now), was, common, count, count + 1)
+  claim has_start(woven(common, count, was, now), now, common, count, count + 1)
+
+  fillers_are_complete(was, common, count)
+  fillers_are_complete(now, common, count)
+  if count > 0 { weaving_drops_nothing(common, count - 1, was, now) }
+}
+
+proof fn weaving_adds_nothing(common: [Text], count: Int, was: [Text], now: [Text]) {
+  require 0 <= count <= common.size
+  claim every name in woven(common, count, was, now) {
+    common.has(name) or was.has(name) or now.has(name)
+  }
+
+  if count > 0 { weaving_adds_nothing(common, count - 1, was, now) }
+}
+
+// Both lineups have the rows of both versions, and no others.
+pub proof fn lineups_have_every_row(was: [Text], now: [Text], is_reordered: Bool, name: Text) {
+  claim lineup(was, now, is_reordered).has(name) == (was.has(name) or now.has(name))
+
+  common = if is_reordered { kept(now, was) } else { kept(was, now) }
+  weaving_drops_nothing(common, common.size, was, now)
+  weaving_adds_nothing(common, common.size, was, now)
 }
 
 // Both lineups have the same rows.
 pub proof fn lineups_agree(was: [Text], now: [Text], name: Text) {
   claim lineup(was, now, true).has(name) == lineup(was, now, false).has(name)
 
-  woven_names(kept(was, now), was, now, name)
-  woven_names(kept(now, was), was, now, name)
+  lineups_have_every_row(was, now, true, name)
+  lineups_have_every_row(was, now, false, name)
 }
 
-proof fn woven_names(leaders: [Text], was: [Text], now: [Text], name: Text) {
-  claim woven(leaders, was, now).has(name)
-    == (woven([], was, now).has(name)
-      or any leader in leaders { comes_with(leader, was, now, name) })
+proof fn weaving_keeps_below(common: [Text], count: Int, was: [Text], now: [Text]) {
+  require was.all_distinct(name => name), now.all_distinct(name => name)
+  require are_the_kept(common, was, now), 0 <= count <= common.size
+  claim stay_below(woven(common, count, was, now), now, was)
+  claim stay_below(woven(common, count, was, now), was, now)
 
-  if leaders.size > 0 { woven_names(leaders[..leaders.size - 1], was, now, name) }
+  start: [Text] = if count > 0 {
+    woven(common, count - 1, was, now) + [common[count - 1]]
+  } else {
+    []
+  }
+
+  added = fillers(now, common, count)
+  removed = fillers(was, common, count)
+  if count > 0 {
+    weaving_keeps_below(common, count - 1, was, now)
+    weaving_drops_nothing(common, count - 1, was, now)
+    others_keep_below(woven(common, count - 1, was, now), [common[count - 1]], now, was)
+    others_keep_below(woven(common, count - 1, was, now), [common[count - 1]], was, now)
+  }
+
+  prove woven(common, count, was, now) == start + added + removed
+  filling_keeps_below(start, common, count, now, was, now.size)
+  others_keep_below(start + added, removed, now, was)
+  others_keep_below(start, added, was, now)
+  filling_keeps_below(start + added, common, count, was, now, was.size)
 }
 
-spec fn comes_with(leader: Text, was: [Text], now: [Text], name: Text) -> Bool {
-  name == leader or followers(now, was, leader).has(name) or followers(was, now, leader).has(name)
+proof fn others_keep_below(order: [Text], more: [Text], own: [Text], other: [Text]) {
+  require stay_below(order, own, other), every name in more { other.has(name) }
+  claim stay_below(order + more, own, other)
+}
+
+proof fn filling_keeps_below(
+  order: [Text],
+  common: [Text],
+  gap: Int,
+  own: [Text],
+  other: [Text],
+  end: Int,
+) {
+  require own.all_distinct(name => name), 0 <= end <= own.size
+  require stay_below(order, own, other), has_start(order, own, common, gap, gap)
+  claim stay_below(order + fillers(own[..end], common, gap), own, other)
+
+  if end > 0 {
+    above = own[..end - 1]
+    so_far = order + fillers(above, common, gap)
+    filling_keeps_below(order, common, gap, own, other, end - 1)
+    if not common.has(own[end - 1]) and gap_below(above, common) == gap {
+      fillers_are_complete(above, common, gap)
+      prove every at in 0..end - 1 { gap_below(own[..at], common) <= gap }
+      prove every name in above { so_far.has(name) }
+      one_more_keeps_below(so_far, own, other, end - 1)
+    }
+  }
+}
+
+proof fn one_more_keeps_below(order: [Text], own: [Text], other: [Text], at: Int) {
+  require own.all_distinct(name => name), 0 <= at < own.size
+  require stay_below(order, own, other), every name in own[..at] { order.has(name) }
+  claim stay_below(order + [own[at]], own, other)
 }

@@ -123,22 +123,15 @@ fn every_kind() {
 
     if has(mixture, 18) and has(mixture, 3) { return total + 900 }
 
-    // In the new order, the row that's yet to be removed moves up along with the one above it.
     if has(mixture, 19) and has(mixture, 6) { return total + 300 }
-    if has(mixture, 19) and not has(mixture, 17) { return total + 50 }
     if has(mixture, 0) { return total + 7000 }
     if has(mixture, 6) { return total + 300 }
     if has(mixture, 17) { total } else { total + 50 }
   })
 
-  // The new order displaces "high" if it comes after f0, and not after both f3 and the added row.
-  // It brings in "low" if it's after the pair (1/3 - 1/5), or else "gone" if that's still
-  // there (1/12 - 1/60).
-  switches = [
-    Switch { section: "bonus", from: "high", to: "gone", how_often: Fraction(1, 15) },
-    Switch { section: "bonus", from: "high", to: "low", how_often: Fraction(2, 15) },
-  ]
-
+  // The new order puts "low" in place of "high" if it comes after f0 and the pair, and not after
+  // both f3 and the added row (1/3 - 1/5). It never brings in "gone", which stays below them both.
+  switches = [Switch { section: "bonus", from: "high", to: "low", how_often: Fraction(2, 15) }]
   confirm("the last cause has its own switches", explanation.shares[19].switches == switches)
 }
 

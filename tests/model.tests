@@ -61,7 +61,7 @@ fn mixed_rows(section: Str, was: [Row], now: [Row], happened: [Change]) -> List<
     if common.find(row.name) is some(place) { return (place, 0, 0) }
     (own, rank) = if named(now, row.name) is not none { (now, 1) } else { (was, 2) }
     at = own.find(row) else panic("the row came from one of the versions")
-    (own[..at].filter_map(above => common.find(above.name)).last() else -1, rank, at)
+    (own[..at].filter_map(above => common.find(above.name)).max() else -1, rank, at)
   })
 }
 
