@@ -168,8 +168,6 @@ pub fn SectionPair.lineup(self, is_reordered: Bool) -> List<Text> {
   common = if is_reordered { shared_keys(@after, @before) } else { shared_keys(@before, @after) }
   proof keys_are_listed_once(@before)
   proof keys_are_listed_once(@after)
-  proof mixing.kept_names_are_distinct(was, now)
-  proof mixing.kept_names_are_distinct(now, was)
   added = fillers_by_gap(@after.keys(), common)
   removed = fillers_by_gap(@before.keys(), common)
 

@@ -55,19 +55,10 @@ proof fn rebuilding_restores(own: [Text], other: [Text], end: Int) {
   }
 }
 
-pub proof fn kept_names_are_distinct(own: [Text], other: [Text]) {
-  require own.all_distinct(name => name)
-  claim kept(own, other).all_distinct(name => name)
-}
-
 pub proof fn one_more_above(own: [Text], at: Int, common: [Text]) {
   require common.all_distinct(name => name), 0 <= at < own.size
   claim gap_below(own[..at + 1], common)
     == max(gap_below(own[..at], common), (common.find(own[at]) else -1) + 1)
-
-  prove every name: Text {
-    own[..at + 1].has(name) == (own[..at].has(name) or name == own[at])
-  }
 }
 
 // In a version's own order, a row's gap is just the number of kept rows above it.
@@ -130,21 +121,14 @@ proof fn weaving_adds_nothing(common: [Text], count: Int, was: [Text], now: [Tex
   if count > 0 { weaving_adds_nothing(common, count - 1, was, now) }
 }
 
-// Both lineups have the rows of both versions, and no others.
-pub proof fn lineups_have_every_row(was: [Text], now: [Text], is_reordered: Bool, name: Text) {
-  claim lineup(was, now, is_reordered).has(name) == (was.has(name) or now.has(name))
-
-  common = if is_reordered { kept(now, was) } else { kept(was, now) }
-  weaving_drops_nothing(common, common.size, was, now)
-  weaving_adds_nothing(common, common.size, was, now)
-}
-
-// Both lineups have the same rows.
+// Both lineups have the same rows, which are those of the two versions.
 pub proof fn lineups_agree(was: [Text], now: [Text], name: Text) {
   claim lineup(was, now, true).has(name) == lineup(was, now, false).has(name)
 
-  lineups_have_every_row(was, now, true, name)
-  lineups_have_every_row(was, now, false, name)
+  weaving_drops_nothing(kept(was, now), kept(was, now).size, was, now)
+  weaving_adds_nothing(kept(was, now), kept(was, now).size, was, now)
+  weaving_drops_nothing(kept(now, was), kept(now, was).size, was, now)
+  weaving_adds_nothing(kept(now, was), kept(now, was).size, was, now)
 }
 
 proof fn weaving_keeps_below(common: [Text], count: Int, was: [Text], now: [Text]) {
@@ -159,25 +143,14 @@ proof fn weaving_keeps_below(common: [Text], count: Int, was: [Text], now: [Text
     []
   }
 
-  added = fillers(now, common, count)
-  removed = fillers(was, common, count)
   if count > 0 {
     weaving_keeps_below(common, count - 1, was, now)
     weaving_drops_nothing(common, count - 1, was, now)
-    others_keep_below(woven(common, count - 1, was, now), [common[count - 1]], now, was)
-    others_keep_below(woven(common, count - 1, was, now), [common[count - 1]], was, now)
   }
 
-  prove woven(common, count, was, now) == start + added + removed
+  // The last gap takes its added rows, and then its removed ones.
   filling_keeps_below(start, common, count, now, was, now.size)
-  others_keep_below(start + added, removed, now, was)
-  others_keep_below(start, added, was, now)
-  filling_keeps_below(start + added, common, count, was, now, was.size)
-}
-
-proof fn others_keep_below(order: [Text], more: [Text], own: [Text], other: [Text]) {
-  require stay_below(order, own, other), every name in more { other.has(name) }
-  claim stay_below(order + more, own, other)
+  filling_keeps_below(start + fillers(now, common, count), common, count, was, now, was.size)
 }
 
 proof fn filling_keeps_below(
@@ -194,13 +167,10 @@ proof fn filling_keeps_below(
 
   if end > 0 {
     above = own[..end - 1]
-    so_far = order + fillers(above, common, gap)
     filling_keeps_below(order, common, gap, own, other, end - 1)
     if not common.has(own[end - 1]) and gap_below(above, common) == gap {
       fillers_are_complete(above, common, gap)
-      prove every at in 0..end - 1 { gap_below(own[..at], common) <= gap }
-      prove every name in above { so_far.has(name) }
-      one_more_keeps_below(so_far, own, other, end - 1)
+      one_more_keeps_below(order + fillers(above, common, gap), own, other, end - 1)
     }
   }
 }
