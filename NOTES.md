@@ -9,6 +9,23 @@
   changes can't be counted in an Int, and each further change doubles the time and the memory.
 - **What if a mixture has no amount,** as when a new row reads a fact that the old facts lack? It's
   refused, since any stand-in for that amount would move the shares.
+- **Should a rename get zero?** A renamed row, or one that moved to another section, is a removal and
+  an addition. So renaming a row that yields 10 gives shares of -5 and 5. A group of the two gets zero,
+  but two renames in one section can still get opposite shares unless they're in the same group. The
+  alternative is to match rows by their contents, or by an id.
+- **Where does an added or removed row go if the other order has no place for it?** From `a, b` to
+  `b, new, a`, the old order can't have `new` both below `b` and above `a`. It goes below both. So if
+  `new` overrides `a`, the order gets half of that effect, even if `a` and `b` never both match.
+  Grouping the row with the order avoids that. The alternative is to settle each pair of matching rows
+  by itself, but then a mixture wouldn't be a table.
+- **Should explaining backward give the opposite shares?** Where an added row and a removed one
+  compete for a place, the added one goes first. So replacing a row of 10 with one of 30 gives the
+  removal -5 and the addition 25, while undoing that gives them -15 and -5. The alternative is to
+  average over both places.
+- **Should a fact that no row reads count toward the 20?** It does, though it's known to get zero. So a
+  record with 21 changed fields is refused until they're grouped, even if the table reads only one.
+- **Should a misspelled name in a group be refused?** A group may list changes that didn't happen, so
+  that it can be reused, and is left out if none of them did. A misspelling is ignored in the same way.
 
 ## Rules that must always hold
 1. The shares add up exactly to the new amount minus the old one.
@@ -22,18 +39,15 @@
 7. No mixture tries an added or removed row before a row that's above it in its own version.
 
 ## Other rules that a user would notice
-- Every change counts toward the limit of 20, even a fact that no row reads.
-- A renamed row, or one that moved to another section, is a removal and an addition.
-- The order of the facts and of the sections isn't a change.
+- The order of the facts and of the sections isn't a change, and nor is a section without rows.
 - In a mixture, an added or removed row goes in the first place that's below all the rows above it in
-  its own version. Where an added row and a removed one compete for a place, the added one goes first.
+  its own version.
 - A row's conditions are tried in order, until one doesn't hold. A row that's never reached may lack
   its facts.
 - Comparing a fact with a value of another kind is refused, and texts are compared byte for byte.
 - Shares are listed with the facts first, and then section by section, with a section's order after
   its rows. Facts, sections and rows go in the old version's order, followed by those that are new.
   A group stands where its first change would have.
-- A group may list changes that didn't happen, and is left out if none of them did.
 - Rounding is by the largest remainder, and a tie goes to the share that's listed first.
 - A switch between two rows that yield the same amount is listed. A new amount for a row that stays
   in use isn't a switch.

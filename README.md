@@ -51,6 +51,9 @@ The two versions are compared by name. A `Change` is one of these:
 | `:row(section, name)` | A row was edited, added or removed. |
 | `:order(section)` | The rows that a section kept were reordered. |
 
+A renamed row counts as one removed and one added, and those get shares even if the amount stays the
+same. Put all of a section's renames in one group. The order of the facts and sections isn't a change.
+
 Each change is a *cause*, and gets a share. To have several count as one cause, pass groups:
 `explain(before, after, [Group { name: "the move", changes: [:fact("rent"), :fact("street")] }])`.
 
@@ -74,8 +77,9 @@ Each change is a *cause*, and gets a share. To have several count as one cause, 
 | `:mixture` | Both versions work, but not a mixture of them, as when a new row reads a fact that only the new version has. Group the two changes, supply the old value, or put a `given` condition first. |
 | `:bad_groups` | Two groups share a name or a change. |
 
-Each cause doubles the work. Twenty causes and 1,000 rows took about a second and 50 MB. A section
-that depends on all twenty costs far more than the others, at about a third of a second.
+Each cause doubles the work. With twenty causes, 1,000 rows took one or two seconds and 50 MB, and
+20,000 took half a minute. A section that depends on all twenty costs a third of a second, and another
+two seconds for each hundred facts that its formula adds up.
 
 ## What's proved
 These are proved of `explain`, for any facts, tables and groups:
@@ -95,13 +99,17 @@ These are proved of `explain`, for any facts, tables and groups:
 - It always ends, and it doesn't panic unless it runs out of memory or stack.
 
 ### Where the proofs stop
-- What a table yields is defined in [meaning.stet](meaning.stet), and what a difference and a mixture
-  are in [mixing.stet](mixing.stet). The code is proved to match those definitions. That they say
-  what's written above and in NOTES.md is only tested.
+- A *mixture* is the facts and the table once only some of the causes have happened. The rules above
+  count every mixture, even one that no real history would pass through. NOTES.md has the cases where
+  that gives a share to a change that looks harmless.
+- What a table yields is defined in [meaning.stet](meaning.stet), a difference and a mixture in
+  [mixing.stet](mixing.stet), and the orders in [shapley.stet](shapley.stet). The code is proved to
+  match those definitions. That they say what's written above and in NOTES.md is only tested.
 - Both the code and the definition of `divided` leave its rounding to std's `mul_div`, so the rounding
   modes are only tested here.
 - A formula takes stack for each level that it's nested, and has no limit on those. A test nests one
-  100,000 deep in a native program's `main`. A smaller stack, such as a browser's, holds fewer.
+  100,000 deep in a native program's `main`. As JavaScript, 3,000 levels worked and 10,000 panicked,
+  and a browser may hold fewer.
 
 `stet add` reports three unproved guards. Two are on that stack depth. The other is on adding up the
 sections, which the claims show can't overflow. No rule relies on a check at run time.
