@@ -313,3 +313,34 @@ pub proof fn mixtures_agree(before: Version, after: Version, one: [Change], othe
     sections_are_independent(before, after, section, one, other)
   }
 }
+
+// The two rows have the same formula, and the same conditions in the same order.
+pub spec fn are_alike(a: Row, b: Row) -> Bool { a.when == b.when and a.amount == b.amount }
+
+// Giving an unedited row an unused name changes what the table yields in no mixture, so long as no
+// other row of its section is just like it. `renamed` is `after` with that one name changed.
+pub proof fn renaming_moves_no_amount(
+  before: Version,
+  after: Version,
+  renamed: Version,
+  section: Text,
+  row: Row,
+  name: Text,
+  happened: [Change],
+) {
+  was = rows_of(before, section)
+  now = rows_of(after, section)
+
+  require meaning.has_unique_names(before), meaning.has_unique_names(after)
+  require was.has(row), now.has(row)
+  require every other in was + now {
+    other.name != name and (other == row or not are_alike(other, row))
+  }
+
+  require identical(renamed.facts, after.facts), own_sections(renamed) == own_sections(after)
+  require every other: Text { other == section or rows_of(renamed, other) == rows_of(after, other) }
+  require rows_of(renamed, section)
+    == now.map(other => if other == row { Row { ..row, name } } else { other })
+
+  claim amount_after(before, renamed, happened) == amount_after(before, after, happened)
+}
