@@ -9,10 +9,6 @@
   changes can't be counted in an Int, and each further change doubles the time and the memory.
 - **What if a mixture has no amount,** as when a new row reads a fact that the old facts lack? It's
   refused, since any stand-in for that amount would move the shares.
-- **Should a rename get zero?** A renamed row, or one that moved to another section, is a removal and
-  an addition. So renaming a row that yields 10 gives shares of -5 and 5. A group of the two gets zero,
-  but two renames in one section can still get opposite shares unless they're in the same group. The
-  alternative is to match rows by their contents, or by an id.
 - **Where does an added or removed row go if the other order has no place for it?** From `a, b` to
   `b, new, a`, the old order can't have `new` both below `b` and above `a`. It goes below both. So if
   `new` overrides `a`, the order gets half of that effect, even if `a` and `b` never both match.
@@ -37,6 +33,8 @@
 6. Nothing is estimated or guessed. Too many changes, a missing fact or a number that doesn't fit is
    refused, with the reason.
 7. No mixture tries an added or removed row before a row that's above it in its own version.
+8. Giving an unedited row an unused name changes no other cause's exact share, so long as no other
+   row of its section is just like it.
 
 ## Other rules that a user would notice
 - The order of the facts and of the sections isn't a change, and nor is a section without rows.
@@ -47,7 +45,10 @@
 - Comparing a fact with a value of another kind is refused, and texts are compared byte for byte.
 - Shares are listed with the facts first, and then section by section, with a section's order after
   its rows. Facts, sections and rows go in the old version's order, followed by those that are new.
-  A group stands where its first change would have.
+  A rename stands where its old row would have, and a group where its first change would have.
+- A rename by itself has no switches, and is in no "only together" set.
+- Switches and the refusal of a mixture call a renamed row by its new name. A refusal of the old
+  version calls it by its old one.
 - Rounding is by the largest remainder, and a tie goes to the share that's listed first.
 - A switch between two rows that yield the same amount is listed. A new amount for a row that stays
   in use isn't a switch.

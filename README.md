@@ -49,10 +49,17 @@ The two versions are compared by name. A `Change` is one of these:
 |-|-|
 | `:fact(name)` | A fact was changed, added or removed. |
 | `:row(section, name)` | A row was edited, added or removed. |
-| `:order(section)` | The rows that a section kept were reordered. |
+| `:rename(section, from, to)` | A row only got another name. By itself, that gets zero. |
+| `:order(section)` | The rows that a section kept, renamed ones included, were reordered. |
 
-A renamed row counts as one removed and one added, and those get shares even if the amount stays the
-same. Put all of a section's renames in one group. The order of the facts and sections isn't a change.
+Within a section, a row that only the old version has and one that only the new version has are one
+row, renamed, if they have the same formula and the same conditions in the same order. Where several
+are alike, the first old one is paired with the first new one, and so on, and the rest are removed
+or added. The order of the facts and sections isn't a change.
+
+A row that's renamed and also edited, or that moves to another section, is a removal and an addition.
+So are the rows of a renamed section. Those can get shares even if the amount stays the same, so put
+them in one group.
 
 Each change is a *cause*, and gets a share. To have several count as one cause, pass groups:
 `explain(before, after, [Group { name: "the move", changes: [:fact("rent"), :fact("street")] }])`.

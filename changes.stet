@@ -4,25 +4,33 @@ part proofs/changes
 
 import ./meaning
 import ./mixing
+import ./renames
 import ./rules { Row, Version }
 
 pub type Change =
-  | fact(Text)       // The fact with this name was changed, added or removed.
+  | fact(Text)  // The fact with this name was changed, added or removed.
   | row(Text, Text)  // In this section, the row with this name was edited, added or removed.
-  | order(Text)      // In this section, the rows that both versions have were reordered.
+  | rename(Text, Text, Text)  // In this section, the row with this name only got that one instead.
+  | order(Text)  // In this section, the rows that both versions have were reordered.
 
 Change is Shown {
   fn text(self) -> Text {
     match self {
       :fact(name) => "fact '{name}'"
       :row(section, name) => "row '{name}' of '{section}'"
+      :rename(section, from, to) => "row '{from}' of '{section}' renamed '{to}'"
       :order(section) => "order of '{section}'"
     }
   }
 }
 
 // A section's rows in each version, by name and in order. A version that lacks it has no rows.
-pub data SectionPair { before: Map<Text, Row> = Map(), after: Map<Text, Row> = Map() }
+// A renamed row has its new name in both.
+pub data SectionPair {
+  before: Map<Text, Row>,
+  after: Map<Text, Row>,
+  old_names: Map<Text, Text>,  // Of the renamed rows, by their new names.
+}
 
 pub spec fn keys_of<T: Copy>(map: Map<Text, T>) -> [Text] {
   map.entry_list().map(entry => entry.key)
@@ -35,8 +43,28 @@ pub spec fn is_index_of(map: Map<Text, Row>, rows: [Row]) -> Bool {
 }
 
 pub spec fn SectionPair.is_of(self, before: Version, after: Version, section: Text) -> Bool {
-  is_index_of(@before, mixing.rows_of(before, section))
-    and is_index_of(@after, mixing.rows_of(after, section))
+  @has_rows(mixing.rows_of(before, section), mixing.rows_of(after, section))
+}
+
+spec fn SectionPair.has_rows(self, was: [Row], now: [Row]) -> Bool {
+  is_index_of(@before, mixing.with_new_names(was, now))
+    and is_index_of(@after, now)
+    and every name: Text { @old_names.get(name) == mixing.other_name(now, was, name) }
+}
+
+fn SectionPair.new(was: [Row], now: [Row]) -> SectionPair {
+  proved require was.all_distinct(row => row.name), now.all_distinct(row => row.name)
+  claim result.has_rows(was, now)
+
+  new_names = renames.between(was, now)
+  SectionPair {
+    before: Map.of(was, row => {
+      name = new_names.get(row.name) else row.name
+      (name, Row { ..row, name })
+    }),
+    after: by_name(now),
+    old_names: Map.of(new_names.entry_list(), entry => (entry.value, entry.key)),
+  }
 }
 
 // Lists the changed facts, and then each section's changes. The names in each version have to be
@@ -63,7 +91,7 @@ pub fn between(before: Version, after: Version) -> List<Change> {
     invariant every change: Change {
       is_done = match change {
         :fact(_) => true
-        :row(name, _) | :order(name) => not _rest.has(name)
+        :row(name, _) | :rename(name, _, _) | :order(name) => not _rest.has(name)
       }
 
       found.count_of(change)
@@ -81,6 +109,7 @@ fn SectionPair.changes(self, section: Text) -> List<Change> {
     is_change = match change {
       :fact(_) => false
       :row(name, row) => name == section and @before.get(row) != @after.get(row)
+      :rename(name, from, to) => name == section and @old_names.get(to) == from
       :order(name) => name == section
         and mixing.kept(keys_of(@before), keys_of(@after))
           != mixing.kept(keys_of(@after), keys_of(@before))
@@ -89,7 +118,15 @@ fn SectionPair.changes(self, section: Text) -> List<Change> {
     result.count_of(change) == if is_change { 1 } else { 0 }
   }
 
-  var found = differing_keys(@before, @after).map(row => Change.row(section, row))
+  var found = List<Change>()
+  for name, row in @before {
+    if @old_names.get(name) is some(old_name) { found.push(:rename(section, old_name, name)) }
+    if @after.get(name) != row { found.push(:row(section, name)) }
+  }
+
+  found.append(
+    @after.keys().filter(name => not @before.has(name)).map(name => Change.row(section, name))
+  )
   if shared_keys(@before, @after) != shared_keys(@after, @before) { found.push(:order(section)) }
   found
 }
@@ -99,30 +136,16 @@ pub fn paired_sections(before: Version, after: Version) -> Map<Text, SectionPair
   claim keys_of(result) == mixing.section_names(before, after)
   claim every name, pair in result { pair.is_of(before, after, name) }
 
+  new_places =
+    Map.of(List.filled_by(after.sections.size, at => at), at => (after.sections[at].name, at))
   var pairs = Map<Text, SectionPair>()
-  for at, section in before.sections {
-    invariant keys_of(pairs) == mixing.own_sections(before)[..at]
-    invariant every name, pair in pairs {
-      is_index_of(pair.before, mixing.rows_of(before, name)) and is_index_of(pair.after, [])
-    }
-
-    prove mixing.rows_of(before, section.name) == section.rows
-    pairs.get_or_insert(section.name, SectionPair {}).before = by_name(section.rows)
+  for section in before.sections {
+    now: [Row] = if new_places.get(section.name) is some(at) { after.sections[at].rows } else { [] }
+    pairs[section.name] = SectionPair(section.rows, now)
   }
 
-  for at, section in after.sections {
-    spec done = mixing.own_sections(after)[..at]
-
-    invariant keys_of(pairs)
-      == mixing.own_sections(before)
-        + done.filter(name => not mixing.own_sections(before).has(name))
-    invariant every name, pair in pairs { is_index_of(pair.before, mixing.rows_of(before, name)) }
-    invariant every name, pair in pairs {
-      is_index_of(pair.after, if done.has(name) { mixing.rows_of(after, name) } else { [] })
-    }
-
-    prove mixing.rows_of(after, section.name) == section.rows
-    pairs.get_or_insert(section.name, SectionPair {}).after = by_name(section.rows)
+  for section in after.sections {
+    if not pairs.has(section.name) { pairs[section.name] = SectionPair([], section.rows) }
   }
 
   pairs
@@ -225,6 +248,7 @@ pub spec fn SectionPair.could_have(self, section: Text, change: Change) -> Bool 
   match change {
     :fact(name) => is_read_in(@before, name) or is_read_in(@after, name)
     :row(owner, name) => owner == section and (@before.has(name) or @after.has(name))
+    :rename(_, _, _) => false
     :order(owner) => owner == section
   }
 }

@@ -25,13 +25,40 @@ pub spec fn kept(leading: [Text], other: [Text]) -> [Text] {
   leading.filter(name => other.has(name))
 }
 
+// The two rows have the same formula, and the same conditions in the same order.
+pub spec fn are_alike(a: Row, b: Row) -> Bool { a.when == b.when and a.amount == b.amount }
+
+// The names that only `own` has, of the rows that are just like this one.
+pub spec fn unmatched(own: [Row], other: [Row], like: Row) -> [Text] {
+  names(own.filter(row => not names(other).has(row.name) and are_alike(row, like)))
+}
+
+// What the other version calls a renamed row. Of the rows that are alike and that only one version
+// has, the first in one is the first in the other, and so on.
+pub spec fn other_name(own: [Row], other: [Row], name: Text) -> Text? {
+  row = try named(own, name)
+  rank = try unmatched(own, other, row).find(name)
+  unmatched(other, own, row).get(rank)
+}
+
+pub spec fn with_new_names(was: [Row], now: [Row]) -> [Row] {
+  was.map(row => Row { ..row, name: other_name(was, now, row.name) else row.name })
+}
+
+// A section's old rows. A renamed one goes by its new name, and so is a row that the section kept.
+pub spec fn old_rows(before: Version, after: Version, section: Text) -> [Row] {
+  with_new_names(rows_of(before, section), rows_of(after, section))
+}
+
 pub spec fn differs(before: Version, after: Version, change: Change) -> Bool {
   match change {
     :fact(name) => before.facts.get(name) != after.facts.get(name)
     :row(section, name) =>
-      named(rows_of(before, section), name) != named(rows_of(after, section), name)
+      named(old_rows(before, after, section), name) != named(rows_of(after, section), name)
+    :rename(section, from, to) =>
+      other_name(rows_of(before, section), rows_of(after, section), from) == to
     :order(section) => {
-      was = names(rows_of(before, section))
+      was = names(old_rows(before, after, section))
       now = names(rows_of(after, section))
       kept(was, now) != kept(now, was)
     }
@@ -138,7 +165,7 @@ pub spec fn lineup_of(
   section: Text,
   is_reordered: Bool,
 ) -> [Text] {
-  lineup(names(rows_of(before, section)), names(rows_of(after, section)), is_reordered)
+  lineup(names(old_rows(before, after, section)), names(rows_of(after, section)), is_reordered)
 }
 
 pub spec fn facts_after(before: Version, after: Version, happened: [Change]) -> Facts {
@@ -184,7 +211,7 @@ pub spec fn row_after(
   if happened.has(:row(section, name)) {
     named(rows_of(after, section), name)
   } else {
-    named(rows_of(before, section), name)
+    named(old_rows(before, after, section), name)
   }
 }
 
@@ -258,10 +285,11 @@ pub spec fn amounts(before: Version, after: Version, causes: [List<Change>]) -> 
 
 // Whether the change is to the section, or to a fact that one of its rows names in either version.
 pub spec fn bears_on(before: Version, after: Version, section: Text, change: Change) -> Bool {
-  rows = rows_of(before, section) + rows_of(after, section)
+  rows = old_rows(before, after, section) + rows_of(after, section)
   match change {
     :fact(name) => any row in rows { meaning.reads(row, name) }
     :row(owner, name) => owner == section and any row in rows { row.name == name }
+    :rename(_, _, _) => false
     :order(owner) => owner == section
   }
 }
@@ -314,9 +342,6 @@ pub proof fn mixtures_agree(before: Version, after: Version, one: [Change], othe
   }
 }
 
-// The two rows have the same formula, and the same conditions in the same order.
-pub spec fn are_alike(a: Row, b: Row) -> Bool { a.when == b.when and a.amount == b.amount }
-
 // Giving an unedited row an unused name changes what the table yields in no mixture, so long as no
 // other row of its section is just like it. `renamed` is `after` with that one name changed.
 pub proof fn renaming_moves_no_amount(
@@ -338,7 +363,10 @@ pub proof fn renaming_moves_no_amount(
   }
 
   require identical(renamed.facts, after.facts), own_sections(renamed) == own_sections(after)
-  require every other: Text { other == section or rows_of(renamed, other) == rows_of(after, other) }
+  require every other: Text {
+    other == section or rows_of(renamed, other) == rows_of(after, other)
+  }
+
   require rows_of(renamed, section)
     == now.map(other => if other == row { Row { ..row, name } } else { other })
 

@@ -33,6 +33,7 @@ fn versions(edit rng: Rng, alterations: Int) -> (Version, Version) {
   }
 
   for _ in 0..rng.below(10) { set_row(edit rng, edit before) }
+  for _ in 0..rng.below(3) { repeat_row(edit rng, edit before, is_renamed: false) }
 
   var after = before
   for _ in 0..alterations { alter(edit rng, edit after) }
@@ -51,7 +52,7 @@ fn grouped(edit rng: Rng, before: Version, after: Version, most_alone: Int) -> C
 }
 
 fn alter(edit rng: Rng, edit version: Version) {
-  match rng.below(20) {
+  match rng.below(25) {
     0 => _ = version.facts.swap_remove(fact_name(edit rng))
     1..=8 => {
       name = fact_name(edit rng)
@@ -61,6 +62,8 @@ fn alter(edit rng: Rng, edit version: Version) {
     14 | 15 => for edit section in version.sections { rng.shuffle(edit section.rows) }
     16 => version.sections.reverse()
     17 => _ = version.sections.pop()
+    18..=21 => repeat_row(edit rng, edit version, is_renamed: true)
+    22 => repeat_row(edit rng, edit version, is_renamed: false)
     else => if not version.sections.is_empty() {
       name = row_names[rng.below(row_names.size)]
       version.sections[rng.below(version.sections.size)].rows.retain(row => row.name != name)
@@ -83,6 +86,18 @@ fn set_row(edit rng: Rng, edit version: Version) {
     some(place) => rows[place] = row
     none => rows.insert(rng.below(rows.size + 1), row)
   }
+}
+
+// Gives a row's contents a name that its section lacks, either in the row's place or at any other.
+fn repeat_row(edit rng: Rng, edit version: Version, is_renamed: Bool) {
+  if version.sections.is_empty() { return }
+  edit rows = version.sections[rng.below(version.sections.size)].rows
+  name = rng.choice((row_names + ["x", "y"]).filter(free => rows.all(row => row.name != free)))
+  if rows.is_empty() { return }
+
+  at = rng.below(rows.size)
+  twin = Row { ..rows[at], name: name else return }
+  if is_renamed { rows[at] = twin } else { rows.insert(rng.below(rows.size + 1), twin) }
 }
 
 fn fact_name(edit rng: Rng) -> Text { fact_names[rng.below(fact_names.size)] }

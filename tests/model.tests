@@ -17,6 +17,23 @@ fn section_names(before: Version, after: Version) -> Set<Text> {
   Set.of((before.sections + after.sections).map(section => section.name))
 }
 
+// Each renamed row's new name, by its old one. An old row takes the first new one that's left.
+fn new_names(was: [Row], now: [Row]) -> Map<Text, Text> {
+  var left = now.filter(row => named(was, row.name) is none), found = Map<Text, Text>()
+  for row in was.filter(row => named(now, row.name) is none) {
+    at = left.find_where(other => Row { ..other, name: row.name } == row) else continue
+    found[row.name] = left.remove(at).name
+  }
+
+  found
+}
+
+// The section's old rows, each under the name that it has from then on.
+fn old_rows(before: Version, after: Version, section: Str) -> List<Row> {
+  renamed = new_names(rows_of(before, section), rows_of(after, section))
+  rows_of(before, section).map(row => Row { ..row, name: renamed.get(row.name) else row.name })
+}
+
 // Lists the facts, and then each section's rows and its order, with what's old before what's new.
 pub fn differences(before: Version, after: Version) -> Set<Change> {
   var found = Set<Change>()
@@ -25,9 +42,13 @@ pub fn differences(before: Version, after: Version) -> Set<Change> {
   }
 
   for section in section_names(before, after) {
-    was = rows_of(before, section)
+    was = old_rows(before, after, section)
     now = rows_of(after, section)
-    for row in was + now {
+    for at, row in was + now {
+      if rows_of(before, section).get(at) is some(original) and original.name != row.name {
+        found.add(:rename(section, original.name, row.name))
+      }
+
       if named(was, row.name) != named(now, row.name) { found.add(:row(section, row.name)) }
     }
 
@@ -46,7 +67,8 @@ pub fn mixed(before: Version, after: Version, happened: [Change]) -> Version {
   }
 
   sections = section_names(before, after).keys().map(name => {
-    Section { name, rows: mixed_rows(name, rows_of(before, name), rows_of(after, name), happened) }
+    rows = mixed_rows(name, old_rows(before, after, name), rows_of(after, name), happened)
+    Section { name, rows }
   })
 
   Version { facts, sections }

@@ -1,9 +1,9 @@
 // A row that keeps its contents under another name.
 
 import random { Rng }
-import why_changed { Condition, Fraction, Row, Section, Version, explain }
+import why_changed { Condition, Formula, Fraction, Row, Switch, Version, explain }
 import ./drawing
-import ./helpers { row, summary, version }
+import ./helpers { refusal, row, summary, version }
 
 fn flat(name: Str, amount: Int) -> Row { row(name, [], :fixed(amount)) }
 
@@ -23,6 +23,79 @@ test "two renames each get zero" {
   after = version([("age", 70)], [senior("pensioner"), flat("adult", 1000)])
   expect summary(explain(before, after))
     == ["row 'senior' of 'fee' renamed 'pensioner': 0", "row 'other' of 'fee' renamed 'adult': 0"]
+}
+
+// The one switch is made in every order.
+fn always(from: Str, to: Str) -> List<Switch> {
+  [Switch { section: "fee", from: Text(from), to: Text(to), how_often: Fraction(1) }]
+}
+
+test "a rename is listed where its old row was, and a switch calls it by its new name" {
+  before = version([("age", 64)], [senior("senior"), flat("other", 1000)])
+  after = version([("age", 65)], [senior("pensioner"), flat("other", 1200)])
+  explanation = explain(before, after)
+  expect explanation.old_amount == 1000 and explanation.new_amount == 10
+  expect summary(explanation) == [
+    "fact 'age': -1090",
+    "row 'senior' of 'fee' renamed 'pensioner': 0",
+    "row 'other' of 'fee': 100",
+  ]
+
+  expect explanation.shares.map(share => share.switches) == [always("other", "pensioner"), [], []]
+}
+
+test "moving a renamed row is a change of order" {
+  is_member = Condition { fact: "member", check: :equals(:flag(true)) }
+  member = Row { name: "member", when: [is_member], amount: :fixed(40) }
+  var before = version([("age", 70)], [senior("senior"), member])
+  before.facts["member"] = :flag(true)
+  after = Version { ..version([], [member, senior("pensioner")]), facts: before.facts }
+  explanation = explain(before, after)
+  expect explanation.old_amount == 10 and explanation.new_amount == 40
+  expect summary(explanation)
+    == ["row 'senior' of 'fee' renamed 'pensioner': 0", "order of 'fee': 30"]
+  expect explanation.shares.map(share => share.switches) == [[], always("pensioner", "member")]
+}
+
+fn summary_of(was: [Row], now: [Row]) -> List<Text> {
+  summary(explain(version([("a", 1), ("b", 1)], was), version([("a", 1), ("b", 1)], now)))
+}
+
+test "rows that are alike are paired in order, and the rest are removed or added" {
+  expect summary_of([flat("a", 10), flat("b", 10)], [flat("c", 10)])
+    == ["row 'a' of 'fee' renamed 'c': 0", "row 'b' of 'fee': 0"]
+  expect summary_of([flat("a", 10), flat("b", 10)], [flat("z", 10), flat("y", 10), flat("x", 10)])
+    == ["row 'a' of 'fee' renamed 'z': 0", "row 'b' of 'fee' renamed 'y': 0", "row 'x' of 'fee': 0"]
+}
+
+test "a row that's renamed and also edited is removed and added" {
+  expect summary_of([flat("standard", 10)], [flat("basic", 30)])
+    == ["row 'standard' of 'fee': -5", "row 'basic' of 'fee': 25"]
+  expect summary_of([row("ab", ["a", "b"], :fixed(10))], [row("ba", ["b", "a"], :fixed(10))])
+    == ["row 'ab' of 'fee': -5", "row 'ba' of 'fee': 5"]
+}
+
+test "a name that both versions have is never part of a rename" {
+  expect summary_of([flat("a", 1), flat("b", 2)], [flat("b", 1), flat("c", 2)])
+    .all(line => not line.contains("renamed"))
+}
+
+test "a row in another section is removed and added" {
+  before = version([], [flat("standard", 10)])
+  var after = version([], [flat("basic", 10)])
+  after.sections[0].name = "charge"
+  expect summary(explain(before, after))
+    == ["row 'standard' of 'fee': -10", "row 'basic' of 'charge': 10"]
+}
+
+test "a mixture's refusal calls a row by its new name, and the old version's by its old one" {
+  amount = Formula.divided(:fixed(6), :minus(:fact("a"), :fact("b")), :down)
+  before = version([("a", 1), ("b", 0)], [row("ratio", [], amount)])
+  after = version([("a", 0), ("b", 1)], [row("quotient", [], amount)])
+  expect refusal(before, after)
+    == "after changing only fact 'a', row 'quotient' of 'fee' divides by zero"
+  expect refusal(Version { ..before, facts: Map() }, after)
+    == "in the old version, row 'ratio' of 'fee' needs the fact 'a', which is missing"
 }
 
 // Renames about half of the unedited rows that are like no other in their section, and says how
