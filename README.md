@@ -63,6 +63,7 @@ them in one group.
 
 Each change is a *cause*, and gets a share. To have several count as one cause, pass groups:
 `explain(before, after, [Group { name: "the move", changes: [:fact("rent"), :fact("street")] }])`.
+A group takes a rename by listing it, or the row under either name, or both names.
 
 ## What you get
 | In the `Explanation` | What it is |
@@ -82,7 +83,7 @@ Each change is a *cause*, and gets a share. To have several count as one cause, 
 | `:too_many_causes` | There are more than 20. Group some. |
 | `:old_version`, `:new_version` | Mend that version. It repeats a name, or a row that's reached needs a fact that's missing or of another kind, divides by zero or overflows. |
 | `:mixture` | Both versions work, but not a mixture of them, as when a new row reads a fact that only the new version has. Group the two changes, supply the old value, or put a `given` condition first. |
-| `:bad_groups` | Two groups share a name or a change. |
+| `:bad_groups` | Two groups share a name or a change, or take the same rename. |
 
 Each cause doubles the work. With twenty causes, 1,000 rows took one or two seconds and 50 MB, and
 20,000 took half a minute. A section that depends on all twenty costs a third of a second, and another

@@ -6,7 +6,8 @@ import ./mixing
 import ./rules { Version }
 
 // Changes that are taken to happen together, and get one share. It may list changes that didn't
-// happen, so the same groups can be used for many comparisons.
+// happen, so the same groups can be used for many comparisons. It takes a rename by listing that,
+// or the row under either of its names.
 pub data Group { name: Text, changes: List<Change> }
 
 pub type Cause = change(Change) | group(Text)
@@ -31,9 +32,15 @@ GroupError is Shown {
   }
 }
 
-// The group that lists the change, or else the change by itself.
+pub spec fn Group.takes(self, change: Change) -> Bool {
+  @changes.has(change)
+    or (change is :rename(section, from, to)
+      and (@changes.has(:row(section, from)) or @changes.has(:row(section, to))))
+}
+
+// The group that takes the change, or else the change by itself.
 pub spec fn cause_of(change: Change, groups: [Group]) -> Cause {
-  if groups.first_where(group => group.changes.has(change)) is some(group) {
+  if groups.first_where(group => group.takes(change)) is some(group) {
     :group(group.name)
   } else {
     :change(change)
@@ -47,6 +54,19 @@ pub spec fn are_apart(groups: [Group]) -> Bool {
       groups[a].name != groups[b].name
         and every change in groups[b].changes { not groups[a].changes.has(change) }
     }
+  }
+}
+
+pub spec fn is_taken_twice(change: Change, groups: [Group]) -> Bool {
+  any b in 0..groups.size {
+    any a in 0..b { groups[a].takes(change) and groups[b].takes(change) }
+  }
+}
+
+// Two groups share a name, list the same change or take the same rename.
+pub spec fn clash(groups: [Group], before: Version, after: Version) -> Bool {
+  not are_apart(groups) or any change: Change {
+    mixing.differs(before, after, change) and is_taken_twice(change, groups)
   }
 }
 
@@ -82,7 +102,7 @@ pub fn between(
   groups: [Group],
 ) -> List<MapEntry<Cause, List<Change>>> fails GroupError {
   proved require meaning.has_unique_names(before), meaning.has_unique_names(after)
-  claim succeeds == are_apart(groups)
+  claim fails == clash(groups, before, after)
   claim if succeeds { are_causes(result, before, after, groups) }
 
   gather(changes.between(before, after), groups).entry_list()
@@ -91,7 +111,8 @@ pub fn between(
 // Returns each cause with its changes. A group stands where its first change would have, and is
 // left out if it has none.
 fn gather(happened: [Change], groups: [Group]) -> Map<Cause, List<Change>> fails GroupError {
-  claim succeeds == are_apart(groups)
+  claim succeeds
+    == (are_apart(groups) and every change in happened { not is_taken_twice(change, groups) })
   claim if succeeds {
     every change in happened { result.has(cause_of(change, groups)) }
   }
@@ -112,13 +133,27 @@ fn gather(happened: [Change], groups: [Group]) -> Map<Cause, List<Change>> fails
 
     invariant every _, members in gathered { members.size > 0 }
     invariant every done in happened[..at] { gathered.has(cause_of(done, groups)) }
+    invariant every done in happened[..at] { not is_taken_twice(done, groups) }
 
-    cause: Cause = if owners.get(change) is some(name) { :group(name) } else { :change(change) }
+    cause: Cause = if taker(change, owners) is some(name) { :group(name) } else { :change(change) }
     prove cause == cause_of(change, groups)
     gathered.get_or_insert(cause, []).push(change)
   }
 
   gathered
+}
+
+// Returns the name of the group that takes a change, given the group that lists each one.
+fn taker(change: Change, owners: Map<Change, Text>) -> Text? fails GroupError {
+  :rename(section, from, to) = change else return owners.get(change)
+  var found: Text? = none
+  for listed in [change, :row(section, from), :row(section, to)] {
+    name = owners.get(listed) else continue
+    if found is some(other) and other != name { fail GroupError.in_two_groups(change) }
+    found = name
+  }
+
+  found
 }
 
 spec fn owner(change: Change, groups: [Group]) -> Text? {

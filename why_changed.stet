@@ -142,7 +142,7 @@ pub fn explain(before: Version, after: Version, groups: [Group] = []) -> Explana
   // Each refusal is for a real fault, so whatever has none of these is explained.
   claim if fails :old_version(_) { meaning.amount(before) is none }
   claim if fails :new_version(_) { meaning.amount(after) is none }
-  claim if fails :bad_groups(_) { not causes.are_apart(groups) }
+  claim if fails :bad_groups(_) { causes.clash(groups, before, after) }
   claim if fails :too_many_causes(all) {
     all.size > 20 and are_the_causes(all, before, after, groups)
   }
@@ -157,7 +157,9 @@ pub fn explain(before: Version, after: Version, groups: [Group] = []) -> Explana
     }
   }
 
-  claim if succeeds { causes.are_apart(groups) and result.shares.size <= 20 }
+  claim if succeeds {
+    not causes.clash(groups, before, after) and result.shares.size <= 20
+  }
 
   // Only a formula that's nested too deeply for the stack can make it panic.
   claim never panics except ["deep recursion", "deep values"]

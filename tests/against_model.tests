@@ -5,7 +5,10 @@ import ./drawing { Comparison }
 import ./model
 
 fn cause_of(drawn: Comparison, change: Change) -> Cause {
-  owner = drawn.groups.first_where(group => group.changes.has(change)) else return :change(change)
+  owner = drawn.groups.first_where(group => {
+    model.ways_to_list(change).any(listed => group.changes.has(listed))
+  }) else return :change(change)
+
   :group(owner.name)
 }
 

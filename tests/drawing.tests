@@ -45,7 +45,10 @@ fn grouped(edit rng: Rng, before: Version, after: Version, most_alone: Int) -> C
   rng.shuffle(edit happened)
   var groups: List<Group> = [Group { name: "g", changes: [] }, Group { name: "h", changes: [] }]
   for at, change in happened {
-    if at >= most_alone or rng.below(6) == 0 { groups[rng.below(2)].changes.push(change) }
+    if at < most_alone and rng.below(6) != 0 { continue }
+    var ways = model.ways_to_list(change)
+    rng.shuffle(edit ways)
+    groups[rng.below(2)].changes.extend(ways[..1 + rng.below(ways.size)])
   }
 
   Comparison { before, after, groups }

@@ -58,6 +58,12 @@ pub fn differences(before: Version, after: Version) -> Set<Change> {
   found
 }
 
+// A group takes the change if it lists any of these.
+pub fn ways_to_list(change: Change) -> List<Change> {
+  :rename(section, from, to) = change else return [change]
+  [change, :row(section, from), :row(section, to)]
+}
+
 // The version in which just these changes have happened.
 pub fn mixed(before: Version, after: Version, happened: [Change]) -> Version {
   var facts = Map<Text, Value>()

@@ -1,7 +1,7 @@
 // A row that keeps its contents under another name.
 
 import random { Rng }
-import why_changed { Condition, Formula, Fraction, Row, Switch, Version, explain }
+import why_changed { Change, Condition, Formula, Fraction, Group, Row, Switch, Version, explain }
 import ./drawing
 import ./helpers { refusal, row, summary, version }
 
@@ -18,11 +18,53 @@ test "a rename is one change, and gets zero" {
   expect explanation.shares[0].switches == [] and explanation.together().count() == 0
 }
 
+fn fees_at_70(first: Str, second: Str) -> Version {
+  version([("age", 70)], [senior(first), flat(second, 1000)])
+}
+
 test "two renames each get zero" {
-  before = version([("age", 70)], [senior("senior"), flat("other", 1000)])
-  after = version([("age", 70)], [senior("pensioner"), flat("adult", 1000)])
-  expect summary(explain(before, after))
+  expect summary(explain(fees_at_70("senior", "other"), fees_at_70("pensioner", "adult")))
     == ["row 'senior' of 'fee' renamed 'pensioner': 0", "row 'other' of 'fee' renamed 'adult': 0"]
+}
+
+const to_pensioner = Change.rename("fee", "senior", "pensioner")
+const senior_row = Change.row("fee", "senior")
+const pensioner_row = Change.row("fee", "pensioner")
+
+fn two_groups(a: [Change], b: [Change]) -> List<Group> {
+  [Group { name: "A", changes: copy a }, Group { name: "B", changes: copy b }]
+}
+
+test "a group takes a rename by listing it, or the row under either name or both" {
+  ways: List<List<Change>> = [
+    [to_pensioner],
+    [senior_row],
+    [pensioner_row],
+    [senior_row, pensioner_row],
+  ]
+  groups = two_groups(ways[each(0..4)], [:row("fee", "adult")])
+  explanation = explain(fees_at_70("senior", "other"), fees_at_70("pensioner", "adult"), groups)
+  expect summary(explanation) == ["group 'A': 0", "group 'B': 0"]
+  expect explanation.shares.map(share => share.changes)
+    == [[to_pensioner], [:rename("fee", "other", "adult")]]
+}
+
+test "two groups can't take the same rename" {
+  ways = [to_pensioner, senior_row, pensioner_row]
+  first = each(0..3)
+  groups = two_groups([ways[first]], [ways[(first + each(1, 2)) % 3]])
+  before = fees_at_70("senior", "other")
+  after = fees_at_70("pensioner", "adult")
+  expect explain(before, after, groups) fails :bad_groups(_)
+  expect refusal(before, after, groups)
+    == "row 'senior' of 'fee' renamed 'pensioner' is in two groups"
+}
+
+test "a rename that didn't happen takes nothing, and clashes with nothing" {
+  groups = two_groups([to_pensioner], [pensioner_row])
+  before = version([], [flat("senior", 10)])
+  expect summary(explain(before, version([], [flat("pensioner", 30)]), groups))
+    == ["row 'senior' of 'fee': -5", "group 'B': 25"]
 }
 
 // The one switch is made in every order.
