@@ -1,27 +1,7 @@
 # Notes
 
 ## Open questions about the spec
-- **What is a table?** The spec doesn't say. Here it's a list of sections. In each section the first
-  row that matches yields an amount, and the sections add up.
-- **Can whole shares be both equal and exact?** Not always: two interchangeable changes can't split
-  one cent. So a share is an exact fraction, and rounding it is a separate step.
-- **How many changes are too many?** More than 20, with a group counted as one. The orders of 21
-  changes can't be counted in an Int, and each further change doubles the time and the memory.
-- **What if a mixture has no amount,** as when a new row reads a fact that the old facts lack? It's
-  refused, since any stand-in for that amount would move the shares.
-- **Where does an added or removed row go if the other order has no place for it?** From `a, b` to
-  `b, new, a`, the old order can't have `new` both below `b` and above `a`. It goes below both. So if
-  `new` overrides `a`, the order gets half of that effect, even if `a` and `b` never both match.
-  Grouping the row with the order avoids that. The alternative is to settle each pair of matching rows
-  by itself, but then a mixture wouldn't be a table.
-- **Should explaining backward give the opposite shares?** Where an added row and a removed one
-  compete for a place, the added one goes first. So replacing a row of 10 with one of 30 gives the
-  removal -5 and the addition 25, while undoing that gives them -15 and -5. The alternative is to
-  average over both places.
-- **Should a fact that no row reads count toward the 20?** It does, though it's known to get zero. So a
-  record with 21 changed fields is refused until they're grouped, even if the table reads only one.
-- **Should a misspelled name in a group be refused?** A group may list changes that didn't happen, so
-  that it can be reused, and is left out if none of them did. A misspelling is ignored in the same way.
+None.
 
 ## Rules that must always hold
 1. The shares add up exactly to the new amount minus the old one.
@@ -35,11 +15,27 @@
 7. No mixture tries an added or removed row before a row that's above it in its own version.
 8. Giving an unedited row an unused name changes no other cause's exact share, so long as no other
    row of its section is just like it.
+9. A change that can't matter is listed, gets zero, and never takes an explanation over the limit.
+   That's a rename, or a fact that no row names in either version.
 
 ## Other rules that a user would notice
+- A table is a list of sections that add up. In each one, the first row that matches yields an amount.
+- A share is an exact fraction, and rounding it is a separate step.
+- The limit is 20 causes, with a group counted as one. A cause doesn't count if all of its changes
+  that happened can't matter, and there may be any number of those.
+- A refusal for too many causes counts and lists only those that count.
+- An explanation's `orders` is the number of orders of the causes that count, since that of them all
+  may not fit in an Int. The shares and `how_often` are the same either way.
+- A mixture that has no amount is refused, as when a new row reads a fact that the old facts lack.
+- A group may list changes that didn't happen. Those are ignored, as is a misspelled name, and the
+  group is left out if none of its changes happened.
 - The order of the facts and of the sections isn't a change, and nor is a section without rows.
 - In a mixture, an added or removed row goes in the first place that's below all the rows above it in
-  its own version.
+  its own version. So where the other order has no place for it, it gives way: from `a, b` to
+  `b, new, a`, the old order has `new` below both, and the order gets half of its effect on `a`.
+- An added row goes before a removed one that competes for its place, so explaining backward needn't
+  give the opposite shares. Replacing a row of 10 with one of 30 gives the removal -5 and the addition
+  25, while undoing that gives them -15 and -5.
 - A row's conditions are tried in order, until one doesn't hold. A row that's never reached may lack
   its facts.
 - Comparing a fact with a value of another kind is refused, and texts are compared byte for byte.
