@@ -80,12 +80,16 @@ A group takes a rename by listing it, or the row under either name, or both name
 
 | Refusal | What to do |
 |-|-|
-| `:too_many_causes` | There are more than 20. Group some. |
+| `:too_many_causes` | More than 20 causes count, and it lists those. Group some. |
 | `:old_version`, `:new_version` | Mend that version. It repeats a name, or a row that's reached needs a fact that's missing or of another kind, divides by zero or overflows. |
 | `:mixture` | Both versions work, but not a mixture of them, as when a new row reads a fact that only the new version has. Group the two changes, supply the old value, or put a `given` condition first. |
 | `:bad_groups` | Two groups share a name or a change, or take the same rename. |
 
-Each cause doubles the work. With twenty causes, 1,000 rows took one or two seconds and 50 MB, and
+A rename and a fact that no row names in either version can't matter, so they don't count toward the
+20, and nor does a group that has no other change. They're still listed, with zero, and there may be
+any number of them.
+
+Each cause that counts doubles the work. With twenty causes, 1,000 rows took one or two seconds and 50 MB, and
 20,000 took half a minute. A section that depends on all twenty costs a third of a second, and another
 two seconds for each hundred facts that its formula adds up.
 

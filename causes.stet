@@ -108,6 +108,36 @@ pub fn between(
   gather(changes.between(before, after), groups).entry_list()
 }
 
+// Returns the places of the causes that count toward the limit. The others have nothing but renames
+// and facts that no row names, so they can't move the amount and don't have to be weighed.
+pub fn counted(
+  gathered: [MapEntry<Cause, List<Change>>],
+  before: Version,
+  after: Version,
+) -> List<Size> {
+  claim result.all_distinct(at => at) and every at in result { at < gathered.size }
+  claim every at, entry in gathered { result.has(at) == mixing.counts(before, after, entry.value) }
+
+  var named = Set<Text>()
+  before.add_facts(edit named)
+  after.add_facts(edit named)
+
+  var places = List<Size>()
+  for at, entry in gathered {
+    if entry.value.any(change => can_matter(change, named)) { places.push(at) }
+  }
+
+  places
+}
+
+fn can_matter(change: Change, named_facts: Set<Text>) -> Bool {
+  match change {
+    :fact(name) => named_facts.has(name)
+    :rename(_, _, _) => false
+    :row(_, _) | :order(_) => true
+  }
+}
+
 // Returns each cause with its changes. A group stands where its first change would have, and is
 // left out if it has none.
 fn gather(happened: [Change], groups: [Group]) -> Map<Cause, List<Change>> fails GroupError {

@@ -33,15 +33,17 @@ pub type Explanation {
   pub readonly old_amount: Int,
   pub readonly new_amount: Int,
 
-  // The number of orders in which the causes could have happened. It's a common denominator of
-  // the shares.
+  // The number of orders in which the causes that count toward the limit could have happened. It's
+  // a common denominator of the shares.
   pub readonly orders: Int,
 
   // One for each cause, even if it had no effect.
   pub readonly shares: List<Share>,
 
+  // The causes that count toward the limit, and the sets of those that matter only together.
+  counted: List<Cause>,
   together_sets: List<Packed>,
-} where shares.size <= shapley.max_causes
+} where counted.size <= shapley.max_causes
   // The shares add up exactly to the difference.
   claim @orders >= 1 and every share in @shares { share.exact.is_in_units_of(@orders) }
   claim @shares.sum(share => share.exact.in_units_of(@orders))
@@ -69,14 +71,18 @@ pub fn Explanation.share_of(self, cause: Cause) -> read Share? {
 
 // Goes through the sets of causes that matter only together, the smallest first. Their effects are
 // already part of the shares.
-pub fn Explanation.together(self) -> TogetherSets {
-  together.unpack(@together_sets, @shares.map(share => share.cause))
-}
+pub fn Explanation.together(self) -> TogetherSets { together.unpack(@together_sets, @counted) }
 
-// Divides the difference among the causes, given the amount for each mixture of them.
-pub fn divide(gathered: [MapEntry<Cause, List<Change>>], outcomes: Outcomes) -> Explanation {
-  require gathered.size <= shapley.max_causes, outcomes.amounts.size == 1 << gathered.size
-  require outcomes.switches.size == gathered.size
+// Divides the difference among the causes at the `counted` places, given the amount for each
+// mixture of those. The rest get zero.
+pub fn divide(
+  gathered: [MapEntry<Cause, List<Change>>],
+  counted: [Size],
+  outcomes: Outcomes,
+) -> Explanation {
+  require counted.size <= shapley.max_causes, outcomes.amounts.size == 1 << counted.size
+  require outcomes.switches.size == counted.size, every at in counted { at < gathered.size }
+  proved require counted.all_distinct(at => at)
   spec amounts = outcomes.amounts
 
   claim result.old_amount == amounts[0] and result.new_amount == amounts[amounts.size - 1]
@@ -85,38 +91,38 @@ pub fn divide(gathered: [MapEntry<Cause, List<Change>>], outcomes: Outcomes) -> 
     share.cause == gathered[at].key and share.changes == gathered[at].value
   }
 
-  claim result.orders == shapley.all_orders(gathered.size).size
+  claim result.orders == shapley.factorial(counted.size)
   claim every at, share in result.shares {
-    share.exact.in_units_of(result.orders) == shapley.total_over_orders(amounts, gathered.size, at)
+    counted.has(at) or (share.is_zero() and share.switches == [])
   }
 
-  claim every at, share in result.shares {
-    if shapley.never_matters(amounts, at) { share.is_zero() }
-  }
-
-  claim every a in 0..gathered.size {
-    every b in 0..gathered.size {
-      if shapley.are_interchangeable(amounts, a, b) {
-        result.shares[a].exact == result.shares[b].exact
-      }
-    }
+  claim every position, at in counted {
+    result.shares[at].exact.in_units_of(result.orders)
+      == shapley.total_over_orders(amounts, counted.size, position)
   }
 
   old_amount = outcomes.amounts[0]
   new_amount = outcomes.amounts[outcomes.amounts.size - 1]
-  orders = shapley.orders(gathered.size)
-  totals = shapley.total_effects(outcomes.amounts, gathered.size)
+  orders = shapley.orders(counted.size)
+  totals = shapley.total_effects(outcomes.amounts, counted.size)
   rounded = rounding.apportion(totals, orders)
-  shares = List.filled_by(gathered.size, at => {
-    Share {
-      cause: gathered[at].key,
-      changes: gathered[at].value,
-      exact: Fraction(totals[at], orders),
-      rounded: rounded[at],
-      switches: outcomes.switches[at],
-    }
+  var shares = gathered.map(entry => {
+    Share { cause: entry.key, changes: entry.value, exact: Fraction(0), rounded: 0, switches: [] }
   })
 
-  together_sets = together.find(outcomes.amounts, gathered.size)
-  Explanation { old_amount, new_amount, orders, shares, together_sets }
+  for position, at in counted {
+    edit share = shares[at]
+    share.exact = Fraction(totals[position], orders)
+    share.rounded = rounded[position]
+    share.switches = outcomes.switches[position]
+  }
+
+  Explanation {
+    old_amount,
+    new_amount,
+    orders,
+    shares,
+    counted: counted.map(at => gathered[at].key),
+    together_sets: together.find(outcomes.amounts, counted.size),
+  }
 }

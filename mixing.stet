@@ -271,18 +271,6 @@ pub spec fn changes_in(causes: [List<Change>], mixture: Int) -> [Change] {
   if shapley.contains(mixture, causes.size - 1) { earlier + last } else { earlier }
 }
 
-pub spec fn has_every_amount(before: Version, after: Version, causes: [List<Change>]) -> Bool {
-  every mixture in 0..1 << causes.size {
-    amount_after(before, after, changes_in(causes, mixture)) is not none
-  }
-}
-
-// The amount in each mixture of the causes. This only means something if they all have one.
-pub spec fn amounts(before: Version, after: Version, causes: [List<Change>]) -> [Int] {
-  range_list(0, 1 << causes.size)
-    .map(mixture => amount_after(before, after, changes_in(causes, mixture)) else 0)
-}
-
 // Whether the change is to the section, or to a fact that one of its rows names in either version.
 pub spec fn bears_on(before: Version, after: Version, section: Text, change: Change) -> Bool {
   rows = old_rows(before, after, section) + rows_of(after, section)
@@ -326,10 +314,20 @@ pub spec fn is_unread_fact(before: Version, after: Version, change: Change) -> B
   }
 }
 
-// The amount depends on nothing but which changes have happened, and not on unread facts.
+pub spec fn cannot_matter(before: Version, after: Version, change: Change) -> Bool {
+  change is :rename(_, _, _) or is_unread_fact(before, after, change)
+}
+
+// Whether a cause with these changes counts toward the limit.
+pub spec fn counts(before: Version, after: Version, members: [Change]) -> Bool {
+  any change in members { not cannot_matter(before, after, change) }
+}
+
+// The amount depends on nothing but which changes have happened, and not on renames or unread
+// facts.
 pub proof fn mixtures_agree(before: Version, after: Version, one: [Change], other: [Change]) {
   require every change: Change {
-    is_unread_fact(before, after, change) or one.has(change) == other.has(change)
+    cannot_matter(before, after, change) or one.has(change) == other.has(change)
   }
 
   claim amount_after(before, after, one) == amount_after(before, after, other)

@@ -215,6 +215,20 @@ internal fn Formula.evaluate(self, lookup: fn(Str) -> Int fails Flaw) -> Int fai
   amount else fail Flaw.overflow
 }
 
+// Adds the names of the facts that any of the rows might read.
+internal fn Version.add_facts(self, edit names: Set<Text>) {
+  claim every name: Text {
+    names.has(name)
+      == ((old names).has(name) or any section in @sections {
+        any row in section.rows { meaning.reads(row, name) }
+      })
+  }
+
+  for section in @sections {
+    for row in section.rows { row.add_facts(edit names) }
+  }
+}
+
 // Adds the names of the facts that the row might read.
 internal fn Row.add_facts(self, edit names: Set<Text>) {
   claim every name: Text {

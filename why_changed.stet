@@ -11,6 +11,7 @@ part proofs/explain
 import ./causes
 import ./changes
 import ./comparisons
+import ./effects
 import ./explanation
 import ./fractions
 import ./meaning
@@ -45,14 +46,15 @@ pub type Together = together.Together
 pub type TogetherSets = together.TogetherSets
 pub type Fraction = fractions.Fraction
 
-// The most causes that `explain` accepts.
+// The most causes that `explain` accepts. A cause doesn't count toward this if it has nothing but
+// renames and facts that no row names.
 pub const max_causes = shapley.max_causes
 
 pub type Refusal =
   | old_version(NoAmount)
   | new_version(NoAmount)
   | mixture(List<Cause>, NoAmount)  // There's no amount once just these causes have happened.
-  | too_many_causes(List<Cause>)    // These are all of them, to choose groups from.
+  | too_many_causes(List<Cause>)    // These are all that count, to choose groups from.
   | bad_groups(GroupError)
 
 Refusal is Shown {
@@ -99,42 +101,42 @@ pub fn explain(before: Version, after: Version, groups: [Group] = []) -> Explana
   }
 
   // The table yields an amount in every mixture of the causes, so none is guessed.
+  claim if succeeds { listing(before, after, result).has_every_amount() }
+
+  // A share is its cause's effect on those amounts, averaged over every order of all the causes.
   claim if succeeds {
-    mixing.has_every_amount(before, after, result.changes_by_cause())
+    every at, share in result.shares {
+      share.exact.numerator * effects.all_orders(result.shares.size).size
+        == listing(before, after, result).total_over_orders(at) * share.exact.denominator
+    }
   }
 
-  // A share is its cause's effect on those amounts, averaged over every order.
   claim if succeeds {
-    count = result.shares.size
-    amounts = mixing.amounts(before, after, result.changes_by_cause())
-    result.orders == shapley.all_orders(count).size and every at, share in result.shares {
-      share.exact.in_units_of(result.orders) == shapley.total_over_orders(amounts, count, at)
-    }
+    count = result.shares.count(share => mixing.counts(before, after, share.changes))
+    result.orders == effects.all_orders(count).size
   }
 
   // A cause that never moves the amount gets zero.
   claim if succeeds {
-    amounts = mixing.amounts(before, after, result.changes_by_cause())
     every at, share in result.shares {
-      if shapley.never_matters(amounts, at) { share.is_zero() }
+      if listing(before, after, result).never_matters(at) { share.is_zero() }
     }
   }
 
   // Interchangeable causes get the same exact share.
   claim if succeeds {
-    amounts = mixing.amounts(before, after, result.changes_by_cause())
     every a, first in result.shares {
       every b, second in result.shares {
-        if shapley.are_interchangeable(amounts, a, b) { first.exact == second.exact }
+        if listing(before, after, result).are_interchangeable(a, b) { first.exact == second.exact }
       }
     }
   }
 
-  // Facts that no row names in either version get zero, whatever else changed.
+  // Renames, and facts that no row names in either version, get zero whatever else changed.
   claim if succeeds {
     every share in result.shares {
-      if every change in share.changes { mixing.is_unread_fact(before, after, change) } {
-        share.is_zero()
+      if not mixing.counts(before, after, share.changes) {
+        share.is_zero() and share.switches == []
       }
     }
   }
@@ -144,7 +146,7 @@ pub fn explain(before: Version, after: Version, groups: [Group] = []) -> Explana
   claim if fails :new_version(_) { meaning.amount(after) is none }
   claim if fails :bad_groups(_) { causes.clash(groups, before, after) }
   claim if fails :too_many_causes(all) {
-    all.size > 20 and are_the_causes(all, before, after, groups)
+    all.size > 20 and are_the_causes_that_count(all, before, after, groups)
   }
 
   claim if fails :mixture(blamed, _) {
@@ -158,7 +160,8 @@ pub fn explain(before: Version, after: Version, groups: [Group] = []) -> Explana
   }
 
   claim if succeeds {
-    not causes.clash(groups, before, after) and result.shares.size <= 20
+    not causes.clash(groups, before, after)
+      and result.shares.count(share => mixing.counts(before, after, share.changes)) <= 20
   }
 
   // Only a formula that's nested too deeply for the stack can make it panic.
@@ -170,30 +173,21 @@ pub fn explain(before: Version, after: Version, groups: [Group] = []) -> Explana
   _ = after.amount() catch reason { fail Refusal.new_version(reason) }
 
   gathered = causes.between(before, after, groups) catch reason { fail Refusal.bad_groups(reason) }
-  named = gathered.map(entry => entry.key)
-  members = gathered.map(entry => entry.value)
-  proof causes_divide_the_changes(before, after, groups, gathered)
-  if gathered.size > max_causes { fail Refusal.too_many_causes(named) }
+  counted = causes.counted(gathered, before, after)
+  named = counted.map(at => gathered[at].key)
+  members = counted.map(at => gathered[at].value)
+  if counted.size > max_causes { fail Refusal.too_many_causes(named) }
 
   outcomes = mixtures.evaluate(before, after, members) catch undefined {
     blamed = shapley.members(undefined.mixture, named)
-    proof blaming(before, after, groups, gathered, undefined.mixture, blamed)
     fail Refusal.mixture(blamed, undefined.reason)
   }
 
-  proof ends_are_the_versions(before, after, members)
-  prove outcomes.amounts == mixing.amounts(before, after, members)
-  explained = explanation.divide(gathered, outcomes)
-  prove explained.changes_by_cause() == members
-  prove every at, share in explained.shares {
-    if every change in share.changes { mixing.is_unread_fact(before, after, change) } {
-      shapley.never_matters(outcomes.amounts, at)
-    }
-  } by {
-    unread_facts_never_matter(before, after, members, at)
-  }
+  explanation.divide(gathered, counted, outcomes)
+}
 
-  explained
+spec fn listing(before: Version, after: Version, explained: Explanation) -> effects.Listing {
+  effects.Listing { before, after, causes: explained.changes_by_cause() }
 }
 
 // Whether the versions differ by this change, and it belongs to one of these causes.
@@ -207,13 +201,17 @@ spec fn is_due_to(
   mixing.differs(before, after, change) and named.has(causes.cause_of(change, groups))
 }
 
-// The list has each cause of a difference once, and nothing else.
-spec fn are_the_causes(all: [Cause], before: Version, after: Version, groups: [Group]) -> Bool {
-  all.all_distinct(cause => cause)
-    and (every change: Change {
-      mixing.differs(before, after, change) == is_due_to(all, change, before, after, groups)
-    })
-    and every cause in all {
-      any change: Change { is_due_to([cause], change, before, after, groups) }
+// The list has each cause of a difference that can matter once, and nothing else.
+spec fn are_the_causes_that_count(
+  all: [Cause],
+  before: Version,
+  after: Version,
+  groups: [Group],
+) -> Bool {
+  all.all_distinct(cause => cause) and every cause: Cause {
+    all.has(cause) == any change: Change {
+      is_due_to([cause], change, before, after, groups)
+        and not mixing.cannot_matter(before, after, change)
     }
+  }
 }

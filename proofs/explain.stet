@@ -13,7 +13,6 @@ proof fn causes_divide_the_changes(
   members = gathered.map(entry => entry.value)
   claim comparisons.share_no_change(members)
   claim cover_the_differences(members, before, after)
-  claim are_the_causes(gathered.map(entry => entry.key), before, after, groups)
   claim every entry in gathered {
     every change: Change {
       entry.value.has(change) == is_due_to([entry.key], change, before, after, groups)
@@ -45,36 +44,6 @@ proof fn ends_are_the_versions(before: Version, after: Version, members: [List<C
   prove every at in 0..members.size { shapley.contains(last, at) and not shapley.contains(0, at) }
   mixing.mixtures_run_from_old_to_new(before, after, mixing.changes_in(members, 0))
   mixing.mixtures_run_from_old_to_new(before, after, mixing.changes_in(members, last))
-}
-
-proof fn unread_facts_never_matter(
-  before: Version,
-  after: Version,
-  members: [List<Change>],
-  cause: Int,
-) {
-  require members.size <= max_causes, 0 <= cause < members.size
-  require every change in members[cause] { mixing.is_unread_fact(before, after, change) }
-  claim shapley.never_matters(mixing.amounts(before, after, members), cause)
-
-  prove every m in 0..1 << members.size {
-    with_it = shapley.flip(m, cause)
-    0 <= with_it < 1 << members.size
-      and mixing.amount_after(before, after, mixing.changes_in(members, with_it))
-        == mixing.amount_after(before, after, mixing.changes_in(members, m))
-  } by {
-    prove 0 <= shapley.flip(m, cause) < 1 << members.size
-    prove every at in 0..members.size {
-      at == cause or shapley.contains(shapley.flip(m, cause), at) == shapley.contains(m, at)
-    }
-
-    mixing.mixtures_agree(
-      before,
-      after,
-      mixing.changes_in(members, shapley.flip(m, cause)),
-      mixing.changes_in(members, m),
-    )
-  }
 }
 
 proof fn blaming(

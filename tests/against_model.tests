@@ -1,6 +1,6 @@
 import random
 import why_changed { Cause, Change, Explanation, Fraction, NoAmount, Refusal, Switch, Together }
-import why_changed { Version, explain }
+import why_changed { Condition, Row, Section, Version, explain }
 import ./drawing { Comparison }
 import ./model
 
@@ -41,11 +41,16 @@ fn check_shares(drawn: Comparison, explanation: Explanation) {
     for step, at in order { totals[at] += amounts[step + 1] - amounts[step] }
   }
 
-  check_totals(explanation, totals, orders.size)
+  check_totals(drawn, explanation, totals, orders.size)
 }
 
-fn check_totals(explanation: Explanation, totals: [i128], orders: Int) {
-  expect explanation.orders == orders
+// The totals are over the orders of all the causes, even those that don't count toward the limit.
+fn check_totals(drawn: Comparison, explanation: Explanation, totals: [i128], orders: Int) {
+  count = explanation.shares.count(share => {
+    share.changes.any(change => model.counts(drawn.before, drawn.after, change))
+  })
+
+  expect explanation.orders == model.factorial(count)
   expect explanation.shares.map(share => share.exact)
     == totals.map(total => Fraction(total, orders))
   expect explanation.shares.map(share => share.rounded) == model.rounded(totals, orders)
@@ -163,7 +168,7 @@ test "each of up to ten causes gets its own share" (seed: u64) {
 
     check_changes(drawn, explanation)
     totals = totals_by_sets(drawn, explanation.shares.map(share => share.cause))
-    check_totals(explanation, totals, model.factorial(totals.size))
+    check_totals(drawn, explanation, totals, model.factorial(totals.size))
   }
 }
 
@@ -173,13 +178,21 @@ test "facts that no row reads get nothing, and leave the rest as it was" (seed: 
   drawn = drawing.busy_comparison(edit rng)
   plain = explain(drawn.before, drawn.after, drawn.groups) catch _ { return }
 
-  // They're listed among the other facts, so they move the rows' causes to the highest positions.
-  var before = drawn.before
-  idle = List.filled_by(13 - plain.shares.size, at => "idle{at}")
+  // They're listed among the other facts. A row that's never reached names some of them, so that
+  // those count, and move the rows' causes to the highest positions.
+  var before = drawn.before, after = drawn.after
+  idle = List.filled_by(43 - plain.shares.size, at => "idle{at}")
   for name in idle { before.facts[name] = :flag(true) }
-  padded = explain(before, drawn.after, drawn.groups)
+  when = idle[30..].map(fact => Condition { fact, check: :given })
+  rows: List<Row> = [
+    Row { name: "first", amount: :fixed(0) },
+    Row { name: "unreached", when, amount: :fixed(1) },
+  ]
+  before.sections.push(Section { name: "idle", rows })
+  after.sections.push(Section { name: "idle", rows })
+  padded = explain(before, after, drawn.groups)
 
-  expect padded.shares.size == 13
+  expect padded.shares.size == 43
   expect padded.shares.filter(share => plain.share_of(share.cause) is not none) == plain.shares
   expect padded.together().list() == plain.together().list()
   for name in idle {

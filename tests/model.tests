@@ -58,6 +58,27 @@ pub fn differences(before: Version, after: Version) -> Set<Change> {
   found
 }
 
+fn names_fact(formula: Formula, fact: Str) -> Bool {
+  match formula {
+    :fixed(_) => false
+    :fact(name) => name == fact
+    :plus(a, b)
+      | :minus(a, b)
+      | :times(a, b)
+      | :divided(a, b, _)
+      | :lesser(a, b)
+      | :greater(a, b) => names_fact(a, fact) or names_fact(b, fact)
+  }
+}
+
+// Whether a cause that has this change counts toward the limit.
+pub fn counts(before: Version, after: Version, change: Change) -> Bool {
+  :fact(name) = change else return change is not :rename(_, _, _)
+  (before.sections + after.sections).flat_map(section => section.rows).any(row => {
+    names_fact(row.amount, name) or row.when.any(condition => condition.fact == name)
+  })
+}
+
 // A group takes the change if it lists any of these.
 pub fn ways_to_list(change: Change) -> List<Change> {
   :rename(section, from, to) = change else return [change]

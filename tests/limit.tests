@@ -1,0 +1,81 @@
+// Which causes count toward the limit.
+
+import why_changed { Cause, Change, Formula, Group, Row, Section, Value, Version, explain }
+import ./helpers { refusal, row, sum_of_facts, summary, version }
+
+test "a thousand facts that no row names are listed in their places, with zero" {
+  versions = [(100, 20, 0), (110, 25, 1)].map(((kwh, rate, other)) => {
+    var facts = Map.of_pairs([(Text("kwh"), Value.number(kwh))])
+    for at in 0..1000 { facts["f{at}"] = :number(other) }
+    rows: List<Row> = [row("rate", [], :times(:fact("kwh"), :fixed(rate)))]
+    Version { facts, sections: [Section { name: "energy", rows }] }
+  })
+
+  explanation = explain(versions[0], versions[1])
+  expect explanation.old_amount == 2000 and explanation.new_amount == 2750
+  expect summary(explanation)
+    == [Text("fact 'kwh': 225")]
+      + List.filled_by(1000, at => "fact 'f{at}': 0")
+      + ["row 'rate' of 'energy': 525"]
+  expect explanation.orders == 2
+}
+
+// The facts "unread", f0, f1 and so on all have this value, and one row adds up all but the first.
+fn one_sum(count: Size, value: Int, row_name: Str) -> Version {
+  var amount = Formula.fixed(0)
+  var table = version([("unread", value)], [])
+  for at in 0..count {
+    amount = :plus(amount, :fact("f{at}"))
+    table.facts["f{at}"] = :number(value)
+  }
+
+  table.sections[0].rows.push(row(row_name, [], amount))
+  table
+}
+
+test "twenty causes leave room for a rename and an unread fact" {
+  set_time_limit(120s)
+  expect summary(explain(one_sum(20, 0, "sum"), one_sum(20, 1, "total")))
+    == [Text("fact 'unread': 0")]
+      + List.filled_by(20, at => "fact 'f{at}': 1")
+      + ["row 'sum' of 'fee' renamed 'total': 0"]
+}
+
+fn facts(count: Size) -> List<Cause> { List.filled_by(count, at => Cause.change(:fact("f{at}"))) }
+
+test "a refusal counts and lists only the causes that count" {
+  before = one_sum(21, 0, "sum")
+  after = one_sum(21, 1, "total")
+  expect explain(before, after) fails :too_many_causes(listed) and listed == facts(21)
+  expect refusal(before, after)
+    == "21 causes are too many to weigh exactly, so group them into at most 20"
+}
+
+test "a group counts only if one of its changes that happened does" {
+  before = one_sum(22, 0, "sum")
+  var after = one_sum(22, 1, "total")
+  after.facts["f21"] = :number(0)
+
+  idle: List<Change> = [:fact("unread"), :row("fee", "sum"), :fact("f21"), :order("fee")]
+  expect explain(before, after, [Group { name: "g", changes: idle }]) fails :too_many_causes(listed)
+    and listed == facts(21)
+  expect explain(before, after, [
+    Group { name: "g", changes: idle + [:fact("f20")] },
+  ]) fails :too_many_causes(listed) and listed == [Cause.group("g")] + facts(20)
+}
+
+test "a fact counts if either version names it, even in a row that's never reached" {
+  var before = sum_of_facts(19, 0), after = sum_of_facts(19, 1)
+  after.facts["late"] = :number(1)
+  edit owner = if each(true, false) { before } else { after }
+  owner.sections[0].rows.push(row("unreached", ["late"], :fixed(1)))
+  expect explain(before, after) fails :too_many_causes(listed) and listed.size == 21
+}
+
+test "a mixture's refusal names the right causes when others come before them" {
+  rows = [row("ratio", [], :divided(:fixed(6), :minus(:fact("a"), :fact("b")), :down))]
+  before = version([("unread", 0), ("a", 1), ("b", 0)], rows)
+  after = version([("unread", 1), ("a", 0), ("b", 1)], rows)
+  expect refusal(before, after)
+    == "after changing only fact 'a', row 'ratio' of 'fee' divides by zero"
+}
