@@ -135,6 +135,34 @@ fn every_kind() {
   confirm("the last cause has its own switches", explanation.shares[19].switches == switches)
 }
 
+// Twenty causes that count, among a great many that don't. The renamed rows are all alike.
+fn many_that_cannot_matter() {
+  [before, after] = arrays.map([0, 1], now => {
+    facts = Map.of_pairs(List.filled_by(100_000, at => ("f{at}", Value.number(now))))
+    rates = List.filled_by(max_causes, at => {
+      Section { name: "s{at}", rows: [Row { name: "rate", amount: :fact("f{at * 5000}") }] }
+    })
+
+    rows = List.filled_by(100_000, at => Row { name: "r{at} in {now}", amount: :fixed(7) })
+    Version { facts, sections: rates + [Section { name: "flat", rows }] }
+  })
+
+  start = Clock.monotonic()
+  shares = why_changed.explain(before, after).shares
+  Console.print("100,000 facts and 100,000 renames: {Clock.monotonic() - start}")
+  confirm("each fact and rename is listed", shares.size == 200_000)
+  for at in 0..100_000 {
+    (fact, rename) = (shares[at], shares[100_000 + at])
+    confirm("each fact has its place", fact.cause == :change(:fact("f{at}")))
+    confirm("only a named fact gets 1", fact.exact == Fraction(if at % 5000 == 0 { 1 } else { 0 }))
+    confirm(
+      "rows are paired in order",
+      rename.changes == [:rename("flat", "r{at} in 0", "r{at} in 1")],
+    )
+    confirm("a rename gets zero", rename.exact == Fraction(0))
+  }
+}
+
 // The stack is the one limit that no claim covers, and a long sum nests a level for each term.
 fn long_formula() {
   [before, after] = arrays.map([1, 3], value => {
@@ -146,6 +174,11 @@ fn long_formula() {
 
   shares = why_changed.explain(before, after).shares
   confirm("100,000 terms fit on the stack", shares.map(share => share.rounded) == [200_000])
+
+  var renamed = copy after
+  renamed.sections[0].rows[0].name = "total"
+  rounded = why_changed.explain(before, renamed).shares.map(share => share.rounded)
+  confirm("so they do in a renamed row", rounded == [200_000, 0])
 }
 
 fn main() {
@@ -153,5 +186,6 @@ fn main() {
   many_rows()
   any_half()
   every_kind()
+  many_that_cannot_matter()
   long_formula()
 }
