@@ -57,11 +57,12 @@ fn SectionPair.new(was: [Row], now: [Row]) -> SectionPair {
   claim result.has_rows(was, now)
 
   new_names = renames.between(was, now)
+  renamed = was.map(row => Row { ..row, name: new_names.get(row.name) else row.name })
+  prove renamed == mixing.with_new_names(was, now)
+  proof mixing.new_names_are_distinct(was, now)
+  proof mixing.renames_read_both_ways(was, now)
   SectionPair {
-    before: Map.of(was, row => {
-      name = new_names.get(row.name) else row.name
-      (name, Row { ..row, name })
-    }),
+    before: by_name(renamed),
     after: by_name(now),
     old_names: Map.of(new_names.entry_list(), entry => (entry.value, entry.key)),
   }
@@ -87,6 +88,12 @@ pub fn between(before: Version, after: Version) -> List<Change> {
     pairs.has(name) or (mixing.rows_of(before, name) == [] and mixing.rows_of(after, name) == [])
   }
 
+  prove every change: Change {
+    if change is :row(name, _) | :rename(name, _, _) | :order(name) {
+      pairs.has(name) or not mixing.differs(before, after, change)
+    }
+  }
+
   for section, pair in pairs {
     invariant every change: Change {
       is_done = match change {
@@ -98,6 +105,10 @@ pub fn between(before: Version, after: Version) -> List<Change> {
         == if is_done and mixing.differs(before, after, change) { 1 } else { 0 }
     }
 
+    proof mixing.renames_read_both_ways(
+      mixing.rows_of(before, section),
+      mixing.rows_of(after, section),
+    )
     found.append(pair.changes(section))
   }
 
@@ -109,7 +120,7 @@ fn SectionPair.changes(self, section: Text) -> List<Change> {
     is_change = match change {
       :fact(_) => false
       :row(name, row) => name == section and @before.get(row) != @after.get(row)
-      :rename(name, from, to) => name == section and @old_names.get(to) == from
+      :rename(name, from, to) => name == section and @before.has(to) and @old_names.get(to) == from
       :order(name) => name == section
         and mixing.kept(keys_of(@before), keys_of(@after))
           != mixing.kept(keys_of(@after), keys_of(@before))
@@ -120,13 +131,39 @@ fn SectionPair.changes(self, section: Text) -> List<Change> {
 
   var found = List<Change>()
   for name, row in @before {
+    invariant every change: Change {
+      is_listed = match change {
+        :fact(_) | :order(_) => false
+        :row(owner, done) => owner == section
+          and @before.has(done)
+          and not _rest.has(done)
+          and @before.get(done) != @after.get(done)
+        :rename(owner, from, done) => owner == section
+          and @before.has(done)
+          and not _rest.has(done)
+          and @old_names.get(done) == from
+      }
+
+      found.count_of(change) == if is_listed { 1 } else { 0 }
+    }
+
     if @old_names.get(name) is some(old_name) { found.push(:rename(section, old_name, name)) }
     if @after.get(name) != row { found.push(:row(section, name)) }
   }
 
-  found.append(
-    @after.keys().filter(name => not @before.has(name)).map(name => Change.row(section, name))
-  )
+  proof keys_are_listed_once(@after)
+  added = @after.keys().filter(name => not @before.has(name))
+  prove every name: Text {
+    added.count_of(name) == if @after.has(name) and not @before.has(name) { 1 } else { 0 }
+  }
+
+  additions = added.map(name => Change.row(section, name))
+  prove every change: Change {
+    additions.count_of(change)
+      == if change is :row(owner, name) and owner == section { added.count_of(name) } else { 0 }
+  }
+
+  found.append(additions)
   if shared_keys(@before, @after) != shared_keys(@after, @before) { found.push(:order(section)) }
   found
 }
@@ -139,12 +176,28 @@ pub fn paired_sections(before: Version, after: Version) -> Map<Text, SectionPair
   new_places =
     Map.of(List.filled_by(after.sections.size, at => at), at => (after.sections[at].name, at))
   var pairs = Map<Text, SectionPair>()
-  for section in before.sections {
+  prove every name: Text {
+    mixing.rows_of(after, name)
+      == if new_places.get(name) is some(at) { after.sections[at].rows } else { [] }
+  }
+
+  for done, section in before.sections {
+    invariant keys_of(pairs) == mixing.own_sections(before)[..done]
+    invariant every name, pair in pairs { pair.is_of(before, after, name) }
+
+    prove mixing.rows_of(before, section.name) == section.rows
     now: [Row] = if new_places.get(section.name) is some(at) { after.sections[at].rows } else { [] }
     pairs[section.name] = SectionPair(section.rows, now)
   }
 
-  for section in after.sections {
+  for at, section in after.sections {
+    invariant keys_of(pairs)
+      == mixing.own_sections(before)
+        + mixing.own_sections(after)[..at].filter(name => not mixing.own_sections(before).has(name))
+    invariant every name, pair in pairs { pair.is_of(before, after, name) }
+
+    prove mixing.rows_of(after, section.name) == section.rows
+    prove pairs.has(section.name) == mixing.own_sections(before).has(section.name)
     if not pairs.has(section.name) { pairs[section.name] = SectionPair([], section.rows) }
   }
 

@@ -2,9 +2,12 @@
 // takes in every cause that's listed, however many there are and whether or not they count toward
 // the limit. None of this is run, and it calls none of the code that it judges.
 
+part proofs/effects
+
 import ./changes { Change }
 import ./mixing
 import ./rules { Version }
+import ./shapley
 
 // Two versions, and the changes of each cause. Below, a cause is its place in that list.
 pub spec data Listing { before: Version, after: Version, causes: List<List<Change>> }

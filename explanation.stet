@@ -27,7 +27,9 @@ pub data Share {
   switches: List<Switch>,
 }
 
-pub spec fn Share.is_zero(self) -> Bool { @exact.numerator == 0 and @rounded == 0 }
+pub spec fn Share.is_zero(self) -> Bool {
+  @exact.numerator == 0 and @exact.denominator == 1 and @rounded == 0
+}
 
 pub type Explanation {
   pub readonly old_amount: Int,
@@ -98,7 +100,19 @@ pub fn divide(
 
   claim every position, at in counted {
     result.shares[at].exact.in_units_of(result.orders)
-      == shapley.total_over_orders(amounts, counted.size, position)
+      == shapley.exact_total(amounts, counted.size, position)
+  }
+
+  claim every position, at in counted {
+    if shapley.never_matters(amounts, position) { result.shares[at].is_zero() }
+  }
+
+  claim every a in 0..counted.size {
+    every b in 0..counted.size {
+      if shapley.are_interchangeable(amounts, a, b) {
+        result.shares[counted[a]].exact == result.shares[counted[b]].exact
+      }
+    }
   }
 
   old_amount = outcomes.amounts[0]
@@ -111,6 +125,22 @@ pub fn divide(
   })
 
   for position, at in counted {
+    invariant shares.size == gathered.size and every place, share in shares {
+      share.cause == gathered[place].key
+        and share.changes == gathered[place].value
+        and share.exact.is_in_units_of(orders)
+        and (counted[..position].has(place) or (share.is_zero() and share.switches == []))
+    }
+
+    invariant every done in 0..position {
+      share = shares[counted[done]]
+      share.exact == Fraction(totals[done], orders) and share.rounded == rounded[done]
+    }
+
+    invariant shares.sum(share => share.exact.in_units_of(orders)) == totals[..position].sum()
+    invariant shares.sum(share => share.rounded) == rounded[..position].sum()
+
+    prove shares[at].is_zero()
     edit share = shares[at]
     share.exact = Fraction(totals[position], orders)
     share.rounded = rounded[position]

@@ -9,6 +9,7 @@ pub Fraction is Equal
 
 pub fn Fraction.new(numerator: i128, denominator: Denominator = 1) -> Fraction {
   claim result.is_in_units_of(denominator) and result.in_units_of(denominator) == numerator
+  claim if numerator == 0 { result.numerator == 0 and result.denominator == 1 }
 
   common = denominator.gcd(Int(numerator % denominator))
   Fraction { numerator: numerator / common, denominator: denominator / common }

@@ -1,7 +1,7 @@
 // What differs between two versions, and what a mixture of them yields, said plainly for the claims
 // to use. None of this is run, and it calls none of the code that it judges.
 
-part proofs/lineups, proofs/mixing
+part proofs/lineups, proofs/mixing, proofs/renaming
 
 import ./changes { Change }
 import ./meaning { Facts, Verdict }
@@ -36,6 +36,8 @@ pub spec fn unmatched(own: [Row], other: [Row], like: Row) -> [Text] {
 // What the other version calls a renamed row. Of the rows that are alike and that only one version
 // has, the first in one is the first in the other, and so on.
 pub spec fn other_name(own: [Row], other: [Row], name: Text) -> Text? {
+  opaque
+
   row = try named(own, name)
   rank = try unmatched(own, other, row).find(name)
   unmatched(other, own, row).get(rank)
@@ -253,9 +255,12 @@ pub spec fn has_none(before: Version, after: Version, happened: [Change]) -> Boo
   }
 }
 
+// Changes that can't matter may be left out.
 pub spec fn has_all(before: Version, after: Version, happened: [Change]) -> Bool {
   every change: Change {
-    if differs(before, after, change) { happened.has(change) }
+    if differs(before, after, change) and not cannot_matter(before, after, change) {
+      happened.has(change)
+    }
   }
 }
 
@@ -369,4 +374,19 @@ pub proof fn renaming_moves_no_amount(
     == now.map(other => if other == row { Row { ..row, name } } else { other })
 
   claim amount_after(before, renamed, happened) == amount_after(before, after, happened)
+
+  sections = section_names(before, after)
+  prove section_names(before, renamed) == sections
+  prove every other in sections {
+    verdict_after(before, renamed, happened, other) == verdict_after(before, after, happened, other)
+  } by {
+    if other == section {
+      renaming_swaps_two_names(was, now, rows_of(renamed, section), row, name)
+      swapping_keeps_the_verdict(before, after, renamed, happened, other, row.name, name)
+    } else {
+      swapping_nothing(old_rows(before, after, other), name)
+      swapping_nothing(rows_of(after, other), name)
+      swapping_keeps_the_verdict(before, after, renamed, happened, other, name, name)
+    }
+  }
 }

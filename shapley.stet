@@ -5,7 +5,7 @@
 
 must not panic
 
-part proofs/shapley, proofs/orders
+part proofs/shapley, proofs/weights
 
 // The orders of more causes than this can't be counted in an Int.
 pub const max_causes = 20
@@ -76,9 +76,8 @@ const weights: List<Orders> = List.filled_by((max_causes + 1) * max_causes, at =
 
 // The number of orders in which `count` causes can happen.
 pub fn orders(count: Count) -> Orders {
-  claim result == factorial(count), result == all_orders(count).size
+  claim result == factorial(count)
 
-  proof continuations_are_counted(count, 0, count)
   factorials[count]
 }
 
@@ -117,7 +116,7 @@ pub fn total_effect(amounts: [Int], count: Count, cause: Position) -> i128 {
 pub fn total_effects(amounts: [Int], count: Count) -> List<i128> {
   require amounts.size == 1 << count
   claim result.size == count
-  claim every cause in 0..count { result[cause] == total_over_orders(amounts, count, cause) }
+  claim every cause in 0..count { result[cause] == exact_total(amounts, count, cause) }
 
   // The shares add up to the difference between the last amount and the first.
   claim result.sum() == (amounts[amounts.size - 1] - amounts[0]) * factorial(count)
@@ -134,10 +133,6 @@ pub fn total_effects(amounts: [Int], count: Count) -> List<i128> {
 
   totals = List.filled_by(count, cause => total_effect(amounts, count, cause))
   prove every cause in 0..count { totals[cause] == exact_total(amounts, count, cause) }
-  prove every cause in 0..count { totals[cause] == total_over_orders(amounts, count, cause) } by {
-    weights_count_orders(amounts, count, cause)
-  }
-
   proof totals_add_up(amounts, count)
   prove every cause in 0..count {
     if never_matters(amounts, cause) { totals[cause] == 0 }
@@ -160,34 +155,6 @@ pub spec fn factorial(n: Int) -> Int {
   claim result >= 1
 
   if n <= 0 { 1 } else { n * factorial(n - 1) }
-}
-
-// Every order in which the causes could happen.
-pub spec fn all_orders(count: Int) -> [List<Int>] { continuations(count, 0, count) }
-
-// Every way for `steps` more causes to happen, one by one, after those in the mixture.
-spec fn continuations(count: Int, mixture: Int, steps: Int) -> [List<Int>] {
-  decreases steps
-
-  if steps <= 0 { return [[]] }
-  range_list(0, count).flat_map(next => {
-    if contains(mixture, next) { return [] }
-    continuations(count, flip(mixture, next), steps - 1).map(rest => [next] + rest)
-  })
-}
-
-// How far the cause moves the amount, if the causes go on from the mixture in this order.
-spec fn effect_in(amounts: [Int], mixture: Int, order: [Int], cause: Int) -> Int {
-  next = order.first() else return 0
-  if next == cause {
-    return amount_at(amounts, flip(mixture, next)) - amount_at(amounts, mixture)
-  }
-
-  effect_in(amounts, flip(mixture, next), order[1..], cause)
-}
-
-pub spec fn total_over_orders(amounts: [Int], count: Int, cause: Int) -> Int {
-  all_orders(count).sum(order => effect_in(amounts, 0, order, cause))
 }
 
 // Whatever else has happened, the cause leaves the amount as it was.

@@ -176,14 +176,30 @@ pub fn explain(before: Version, after: Version, groups: [Group] = []) -> Explana
   counted = causes.counted(gathered, before, after)
   named = counted.map(at => gathered[at].key)
   members = counted.map(at => gathered[at].value)
+  proof causes_divide_the_changes(before, after, groups, gathered, counted)
   if counted.size > max_causes { fail Refusal.too_many_causes(named) }
 
   outcomes = mixtures.evaluate(before, after, members) catch undefined {
     blamed = shapley.members(undefined.mixture, named)
+    proof blaming(before, after, groups, gathered, counted, undefined.mixture, blamed)
     fail Refusal.mixture(blamed, undefined.reason)
   }
 
-  explanation.divide(gathered, counted, outcomes)
+  explained = explanation.divide(gathered, counted, outcomes)
+  spec weighing = effects.Weighing {
+    listing: listing(before, after, explained),
+    counted,
+    members,
+    amounts: outcomes.amounts,
+  }
+
+  proof ends_are_the_versions(before, after, members)
+  prove weighing.is_sound()
+  proof shares_are_fair(weighing, explained)
+  proof counted_once(before, after, explained.shares, counted)
+  proof effects.no_amount_is_missing(weighing)
+  proof effects.orders_are_counted(counted.size)
+  explained
 }
 
 spec fn listing(before: Version, after: Version, explained: Explanation) -> effects.Listing {

@@ -14,7 +14,8 @@ proof fn all_are_possible(
     meaning.has_unique_names(after)
   claim if mixing.bears_on(before, after, section, change) { rows.could_have(section, change) }
 
-  prove every row in mixing.rows_of(before, section) { rows.before.get(row.name) == row }
+  mixing.new_names_are_distinct(mixing.rows_of(before, section), mixing.rows_of(after, section))
+  prove every row in mixing.old_rows(before, after, section) { rows.before.get(row.name) == row }
   prove every row in mixing.rows_of(after, section) { rows.after.get(row.name) == row }
 }
 

@@ -12,8 +12,10 @@ proof fn section_is_old(before: Version, after: Version, happened: [Change], sec
     has_none(before, after, happened)
   claim verdict_after(before, after, happened, section) == own_verdict(before, section)
 
-  rows = rows_of(before, section)
+  rows = old_rows(before, after, section)
   order = lineup_of(before, after, section, false)
+  new_names_are_distinct(rows_of(before, section), rows_of(after, section))
+  names_do_not_matter(rows, rows_of(before, section), SpecMap.of(before.facts))
   lineups_keep_each_order(names(rows), names(rows_of(after, section)))
 
   prove every name in order {
@@ -38,7 +40,8 @@ proof fn section_is_new(before: Version, after: Version, happened: [Change], sec
 
   rows = rows_of(after, section)
   order = lineup_of(before, after, section, true)
-  lineups_keep_each_order(names(rows_of(before, section)), names(rows))
+  new_names_are_distinct(rows_of(before, section), rows)
+  lineups_keep_each_order(names(old_rows(before, after, section)), names(rows))
 
   prove every name in order {
     row_after(before, after, happened, section, name) == named(rows, name)
@@ -148,7 +151,7 @@ proof fn same_rows(
     rows_after(before, after, other, section, order),
   )
   claim every row in rows_after(before, after, one, section, order) {
-    (rows_of(before, section) + rows_of(after, section)).has(row)
+    (old_rows(before, after, section) + rows_of(after, section)).has(row)
   }
 
   if order.size > 0 {

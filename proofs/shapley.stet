@@ -2,7 +2,7 @@
 
 part of shapley
 
-spec fn size_of(mixture: Int) -> Int {
+pub spec fn size_of(mixture: Int) -> Int {
   if 0 <= mixture < 1 << max_causes { mixture.count_ones() } else { 0 }
 }
 
@@ -17,7 +17,7 @@ spec fn weighted_effect(amounts: [Int], count: Int, cause: Int, mixture: Int) ->
   effect * weight(size_of(mixture), count)
 }
 
-spec fn exact_total(amounts: [Int], count: Int, cause: Int) -> Int {
+pub spec fn exact_total(amounts: [Int], count: Int, cause: Int) -> Int {
   range_list(0, amounts.size).sum(m => weighted_effect(amounts, count, cause, m))
 }
 
@@ -274,7 +274,7 @@ proof fn weights_add_up(count: Count, cause: Position) {
 
 // Facts about the bits of a mixture.
 
-proof fn flipping(count: Count, m: Mixture, cause: Position) {
+pub proof fn flipping(count: Count, m: Mixture, cause: Position) {
   require m < 1 << count, cause < count
   claim 0 <= flip(m, cause) < 1 << count, flip(flip(m, cause), cause) == m
   claim contains(flip(m, cause), cause) != contains(m, cause)
@@ -286,7 +286,7 @@ proof fn flipping_both(m: Mixture, a: Position, b: Position) {
   claim flip(flip(m, a), b) == flip(flip(m, b), a), contains(flip(m, a), b) == contains(m, b)
 }
 
-proof fn sizes(count: Count, m: Mixture) {
+pub proof fn sizes(count: Count, m: Mixture) {
   require m < 1 << count
   claim 0 <= size_of(m) <= count
   claim (size_of(m) == 0) == (m == 0), (size_of(m) == count) == (m == (1 << count) - 1)
@@ -324,7 +324,7 @@ proof fn sum_of_one(size: Int, position: Int, value: Int) {
     == if position < size { value } else { 0 }
 }
 
-proof fn sums_balance(
+pub proof fn sums_balance(
   size: Int,
   a: fn(Int) -> Int,
   b: fn(Int) -> Int,
