@@ -56,16 +56,21 @@ fn SectionPair.new(was: [Row], now: [Row]) -> SectionPair {
   proved require was.all_distinct(row => row.name), now.all_distinct(row => row.name)
   claim result.has_rows(was, now)
 
-  new_names = renames.between(was, now)
-  renamed = was.map(row => Row { ..row, name: new_names.get(row.name) else row.name })
-  prove renamed == mixing.with_new_names(was, now)
+  var before = by_name(was)
+  after = by_name(now)
+  new_names = renames.between(before, after)
   proof mixing.new_names_are_distinct(was, now)
   proof mixing.renames_read_both_ways(was, now)
-  SectionPair {
-    before: by_name(renamed),
-    after: by_name(now),
-    old_names: Map.of(new_names.entry_list(), entry => (entry.value, entry.key)),
+  if new_names.is_empty() {
+    prove was == mixing.with_new_names(was, now)
+  } else {
+    renamed = was.map(row => Row { ..row, name: new_names.get(row.name) else row.name })
+    prove renamed == mixing.with_new_names(was, now)
+    before = by_name(renamed)
   }
+
+  old_names = Map.of(new_names.entry_list(), entry => (entry.value, entry.key))
+  SectionPair { before, after, old_names }
 }
 
 // Lists the changed facts, and then each section's changes. The names in each version have to be
@@ -205,7 +210,9 @@ pub fn paired_sections(before: Version, after: Version) -> Map<Text, SectionPair
 }
 
 fn by_name(rows: [Row]) -> Map<Text, Row> {
-  claim if rows.all_distinct(row => row.name) { is_index_of(result, rows) }
+  claim if rows.all_distinct(row => row.name) {
+    is_index_of(result, rows) and renames.rows_in(result) == rows
+  }
 
   Map.of(rows, row => (row.name, row))
 }

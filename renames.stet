@@ -8,13 +8,24 @@ data Contents { when: List<Condition>, amount: Formula }
 
 fn contents_of(row: Row) -> Contents { Contents { when: row.when, amount: row.amount } }
 
+pub spec fn rows_in(by_name: Map<Text, Row>) -> [Row] {
+  by_name.entry_list().map(entry => entry.value)
+}
+
+spec fn is_by_name(rows: Map<Text, Row>) -> Bool {
+  every name, row in rows { row.name == name }
+}
+
 // Returns the new name of each renamed row, by its old one.
-pub fn between(was: [Row], now: [Row]) -> Map<Text, Text> {
-  proved require was.all_distinct(row => row.name)
+pub fn between(before: Map<Text, Row>, after: Map<Text, Row>) -> Map<Text, Text> {
+  spec was = rows_in(before)
+  spec now = rows_in(after)
+  proved require is_by_name(before), is_by_name(after)
   claim every name: Text { result.get(name) == mixing.other_name(was, now, name) }
 
-  added = unmatched_by_contents(now, was)
-  removed = unmatched_by_contents(was, now)
+  added = unmatched_by_contents(after, before)
+  removed = unmatched_by_contents(before, after)
+  prove was.all_distinct(row => row.name)
   var new_names = Map<Text, Text>()
   for contents, old_names in removed {
     invariant every name: Text {
@@ -50,20 +61,23 @@ fn pair_off(from: [Text], to: [Text], edit new_names: Map<Text, Text>) {
 }
 
 // Files the names that `other` lacks under their rows' contents, in order.
-fn unmatched_by_contents(own: [Row], other: [Row]) -> Map<Contents, List<Text>> {
+fn unmatched_by_contents(own: Map<Text, Row>, other: Map<Text, Row>) -> Map<Contents, List<Text>> {
+  proved require is_by_name(other)
   claim every like: Row {
-    (result.get(contents_of(like)) else []) == mixing.unmatched(own, other, like)
+    (result.get(contents_of(like)) else []) == mixing.unmatched(rows_in(own), rows_in(other), like)
   }
 
-  shared = Set.of(other.map(row => row.name))
   var found = Map<Contents, List<Text>>()
-  for at, row in own {
+  for at in 0..own.size {
     invariant every like: Row {
-      (found.get(contents_of(like)) else []) == mixing.unmatched(own[..at], other, like)
+      (found.get(contents_of(like)) else [])
+        == mixing.unmatched(rows_in(own)[..at], rows_in(other), like)
     }
 
-    prove shared.has(row.name) == mixing.names(other).has(row.name)
-    if not shared.has(row.name) { found.get_or_insert(contents_of(row), []).push(row.name) }
+    row = own.value_at(at)
+    prove rows_in(own)[..at + 1] == rows_in(own)[..at] + [row]
+    prove other.has(row.name) == mixing.names(rows_in(other)).has(row.name)
+    if not other.has(row.name) { found.get_or_insert(contents_of(row), []).push(row.name) }
   }
 
   found
