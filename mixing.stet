@@ -376,7 +376,6 @@ pub proof fn renaming_moves_no_amount(
   claim amount_after(before, renamed, happened) == amount_after(before, after, happened)
 
   sections = section_names(before, after)
-  prove section_names(before, renamed) == sections
   prove every other in sections {
     verdict_after(before, renamed, happened, other) == verdict_after(before, after, happened, other)
   } by {
@@ -384,8 +383,6 @@ pub proof fn renaming_moves_no_amount(
       renaming_swaps_two_names(was, now, rows_of(renamed, section), row, name)
       swapping_keeps_the_verdict(before, after, renamed, happened, other, row.name, name)
     } else {
-      swapping_nothing(old_rows(before, after, other), name)
-      swapping_nothing(rows_of(after, other), name)
       swapping_keeps_the_verdict(before, after, renamed, happened, other, name, name)
     }
   }

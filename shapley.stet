@@ -132,7 +132,6 @@ pub fn total_effects(amounts: [Int], count: Count) -> List<i128> {
   }
 
   totals = List.filled_by(count, cause => total_effect(amounts, count, cause))
-  prove every cause in 0..count { totals[cause] == exact_total(amounts, count, cause) }
   proof totals_add_up(amounts, count)
   prove every cause in 0..count {
     if never_matters(amounts, cause) { totals[cause] == 0 }

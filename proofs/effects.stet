@@ -66,13 +66,7 @@ proof fn one_more_cause(w: Weighing, done: [Int], m: Int, next: Int) {
   require w.has_shape(), w.matches(done, m)
   claim w.matches(done + [next], w.with_cause(m, next))
 
-  if w.counted.find(next) is some(position) {
-    shapley.flipping(w.counted.size, m, position)
-    prove every other in 0..w.counted.size {
-      other == position
-        or shapley.contains(shapley.flip(m, position), other) == shapley.contains(m, other)
-    }
-  }
+  if w.counted.find(next) is some(position) { shapley.flipping(w.counted.size, m, position) }
 }
 
 spec fn Weighing.mixture_of(self, done: [Int]) -> Int {
@@ -88,7 +82,6 @@ proof fn each_list_has_a_mixture(w: Weighing, done: [Int]) {
     earlier = done[..done.size - 1]
     each_list_has_a_mixture(w, earlier)
     one_more_cause(w, earlier, w.mixture_of(earlier), last)
-    prove done == earlier + [last]
   }
 }
 
@@ -100,8 +93,6 @@ proof fn each_mixture_has_a_list(w: Weighing, m: Int) {
   require w.has_shape(), 0 <= m < w.amounts.size
   claim w.matches(w.subset_of(m).causes, m)
   claim every cause in w.subset_of(m).causes { w.counted.has(cause) }
-
-  prove every position, cause in w.counted { w.counted.find(cause) == position }
 }
 
 proof fn effects_agree(w: Weighing, done: [Int], m: Int, cause: Int) {
@@ -111,7 +102,6 @@ proof fn effects_agree(w: Weighing, done: [Int], m: Int, cause: Int) {
 
   one_more_cause(w, done, m, cause)
   amounts_agree(w, done, m)
-  amounts_agree(w, done + [cause], w.with_cause(m, cause))
 }
 
 pub proof fn no_amount_is_missing(w: Weighing) {
@@ -160,7 +150,6 @@ pub proof fn interchangeable_in_mixtures(w: Weighing, a: Int, b: Int) {
   require w.listing.are_interchangeable(w.counted[a], w.counted[b])
   claim shapley.are_interchangeable(w.amounts, a, b)
 
-  prove w.counted.find(w.counted[a]) == a and w.counted.find(w.counted[b]) == b
   prove every m in 0..w.amounts.size {
     shapley.contains(m, a)
       or shapley.contains(m, b)
@@ -185,13 +174,6 @@ proof fn one_fewer_left(count: Int, done: [Int], apart: [Int], next: Int) {
   claim left(count, done + [next], apart)
     == left(count, done, apart) - if apart.has(next) { 0 } else { 1 }
   claim left(count, done + [next], apart) >= 0
-
-  count_differs_at(
-    range_list(0, count),
-    next,
-    cause => not (done + [next]).has(cause) and not apart.has(cause),
-    cause => not done.has(cause) and not apart.has(cause),
-  )
 }
 
 proof fn sum_over_left(count: Int, done: [Int], apart: [Int], value: Int) {
@@ -232,7 +214,6 @@ proof fn completions_are_counted(count: Int, done: [Int], steps: Int) {
 
     by_next_cause(count, done, steps)
     size_of_pieces(count, next => going_on_with(count, done, steps, next))
-    sum_over_left(count, done, [], each_one)
     none_apart: [Int] = []
     sum_same(
       range_list(0, count),
@@ -288,8 +269,6 @@ proof fn coming_next(listing: Listing, cause: Int, done: [Int], steps: Int) {
     == shapley.factorial(steps) * listing.effect(done, cause)
 
   effect = listing.effect(done, cause)
-  prove (done + [cause]).find(cause) == done.size and (done + [cause])[..done.size] == done
-  prove listing.effect_in(done + [cause], cause) == effect
   effect_is_settled(listing, cause, done + [cause], steps)
   completions_are_counted(count, done + [cause], steps)
   sum_bounds(
@@ -398,7 +377,6 @@ proof fn walking_on(
   whole = shapley.total_from(w.amounts, size, position, m)
   shapley.flipping(size, m, position)
   shapley.sizes(size, shapley.flip(m, position))
-  prove remaining >= 1
 
   prove every next in 0..count {
     if not w.counted.has(next) {
@@ -439,6 +417,8 @@ proof fn walking_on(
     ways(remaining - 1, idle),
   )
   ways_by_first(remaining, idle)
+
+  // The orders go on either with one of the idle causes or with one that counts.
   prove w.listing.total_from(cause, done, steps)
     == idle * (ways(remaining, idle - 1) * whole) + ways(remaining - 1, idle) * whole
 }
@@ -472,13 +452,9 @@ pub proof fn orders_of_all_agree(w: Weighing, position: Int) {
     == shapley.exact_total(w.amounts, size, position) * all_orders(count).size
 
   all_are_left(count, w.counted)
-  prove w.is_at([], 0, count - size)
   walking_on(w, w.counted[position], position, [], 0, count - size, count)
   shapley.totals_start_from_nothing(w.amounts, size, position)
-  orders_are_counted(count)
   ways_make_orders(size, count - size)
-  prove w.listing.total_over_orders(w.counted[position])
-    == ways(size, count - size) * shapley.exact_total(w.amounts, size, position)
 }
 
 pub proof fn the_rest_total_zero(w: Weighing, cause: Int) {
@@ -489,8 +465,6 @@ pub proof fn the_rest_total_zero(w: Weighing, cause: Int) {
   prove every order in orders { w.listing.effect_in(order, cause) == 0 } by {
     if order.find(cause) is some(place) { the_rest_do_nothing(w, order[..place], cause) }
   }
-
-  sum_bounds(orders, order => w.listing.effect_in(order, cause), 0, 0)
 }
 
 // Facts about sums.
@@ -534,13 +508,6 @@ proof fn sum_in_two_parts(
 
   sum_over_some(count, apart, f, g, factor, apart.size)
   sum_over_left(count, done, apart, value)
-  shapley.sums_balance(
-    count,
-    f,
-    _ => 0,
-    cause => if not done.has(cause) and not apart.has(cause) { value } else { 0 },
-    cause => if apart[..apart.size].has(cause) { f(cause) } else { 0 },
-  )
 }
 
 proof fn sum_over_some(

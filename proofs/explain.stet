@@ -39,14 +39,6 @@ proof fn causes_divide_the_changes(
       entry.value.has(change) == is_due_to([entry.key], change, before, after, groups)
     }
   }
-
-  prove every change: Change {
-    if mixing.differs(before, after, change) and not mixing.cannot_matter(before, after, change) {
-      any at in counted {
-        gathered[at].value.has(change) and gathered[at].key == causes.cause_of(change, groups)
-      }
-    }
-  }
 }
 
 spec fn cover_the_differences(members: [List<Change>], before: Version, after: Version) -> Bool {
@@ -80,10 +72,6 @@ proof fn counted_once(before: Version, after: Version, shares: [Share], counted:
   claim shares.count(share => mixing.counts(before, after, share.changes)) == counted.size
 
   effects.all_are_left(shares.size, counted)
-  prove every end in 0..=shares.size {
-    shares[..end].count(share => mixing.counts(before, after, share.changes))
-      == end - effects.left(end, [], counted)
-  }
 }
 
 // What `divide` says of the causes that count holds of all the causes that are listed.
@@ -123,6 +111,7 @@ proof fn shares_are_fair(w: effects.Weighing, explained: Explanation) {
         effects.all_orders(shares.size).size,
       )
     } else {
+      // A cause that doesn't count has no effect in any order.
       effects.the_rest_total_zero(w, at)
     }
   }
@@ -130,6 +119,7 @@ proof fn shares_are_fair(w: effects.Weighing, explained: Explanation) {
   claim every at, share in shares {
     if w.listing.never_matters(at) { share.is_zero() }
   } by {
+    // One that doesn't count already has zero.
     if w.counted.find(at) is some(position) { effects.idle_in_mixtures(w, position, at) }
   }
 
@@ -151,10 +141,6 @@ proof fn same_fraction(exact: Fraction, parts: Int, total: Int, orders: Int) {
   require parts >= 1, exact.is_in_units_of(parts)
   require total * parts == exact.in_units_of(parts) * orders
   claim exact.numerator * orders == total * exact.denominator
-
-  scale = parts / exact.denominator
-  prove parts == scale * exact.denominator and scale >= 1
-  prove scale * (exact.numerator * orders) == scale * (total * exact.denominator)
 }
 
 proof fn blaming(

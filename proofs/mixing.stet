@@ -18,10 +18,6 @@ proof fn section_is_old(before: Version, after: Version, happened: [Change], sec
   names_do_not_matter(rows, rows_of(before, section), SpecMap.of(before.facts))
   lineups_keep_each_order(names(rows), names(rows_of(after, section)))
 
-  prove every name in order {
-    row_after(before, after, happened, section, name) == named(rows, name)
-  }
-
   rows_come_from(before, after, happened, section, order, rows)
   rows_by_their_names(rows, rows.size)
 
@@ -105,10 +101,8 @@ proof fn sections_add_up(before: Version, after: Version, happened: [Change], ve
   claim amount_after(before, after, happened) == meaning.amount(version)
 
   own = own_sections(version)
-  mixed = all.map(section => verdict_after(before, after, happened, section))
   plain = version.sections.map(section => meaning.verdict(section.rows, SpecMap.of(version.facts)))
   prove plain == own.map(section => own_verdict(version, section))
-  prove mixed == all.map(section => own_verdict(version, section))
 
   section_names_are_distinct(before, after)
   totals_agree(all, own, section => own_verdict(version, section))

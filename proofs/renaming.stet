@@ -19,17 +19,6 @@ pub proof fn unmatched_are_listed_once(own: [Row], other: [Row], like: Row) {
   rows_are_found_by_name(own)
 }
 
-proof fn alike_rows_have_the_same_unmatched(own: [Row], other: [Row], a: Row, b: Row) {
-  require are_alike(a, b)
-  claim unmatched(own, other, a) == unmatched(own, other, b)
-
-  filter_same(
-    own,
-    row => not names(other).has(row.name) and are_alike(row, a),
-    row => not names(other).has(row.name) and are_alike(row, b),
-  )
-}
-
 pub proof fn alike_rows_pair_in_order(own: [Row], other: [Row], like: Row) {
   require own.all_distinct(row => row.name)
   claim unmatched(own, other, like).all_distinct(name => name)
@@ -40,15 +29,7 @@ pub proof fn alike_rows_pair_in_order(own: [Row], other: [Row], like: Row) {
     } else {
       rank is none
     }
-  } by {
-    unmatched_are_listed_once(own, other, like)
-    if named(own, name) is some(row) and are_alike(row, like) {
-      alike_rows_have_the_same_unmatched(own, other, row, like)
-      alike_rows_have_the_same_unmatched(other, own, row, like)
-    }
   }
-
-  unmatched_are_listed_once(own, other, like)
 }
 
 // A rename is between two rows that are alike, each in only one version, and reads the same
@@ -67,13 +48,6 @@ pub proof fn renames_pair_off(own: [Row], other: [Row], from: Text) {
   if other_name(own, other, from) is some(to) and named(own, from) is some(a) {
     unmatched_are_listed_once(own, other, a)
     unmatched_are_listed_once(other, own, a)
-    prove unmatched(own, other, a).has(from)
-    prove unmatched(other, own, a).has(to)
-    if named(other, to) is some(b) {
-      alike_rows_have_the_same_unmatched(own, other, a, b)
-      alike_rows_have_the_same_unmatched(other, own, a, b)
-      prove unmatched(other, own, a).find(to) == unmatched(own, other, a).find(from)
-    }
   }
 }
 
@@ -137,8 +111,6 @@ proof fn names_of_swapped_rows(rows: [Row], a: Text, b: Text) {
   claim names(swapped_rows(rows, a, b)) == swapped_names(names(rows), a, b)
 }
 
-proof fn swapping_nothing(rows: [Row], name: Text) { claim swapped_rows(rows, name, name) == rows }
-
 // The row is in both versions, is like no other, and `name` is in neither.
 spec fn can_take(was: [Row], now: [Row], row: Row, name: Text) -> Bool {
   was.all_distinct(other => other.name)
@@ -163,7 +135,6 @@ proof fn renaming_swaps_two_names(was: [Row], now: [Row], renamed: [Row], row: R
 
   rows_are_found_by_name(was)
   rows_are_found_by_name(now)
-  prove every other in now { (other.name == row.name) == (other == row) }
   prove renamed == swapped_rows(now, row.name, name)
   prove every other in was {
     to = other_name(was, now, other.name) else other.name
@@ -191,12 +162,7 @@ proof fn the_rename_is_found(was: [Row], now: [Row], row: Row, name: Text) {
   claim other_name(was, renamed, row.name) == name
 
   rows_are_found_by_name(was)
-  rows_are_found_by_name(now)
-  prove renamed.all_distinct(other => other.name)
-  swapped_rows_are_found(now, row.name, name, row.name)
   swapped_rows_are_found(now, row.name, name, name)
-  rows_are_found_by_name(renamed)
-  unmatched_are_listed_once(was, renamed, row)
   unmatched_are_listed_once(renamed, was, row)
   removed = unmatched(was, renamed, row)
   added = unmatched(renamed, was, row)
@@ -204,7 +170,6 @@ proof fn the_rename_is_found(was: [Row], now: [Row], row: Row, name: Text) {
   prove every other in removed { other == row.name }
   prove every other in renamed { other.name == name or not are_alike(other, row) }
   prove every other in added { other == name }
-  prove removed.find(row.name) == 0 and added.get(0) == name
 }
 
 proof fn other_renames_are_untouched(was: [Row], now: [Row], row: Row, name: Text, like: Row) {
@@ -212,15 +177,6 @@ proof fn other_renames_are_untouched(was: [Row], now: [Row], row: Row, name: Tex
 
   renamed = swapped_rows(now, row.name, name)
   claim other_name(was, renamed, like.name) == other_name(was, now, like.name)
-
-  rows_are_found_by_name(was)
-  rows_are_found_by_name(now)
-  prove names(renamed) == swapped_names(names(now), row.name, name)
-  prove every other in was {
-    if are_alike(other, like) { names(renamed).has(other.name) == names(now).has(other.name) }
-  } by {
-    prove swapped(other.name, row.name, name) == other.name
-  }
 
   unlike_names_are_ignored(was, renamed, now, like)
   unlike_rows_are_ignored(now, renamed, was, like)
@@ -250,7 +206,6 @@ proof fn unlike_rows_are_ignored(one: [Row], other: [Row], rest: [Row], like: Ro
   if one.size > 0 {
     end = one.size - 1
     unlike_rows_are_ignored(one[..end], other[..end], rest, like)
-    prove one == one[..end] + [one[end]] and other == other[..end] + [other[end]]
   }
 }
 
@@ -261,9 +216,6 @@ proof fn swapped_rows_are_found(rows: [Row], a: Text, b: Text, name: Text) {
   } else {
     found is none
   }
-
-  prove swapped_rows(rows, a, b).find_where(row => row.name == swapped(name, a, b))
-    == rows.find_where(row => row.name == name)
 }
 
 proof fn swapping_kept(leading: [Text], other: [Text], a: Text, b: Text) {
@@ -273,18 +225,12 @@ proof fn swapping_kept(leading: [Text], other: [Text], a: Text, b: Text) {
   if leading.last() is some(last) {
     earlier = leading[..leading.size - 1]
     swapping_kept(earlier, other, a, b)
-    prove leading == earlier + [last]
-    prove swapped_names(leading, a, b) == swapped_names(earlier, a, b) + [swapped(last, a, b)]
   }
 }
 
 proof fn swapping_gaps(above: [Text], common: [Text], a: Text, b: Text) {
   claim gap_below(swapped_names(above, a, b), swapped_names(common, a, b))
     == gap_below(above, common)
-
-  prove every at, name in swapped_names(common, a, b) {
-    swapped_names(above, a, b).has(name) == above.has(common[at])
-  }
 }
 
 proof fn swapping_fillers(own: [Text], common: [Text], gap: Int, a: Text, b: Text) {
@@ -296,7 +242,6 @@ proof fn swapping_fillers(own: [Text], common: [Text], gap: Int, a: Text, b: Tex
     swapping_fillers(above, common, gap, a, b)
     swapping_gaps(above, common, a, b)
     prove swapped_names(own, a, b)[..own.size - 1] == swapped_names(above, a, b)
-    prove swapped_names(common, a, b).has(swapped(last, a, b)) == common.has(last)
   }
 }
 
@@ -361,12 +306,6 @@ proof fn swapping_rows_after(
     swapped_rows_are_found(old_rows(before, after, section), a, b, last)
     swapped_rows_are_found(rows_of(after, section), a, b, last)
     prove swapped_names(order, a, b)[..order.size - 1] == swapped_names(earlier, a, b)
-    found = row_after(before, renamed, happened, section, swapped(last, a, b))
-    prove if row_after(before, after, happened, section, last) is some(row) {
-      found == Row { ..row, name: swapped(row.name, a, b) }
-    } else {
-      found is none
-    }
   }
 }
 
@@ -390,14 +329,7 @@ proof fn swapping_keeps_the_verdict(
   rows = rows_after(before, after, happened, section, order)
   names_of_swapped_rows(old_rows(before, after, section), a, b)
   names_of_swapped_rows(rows_of(after, section), a, b)
-  prove names(old_rows(before, renamed, section)) == swapped_names(was, a, b)
-  prove names(rows_of(renamed, section)) == swapped_names(now, a, b)
   swapping_lineups(was, now, is_reordered, a, b)
   swapping_rows_after(before, after, renamed, happened, section, a, b, order)
   names_do_not_matter(rows, swapped_rows(rows, a, b), facts_after(before, renamed, happened))
-  meaning.only_read_facts_matter(
-    rows,
-    facts_after(before, renamed, happened),
-    facts_after(before, after, happened),
-  )
 }

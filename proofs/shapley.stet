@@ -324,7 +324,7 @@ proof fn sum_of_one(size: Int, position: Int, value: Int) {
     == if position < size { value } else { 0 }
 }
 
-pub proof fn sums_balance(
+proof fn sums_balance(
   size: Int,
   a: fn(Int) -> Int,
   b: fn(Int) -> Int,

@@ -98,6 +98,7 @@ proof fn one_step(amounts: [Int], count: Count, cause: Position, start: Mixture,
 
   mixtures = range_list(0, amounts.size)
   if contains(start, next) {
+    // A cause can't happen twice, so every term is zero.
     sum_bounds(mixtures, m => effect_via(amounts, count, cause, start, next, m), 0, 0)
   } else if next == cause {
     whole = effect_after(amounts, start, cause) * factorial(count - 1 - size_of(start))
@@ -150,7 +151,6 @@ proof fn ways_to_reach(amounts: [Int], count: Count, cause: Position, start: Mix
 
     sum_over_causes(count, start ^ m, each_one, 0)
     prove factorial(added) == added * factorial(added - 1)
-    prove later_effect(amounts, count, cause, start, m) == added * each_one
   }
 }
 
