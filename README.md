@@ -89,34 +89,42 @@ A rename and a fact that no row names in either version can't matter, so they do
 20, and nor does a group that has no other change. They're still listed, with zero, and there may be
 any number of them.
 
-Each cause that counts doubles the work. With twenty causes, 1,000 rows took one or two seconds and 50 MB, and
-20,000 took half a minute. A section that depends on all twenty costs a third of a second, and another
-two seconds for each hundred facts that its formula adds up.
+Each cause that counts doubles the work. With twenty causes, 1,000 rows took one or two seconds and
+50 MB, and 20,000 took half a minute. A section that depends on all twenty costs a third of a second,
+and another two seconds for each hundred facts that its formula adds up. Twenty causes among 100,000
+changed facts and 100,000 renames took under a second.
 
 ## What's proved
-These are proved of `explain`, for any facts, tables and groups:
+These are proved of `explain`, for any facts, tables and groups. They cover every cause that's listed,
+whether or not it counts toward the limit.
 - The old and new amounts are what the two tables yield.
 - Every difference between the versions is listed exactly once, under its group or else by itself,
-  and nothing else is listed.
-- Each exact share is its cause's effect on what the table yields, averaged over every order.
+  and nothing else is listed. That includes which rows are renames, and which group takes each.
+- Each exact share is its cause's effect on what the table yields, averaged over every order of all
+  the causes.
 - The exact shares add up to the new amount minus the old one. So do the rounded shares, and each is
   less than one unit from its exact share.
-- A cause that never moves the amount gets zero, both exact and rounded. In particular, so does a
-  fact that no row names in either version, or a group of only such facts.
+- A cause that never moves the amount gets zero, both exact and rounded.
+- A rename, a fact that no row names in either version, or a group of only those gets zero and has no
+  switches.
+- Giving an unedited row an unused name in the new version changes the amount in no mixture, so long
+  as no other row of its section is just like it. That the other shares then stay the same is only
+  tested.
 - No mixture tries an added or removed row before a row that's above it in its own version.
 - Two causes that are interchangeable in every mixture get the same exact share.
 - Nothing is guessed. There's an explanation only if the table yields an amount in every mixture.
 - Nothing is refused needlessly. The version or mixture that a refusal names really has no amount,
-  or the groups really clash, or there really are more than 20 causes.
+  or the groups really clash, or more than 20 causes really count, and it lists just those.
 - It always ends, and it doesn't panic unless it runs out of memory or stack.
 
 ### Where the proofs stop
 - A *mixture* is the facts and the table once only some of the causes have happened. The rules above
   count every mixture, even one that no real history would pass through. NOTES.md has the cases where
   that gives a share to a change that looks harmless.
-- What a table yields is defined in [meaning.stet](meaning.stet), a difference and a mixture in
-  [mixing.stet](mixing.stet), and the orders in [shapley.stet](shapley.stet). The code is proved to
-  match those definitions. That they say what's written above and in NOTES.md is only tested.
+- What a table yields is defined in [meaning.stet](meaning.stet), a difference, a rename and a
+  mixture in [mixing.stet](mixing.stet), what a group takes in [causes.stet](causes.stet), and the
+  orders in [effects.stet](effects.stet). The code is proved to match those definitions. That they
+  say what's written above and in NOTES.md is only tested.
 - Both the code and the definition of `divided` leave its rounding to std's `mul_div`, so the rounding
   modes are only tested here.
 - A formula takes stack for each level that it's nested, and has no limit on those. A test nests one
@@ -128,11 +136,13 @@ sections, which the claims show can't overflow. No rule relies on a check at run
 
 ## What's only tested
 - Which shares are rounded up, and the order that shares and their changes are listed in.
-- The switches, and the causes that matter only together.
+- The switches of the causes that count, and which causes matter only together.
+- That renaming an unedited row, in either version, leaves the other causes' shares as they were.
 - The row and the flaw that a refusal gives as its reason, its wording, and which refusal comes first.
 - That a fraction is in its lowest terms, and `difference` and `share_of`.
 
-Generated versions, with every kind of fact, check and formula, are compared with a slow model that
-builds each mixture. It walks through every order of up to five causes, and checks the shares of up
-to ten. A script checks each share of twenty causes, in two tables where no two shares are equal.
+Generated versions, with every kind of fact, check and formula, and with rows that are renamed or
+alike, are compared with a slow model that builds each mixture. It walks through every order of up to
+five causes, and checks the shares of up to ten. A script checks each share of twenty causes, in two
+tables where no two shares are equal, and among 200,000 changes that can't matter.
 Examples cover the refusals' wording, repeated names, bad groups and the ends of Int's range.

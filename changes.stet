@@ -10,8 +10,8 @@ import ./rules { Row, Version }
 pub type Change =
   | fact(Text)  // The fact with this name was changed, added or removed.
   | row(Text, Text)  // In this section, the row with this name was edited, added or removed.
-  | rename(Text, Text, Text)  // In this section, the row with this name only got that one instead.
-  | order(Text)  // In this section, the rows that both versions have were reordered.
+  | rename(Text, Text, Text)  // In this section, an unedited row went from one name to another.
+  | order(Text)  // In this section, the rows that it kept, renamed or not, were reordered.
 
 Change is Shown {
   fn text(self) -> Text {

@@ -2,6 +2,8 @@
 //
 // A cause is a change, or a group of changes that happen as one. Here it's only a position, and
 // `amounts[mixture]` is the amount once just the causes in that mixture have happened.
+// These are just the causes that count toward the limit. proofs/effects.stet shows that the totals
+// give the average over every order, even with the other causes among them.
 
 must not panic
 
