@@ -98,6 +98,7 @@ pub fn Comparison.cause_of(self, change: Change) -> Position? {
 }
 
 pub fn Comparison.fact(self, name: Str) -> read Fact {
+  from self
   claim every m: Mixture {
     @facts_in(m).get(name)
       == if has_happened(m, result.cause) { result.after } else { result.before }
@@ -110,21 +111,18 @@ pub fn Comparison.fact(self, name: Str) -> read Fact {
   @facts.get(name) else unknown_fact
 }
 
+pub fn Comparison.fact_in(self, mixture: Mixture, name: Str) -> read Value? {
+  from self
+  claim result == @facts_in(mixture).get(name)
+
+  fact = @fact(name)
+  if has_happened(mixture, fact.cause) { fact.after } else { fact.before }
+}
+
 pub fn Comparison.value_in(self, mixture: Mixture, formula: Formula) -> Int fails Flaw {
   claim meaning.value_of(formula, @facts_in(mixture)) == if succeeds { result } else { none }
 
-  formula.evaluate(name => @number_in(mixture, name))
-}
-
-fn Comparison.number_in(self, mixture: Mixture, name: Str) -> Int fails Flaw {
-  claim meaning.number(@facts_in(mixture).get(name)) == if succeeds { result } else { none }
-
-  fact = @fact(name)
-  if has_happened(mixture, fact.cause) {
-    rules.number_of(name, fact.after)
-  } else {
-    rules.number_of(name, fact.before)
-  }
+  formula.evaluate(name => rules.number_of(name, @fact_in(mixture, name)))
 }
 
 pub spec fn Comparison.verdict_in(self, mixture: Int, section: Text) -> meaning.Verdict {

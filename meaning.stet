@@ -69,7 +69,11 @@ pub type Verdict = no_match | yields(Int) | flawed
 
 pub spec fn row_verdict(row: Row, facts: Facts) -> Verdict {
   matches = all_hold(row.when, facts) else return :flawed
-  if not matches { return :no_match }
+  if matches { checked_verdict(row, facts) } else { :no_match }
+}
+
+// The same, for a row whose conditions hold.
+pub spec fn checked_verdict(row: Row, facts: Facts) -> Verdict {
   if value_of(row.amount, facts) is some(found) { :yields(found) } else { :flawed }
 }
 

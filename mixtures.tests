@@ -1,4 +1,4 @@
-import ./rules { Check, Section }
+import ./rules { Check, Condition, Section, Value }
 
 fn version(facts: [(Str, Int)], rows: [Row]) -> Version {
   Version {

@@ -22,6 +22,17 @@ pub fn Region.largest(self) -> Int { @happened + @undecided }
 // Every mixture of these causes.
 pub fn Region.over(causes: Mixture) -> Region { Region { happened: 0, undecided: causes } }
 
+pub fn Region.everywhere() -> Region { Region.over((1 << max_causes) - 1) }
+
+// Returns the part that has no other causes than these, or none if that's empty.
+pub fn Region.within(self, causes: Mixture) -> Region? {
+  claim every m: Mixture { is_in(result, m) == (@has(m) and m & causes == m) }
+  claim if result is some(part) { part.largest() <= causes }
+
+  if @happened & causes != @happened { return none }
+  Region { happened: @happened, undecided: @undecided & causes }
+}
+
 // Returns the part where a cause hasn't happened and the part where it has, with none for an empty
 // part. Something that didn't change has no cause, so it's as it was in the whole region.
 pub fn Region.split(self, cause: Position?) -> (Region?, Region?) {

@@ -6,7 +6,7 @@ import ./fractions { Fraction }
 import ./regions { Region }
 import ./shapley { Mixture, Position }
 
-// The row that a section uses in some mixture, by its place in the old lineup, and what it yields.
+// The row that a section uses in some mixture, by its place in a list of names, and what it yields.
 pub data Pick { row: Int, amount: Int }
 
 // A section stops using one row and starts using another. None means that no row matches. An edit
