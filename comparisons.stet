@@ -5,7 +5,7 @@ part proofs/comparisons
 import ./changes { Change, SectionPair }
 import ./meaning { Facts }
 import ./mixing
-import ./rules { Flaw, Formula, Row, Value, Version }
+import ./rules { Value, Version }
 import ./shapley { Mixture, Position, has_happened }
 
 // A fact's value in each version, and the cause that takes it from one to the other.
@@ -117,12 +117,6 @@ pub fn Comparison.fact_in(self, mixture: Mixture, name: Str) -> read Value? {
 
   fact = @fact(name)
   if has_happened(mixture, fact.cause) { fact.after } else { fact.before }
-}
-
-pub fn Comparison.value_in(self, mixture: Mixture, formula: Formula) -> Int fails Flaw {
-  claim meaning.value_of(formula, @facts_in(mixture)) == if succeeds { result } else { none }
-
-  formula.evaluate(name => rules.number_of(name, @fact_in(mixture, name)))
 }
 
 pub spec fn Comparison.verdict_in(self, mixture: Int, section: Text) -> meaning.Verdict {

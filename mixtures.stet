@@ -6,15 +6,16 @@
 
 part proofs/mixtures
 
-import ./changes { Change, SectionPair }
+import ./changes { Change }
 import ./comparisons { Comparison }
 import ./meaning { Verdict }
 import ./mixing
-import ./offers { Offer }
 import ./regions { Region }
-import ./rules { Flaw, NoAmount, Row, Version }
+import ./rules { NoAmount, Version }
 import ./shapley { Mixture, Position }
+import ./sheets { Part, Sheet }
 import ./switches { Pick, Switch }
+import ./workings { Workings }
 
 pub data Outcomes {
   amounts: List<Int>,            // By mixture.
@@ -51,14 +52,17 @@ pub fn evaluate(before: Version, after: Version, causes: [List<Change>]) -> Outc
   var picks: List<Pick?> = List.filled(1 << causes.size, none)
   var switched = List.filled(causes.size, List<Switch>())
   pairs = changes.paired_sections(before, after)
+  sheet = Sheet.of_mixtures(comparison, pairs)
+  work = Workings(sheet)
   spec names = mixing.section_names(before, after)
-  for at in 0..pairs.size {
+  for at in 0..sheet.parts.size {
     invariant switched.size == causes.size
     invariant every m, total in totals { is_total_of(comparison, names[..at], m, total) }
 
     prove pairs.key_at(at) == names[at]
-    section = MixedSection.new(comparison, pairs.key_at(at), pairs.value_at(at))
-    section.pick_rows(edit picks) catch undefined {
+    section = sheet.parts.value_at(at)
+    rows = section.row_names()
+    pick_rows(work, at, rows, edit picks) catch undefined {
       proof one_flaw_is_enough(comparison, undefined.mixture, at)
       fail undefined
     }
@@ -67,9 +71,12 @@ pub fn evaluate(before: Version, after: Version, causes: [List<Change>]) -> Outc
       totals_are_bounded(comparison, names[..at], m, total)
     }
 
-    section.add_amounts(picks, edit totals)
+    add_amounts(picks, section.depends_on, edit totals)
 
-    for cause in 0..causes.size { switched[cause].append(section.switches(cause, picks)) }
+    for cause in 0..causes.size {
+      name = sheet.parts.key_at(at)
+      switched[cause].append(switches.in_section(name, rows, section.depends_on, cause, picks))
+    }
   }
 
   prove every m, total in totals {
@@ -88,106 +95,33 @@ pub fn evaluate(before: Version, after: Version, causes: [List<Change>]) -> Outc
   Outcomes { amounts, switches: switched }
 }
 
-// Both versions of a section, with all that's needed to run any mixture of them.
-type MixedSection {
-  comparison: read Comparison,
-  name: read Text,
-  offers: List<Offer>,
-  row_names: List<Text>,
-  depends_on: Mixture,
-}
-  claim every m: Mixture {
-    offers.verdict(@offers, m, @comparison.facts_in(m)) == @comparison.verdict_in(m, @name)
-  }
-  claim @depends_on < 1 << @comparison.causes.size
-  claim every m: Mixture {
-    @comparison.verdict_in(m & @depends_on, @name) == @comparison.verdict_in(m, @name)
-  }
-
-fn MixedSection.new(comparison: Comparison, name: Text, rows: SectionPair) -> MixedSection {
-  proved require rows.is_of(comparison.before, comparison.after, name)
-  claim identical(result.comparison, comparison) and result.name == name
-
-  offered = offers.of_mixtures(comparison, name, rows)
-  row_names = Set.of(offered.map(offer => offer.row.name)).into_list()
-  depends_on = comparison.causes_bearing_on(name, rows)
-  MixedSection { comparison, name, offers: offered, row_names, depends_on }
-}
-
 // Sets `picks` for each mixture of the causes that the section depends on, and leaves the rest.
-fn MixedSection.pick_rows(self, edit picks: [Pick?]) fails Undefined {
-  require @depends_on < picks.size
-  claim if succeeds { @has_picked(picks) }
-  claim if fails undefined {
-    undefined.mixture < picks.size and @comparison.verdict_in(undefined.mixture, @name) is :flawed
-  }
+fn pick_rows(work: Workings, place: Size, rows: Set<Text>, edit picks: [Pick?]) fails Undefined {
+  section = work.sheet.parts.value_at(place)
+  for mixture in Region.over(section.depends_on).mixtures() { picks[mixture] = none }
 
-  whole = Region.over(@depends_on)
-  for mixture in whole.mixtures() {
-    invariant every m in 0..picks.size {
-      if whole.has(m) and not _rest.has(m) { picks[m] is none }
-    }
-
-    picks[mixture] = none
-  }
-
-  places = Set.of(@row_names)
-  for offer in @offers {
-    region = offer.region.within(@depends_on) else continue
-    row = places.position(offer.row.name) else never
+  for offer in section.offers {
+    region = offer.region.within(section.depends_on) else continue
+    row = rows.position(offer.row.name) else never
     for mixture in region.mixtures() {
       if picks[mixture] is not none { continue }
-      yielded = @try_offer(mixture, offer) catch flaw { fail @undefined(mixture, offer.row, flaw) }
+      yielded = work.try_offer(mixture, place, offer) catch reason {
+        fail Undefined { mixture, reason }
+      }
+
       if yielded is some(amount) { picks[mixture] = Pick { row, amount } }
     }
   }
 }
 
-// Returns what the row yields, or none if it doesn't match.
-fn MixedSection.try_offer(self, mixture: Mixture, offer: Offer) -> Int? fails Flaw {
-  if not offer.is_checked {
-    for condition in offer.row.when {
-      if not condition.holds(@comparison.fact_in(mixture, condition.fact)) { return none }
-    }
-  }
-
-  @comparison.value_in(mixture, offer.row.amount)
-}
-
-fn MixedSection.add_amounts(self, picks: [Pick?], edit totals: [i128]) {
+fn add_amounts(picks: [Pick?], depends_on: Mixture, edit totals: [i128]) {
   require picks.size == totals.size
-  proved require totals.size == 1 << @comparison.causes.size, @has_picked(picks)
   proved require every total in totals { -(1 << 126) <= total <= 1 << 126 }
   claim every m, total in totals {
-    verdict = @comparison.verdict_in(m, @name)
-    verdict is not :flawed and total == (old totals)[m] + verdict.amount()
+    total == (old totals)[m] + (picks[m & depends_on]?.amount else 0)
   }
 
   for mixture in 0..totals.size {
-    invariant every m, total in totals {
-      verdict = @comparison.verdict_in(m, @name)
-      if m < mixture {
-        verdict is not :flawed and total == (old totals)[m] + verdict.amount()
-      } else {
-        total == (old totals)[m]
-      }
-    }
-
-    prove @agrees(
-      picks[mixture & @depends_on],
-      @comparison.verdict_in(mixture & @depends_on, @name),
-    )
-    if picks[mixture & @depends_on] is some(pick) { totals[mixture] += pick.amount }
+    if picks[mixture & depends_on] is some(pick) { totals[mixture] += pick.amount }
   }
-}
-
-fn MixedSection.switches(self, cause: Position, picks: [Pick?]) -> List<Switch> {
-  require @depends_on < picks.size
-  proved require @has_picked(picks)
-
-  switches.in_section(@name, @row_names, @depends_on, cause, picks)
-}
-
-fn MixedSection.undefined(self, mixture: Mixture, row: Row, flaw: Flaw) -> Undefined {
-  Undefined { mixture, reason: :flawed_row(@name, row.name, flaw) }
 }

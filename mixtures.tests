@@ -1,4 +1,4 @@
-import ./rules { Check, Condition, Section, Value }
+import ./rules { Check, Condition, Row, Section, Value }
 
 fn version(facts: [(Str, Int)], rows: [Row]) -> Version {
   Version {

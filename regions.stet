@@ -16,6 +16,12 @@ pub spec fn is_in(region: Region?, mixture: Int) -> Bool {
   region is some(part) and part.has(mixture)
 }
 
+pub fn Region.includes(self, mixture: Mixture) -> Bool {
+  claim result == @has(mixture)
+
+  mixture & ~@undecided == @happened
+}
+
 // The last of its mixtures.
 pub fn Region.largest(self) -> Int { @happened + @undecided }
 

@@ -1,6 +1,8 @@
 // Facts, tables of rules, and the amount that a table yields for some facts.
 
-import ./meaning { Facts }
+import ./meaning
+import ./sheets { Sheet }
+import ./workings { Workings }
 
 // A number is whole, so count money in cents, and a rate in hundredths of a percent or the like.
 pub type Value = number(Int) | text(Text) | flag(Bool)
@@ -77,11 +79,13 @@ pub fn Version.amount(self) -> Int fails NoAmount {
 
   @check_names()
   spec verdicts = @sections.map(section => meaning.verdict(section.rows, SpecMap.of(@facts)))
+  sheet = Sheet.of_version(self)
+  work = Workings(sheet)
   var total = i128(0)
-  for at, section in @sections {
+  for at in 0..sheet.parts.size {
     invariant not verdicts[..at].has(:flawed) and total == verdicts[..at].sum(done => done.amount())
 
-    total += section.amount(@facts)
+    total += work.first_match(0, at) else 0
   }
 
   Int.of(total) else fail NoAmount.total_overflow
@@ -114,40 +118,6 @@ internal fn first_repeat(names: [Text]) -> Text? {
   }
 
   none
-}
-
-fn Section.amount(self, facts: Map<Text, Value>) -> Int fails NoAmount {
-  spec known = SpecMap.of(facts)
-  claim fails == (meaning.verdict(@rows, known) is :flawed)
-  claim if succeeds { result == meaning.verdict(@rows, known).amount() }
-
-  for at, row in @rows {
-    invariant meaning.verdict(@rows[..at], known) is :no_match
-
-    proof meaning.rows_stop(@rows, at + 1, known)
-    {
-      if row.matches(facts) {
-        return row.amount.evaluate(name => number_of(name, facts.get(name)))
-      }
-    } catch flaw {
-      fail NoAmount.flawed_row(@name, row.name, flaw)
-    }
-  }
-
-  0
-}
-
-fn Row.matches(self, facts: Map<Text, Value>) -> Bool fails Flaw {
-  claim meaning.all_hold(@when, SpecMap.of(facts)) == if succeeds { result } else { none }
-
-  for at, condition in @when {
-    invariant meaning.all_hold(@when[..at], SpecMap.of(facts)) == true
-
-    proof meaning.conditions_stop(@when, at + 1, SpecMap.of(facts))
-    if not condition.holds(facts.get(condition.fact)) { return false }
-  }
-
-  true
 }
 
 // Says whether the condition holds when its fact has this value, or none.
@@ -184,35 +154,6 @@ internal fn number_of(fact: Str, value: read Value?) -> Int fails Flaw {
   found = value else fail Flaw.missing_fact(fact)
   :number(number) = found else fail Flaw.wrong_kind(fact)
   number
-}
-
-// Works out the formula, and calls `lookup` for the value of each fact that it names.
-internal fn Formula.evaluate(self, lookup: fn(Str) -> Int fails Flaw) -> Int fails Flaw {
-  claim every facts: Facts {
-    if every name: Text {
-      meaning.number(facts.get(name)) == ((lookup(name)) catch _ { none })
-    } {
-      meaning.value_of(self, facts) == if succeeds { result } else { none }
-    }
-  }
-
-  amount: Int? = match self {
-    :fixed(number) => number
-    :fact(name) => lookup(name)
-    :plus(a, b) => a.evaluate(lookup).checked_add(b.evaluate(lookup))
-    :minus(a, b) => a.evaluate(lookup).checked_sub(b.evaluate(lookup))
-    :times(a, b) => a.evaluate(lookup).checked_mul(b.evaluate(lookup))
-    :divided(a, b, rounding) => {
-      dividend = a.evaluate(lookup)
-      divisor = b.evaluate(lookup)
-      if divisor == 0 { fail Flaw.division_by_zero }
-      dividend.mul_div(1, divisor, rounding)
-    }
-    :lesser(a, b) => min(a.evaluate(lookup), b.evaluate(lookup))
-    :greater(a, b) => max(a.evaluate(lookup), b.evaluate(lookup))
-  }
-
-  amount else fail Flaw.overflow
 }
 
 // Adds the names of the facts that any of the rows might read.

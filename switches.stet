@@ -24,7 +24,7 @@ pub data Switch {
 // causes that it depends on.
 pub fn in_section(
   section: Str,
-  row_names: [Text],
+  row_names: Set<Text>,
   depends_on: Mixture,
   cause: Position,
   picks: [Pick?],
@@ -58,13 +58,13 @@ pub fn in_section(
 
   orders.map(((from, to), switching) => Switch {
     section,
-    from: from.map(row => row_names[row]),
-    to: to.map(row => row_names[row]),
+    from: from.map(row => Text(row_names.key_at(row))),
+    to: to.map(row => Text(row_names.key_at(row))),
     how_often: Fraction(switching, shapley.orders(count)),
   })
 }
 
-pub spec fn is_place(row: Int?, row_names: [Text]) -> Bool {
+pub spec fn is_place(row: Int?, row_names: Set<Text>) -> Bool {
   if row is some(at) { 0 <= at < row_names.size } else { true }
 }
 

@@ -2,20 +2,6 @@
 
 part of mixtures
 
-spec fn MixedSection.agrees(self, pick: Pick?, verdict: Verdict) -> Bool {
-  if pick is some(picked) {
-    verdict == :yields(picked.amount) and 0 <= picked.row < @row_names.size
-  } else {
-    verdict is :no_match
-  }
-}
-
-spec fn MixedSection.has_picked(self, picks: [Pick?]) -> Bool {
-  every m, pick in picks {
-    if Region.over(@depends_on).has(m) { @agrees(pick, @comparison.verdict_in(m, @name)) }
-  }
-}
-
 // Each of these sections yields an amount in the mixture, and they add up to the total.
 spec fn is_total_of(comparison: Comparison, sections: [Text], m: Int, total: Int) -> Bool {
   verdicts = sections.map(section => comparison.verdict_in(m, section))

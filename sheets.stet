@@ -1,0 +1,63 @@
+// A table that's been made ready to run, either as one version or in any mixture of two.
+
+import ./changes { SectionPair }
+import ./comparisons { Comparison }
+import ./meaning { Facts }
+import ./offers { Offer }
+import ./regions { Region }
+import ./rules { Flaw, Value, Version }
+import ./shapley { Mixture }
+
+// A version is the same in every mixture.
+pub type Source = version(read Version) | mixtures(read Comparison)
+
+pub data Part {
+  offers: List<Offer>,
+
+  // What it yields is the same in all mixtures that agree on these causes.
+  depends_on: Mixture,
+}
+
+pub type Sheet { pub readonly source: Source, pub readonly parts: Map<Str, Part> }
+
+pub fn Sheet.of_version(version: Version) -> Sheet {
+  var parts = Map<Str, Part>()
+  for section in version.sections {
+    offered = section.rows.map(row => Offer { row, region: Region.everywhere(), is_checked: false })
+    parts.put(section.name, Part { offers: offered, depends_on: 0 })
+  }
+
+  Sheet { source: :version(version), parts }
+}
+
+pub fn Sheet.of_mixtures(comparison: Comparison, pairs: Map<Text, SectionPair>) -> Sheet {
+  var parts = Map<Str, Part>()
+  for name, rows in pairs {
+    offered = offers.of_mixtures(comparison, name, rows)
+    parts.put(name, Part { offers: offered, depends_on: comparison.causes_bearing_on(name, rows) })
+  }
+
+  Sheet { source: :mixtures(comparison), parts }
+}
+
+pub fn Sheet.fact_in(self, mixture: Mixture, name: Str) -> read Value? {
+  from self
+
+  match @source {
+    :version(version) => version.facts.get(name)
+    :mixtures(comparison) => comparison.fact_in(mixture, name)
+  }
+}
+
+// Says whether the conditions of an offer's row hold, in a mixture that it's offered to.
+pub fn Sheet.passes(self, mixture: Mixture, offer: Offer) -> Bool fails Flaw {
+  if offer.is_checked { return true }
+  for condition in offer.row.when {
+    if not condition.holds(@fact_in(mixture, condition.fact)) { return false }
+  }
+
+  true
+}
+
+// Returns each of the offers' rows once. Switches tell rows apart by their places in this.
+pub fn Part.row_names(self) -> Set<Text> { Set.of(@offers.map(offer => offer.row.name)) }
