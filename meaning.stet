@@ -3,7 +3,7 @@
 
 part proofs/meaning
 
-import ./rules { Check, Condition, Formula, Row, Section, Value, Version }
+import ./rules { Check, Condition, Formula, Relation, Requirement, Row, Section, Value, Version }
 
 pub type Facts = SpecMap<Text, Value>
 
@@ -65,6 +65,24 @@ pub spec fn value_of(formula: Formula, facts: Facts) -> Int? {
   }
 }
 
+pub spec fn are_related(left: Int, relation: Relation, right: Int) -> Bool {
+  if left < right { return relation is :below | :at_most }
+  if left > right { return relation is :above | :at_least }
+  relation is :at_most | :equal | :at_least
+}
+
+pub spec fn is_met(requirement: Requirement, facts: Facts) -> Bool? {
+  left = try value_of(requirement.left, facts)
+  are_related(left, requirement.relation, try value_of(requirement.right, facts))
+}
+
+// The requirements are tried in order, until one isn't met.
+pub spec fn all_are_met(requires: [Requirement], facts: Facts) -> Bool? {
+  last = requires.last() else return true
+  earlier = all_are_met(requires[..requires.size - 1], facts)
+  if earlier == true { is_met(last, facts) } else { earlier }
+}
+
 pub type Verdict = no_match | yields(Int) | flawed
 
 pub spec fn row_verdict(row: Row, facts: Facts) -> Verdict {
@@ -74,6 +92,8 @@ pub spec fn row_verdict(row: Row, facts: Facts) -> Verdict {
 
 // The same, for a row whose conditions hold.
 pub spec fn checked_verdict(row: Row, facts: Facts) -> Verdict {
+  matches = all_are_met(row.requires, facts) else return :flawed
+  if not matches { return :no_match }
   if value_of(row.amount, facts) is some(found) { :yields(found) } else { :flawed }
 }
 
@@ -103,9 +123,13 @@ pub spec fn amount(version: Version) -> Int? {
   total(version.sections.map(section => verdict(section.rows, SpecMap.of(version.facts))))
 }
 
-// Whether the row names this fact, in a condition or in its amount.
+// Whether the row names this fact, in a condition, a requirement or its amount.
 pub spec fn reads(row: Row, fact: Text) -> Bool {
-  uses_fact(row.amount, fact) or any condition in row.when { condition.fact == fact }
+  uses_fact(row.amount, fact)
+    or (any condition in row.when { condition.fact == fact })
+    or any required in row.requires {
+      uses_fact(required.left, fact) or uses_fact(required.right, fact)
+    }
 }
 
 pub spec fn uses_fact(formula: Formula, fact: Text) -> Bool {

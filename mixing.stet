@@ -25,8 +25,10 @@ pub spec fn kept(leading: [Text], other: [Text]) -> [Text] {
   leading.filter(name => other.has(name))
 }
 
-// The two rows have the same formula, and the same conditions in the same order.
-pub spec fn are_alike(a: Row, b: Row) -> Bool { a.when == b.when and a.amount == b.amount }
+// The two rows have the same formula, and the same conditions and requirements in the same order.
+pub spec fn are_alike(a: Row, b: Row) -> Bool {
+  a.when == b.when and a.requires == b.requires and a.amount == b.amount
+}
 
 // The names that only `own` has, of the rows that are just like this one.
 pub spec fn unmatched(own: [Row], other: [Row], like: Row) -> [Text] {

@@ -1,12 +1,14 @@
 // Finds the rows of a section that only got another name.
 
 import ./mixing
-import ./rules { Condition, Formula, Row }
+import ./rules { Condition, Formula, Requirement, Row }
 
 // All that there is to a row, besides its name.
-data Contents { when: List<Condition>, amount: Formula }
+data Contents { when: List<Condition>, requires: List<Requirement>, amount: Formula }
 
-fn contents_of(row: Row) -> Contents { Contents { when: row.when, amount: row.amount } }
+fn contents_of(row: Row) -> Contents {
+  Contents { when: row.when, requires: row.requires, amount: row.amount }
+}
 
 pub spec fn rows_in(by_name: Map<Text, Row>) -> [Row] {
   by_name.entry_list().map(entry => entry.value)
@@ -33,7 +35,13 @@ pub fn between(before: Map<Text, Row>, after: Map<Text, Row>) -> Map<Text, Text>
       new_names.get(name) == if is_done { mixing.other_name(was, now, name) } else { none }
     }
 
-    spec like = Row { name: "", when: contents.when, amount: contents.amount }
+    spec like = Row {
+      name: "",
+      when: contents.when,
+      requires: contents.requires,
+      amount: contents.amount,
+    }
+
     prove old_names == mixing.unmatched(was, now, like)
     prove (added.get(contents) else []) == mixing.unmatched(now, was, like)
     proof mixing.alike_rows_pair_in_order(was, now, like)

@@ -31,9 +31,19 @@ pub type Formula =
   | lesser(Formula, Formula)
   | greater(Formula, Formula)
 
-// A row matches if all of its conditions hold. They're tried in order until one doesn't, so an
-// earlier one can make sure that a later one's fact is there.
-pub data Row { name: Text, when: List<Condition> = [], amount: Formula }
+pub type Relation = below | at_most | equal | at_least | above
+
+// A comparison of two formulas, such as that `left` is below `right`.
+pub data Requirement { left: Formula, relation: Relation, right: Formula }
+
+// A row matches if all of its conditions hold, and then all of its requirements. They're tried in
+// order until one doesn't, so an earlier one can make sure that a later one can be evaluated.
+pub data Row {
+  name: Text,
+  when: List<Condition> = [],
+  requires: List<Requirement> = [],
+  amount: Formula,
+}
 
 // A section yields the amount of its first row that matches, or 0 if none does.
 pub data Section { name: Text, rows: List<Row> }
@@ -156,6 +166,18 @@ internal fn number_of(fact: Str, value: read Value?) -> Int fails Flaw {
   number
 }
 
+internal fn Relation.holds(self, left: Int, right: Int) -> Bool {
+  claim result == meaning.are_related(left, self, right)
+
+  match self {
+    :below => left < right
+    :at_most => left <= right
+    :equal => left == right
+    :at_least => left >= right
+    :above => left > right
+  }
+}
+
 // Adds the names of the facts that any of the rows might read.
 internal fn Version.add_facts(self, edit names: Set<Text>) {
   claim every name: Text {
@@ -182,6 +204,11 @@ internal fn Row.add_facts(self, edit names: Set<Text>) {
     }
 
     names.add(condition.fact)
+  }
+
+  for requirement in @requires {
+    requirement.left.add_facts(edit names)
+    requirement.right.add_facts(edit names)
   }
 
   @amount.add_facts(edit names)

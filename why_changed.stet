@@ -28,6 +28,8 @@ pub type Value = rules.Value
 pub type Check = rules.Check
 pub type Condition = rules.Condition
 pub type Formula = rules.Formula
+pub type Relation = rules.Relation
+pub type Requirement = rules.Requirement
 pub type Row = rules.Row
 pub type Section = rules.Section
 pub type Version = rules.Version

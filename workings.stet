@@ -1,7 +1,7 @@
 // Works out what a sheet's rows and formulas yield in a mixture.
 
 import ./offers { Offer }
-import ./rules { Flaw, Formula, NoAmount }
+import ./rules { Flaw, Formula, NoAmount, Requirement }
 import ./shapley { Mixture }
 import ./sheets { Sheet }
 
@@ -28,10 +28,19 @@ pub fn Workings.try_offer(self, mixture: Mixture, place: Size, offer: Offer) -> 
 
   {
     if not @sheet.passes(mixture, offer) { return none }
+    for requirement in offer.row.requires {
+      if not @meets(mixture, requirement) { return none }
+    }
+
     @value_of(mixture, offer.row.amount)
   } catch flaw {
     fail :flawed_row(@sheet.parts.key_at(place), offer.row.name, flaw)
   }
+}
+
+fn Workings.meets(self, mixture: Mixture, requirement: Requirement) -> Bool fails Flaw {
+  left = @value_of(mixture, requirement.left)
+  requirement.relation.holds(left, @value_of(mixture, requirement.right))
 }
 
 fn Workings.value_of(self, mixture: Mixture, formula: Formula) -> Int fails Flaw {

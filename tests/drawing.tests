@@ -2,6 +2,7 @@
 
 import random { Rng }
 import why_changed { Check, Condition, Formula, Group, Row, Section, Value, Version }
+import why_changed { Relation, Requirement }
 import ./model
 
 const number_names: List<Text> = ["a", "b", "c"]
@@ -82,7 +83,10 @@ fn set_row(edit rng: Rng, edit version: Version) {
 
   var when = List<Condition>()
   for _ in 0..rng.below(4) { when.push(condition(edit rng)) }
-  row = Row { name: row_names[rng.below(row_names.size)], when, amount: formula(edit rng, 2) }
+  var requires = List<Requirement>()
+  while rng.below(5) == 0 { requires.push(requirement(edit rng)) }
+  row_name = row_names[rng.below(row_names.size)]
+  row = Row { name: row_name, when, requires, amount: formula(edit rng, 2) }
 
   edit rows = version.sections[at].rows
   match rows.find_where(other => other.name == row.name) {
@@ -142,6 +146,11 @@ fn condition(edit rng: Rng) -> Condition {
   }
 
   Condition { fact, check }
+}
+
+fn requirement(edit rng: Rng) -> Requirement {
+  relation = Relation.all[rng.below(Relation.all.size)]
+  Requirement { left: formula(edit rng, 1), relation, right: formula(edit rng, 0) }
 }
 
 fn formula(edit rng: Rng, depth: Int) -> Formula {

@@ -2,6 +2,7 @@
 // each mixture as a version of its own, and walks through every order.
 
 import why_changed { Change, Condition, Flaw, Formula, NoAmount, Row, Section, Value, Version }
+import why_changed { Requirement }
 
 fn rows_of(version: Version, section: Str) -> List<Row> {
   version.sections.filter(found => found.name == section).flat_map(found => found.rows)
@@ -58,6 +59,10 @@ pub fn differences(before: Version, after: Version) -> Set<Change> {
   found
 }
 
+fn formulas(row: Row) -> List<Formula> {
+  row.requires.flat_map(required => [required.left, required.right]) + [row.amount]
+}
+
 fn names_fact(formula: Formula, fact: Str) -> Bool {
   match formula {
     :fixed(_) => false
@@ -75,7 +80,8 @@ fn names_fact(formula: Formula, fact: Str) -> Bool {
 pub fn counts(before: Version, after: Version, change: Change) -> Bool {
   :fact(name) = change else return change is not :rename(_, _, _)
   (before.sections + after.sections).flat_map(section => section.rows).any(row => {
-    names_fact(row.amount, name) or row.when.any(condition => condition.fact == name)
+    formulas(row).any(formula => names_fact(formula, name))
+      or row.when.any(condition => condition.fact == name)
   })
 }
 
@@ -187,9 +193,21 @@ fn value(version: Version, formula: Formula) -> i128 {
   exact
 }
 
+fn is_met(version: Version, requirement: Requirement) -> Bool {
+  gap = value(version, requirement.left) - value(version, requirement.right)
+  match requirement.relation {
+    :below => gap < 0
+    :at_most => gap < 1
+    :equal => gap == 0
+    :at_least => gap > -1
+    :above => gap > 0
+  }
+}
+
 pub fn row_in_use(version: Version, section: Str) -> Row? {
   rows_of(version, section).first_where(row => {
-    row.when.all(condition => holds(version, condition)) catch flaw {
+    (row.when.all(condition => holds(version, condition))
+        and row.requires.all(requirement => is_met(version, requirement))) catch flaw {
       fail NoAmount.flawed_row(section, row.name, flaw)
     }
   })

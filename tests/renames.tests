@@ -148,7 +148,7 @@ fn rename_some(edit rng: Rng, edit own: Version, other: Version) -> Int {
     others = (other.sections.first_where(found => found.name == section.name) else continue).rows
     both = section.rows + others
     for edit kept in section.rows {
-      alike = both.count(found => found.when == kept.when and found.amount == kept.amount)
+      alike = both.count(found => Row { ..found, name: kept.name } == kept)
       if others.has(kept) and alike == 2 and rng.below(2) == 0 {
         kept.name = "unused {kept.name}"
         count += 1

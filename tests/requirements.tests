@@ -1,0 +1,58 @@
+// Rows that compare two formulas.
+
+import why_changed { Formula, Relation, Requirement, Row, explain }
+import ./helpers { row, summary, version }
+
+fn compared(fact: Str, relation: Relation, right: Formula) -> Requirement {
+  Requirement { left: :fact(fact), relation, right }
+}
+
+fn only_if(name: Str, requires: [Requirement]) -> Row {
+  Row { name, requires: copy requires, amount: :fixed(1) }
+}
+
+// Whether 1, 2 and 3 each stand in this relation to 2.
+fn matches(relation: Relation) -> List<Int> {
+  [1, 2, 3].map(
+    x => version([("x", x)], [only_if("r", [compared("x", relation, :fixed(2))])]).amount()
+  )
+}
+
+test matches {
+  :below    => [1, 0, 0]
+  :at_most  => [1, 1, 0]
+  :equal    => [0, 1, 0]
+  :at_least => [0, 1, 1]
+  :above    => [0, 0, 1]
+}
+
+test "requirements are tried in order, after the conditions, until one isn't met" {
+  is_positive = compared("x", :above, :fixed(0))
+  divides = compared("x", :below, :divided(:fixed(9), :fact("x"), :down))
+  expect version([("x", 0)], [only_if("r", [is_positive, divides])]).amount() == 0
+  expect version([("x", 0)], [Row { ..row("r", ["x"], :fixed(1)), requires: [divides] }]).amount()
+    == 0
+  expect version([("x", 0)], [only_if("r", [divides, is_positive])]).amount() fails :flawed_row(
+    "fee",
+    "r",
+    :division_by_zero,
+  )
+}
+
+test "a fact that only a requirement names counts" {
+  rows = [only_if("r", [compared("x", :below, :fact("y"))])]
+  expect summary(explain(version([("x", 1), ("y", 1)], rows), version([("x", 0), ("y", 2)], rows)))
+    == ["fact 'x': 1/2", "fact 'y': 1/2"]
+}
+
+test "editing a requirement edits the row, and a rename needs the same ones" {
+  low = compared("x", :below, :fixed(5))
+  high = compared("x", :below, :fixed(9))
+  before = version([("x", 7)], [only_if("a", [low, high])])
+  expect summary(explain(before, version([("x", 7)], [only_if("a", [high])])))
+    == ["row 'a' of 'fee': 1"]
+  expect summary(explain(before, version([("x", 7)], [only_if("b", [low, high])])))
+    == ["row 'a' of 'fee' renamed 'b': 0"]
+  expect summary(explain(before, version([("x", 7)], [only_if("b", [high, low])])))
+    == ["row 'a' of 'fee': 0", "row 'b' of 'fee': 0"]
+}
