@@ -3,7 +3,7 @@
 import ./changes { Change }
 import ./meaning
 import ./mixing
-import ./rules { Version }
+import ./rules { Inputs, Version }
 
 // Changes that are taken to happen together, and get one share. It may list changes that didn't
 // happen, so the same groups can be used for many comparisons. It takes a rename by listing that,
@@ -118,13 +118,16 @@ pub fn counted(
   claim result.all_distinct(at => at) and every at in result { at < gathered.size }
   claim every at, entry in gathered { result.has(at) == mixing.counts(before, after, entry.value) }
 
-  var named = Set<Text>()
-  before.add_facts(edit named)
-  after.add_facts(edit named)
+  var named = Inputs {}
+  for version in [before, after] {
+    for section in version.sections {
+      for row in section.rows { named.add_row(row) }
+    }
+  }
 
   var places = List<Size>()
   for at, entry in gathered {
-    if entry.value.any(change => can_matter(change, named)) { places.push(at) }
+    if entry.value.any(change => can_matter(change, named.facts)) { places.push(at) }
   }
 
   places

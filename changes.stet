@@ -5,7 +5,7 @@ part proofs/changes
 import ./meaning
 import ./mixing
 import ./renames
-import ./rules { Row, Version }
+import ./rules { Inputs, Row, Version }
 
 pub type Change =
   | fact(Text)  // The fact with this name was changed, added or removed.
@@ -289,38 +289,18 @@ fn fillers_by_gap(own: [Text], common: [Text]) -> List<List<Text>> {
   fillers
 }
 
-// Lists the changes that could affect the section: to its rows, their order and the facts they
-// name.
-pub fn SectionPair.possible_changes(self, section: Text) -> List<Change> {
-  claim every change: Change {
-    if @could_have(section, change) { result.has(change) }
-  }
+// Returns what the rows of either version might read.
+pub fn SectionPair.inputs(self) -> Inputs {
+  var inputs = Inputs {}
+  for _, row in @before { inputs.add_row(row) }
+  for _, row in @after { inputs.add_row(row) }
+  inputs
+}
 
-  var facts = Set<Text>()
-  add_facts(@before, edit facts)
-  add_facts(@after, edit facts)
-  facts.keys().map(fact => Change.fact(fact))
+// Lists the changes that could affect the section directly: to its rows, their order and the facts
+// that they name.
+pub fn SectionPair.possible_changes(self, section: Text, facts: Set<Text>) -> List<Change> {
+  facts.map(fact => Change.fact(fact))
     + (@before.keys() + @after.keys()).map(row => Change.row(section, row))
     + [Change.order(section)]
-}
-
-pub spec fn SectionPair.could_have(self, section: Text, change: Change) -> Bool {
-  match change {
-    :fact(name) => is_read_in(@before, name) or is_read_in(@after, name)
-    :row(owner, name) => owner == section and (@before.has(name) or @after.has(name))
-    :rename(_, _, _) => false
-    :order(owner) => owner == section
-  }
-}
-
-spec fn is_read_in(rows: Map<Text, Row>, fact: Text) -> Bool {
-  any _, row in rows { meaning.reads(row, fact) }
-}
-
-fn add_facts(rows: Map<Text, Row>, edit facts: Set<Text>) {
-  claim every fact: Text {
-    if (old facts).has(fact) or is_read_in(rows, fact) { facts.has(fact) }
-  }
-
-  for _, row in rows { row.add_facts(edit facts) }
 }

@@ -1,11 +1,9 @@
 // Two versions, with the cause that each of their differences belongs to.
 
-part proofs/comparisons
-
-import ./changes { Change, SectionPair }
+import ./changes { Change }
 import ./meaning { Facts }
 import ./mixing
-import ./rules { Value, Version }
+import ./rules { Row, Value, Version }
 import ./shapley { Mixture, Position, has_happened }
 
 // A fact's value in each version, and the cause that takes it from one to the other.
@@ -119,34 +117,21 @@ pub fn Comparison.fact_in(self, mixture: Mixture, name: Str) -> read Value? {
   if has_happened(mixture, fact.cause) { fact.after } else { fact.before }
 }
 
+pub spec fn Comparison.rows_in(self, mixture: Int, section: Text) -> [Row] {
+  mixing.mixed_rows(@before, @after, @changes_in(mixture), section)
+}
+
 pub spec fn Comparison.verdict_in(self, mixture: Int, section: Text) -> meaning.Verdict {
   mixing.verdict_after(@before, @after, @changes_in(mixture), section)
 }
 
-// Returns the causes that a section may depend on.
-pub fn Comparison.causes_bearing_on(self, section: Text, rows: SectionPair) -> Mixture {
-  proved require rows.is_of(@before, @after, section)
+// Returns the causes that any of these changes belong to.
+pub fn Comparison.causes_of(self, changes: [Change]) -> Mixture {
   claim result < 1 << @causes.size
-  claim every m: Mixture { @verdict_in(m & result, section) == @verdict_in(m, section) }
 
-  bearing = rows.possible_changes(section)
   var found: Mixture = 0
-  for done, change in bearing {
-    invariant every earlier in bearing[..done] {
-      if @positions.get(earlier) is some(at) { shapley.has(found, at) }
-    }
-
+  for change in changes {
     if @cause_of(change) is some(position) { found |= 1 << position }
-  }
-
-  prove every change: Change {
-    if mixing.bears_on(@before, @after, section, change) { bearing.has(change) }
-  } by {
-    all_are_possible(@before, @after, section, rows, change)
-  }
-
-  prove every m: Mixture { @verdict_in(m & found, section) == @verdict_in(m, section) } by {
-    other_causes_are_ignored(self, section, found, m)
   }
 
   found

@@ -7,6 +7,14 @@ import ./rules { Check, Condition, Formula, Relation, Requirement, Row, Section,
 
 pub type Facts = SpecMap<Text, Value>
 
+// What the names that a formula may read are known to yield.
+pub spec data Known { yields: List<Yield> }
+pub spec data Yield { name: Text, amount: Int? }
+
+pub spec fn Known.get(self, name: Text) -> Int? {
+  @yields.first_where(found => found.name == name)?.amount
+}
+
 pub spec fn number(value: Value?) -> Int? {
   if value is some(:number(found)) { found } else { none }
 }
@@ -49,19 +57,20 @@ pub spec fn fitting(exact: Int) -> Int? {
   if Int.min_value() <= exact <= Int.max_value() { exact } else { none }
 }
 
-pub spec fn value_of(formula: Formula, facts: Facts) -> Int? {
+pub spec fn value_of(formula: Formula, facts: Facts, known: Known) -> Int? {
   claim if result is some(found) { Int.min_value() <= found <= Int.max_value() }
 
   match formula {
     :fixed(amount) => amount
     :fact(name) => number(facts.get(name))
-    :plus(a, b) => fitting((try value_of(a, facts)) + (try value_of(b, facts)))
-    :minus(a, b) => fitting((try value_of(a, facts)) - (try value_of(b, facts)))
-    :times(a, b) => fitting((try value_of(a, facts)) * (try value_of(b, facts)))
+    :amount_of(name) => fitting(try known.get(name))
+    :plus(a, b) => fitting((try value_of(a, facts, known)) + (try value_of(b, facts, known)))
+    :minus(a, b) => fitting((try value_of(a, facts, known)) - (try value_of(b, facts, known)))
+    :times(a, b) => fitting((try value_of(a, facts, known)) * (try value_of(b, facts, known)))
     :divided(a, b, rounding) =>
-      (try value_of(a, facts)).mul_div(1, try value_of(b, facts), rounding)
-    :lesser(a, b) => min(try value_of(a, facts), try value_of(b, facts))
-    :greater(a, b) => max(try value_of(a, facts), try value_of(b, facts))
+      (try value_of(a, facts, known)).mul_div(1, try value_of(b, facts, known), rounding)
+    :lesser(a, b) => min(try value_of(a, facts, known), try value_of(b, facts, known))
+    :greater(a, b) => max(try value_of(a, facts, known), try value_of(b, facts, known))
   }
 }
 
@@ -71,37 +80,37 @@ pub spec fn are_related(left: Int, relation: Relation, right: Int) -> Bool {
   relation is :at_most | :equal | :at_least
 }
 
-pub spec fn is_met(requirement: Requirement, facts: Facts) -> Bool? {
-  left = try value_of(requirement.left, facts)
-  are_related(left, requirement.relation, try value_of(requirement.right, facts))
+pub spec fn is_met(requirement: Requirement, facts: Facts, known: Known) -> Bool? {
+  left = try value_of(requirement.left, facts, known)
+  are_related(left, requirement.relation, try value_of(requirement.right, facts, known))
 }
 
 // The requirements are tried in order, until one isn't met.
-pub spec fn all_are_met(requires: [Requirement], facts: Facts) -> Bool? {
+pub spec fn all_are_met(requires: [Requirement], facts: Facts, known: Known) -> Bool? {
   last = requires.last() else return true
-  earlier = all_are_met(requires[..requires.size - 1], facts)
-  if earlier == true { is_met(last, facts) } else { earlier }
+  earlier = all_are_met(requires[..requires.size - 1], facts, known)
+  if earlier == true { is_met(last, facts, known) } else { earlier }
 }
 
 pub type Verdict = no_match | yields(Int) | flawed
 
-pub spec fn row_verdict(row: Row, facts: Facts) -> Verdict {
+pub spec fn row_verdict(row: Row, facts: Facts, known: Known) -> Verdict {
   matches = all_hold(row.when, facts) else return :flawed
-  if matches { checked_verdict(row, facts) } else { :no_match }
+  if matches { checked_verdict(row, facts, known) } else { :no_match }
 }
 
 // The same, for a row whose conditions hold.
-pub spec fn checked_verdict(row: Row, facts: Facts) -> Verdict {
-  matches = all_are_met(row.requires, facts) else return :flawed
+pub spec fn checked_verdict(row: Row, facts: Facts, known: Known) -> Verdict {
+  matches = all_are_met(row.requires, facts, known) else return :flawed
   if not matches { return :no_match }
-  if value_of(row.amount, facts) is some(found) { :yields(found) } else { :flawed }
+  if value_of(row.amount, facts, known) is some(found) { :yields(found) } else { :flawed }
 }
 
 // The rows are tried in order, until one matches or can't be evaluated.
-pub spec fn verdict(rows: [Row], facts: Facts) -> Verdict {
+pub spec fn verdict(rows: [Row], facts: Facts, known: Known) -> Verdict {
   last = rows.last() else return :no_match
-  earlier = verdict(rows[..rows.size - 1], facts)
-  if earlier is :no_match { row_verdict(last, facts) } else { earlier }
+  earlier = verdict(rows[..rows.size - 1], facts, known)
+  if earlier is :no_match { row_verdict(last, facts, known) } else { earlier }
 }
 
 pub spec fn Verdict.amount(self) -> Int {
@@ -118,9 +127,58 @@ pub spec fn has_unique_names(version: Version) -> Bool {
     and every section in version.sections { section.rows.all_distinct(row => row.name) }
 }
 
+// The facts and rows of a version, or of a mixture of two.
+pub spec data Table { facts: Facts, parts: List<Part> }
+pub spec data Part { name: Text, rows: List<Row> }
+
+pub spec fn Table.names(self) -> [Text] { @parts.map(part => part.name) }
+
+// What a part yields, given what it can read.
+pub spec fn Table.yield_given(self, name: Text, known: Known) -> Int? {
+  part = try @parts.first_where(found => found.name == name)
+  match verdict(part.rows, @facts, known) {
+    :yields(amount) => amount
+    :no_match => 0
+    :flawed => none
+  }
+}
+
+// What a part yields if only those that are `free` may be read. It isn't free while it's being
+// worked out, so one that needs itself, directly or through others, yields nothing.
+pub spec fn Table.yield_among(self, free: [Text], name: Text) -> Int? {
+  decreases (free.size, 0)
+
+  if not free.has(name) { return none }
+  @yield_given(name, @known_among(without(free, name)))
+}
+
+pub spec fn Table.known_among(self, free: [Text]) -> Known {
+  decreases (free.size, 1)
+
+  Known { yields: free.map(name => Yield { name, amount: @yield_among(free, name) }) }
+}
+
+pub spec fn without(names: [Text], name: Text) -> [Text] {
+  claim if names.has(name) { result.size < names.size }
+
+  names.filter(other => other != name)
+}
+
+pub spec fn Table.known(self) -> Known { @known_among(@names()) }
+
+pub spec fn Table.verdicts(self) -> [Verdict] {
+  @parts.map(part => verdict(part.rows, @facts, @known()))
+}
+
+pub spec fn Table.amount(self) -> Int? { total(@verdicts()) }
+
+pub spec fn table_of(version: Version) -> Table {
+  parts = version.sections.map(section => Part { name: section.name, rows: section.rows })
+  Table { facts: SpecMap.of(version.facts), parts }
+}
+
 pub spec fn amount(version: Version) -> Int? {
-  if not has_unique_names(version) { return none }
-  total(version.sections.map(section => verdict(section.rows, SpecMap.of(version.facts))))
+  if has_unique_names(version) { table_of(version).amount() } else { none }
 }
 
 // Whether the row names this fact, in a condition, a requirement or its amount.
@@ -134,7 +192,7 @@ pub spec fn reads(row: Row, fact: Text) -> Bool {
 
 pub spec fn uses_fact(formula: Formula, fact: Text) -> Bool {
   match formula {
-    :fixed(_) => false
+    :fixed(_) | :amount_of(_) => false
     :fact(name) => name == fact
     :plus(a, b)
       | :minus(a, b)
@@ -142,5 +200,25 @@ pub spec fn uses_fact(formula: Formula, fact: Text) -> Bool {
       | :divided(a, b, _)
       | :lesser(a, b)
       | :greater(a, b) => uses_fact(a, fact) or uses_fact(b, fact)
+  }
+}
+
+// Whether the row names this amount, in a requirement or in its own amount.
+pub spec fn needs(row: Row, name: Text) -> Bool {
+  uses_amount(row.amount, name) or any required in row.requires {
+    uses_amount(required.left, name) or uses_amount(required.right, name)
+  }
+}
+
+pub spec fn uses_amount(formula: Formula, name: Text) -> Bool {
+  match formula {
+    :fixed(_) | :fact(_) => false
+    :amount_of(other) => other == name
+    :plus(a, b)
+      | :minus(a, b)
+      | :times(a, b)
+      | :divided(a, b, _)
+      | :lesser(a, b)
+      | :greater(a, b) => uses_amount(a, name) or uses_amount(b, name)
   }
 }

@@ -4,7 +4,7 @@
 part proofs/lineups, proofs/mixing, proofs/renaming
 
 import ./changes { Change }
-import ./meaning { Facts, Verdict }
+import ./meaning { Facts, Known, Part, Table, Verdict }
 import ./rules { Row, Version }
 import ./shapley
 
@@ -145,9 +145,25 @@ spec fn stay_below(order: [Text], own: [Text], other: [Text]) -> Bool {
 
 // What the table yields once just these changes have happened, or none if it yields no amount.
 pub spec fn amount_after(before: Version, after: Version, happened: [Change]) -> Int? {
-  meaning.total(
-    section_names(before, after).map(section => verdict_after(before, after, happened, section))
-  )
+  table_after(before, after, happened).amount()
+}
+
+pub spec fn table_after(before: Version, after: Version, happened: [Change]) -> Table {
+  parts = section_names(before, after).map(name => {
+    Part { name, rows: mixed_rows(before, after, happened, name) }
+  })
+
+  Table { facts: facts_after(before, after, happened), parts }
+}
+
+pub spec fn mixed_rows(
+  before: Version,
+  after: Version,
+  happened: [Change],
+  section: Text,
+) -> [Row] {
+  order = lineup_of(before, after, section, happened.has(:order(section)))
+  rows_after(before, after, happened, section, order)
 }
 
 pub spec fn verdict_after(
@@ -156,10 +172,10 @@ pub spec fn verdict_after(
   happened: [Change],
   section: Text,
 ) -> Verdict {
-  order = lineup_of(before, after, section, happened.has(:order(section)))
   meaning.verdict(
-    rows_after(before, after, happened, section, order),
+    mixed_rows(before, after, happened, section),
     facts_after(before, after, happened),
+    table_after(before, after, happened).known(),
   )
 }
 
@@ -312,6 +328,7 @@ pub proof fn sections_are_independent(
     rows,
     facts_after(before, after, one),
     facts_after(before, after, other),
+    table_after(before, after, one).known(),
   )
 }
 

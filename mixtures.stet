@@ -53,7 +53,7 @@ pub fn evaluate(before: Version, after: Version, causes: [List<Change>]) -> Outc
   var switched = List.filled(causes.size, List<Switch>())
   pairs = changes.paired_sections(before, after)
   sheet = Sheet.of_mixtures(comparison, pairs)
-  work = Workings(sheet)
+  var work = Workings(sheet)
   spec names = mixing.section_names(before, after)
   for at in 0..sheet.parts.size {
     invariant switched.size == causes.size
@@ -62,7 +62,7 @@ pub fn evaluate(before: Version, after: Version, causes: [List<Change>]) -> Outc
     prove pairs.key_at(at) == names[at]
     section = sheet.parts.value_at(at)
     rows = section.row_names()
-    pick_rows(work, at, rows, edit picks) catch undefined {
+    pick_rows(edit work, at, rows, edit picks) catch undefined {
       proof one_flaw_is_enough(comparison, undefined.mixture, at)
       fail undefined
     }
@@ -96,8 +96,10 @@ pub fn evaluate(before: Version, after: Version, causes: [List<Change>]) -> Outc
 }
 
 // Sets `picks` for each mixture of the causes that the section depends on, and leaves the rest.
-fn pick_rows(work: Workings, place: Size, rows: Set<Text>, edit picks: [Pick?]) fails Undefined {
-  section = work.sheet.parts.value_at(place)
+fn pick_rows(edit work: Workings, place: Size, rows: Set<Text>, edit picks: [Pick?])
+    fails Undefined {
+  sheet = work.sheet
+  section = sheet.parts.value_at(place)
   for mixture in Region.over(section.depends_on).mixtures() { picks[mixture] = none }
 
   for offer in section.offers {

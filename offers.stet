@@ -5,7 +5,7 @@
 
 import ./changes { SectionPair }
 import ./comparisons { Comparison }
-import ./meaning { Facts, Verdict }
+import ./meaning { Facts, Known, Verdict }
 import ./regions { Region }
 import ./rules { Condition, Row, Value }
 import ./shapley { Mixture }
@@ -19,15 +19,23 @@ pub data Offer {
   is_checked: Bool,
 }
 
-pub spec fn Offer.verdict(self, facts: Facts) -> Verdict {
-  if @is_checked { meaning.checked_verdict(@row, facts) } else { meaning.row_verdict(@row, facts) }
+pub spec fn Offer.verdict(self, facts: Facts, known: Known) -> Verdict {
+  if @is_checked {
+    meaning.checked_verdict(@row, facts, known)
+  } else {
+    meaning.row_verdict(@row, facts, known)
+  }
 }
 
 // A mixture tries its offers in order, until one matches or can't be evaluated.
-pub spec fn verdict(offers: [Offer], mixture: Int, facts: Facts) -> Verdict {
+pub spec fn verdict(offers: [Offer], mixture: Int, facts: Facts, known: Known) -> Verdict {
   last = offers.last() else return :no_match
-  earlier = verdict(offers[..offers.size - 1], mixture, facts)
-  if earlier is :no_match and last.region.has(mixture) { last.verdict(facts) } else { earlier }
+  earlier = verdict(offers[..offers.size - 1], mixture, facts, known)
+  if earlier is :no_match and last.region.has(mixture) {
+    last.verdict(facts, known)
+  } else {
+    earlier
+  }
 }
 
 // Returns the offers that give each mixture its own rows of a section, in its own order.
@@ -35,7 +43,10 @@ pub fn of_mixtures(comparison: Comparison, section: Text, rows: SectionPair) -> 
   from rows
   proved require rows.is_of(comparison.before, comparison.after, section)
   claim every m: Mixture {
-    verdict(result, m, comparison.facts_in(m)) == comparison.verdict_in(m, section)
+    every known: Known {
+      verdict(result, m, comparison.facts_in(m), known)
+        == meaning.verdict(comparison.rows_in(m, section), comparison.facts_in(m), known)
+    }
   }
 
   (in_old_order, in_new_order) = Region.everywhere().split(comparison.cause_of(:order(section)))

@@ -64,6 +64,17 @@ pub fn Region.split(self, cause: Position?) -> (Region?, Region?) {
   )
 }
 
+// Keeps just these causes of a mixture, and closes the gaps between them. That numbers the mixtures
+// of the causes from 0, for a list that has no room for any others.
+pub fn rank(mixture: Mixture, causes: Mixture) -> Mixture {
+  var found = 0
+  for cause in reverse 0..causes.bit_width() {
+    if has(causes, cause) { found = found * 2 + ((mixture >> cause) & 1) }
+  }
+
+  found
+}
+
 // Goes through the mixtures in rising order, so that each comes after all of its subsets.
 pub fn Region.mixtures(self) -> Mixtures { Mixtures { region: self, chosen: 0 } }
 

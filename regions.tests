@@ -23,3 +23,9 @@ test "what has no cause never happens" {
   (without, within) = Region.over(0b101).split(none)
   expect listed(without) == [0, 1, 4, 5] and within is none
 }
+
+test "the mixtures of some causes are ranked in order, whatever else they have" (causes: u8) {
+  for at, mixture in Region.over(causes).mixtures().list() {
+    expect rank(mixture, causes) == at and rank(mixture | ~causes, causes) == at
+  }
+}

@@ -24,6 +24,7 @@ pub data Condition { fact: Text, check: Check }
 pub type Formula =
   | fixed(Int)
   | fact(Text)
+  | amount_of(Text)  // What the section with this name yields.
   | plus(Formula, Formula)
   | minus(Formula, Formula)
   | times(Formula, Formula)
@@ -51,14 +52,20 @@ pub data Section { name: Text, rows: List<Row> }
 // The facts and the table as they stood at one time. The table yields the sum of its sections.
 pub data Version { facts: Map<Text, Value>, sections: List<Section> }
 
-// Why a row couldn't be evaluated. The texts are the names of facts.
-pub type Flaw = missing_fact(Text) | wrong_kind(Text) | division_by_zero | overflow
+// Why a row couldn't be evaluated.
+pub type Flaw =
+  | missing_fact(Text)
+  | wrong_kind(Text)    // The fact with this name has another kind of value.
+  | unknown_name(Text)  // There's nothing with this name to read the amount of.
+  | division_by_zero
+  | overflow
 
 // Why a table yields no amount. The texts are the names of a section and of a row in it.
 pub type NoAmount =
   | duplicate_section(Text)
   | duplicate_row(Text, Text)
   | flawed_row(Text, Text, Flaw)
+  | circle(List<Text>)  // Each of these needs the next, and the last needs the first.
   | total_overflow
 
 Flaw is Shown {
@@ -66,6 +73,7 @@ Flaw is Shown {
     match self {
       :missing_fact(fact) => "needs the fact '{fact}', which is missing"
       :wrong_kind(fact) => "needs another kind of value for the fact '{fact}'"
+      :unknown_name(name) => "reads '{name}', which is an unknown name"
       :division_by_zero => "divides by zero"
       :overflow => "works out a number that doesn't fit in an Int"
     }
@@ -78,6 +86,8 @@ NoAmount is Shown {
       :duplicate_section(section) => "two sections are named '{section}'"
       :duplicate_row(section, row) => "two rows of '{section}' are named '{row}'"
       :flawed_row(section, row, flaw) => "row '{row}' of '{section}' {flaw}"
+      :circle([only]) => "'{only}' needs itself"
+      :circle(members) => "{members.map(name => "'{name}'").join(" and ")} need each other"
       :total_overflow => "the sum of the sections doesn't fit in an Int"
     }
   }
@@ -88,10 +98,9 @@ pub fn Version.amount(self) -> Int fails NoAmount {
   claim meaning.amount(self) == if succeeds { result } else { none }
 
   @check_names()
-  spec verdicts = @sections.map(section => meaning.verdict(section.rows, SpecMap.of(@facts)))
+  spec verdicts = meaning.table_of(self).verdicts()
   sheet = Sheet.of_version(self)
-  work = Workings(sheet)
-  var total = i128(0)
+  var work = Workings(sheet), total = i128(0)
   for at in 0..sheet.parts.size {
     invariant not verdicts[..at].has(:flawed) and total == verdicts[..at].sum(done => done.amount())
 
@@ -178,58 +187,48 @@ internal fn Relation.holds(self, left: Int, right: Int) -> Bool {
   }
 }
 
-// Adds the names of the facts that any of the rows might read.
-internal fn Version.add_facts(self, edit names: Set<Text>) {
+// The names of the facts, and of the amounts, that some rows might read.
+pub data Inputs { facts: Set<Text> = Set(), amounts: Set<Text> = Set() }
+
+internal fn Inputs.add_row(edit self, row: Row) {
   claim every name: Text {
-    names.has(name)
-      == ((old names).has(name) or any section in @sections {
-        any row in section.rows { meaning.reads(row, name) }
-      })
+    @facts.has(name) == ((old @facts).has(name) or meaning.reads(row, name))
   }
 
-  for section in @sections {
-    for row in section.rows { row.add_facts(edit names) }
+  claim every name: Text {
+    @amounts.has(name) == ((old @amounts).has(name) or meaning.needs(row, name))
   }
+
+  for condition in row.when { @facts.add(condition.fact) }
+  for requirement in row.requires {
+    @add_formula(requirement.left)
+    @add_formula(requirement.right)
+  }
+
+  @add_formula(row.amount)
 }
 
-// Adds the names of the facts that the row might read.
-internal fn Row.add_facts(self, edit names: Set<Text>) {
+fn Inputs.add_formula(edit self, formula: Formula) {
   claim every name: Text {
-    names.has(name) == ((old names).has(name) or meaning.reads(self, name))
+    @facts.has(name) == ((old @facts).has(name) or meaning.uses_fact(formula, name))
   }
 
-  for at, condition in @when {
-    invariant every name: Text {
-      names.has(name) == ((old names).has(name) or any done in @when[..at] { done.fact == name })
-    }
-
-    names.add(condition.fact)
-  }
-
-  for requirement in @requires {
-    requirement.left.add_facts(edit names)
-    requirement.right.add_facts(edit names)
-  }
-
-  @amount.add_facts(edit names)
-}
-
-fn Formula.add_facts(self, edit names: Set<Text>) {
   claim every name: Text {
-    names.has(name) == ((old names).has(name) or meaning.uses_fact(self, name))
+    @amounts.has(name) == ((old @amounts).has(name) or meaning.uses_amount(formula, name))
   }
 
-  match self {
+  match formula {
     :fixed(_) => {}
-    :fact(name) => names.add(name)
+    :fact(name) => @facts.add(name)
+    :amount_of(name) => @amounts.add(name)
     :plus(a, b)
         | :minus(a, b)
         | :times(a, b)
         | :divided(a, b, _)
         | :lesser(a, b)
         | :greater(a, b) => {
-      a.add_facts(edit names)
-      b.add_facts(edit names)
+      @add_formula(a)
+      @add_formula(b)
     }
   }
 }

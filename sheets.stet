@@ -2,7 +2,7 @@
 
 import ./changes { SectionPair }
 import ./comparisons { Comparison }
-import ./meaning { Facts }
+import ./links
 import ./offers { Offer }
 import ./regions { Region }
 import ./rules { Flaw, Value, Version }
@@ -31,10 +31,21 @@ pub fn Sheet.of_version(version: Version) -> Sheet {
 }
 
 pub fn Sheet.of_mixtures(comparison: Comparison, pairs: Map<Text, SectionPair>) -> Sheet {
+  var own = List<Mixture>(), readers = List.filled(pairs.size, List<Size>())
+  for place in 0..pairs.size {
+    rows = pairs.value_at(place)
+    inputs = rows.inputs()
+    own.push(comparison.causes_of(rows.possible_changes(pairs.key_at(place), inputs.facts)))
+    for name in inputs.amounts {
+      if pairs.position(name) is some(other) { readers[other].push(place) }
+    }
+  }
+
   var parts = Map<Str, Part>()
-  for name, rows in pairs {
-    offered = offers.of_mixtures(comparison, name, rows)
-    parts.put(name, Part { offers: offered, depends_on: comparison.causes_bearing_on(name, rows) })
+  for place, depends_on in links.spread(own, readers) {
+    name = pairs.key_at(place)
+    offered = offers.of_mixtures(comparison, name, pairs.value_at(place))
+    parts.put(name, Part { offers: offered, depends_on })
   }
 
   Sheet { source: :mixtures(comparison), parts }

@@ -3,7 +3,8 @@
 part of mixing
 
 spec fn own_verdict(version: Version, section: Text) -> Verdict {
-  meaning.verdict(rows_of(version, section), SpecMap.of(version.facts))
+  known = meaning.table_of(version).known()
+  meaning.verdict(rows_of(version, section), SpecMap.of(version.facts), known)
 }
 
 proof fn section_is_old(before: Version, after: Version, happened: [Change], section: Text) {
@@ -15,7 +16,12 @@ proof fn section_is_old(before: Version, after: Version, happened: [Change], sec
   rows = old_rows(before, after, section)
   order = lineup_of(before, after, section, false)
   new_names_are_distinct(rows_of(before, section), rows_of(after, section))
-  names_do_not_matter(rows, rows_of(before, section), SpecMap.of(before.facts))
+  names_do_not_matter(
+    rows,
+    rows_of(before, section),
+    SpecMap.of(before.facts),
+    meaning.table_of(before).known(),
+  )
   lineups_keep_each_order(names(rows), names(rows_of(after, section)))
 
   rows_come_from(before, after, happened, section, order, rows)
@@ -25,6 +31,7 @@ proof fn section_is_old(before: Version, after: Version, happened: [Change], sec
     rows,
     facts_after(before, after, happened),
     SpecMap.of(before.facts),
+    meaning.table_of(before).known(),
   )
 }
 
@@ -50,6 +57,7 @@ proof fn section_is_new(before: Version, after: Version, happened: [Change], sec
     rows,
     facts_after(before, after, happened),
     SpecMap.of(after.facts),
+    meaning.table_of(after).known(),
   )
 }
 
@@ -101,7 +109,7 @@ proof fn sections_add_up(before: Version, after: Version, happened: [Change], ve
   claim amount_after(before, after, happened) == meaning.amount(version)
 
   own = own_sections(version)
-  plain = version.sections.map(section => meaning.verdict(section.rows, SpecMap.of(version.facts)))
+  plain = meaning.table_of(version).verdicts()
   prove plain == own.map(section => own_verdict(version, section))
 
   section_names_are_distinct(before, after)

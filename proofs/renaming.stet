@@ -81,12 +81,12 @@ pub proof fn new_names_are_distinct(was: [Row], now: [Row]) {
   }
 }
 
-proof fn names_do_not_matter(one: [Row], other: [Row], facts: Facts) {
+proof fn names_do_not_matter(one: [Row], other: [Row], facts: Facts, known: Known) {
   require one.size == other.size, every at, row in one { are_alike(row, other[at]) }
-  claim meaning.verdict(one, facts) == meaning.verdict(other, facts)
+  claim meaning.verdict(one, facts, known) == meaning.verdict(other, facts, known)
 
   if one.size > 0 {
-    names_do_not_matter(one[..one.size - 1], other[..one.size - 1], facts)
+    names_do_not_matter(one[..one.size - 1], other[..one.size - 1], facts, known)
   }
 }
 
@@ -331,5 +331,10 @@ proof fn swapping_keeps_the_verdict(
   names_of_swapped_rows(rows_of(after, section), a, b)
   swapping_lineups(was, now, is_reordered, a, b)
   swapping_rows_after(before, after, renamed, happened, section, a, b, order)
-  names_do_not_matter(rows, swapped_rows(rows, a, b), facts_after(before, renamed, happened))
+  names_do_not_matter(
+    rows,
+    swapped_rows(rows, a, b),
+    facts_after(before, renamed, happened),
+    table_after(before, after, happened).known(),
+  )
 }

@@ -123,21 +123,27 @@ fn check_refusal(drawn: Comparison, refusal: Refusal) {
   if refusal is :mixture(_, _) { expect model.amount(drawn.after) succeeds }
 }
 
+fn check_all(drawn: Comparison) {
+  explanation = explain(drawn.before, drawn.after, drawn.groups) catch refusal {
+    return check_refusal(drawn, refusal)
+  }
+
+  check_changes(drawn, explanation)
+  check_shares(drawn, explanation)
+  check_switches(drawn, explanation)
+  check_together(drawn, explanation)
+}
+
 test "an explanation or a refusal is what the model gives" (seed: u64) {
   set_time_limit(120s)
   var rng = random.new(seed)
-  for _ in 0..10 {
-    drawn = drawing.comparison(edit rng)
-    explanation = explain(drawn.before, drawn.after, drawn.groups) catch refusal {
-      check_refusal(drawn, refusal)
-      continue
-    }
+  for _ in 0..10 { check_all(drawing.comparison(edit rng)) }
+}
 
-    check_changes(drawn, explanation)
-    check_shares(drawn, explanation)
-    check_switches(drawn, explanation)
-    check_together(drawn, explanation)
-  }
+test "so it is for tables that read their own amounts" (seed: u64) {
+  set_time_limit(120s)
+  var rng = random.new(seed)
+  for _ in 0..3 { check_all(drawing.linked_comparison(edit rng, 3)) }
 }
 
 // Counts the orders by the set that a cause comes after, since there are too many to walk through.
@@ -156,20 +162,26 @@ fn totals_by_sets(drawn: Comparison, causes: [Cause]) -> List<i128> {
   totals
 }
 
+fn check_by_sets(drawn: Comparison) {
+  explanation = explain(drawn.before, drawn.after, drawn.groups) catch refusal {
+    return check_refusal(drawn, refusal)
+  }
+
+  check_changes(drawn, explanation)
+  totals = totals_by_sets(drawn, explanation.shares.map(share => share.cause))
+  check_totals(drawn, explanation, totals, model.factorial(totals.size))
+}
+
 test "each of up to ten causes gets its own share" (seed: u64) {
   set_time_limit(120s)
   var rng = random.new(seed)
-  for _ in 0..3 {
-    drawn = drawing.busy_comparison(edit rng)
-    explanation = explain(drawn.before, drawn.after, drawn.groups) catch refusal {
-      check_refusal(drawn, refusal)
-      continue
-    }
+  for _ in 0..3 { check_by_sets(drawing.busy_comparison(edit rng)) }
+}
 
-    check_changes(drawn, explanation)
-    totals = totals_by_sets(drawn, explanation.shares.map(share => share.cause))
-    check_totals(drawn, explanation, totals, model.factorial(totals.size))
-  }
+test "so does each of up to eight, where amounts are read" (seed: u64) {
+  set_time_limit(120s)
+  var rng = random.new(seed)
+  check_by_sets(drawing.linked_comparison(edit rng, 6))
 }
 
 test "facts that no row reads get nothing, and leave the rest as it was" (seed: u64) {
@@ -209,6 +221,8 @@ fn kind_of(reason: NoAmount) -> Str {
     :flawed_row(_, _, :wrong_kind(_)) => "wrong kind"
     :flawed_row(_, _, :division_by_zero) => "division by zero"
     :flawed_row(_, _, :overflow) => "overflow"
+    :flawed_row(_, _, :unknown_name(_)) => "unknown name"
+    :circle(_) => "circle"
     :total_overflow => "total overflow"
     :duplicate_section(_) | :duplicate_row(_, _) => "repeated name"
   }
@@ -232,4 +246,22 @@ test "most drawn comparisons are explained, and the rest have a mixture with eac
   expect explained > 7000
   expect flaws.keys().sorted()
     == ["division by zero", "missing fact", "overflow", "total overflow", "wrong kind"]
+}
+
+test "so are most that read their own amounts, and some go in a circle only in a mixture" {
+  set_time_limit(120s)
+  var rng = random.new(1), explained = 0, flaws = Set<Text>()
+  for _ in 0..4000 {
+    drawn = drawing.linked_comparison(edit rng, 3)
+    _ = explain(drawn.before, drawn.after, drawn.groups) catch refusal {
+      check_refusal(drawn, refusal)
+      if refusal is :mixture(_, reason) { flaws.add(kind_of(reason)) }
+      continue
+    }
+
+    explained += 1
+  }
+
+  expect explained > 2000
+  expect flaws.has("circle")
 }

@@ -9,6 +9,9 @@ const number_names: List<Text> = ["a", "b", "c"]
 const fact_names: List<Text> = number_names + ["city", "member"]
 const row_names: List<Text> = ["p", "q", "r", "s", "t"]
 const cities: List<Text> = ["Oslo", "oslo", "1"]
+
+// Of a table that reads its own amounts. Each mostly reads those that come after it here.
+const linked_names: List<Text> = ["s0", "s1", "s2", "s3"]
 const extremes: List<Int> = [Int.max_value(), Int.min_value(), 1 << 62, 1 << 32, -1]
 
 pub data Comparison { before: Version, after: Version, groups: List<Group> }
@@ -25,6 +28,48 @@ pub fn busy_comparison(edit rng: Rng) -> Comparison {
   alterations = 10 + rng.below(10)
   (before, after) = versions(edit rng, alterations)
   grouped(edit rng, before, after, 8)
+}
+
+// Its rows read other amounts, and now and then go in a circle or read an unknown name.
+pub fn linked_comparison(edit rng: Rng, most_alone: Int) -> Comparison {
+  var before = Version { facts: Map(), sections: [] }
+  for name in fact_names { before.facts[name] = value_for(edit rng, name) }
+  for at, name in linked_names {
+    rows: List<Row> = [Row { name: "else", amount: formula(edit rng, 1, linked_names[at + 1..]) }]
+    before.sections.push(Section { name, rows })
+  }
+
+  rng.shuffle(edit before.sections)
+  for _ in 0..rng.below(10) { set_linked_row(edit rng, edit before) }
+
+  var after = copy before
+  for _ in 0..1 + rng.below(2 * most_alone) {
+    match rng.below(10) {
+      0..=2 => set_linked_row(edit rng, edit after)
+      3 => add_what_is_read(edit rng, edit after)
+      else => alter(edit rng, edit after)
+    }
+  }
+
+  if rng.below(2) == 0 { swap(edit before, edit after) }
+  grouped(edit rng, before, after, most_alone)
+}
+
+fn set_linked_row(edit rng: Rng, edit version: Version) {
+  at = rng.below(linked_names.size)
+  readable = if rng.below(12) == 0 { linked_names + ["new s"] } else { copy linked_names[at + 1..] }
+  set_row_of(edit rng, edit version, linked_names[at], readable)
+}
+
+// Adds something that only this version has, and a row that may read it.
+fn add_what_is_read(edit rng: Rng, edit version: Version) {
+  name: Text = "new s"
+  at = rng.below(linked_names.size)
+  for _ in 0..1 + rng.below(2) {
+    set_row_of(edit rng, edit version, name, linked_names[at + 1..])
+  }
+
+  set_row_of(edit rng, edit version, linked_names[at], [name])
 }
 
 fn versions(edit rng: Rng, alterations: Int) -> (Version, Version) {
@@ -75,18 +120,22 @@ fn alter(edit rng: Rng, edit version: Version) {
   }
 }
 
-// Edits a row, or adds one at any place.
 fn set_row(edit rng: Rng, edit version: Version) {
   name = "s{rng.below(2)}"
+  set_row_of(edit rng, edit version, name, [])
+}
+
+// Edits a row, or adds one at any place. It may read the amounts that are `readable`.
+fn set_row_of(edit rng: Rng, edit version: Version, name: Text, readable: [Text]) {
   at = version.sections.find_where(section => section.name == name) else version.sections.size
   if at == version.sections.size { version.sections.push(Section { name, rows: [] }) }
 
   var when = List<Condition>()
   for _ in 0..rng.below(4) { when.push(condition(edit rng)) }
   var requires = List<Requirement>()
-  while rng.below(5) == 0 { requires.push(requirement(edit rng)) }
+  while rng.below(5) == 0 { requires.push(requirement(edit rng, readable)) }
   row_name = row_names[rng.below(row_names.size)]
-  row = Row { name: row_name, when, requires, amount: formula(edit rng, 2) }
+  row = Row { name: row_name, when, requires, amount: formula(edit rng, 2, readable) }
 
   edit rows = version.sections[at].rows
   match rows.find_where(other => other.name == row.name) {
@@ -148,13 +197,18 @@ fn condition(edit rng: Rng) -> Condition {
   Condition { fact, check }
 }
 
-fn requirement(edit rng: Rng) -> Requirement {
+fn requirement(edit rng: Rng, readable: [Text]) -> Requirement {
   relation = Relation.all[rng.below(Relation.all.size)]
-  Requirement { left: formula(edit rng, 1), relation, right: formula(edit rng, 0) }
+  Requirement {
+    left: formula(edit rng, 1, readable),
+    relation,
+    right: formula(edit rng, 0, readable),
+  }
 }
 
-fn formula(edit rng: Rng, depth: Int) -> Formula {
+fn formula(edit rng: Rng, depth: Int, readable: [Text]) -> Formula {
   if depth == 0 or rng.below(2) == 0 {
+    if rng.choice(readable) is some(name) and rng.below(2) == 0 { return :amount_of(name) }
     return match rng.below(5) {
       0 | 1 => :fact(number_name(edit rng))
       2 => :fixed(number(edit rng))
@@ -162,8 +216,8 @@ fn formula(edit rng: Rng, depth: Int) -> Formula {
     }
   }
 
-  a = formula(edit rng, depth - 1)
-  b = formula(edit rng, depth - 1)
+  a = formula(edit rng, depth - 1, readable)
+  b = formula(edit rng, depth - 1, readable)
   match rng.below(6) {
     0 => :plus(a, b)
     1 => :minus(a, b)

@@ -14,6 +14,19 @@ pub fn row(name: Str, needs: [Str], amount: Formula) -> Row {
   Row { name, when: needs.map(fact => Condition { fact, check: :above(0) }), amount }
 }
 
+// A section or a figure whose one row always matches.
+pub fn just(name: Str, amount: Formula) -> Section {
+  Section { name, rows: [row("all", [], amount)] }
+}
+
+pub fn percent(rate: Formula, of: Formula) -> Formula {
+  :divided(:times(of, rate), :fixed(100), :half_up)
+}
+
+pub fn bill(facts: [(Str, Int)], sections: [Section]) -> Version {
+  Version { ..version(facts, []), sections: copy sections }
+}
+
 // The facts f0, f1 and so on, all with the same value, and a table that adds them up.
 pub fn sum_of_facts(count: Size, value: Int) -> Version {
   names = List.filled_by(count, at => "f{at}")

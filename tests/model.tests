@@ -8,6 +8,8 @@ fn rows_of(version: Version, section: Str) -> List<Row> {
   version.sections.filter(found => found.name == section).flat_map(found => found.rows)
 }
 
+fn names(version: Version) -> List<Text> { version.sections.map(section => section.name) }
+
 fn named(rows: [Row], name: Str) -> Row? { rows.first_where(row => row.name == name) }
 
 fn names_in_both(rows: [Row], others: [Row]) -> List<Text> {
@@ -65,7 +67,7 @@ fn formulas(row: Row) -> List<Formula> {
 
 fn names_fact(formula: Formula, fact: Str) -> Bool {
   match formula {
-    :fixed(_) => false
+    :fixed(_) | :amount_of(_) => false
     :fact(name) => name == fact
     :plus(a, b)
       | :minus(a, b)
@@ -176,25 +178,30 @@ fn quotient(dividend: i128, divisor: i128, rounding: Round) -> i128 {
   if is_negative { -size } else { size }
 }
 
-// Each step is worked out exactly, and then has to fit in an Int.
-fn value(version: Version, formula: Formula) -> i128 {
+// Each step is worked out exactly, and then has to fit in an Int. `path` is what's being worked
+// out.
+fn value(version: Version, formula: Formula, path: [Text]) -> i128 {
   exact: i128 = match formula {
     :fixed(amount) => amount
     :fact(name) => number(version, name)
-    :plus(a, b) => value(version, a) + value(version, b)
-    :minus(a, b) => value(version, a) - value(version, b)
-    :times(a, b) => value(version, a) * value(version, b)
-    :divided(a, b, rounding) => quotient(value(version, a), value(version, b), rounding)
-    :lesser(a, b) => [value(version, a), value(version, b)].sorted()[0]
-    :greater(a, b) => [value(version, a), value(version, b)].sorted()[1]
+    :amount_of(name) => {
+      if not names(version).has(name) { fail Flaw.unknown_name(name) }
+      yielded(version, name, path)
+    }
+    :plus(a, b) => value(version, a, path) + value(version, b, path)
+    :minus(a, b) => value(version, a, path) - value(version, b, path)
+    :times(a, b) => value(version, a, path) * value(version, b, path)
+    :divided(a, b, rounding) => quotient(value(version, a, path), value(version, b, path), rounding)
+    :lesser(a, b) => [value(version, a, path), value(version, b, path)].sorted()[0]
+    :greater(a, b) => [value(version, a, path), value(version, b, path)].sorted()[1]
   }
 
   if Int.of(exact) is none { fail Flaw.overflow }
   exact
 }
 
-fn is_met(version: Version, requirement: Requirement) -> Bool {
-  gap = value(version, requirement.left) - value(version, requirement.right)
+fn is_met(version: Version, requirement: Requirement, path: [Text]) -> Bool {
+  gap = value(version, requirement.left, path) - value(version, requirement.right, path)
   match requirement.relation {
     :below => gap < 0
     :at_most => gap < 1
@@ -204,24 +211,38 @@ fn is_met(version: Version, requirement: Requirement) -> Bool {
   }
 }
 
-pub fn row_in_use(version: Version, section: Str) -> Row? {
+pub fn row_in_use(version: Version, section: Text, path: [Text] = []) -> Row? {
   rows_of(version, section).first_where(row => {
     (row.when.all(condition => holds(version, condition))
-        and row.requires.all(requirement => is_met(version, requirement))) catch flaw {
+        and row.requires.all(
+          requirement => is_met(version, requirement, path + [section])
+        )) catch Flaw(flaw) {
       fail NoAmount.flawed_row(section, row.name, flaw)
     }
   })
 }
 
-pub fn amount(version: Version) -> i128 {
-  var total = i128(0)
-  for section in version.sections {
-    row = row_in_use(version, section.name) else continue
-    total += value(version, row.amount) catch flaw {
-      fail NoAmount.flawed_row(section.name, row.name, flaw)
+// Nothing is remembered, so this is worked out again each time that it's read.
+fn yielded(version: Version, name: Text, path: [Text]) -> i128 {
+  if path.find(name) is some(start) {
+    var members = copy path[start..]
+    while names(version).first_where(other => members.has(other)) != members[0] {
+      first = members.remove(0)
+      members.push(first)
     }
+
+    fail NoAmount.circle(members)
   }
 
+  row = row_in_use(version, name, path) else return 0
+  value(version, row.amount, path + [name]) catch Flaw(flaw) {
+    fail NoAmount.flawed_row(name, row.name, flaw)
+  }
+}
+
+pub fn amount(version: Version) -> i128 {
+  var total = i128(0)
+  for section in version.sections { total += yielded(version, section.name, []) }
   if Int.of(total) is none { fail NoAmount.total_overflow }
   total
 }
