@@ -1,7 +1,6 @@
 // Gathers changes into the causes that get a share each.
 
 import ./changes { Change }
-import ./meaning
 import ./mixing
 import ./rules { Inputs, Version }
 
@@ -101,7 +100,7 @@ pub fn between(
   after: Version,
   groups: [Group],
 ) -> List<MapEntry<Cause, List<Change>>> fails GroupError {
-  proved require meaning.has_unique_names(before), meaning.has_unique_names(after)
+  proved require mixing.are_comparable(before, after)
   claim fails == clash(groups, before, after)
   claim if succeeds { are_causes(result, before, after, groups) }
 
@@ -120,7 +119,7 @@ pub fn counted(
 
   var named = Inputs {}
   for version in [before, after] {
-    for section in version.sections {
+    for section in version.figures + version.sections {
       for row in section.rows { named.add_row(row) }
     }
   }

@@ -5,8 +5,9 @@ part proofs/changes
 import ./meaning
 import ./mixing
 import ./renames
-import ./rules { Inputs, Row, Version }
+import ./rules { Inputs, Row, Section, Version }
 
+// The section that a change names may be a figure.
 pub type Change =
   | fact(Text)  // The fact with this name was changed, added or removed.
   | row(Text, Text)  // In this section, the row with this name was edited, added or removed.
@@ -24,9 +25,10 @@ Change is Shown {
   }
 }
 
-// A section's rows in each version, by name and in order. A version that lacks it has no rows.
-// A renamed row has its new name in both.
+// A section's or figure's rows in each version, by name and in order. A version that lacks it has
+// no rows. A renamed row has its new name in both.
 pub data SectionPair {
+  is_figure: Bool,
   before: Map<Text, Row>,
   after: Map<Text, Row>,
   old_names: Map<Text, Text>,  // Of the renamed rows, by their new names.
@@ -43,7 +45,8 @@ pub spec fn is_index_of(map: Map<Text, Row>, rows: [Row]) -> Bool {
 }
 
 pub spec fn SectionPair.is_of(self, before: Version, after: Version, section: Text) -> Bool {
-  @has_rows(mixing.rows_of(before, section), mixing.rows_of(after, section))
+  @is_figure == mixing.figure_names(before, after).has(section)
+    and @has_rows(mixing.rows_of(before, section), mixing.rows_of(after, section))
 }
 
 spec fn SectionPair.has_rows(self, was: [Row], now: [Row]) -> Bool {
@@ -52,9 +55,9 @@ spec fn SectionPair.has_rows(self, was: [Row], now: [Row]) -> Bool {
     and every name: Text { @old_names.get(name) == mixing.other_name(now, was, name) }
 }
 
-fn SectionPair.new(was: [Row], now: [Row]) -> SectionPair {
+fn SectionPair.new(was: [Row], now: [Row], is_figure: Bool = false) -> SectionPair {
   proved require was.all_distinct(row => row.name), now.all_distinct(row => row.name)
-  claim result.has_rows(was, now)
+  claim result.has_rows(was, now) and result.is_figure == is_figure
 
   var before = by_name(was)
   after = by_name(now)
@@ -70,13 +73,35 @@ fn SectionPair.new(was: [Row], now: [Row]) -> SectionPair {
   }
 
   old_names = Map.of(new_names.entry_list(), entry => (entry.value, entry.key))
-  SectionPair { before, after, old_names }
+  SectionPair { is_figure, before, after, old_names }
 }
 
-// Lists the changed facts, and then each section's changes. The names in each version have to be
-// unique, which `Version.amount` checks.
+// A figure that lacks rows in one version has the other's in every mixture, since it would have no
+// amount without them.
+pub fn SectionPair.keeps_its_rows(self) -> Bool {
+  @is_figure and (@before.is_empty() or @after.is_empty())
+}
+
+// Returns a name that's a section's in one version and a figure's in the other, if there is one.
+pub fn first_to_change_kind(before: Version, after: Version) -> Text? {
+  claim if result is some(name) {
+    mixing.changes_kind(before, after, name)
+  } else {
+    every name: Text { not mixing.changes_kind(before, after, name) }
+  }
+
+  first_shared(before.figures, after.sections) else first_shared(before.sections, after.figures)
+}
+
+fn first_shared(own: [Section], others: [Section]) -> Text? {
+  if own.is_empty() { return none }
+  taken = Set.of(rules.names_of(others))
+  own.first_where(section => taken.has(section.name))?.name
+}
+
+// Lists the changed facts, then each figure's changes and then each section's.
 pub fn between(before: Version, after: Version) -> List<Change> {
-  proved require meaning.has_unique_names(before), meaning.has_unique_names(after)
+  proved require mixing.are_comparable(before, after)
   claim every change: Change {
     result.count_of(change) == if mixing.differs(before, after, change) { 1 } else { 0 }
   }
@@ -173,40 +198,35 @@ fn SectionPair.changes(self, section: Text) -> List<Change> {
   found
 }
 
+// Lists the figures before the sections.
 pub fn paired_sections(before: Version, after: Version) -> Map<Text, SectionPair> {
-  proved require meaning.has_unique_names(before), meaning.has_unique_names(after)
-  claim keys_of(result) == mixing.section_names(before, after)
+  proved require mixing.are_comparable(before, after)
+  claim keys_of(result) == mixing.part_names(before, after)
   claim every name, pair in result { pair.is_of(before, after, name) }
 
-  new_places =
-    Map.of(List.filled_by(after.sections.size, at => at), at => (after.sections[at].name, at))
   var pairs = Map<Text, SectionPair>()
-  prove every name: Text {
-    mixing.rows_of(after, name)
-      == if new_places.get(name) is some(at) { after.sections[at].rows } else { [] }
-  }
-
-  for done, section in before.sections {
-    invariant keys_of(pairs) == mixing.own_sections(before)[..done]
-    invariant every name, pair in pairs { pair.is_of(before, after, name) }
-
-    prove mixing.rows_of(before, section.name) == section.rows
-    now: [Row] = if new_places.get(section.name) is some(at) { after.sections[at].rows } else { [] }
-    pairs[section.name] = SectionPair(section.rows, now)
-  }
-
-  for at, section in after.sections {
-    invariant keys_of(pairs)
-      == mixing.own_sections(before)
-        + mixing.own_sections(after)[..at].filter(name => not mixing.own_sections(before).has(name))
-    invariant every name, pair in pairs { pair.is_of(before, after, name) }
-
-    prove mixing.rows_of(after, section.name) == section.rows
-    prove pairs.has(section.name) == mixing.own_sections(before).has(section.name)
-    if not pairs.has(section.name) { pairs[section.name] = SectionPair([], section.rows) }
-  }
-
+  add_pairs(before.figures, after.figures, true, edit pairs)
+  add_pairs(before.sections, after.sections, false, edit pairs)
   pairs
+}
+
+fn add_pairs(
+  was: [Section],
+  now: [Section],
+  are_figures: Bool,
+  edit pairs: Map<Text, SectionPair>,
+) {
+  new_places = Map.of(List.filled_by(now.size, at => at), at => (now[at].name, at))
+  for section in was {
+    rows: [Row] = if new_places.get(section.name) is some(at) { now[at].rows } else { [] }
+    pairs[section.name] = SectionPair(section.rows, rows, are_figures)
+  }
+
+  for section in now {
+    if not pairs.has(section.name) {
+      pairs[section.name] = SectionPair([], section.rows, are_figures)
+    }
+  }
 }
 
 fn by_name(rows: [Row]) -> Map<Text, Row> {

@@ -21,7 +21,7 @@ pub type Comparison {
   positions: Map<Change, Position>,
   facts: Map<Text, Fact>,
 } where causes.size <= shapley.max_causes
-  claim meaning.has_unique_names(@before) and meaning.has_unique_names(@after)
+  claim mixing.are_comparable(@before, @after)
   claim are_positions(@positions, @causes)
   claim every name: Text {
     @facts.has(name) == (@before.facts.has(name) or @after.facts.has(name))
@@ -57,7 +57,7 @@ pub spec fn Comparison.facts_in(self, mixture: Int) -> Facts {
 
 pub fn Comparison.new(before: Version, after: Version, causes: [List<Change>]) -> Comparison {
   require causes.size <= shapley.max_causes
-  proved require meaning.has_unique_names(before), meaning.has_unique_names(after)
+  proved require mixing.are_comparable(before, after)
   proved require share_no_change(causes)
   claim identical(result.before, before)
     and identical(result.after, after)

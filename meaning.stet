@@ -122,23 +122,35 @@ pub spec fn total(verdicts: [Verdict]) -> Int? {
   if verdicts.has(:flawed) { none } else { fitting(verdicts.sum(each_one => each_one.amount())) }
 }
 
+// A part is a figure or a section.
+pub spec fn parts_of(version: Version) -> [Section] { version.figures + version.sections }
+
 pub spec fn has_unique_names(version: Version) -> Bool {
-  version.sections.all_distinct(section => section.name)
-    and every section in version.sections { section.rows.all_distinct(row => row.name) }
+  parts_of(version).all_distinct(part => part.name)
+    and every part in parts_of(version) { part.rows.all_distinct(row => row.name) }
 }
 
 // The facts and rows of a version, or of a mixture of two.
-pub spec data Table { facts: Facts, parts: List<Part> }
+pub spec data Table { facts: Facts, figures: List<Part>, sections: List<Part> }
 pub spec data Part { name: Text, rows: List<Row> }
 
-pub spec fn Table.names(self) -> [Text] { @parts.map(part => part.name) }
+pub spec fn Table.names(self) -> [Text] { (@figures + @sections).map(part => part.name) }
+
+pub spec fn Table.is_figure(self, name: Text) -> Bool { @figures.any(part => part.name == name) }
+
+pub spec fn Table.rows_of(self, name: Text) -> [Row] {
+  if (@figures + @sections).first_where(part => part.name == name) is some(part) {
+    part.rows
+  } else {
+    []
+  }
+}
 
 // What a part yields, given what it can read.
 pub spec fn Table.yield_given(self, name: Text, known: Known) -> Int? {
-  part = try @parts.first_where(found => found.name == name)
-  match verdict(part.rows, @facts, known) {
+  match verdict(@rows_of(name), @facts, known) {
     :yields(amount) => amount
-    :no_match => 0
+    :no_match => if @is_figure(name) { none } else { 0 }
     :flawed => none
   }
 }
@@ -167,14 +179,17 @@ pub spec fn without(names: [Text], name: Text) -> [Text] {
 pub spec fn Table.known(self) -> Known { @known_among(@names()) }
 
 pub spec fn Table.verdicts(self) -> [Verdict] {
-  @parts.map(part => verdict(part.rows, @facts, @known()))
+  @sections.map(part => verdict(part.rows, @facts, @known()))
 }
 
 pub spec fn Table.amount(self) -> Int? { total(@verdicts()) }
 
 pub spec fn table_of(version: Version) -> Table {
-  parts = version.sections.map(section => Part { name: section.name, rows: section.rows })
-  Table { facts: SpecMap.of(version.facts), parts }
+  Table {
+    facts: SpecMap.of(version.facts),
+    figures: version.figures.map(figure => Part { name: figure.name, rows: figure.rows }),
+    sections: version.sections.map(section => Part { name: section.name, rows: section.rows }),
+  }
 }
 
 pub spec fn amount(version: Version) -> Int? {

@@ -1,5 +1,6 @@
 // What differs between two versions, and what a mixture of them yields, said plainly for the claims
-// to use. None of this is run, and it calls none of the code that it judges.
+// to use. None of this is run, and it calls none of the code that it judges. Where a function takes
+// a `section`, that may name a figure too.
 
 part proofs/lineups, proofs/mixing, proofs/renaming
 
@@ -9,7 +10,7 @@ import ./rules { Row, Version }
 import ./shapley
 
 pub spec fn rows_of(version: Version, section: Text) -> [Row] {
-  if version.sections.first_where(found => found.name == section) is some(found) {
+  if meaning.parts_of(version).first_where(found => found.name == section) is some(found) {
     found.rows
   } else {
     []
@@ -73,8 +74,41 @@ pub spec fn own_sections(version: Version) -> [Text] {
   version.sections.map(section => section.name)
 }
 
+pub spec fn own_figures(version: Version) -> [Text] { version.figures.map(figure => figure.name) }
+
+// The old names, and then those that are new.
+pub spec fn united(was: [Text], now: [Text]) -> [Text] {
+  was + now.filter(name => not was.has(name))
+}
+
 pub spec fn section_names(before: Version, after: Version) -> [Text] {
-  own_sections(before) + own_sections(after).filter(name => not own_sections(before).has(name))
+  united(own_sections(before), own_sections(after))
+}
+
+pub spec fn figure_names(before: Version, after: Version) -> [Text] {
+  united(own_figures(before), own_figures(after))
+}
+
+pub spec fn part_names(before: Version, after: Version) -> [Text] {
+  figure_names(before, after) + section_names(before, after)
+}
+
+// The name is a section's in one version, and a figure's in the other.
+pub spec fn changes_kind(before: Version, after: Version, name: Text) -> Bool {
+  (own_sections(before).has(name) and own_figures(after).has(name))
+    or (own_figures(before).has(name) and own_sections(after).has(name))
+}
+
+pub spec fn are_comparable(before: Version, after: Version) -> Bool {
+  meaning.has_unique_names(before)
+    and meaning.has_unique_names(after)
+    and every name: Text { not changes_kind(before, after, name) }
+}
+
+// A figure that lacks rows in one version has the other's in every mixture.
+pub spec fn keeps_its_rows(before: Version, after: Version, name: Text) -> Bool {
+  figure_names(before, after).has(name)
+    and (rows_of(before, name).size == 0 or rows_of(after, name).size == 0)
 }
 
 // The order in which a mixture tries a section's rows, given their names in each version.
@@ -149,11 +183,15 @@ pub spec fn amount_after(before: Version, after: Version, happened: [Change]) ->
 }
 
 pub spec fn table_after(before: Version, after: Version, happened: [Change]) -> Table {
-  parts = section_names(before, after).map(name => {
-    Part { name, rows: mixed_rows(before, after, happened, name) }
-  })
+  Table {
+    facts: facts_after(before, after, happened),
+    figures: figure_names(before, after).map(name => part_after(before, after, happened, name)),
+    sections: section_names(before, after).map(name => part_after(before, after, happened, name)),
+  }
+}
 
-  Table { facts: facts_after(before, after, happened), parts }
+spec fn part_after(before: Version, after: Version, happened: [Change], name: Text) -> Part {
+  Part { name, rows: mixed_rows(before, after, happened, name) }
 }
 
 pub spec fn mixed_rows(
@@ -228,7 +266,13 @@ pub spec fn row_after(
   section: Text,
   name: Text,
 ) -> Row? {
-  if happened.has(:row(section, name)) {
+  is_new = if keeps_its_rows(before, after, section) {
+    rows_of(before, section).size == 0
+  } else {
+    happened.has(:row(section, name))
+  }
+
+  if is_new {
     named(rows_of(after, section), name)
   } else {
     named(old_rows(before, after, section), name)

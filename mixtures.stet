@@ -29,7 +29,7 @@ pub data Undefined { mixture: Mixture, reason: NoAmount }
 pub fn evaluate(before: Version, after: Version, causes: [List<Change>]) -> Outcomes
     fails Undefined {
   require causes.size <= shapley.max_causes
-  proved require meaning.has_unique_names(before), meaning.has_unique_names(after)
+  proved require mixing.are_comparable(before, after)
   proved require comparisons.share_no_change(causes)
   claim if succeeds {
     result.amounts.size == 1 << causes.size and result.switches.size == causes.size
@@ -61,6 +61,7 @@ pub fn evaluate(before: Version, after: Version, causes: [List<Change>]) -> Outc
 
     prove pairs.key_at(at) == names[at]
     section = sheet.parts.value_at(at)
+    if section.is_figure { continue }
     rows = section.row_names()
     pick_rows(edit work, at, rows, edit picks) catch undefined {
       proof one_flaw_is_enough(comparison, undefined.mixture, at)

@@ -74,7 +74,12 @@ fn of_lineup(
 
   var offers = List<Offer>()
   for name in lineup {
-    (unedited, edited) = region.split(comparison.cause_of(:row(section, name)))
+    (unedited, edited): (Region?, Region?) = if rows.keeps_its_rows() {
+      (region, region)
+    } else {
+      region.split(comparison.cause_of(:row(section, name)))
+    }
+
     if unedited is some(part) and rows.before.get(name) is some(row) {
       offer_row(comparison, row, part, edit offers)
     }

@@ -24,7 +24,7 @@ pub data Condition { fact: Text, check: Check }
 pub type Formula =
   | fixed(Int)
   | fact(Text)
-  | amount_of(Text)  // What the section with this name yields.
+  | amount_of(Text)  // What the section or figure with this name yields.
   | plus(Formula, Formula)
   | minus(Formula, Formula)
   | times(Formula, Formula)
@@ -49,23 +49,29 @@ pub data Row {
 // A section yields the amount of its first row that matches, or 0 if none does.
 pub data Section { name: Text, rows: List<Row> }
 
+// A figure is like a section, but is only worked out when something reads it, and then a row has to
+// match.
+pub type Figure = Section
+
 // The facts and the table as they stood at one time. The table yields the sum of its sections.
-pub data Version { facts: Map<Text, Value>, sections: List<Section> }
+pub data Version { facts: Map<Text, Value>, sections: List<Section>, figures: List<Figure> = [] }
 
 // Why a row couldn't be evaluated.
 pub type Flaw =
   | missing_fact(Text)
   | wrong_kind(Text)    // The fact with this name has another kind of value.
-  | unknown_name(Text)  // There's nothing with this name to read the amount of.
+  | unknown_name(Text)  // No section or figure has this name.
   | division_by_zero
   | overflow
 
-// Why a table yields no amount. The texts are the names of a section and of a row in it.
+// Why a table yields no amount. The texts are the names of a section or figure, and of a row in it.
 pub type NoAmount =
   | duplicate_section(Text)
+  | duplicate_name(Text)  // A figure has the name of a section, or of another figure.
   | duplicate_row(Text, Text)
   | flawed_row(Text, Text, Flaw)
-  | circle(List<Text>)  // Each of these needs the next, and the last needs the first.
+  | no_matching_row(Text)  // This figure is read, and none of its rows matches.
+  | circle(List<Text>)     // Each of these needs the next, and the last needs the first.
   | total_overflow
 
 Flaw is Shown {
@@ -84,8 +90,10 @@ NoAmount is Shown {
   fn text(self) -> Text {
     match self {
       :duplicate_section(section) => "two sections are named '{section}'"
+      :duplicate_name(name) => "a figure and another figure or section are named '{name}'"
       :duplicate_row(section, row) => "two rows of '{section}' are named '{row}'"
       :flawed_row(section, row, flaw) => "row '{row}' of '{section}' {flaw}"
+      :no_matching_row(figure) => "no row of '{figure}' matches"
       :circle([only]) => "'{only}' needs itself"
       :circle(members) => "{members.map(name => "'{name}'").join(" and ")} need each other"
       :total_overflow => "the sum of the sections doesn't fit in an Int"
@@ -101,29 +109,37 @@ pub fn Version.amount(self) -> Int fails NoAmount {
   spec verdicts = meaning.table_of(self).verdicts()
   sheet = Sheet.of_version(self)
   var work = Workings(sheet), total = i128(0)
-  for at in 0..sheet.parts.size {
+  for at in 0..@sections.size {
     invariant not verdicts[..at].has(:flawed) and total == verdicts[..at].sum(done => done.amount())
 
-    total += work.first_match(0, at) else 0
+    total += work.first_match(0, @figures.size + at) else 0
   }
 
   Int.of(total) else fail NoAmount.total_overflow
 }
 
-// Two versions are compared by the names of their sections and rows, so those have to be unique.
+// Two versions are compared by the names of their sections, figures and rows, so those are unique.
 fn Version.check_names(self) fails NoAmount {
   claim succeeds == meaning.has_unique_names(self)
 
-  if first_repeat(@sections.map(section => section.name)) is some(name) {
-    fail NoAmount.duplicate_section(name)
+  if first_repeat(names_of(@sections)) is some(name) { fail NoAmount.duplicate_section(name) }
+
+  if not @figures.is_empty()
+      and first_repeat(names_of(@figures) + names_of(@sections)) is some(name) {
+    fail NoAmount.duplicate_name(name)
   }
 
-  for section in @sections {
-    if first_repeat(section.rows.map(row => row.name)) is some(name) {
-      fail NoAmount.duplicate_row(section.name, name)
-    }
+  for figure in @figures { figure.check_names() }
+  for section in @sections { section.check_names() }
+}
+
+fn Section.check_names(self) fails NoAmount {
+  if first_repeat(@rows.map(row => row.name)) is some(name) {
+    fail NoAmount.duplicate_row(@name, name)
   }
 }
+
+internal fn names_of(sections: [Section]) -> List<Text> { sections.map(section => section.name) }
 
 internal fn first_repeat(names: [Text]) -> Text? {
   claim (result is none) == names.all_distinct(name => name)

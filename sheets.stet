@@ -5,29 +5,37 @@ import ./comparisons { Comparison }
 import ./links
 import ./offers { Offer }
 import ./regions { Region }
-import ./rules { Flaw, Value, Version }
+import ./rules { Flaw, Section, Value, Version }
 import ./shapley { Mixture }
 
 // A version is the same in every mixture.
 pub type Source = version(read Version) | mixtures(read Comparison)
 
+// A figure or a section.
 pub data Part {
+  is_figure: Bool,
   offers: List<Offer>,
 
   // What it yields is the same in all mixtures that agree on these causes.
   depends_on: Mixture,
 }
 
+// The figures are listed before the sections.
 pub type Sheet { pub readonly source: Source, pub readonly parts: Map<Str, Part> }
 
 pub fn Sheet.of_version(version: Version) -> Sheet {
   var parts = Map<Str, Part>()
+  for figure in version.figures { parts.put(figure.name, fixed_part(figure, is_figure: true)) }
   for section in version.sections {
-    offered = section.rows.map(row => Offer { row, region: Region.everywhere(), is_checked: false })
-    parts.put(section.name, Part { offers: offered, depends_on: 0 })
+    parts.put(section.name, fixed_part(section, is_figure: false))
   }
 
   Sheet { source: :version(version), parts }
+}
+
+fn fixed_part(section: Section, is_figure: Bool) -> Part {
+  offered = section.rows.map(row => Offer { row, region: Region.everywhere(), is_checked: false })
+  Part { is_figure, offers: offered, depends_on: 0 }
 }
 
 pub fn Sheet.of_mixtures(comparison: Comparison, pairs: Map<Text, SectionPair>) -> Sheet {
@@ -44,8 +52,9 @@ pub fn Sheet.of_mixtures(comparison: Comparison, pairs: Map<Text, SectionPair>) 
   var parts = Map<Str, Part>()
   for place, depends_on in links.spread(own, readers) {
     name = pairs.key_at(place)
-    offered = offers.of_mixtures(comparison, name, pairs.value_at(place))
-    parts.put(name, Part { offers: offered, depends_on })
+    rows = pairs.value_at(place)
+    offered = offers.of_mixtures(comparison, name, rows)
+    parts.put(name, Part { is_figure: rows.is_figure, offers: offered, depends_on })
   }
 
   Sheet { source: :mixtures(comparison), parts }

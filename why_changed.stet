@@ -32,6 +32,7 @@ pub type Relation = rules.Relation
 pub type Requirement = rules.Requirement
 pub type Row = rules.Row
 pub type Section = rules.Section
+pub type Figure = rules.Figure
 pub type Version = rules.Version
 pub type Flaw = rules.Flaw
 pub type NoAmount = rules.NoAmount
@@ -55,8 +56,9 @@ pub const max_causes = shapley.max_causes
 pub type Refusal =
   | old_version(NoAmount)
   | new_version(NoAmount)
+  | changed_kind(Text)  // This names a section in one version, and a figure in the other.
   | mixture(List<Cause>, NoAmount)  // There's no amount once just these causes have happened.
-  | too_many_causes(List<Cause>)    // These are all that count, to choose groups from.
+  | too_many_causes(List<Cause>)  // These are all that count, to choose groups from.
   | bad_groups(GroupError)
 
 Refusal is Shown {
@@ -64,6 +66,7 @@ Refusal is Shown {
     match self {
       :old_version(reason) => "in the old version, {reason}"
       :new_version(reason) => "in the new version, {reason}"
+      :changed_kind(name) => "'{name}' is a section in one version and a figure in the other"
       :mixture(happened, reason) => {
         "after changing only {happened.map(cause => "{cause}").join(" and ")}, {reason}"
       }
@@ -146,6 +149,7 @@ pub fn explain(before: Version, after: Version, groups: [Group] = []) -> Explana
   // Each refusal is for a real fault, so whatever has none of these is explained.
   claim if fails :old_version(_) { meaning.amount(before) is none }
   claim if fails :new_version(_) { meaning.amount(after) is none }
+  claim if fails :changed_kind(name) { mixing.changes_kind(before, after, name) }
   claim if fails :bad_groups(_) { causes.clash(groups, before, after) }
   claim if fails :too_many_causes(all) {
     all.size > 20 and are_the_causes_that_count(all, before, after, groups)
@@ -162,7 +166,8 @@ pub fn explain(before: Version, after: Version, groups: [Group] = []) -> Explana
   }
 
   claim if succeeds {
-    not causes.clash(groups, before, after)
+    mixing.are_comparable(before, after)
+      and not causes.clash(groups, before, after)
       and result.shares.count(share => mixing.counts(before, after, share.changes)) <= 20
   }
 
@@ -173,6 +178,7 @@ pub fn explain(before: Version, after: Version, groups: [Group] = []) -> Explana
   // These only check the versions. Their amounts come back as the first and last mixtures'.
   _ = before.amount() catch reason { fail Refusal.old_version(reason) }
   _ = after.amount() catch reason { fail Refusal.new_version(reason) }
+  if changes.first_to_change_kind(before, after) is some(name) { fail Refusal.changed_kind(name) }
 
   gathered = causes.between(before, after, groups) catch reason { fail Refusal.bad_groups(reason) }
   counted = causes.counted(gathered, before, after)

@@ -105,10 +105,15 @@ fn Workings.amount_of(edit self, mixture: Mixture, place: Size) -> Int fails NoA
 
   @path.push(place)
   @is_on_path[place] = true
-  amount = @first_match(mixture, place) else 0
+  found = @first_match(mixture, place)
   @is_on_path[place] = false
   _ = @path.pop()
 
+  if found is none and @sheet.parts.value_at(place).is_figure {
+    fail :no_matching_row(@sheet.parts.key_at(place))
+  }
+
+  amount = found else 0
   @kept[place].grow_to(slot + 1, nothing_kept)
   @kept[place][slot] = Kept { causes, amount }
   amount

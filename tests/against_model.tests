@@ -115,7 +115,7 @@ fn check_refusal(drawn: Comparison, refusal: Refusal) {
     :old_version(reason) => (drawn.before, reason)
     :new_version(reason) => (drawn.after, reason)
     :mixture(causes, reason) => (after_only(drawn, causes), reason)
-    :too_many_causes(_) | :bad_groups(_) => panic("the groups are sound: {refusal}")
+    :too_many_causes(_) | :bad_groups(_) | :changed_kind(_) => panic("none is drawn: {refusal}")
   }
 
   expect model.amount(blamed) fails found and found == reason
@@ -222,9 +222,10 @@ fn kind_of(reason: NoAmount) -> Str {
     :flawed_row(_, _, :division_by_zero) => "division by zero"
     :flawed_row(_, _, :overflow) => "overflow"
     :flawed_row(_, _, :unknown_name(_)) => "unknown name"
+    :no_matching_row(_) => "no matching row"
     :circle(_) => "circle"
     :total_overflow => "total overflow"
-    :duplicate_section(_) | :duplicate_row(_, _) => "repeated name"
+    :duplicate_section(_) | :duplicate_name(_) | :duplicate_row(_, _) => "repeated name"
   }
 }
 
@@ -263,5 +264,5 @@ test "so are most that read their own amounts, and some go in a circle only in a
   }
 
   expect explained > 2000
-  expect flaws.has("circle")
+  expect flaws.has("circle") and flaws.has("no matching row")
 }

@@ -10,8 +10,9 @@ const fact_names: List<Text> = number_names + ["city", "member"]
 const row_names: List<Text> = ["p", "q", "r", "s", "t"]
 const cities: List<Text> = ["Oslo", "oslo", "1"]
 
-// Of a table that reads its own amounts. Each mostly reads those that come after it here.
-const linked_names: List<Text> = ["s0", "s1", "s2", "s3"]
+// Of a table that reads its own amounts. Each mostly reads those that come after it here. Those
+// with an f are figures.
+const linked_names: List<Text> = ["s0", "s1", "f0", "f1", "s2", "f2"]
 const extremes: List<Int> = [Int.max_value(), Int.min_value(), 1 << 62, 1 << 32, -1]
 
 pub data Comparison { before: Version, after: Version, groups: List<Group> }
@@ -51,8 +52,16 @@ pub fn linked_comparison(edit rng: Rng, most_alone: Int) -> Comparison {
     }
   }
 
+  set_figures_apart(edit before)
+  set_figures_apart(edit after)
   if rng.below(2) == 0 { swap(edit before, edit after) }
   grouped(edit rng, before, after, most_alone)
+}
+
+// Until the end, figures are drawn and altered as if they were sections.
+fn set_figures_apart(edit version: Version) {
+  version.figures = version.sections.filter(section => section.name.has('f'))
+  version.sections.retain(section => not section.name.has('f'))
 }
 
 fn set_linked_row(edit rng: Rng, edit version: Version) {
@@ -63,7 +72,7 @@ fn set_linked_row(edit rng: Rng, edit version: Version) {
 
 // Adds something that only this version has, and a row that may read it.
 fn add_what_is_read(edit rng: Rng, edit version: Version) {
-  name: Text = "new s"
+  name: Text = if rng.below(2) == 0 { "new s" } else { "new f" }
   at = rng.below(linked_names.size)
   for _ in 0..1 + rng.below(2) {
     set_row_of(edit rng, edit version, name, linked_names[at + 1..])

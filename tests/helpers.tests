@@ -1,6 +1,6 @@
 // Short ways to write versions, and to read what's said of them.
 
-import why_changed { Condition, Explanation, Formula, Group, Row, Section, Value, Version }
+import why_changed { Condition, Explanation, Figure, Formula, Group, Row, Section, Value, Version }
 
 pub fn version(facts: [(Str, Int)], rows: [Row]) -> Version {
   Version {
@@ -19,12 +19,14 @@ pub fn just(name: Str, amount: Formula) -> Section {
   Section { name, rows: [row("all", [], amount)] }
 }
 
-pub fn percent(rate: Formula, of: Formula) -> Formula {
-  :divided(:times(of, rate), :fixed(100), :half_up)
+pub fn of(name: Str) -> Formula { :amount_of(name) }
+
+pub fn percent(rate: Formula, base: Formula) -> Formula {
+  :divided(:times(base, rate), :fixed(100), :half_up)
 }
 
-pub fn bill(facts: [(Str, Int)], sections: [Section]) -> Version {
-  Version { ..version(facts, []), sections: copy sections }
+pub fn bill(facts: [(Str, Int)], sections: [Section], figures: [Figure] = []) -> Version {
+  Version { ..version(facts, []), sections: copy sections, figures: copy figures }
 }
 
 // The facts f0, f1 and so on, all with the same value, and a table that adds them up.

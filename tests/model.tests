@@ -4,11 +4,23 @@
 import why_changed { Change, Condition, Flaw, Formula, NoAmount, Row, Section, Value, Version }
 import why_changed { Requirement }
 
+fn parts(version: Version) -> List<Section> { version.figures + version.sections }
+
 fn rows_of(version: Version, section: Str) -> List<Row> {
+  if version.figures.first_where(found => found.name == section) is some(figure) {
+    return figure.rows
+  }
+
   version.sections.filter(found => found.name == section).flat_map(found => found.rows)
 }
 
-fn names(version: Version) -> List<Text> { version.sections.map(section => section.name) }
+fn names(version: Version) -> List<Text> {
+  version.figures.map(figure => figure.name) + version.sections.map(section => section.name)
+}
+
+fn is_figure(version: Version, name: Str) -> Bool {
+  version.figures.any(found => found.name == name)
+}
 
 fn named(rows: [Row], name: Str) -> Row? { rows.first_where(row => row.name == name) }
 
@@ -18,6 +30,15 @@ fn names_in_both(rows: [Row], others: [Row]) -> List<Text> {
 
 fn section_names(before: Version, after: Version) -> Set<Text> {
   Set.of((before.sections + after.sections).map(section => section.name))
+}
+
+fn figure_names(before: Version, after: Version) -> Set<Text> {
+  Set.of((before.figures + after.figures).map(figure => figure.name))
+}
+
+fn is_one_sided_figure(before: Version, after: Version, name: Str) -> Bool {
+  figure_names(before, after).has(name)
+    and rows_of(before, name).is_empty() != rows_of(after, name).is_empty()
 }
 
 // Each renamed row's new name, by its old one. An old row takes the first new one that's left.
@@ -37,14 +58,14 @@ fn old_rows(before: Version, after: Version, section: Str) -> List<Row> {
   rows_of(before, section).map(row => Row { ..row, name: renamed.get(row.name) else row.name })
 }
 
-// Lists the facts, and then each section's rows and its order, with what's old before what's new.
+// Lists the facts, and then each figure's and section's rows and order, with old before new.
 pub fn differences(before: Version, after: Version) -> Set<Change> {
   var found = Set<Change>()
   for name in before.facts.keys() + after.facts.keys() {
     if before.facts.get(name) != after.facts.get(name) { found.add(:fact(name)) }
   }
 
-  for section in section_names(before, after) {
+  for section in figure_names(before, after).union(section_names(before, after)) {
     was = old_rows(before, after, section)
     now = rows_of(after, section)
     for at, row in was + now {
@@ -81,7 +102,7 @@ fn names_fact(formula: Formula, fact: Str) -> Bool {
 // Whether a cause that has this change counts toward the limit.
 pub fn counts(before: Version, after: Version, change: Change) -> Bool {
   :fact(name) = change else return change is not :rename(_, _, _)
-  (before.sections + after.sections).flat_map(section => section.rows).any(row => {
+  (parts(before) + parts(after)).flat_map(section => section.rows).any(row => {
     formulas(row).any(formula => names_fact(formula, name))
       or row.when.any(condition => condition.fact == name)
   })
@@ -106,7 +127,13 @@ pub fn mixed(before: Version, after: Version, happened: [Change]) -> Version {
     Section { name, rows }
   })
 
-  Version { facts, sections }
+  figures = figure_names(before, after).keys().map(name => {
+    (was, now) = (old_rows(before, after, name), rows_of(after, name))
+    is_kept = is_one_sided_figure(before, after, name)
+    Section { name, rows: if is_kept { was + now } else { mixed_rows(name, was, now, happened) } }
+  })
+
+  Version { facts, sections, figures }
 }
 
 fn mixed_rows(section: Str, was: [Row], now: [Row], happened: [Change]) -> List<Row> {
@@ -234,7 +261,11 @@ fn yielded(version: Version, name: Text, path: [Text]) -> i128 {
     fail NoAmount.circle(members)
   }
 
-  row = row_in_use(version, name, path) else return 0
+  row = row_in_use(version, name, path) else {
+    if is_figure(version, name) { fail NoAmount.no_matching_row(name) }
+    return 0
+  }
+
   value(version, row.amount, path + [name]) catch Flaw(flaw) {
     fail NoAmount.flawed_row(name, row.name, flaw)
   }

@@ -1,9 +1,7 @@
 // Sections that read each other.
 
-import why_changed { Formula, Group, Requirement, Row, Section, Version, explain }
-import ./helpers { bill, just, percent, refusal, row, summary }
-
-fn of(name: Str) -> Formula { :amount_of(name) }
+import why_changed { Group, Requirement, Row, Section, explain }
+import ./helpers { bill, just, of, percent, refusal, row, summary }
 
 test "a section reads another wherever that's listed, and one with no matching row yields 0" {
   vat = just("vat", percent(:fixed(20), :plus(of("energy"), of("extra"))))
