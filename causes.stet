@@ -1,8 +1,9 @@
 // Gathers changes into the causes that get a share each.
 
-import ./changes { Change }
+import ./changes { Change, Pairs }
+import ./leads
 import ./mixing
-import ./rules { Inputs, Version }
+import ./rules { Version }
 
 // Changes that are taken to happen together, and get one share. It may list changes that didn't
 // happen, so the same groups can be used for many comparisons. It takes a rename by listing that,
@@ -98,46 +99,35 @@ pub spec fn are_causes(
 pub fn between(
   before: Version,
   after: Version,
+  pairs: Pairs,
   groups: [Group],
 ) -> List<MapEntry<Cause, List<Change>>> fails GroupError {
-  proved require mixing.are_comparable(before, after)
+  proved require changes.are_paired(pairs, before, after)
   claim fails == clash(groups, before, after)
   claim if succeeds { are_causes(result, before, after, groups) }
 
-  gather(changes.between(before, after), groups).entry_list()
+  gather(changes.between(before, after, pairs), groups).entry_list()
 }
 
-// Returns the places of the causes that count toward the limit. The others have nothing but renames
-// and facts that no row names, so they can't move the amount and don't have to be weighed.
-pub fn counted(
-  gathered: [MapEntry<Cause, List<Change>>],
-  before: Version,
-  after: Version,
-) -> List<Size> {
+// Returns the places of the causes that count toward the limit. The others have nothing but changes
+// that can't matter, so they don't have to be weighed.
+pub fn counted(gathered: [MapEntry<Cause, List<Change>>], pairs: Pairs) -> List<Size> {
   claim result.all_distinct(at => at) and every at in result { at < gathered.size }
-  claim every at, entry in gathered { result.has(at) == mixing.counts(before, after, entry.value) }
-
-  var named = Inputs {}
-  for version in [before, after] {
-    for section in version.figures + version.sections {
-      for row in section.rows { named.add_row(row) }
+  claim every before: Version {
+    every after: Version {
+      if changes.are_paired(pairs, before, after) {
+        every at, entry in gathered { result.has(at) == mixing.counts(before, after, entry.value) }
+      }
     }
   }
 
+  led_to = leads.from_sections(pairs)
   var places = List<Size>()
   for at, entry in gathered {
-    if entry.value.any(change => can_matter(change, named.facts)) { places.push(at) }
+    if entry.value.any(change => leads.can_matter(change, pairs, led_to)) { places.push(at) }
   }
 
   places
-}
-
-fn can_matter(change: Change, named_facts: Set<Text>) -> Bool {
-  match change {
-    :fact(name) => named_facts.has(name)
-    :rename(_, _, _) => false
-    :row(_, _) | :order(_) => true
-  }
 }
 
 // Returns each cause with its changes. A group stands where its first change would have, and is

@@ -32,6 +32,16 @@ pub data SectionPair {
   before: Map<Text, Row>,
   after: Map<Text, Row>,
   old_names: Map<Text, Text>,  // Of the renamed rows, by their new names.
+  inputs: Inputs,              // What the rows of either version might read.
+}
+
+// Each figure of either version, and then each section.
+pub type Pairs = Map<Text, SectionPair>
+
+pub spec fn are_paired(pairs: Pairs, before: Version, after: Version) -> Bool {
+  mixing.are_comparable(before, after)
+    and keys_of(pairs) == mixing.part_names(before, after)
+    and every name, pair in pairs { pair.is_of(before, after, name) }
 }
 
 pub spec fn keys_of<T: Copy>(map: Map<Text, T>) -> [Text] {
@@ -73,7 +83,10 @@ fn SectionPair.new(was: [Row], now: [Row], is_figure: Bool = false) -> SectionPa
   }
 
   old_names = Map.of(new_names.entry_list(), entry => (entry.value, entry.key))
-  SectionPair { is_figure, before, after, old_names }
+  var inputs = Inputs {}
+  for row in was { inputs.add_row(row) }
+  for row in now { inputs.add_row(row) }
+  SectionPair { is_figure, before, after, old_names, inputs }
 }
 
 // A figure that lacks rows in one version has the other's in every mixture, since it would have no
@@ -100,8 +113,8 @@ fn first_shared(own: [Section], others: [Section]) -> Text? {
 }
 
 // Lists the changed facts, then each figure's changes and then each section's.
-pub fn between(before: Version, after: Version) -> List<Change> {
-  proved require mixing.are_comparable(before, after)
+pub fn between(before: Version, after: Version, pairs: Pairs) -> List<Change> {
+  proved require are_paired(pairs, before, after)
   claim every change: Change {
     result.count_of(change) == if mixing.differs(before, after, change) { 1 } else { 0 }
   }
@@ -112,7 +125,6 @@ pub fn between(before: Version, after: Version) -> List<Change> {
     found.count_of(change) == if change is :fact(name) { facts.count_of(name) } else { 0 }
   }
 
-  pairs = paired_sections(before, after)
   proof keys_are_listed_once(pairs)
   prove every name: Text {
     pairs.has(name) or (mixing.rows_of(before, name) == [] and mixing.rows_of(after, name) == [])
@@ -198,11 +210,9 @@ fn SectionPair.changes(self, section: Text) -> List<Change> {
   found
 }
 
-// Lists the figures before the sections.
-pub fn paired_sections(before: Version, after: Version) -> Map<Text, SectionPair> {
+pub fn paired(before: Version, after: Version) -> Pairs {
   proved require mixing.are_comparable(before, after)
-  claim keys_of(result) == mixing.part_names(before, after)
-  claim every name, pair in result { pair.is_of(before, after, name) }
+  claim are_paired(result, before, after)
 
   var pairs = Map<Text, SectionPair>()
   add_pairs(before.figures, after.figures, true, edit pairs)
@@ -210,12 +220,7 @@ pub fn paired_sections(before: Version, after: Version) -> Map<Text, SectionPair
   pairs
 }
 
-fn add_pairs(
-  was: [Section],
-  now: [Section],
-  are_figures: Bool,
-  edit pairs: Map<Text, SectionPair>,
-) {
+fn add_pairs(was: [Section], now: [Section], are_figures: Bool, edit pairs: Pairs) {
   new_places = Map.of(List.filled_by(now.size, at => at), at => (now[at].name, at))
   for section in was {
     rows: [Row] = if new_places.get(section.name) is some(at) { now[at].rows } else { [] }
@@ -309,18 +314,10 @@ fn fillers_by_gap(own: [Text], common: [Text]) -> List<List<Text>> {
   fillers
 }
 
-// Returns what the rows of either version might read.
-pub fn SectionPair.inputs(self) -> Inputs {
-  var inputs = Inputs {}
-  for _, row in @before { inputs.add_row(row) }
-  for _, row in @after { inputs.add_row(row) }
-  inputs
-}
-
 // Lists the changes that could affect the section directly: to its rows, their order and the facts
 // that they name.
-pub fn SectionPair.possible_changes(self, section: Text, facts: Set<Text>) -> List<Change> {
-  facts.map(fact => Change.fact(fact))
+pub fn SectionPair.possible_changes(self, section: Text) -> List<Change> {
+  @inputs.facts.map(fact => Change.fact(fact))
     + (@before.keys() + @after.keys()).map(row => Change.row(section, row))
     + [Change.order(section)]
 }

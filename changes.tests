@@ -9,7 +9,13 @@ fn version(letters: Str) -> Version {
   Version { facts: Map(), sections: [Section { name: "s", rows }] }
 }
 
-fn row_changes(before: Str, after: Str) -> List<Change> { between(version(before), version(after)) }
+fn differences(before: Version, after: Version) -> List<Change> {
+  between(before, after, paired(before, after))
+}
+
+fn row_changes(before: Str, after: Str) -> List<Change> {
+  differences(version(before), version(after))
+}
 
 test row_changes {
   "abc", "abc"  => []
@@ -23,21 +29,23 @@ test "a fact counts if it was changed, added or removed, and not if it only move
   one = Value.number(1)
   before: Map<Text, Value> = Map.of_pairs([("same", one), ("changed", one), ("removed", one)])
   after: Map<Text, Value> = Map.of_pairs([("added", one), ("changed", :text("1")), ("same", one)])
-  expect between(Version { facts: before, sections: [] }, Version { facts: after, sections: [] })
-    == [:fact("changed"), :fact("removed"), :fact("added")]
+  expect differences(
+    Version { facts: before, sections: [] },
+    Version { facts: after, sections: [] },
+  ) == [:fact("changed"), :fact("removed"), :fact("added")]
 }
 
 test "a section that comes or goes is a change to each of its rows" {
   empty = Version { facts: Map(), sections: [] }
-  expect between(empty, version("ab")) == [:row("s", "a"), :row("s", "b")]
-  expect between(version("ab"), empty) == [:row("s", "a"), :row("s", "b")]
+  expect differences(empty, version("ab")) == [:row("s", "a"), :row("s", "b")]
+  expect differences(version("ab"), empty) == [:row("s", "a"), :row("s", "b")]
 }
 
 test "the order of the sections isn't a change" {
   first = version("ab").sections[0]
   second = Section { ..version("AB").sections[0], name: "t" }
   before = Version { facts: Map(), sections: [first, second] }
-  expect between(before, Version { facts: Map(), sections: [second, first] }) == []
+  expect differences(before, Version { facts: Map(), sections: [second, first] }) == []
 }
 
 fn lineup(before: Str, after: Str, is_reordered: Bool) -> Text {

@@ -376,14 +376,43 @@ pub proof fn sections_are_independent(
   )
 }
 
-pub spec fn is_unread_fact(before: Version, after: Version, change: Change) -> Bool {
-  change is :fact(name) and every section in before.sections + after.sections {
-    every row in section.rows { not meaning.reads(row, name) }
-  }
+// Whether one of the section's rows names the fact, in either version.
+pub spec fn names_fact(before: Version, after: Version, section: Text, fact: Text) -> Bool {
+  any row in rows_of(before, section) + rows_of(after, section) { meaning.reads(row, fact) }
+}
+
+// Whether one of the section's rows reads what `name` yields, in either version.
+pub spec fn names_amount(before: Version, after: Version, section: Text, name: Text) -> Bool {
+  any row in rows_of(before, section) + rows_of(after, section) { meaning.needs(row, name) }
+}
+
+// Names, of which the first is a section's and each reads the next.
+pub spec data Route { names: List<Text> }
+
+pub spec fn Route.leads_to(self, before: Version, after: Version, name: Text) -> Bool {
+  @names.size > 0
+    and section_names(before, after).has(@names[0])
+    and (every at in 1..@names.size { names_amount(before, after, @names[at - 1], @names[at]) })
+    and @names[@names.size - 1] == name
+}
+
+// It's a section, or one leads to it by the rows of both versions together.
+pub spec fn is_led_to(before: Version, after: Version, name: Text) -> Bool {
+  opaque
+
+  any route: Route { route.leads_to(before, after, name) }
 }
 
 pub spec fn cannot_matter(before: Version, after: Version, change: Change) -> Bool {
-  change is :rename(_, _, _) or is_unread_fact(before, after, change)
+  match change {
+    :fact(name) => every owner in part_names(before, after) {
+      not (is_led_to(before, after, owner) and names_fact(before, after, owner, name))
+    }
+    :rename(_, _, _) => true
+    :row(owner, _) | :order(owner) => not part_names(before, after).has(owner)
+      or not is_led_to(before, after, owner)
+      or keeps_its_rows(before, after, owner)
+  }
 }
 
 // Whether a cause with these changes counts toward the limit.
@@ -391,8 +420,8 @@ pub spec fn counts(before: Version, after: Version, members: [Change]) -> Bool {
   any change in members { not cannot_matter(before, after, change) }
 }
 
-// The amount depends on nothing but which changes have happened, and not on renames or unread
-// facts.
+// The amount depends on nothing but which changes have happened, and not on those that can't
+// matter.
 pub proof fn mixtures_agree(before: Version, after: Version, one: [Change], other: [Change]) {
   require every change: Change {
     cannot_matter(before, after, change) or one.has(change) == other.has(change)

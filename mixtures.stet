@@ -6,7 +6,7 @@
 
 part proofs/mixtures
 
-import ./changes { Change }
+import ./changes { Change, Pairs }
 import ./comparisons { Comparison }
 import ./meaning { Verdict }
 import ./mixing
@@ -26,10 +26,10 @@ pub data Outcomes {
 pub data Undefined { mixture: Mixture, reason: NoAmount }
 
 // `causes` has the changes of each cause.
-pub fn evaluate(before: Version, after: Version, causes: [List<Change>]) -> Outcomes
+pub fn evaluate(before: Version, after: Version, pairs: Pairs, causes: [List<Change>]) -> Outcomes
     fails Undefined {
   require causes.size <= shapley.max_causes
-  proved require mixing.are_comparable(before, after)
+  proved require changes.are_paired(pairs, before, after)
   proved require comparisons.share_no_change(causes)
   claim if succeeds {
     result.amounts.size == 1 << causes.size and result.switches.size == causes.size
@@ -51,7 +51,6 @@ pub fn evaluate(before: Version, after: Version, causes: [List<Change>]) -> Outc
   var totals = List.filled(1 << causes.size, i128(0))
   var picks: List<Pick?> = List.filled(1 << causes.size, none)
   var switched = List.filled(causes.size, List<Switch>())
-  pairs = changes.paired_sections(before, after)
   sheet = Sheet.of_mixtures(comparison, pairs)
   var work = Workings(sheet)
   spec names = mixing.section_names(before, after)

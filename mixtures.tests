@@ -15,8 +15,9 @@ fn only_if(fact: Str, check: Check, row: Row) -> Row {
 
 // Makes each change a cause of its own, so the facts have the lowest bits.
 fn all_amounts(before: Version, after: Version) -> List<Int> {
-  causes: List<List<Change>> = changes.between(before, after).map(change => [change])
-  evaluate(before, after, causes).amounts
+  pairs = changes.paired(before, after)
+  causes: List<List<Change>> = changes.between(before, after, pairs).map(change => [change])
+  evaluate(before, after, pairs, causes).amounts
 }
 
 test "facts and rows are mixed" {

@@ -1,6 +1,6 @@
 // A table that's been made ready to run, either as one version or in any mixture of two.
 
-import ./changes { SectionPair }
+import ./changes { Pairs }
 import ./comparisons { Comparison }
 import ./links
 import ./offers { Offer }
@@ -38,13 +38,12 @@ fn fixed_part(section: Section, is_figure: Bool) -> Part {
   Part { is_figure, offers: offered, depends_on: 0 }
 }
 
-pub fn Sheet.of_mixtures(comparison: Comparison, pairs: Map<Text, SectionPair>) -> Sheet {
+pub fn Sheet.of_mixtures(comparison: Comparison, pairs: Pairs) -> Sheet {
   var own = List<Mixture>(), readers = List.filled(pairs.size, List<Size>())
   for place in 0..pairs.size {
     rows = pairs.value_at(place)
-    inputs = rows.inputs()
-    own.push(comparison.causes_of(rows.possible_changes(pairs.key_at(place), inputs.facts)))
-    for name in inputs.amounts {
+    own.push(comparison.causes_of(rows.possible_changes(pairs.key_at(place))))
+    for name in rows.inputs.amounts {
       if pairs.position(name) is some(other) { readers[other].push(place) }
     }
   }

@@ -50,7 +50,7 @@ pub type TogetherSets = together.TogetherSets
 pub type Fraction = fractions.Fraction
 
 // The most causes that `explain` accepts. A cause doesn't count toward this if it has nothing but
-// renames and facts that no row names.
+// changes that can't matter, such as renames and edits to figures that no section leads to.
 pub const max_causes = shapley.max_causes
 
 pub type Refusal =
@@ -137,7 +137,7 @@ pub fn explain(before: Version, after: Version, groups: [Group] = []) -> Explana
     }
   }
 
-  // Renames, and facts that no row names in either version, get zero whatever else changed.
+  // Changes that can't matter get zero, whatever else changed.
   claim if succeeds {
     every share in result.shares {
       if not mixing.counts(before, after, share.changes) {
@@ -180,14 +180,18 @@ pub fn explain(before: Version, after: Version, groups: [Group] = []) -> Explana
   _ = after.amount() catch reason { fail Refusal.new_version(reason) }
   if changes.first_to_change_kind(before, after) is some(name) { fail Refusal.changed_kind(name) }
 
-  gathered = causes.between(before, after, groups) catch reason { fail Refusal.bad_groups(reason) }
-  counted = causes.counted(gathered, before, after)
+  pairs = changes.paired(before, after)
+  gathered = causes.between(before, after, pairs, groups) catch reason {
+    fail Refusal.bad_groups(reason)
+  }
+
+  counted = causes.counted(gathered, pairs)
   named = counted.map(at => gathered[at].key)
   members = counted.map(at => gathered[at].value)
   proof causes_divide_the_changes(before, after, groups, gathered, counted)
   if counted.size > max_causes { fail Refusal.too_many_causes(named) }
 
-  outcomes = mixtures.evaluate(before, after, members) catch undefined {
+  outcomes = mixtures.evaluate(before, after, pairs, members) catch undefined {
     blamed = shapley.members(undefined.mixture, named)
     proof blaming(before, after, groups, gathered, counted, undefined.mixture, blamed)
     fail Refusal.mixture(blamed, undefined.reason)

@@ -1,7 +1,7 @@
 // Which causes count toward the limit.
 
 import why_changed { Cause, Change, Formula, Group, Row, Section, Value, Version, explain }
-import ./helpers { refusal, row, sum_of_facts, summary, version }
+import ./helpers { bill, just, of, refusal, row, sum_of_facts, summary, version }
 
 test "a thousand facts that no row names are listed in their places, with zero" {
   versions = [(100, 20, 0), (110, 25, 1)].map(((kwh, rate, other)) => {
@@ -78,4 +78,33 @@ test "a mixture's refusal names the right causes when others come before them" {
   after = version([("unread", 1), ("a", 0), ("b", 1)], rows)
   expect refusal(before, after)
     == "after changing only fact 'a', row 'ratio' of 'fee' divides by zero"
+}
+
+test "a figure counts if only a mixture leads to it" {
+  before = bill([], [just("fee", of("a"))], [just("a", :fixed(10)), just("b", :fixed(40))])
+  after = bill([], [just("fee", :fixed(100))], [just("a", of("b")), just("b", :fixed(70))])
+  explanation = explain(before, after)
+  expect explanation.old_amount == 10 and explanation.new_amount == 100
+  expect summary(explanation)
+    == ["row 'all' of 'a': 20", "row 'all' of 'b': 5", "row 'all' of 'fee': 65"]
+}
+
+test "a whole rate card can change, if the sections read little of it" {
+  cards = [1, 2].map(price => {
+    bill([], [just("fee", of("p0"))], List.filled_by(1000, at => just("p{at}", :fixed(price))))
+  })
+
+  expect summary(explain(cards[0], cards[1]))
+    == List.filled_by(1000, at => "row 'all' of 'p{at}': {if at == 0 { 1 } else { 0 }}")
+}
+
+test "a refusal leaves out unread figures, their facts, and the rows of a figure that's new" {
+  var before = one_sum(19, 0, "sum"), after = one_sum(19, 1, "sum")
+  (a, b) = (row("a", [], :fact("unread")), row("b", [], of("idle")))
+  before.figures = [Section { name: "idle", rows: [a, b] }]
+  after.figures = [Section { name: "idle", rows: [b, a] }, just("new", :fact("late"))]
+  after.facts["late"] = :number(1)
+  after.sections.push(just("extra", of("new")))
+  expect explain(before, after) fails :too_many_causes(listed)
+    and listed == facts(19) + [:change(:fact("late")), :change(:row("extra", "all"))]
 }

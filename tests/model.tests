@@ -4,8 +4,6 @@
 import why_changed { Change, Condition, Flaw, Formula, NoAmount, Row, Section, Value, Version }
 import why_changed { Requirement }
 
-fn parts(version: Version) -> List<Section> { version.figures + version.sections }
-
 fn rows_of(version: Version, section: Str) -> List<Row> {
   if version.figures.first_where(found => found.name == section) is some(figure) {
     return figure.rows
@@ -86,26 +84,43 @@ fn formulas(row: Row) -> List<Formula> {
   row.requires.flat_map(required => [required.left, required.right]) + [row.amount]
 }
 
-fn names_fact(formula: Formula, fact: Str) -> Bool {
+fn leaves(formula: Formula) -> List<Formula> {
   match formula {
-    :fixed(_) | :amount_of(_) => false
-    :fact(name) => name == fact
+    :fixed(_) | :fact(_) | :amount_of(_) => [formula]
     :plus(a, b)
       | :minus(a, b)
       | :times(a, b)
       | :divided(a, b, _)
       | :lesser(a, b)
-      | :greater(a, b) => names_fact(a, fact) or names_fact(b, fact)
+      | :greater(a, b) => leaves(a) + leaves(b)
   }
+}
+
+// What the rows name, with a condition's fact written as a formula.
+fn named_by(sections: [Section]) -> List<Formula> {
+  sections.flat_map(section => section.rows).flat_map(row => {
+    formulas(row).flat_map(leaves) + row.when.map(condition => Formula.fact(condition.fact))
+  })
+}
+
+// The sections of both versions, and the figures of both that they lead to.
+fn led_to(before: Version, after: Version) -> List<Section> {
+  var found = before.sections + after.sections, left = before.figures + after.figures
+  while left.find_where(figure => named_by(found).has(:amount_of(figure.name))) is some(at) {
+    found.push(left.remove(at))
+  }
+
+  found
 }
 
 // Whether a cause that has this change counts toward the limit.
 pub fn counts(before: Version, after: Version, change: Change) -> Bool {
-  :fact(name) = change else return change is not :rename(_, _, _)
-  (parts(before) + parts(after)).flat_map(section => section.rows).any(row => {
-    formulas(row).any(formula => names_fact(formula, name))
-      or row.when.any(condition => condition.fact == name)
-  })
+  match change {
+    :fact(name) => named_by(led_to(before, after)).has(:fact(name))
+    :rename(_, _, _) => false
+    :row(owner, _) | :order(owner) => not is_one_sided_figure(before, after, owner)
+      and led_to(before, after).any(part => part.name == owner)
+  }
 }
 
 // A group takes the change if it lists any of these.
