@@ -23,7 +23,7 @@ pub data Share {
   // can end up one apart.
   rounded: i128,
 
-  // The rows that it switches in at least one order, section by section.
+  // The rows that it switches in at least one order, figure by figure and then section by section.
   switches: List<Switch>,
 }
 

@@ -10,6 +10,7 @@ import ./changes { Change, Pairs }
 import ./comparisons { Comparison }
 import ./meaning { Verdict }
 import ./mixing
+import ./readings
 import ./regions { Region }
 import ./rules { NoAmount, Version }
 import ./shapley { Mixture, Position }
@@ -51,7 +52,8 @@ pub fn evaluate(before: Version, after: Version, pairs: Pairs, causes: [List<Cha
   var totals = List.filled(1 << causes.size, i128(0))
   var picks: List<Pick?> = List.filled(1 << causes.size, none)
   var switched = List.filled(causes.size, List<Switch>())
-  sheet = Sheet.of_mixtures(comparison, pairs)
+  readers = sheets.readers(pairs)
+  sheet = Sheet.of_mixtures(comparison, pairs, readers)
   var work = Workings(sheet)
   spec names = mixing.section_names(before, after)
   for at in 0..sheet.parts.size {
@@ -92,7 +94,9 @@ pub fn evaluate(before: Version, after: Version, pairs: Pairs, causes: [List<Cha
     amounts.push(Int.of(total) else fail Undefined { mixture, reason: :total_overflow })
   }
 
-  Outcomes { amounts, switches: switched }
+  var all_switches = readings.switches(edit work, readers, causes.size)
+  for cause in 0..causes.size { all_switches[cause].extend(switched[cause]) }
+  Outcomes { amounts, switches: all_switches }
 }
 
 // Sets `picks` for each mixture of the causes that the section depends on, and leaves the rest.

@@ -5,7 +5,7 @@ import ./comparisons { Comparison }
 import ./links
 import ./offers { Offer }
 import ./regions { Region }
-import ./rules { Flaw, Section, Value, Version }
+import ./rules { Flaw, Formula, Section, Value, Version }
 import ./shapley { Mixture }
 
 // A version is the same in every mixture.
@@ -38,16 +38,22 @@ fn fixed_part(section: Section, is_figure: Bool) -> Part {
   Part { is_figure, offers: offered, depends_on: 0 }
 }
 
-pub fn Sheet.of_mixtures(comparison: Comparison, pairs: Pairs) -> Sheet {
-  var own = List<Mixture>(), readers = List.filled(pairs.size, List<Size>())
+// Lists, for each figure and section, the places of those that might read it.
+pub fn readers(pairs: Pairs) -> List<List<Size>> {
+  var found = List.filled(pairs.size, List<Size>())
   for place in 0..pairs.size {
-    rows = pairs.value_at(place)
-    own.push(comparison.causes_of(rows.possible_changes(pairs.key_at(place))))
-    for name in rows.inputs.amounts {
-      if pairs.position(name) is some(other) { readers[other].push(place) }
+    for name in pairs.value_at(place).inputs.amounts {
+      if pairs.position(name) is some(other) { found[other].push(place) }
     }
   }
 
+  found
+}
+
+pub fn Sheet.of_mixtures(comparison: Comparison, pairs: Pairs, readers: [List<Size>]) -> Sheet {
+  from comparison, pairs
+
+  own = pairs.map((name, rows) => comparison.causes_of(rows.possible_changes(name)))
   var parts = Map<Str, Part>()
   for place, depends_on in links.spread(own, readers) {
     name = pairs.key_at(place)
@@ -76,6 +82,23 @@ pub fn Sheet.passes(self, mixture: Mixture, offer: Offer) -> Bool fails Flaw {
   }
 
   true
+}
+
+// Adds the places of the parts that a formula reads.
+pub fn Sheet.add_reads(self, formula: Formula, edit places: Set<Size>) {
+  match formula {
+    :fixed(_) | :fact(_) => {}
+    :amount_of(name) => if @parts.position(name) is some(place) { places.add(place) }
+    :plus(a, b)
+        | :minus(a, b)
+        | :times(a, b)
+        | :divided(a, b, _)
+        | :lesser(a, b)
+        | :greater(a, b) => {
+      @add_reads(a, edit places)
+      @add_reads(b, edit places)
+    }
+  }
 }
 
 // Returns each of the offers' rows once. Switches tell rows apart by their places in this.

@@ -1,4 +1,4 @@
-// Finds where a cause makes a section use another row.
+// Finds where a cause makes a section or a figure use another row.
 
 must not panic
 
@@ -9,14 +9,15 @@ import ./shapley { Mixture, Position }
 // The row that a section uses in some mixture, by its place in a list of names, and what it yields.
 pub data Pick { row: Int, amount: Int }
 
-// A section stops using one row and starts using another. None means that no row matches. An edit
-// to the amount of a row that stays in use isn't a switch.
+// A section or a figure stops using one row and starts using another. None means that no row of a
+// section matches. An edit to the amount of a row that stays in use isn't a switch.
 pub data Switch {
   section: Text,
   from: Text?,
   to: Text?,
 
   // The fraction of the orders in which the cause makes this switch, which is 1 if it always does.
+  // A figure only switches in the orders where it's read both just before and just after the cause.
   how_often: Fraction,
 }
 
@@ -30,15 +31,44 @@ pub fn in_section(
   picks: [Pick?],
 ) -> List<Switch> {
   require depends_on < picks.size
-  proved require every m, pick in picks {
-    if Region.over(depends_on).has(m) { is_place(pick?.row, row_names) }
-  }
 
   if not shapley.has(depends_on, cause) { return [] }
+  tally(section, row_names, depends_on, cause, (earlier, later) => {
+    (picks[earlier]?.row, picks[later]?.row)
+  })
+}
 
+// The same for a figure, given its row by the rank of each mixture of the `causes`. That's none
+// where it isn't read.
+pub fn in_figure(
+  figure: Str,
+  row_names: Set<Text>,
+  causes: Mixture,
+  cause: Position,
+  rows: [Int?],
+) -> List<Switch> {
+  require rows.size == 1 << causes.count_ones()
+
+  if not shapley.has(causes, cause) { return [] }
+  ranked = (causes & ((1 << cause) - 1)).count_ones()
+  tally(figure, row_names, rows.size - 1, ranked, (earlier, later) => {
+    is_read = rows[earlier] is not none and rows[later] is not none
+    if is_read { (rows[earlier], rows[later]) } else { (none, none) }
+  })
+}
+
+// Counts the orders in which one of the `causes` makes each switch. `rows_in` gives the places of
+// the rows in use in two mixtures.
+fn tally(
+  section: Str,
+  row_names: Set<Text>,
+  causes: Mixture,
+  cause: Position,
+  rows_in: fn(Mixture, Mixture) -> (Int?, Int?),
+) -> List<Switch> {
   // Where the other causes fall in an order makes no difference here, so they aren't counted.
-  count = depends_on.count_ones()
-  others = Region.over(shapley.toggled(depends_on, cause))
+  count = causes.count_ones()
+  others = Region.over(shapley.toggled(causes, cause))
   var orders = Map<(Int?, Int?), i128>()
   for earlier in others.mixtures() {
     invariant _rest.region == others
@@ -48,9 +78,8 @@ pub fn in_section(
         and 0 <= switching <= _rest.chosen * Int.max_value()
     }
 
-    proof fewer_come_earlier(depends_on, cause, earlier)
-    from = picks[earlier]?.row
-    to = picks[shapley.toggled(earlier, cause)]?.row
+    proof fewer_come_earlier(causes, cause, earlier)
+    (from, to) = rows_in(earlier, shapley.toggled(earlier, cause))
     if from != to {
       orders.get_or_insert((from, to), 0) += shapley.orders_after(earlier.count_ones(), count)
     }

@@ -62,7 +62,7 @@ pub fn Workings.try_offer(edit self, mixture: Mixture, place: Size, offer: Offer
   }
 }
 
-fn Workings.meets(edit self, mixture: Mixture, requirement: Requirement) -> Bool
+pub fn Workings.meets(edit self, mixture: Mixture, requirement: Requirement) -> Bool
     fails Flaw | NoAmount {
   left = @value_of(mixture, requirement.left)
   requirement.relation.holds(left, @value_of(mixture, requirement.right))

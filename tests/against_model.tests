@@ -59,14 +59,18 @@ fn check_totals(drawn: Comparison, explanation: Explanation, totals: [i128], ord
 fn check_switches(drawn: Comparison, explanation: Explanation) {
   orders = model.all_orders(explanation.shares.size)
   var counts = List.filled(explanation.shares.size, Map<(Text, Text?, Text?), Int>())
+  all = List.filled_by(explanation.shares.size, at => at)
+  in_use = Map.of(subsets(all), set => {
+    (set, model.rows_in_use(after_only(drawn, set.map(at => explanation.shares[at].cause))))
+  })
+
   for order in orders {
-    causes = order.map(at => explanation.shares[at].cause)
-    versions = List.filled_by(order.size + 1, done => after_only(drawn, causes[..done]))
     for step, at in order {
-      for section in versions[step].sections {
-        from: Text? = model.row_in_use(versions[step], section.name)?.name
-        to: Text? = model.row_in_use(versions[step + 1], section.name)?.name
-        if from != to { counts[at].increment((section.name, from, to)) }
+      later = in_use[order[..=step].sorted()]
+      for section, from in in_use[order[..step].sorted()] {
+        if later.get(section) is some(to) and from != to {
+          counts[at].increment((section, from, to))
+        }
       }
     }
   }
@@ -80,7 +84,7 @@ fn check_switches(drawn: Comparison, explanation: Explanation) {
   }
 }
 
-fn subsets(causes: [Cause]) -> List<List<Cause>> {
+fn subsets<T: Copy + Owned>(causes: [T]) -> List<List<T>> {
   last = causes.last() else return [[]]
   without = subsets(causes[..causes.size - 1])
   without + without.map(subset => subset + [last])
@@ -251,18 +255,22 @@ test "most drawn comparisons are explained, and the rest have a mixture with eac
 
 test "so are most that read their own amounts, and some go in a circle only in a mixture" {
   set_time_limit(120s)
-  var rng = random.new(1), explained = 0, flaws = Set<Text>()
+  var rng = random.new(1), explained = 0, figure_switches = 0, flaws = Set<Text>()
   for _ in 0..4000 {
     drawn = drawing.linked_comparison(edit rng, 3)
-    _ = explain(drawn.before, drawn.after, drawn.groups) catch refusal {
+    explanation = explain(drawn.before, drawn.after, drawn.groups) catch refusal {
       check_refusal(drawn, refusal)
       if refusal is :mixture(_, reason) { flaws.add(kind_of(reason)) }
       continue
     }
 
     explained += 1
+    if explanation.shares.any(share => share.switches.any(switch => switch.section.has('f'))) {
+      figure_switches += 1
+      check_switches(drawn, explanation)
+    }
   }
 
-  expect explained > 2000
+  expect explained > 2000 and figure_switches > 100
   expect flaws.has("circle") and flaws.has("no matching row")
 }

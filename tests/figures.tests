@@ -93,6 +93,14 @@ fn zoned(zone: Str, prices: [(Str, Int)]) -> Version {
   version
 }
 
+test "a figure's switches are listed like a section's" {
+  prices = [("A", 20), ("B", 30)]
+  explanation = explain(zoned("A", prices), zoned("B", prices))
+  expect summary(explanation) == ["fact 'zone': 1000"]
+  expect explanation.shares[0].switches
+    == [Switch { section: "price", from: "A", to: "B", how_often: Fraction(1) }]
+}
+
 test "a figure that's read needs a matching row, in each version and mixture" {
   before = zoned("A", [("A", 20), ("B", 30)])
   expect refusal(before, zoned("C", [("A", 20), ("B", 30), ("C", 40)]))

@@ -253,7 +253,7 @@ fn is_met(version: Version, requirement: Requirement, path: [Text]) -> Bool {
   }
 }
 
-pub fn row_in_use(version: Version, section: Text, path: [Text] = []) -> Row? {
+fn row_in_use(version: Version, section: Text, path: [Text] = []) -> Row? {
   rows_of(version, section).first_where(row => {
     (row.when.all(condition => holds(version, condition))
         and row.requires.all(
@@ -291,6 +291,24 @@ pub fn amount(version: Version) -> i128 {
   for section in version.sections { total += yielded(version, section.name, []) }
   if Int.of(total) is none { fail NoAmount.total_overflow }
   total
+}
+
+// A figure is read if the version has no amount without it.
+fn is_read(version: Version, figure: Str) -> Bool {
+  others = version.figures.filter(other => other.name != figure)
+  _ = amount(Version { ..version, figures: others }) catch _ { return true }
+  false
+}
+
+// The row that each section uses, if any, and that of each figure that's read.
+pub fn rows_in_use(version: Version) -> Map<Text, Text?> {
+  var found = Map<Text, Text?>()
+  for name in names(version) {
+    if is_figure(version, name) and not is_read(version, name) { continue }
+    found[name] = row_in_use(version, name)?.name
+  }
+
+  found
 }
 
 // Rounds each total over `orders` down, and then up if few enough others have a better claim.
