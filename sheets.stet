@@ -18,6 +18,12 @@ pub data Part {
 
   // What it yields is the same in all mixtures that agree on these causes.
   depends_on: Mixture,
+
+  // A figure that only one other figure reads, with the same causes, is only asked for an amount
+  // again while that one is being worked out. So it needn't keep a list that may have a million.
+  // That isn't so if a section reads it, since a section goes through the mixtures once for each
+  // row.
+  keeps_only_the_last: Bool = false,
 }
 
 // The figures are listed before the sections.
@@ -55,11 +61,21 @@ pub fn Sheet.of_mixtures(comparison: Comparison, pairs: Pairs, readers: [List<Si
 
   own = pairs.map((name, rows) => comparison.causes_of(rows.possible_changes(name)))
   var parts = Map<Str, Part>()
-  for place, depends_on in links.spread(own, readers) {
+  causes = links.spread(own, readers)
+  for place, depends_on in causes {
     name = pairs.key_at(place)
     rows = pairs.value_at(place)
     offered = offers.of_mixtures(comparison, name, rows)
-    parts.put(name, Part { is_figure: rows.is_figure, offers: offered, depends_on })
+    keeps_only_the_last = rows.is_figure
+      and readers[place] is [reader]
+      and pairs.value_at(reader).is_figure
+      and causes[reader] == depends_on
+    parts.put(name, Part {
+      is_figure: rows.is_figure,
+      offers: offered,
+      depends_on,
+      keeps_only_the_last,
+    })
   }
 
   Sheet { source: :mixtures(comparison), parts }

@@ -10,9 +10,9 @@ import ./shapley { Mixture }
 import ./sheets { Sheet }
 
 // What a part yields when these are the ones that have happened, of the causes that it depends on.
-data Kept { causes: Mixture?, amount: Int }
+data Kept { causes: Int, amount: Int }
 
-const nothing_kept = Kept { causes: none, amount: 0 }
+const nothing_kept = Kept { causes: -1, amount: 0 }
 
 pub type Workings {
   pub readonly sheet: read Sheet,
@@ -97,9 +97,10 @@ fn Workings.value_of(edit self, mixture: Mixture, formula: Formula) -> Int fails
 fn Workings.amount_of(edit self, mixture: Mixture, place: Size) -> Int fails NoAmount {
   require place < @sheet.parts.size
 
-  depends_on = @sheet.parts.value_at(place).depends_on
-  causes = mixture & depends_on
-  slot = regions.rank(mixture, depends_on)
+  sheet = @sheet
+  part = sheet.parts.value_at(place)
+  causes = mixture & part.depends_on
+  slot = if part.keeps_only_the_last { 0 } else { regions.rank(mixture, part.depends_on) }
   if @kept[place].get(slot) is some(kept) and kept.causes == causes { return kept.amount }
   if @is_on_path[place] { fail :circle(@circle_from(place)) }
 
@@ -109,9 +110,7 @@ fn Workings.amount_of(edit self, mixture: Mixture, place: Size) -> Int fails NoA
   @is_on_path[place] = false
   _ = @path.pop()
 
-  if found is none and @sheet.parts.value_at(place).is_figure {
-    fail :no_matching_row(@sheet.parts.key_at(place))
-  }
+  if found is none and part.is_figure { fail :no_matching_row(@sheet.parts.key_at(place)) }
 
   amount = found else 0
   @kept[place].grow_to(slot + 1, nothing_kept)
