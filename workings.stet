@@ -3,6 +3,7 @@
 // Whatever is read is worked out on demand, and kept for all the mixtures that agree on the causes
 // that it depends on. So reading it again costs one lookup.
 
+import hint
 import ./offers { Offer }
 import ./regions
 import ./rules { Flaw, Formula, NoAmount, Requirement }
@@ -73,10 +74,7 @@ fn Workings.value_of(edit self, mixture: Mixture, formula: Formula) -> Int fails
   amount: Int? = match formula {
     :fixed(number) => number
     :fact(name) => rules.number_of(name, @sheet.fact_in(mixture, name))
-    :amount_of(name) => {
-      place = @sheet.parts.position(name) else fail Flaw.unknown_name(name)
-      @amount_of(mixture, place)
-    }
+    :amount_of(name) => @amount_of(mixture, name)
     :plus(a, b) => @value_of(mixture, a).checked_add(@value_of(mixture, b))
     :minus(a, b) => @value_of(mixture, a).checked_sub(@value_of(mixture, b))
     :times(a, b) => @value_of(mixture, a).checked_mul(@value_of(mixture, b))
@@ -93,16 +91,17 @@ fn Workings.value_of(edit self, mixture: Mixture, formula: Formula) -> Int fails
   amount else fail Flaw.overflow
 }
 
-// Reads the part at this place.
-fn Workings.amount_of(edit self, mixture: Mixture, place: Size) -> Int fails NoAmount {
-  require place < @sheet.parts.size
+// Reads the section or figure with this name.
+fn Workings.amount_of(edit self, mixture: Mixture, name: Text) -> Int fails Flaw | NoAmount {
+  hint.no_inline()  // Or else each level of a formula would take the stack that this needs.
 
   sheet = @sheet
+  place = sheet.parts.position(name) else fail Flaw.unknown_name(name)
   part = sheet.parts.value_at(place)
   causes = mixture & part.depends_on
   slot = if part.keeps_only_the_last { 0 } else { regions.rank(mixture, part.depends_on) }
   if @kept[place].get(slot) is some(kept) and kept.causes == causes { return kept.amount }
-  if @is_on_path[place] { fail :circle(@circle_from(place)) }
+  if @is_on_path[place] { fail NoAmount.circle(@circle_from(place)) }
 
   @path.push(place)
   @is_on_path[place] = true
@@ -110,8 +109,7 @@ fn Workings.amount_of(edit self, mixture: Mixture, place: Size) -> Int fails NoA
   @is_on_path[place] = false
   _ = @path.pop()
 
-  if found is none and part.is_figure { fail :no_matching_row(@sheet.parts.key_at(place)) }
-
+  if found is none and part.is_figure { fail NoAmount.no_matching_row(name) }
   amount = found else 0
   @kept[place].grow_to(slot + 1, nothing_kept)
   @kept[place][slot] = Kept { causes, amount }
