@@ -2,24 +2,31 @@
 
 import decimal
 import unicode
-import why_changed { Cause, Condition, Explanation, Formula, Group, Row, Section, Switch, Version }
+import why_changed { Cause, Condition, Explanation, Figure, Formula, Group, Requirement, Row }
+import why_changed { Section, Switch, Version }
 
-fn percent(formula: Formula, rate: Int) -> Formula {
-  :divided(:times(formula, :fixed(rate)), :fixed(100), :half_up)
+fn percent(formula: Formula, rate: Formula) -> Formula {
+  :divided(:times(formula, rate), :fixed(100), :half_up)
 }
 
-fn rent_support(low_income_limit: Int, low_income_rate: Int) -> Section {
-  Section {
-    name: "rent support",
-    rows: [
-      Row {
-        name: "low income",
-        when: [Condition { fact: "income", check: :below(low_income_limit) }],
-        amount: percent(:fact("rent"), low_income_rate),
-      },
-      Row { name: "standard", amount: percent(:fact("rent"), 10) },
-    ],
+// These are the same in both years. The numbers that changed are figures, and get the shares.
+fn standing_rules() -> List<Section> {
+  low_income = Row {
+    name: "low income",
+    requires: [Requirement { left: :fact("income"), relation: :below, right: :amount_of("limit") }],
+    amount: percent(:fact("rent"), :amount_of("rate")),
   }
+
+  standard = Row { name: "standard", amount: percent(:fact("rent"), :fixed(10)) }
+  heating = Row { name: "all", amount: percent(:amount_of("rent support"), :fixed(20)) }
+  [
+    Section { name: "rent support", rows: [low_income, standard] },
+    Section { name: "heating", rows: [heating] },
+  ]
+}
+
+fn figure(name: Str, amount: Int) -> Figure {
+  Figure { name, rows: [Row { name: "all", amount: :fixed(amount) }] }
 }
 
 fn last_year() -> Version {
@@ -30,7 +37,8 @@ fn last_year() -> Version {
       ("children", :number(1)),
       ("street", :text("Mill Lane")),
     ]),
-    sections: [rent_support(2000_00, 30)],
+    sections: standing_rules(),
+    figures: [figure("limit", 2000_00), figure("rate", 30)],
   }
 }
 
@@ -38,7 +46,7 @@ fn this_year() -> Version {
   family = Row {
     name: "two or more",
     when: [Condition { fact: "children", check: :at_least(2) }],
-    amount: :times(:fact("children"), :fixed(25_00)),
+    amount: :times(:fact("children"), :amount_of("per child")),
   }
 
   Version {
@@ -48,7 +56,8 @@ fn this_year() -> Version {
       ("children", :number(2)),
       ("street", :text("Quay Road")),
     ]),
-    sections: [rent_support(2200_00, 35), Section { name: "children", rows: [family] }],
+    sections: standing_rules() + [Section { name: "children", rows: [family] }],
+    figures: [figure("limit", 2200_00), figure("rate", 35), figure("per child", 25_00)],
   }
 }
 
