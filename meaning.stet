@@ -132,9 +132,13 @@ pub spec fn has_unique_names(version: Version) -> Bool {
 
 // The facts and rows of a version, or of a mixture of two.
 pub spec data Table { facts: Facts, figures: List<Part>, sections: List<Part> }
-pub spec data Part { name: Text, rows: List<Row> }
+pub spec data Part { name: Text, rows: List<Row> } where name.size <= Size.max_items()
 
-pub spec fn Table.names(self) -> [Text] { (@figures + @sections).map(part => part.name) }
+pub spec fn Table.names(self) -> [Text] {
+  claim every name in result { name.size <= Size.max_items() }
+
+  (@figures + @sections).map(part => part.name)
+}
 
 pub spec fn Table.is_figure(self, name: Text) -> Bool { @figures.any(part => part.name == name) }
 
@@ -158,6 +162,8 @@ pub spec fn Table.yield_given(self, name: Text, known: Known) -> Int? {
 // What a part yields if only those that are `free` may be read. It isn't free while it's being
 // worked out, so one that needs itself, directly or through others, yields nothing.
 pub spec fn Table.yield_among(self, free: [Text], name: Text) -> Int? {
+  opaque
+
   decreases (free.size, 0)
 
   if not free.has(name) { return none }
@@ -165,22 +171,30 @@ pub spec fn Table.yield_among(self, free: [Text], name: Text) -> Int? {
 }
 
 pub spec fn Table.known_among(self, free: [Text]) -> Known {
+  opaque
+
   decreases (free.size, 1)
+  claim every name: Text {
+    result.get(name) == if free.has(name) { @yield_among(free, name) } else { none }
+  }
 
   Known { yields: free.map(name => Yield { name, amount: @yield_among(free, name) }) }
 }
 
 pub spec fn without(names: [Text], name: Text) -> [Text] {
   claim if names.has(name) { result.size < names.size }
+  claim every other: Text { result.has(other) == (names.has(other) and other != name) }
 
   names.filter(other => other != name)
 }
 
 pub spec fn Table.known(self) -> Known { @known_among(@names()) }
 
-pub spec fn Table.verdicts(self) -> [Verdict] {
-  @sections.map(part => verdict(part.rows, @facts, @known()))
+pub spec fn Table.verdict_of(self, name: Text) -> Verdict {
+  verdict(@rows_of(name), @facts, @known())
 }
+
+pub spec fn Table.verdicts(self) -> [Verdict] { @sections.map(part => @verdict_of(part.name)) }
 
 pub spec fn Table.amount(self) -> Int? { total(@verdicts()) }
 

@@ -19,7 +19,11 @@ pub spec fn rows_of(version: Version, section: Text) -> [Row] {
 
 pub spec fn named(rows: [Row], name: Text) -> Row? { rows.first_where(row => row.name == name) }
 
-pub spec fn names(rows: [Row]) -> [Text] { rows.map(row => row.name) }
+pub spec fn names(rows: [Row]) -> [Text] {
+  claim every name in result { name.size <= Size.max_items() }
+
+  rows.map(row => row.name)
+}
 
 // The names that both lists have, in the order that `leading` has them.
 pub spec fn kept(leading: [Text], other: [Text]) -> [Text] {
@@ -183,6 +187,19 @@ pub spec fn amount_after(before: Version, after: Version, happened: [Change]) ->
 }
 
 pub spec fn table_after(before: Version, after: Version, happened: [Change]) -> Table {
+  opaque
+
+  claim identical(result.facts, facts_after(before, after, happened))
+  claim result.names() == part_names(before, after)
+  claim result.sections.map(part => part.name) == section_names(before, after)
+  claim every name: Text {
+    result.is_figure(name) == figure_names(before, after).has(name)
+  }
+
+  claim every name in part_names(before, after) {
+    result.rows_of(name) == mixed_rows(before, after, happened, name)
+  }
+
   Table {
     facts: facts_after(before, after, happened),
     figures: figure_names(before, after).map(name => part_after(before, after, happened, name)),
@@ -210,11 +227,7 @@ pub spec fn verdict_after(
   happened: [Change],
   section: Text,
 ) -> Verdict {
-  meaning.verdict(
-    mixed_rows(before, after, happened, section),
-    facts_after(before, after, happened),
-    table_after(before, after, happened).known(),
-  )
+  table_after(before, after, happened).verdict_of(section)
 }
 
 pub spec fn lineup_of(
@@ -280,19 +293,20 @@ pub spec fn row_after(
 }
 
 // The mixture with none of the changes is the old version, and the one with all of them is the new.
+// A mixture can read more names than a version, so it may have an amount where that has none.
 pub proof fn mixtures_run_from_old_to_new(before: Version, after: Version, happened: [Change]) {
-  require meaning.has_unique_names(before), meaning.has_unique_names(after)
-  claim if has_none(before, after, happened) {
-    amount_after(before, after, happened) == meaning.amount(before)
+  require are_comparable(before, after)
+  claim if has_none(before, after, happened) and meaning.amount(before) is some(amount) {
+    amount_after(before, after, happened) == amount
   }
 
-  claim if has_all(before, after, happened) {
-    amount_after(before, after, happened) == meaning.amount(after)
+  claim if has_all(before, after, happened) and meaning.amount(after) is some(amount) {
+    amount_after(before, after, happened) == amount
   }
 
   if has_none(before, after, happened) {
-    prove every section in section_names(before, after) {
-      verdict_after(before, after, happened, section) == own_verdict(before, section)
+    prove every section in led_to(before, after) {
+      is_as_in(before, after, happened, section, before)
     } by {
       section_is_old(before, after, happened, section)
     }
@@ -301,8 +315,8 @@ pub proof fn mixtures_run_from_old_to_new(before: Version, after: Version, happe
   }
 
   if has_all(before, after, happened) {
-    prove every section in section_names(before, after) {
-      verdict_after(before, after, happened, section) == own_verdict(after, section)
+    prove every section in led_to(before, after) {
+      is_as_in(before, after, happened, section, after)
     } by {
       section_is_new(before, after, happened, section)
     }
@@ -341,39 +355,55 @@ pub spec fn changes_in(causes: [List<Change>], mixture: Int) -> [Change] {
 // Whether the change is to the section, or to a fact that one of its rows names in either version.
 pub spec fn bears_on(before: Version, after: Version, section: Text, change: Change) -> Bool {
   rows = old_rows(before, after, section) + rows_of(after, section)
+  is_mixed = not keeps_its_rows(before, after, section)
   match change {
-    :fact(name) => any row in rows { meaning.reads(row, name) }
-    :row(owner, name) => owner == section and any row in rows { row.name == name }
+    :fact(name) => names_fact(before, after, section, name)
+    :row(owner, name) => owner == section and is_mixed and any row in rows { row.name == name }
     :rename(_, _, _) => false
-    :order(owner) => owner == section
+    :order(owner) => owner == section and is_mixed
   }
 }
 
-// A section depends on no other changes.
-pub proof fn sections_are_independent(
+// These sections and figures read no others, in either version.
+pub spec fn read_no_others(before: Version, after: Version, inside: [Text]) -> Bool {
+  every reader in inside {
+    part_names(before, after).has(reader) and every name in part_names(before, after) {
+      if names_amount(before, after, reader, name) { inside.has(name) }
+    }
+  }
+}
+
+// Then they depend on no changes but those that bear on them.
+pub proof fn parts_are_independent(
   before: Version,
   after: Version,
-  section: Text,
+  inside: [Text],
   one: [Change],
   other: [Change],
 ) {
-  require every change: Change {
-    if bears_on(before, after, section, change) { one.has(change) == other.has(change) }
+  require read_no_others(before, after, inside)
+  require every section in inside {
+    every change: Change {
+      if bears_on(before, after, section, change) { one.has(change) == other.has(change) }
+    }
   }
 
-  claim verdict_after(before, after, one, section) == verdict_after(before, after, other, section)
+  (first, second) = (table_after(before, after, one), table_after(before, after, other))
+  claim every section in inside {
+    first.verdict_of(section) == second.verdict_of(section)
+      and first.known().get(section) == second.known().get(section)
+  }
 
-  order = lineup_of(before, after, section, one.has(:order(section)))
-  rows = rows_after(before, after, one, section, order)
+  prove every section in inside {
+    first.is_like(second, section) and second.is_like(first, section)
+  } by {
+    rows_are_independent(before, after, section, one, other)
+  }
 
-  same_rows(before, after, section, one, other, order)
-
-  meaning.only_read_facts_matter(
-    rows,
-    facts_after(before, after, one),
-    facts_after(before, after, other),
-    table_after(before, after, one).known(),
-  )
+  mixtures_read_no_others(before, after, one, inside)
+  mixtures_read_no_others(before, after, other, inside)
+  meaning.amounts_carry_over(first, second, inside)
+  meaning.amounts_carry_over(second, first, inside)
 }
 
 // Whether one of the section's rows names the fact, in either version.
@@ -429,12 +459,10 @@ pub proof fn mixtures_agree(before: Version, after: Version, one: [Change], othe
 
   claim amount_after(before, after, one) == amount_after(before, after, other)
 
-  sections = section_names(before, after)
-  prove every section in sections {
-    verdict_after(before, after, one, section) == verdict_after(before, after, other, section)
-  } by {
-    sections_are_independent(before, after, section, one, other)
-  }
+  sections_lead_to_no_others(before, after)
+  parts_are_independent(before, after, led_to(before, after), one, other)
+  sections_are_totaled(before, after, one)
+  sections_are_totaled(before, after, other)
 }
 
 // Giving an unedited row an unused name changes what the table yields in no mixture, so long as no
@@ -458,6 +486,7 @@ pub proof fn renaming_moves_no_amount(
   }
 
   require identical(renamed.facts, after.facts), own_sections(renamed) == own_sections(after)
+  require own_figures(renamed) == own_figures(after)
   require every other: Text {
     other == section or rows_of(renamed, other) == rows_of(after, other)
   }
@@ -467,9 +496,9 @@ pub proof fn renaming_moves_no_amount(
 
   claim amount_after(before, renamed, happened) == amount_after(before, after, happened)
 
-  sections = section_names(before, after)
-  prove every other in sections {
-    verdict_after(before, renamed, happened, other) == verdict_after(before, after, happened, other)
+  (first, second) = (table_after(before, renamed, happened), table_after(before, after, happened))
+  prove every other in part_names(before, after) {
+    first.is_like(second, other) and second.is_like(first, other)
   } by {
     if other == section {
       renaming_swaps_two_names(was, now, rows_of(renamed, section), row, name)
@@ -478,4 +507,9 @@ pub proof fn renaming_moves_no_amount(
       swapping_keeps_the_verdict(before, after, renamed, happened, other, name, name)
     }
   }
+
+  meaning.amounts_carry_over(first, second, part_names(before, after))
+  meaning.amounts_carry_over(second, first, part_names(before, after))
+  sections_are_totaled(before, renamed, happened)
+  sections_are_totaled(before, after, happened)
 }

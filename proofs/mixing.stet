@@ -1,48 +1,78 @@
-// Why the first and last mixtures are the two versions.
+// Why the first and last mixtures are the two versions, and what a mixture's parts depend on.
 
 part of mixing
 
-spec fn own_verdict(version: Version, section: Text) -> Verdict {
-  known = meaning.table_of(version).known()
-  meaning.verdict(rows_of(version, section), SpecMap.of(version.facts), known)
+// What a mixture's rows of a section make of its facts, and of these amounts.
+pub spec fn mixed_verdict(
+  before: Version,
+  after: Version,
+  happened: [Change],
+  section: Text,
+  known: Known,
+) -> Verdict {
+  rows = mixed_rows(before, after, happened, section)
+  meaning.verdict(rows, facts_after(before, after, happened), known)
+}
+
+// The mixture has the section as the version does, unless that has it as a figure with no rows.
+spec fn is_as_in(
+  before: Version,
+  after: Version,
+  happened: [Change],
+  section: Text,
+  version: Version,
+) -> Bool {
+  rows = rows_of(version, section)
+  (figure_names(before, after).has(section) and rows.size == 0) or every known: Known {
+    mixed_verdict(before, after, happened, section, known)
+      == meaning.verdict(rows, SpecMap.of(version.facts), known)
+  }
+}
+
+pub proof fn rows_have_unique_names(version: Version, section: Text) {
+  require meaning.has_unique_names(version)
+  claim rows_of(version, section).all_distinct(row => row.name)
 }
 
 proof fn section_is_old(before: Version, after: Version, happened: [Change], section: Text) {
-  require meaning.has_unique_names(before),
-    meaning.has_unique_names(after),
-    has_none(before, after, happened)
-  claim verdict_after(before, after, happened, section) == own_verdict(before, section)
+  require meaning.has_unique_names(before), meaning.has_unique_names(after)
+  require has_none(before, after, happened)
+  claim is_as_in(before, after, happened, section, before)
 
+  if figure_names(before, after).has(section) and rows_of(before, section).size == 0 { return }
   rows = old_rows(before, after, section)
   order = lineup_of(before, after, section, false)
+  rows_have_unique_names(before, section)
+  rows_have_unique_names(after, section)
   new_names_are_distinct(rows_of(before, section), rows_of(after, section))
-  names_do_not_matter(
-    rows,
-    rows_of(before, section),
-    SpecMap.of(before.facts),
-    meaning.table_of(before).known(),
-  )
+  names_do_not_matter(rows, rows_of(before, section), SpecMap.of(before.facts))
   lineups_keep_each_order(names(rows), names(rows_of(after, section)))
+
+  prove every name in order {
+    row_after(before, after, happened, section, name) == named(rows, name)
+  }
 
   rows_come_from(before, after, happened, section, order, rows)
   rows_by_their_names(rows, rows.size)
+  prove differs(before, after, :order(section)) or order == lineup_of(before, after, section, true)
+  prove mixed_rows(before, after, happened, section) == rows
+  prove every name: Text {
+    differs(before, after, :fact(name)) == (before.facts.get(name) != after.facts.get(name))
+  }
 
-  meaning.only_read_facts_matter(
-    rows,
-    facts_after(before, after, happened),
-    SpecMap.of(before.facts),
-    meaning.table_of(before).known(),
-  )
+  facts_agree(rows, facts_after(before, after, happened), SpecMap.of(before.facts))
 }
 
 proof fn section_is_new(before: Version, after: Version, happened: [Change], section: Text) {
-  require meaning.has_unique_names(before),
-    meaning.has_unique_names(after),
-    has_all(before, after, happened)
-  claim verdict_after(before, after, happened, section) == own_verdict(after, section)
+  require meaning.has_unique_names(before), meaning.has_unique_names(after)
+  require has_all(before, after, happened), led_to(before, after).has(section)
+  claim is_as_in(before, after, happened, section, after)
 
   rows = rows_of(after, section)
+  if figure_names(before, after).has(section) and rows.size == 0 { return }
   order = lineup_of(before, after, section, true)
+  rows_have_unique_names(before, section)
+  rows_have_unique_names(after, section)
   new_names_are_distinct(rows_of(before, section), rows)
   lineups_keep_each_order(names(old_rows(before, after, section)), names(rows))
 
@@ -52,13 +82,37 @@ proof fn section_is_new(before: Version, after: Version, happened: [Change], sec
 
   rows_come_from(before, after, happened, section, order, rows)
   rows_by_their_names(rows, rows.size)
+  kept_rows_have_one_order(before, after, section)
+  prove differs(before, after, :order(section)) or order == lineup_of(before, after, section, false)
+  prove mixed_rows(before, after, happened, section) == rows
+  prove every name: Text {
+    if names_fact(before, after, section, name) { not cannot_matter(before, after, :fact(name)) }
+  }
 
-  meaning.only_read_facts_matter(
-    rows,
-    facts_after(before, after, happened),
-    SpecMap.of(after.facts),
-    meaning.table_of(after).known(),
-  )
+  facts_agree(rows, facts_after(before, after, happened), SpecMap.of(after.facts))
+}
+
+proof fn facts_agree(rows: [Row], one: Facts, other: Facts) {
+  require every row in rows {
+    every fact: Text {
+      if meaning.reads(row, fact) { one.get(fact) == other.get(fact) }
+    }
+  }
+
+  claim every known: Known {
+    meaning.verdict(rows, one, known) == meaning.verdict(rows, other, known)
+  } by {
+    meaning.only_read_facts_matter(rows, one, other, known)
+  }
+}
+
+proof fn kept_rows_have_one_order(before: Version, after: Version, section: Text) {
+  claim if keeps_its_rows(before, after, section) {
+    lineup_of(before, after, section, true) == lineup_of(before, after, section, false)
+  }
+
+  (was, now) = (names(old_rows(before, after, section)), names(rows_of(after, section)))
+  if keeps_its_rows(before, after, section) { prove kept(was, now) == [] and kept(now, was) == [] }
 }
 
 spec fn looked_up(rows: [Row], order: [Text]) -> [Row] {
@@ -96,29 +150,118 @@ proof fn rows_by_their_names(rows: [Row], end: Int) {
   if end > 0 { rows_by_their_names(rows, end - 1) }
 }
 
-// A version's sections may come in another order, and among others that it has no rows in.
-proof fn sections_add_up(before: Version, after: Version, happened: [Change], version: Version) {
-  all = section_names(before, after)
-
-  require meaning.has_unique_names(before), meaning.has_unique_names(after)
-  require identical(version, before) or identical(version, after)
-  require every section in all {
-    verdict_after(before, after, happened, section) == own_verdict(version, section)
-  }
-
-  claim amount_after(before, after, happened) == meaning.amount(version)
-
-  own = own_sections(version)
-  plain = meaning.table_of(version).verdicts()
-  prove plain == own.map(section => own_verdict(version, section))
-
-  section_names_are_distinct(before, after)
-  totals_agree(all, own, section => own_verdict(version, section))
+pub proof fn tables_have_their_parts(version: Version) {
+  table = meaning.table_of(version)
+  claim table.names() == own_figures(version) + own_sections(version)
+  claim table.sections.map(part => part.name) == own_sections(version)
+  claim every name: Text { table.is_figure(name) == own_figures(version).has(name) }
+  claim every name: Text { table.rows_of(name) == rows_of(version, name) }
+  claim every name: Text { table.names().has(name) or rows_of(version, name) == [] }
 }
 
-proof fn section_names_are_distinct(before: Version, after: Version) {
-  require meaning.has_unique_names(before), meaning.has_unique_names(after)
+pub proof fn sections_are_totaled(before: Version, after: Version, happened: [Change]) {
+  table = table_after(before, after, happened)
+  claim table.verdicts() == section_names(before, after).map(name => table.verdict_of(name))
+}
+
+// A version's sections may come in another order, and among others that it has no rows in.
+proof fn sections_add_up(before: Version, after: Version, happened: [Change], version: Version) {
+  require are_comparable(before, after), identical(version, before) or identical(version, after)
+  require every section in led_to(before, after) {
+    is_as_in(before, after, happened, section, version)
+  }
+
+  claim if meaning.amount(version) is some(amount) {
+    amount_after(before, after, happened) == amount
+  }
+
+  if meaning.amount(version) is none { return }
+  (all, own) = (section_names(before, after), own_sections(version))
+  (plain, mixed) = (meaning.table_of(version), table_after(before, after, happened))
+  tables_have_their_parts(version)
+  prove plain.verdicts() == own.map(section => plain.verdict_of(section))
+  sections_carry_over(before, after, happened, version)
+
+  part_names_are_distinct(before, after)
+  prove every name in own { plain.verdict_of(name) is not :flawed }
+  prove own.map(name => plain.verdict_of(name)) == own.map(name => mixed.verdict_of(name))
+  totals_agree(all, own, section => mixed.verdict_of(section))
+  sections_are_totaled(before, after, happened)
+}
+
+proof fn sections_carry_over(
+  before: Version,
+  after: Version,
+  happened: [Change],
+  version: Version,
+) {
+  require are_comparable(before, after), identical(version, before) or identical(version, after)
+  require every section in led_to(before, after) {
+    is_as_in(before, after, happened, section, version)
+  }
+
+  (plain, mixed) = (meaning.table_of(version), table_after(before, after, happened))
+  claim every name in own_sections(version) {
+    plain.verdict_of(name) is :flawed or plain.verdict_of(name) == mixed.verdict_of(name)
+  }
+
+  claim every name in section_names(before, after) {
+    own_sections(version).has(name) or mixed.verdict_of(name) is :no_match
+  }
+
+  inside = led_to(before, after)
+  tables_have_their_parts(version)
+  sections_lead_to_no_others(before, after)
+  part_names_are_distinct(before, after)
+  prove every name in plain.names() {
+    part_names(before, after).has(name) and plain.is_figure(name) == mixed.is_figure(name)
+  }
+
+  prove every name in inside {
+    not plain.names().has(name) or plain.is_empty_figure(name) or plain.is_like(mixed, name)
+  }
+
+  prove every reader in inside {
+    every row in plain.rows_of(reader) {
+      every name: Text {
+        if meaning.needs(row, name) { names_amount(before, after, reader, name) }
+      }
+    }
+  }
+
+  meaning.amounts_carry_over(plain, mixed, inside)
+  prove every name in section_names(before, after) {
+    own_sections(version).has(name) or mixed.verdict_of(name) is :no_match
+  } by {
+    prove not figure_names(before, after).has(name)
+    if not own_sections(version).has(name) {
+      prove rows_of(version, name) == []
+      prove mixed_verdict(before, after, happened, name, mixed.known()) is :no_match
+    }
+  }
+}
+
+pub proof fn names_are_distinct(version: Version) {
+  require meaning.has_unique_names(version)
+  claim (own_figures(version) + own_sections(version)).all_distinct(name => name)
+  claim own_figures(version).all_distinct(name => name),
+    own_sections(version).all_distinct(name => name)
+  claim every name in own_figures(version) { not own_sections(version).has(name) }
+
+  prove own_figures(version) + own_sections(version)
+    == meaning.parts_of(version).map(part => part.name)
+}
+
+pub proof fn part_names_are_distinct(before: Version, after: Version) {
+  require are_comparable(before, after)
   claim section_names(before, after).all_distinct(name => name)
+  claim figure_names(before, after).all_distinct(name => name)
+  claim every name in section_names(before, after) { not figure_names(before, after).has(name) }
+  claim own_sections(before).all_distinct(name => name),
+    own_sections(after).all_distinct(name => name)
+
+  names_are_distinct(before)
+  names_are_distinct(after)
 }
 
 proof fn totals_agree(all: [Text], own: [Text], verdict: fn(Text) -> Verdict) {
@@ -158,5 +301,146 @@ proof fn same_rows(
 
   if order.size > 0 {
     same_rows(before, after, section, one, other, order[..order.size - 1])
+  }
+}
+
+// A mixture's rows name nothing that neither version's do.
+proof fn mixed_rows_name_no_more(
+  before: Version,
+  after: Version,
+  happened: [Change],
+  section: Text,
+) {
+  claim every row in mixed_rows(before, after, happened, section) {
+    every name: Text {
+      (not meaning.reads(row, name) or names_fact(before, after, section, name))
+        and (not meaning.needs(row, name) or names_amount(before, after, section, name))
+    }
+  }
+
+  order = lineup_of(before, after, section, happened.has(:order(section)))
+  same_rows(before, after, section, happened, happened, order)
+  prove every at, row in old_rows(before, after, section) {
+    every name: Text {
+      (not meaning.reads(row, name) or names_fact(before, after, section, name))
+        and (not meaning.needs(row, name) or names_amount(before, after, section, name))
+    }
+  } by {
+    prove are_alike(row, rows_of(before, section)[at])
+  }
+}
+
+proof fn mixtures_read_no_others(
+  before: Version,
+  after: Version,
+  happened: [Change],
+  inside: [Text],
+) {
+  require read_no_others(before, after, inside)
+
+  table = table_after(before, after, happened)
+  claim table.is_closed(inside)
+
+  prove every reader in inside {
+    every row in table.rows_of(reader) {
+      every name: Text {
+        if meaning.needs(row, name) { names_amount(before, after, reader, name) }
+      }
+    }
+  } by {
+    mixed_rows_name_no_more(before, after, happened, reader)
+  }
+}
+
+// Given the same amounts to read, a section depends on no changes but those that bear on it.
+proof fn rows_are_independent(
+  before: Version,
+  after: Version,
+  section: Text,
+  one: [Change],
+  other: [Change],
+) {
+  require every change: Change {
+    if bears_on(before, after, section, change) { one.has(change) == other.has(change) }
+  }
+
+  claim every known: Known {
+    mixed_verdict(before, after, one, section, known)
+      == mixed_verdict(before, after, other, section, known)
+  }
+
+  order = lineup_of(before, after, section, one.has(:order(section)))
+  rows = mixed_rows(before, after, one, section)
+  kept_rows_have_one_order(before, after, section)
+  same_rows(before, after, section, one, other, order)
+  prove rows == mixed_rows(before, after, other, section)
+  mixed_rows_name_no_more(before, after, one, section)
+  prove every name: Text {
+    if names_fact(before, after, section, name) { one.has(:fact(name)) == other.has(:fact(name)) }
+  }
+
+  facts_agree(rows, facts_after(before, after, one), facts_after(before, after, other))
+}
+
+// Following what the sections lead to.
+
+spec fn led_to(before: Version, after: Version) -> [Text] {
+  claim every name: Text {
+    result.has(name) == (part_names(before, after).has(name) and is_led_to(before, after, name))
+  }
+
+  part_names(before, after).filter(name => is_led_to(before, after, name))
+}
+
+pub proof fn sections_are_led_to(before: Version, after: Version) {
+  claim every name in section_names(before, after) { is_led_to(before, after, name) } by {
+    prove Route { names: [name] }.leads_to(before, after, name)
+  }
+}
+
+pub proof fn one_leads_to_the_next(before: Version, after: Version, reader: Text, name: Text) {
+  require is_led_to(before, after, reader), names_amount(before, after, reader, name)
+  claim is_led_to(before, after, name)
+
+  prove every route: Route {
+    if route.leads_to(before, after, reader) { is_led_to(before, after, name) }
+  } by {
+    prove Route { names: route.names + [name] }.leads_to(before, after, name)
+  }
+}
+
+proof fn sections_lead_to_no_others(before: Version, after: Version) {
+  claim read_no_others(before, after, led_to(before, after))
+  claim every name in section_names(before, after) { led_to(before, after).has(name) }
+
+  sections_are_led_to(before, after)
+  prove every reader in led_to(before, after) {
+    every name in part_names(before, after) {
+      if names_amount(before, after, reader, name) { is_led_to(before, after, name) }
+    }
+  } by {
+    one_leads_to_the_next(before, after, reader, name)
+  }
+}
+
+// A set has all that's led to, if it has the sections and whatever its members read.
+pub proof fn no_route_leaves(before: Version, after: Version, found: Set<Text>) {
+  require every name in section_names(before, after) { found.has(name) }
+  require every reader: Text {
+    every name: Text {
+      if found.has(reader) and names_amount(before, after, reader, name) { found.has(name) }
+    }
+  }
+
+  claim every name: Text {
+    if is_led_to(before, after, name) { found.has(name) }
+  }
+
+  prove every name: Text {
+    every route: Route {
+      if route.leads_to(before, after, name) { found.has(name) }
+    }
+  } by {
+    prove every at in 0..route.names.size { found.has(route.names[at]) }
   }
 }

@@ -81,12 +81,14 @@ pub proof fn new_names_are_distinct(was: [Row], now: [Row]) {
   }
 }
 
-proof fn names_do_not_matter(one: [Row], other: [Row], facts: Facts, known: Known) {
+proof fn names_do_not_matter(one: [Row], other: [Row], facts: Facts) {
   require one.size == other.size, every at, row in one { are_alike(row, other[at]) }
-  claim meaning.verdict(one, facts, known) == meaning.verdict(other, facts, known)
+  claim every known: Known {
+    meaning.verdict(one, facts, known) == meaning.verdict(other, facts, known)
+  }
 
   if one.size > 0 {
-    names_do_not_matter(one[..one.size - 1], other[..one.size - 1], facts, known)
+    names_do_not_matter(one[..one.size - 1], other[..one.size - 1], facts)
   }
 }
 
@@ -281,7 +283,8 @@ spec fn is_swapped(
 ) -> Bool {
   was = old_rows(before, after, section)
   now = rows_of(after, section)
-  old_rows(before, renamed, section) == swapped_rows(was, a, b)
+  figure_names(before, renamed) == figure_names(before, after)
+    and old_rows(before, renamed, section) == swapped_rows(was, a, b)
     and rows_of(renamed, section) == swapped_rows(now, a, b)
     and (a == b or (named(was, a) == named(now, a) and named(was, b) == named(now, b)))
 }
@@ -299,6 +302,8 @@ proof fn swapping_rows_after(
   require is_swapped(before, after, renamed, section, a, b)
   claim rows_after(before, renamed, happened, section, swapped_names(order, a, b))
     == swapped_rows(rows_after(before, after, happened, section, order), a, b)
+
+  prove keeps_its_rows(before, renamed, section) == keeps_its_rows(before, after, section)
 
   if order.last() is some(last) {
     earlier = order[..order.size - 1]
@@ -319,8 +324,10 @@ proof fn swapping_keeps_the_verdict(
   b: Text,
 ) {
   require is_swapped(before, after, renamed, section, a, b), identical(renamed.facts, after.facts)
-  claim verdict_after(before, renamed, happened, section)
-    == verdict_after(before, after, happened, section)
+  claim every known: Known {
+    mixed_verdict(before, renamed, happened, section, known)
+      == mixed_verdict(before, after, happened, section, known)
+  }
 
   was = names(old_rows(before, after, section))
   now = names(rows_of(after, section))
@@ -331,10 +338,6 @@ proof fn swapping_keeps_the_verdict(
   names_of_swapped_rows(rows_of(after, section), a, b)
   swapping_lineups(was, now, is_reordered, a, b)
   swapping_rows_after(before, after, renamed, happened, section, a, b, order)
-  names_do_not_matter(
-    rows,
-    swapped_rows(rows, a, b),
-    facts_after(before, renamed, happened),
-    table_after(before, after, happened).known(),
-  )
+  prove identical(facts_after(before, renamed, happened), facts_after(before, after, happened))
+  names_do_not_matter(rows, swapped_rows(rows, a, b), facts_after(before, after, happened))
 }
