@@ -111,17 +111,18 @@ pub fn between(
 
 // Returns the places of the causes that count toward the limit. The others have nothing but changes
 // that can't matter, so they don't have to be weighed.
-pub fn counted(gathered: [MapEntry<Cause, List<Change>>], pairs: Pairs) -> List<Size> {
+pub fn counted(
+  gathered: [MapEntry<Cause, List<Change>>],
+  before: Version,
+  after: Version,
+  pairs: Pairs,
+) -> List<Size> {
+  proved require changes.are_paired(pairs, before, after)
   claim result.all_distinct(at => at) and every at in result { at < gathered.size }
-  claim every before: Version {
-    every after: Version {
-      if changes.are_paired(pairs, before, after) {
-        every at, entry in gathered { result.has(at) == mixing.counts(before, after, entry.value) }
-      }
-    }
-  }
+  claim every at, entry in gathered { result.has(at) == mixing.counts(before, after, entry.value) }
 
-  led_to = leads.from_sections(pairs)
+  led_to = leads.from_sections(before, after, pairs)
+  proof leads.it_tells_what_can_matter(before, after, pairs, led_to)
   var places = List<Size>()
   for at, entry in gathered {
     if entry.value.any(change => leads.can_matter(change, pairs, led_to)) { places.push(at) }

@@ -62,7 +62,17 @@ pub spec fn SectionPair.is_of(self, before: Version, after: Version, section: Te
 spec fn SectionPair.has_rows(self, was: [Row], now: [Row]) -> Bool {
   is_index_of(@before, mixing.with_new_names(was, now))
     and is_index_of(@after, now)
+    and are_inputs_of(@inputs, was + now)
     and every name: Text { @old_names.get(name) == mixing.other_name(now, was, name) }
+}
+
+spec fn are_inputs_of(inputs: Inputs, rows: [Row]) -> Bool {
+  (every name: Text {
+    inputs.facts.has(name) == any row in rows { meaning.reads(row, name) }
+  })
+    and every name: Text {
+      inputs.amounts.has(name) == any row in rows { meaning.needs(row, name) }
+    }
 }
 
 fn SectionPair.new(was: [Row], now: [Row], is_figure: Bool = false) -> SectionPair {
@@ -84,8 +94,8 @@ fn SectionPair.new(was: [Row], now: [Row], is_figure: Bool = false) -> SectionPa
 
   old_names = Map.of(new_names.entry_list(), entry => (entry.value, entry.key))
   var inputs = Inputs {}
-  for row in was { inputs.add_row(row) }
-  for row in now { inputs.add_row(row) }
+  inputs.add_rows(was)
+  inputs.add_rows(now)
   SectionPair { is_figure, before, after, old_names, inputs }
 }
 
@@ -107,6 +117,14 @@ pub fn first_to_change_kind(before: Version, after: Version) -> Text? {
 }
 
 fn first_shared(own: [Section], others: [Section]) -> Text? {
+  spec ours = own.map(section => section.name)
+  spec theirs = others.map(section => section.name)
+  claim if result is some(name) {
+    ours.has(name) and theirs.has(name)
+  } else {
+    every name in ours { not theirs.has(name) }
+  }
+
   if own.is_empty() { return none }
   taken = Set.of(rules.names_of(others))
   own.first_where(section => taken.has(section.name))?.name
@@ -126,6 +144,8 @@ pub fn between(before: Version, after: Version, pairs: Pairs) -> List<Change> {
   }
 
   proof keys_are_listed_once(pairs)
+  proof mixing.tables_have_their_parts(before)
+  proof mixing.tables_have_their_parts(after)
   prove every name: Text {
     pairs.has(name) or (mixing.rows_of(before, name) == [] and mixing.rows_of(after, name) == [])
   }
@@ -147,28 +167,27 @@ pub fn between(before: Version, after: Version, pairs: Pairs) -> List<Change> {
         == if is_done and mixing.differs(before, after, change) { 1 } else { 0 }
     }
 
-    proof mixing.renames_read_both_ways(
-      mixing.rows_of(before, section),
-      mixing.rows_of(after, section),
-    )
+    proof pairs_have_the_differences(before, after, section, pair)
     found.append(pair.changes(section))
   }
 
   found
 }
 
+spec fn SectionPair.has_change(self, section: Text, change: Change) -> Bool {
+  match change {
+    :fact(_) => false
+    :row(name, row) => name == section and @before.get(row) != @after.get(row)
+    :rename(name, from, to) => name == section and @before.has(to) and @old_names.get(to) == from
+    :order(name) => name == section
+      and mixing.kept(keys_of(@before), keys_of(@after))
+        != mixing.kept(keys_of(@after), keys_of(@before))
+  }
+}
+
 fn SectionPair.changes(self, section: Text) -> List<Change> {
   claim every change: Change {
-    is_change = match change {
-      :fact(_) => false
-      :row(name, row) => name == section and @before.get(row) != @after.get(row)
-      :rename(name, from, to) => name == section and @before.has(to) and @old_names.get(to) == from
-      :order(name) => name == section
-        and mixing.kept(keys_of(@before), keys_of(@after))
-          != mixing.kept(keys_of(@after), keys_of(@before))
-    }
-
-    result.count_of(change) == if is_change { 1 } else { 0 }
+    result.count_of(change) == if @has_change(section, change) { 1 } else { 0 }
   }
 
   var found = List<Change>()
@@ -215,19 +234,58 @@ pub fn paired(before: Version, after: Version) -> Pairs {
   claim are_paired(result, before, after)
 
   var pairs = Map<Text, SectionPair>()
-  add_pairs(before.figures, after.figures, true, edit pairs)
-  add_pairs(before.sections, after.sections, false, edit pairs)
+  proof mixing.part_names_are_distinct(before, after)
+  add_pairs(before, after, edit pairs, are_figures: true)
+  add_pairs(before, after, edit pairs, are_figures: false)
   pairs
 }
 
-fn add_pairs(was: [Section], now: [Section], are_figures: Bool, edit pairs: Pairs) {
+// Adds the figures, or else the sections.
+fn add_pairs(before: Version, after: Version, edit pairs: Pairs, are_figures: Bool) {
+  spec added = if are_figures {
+    mixing.figure_names(before, after)
+  } else {
+    mixing.section_names(before, after)
+  }
+
+  proved require mixing.are_comparable(before, after)
+  proved require every name, pair in pairs {
+    pair.is_of(before, after, name) and not added.has(name)
+  }
+
+  claim keys_of(pairs) == keys_of(old pairs) + added
+  claim every name, pair in pairs { pair.is_of(before, after, name) }
+
+  was: [Section] = if are_figures { before.figures } else { before.sections }
+  now: [Section] = if are_figures { after.figures } else { after.sections }
+  spec old_names = was.map(section => section.name)
+  spec new_names = now.map(section => section.name)
+  proof one_kind(before, after, was, now, are_figures)
+
   new_places = Map.of(List.filled_by(now.size, at => at), at => (now[at].name, at))
-  for section in was {
+  prove every name in old_names {
+    mixing.rows_of(after, name) == if new_places.get(name) is some(at) { now[at].rows } else { [] }
+  }
+
+  for done, section in was {
+    invariant keys_of(pairs) == keys_of(old pairs) + old_names[..done]
+    invariant every name, pair in pairs { pair.is_of(before, after, name) }
+
+    prove added.has(section.name) and not pairs.has(section.name)
     rows: [Row] = if new_places.get(section.name) is some(at) { now[at].rows } else { [] }
+    prove rows == mixing.rows_of(after, section.name)
+    proof mixing.rows_have_unique_names(before, section.name)
+    proof mixing.rows_have_unique_names(after, section.name)
     pairs[section.name] = SectionPair(section.rows, rows, are_figures)
   }
 
-  for section in now {
+  for done, section in now {
+    invariant keys_of(pairs)
+      == keys_of(old pairs) + old_names + new_names[..done].filter(name => not old_names.has(name))
+    invariant every name, pair in pairs { pair.is_of(before, after, name) }
+
+    prove added.has(section.name) and pairs.has(section.name) == old_names.has(section.name)
+    proof mixing.rows_have_unique_names(after, section.name)
     if not pairs.has(section.name) {
       pairs[section.name] = SectionPair([], section.rows, are_figures)
     }
@@ -317,7 +375,20 @@ fn fillers_by_gap(own: [Text], common: [Text]) -> List<List<Text>> {
 // Lists the changes that could affect the section directly: to its rows, their order and the facts
 // that they name.
 pub fn SectionPair.possible_changes(self, section: Text) -> List<Change> {
-  @inputs.facts.map(fact => Change.fact(fact))
+  claim every change: Change {
+    if @could_have(section, change) { result.has(change) }
+  }
+
+  @inputs.facts.keys().map(fact => Change.fact(fact))
     + (@before.keys() + @after.keys()).map(row => Change.row(section, row))
     + [Change.order(section)]
+}
+
+pub spec fn SectionPair.could_have(self, section: Text, change: Change) -> Bool {
+  match change {
+    :fact(name) => @inputs.facts.has(name)
+    :row(owner, name) => owner == section and (@before.has(name) or @after.has(name))
+    :rename(_, _, _) => false
+    :order(owner) => owner == section
+  }
 }

@@ -121,16 +121,43 @@ pub spec fn Comparison.rows_in(self, mixture: Int, section: Text) -> [Row] {
   mixing.mixed_rows(@before, @after, @changes_in(mixture), section)
 }
 
+pub spec fn Comparison.table_in(self, mixture: Int) -> meaning.Table {
+  mixing.table_after(@before, @after, @changes_in(mixture))
+}
+
 pub spec fn Comparison.verdict_in(self, mixture: Int, section: Text) -> meaning.Verdict {
-  mixing.verdict_after(@before, @after, @changes_in(mixture), section)
+  @table_in(mixture).verdict_of(section)
+}
+
+// The change belongs to one of these causes, if to any.
+pub spec fn Comparison.covers(self, causes: Mixture, change: Change) -> Bool {
+  if @positions.get(change) is some(at) { shapley.has(causes, at) } else { true }
+}
+
+// Then leaving other causes out of a mixture makes no difference to whether it has happened.
+pub proof fn other_causes_are_ignored(
+  comparison: Comparison,
+  few: Mixture,
+  many: Mixture,
+  m: Mixture,
+) {
+  require few & many == few
+  claim every change: Change {
+    if comparison.covers(few, change) {
+      comparison.changes_in(m & many).has(change) == comparison.changes_in(m).has(change)
+    }
+  }
 }
 
 // Returns the causes that any of these changes belong to.
 pub fn Comparison.causes_of(self, changes: [Change]) -> Mixture {
   claim result < 1 << @causes.size
+  claim every change in changes { @covers(result, change) }
 
   var found: Mixture = 0
-  for change in changes {
+  for done, change in changes {
+    invariant every earlier in changes[..done] { @covers(found, earlier) }
+
     if @cause_of(change) is some(position) { found |= 1 << position }
   }
 

@@ -5,11 +5,44 @@ import ./shapley { Mixture }
 // Gives each place its own causes, and those of every place that links to it, directly or through
 // others. The links may go in circles.
 pub fn spread(own: [Mixture], links: [List<Size>]) -> List<Mixture> {
+  require links.size == own.size
+  proved require are_within(links, own.size)
+  claim result.size == own.size
+  claim every place, causes in own { causes & result[place] == causes }
+  claim every source in 0..own.size { is_passed_on(result, links, source) }
+  claim every count in 0..=shapley.max_causes {
+    if every causes in own { causes < 1 << count } {
+      every causes in result { causes < 1 << count }
+    }
+  }
+
   var causes = copy own, pending = List.filled_by(own.size, place => Size(place))
   while pending.pop() is some(source) {
-    for target in links[source] {
+    decreases pending.size + lacking(causes)
+    invariant has_grown(causes, own) and every place in pending { place < own.size }
+    invariant every place in 0..own.size {
+      pending.has(place) or is_passed_on(causes, links, place)
+    }
+
+    spec left = pending.size + lacking(causes)
+    for done, target in links[source] {
+      invariant has_grown(causes, own) and every place in pending { place < own.size }
+      invariant pending.size + lacking(causes) <= left
+      invariant every place in 0..own.size {
+        place == source or pending.has(place) or is_passed_on(causes, links, place)
+      }
+
+      invariant every earlier in links[source][..done] {
+        causes[source] & causes[earlier] == causes[source]
+      }
+
       joined = causes[target] | causes[source]
       if joined != causes[target] {
+        prove joined > causes[target]
+        prove every count in 0..=shapley.max_causes {
+          if causes[target] < 1 << count and causes[source] < 1 << count { joined < 1 << count }
+        }
+
         causes[target] = joined
         pending.push(target)
       }
@@ -18,3 +51,28 @@ pub fn spread(own: [Mixture], links: [List<Size>]) -> List<Mixture> {
 
   causes
 }
+
+pub spec fn are_within(links: [List<Size>], size: Int) -> Bool {
+  every targets in links {
+    every target in targets { target < size }
+  }
+}
+
+// Whatever the place links to has all of its causes.
+pub spec fn is_passed_on(causes: [Mixture], links: [List<Size>], source: Int) -> Bool {
+  0 <= source < min(causes.size, links.size) and every target in links[source] {
+    target < causes.size and causes[source] & causes[target] == causes[source]
+  }
+}
+
+spec fn has_grown(causes: [Mixture], own: [Mixture]) -> Bool {
+  causes.size == own.size
+    and (every place, first in own { first & causes[place] == first })
+    and every count in 0..=shapley.max_causes {
+      if every first in own { first < 1 << count } {
+        every found in causes { found < 1 << count }
+      }
+    }
+}
+
+spec fn lacking(causes: [Mixture]) -> Int { causes.sum(found => (1 << shapley.max_causes) - found) }

@@ -10,6 +10,7 @@ import ./changes { Change, Pairs }
 import ./comparisons { Comparison }
 import ./meaning { Verdict }
 import ./mixing
+import ./offers { Offer }
 import ./readings
 import ./regions { Region }
 import ./rules { NoAmount, Version }
@@ -56,24 +57,40 @@ pub fn evaluate(before: Version, after: Version, pairs: Pairs, causes: [List<Cha
   sheet = Sheet.of_mixtures(comparison, pairs, readers)
   var work = Workings(sheet)
   spec names = mixing.section_names(before, after)
+  spec first = mixing.figure_names(before, after).size
+  proof changes.keys_are_listed_once(pairs)
   for at in 0..sheet.parts.size {
-    invariant switched.size == causes.size
-    invariant every m, total in totals { is_total_of(comparison, names[..at], m, total) }
+    invariant switched.size == causes.size and work.is_idle() and identical(work.sheet, sheet)
+    invariant every m, total in totals {
+      is_total_of(comparison, names[..max(0, at - first)], m, total)
+    }
 
-    prove pairs.key_at(at) == names[at]
+    proof figures_come_first(comparison, sheet, at)
     section = sheet.parts.value_at(at)
     if section.is_figure { continue }
     rows = section.row_names()
     pick_rows(edit work, at, rows, edit picks) catch undefined {
-      proof one_flaw_is_enough(comparison, undefined.mixture, at)
+      proof one_flaw_is_enough(comparison, undefined.mixture, at - first)
       fail undefined
     }
 
     prove every m, total in totals { -(1 << 126) <= total <= 1 << 126 } by {
-      totals_are_bounded(comparison, names[..at], m, total)
+      totals_are_bounded(comparison, names[..at - first], m, total)
     }
 
+    spec earlier = totals
     add_amounts(picks, section.depends_on, edit totals)
+    prove every m, total in totals {
+      is_total_of(comparison, names[..at - first + 1], m, total)
+    } by {
+      sheets.parts_have_their_places(sheet, at, m)
+      prove agrees(
+        picks[m & section.depends_on],
+        sheet.verdict_in(m & section.depends_on, at),
+        rows,
+      )
+      one_more_section(comparison, names, at - first, m, earlier[m])
+    }
 
     for cause in 0..causes.size {
       name = sheet.parts.key_at(at)
@@ -94,7 +111,17 @@ pub fn evaluate(before: Version, after: Version, pairs: Pairs, causes: [List<Cha
     amounts.push(Int.of(total) else fail Undefined { mixture, reason: :total_overflow })
   }
 
-  var all_switches = readings.switches(edit work, readers, causes.size)
+  prove every place in 0..sheet.parts.size {
+    every m in 0..1 << causes.size {
+      sheet.parts.value_at(place).is_figure or sheet.has_amount(place, m)
+    }
+  } by {
+    figures_come_first(comparison, sheet, place)
+    sheets.parts_have_their_places(sheet, place, m)
+    prove is_total_of(comparison, names, m, totals[m])
+  }
+
+  var all_switches = readings.find_switches(edit work, readers, causes.size)
   for cause in 0..causes.size { all_switches[cause].extend(switched[cause]) }
   Outcomes { amounts, switches: all_switches }
 }
@@ -102,21 +129,97 @@ pub fn evaluate(before: Version, after: Version, pairs: Pairs, causes: [List<Cha
 // Sets `picks` for each mixture of the causes that the section depends on, and leaves the rest.
 fn pick_rows(edit work: Workings, place: Size, rows: Set<Text>, edit picks: [Pick?])
     fails Undefined {
+  spec part = (old work).sheet.parts.value_at(place)
+  require place < work.sheet.parts.size
+  proved require work.is_idle(), part.depends_on < picks.size
+  proved require every offer in part.offers { rows.has(offer.row.name) }
+  claim identical(work.sheet, (old work).sheet)
+  claim if succeeds {
+    work.is_idle() and every m, pick in picks {
+      if Region.over(part.depends_on).has(m) { agrees(pick, work.sheet.verdict_in(m, place), rows) }
+    }
+  }
+
+  claim if fails undefined {
+    undefined.mixture < picks.size and work.sheet.verdict_in(undefined.mixture, place) is :flawed
+  }
+
   sheet = work.sheet
   section = sheet.parts.value_at(place)
-  for mixture in Region.over(section.depends_on).mixtures() { picks[mixture] = none }
+  whole = Region.over(section.depends_on)
+  for mixture in whole.mixtures() {
+    invariant every m in 0..picks.size {
+      if whole.has(m) and not _rest.has(m) { picks[m] is none }
+    }
 
-  for offer in section.offers {
+    picks[mixture] = none
+  }
+
+  for at, offer in section.offers {
+    invariant work.is_idle() and identical(work.sheet, sheet)
+    invariant every m, pick in picks {
+      if whole.has(m) {
+        agrees(pick, verdict_among(sheet, section.offers[..at], m), rows)
+      }
+    }
+
+    proof one_more_offer(sheet, place, at)
     region = offer.region.within(section.depends_on) else continue
     row = rows.position(offer.row.name) else never
-    for mixture in region.mixtures() {
-      if picks[mixture] is not none { continue }
-      yielded = work.try_offer(mixture, place, offer) catch reason {
-        fail Undefined { mixture, reason }
-      }
+    pick_row(edit work, place, offer, row, region, edit picks)
+  }
 
-      if yielded is some(amount) { picks[mixture] = Pick { row, amount } }
+  prove every m: Mixture {
+    verdict_among(sheet, section.offers, m) == sheet.verdict_in(m, place)
+  } by {
+    sheets.parts_have_their_places(sheet, place, m)
+  }
+}
+
+// Picks the offer's row wherever in the region it matches and no earlier row has been picked.
+fn pick_row(
+  edit work: Workings,
+  place: Size,
+  offer: Offer,
+  row: Int,
+  region: Region,
+  edit picks: [Pick?],
+) fails Undefined {
+  spec sheet = (old work).sheet
+  require place < work.sheet.parts.size, region.largest() < picks.size
+  proved require work.is_idle()
+  claim identical(work.sheet, sheet)
+  claim if succeeds {
+    work.is_idle() and every m, pick in picks {
+      if is_open(region, old picks, m) {
+        is_pick(pick, row, verdict_of(sheet, offer, m))
+      } else {
+        pick == (old picks)[m]
+      }
     }
+  }
+
+  claim if fails undefined {
+    is_open(region, old picks, undefined.mixture)
+      and verdict_of(sheet, offer, undefined.mixture) is :flawed
+  }
+
+  for mixture in region.mixtures() {
+    invariant work.is_idle() and identical(work.sheet, sheet)
+    invariant every m, pick in picks {
+      if is_open(region, old picks, m) and not _rest.has(m) {
+        is_pick(pick, row, verdict_of(sheet, offer, m))
+      } else {
+        pick == (old picks)[m]
+      }
+    }
+
+    if picks[mixture] is not none { continue }
+    yielded = work.try_offer(mixture, place, offer) catch reason {
+      fail Undefined { mixture, reason }
+    }
+
+    if yielded is some(amount) { picks[mixture] = Pick { row, amount } }
   }
 }
 
@@ -128,6 +231,10 @@ fn add_amounts(picks: [Pick?], depends_on: Mixture, edit totals: [i128]) {
   }
 
   for mixture in 0..totals.size {
+    invariant every m, total in totals {
+      total == (old totals)[m] + if m < mixture { picks[m & depends_on]?.amount else 0 } else { 0 }
+    }
+
     if picks[mixture & depends_on] is some(pick) { totals[mixture] += pick.amount }
   }
 }

@@ -3,9 +3,12 @@
 // A condition is about one fact, so it's tried just twice, with the old value and the new. That
 // settles it for a whole region of mixtures.
 
+part proofs/offers
+
 import ./changes { SectionPair }
 import ./comparisons { Comparison }
 import ./meaning { Facts, Known, Verdict }
+import ./mixing
 import ./regions { Region }
 import ./rules { Condition, Row, Value }
 import ./shapley { Mixture }
@@ -50,16 +53,10 @@ pub fn of_mixtures(comparison: Comparison, section: Text, rows: SectionPair) -> 
   }
 
   (in_old_order, in_new_order) = Region.everywhere().split(comparison.cause_of(:order(section)))
-  var offers = List<Offer>()
-  if in_old_order is some(region) {
-    offers.append(of_lineup(comparison, section, rows, rows.lineup(is_reordered: false), region))
-  }
-
-  if in_new_order is some(region) {
-    offers.append(of_lineup(comparison, section, rows, rows.lineup(is_reordered: true), region))
-  }
-
-  offers
+  as_before = of_lineup(comparison, section, rows, in_old_order, is_reordered: false)
+  reordered = of_lineup(comparison, section, rows, in_new_order, is_reordered: true)
+  proof one_after_the_other(as_before, reordered)
+  as_before + reordered
 }
 
 // Offers each mixture in the region the version of each row that it has, if any.
@@ -67,41 +64,107 @@ fn of_lineup(
   comparison: Comparison,
   section: Text,
   rows: SectionPair,
-  lineup: [Text],
-  region: Region,
+  region: Region?,
+  is_reordered: Bool,
 ) -> List<Offer> {
   from rows
+  spec order = mixing.lineup_of(comparison.before, comparison.after, section, is_reordered)
+  proved require rows.is_of(comparison.before, comparison.after, section)
+  claim are_offers_of(result, comparison, section, order, region)
 
   var offers = List<Offer>()
-  for name in lineup {
-    (unedited, edited): (Region?, Region?) = if rows.keeps_its_rows() {
-      (region, region)
-    } else {
-      region.split(comparison.cause_of(:row(section, name)))
-    }
+  whole = region else return offers
+  lineup = rows.lineup(is_reordered)
+  prove lineup == order
+  for at, name in lineup {
+    invariant are_offers_of(offers, comparison, section, lineup[..at], region)
 
-    if unedited is some(part) and rows.before.get(name) is some(row) {
-      offer_row(comparison, row, part, edit offers)
-    }
-
-    if edited is some(part) and rows.after.get(name) is some(row) {
-      offer_row(comparison, row, part, edit offers)
-    }
+    spec earlier = offers
+    offer_versions(comparison, section, rows, name, whole, edit offers)
+    proof one_more_row(earlier, offers, comparison, section, lineup, at, whole)
   }
 
   offers
 }
 
+// Offers the old version of a row where it hasn't been edited, and the new one where it has.
+fn offer_versions(
+  comparison: Comparison,
+  section: Text,
+  rows: SectionPair,
+  name: Text,
+  region: Region,
+  edit offers: List<Offer>,
+) {
+  from rows
+  proved require rows.is_of(comparison.before, comparison.after, section)
+  claim adds_the_row(old offers, offers, comparison, section, name, region)
+
+  prove rows.keeps_its_rows() == mixing.keeps_its_rows(comparison.before, comparison.after, section)
+  (unedited, edited): (Region?, Region?) = if rows.keeps_its_rows() {
+    (region, region)
+  } else {
+    region.split(comparison.cause_of(:row(section, name)))
+  }
+
+  prove every m: Mixture {
+    row_in(comparison, m, section, name)
+      == if not region.has(m) {
+        row_in(comparison, m, section, name)
+      } else if regions.is_in(unedited, m) and rows.before.has(name) {
+        rows.before.get(name)
+      } else if regions.is_in(edited, m) {
+        rows.after.get(name)
+      } else {
+        none
+      }
+  }
+
+  if unedited is some(part) and rows.before.get(name) is some(row) {
+    offer_row(comparison, row, part, edit offers)
+  }
+
+  if edited is some(part) and rows.after.get(name) is some(row) {
+    offer_row(comparison, row, part, edit offers)
+  }
+}
+
 // Narrows the region to where the row's conditions hold, and offers it there.
 fn offer_row(comparison: Comparison, row: Row, region: Region, edit offers: List<Offer>) {
   from row
+  claim every m: Mixture {
+    every known: Known {
+      facts = comparison.facts_in(m)
+      earlier = verdict(old offers, m, facts, known)
+      verdict(offers, m, facts, known)
+        == if earlier is :no_match and region.has(m) {
+          meaning.row_verdict(row, facts, known)
+        } else {
+          earlier
+        }
+    }
+  }
 
   var matching = region
-  for condition in row.when {
+  for at, condition in row.when {
+    invariant every m: Mixture {
+      matching.has(m)
+        == (region.has(m) and meaning.all_hold(row.when[..at], comparison.facts_in(m)) == true)
+    }
+
+    invariant has_flaws(old offers, offers, comparison, row.when[..at], region)
+
+    proof one_more_condition(comparison, row.when, at)
     fact = comparison.fact(condition.fact)
     (unchanged, changed) = matching.split(fact.cause)
     with_old = where_holds(row, condition, fact.before, unchanged, edit offers)
     with_new = where_holds(row, condition, fact.after, changed, edit offers)
+    prove every m: Mixture {
+      (regions.is_in(with_old, m) or regions.is_in(with_new, m))
+        == (region.has(m) and meaning.all_hold(row.when[..at + 1], comparison.facts_in(m)) == true)
+    }
+
+    prove has_flaws(old offers, offers, comparison, row.when[..at + 1], region)
     matching = match (with_old, with_new) {
       (some(_), some(_)) => matching
       (some(part), none) | (none, some(part)) => part
@@ -122,6 +185,22 @@ fn where_holds(
   edit offers: List<Offer>,
 ) -> Region? {
   from row
+  spec passes = meaning.passes(value, condition.check)
+  claim result == if passes == true { region } else { none }
+  claim every m: Mixture {
+    every facts: Facts {
+      every known: Known {
+        earlier = verdict(old offers, m, facts, known)
+        is_offered = passes is none and regions.is_in(region, m)
+        verdict(offers, m, facts, known)
+          == if earlier is :no_match and is_offered {
+            meaning.row_verdict(row, facts, known)
+          } else {
+            earlier
+          }
+      }
+    }
+  }
 
   part = try region
   holds = condition.holds(value) catch _ {

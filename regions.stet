@@ -67,8 +67,12 @@ pub fn Region.split(self, cause: Position?) -> (Region?, Region?) {
 // Keeps just these causes of a mixture, and closes the gaps between them. That numbers the mixtures
 // of the causes from 0, for a list that has no room for any others.
 pub fn rank(mixture: Mixture, causes: Mixture) -> Mixture {
+  claim result < 1 << causes.count_ones()
+
   var found = 0
   for cause in reverse 0..causes.bit_width() {
+    invariant 0 <= found < 1 << (causes >> cause).count_ones()
+
     if has(causes, cause) { found = found * 2 + ((mixture >> cause) & 1) }
   }
 

@@ -111,7 +111,9 @@ pub fn Version.amount(self) -> Int fails NoAmount {
   var work = Workings(sheet), total = i128(0)
   for at in 0..@sections.size {
     invariant not verdicts[..at].has(:flawed) and total == verdicts[..at].sum(done => done.amount())
+    invariant work.is_idle() and identical(work.sheet, sheet)
 
+    prove verdicts[at] == sheet.verdict_in(0, @figures.size + at)
     total += work.first_match(0, @figures.size + at) else 0
   }
 
@@ -122,6 +124,8 @@ pub fn Version.amount(self) -> Int fails NoAmount {
 fn Version.check_names(self) fails NoAmount {
   claim succeeds == meaning.has_unique_names(self)
 
+  prove meaning.parts_of(self).map(part => part.name)
+    == @figures.map(part => part.name) + @sections.map(part => part.name)
   if first_repeat(names_of(@sections)) is some(name) { fail NoAmount.duplicate_section(name) }
 
   if not @figures.is_empty()
@@ -134,6 +138,8 @@ fn Version.check_names(self) fails NoAmount {
 }
 
 fn Section.check_names(self) fails NoAmount {
+  claim succeeds == @rows.all_distinct(row => row.name)
+
   if first_repeat(@rows.map(row => row.name)) is some(name) {
     fail NoAmount.duplicate_row(@name, name)
   }
@@ -206,7 +212,19 @@ internal fn Relation.holds(self, left: Int, right: Int) -> Bool {
 // The names of the facts, and of the amounts, that some rows might read.
 pub data Inputs { facts: Set<Text> = Set(), amounts: Set<Text> = Set() }
 
-internal fn Inputs.add_row(edit self, row: Row) {
+internal fn Inputs.add_rows(edit self, rows: [Row]) {
+  claim every name: Text {
+    @facts.has(name) == ((old @facts).has(name) or any row in rows { meaning.reads(row, name) })
+  }
+
+  claim every name: Text {
+    @amounts.has(name) == ((old @amounts).has(name) or any row in rows { meaning.needs(row, name) })
+  }
+
+  for row in rows { @add_row(row) }
+}
+
+fn Inputs.add_row(edit self, row: Row) {
   claim every name: Text {
     @facts.has(name) == ((old @facts).has(name) or meaning.reads(row, name))
   }
@@ -215,8 +233,31 @@ internal fn Inputs.add_row(edit self, row: Row) {
     @amounts.has(name) == ((old @amounts).has(name) or meaning.needs(row, name))
   }
 
-  for condition in row.when { @facts.add(condition.fact) }
-  for requirement in row.requires {
+  for at, condition in row.when {
+    invariant every name: Text {
+      @facts.has(name)
+        == ((old @facts).has(name) or any done in row.when[..at] { done.fact == name })
+    }
+
+    @facts.add(condition.fact)
+  }
+
+  spec checked = @facts
+  for at, requirement in row.requires {
+    invariant every name: Text {
+      @facts.has(name)
+        == (checked.has(name) or any done in row.requires[..at] {
+          meaning.uses_fact(done.left, name) or meaning.uses_fact(done.right, name)
+        })
+    }
+
+    invariant every name: Text {
+      @amounts.has(name)
+        == ((old @amounts).has(name) or any done in row.requires[..at] {
+          meaning.uses_amount(done.left, name) or meaning.uses_amount(done.right, name)
+        })
+    }
+
     @add_formula(requirement.left)
     @add_formula(requirement.right)
   }

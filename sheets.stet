@@ -1,11 +1,15 @@
 // A table that's been made ready to run, either as one version or in any mixture of two.
 
-import ./changes { Pairs }
+part proofs/sheets
+
+import ./changes { Change, Pairs }
 import ./comparisons { Comparison }
 import ./links
+import ./meaning { Facts, Known, Table, Verdict }
+import ./mixing
 import ./offers { Offer }
 import ./regions { Region }
-import ./rules { Flaw, Formula, Section, Value, Version }
+import ./rules { Flaw, Formula, Row, Value, Version }
 import ./shapley { Mixture }
 
 // A version is the same in every mixture.
@@ -28,27 +32,93 @@ pub data Part {
 
 // The figures are listed before the sections.
 pub type Sheet { pub readonly source: Source, pub readonly parts: Map<Str, Part> }
+  claim every m: Mixture { @source.table_in(m).names() == names_of(@parts) }
+  claim every name, part in @parts { part.is_of(@source, name) }
+
+pub spec fn Source.table_in(self, mixture: Int) -> Table {
+  match self {
+    :version(version) => meaning.table_of(version)
+    :mixtures(comparison) => comparison.table_in(mixture)
+  }
+}
+
+pub spec fn names_of(parts: Map<Str, Part>) -> [Text] { parts.entry_list().map(entry => entry.key) }
+
+pub spec fn Part.is_of(self, source: Source, name: Text) -> Bool {
+  every m: Mixture {
+    table = source.table_in(m)
+    alike = source.table_in(m & @depends_on)
+    @is_figure == table.is_figure(name)
+      and alike.known().get(name) == table.known().get(name)
+      and alike.verdict_of(name) == table.verdict_of(name)
+      and every known: Known {
+        offers.verdict(@offers, m, table.facts, known)
+          == meaning.verdict(table.rows_of(name), table.facts, known)
+      }
+  }
+}
+
+pub spec fn Sheet.facts_in(self, mixture: Int) -> Facts { @source.table_in(mixture).facts }
+
+pub spec fn Sheet.known_in(self, mixture: Int) -> Known { @source.table_in(mixture).known() }
+
+pub spec fn Sheet.name_at(self, place: Int) -> Text { names_of(@parts).get(place) else "" }
+
+pub spec fn Sheet.verdict_in(self, mixture: Int, place: Int) -> Verdict {
+  @source.table_in(mixture).verdict_of(@name_at(place))
+}
 
 pub fn Sheet.of_version(version: Version) -> Sheet {
+  proved require meaning.has_unique_names(version)
+  claim identical(result.source, :version(version))
+  claim result.parts.size == version.figures.size + version.sections.size
+  claim every at, verdict in meaning.table_of(version).verdicts() {
+    result.verdict_in(0, version.figures.size + at) == verdict
+  }
+
+  spec names = mixing.own_figures(version) + mixing.own_sections(version)
+  proof mixing.names_are_distinct(version)
+  proof mixing.tables_have_their_parts(version)
   var parts = Map<Str, Part>()
-  for figure in version.figures { parts.put(figure.name, fixed_part(figure, is_figure: true)) }
-  for section in version.sections {
-    parts.put(section.name, fixed_part(section, is_figure: false))
+  for at in 0..version.figures.size + version.sections.size {
+    invariant names_of(parts) == names[..at]
+    invariant every name, part in parts { part.is_of(:version(version), name) }
+
+    is_figure = at < version.figures.size
+    section = if is_figure {
+      version.figures[at]
+    } else {
+      version.sections[at - version.figures.size]
+    }
+
+    offered = section.rows.map(row => Offer { row, region: Region.everywhere(), is_checked: false })
+    part = Part { is_figure, offers: offered, depends_on: 0 }
+    prove section == meaning.parts_of(version)[at] and section.name == names[at]
+    proof versions_offer_their_rows(version, at, part)
+    prove not parts.has(section.name)
+    parts.put(section.name, part)
   }
 
   Sheet { source: :version(version), parts }
 }
 
-fn fixed_part(section: Section, is_figure: Bool) -> Part {
-  offered = section.rows.map(row => Offer { row, region: Region.everywhere(), is_checked: false })
-  Part { is_figure, offers: offered, depends_on: 0 }
-}
-
 // Lists, for each figure and section, the places of those that might read it.
 pub fn readers(pairs: Pairs) -> List<List<Size>> {
+  claim are_readers(result, pairs, pairs.size)
+
   var found = List.filled(pairs.size, List<Size>())
   for place in 0..pairs.size {
-    for name in pairs.value_at(place).inputs.amounts {
+    invariant are_readers(found, pairs, place)
+
+    amounts = pairs.value_at(place).inputs.amounts
+    for name in amounts {
+      invariant are_readers(found, pairs, place)
+      invariant every other in 0..pairs.size {
+        if amounts.has(pairs.key_at(other)) and not _rest.has(pairs.key_at(other)) {
+          found[other].has(place)
+        }
+      }
+
       if pairs.position(name) is some(other) { found[other].push(place) }
     }
   }
@@ -56,13 +126,35 @@ pub fn readers(pairs: Pairs) -> List<List<Size>> {
   found
 }
 
+// The lists have the readers among the first `count` parts.
+pub spec fn are_readers(readers: [List<Size>], pairs: Pairs, count: Int) -> Bool {
+  readers.size == pairs.size
+    and links.are_within(readers, pairs.size)
+    and every reader in 0..min(count, pairs.size) {
+      every place in 0..pairs.size {
+        if pairs.value_at(reader).inputs.amounts.has(pairs.key_at(place)) {
+          readers[place].has(reader)
+        }
+      }
+    }
+}
+
 pub fn Sheet.of_mixtures(comparison: Comparison, pairs: Pairs, readers: [List<Size>]) -> Sheet {
   from comparison, pairs
+  proved require changes.are_paired(pairs, comparison.before, comparison.after)
+  proved require are_readers(readers, pairs, pairs.size)
+  claim identical(result.source, :mixtures(comparison)) and result.parts.size == pairs.size
+  claim every _, part in result.parts { part.depends_on < 1 << comparison.causes.size }
 
-  own = pairs.map((name, rows) => comparison.causes_of(rows.possible_changes(name)))
+  causes = causes_of_each(comparison, pairs, readers)
   var parts = Map<Str, Part>()
-  causes = links.spread(own, readers)
+  proof changes.keys_are_listed_once(pairs)
   for place, depends_on in causes {
+    invariant names_of(parts) == changes.keys_of(pairs)[..place]
+    invariant every name, part in parts {
+      part.is_of(:mixtures(comparison), name) and part.depends_on < 1 << comparison.causes.size
+    }
+
     name = pairs.key_at(place)
     rows = pairs.value_at(place)
     offered = offers.of_mixtures(comparison, name, rows)
@@ -70,19 +162,48 @@ pub fn Sheet.of_mixtures(comparison: Comparison, pairs: Pairs, readers: [List<Si
       and readers[place] is [reader]
       and pairs.value_at(reader).is_figure
       and causes[reader] == depends_on
-    parts.put(name, Part {
-      is_figure: rows.is_figure,
-      offers: offered,
-      depends_on,
-      keeps_only_the_last,
-    })
+    part = Part { is_figure: rows.is_figure, offers: offered, depends_on, keeps_only_the_last }
+    prove name == changes.keys_of(pairs)[place] and not parts.has(name)
+    proof mixtures_offer_their_rows(comparison, name, part)
+    parts.put(name, part)
   }
 
   Sheet { source: :mixtures(comparison), parts }
 }
 
+// Returns the causes that each part may depend on: its own, and those of all that it might read.
+fn causes_of_each(comparison: Comparison, pairs: Pairs, readers: [List<Size>]) -> List<Mixture> {
+  proved require changes.are_paired(pairs, comparison.before, comparison.after)
+  proved require are_readers(readers, pairs, pairs.size)
+  claim result.size == pairs.size
+  claim every place, causes in result {
+    causes < 1 << comparison.causes.size
+      and depends_only_on(comparison, pairs.key_at(place), causes)
+  }
+
+  var own = List<Mixture>()
+  for place in 0..pairs.size {
+    invariant own.size == place and every at, causes in own {
+      causes < 1 << comparison.causes.size and are_own(comparison, pairs.key_at(at), causes)
+    }
+
+    name = pairs.key_at(place)
+    rows = pairs.value_at(place)
+    proof changes.all_are_possible(comparison.before, comparison.after, name, rows)
+    own.push(comparison.causes_of(rows.possible_changes(name)))
+  }
+
+  all = links.spread(own, readers)
+  prove every place, causes in all { depends_only_on(comparison, pairs.key_at(place), causes) } by {
+    reading_brings_no_others(comparison, pairs, readers, own, all, place)
+  }
+
+  all
+}
+
 pub fn Sheet.fact_in(self, mixture: Mixture, name: Str) -> read Value? {
   from self
+  claim result == @facts_in(mixture).get(name)
 
   match @source {
     :version(version) => version.facts.get(name)
@@ -92,16 +213,37 @@ pub fn Sheet.fact_in(self, mixture: Mixture, name: Str) -> read Value? {
 
 // Says whether the conditions of an offer's row hold, in a mixture that it's offered to.
 pub fn Sheet.passes(self, mixture: Mixture, offer: Offer) -> Bool fails Flaw {
+  spec hold = meaning.all_hold(offer.row.when, @facts_in(mixture))
+  claim (if offer.is_checked { true } else { hold }) == if succeeds { result } else { none }
+
   if offer.is_checked { return true }
-  for condition in offer.row.when {
+  for at, condition in offer.row.when {
+    invariant meaning.all_hold(offer.row.when[..at], @facts_in(mixture)) == true
+
+    proof meaning.conditions_stop(offer.row.when, at + 1, @facts_in(mixture))
     if not condition.holds(@fact_in(mixture, condition.fact)) { return false }
   }
 
   true
 }
 
+pub spec fn Sheet.has_amount(self, place: Int, mixture: Int) -> Bool {
+  0 <= place < @parts.size and @known_in(mixture).get(@name_at(place)) is not none
+}
+
+pub spec fn Sheet.have_amounts(self, places: Set<Size>, mixture: Int) -> Bool {
+  every place: Size {
+    if places.has(place) { @has_amount(place, mixture) }
+  }
+}
+
 // Adds the places of the parts that a formula reads.
 pub fn Sheet.add_reads(self, formula: Formula, edit places: Set<Size>) {
+  claim every m: Mixture {
+    has_value = meaning.value_of(formula, @facts_in(m), @known_in(m)) is not none
+    if has_value and @have_amounts(old places, m) { @have_amounts(places, m) }
+  }
+
   match formula {
     :fixed(_) | :fact(_) => {}
     :amount_of(name) => if @parts.position(name) is some(place) { places.add(place) }
@@ -118,4 +260,8 @@ pub fn Sheet.add_reads(self, formula: Formula, edit places: Set<Size>) {
 }
 
 // Returns each of the offers' rows once. Switches tell rows apart by their places in this.
-pub fn Part.row_names(self) -> Set<Text> { Set.of(@offers.map(offer => offer.row.name)) }
+pub fn Part.row_names(self) -> Set<Text> {
+  claim every offer in @offers { result.has(offer.row.name) }
+
+  Set.of(@offers.map(offer => offer.row.name))
+}

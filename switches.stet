@@ -31,6 +31,9 @@ pub fn in_section(
   picks: [Pick?],
 ) -> List<Switch> {
   require depends_on < picks.size
+  proved require every m, pick in picks {
+    if Region.over(depends_on).has(m) { is_place(pick?.row, row_names) }
+  }
 
   if not shapley.has(depends_on, cause) { return [] }
   tally(section, row_names, depends_on, cause, (earlier, later) => {
@@ -38,34 +41,26 @@ pub fn in_section(
   })
 }
 
-// The same for a figure, given its row by the rank of each mixture of the `causes`. That's none
-// where it isn't read.
-pub fn in_figure(
-  figure: Str,
-  row_names: Set<Text>,
-  causes: Mixture,
-  cause: Position,
-  rows: [Int?],
-) -> List<Switch> {
-  require rows.size == 1 << causes.count_ones()
-
-  if not shapley.has(causes, cause) { return [] }
-  ranked = (causes & ((1 << cause) - 1)).count_ones()
-  tally(figure, row_names, rows.size - 1, ranked, (earlier, later) => {
-    is_read = rows[earlier] is not none and rows[later] is not none
-    if is_read { (rows[earlier], rows[later]) } else { (none, none) }
-  })
-}
-
 // Counts the orders in which one of the `causes` makes each switch. `rows_in` gives the places of
 // the rows in use in two mixtures.
-fn tally(
+pub fn tally(
   section: Str,
   row_names: Set<Text>,
   causes: Mixture,
   cause: Position,
   rows_in: fn(Mixture, Mixture) -> (Int?, Int?),
 ) -> List<Switch> {
+  require shapley.has(causes, cause)
+  proved require every earlier: Mixture {
+    every later: Mixture {
+      if earlier & causes == earlier
+          and later & causes == later
+          and rows_in(earlier, later) returns rows {
+        is_place(rows.0, row_names) and is_place(rows.1, row_names)
+      }
+    }
+  }
+
   // Where the other causes fall in an order makes no difference here, so they aren't counted.
   count = causes.count_ones()
   others = Region.over(shapley.toggled(causes, cause))
@@ -79,7 +74,10 @@ fn tally(
     }
 
     proof fewer_come_earlier(causes, cause, earlier)
-    (from, to) = rows_in(earlier, shapley.toggled(earlier, cause))
+    later = shapley.toggled(earlier, cause)
+    prove earlier & causes == earlier and later & causes == later
+    (from, to) = rows_in(earlier, later)
+    prove is_place(from, row_names) and is_place(to, row_names)
     if from != to {
       orders.get_or_insert((from, to), 0) += shapley.orders_after(earlier.count_ones(), count)
     }

@@ -185,7 +185,7 @@ pub fn explain(before: Version, after: Version, groups: [Group] = []) -> Explana
     fail Refusal.bad_groups(reason)
   }
 
-  counted = causes.counted(gathered, pairs)
+  counted = causes.counted(gathered, before, after, pairs)
   named = counted.map(at => gathered[at].key)
   members = counted.map(at => gathered[at].value)
   proof causes_divide_the_changes(before, after, groups, gathered, counted)

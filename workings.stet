@@ -3,7 +3,10 @@
 // Whatever is read is worked out on demand, and kept for all the mixtures that agree on the causes
 // that it depends on. So reading it again costs one lookup.
 
+part proofs/workings
+
 import hint
+import ./meaning { Known, Verdict }
 import ./offers { Offer }
 import ./regions
 import ./rules { Flaw, Formula, NoAmount, Requirement }
@@ -23,8 +26,41 @@ pub type Workings {
   path: List<Size>,
   is_on_path: List<Bool>,
 }
+  claim @kept.size == @sheet.parts.size and @is_on_path.size == @sheet.parts.size
+  claim every place in @path { place < @sheet.parts.size }
+  claim every place, is_on in @is_on_path { is_on == @path.has(place) }
+
+  // What's kept is never wrong.
+  claim every place, slots in @kept {
+    every kept in slots { kept.is_right(@sheet, place) }
+  }
+
+spec fn Kept.is_right(self, sheet: Sheet, place: Int) -> Bool {
+  @causes < 0 or sheet.known_in(@causes).get(sheet.name_at(place)) == @amount
+}
+
+// Nothing is being worked out.
+pub spec fn Workings.is_idle(self) -> Bool { @path.size == 0 }
+
+// The names of the parts that aren't on the path.
+pub spec fn free(sheet: Sheet, path: [Size]) -> [Text] {
+  last = path.last() else return sheets.names_of(sheet.parts)
+  meaning.without(free(sheet, path[..path.size - 1]), sheet.name_at(last))
+}
+
+// What the parts yield if those on the path can't be read. The methods below return only what the
+// table really yields, and fail only where there's no amount without those parts.
+pub spec fn known_off(sheet: Sheet, path: [Size], mixture: Int) -> Known {
+  sheet.source.table_in(mixture).known_among(free(sheet, path))
+}
+
+pub spec fn verdict_for(amount: Int?) -> Verdict {
+  if amount is some(found) { :yields(found) } else { :no_match }
+}
 
 pub fn Workings.new(sheet: Sheet) -> Workings {
+  claim identical(result.sheet, sheet) and result.is_idle()
+
   Workings {
     sheet,
     kept: List.filled(sheet.parts.size, List<Kept>()),
@@ -35,10 +71,32 @@ pub fn Workings.new(sheet: Sheet) -> Workings {
 
 // Returns what the first matching row of the part at this place yields, or none if no row matches.
 pub fn Workings.first_match(edit self, mixture: Mixture, place: Size) -> Int? fails NoAmount {
+  spec facts = (old @sheet).facts_in(mixture)
+  spec known = (old @sheet).known_in(mixture)
+  spec apart = known_off(old @sheet, old @path, mixture)
+  spec rows = (old @sheet).source.table_in(mixture).rows_of((old @sheet).name_at(place))
   require place < @sheet.parts.size
+  decreases (free(@sheet, @path).size, 4, 0)
+  claim identical(@sheet, old @sheet)
+  claim if succeeds {
+    @path == old @path and meaning.verdict(rows, facts, known) == verdict_for(result)
+  }
+
+  claim if fails { meaning.verdict(rows, facts, apart) is :flawed }
+  claim if fails and (old self).is_idle() { meaning.verdict(rows, facts, known) is :flawed }
 
   sheet = @sheet
-  for offer in sheet.parts.value_at(place).offers {
+  offered = sheet.parts.value_at(place).offers
+  proof sheets.parts_have_their_places(sheet, place, mixture)
+  proof less_is_known(sheet, @path, mixture)
+  for at, offer in offered {
+    invariant identical(@sheet, sheet) and @path == old @path
+    invariant offers.verdict(offered[..at], mixture, facts, known) is :no_match
+    invariant offers.verdict(offered[..at], mixture, facts, apart) is :no_match | :flawed
+
+    proof offers.offers_stop(offered, at + 1, mixture, facts, known)
+    proof offers.offers_stop(offered, at + 1, mixture, facts, apart)
+    proof offers.offers_stay(offer, facts, apart, known)
     if not offer.region.includes(mixture) { continue }
     if @try_offer(mixture, place, offer) is some(amount) { return amount }
   }
@@ -49,14 +107,34 @@ pub fn Workings.first_match(edit self, mixture: Mixture, place: Size) -> Int? fa
 // Returns what a row of the part at this place yields, or none if it doesn't match.
 pub fn Workings.try_offer(edit self, mixture: Mixture, place: Size, offer: Offer) -> Int?
     fails NoAmount {
+  spec facts = (old @sheet).facts_in(mixture)
+  spec known = (old @sheet).known_in(mixture)
+  spec apart = known_off(old @sheet, old @path, mixture)
   require place < @sheet.parts.size
+  decreases (free(@sheet, @path).size, 3, 0)
+  claim identical(@sheet, old @sheet)
+  claim if succeeds {
+    @path == old @path and offer.verdict(facts, known) == verdict_for(result)
+  }
 
+  claim if fails { offer.verdict(facts, apart) is :flawed }
+  claim if fails and (old self).is_idle() { offer.verdict(facts, known) is :flawed }
+
+  spec requires = offer.row.requires
+  proof less_is_known(@sheet, @path, mixture)
   {
     if not @sheet.passes(mixture, offer) { return none }
-    for requirement in offer.row.requires {
+    for at, requirement in offer.row.requires {
+      invariant identical(@sheet, old @sheet) and @path == old @path
+      invariant meaning.all_are_met(requires[..at], facts, known) == true
+
+      proof meaning.requirements_stay(requires[..at], facts, apart, known)
+      proof meaning.requirements_stop(requires, at + 1, facts, known)
+      proof meaning.requirements_stop(requires, at + 1, facts, apart)
       if not @meets(mixture, requirement) { return none }
     }
 
+    proof meaning.requirements_stay(requires, facts, apart, known)
     @value_of(mixture, offer.row.amount)
   } catch Flaw(flaw) {
     fail :flawed_row(@sheet.parts.key_at(place), offer.row.name, flaw)
@@ -65,12 +143,38 @@ pub fn Workings.try_offer(edit self, mixture: Mixture, place: Size, offer: Offer
 
 pub fn Workings.meets(edit self, mixture: Mixture, requirement: Requirement) -> Bool
     fails Flaw | NoAmount {
+  spec facts = (old @sheet).facts_in(mixture)
+  spec known = (old @sheet).known_in(mixture)
+  spec apart = known_off(old @sheet, old @path, mixture)
+  decreases (free(@sheet, @path).size, 2, 0)
+  claim identical(@sheet, old @sheet)
+  claim if succeeds {
+    @path == old @path and meaning.is_met(requirement, facts, known) == result
+  }
+
+  claim if fails { meaning.is_met(requirement, facts, apart) is none }
+  claim if fails and (old self).is_idle() { meaning.is_met(requirement, facts, known) is none }
+
+  proof less_is_known(@sheet, @path, mixture)
   left = @value_of(mixture, requirement.left)
   requirement.relation.holds(left, @value_of(mixture, requirement.right))
 }
 
 // Fails with a `Flaw` for the formula's own fault, and with `NoAmount` for that of what it reads.
 fn Workings.value_of(edit self, mixture: Mixture, formula: Formula) -> Int fails Flaw | NoAmount {
+  spec facts = (old @sheet).facts_in(mixture)
+  spec known = (old @sheet).known_in(mixture)
+  spec apart = known_off(old @sheet, old @path, mixture)
+  decreases (free(@sheet, @path).size, 1, size_of(formula))
+  claim identical(@sheet, old @sheet)
+  claim if succeeds {
+    @path == old @path and meaning.value_of(formula, facts, known) == result
+  }
+
+  claim if fails { meaning.value_of(formula, facts, apart) is none }
+
+  proof less_is_known(@sheet, @path, mixture)
+  proof meaning.value_stays(formula, facts, apart, known)
   amount: Int? = match formula {
     :fixed(number) => number
     :fact(name) => rules.number_of(name, @sheet.fact_in(mixture, name))
@@ -93,11 +197,26 @@ fn Workings.value_of(edit self, mixture: Mixture, formula: Formula) -> Int fails
 
 // Reads the section or figure with this name.
 fn Workings.amount_of(edit self, mixture: Mixture, name: Text) -> Int fails Flaw | NoAmount {
+  decreases (free(@sheet, @path).size, 0, 0)
+  claim identical(@sheet, old @sheet)
+  claim if succeeds {
+    @path == old @path and @sheet.known_in(mixture).get(name) == result
+  }
+
+  claim if fails { known_off(old @sheet, old @path, mixture).get(name) is none }
+
   hint.no_inline()  // Or else each level of a formula would take the stack that this needs.
 
   sheet = @sheet
+  spec table = sheet.source.table_in(mixture)
+  spec apart = known_off(sheet, @path, mixture)
+  proof sheets.names_have_one_place(sheet, name)
+  proof paths_are_not_free(sheet, @path, name)
+  proof less_is_known(sheet, @path, mixture)
+  proof meaning.one_is_worked_out(table, free(sheet, @path), name)
   place = sheet.parts.position(name) else fail Flaw.unknown_name(name)
   part = sheet.parts.value_at(place)
+  proof sheets.parts_have_their_places(sheet, place, mixture)
   causes = mixture & part.depends_on
   slot = if part.keeps_only_the_last { 0 } else { regions.rank(mixture, part.depends_on) }
   if @kept[place].get(slot) is some(kept) and kept.causes == causes { return kept.amount }
@@ -105,12 +224,14 @@ fn Workings.amount_of(edit self, mixture: Mixture, name: Text) -> Int fails Flaw
 
   @path.push(place)
   @is_on_path[place] = true
+  prove free(sheet, @path) == meaning.without(free(sheet, old @path), name)
   found = @first_match(mixture, place)
   @is_on_path[place] = false
   _ = @path.pop()
 
   if found is none and part.is_figure { fail NoAmount.no_matching_row(name) }
   amount = found else 0
+  prove sheet.known_in(causes).get(name) == amount
   @kept[place].grow_to(slot + 1, nothing_kept)
   @kept[place][slot] = Kept { causes, amount }
   amount
@@ -119,6 +240,8 @@ fn Workings.amount_of(edit self, mixture: Mixture, name: Text) -> Int fails Flaw
 // Names the parts on the path from this one on. It starts with the one that the sheet lists first,
 // so that a circle reads the same wherever it was entered.
 fn Workings.circle_from(self, place: Size) -> List<Text> {
+  proved require @path.has(place)
+
   members = @path[(@path.find(place) else never)..]
   first = members.find_min_by(member => member) else never
   (members[first..] + members[..first]).map(member => Text(@sheet.parts.key_at(member)))

@@ -50,7 +50,8 @@ spec fn cover_the_differences(members: [List<Change>], before: Version, after: V
 }
 
 proof fn ends_are_the_versions(before: Version, after: Version, members: [List<Change>]) {
-  require meaning.has_unique_names(before), meaning.has_unique_names(after)
+  require mixing.are_comparable(before, after)
+  require meaning.amount(before) is not none, meaning.amount(after) is not none
   require members.size <= max_causes, cover_the_differences(members, before, after)
 
   last = (1 << members.size) - 1

@@ -84,7 +84,7 @@ pub proof fn value_stays(formula: Formula, facts: Facts, known: Known, more: Kno
     or value_of(formula, facts, known) == value_of(formula, facts, more)
 }
 
-proof fn requirements_stay(requires: [Requirement], facts: Facts, known: Known, more: Known) {
+pub proof fn requirements_stay(requires: [Requirement], facts: Facts, known: Known, more: Known) {
   require every required in requires {
     every name: Text {
       if uses_amount(required.left, name) or uses_amount(required.right, name) {
