@@ -210,6 +210,42 @@ pub spec fn amount(version: Version) -> Int? {
   if has_unique_names(version) { table_of(version).amount() } else { none }
 }
 
+// Trying the row gets as far as a formula that reads `other`.
+spec fn gets_to(row: Row, other: Text, facts: Facts, known: Known) -> Bool {
+  in_amount = all_are_met(row.requires, facts, known) == true and uses_amount(row.amount, other)
+  in_requirement = any at, required in row.requires {
+    all_are_met(row.requires[..at], facts, known) == true
+      and (uses_amount(required.left, other) or uses_amount(required.right, other))
+  }
+
+  all_hold(row.when, facts) == true and (in_requirement or in_amount)
+}
+
+// So does working out the part, since no row above that one matches.
+spec fn Table.gets_to(self, name: Text, other: Text) -> Bool {
+  rows = @rows_of(name)
+  any at, row in rows {
+    verdict(rows[..at], @facts, @known()) is :no_match and gets_to(row, other, @facts, @known())
+  }
+}
+
+// A circle is never given a value, even if some numbers would satisfy all of its rows.
+pub proof fn circles_yield_nothing(table: Table, members: [Text]) {
+  require every name in members {
+    any other in members { table.gets_to(name, other) }
+  }
+
+  claim every name in members { table.known().get(name) is none }
+  claim if any section in table.sections { members.has(section.name) } { table.amount() is none }
+
+  no_member_comes_first(table, members, table.names())
+  prove every section in table.sections {
+    if members.has(section.name) { table.verdict_of(section.name) is :flawed }
+  } by {
+    members_are_flawed(table, members, section.name, table.known())
+  }
+}
+
 // Whether the row names this fact, in a condition, a requirement or its amount.
 pub spec fn reads(row: Row, fact: Text) -> Bool {
   uses_fact(row.amount, fact)

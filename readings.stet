@@ -136,6 +136,7 @@ fn follow(
   proved require readings.size == work.sheet.parts.size
   claim work.is_idle() and identical(work.sheet, (old work).sheet)
   claim left_to_read(readings) <= left_to_read(old readings)
+  claim terminates
 
   sheet = work.sheet
   var reads = Set<Size>()
@@ -150,6 +151,8 @@ fn follow(
 
     prove sheet.has_amount(other, mixture)
     is_news = edit readings[other] is some(reading) and reading.note_read(mixture, settled)
+
+    // allow(deep-input): it goes as deep as the caller's table does, which README.md warns of.
     if is_news { follow(edit work, other, mixture, settled, edit readings) }
   }
 }

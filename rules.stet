@@ -104,6 +104,8 @@ NoAmount is Shown {
 // Returns what the table yields for the facts.
 pub fn Version.amount(self) -> Int fails NoAmount {
   claim meaning.amount(self) == if succeeds { result } else { none }
+  claim never panics except ["deep recursion"]
+  claim terminates
 
   @check_names()
   spec verdicts = meaning.table_of(self).verdicts()

@@ -171,7 +171,7 @@ pub fn explain(before: Version, after: Version, groups: [Group] = []) -> Explana
       and result.shares.count(share => mixing.counts(before, after, share.changes)) <= 20
   }
 
-  // Only a formula that's nested too deeply for the stack can make it panic.
+  // Only a formula or a chain of reads that's too deep for the stack can make it panic.
   claim never panics except ["deep recursion", "deep values"]
   claim terminates
 

@@ -77,6 +77,7 @@ pub fn Workings.first_match(edit self, mixture: Mixture, place: Size) -> Int? fa
   spec rows = (old @sheet).source.table_in(mixture).rows_of((old @sheet).name_at(place))
   require place < @sheet.parts.size
   decreases (free(@sheet, @path).size, 4, 0)
+  claim terminates
   claim identical(@sheet, old @sheet)
   claim if succeeds {
     @path == old @path and meaning.verdict(rows, facts, known) == verdict_for(result)
@@ -98,6 +99,8 @@ pub fn Workings.first_match(edit self, mixture: Mixture, place: Size) -> Int? fa
     proof offers.offers_stop(offered, at + 1, mixture, facts, apart)
     proof offers.offers_stay(offer, facts, apart, known)
     if not offer.region.includes(mixture) { continue }
+
+    // allow(deep-input): it goes as deep as the caller's table does, which README.md warns of.
     if @try_offer(mixture, place, offer) is some(amount) { return amount }
   }
 

@@ -280,3 +280,76 @@ pub proof fn amounts_carry_over(table: Table, other: Table, inside: [Text]) {
     verdict_stays(table.rows_of(name), table.facts, table.known(), other.known())
   }
 }
+
+// Why a circle has no amount.
+
+proof fn reading_nothing_fails(formula: Formula, facts: Facts, known: Known, other: Text) {
+  require known.get(other) is none
+  claim if uses_amount(formula, other) { value_of(formula, facts, known) is none }
+}
+
+proof fn getting_to_nothing_fails(row: Row, other: Text, facts: Facts, known: Known, more: Known) {
+  require known.is_within(more), known.get(other) is none, gets_to(row, other, facts, more)
+  claim row_verdict(row, facts, known) is :flawed
+
+  requirements_stay(row.requires, facts, known, more)
+  reading_nothing_fails(row.amount, facts, known, other)
+  prove every at, required in row.requires {
+    if all_are_met(row.requires[..at], facts, more) == true
+        and (uses_amount(required.left, other) or uses_amount(required.right, other)) {
+      all_are_met(row.requires, facts, known) is none
+    }
+  } by {
+    requirements_stay(row.requires[..at], facts, known, more)
+    requirements_stop(row.requires, at + 1, facts, known)
+    reading_nothing_fails(required.left, facts, known, other)
+    reading_nothing_fails(required.right, facts, known, other)
+  }
+}
+
+proof fn rows_stop(rows: [Row], tried: Int, facts: Facts, known: Known) {
+  require 0 <= tried <= rows.size
+  claim if verdict(rows[..tried], facts, known) is not :no_match {
+    verdict(rows, facts, known) == verdict(rows[..tried], facts, known)
+  }
+}
+
+proof fn members_are_flawed(table: Table, members: [Text], name: Text, known: Known) {
+  require known.is_within(table.known()), every other in members { known.get(other) is none }
+  require any other in members { table.gets_to(name, other) }
+  claim verdict(table.rows_of(name), table.facts, known) is :flawed
+
+  rows = table.rows_of(name)
+  prove every other in members {
+    every at, row in rows {
+      if verdict(rows[..at], table.facts, table.known()) is :no_match
+          and gets_to(row, other, table.facts, table.known()) {
+        verdict(rows, table.facts, known) is :flawed
+      }
+    }
+  } by {
+    verdict_stays(rows[..at], table.facts, known, table.known())
+    getting_to_nothing_fails(row, other, table.facts, known, table.known())
+    rows_stop(rows, at + 1, table.facts, known)
+  }
+}
+
+proof fn no_member_comes_first(table: Table, members: [Text], free: [Text]) {
+  decreases free.size
+  require every name in members {
+    any other in members { table.gets_to(name, other) }
+  }
+
+  require every name in free { table.names().has(name) }
+  claim every name in members { table.known_among(free).get(name) is none }
+
+  prove every name in members { table.known_among(free).get(name) is none } by {
+    one_is_worked_out(table, free, name)
+    if free.has(name) {
+      rest = without(free, name)
+      no_member_comes_first(table, members, rest)
+      more_are_known(table, rest, table.names())
+      members_are_flawed(table, members, name, table.known_among(rest))
+    }
+  }
+}
