@@ -444,3 +444,21 @@ pub proof fn no_route_leaves(before: Version, after: Version, found: Set<Text>) 
     prove every at in 0..route.names.size { found.has(route.names[at]) }
   }
 }
+
+pub proof fn unchanged_rows_stay(
+  before: Version,
+  after: Version,
+  happened: [Change],
+  section: Text,
+) {
+  rows = rows_of(after, section)
+
+  require old_rows(before, after, section) == rows, rows.all_distinct(row => row.name)
+
+  claim mixed_rows(before, after, happened, section) == rows
+
+  order = lineup_of(before, after, section, happened.has(:order(section)))
+  lineups_keep_each_order(names(rows), names(rows))
+  rows_come_from(before, after, happened, section, order, rows)
+  rows_by_their_names(rows, rows.size)
+}

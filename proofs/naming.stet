@@ -1,0 +1,363 @@
+// Why a named piece is worked out, compared and mixed just as the piece was.
+
+part of naming
+
+// Working out.
+
+spec fn Naming.is_known(self, facts: Facts, known: Known) -> Bool {
+  known.get(@figure) == meaning.value_of(@piece, facts, known)
+}
+
+proof fn formulas_keep_their_value(naming: Naming, formula: Formula, facts: Facts, known: Known) {
+  require naming.is_known(facts, known)
+  claim meaning.value_of(naming.in_formula(formula), facts, known)
+    == meaning.value_of(formula, facts, known)
+}
+
+proof fn requirements_are_still_met(
+  naming: Naming,
+  requires: [Requirement],
+  facts: Facts,
+  known: Known,
+) {
+  require naming.is_known(facts, known)
+
+  named = requires.map(required => naming.in_requirement(required))
+  claim meaning.all_are_met(named, facts, known) == meaning.all_are_met(requires, facts, known)
+
+  if requires.last() is some(last) {
+    earlier = requires[..requires.size - 1]
+    requirements_are_still_met(naming, earlier, facts, known)
+    formulas_keep_their_value(naming, last.left, facts, known)
+    formulas_keep_their_value(naming, last.right, facts, known)
+    prove named[..requires.size - 1] == earlier.map(required => naming.in_requirement(required))
+  }
+}
+
+proof fn rows_keep_their_verdict(naming: Naming, rows: [Row], facts: Facts, known: Known) {
+  require naming.is_known(facts, known)
+  claim meaning.verdict(naming.in_rows(rows), facts, known) == meaning.verdict(rows, facts, known)
+
+  if rows.last() is some(last) {
+    rows_keep_their_verdict(naming, rows[..rows.size - 1], facts, known)
+    requirements_are_still_met(naming, last.requires, facts, known)
+    formulas_keep_their_value(naming, last.amount, facts, known)
+    prove naming.in_rows(rows)[..rows.size - 1] == naming.in_rows(rows[..rows.size - 1])
+  }
+}
+
+spec fn Naming.turns_table(self, table: Table, named: Table) -> Bool {
+  not meaning.uses_amount(@piece, @figure)
+    and not table.names().has(@figure)
+    and identical(named.facts, table.facts)
+    and named.sections.map(part => part.name) == table.sections.map(part => part.name)
+    and (every name: Text {
+      named.names().has(name) == (name == @figure or table.names().has(name))
+    })
+    and named.rows_of(@figure) == [@only_row()]
+    and every name in table.names() {
+      named.is_figure(name) == table.is_figure(name)
+        and named.rows_of(name) == @in_rows(table.rows_of(name))
+        and @is_unread_in(table.rows_of(name))
+    }
+}
+
+proof fn the_figure_yields_the_piece(naming: Naming, table: Table, named: Table, known: Known) {
+  require naming.turns_table(table, named)
+  claim named.yield_given(naming.figure, known)
+    == meaning.value_of(naming.piece, table.facts, known)
+
+  rows = named.rows_of(naming.figure)
+  prove meaning.verdict(rows[..0], table.facts, known) is :no_match
+  prove meaning.verdict(rows, table.facts, known)
+    == meaning.row_verdict(naming.only_row(), table.facts, known)
+}
+
+proof fn no_amount_is_lost(naming: Naming, table: Table, named: Table) {
+  require naming.turns_table(table, named)
+  claim naming.is_known(table.facts, named.known())
+  claim every name in table.names() { table.known().agrees_on(named.known(), name) }
+
+  meaning.parts_yield_what_their_rows_say(named, naming.figure)
+  the_figure_yields_the_piece(naming, table, named, named.known())
+  prove every name in table.names() {
+    table.yield_given(name, named.known()) == named.known().get(name)
+  } by {
+    meaning.parts_yield_what_their_rows_say(named, name)
+    rows_keep_their_verdict(naming, table.rows_of(name), table.facts, named.known())
+  }
+
+  meaning.nothing_else_is_known(table, table.names(), named.known(), table.names())
+}
+
+// What the table yields, and the piece under its new name.
+spec fn Naming.added_to(self, table: Table) -> Known {
+  claim result.get(@figure) == meaning.value_of(@piece, table.facts, table.known())
+  claim every name: Text {
+    name == @figure or result.get(name) == table.known().get(name)
+  }
+
+  amount = meaning.value_of(@piece, table.facts, table.known())
+  Known { yields: [Yield { name: @figure, amount }] + table.known().yields }
+}
+
+proof fn no_amount_is_gained(naming: Naming, table: Table, named: Table) {
+  require naming.turns_table(table, named)
+  claim every name in table.names() { named.known().agrees_on(table.known(), name) }
+
+  known = naming.added_to(table)
+  meaning.value_stays(naming.piece, table.facts, known, table.known())
+  meaning.value_stays(naming.piece, table.facts, table.known(), known)
+  the_figure_yields_the_piece(naming, table, named, known)
+  prove every name in table.names() { named.yield_given(name, known) == known.get(name) } by {
+    meaning.parts_yield_what_their_rows_say(table, name)
+    rows_keep_their_verdict(naming, table.rows_of(name), table.facts, known)
+    meaning.verdict_stays(table.rows_of(name), table.facts, known, table.known())
+    meaning.verdict_stays(table.rows_of(name), table.facts, table.known(), known)
+  }
+
+  meaning.nothing_else_is_known(named, named.names(), known, named.names())
+}
+
+proof fn tables_keep_their_amount(naming: Naming, table: Table, named: Table) {
+  require naming.turns_table(table, named)
+  claim named.amount() == table.amount()
+
+  no_amount_is_lost(naming, table, named)
+  no_amount_is_gained(naming, table, named)
+  prove every name: Text {
+    name == naming.figure or named.known().get(name) == table.known().get(name)
+  }
+
+  prove every name in table.names() { named.verdict_of(name) == table.verdict_of(name) } by {
+    rows_keep_their_verdict(naming, table.rows_of(name), table.facts, named.known())
+    meaning.verdict_stays(table.rows_of(name), table.facts, named.known(), table.known())
+    meaning.verdict_stays(table.rows_of(name), table.facts, table.known(), named.known())
+  }
+
+  sections = table.sections.map(part => part.name)
+  prove every name in sections { table.names().has(name) }
+  prove table.verdicts() == sections.map(name => table.verdict_of(name))
+  prove named.verdicts() == sections.map(name => named.verdict_of(name))
+  prove named.verdicts() == table.verdicts()
+}
+
+// Comparing. Naming can be undone, so it makes no two rows alike that weren't.
+
+spec fn Naming.undone(self, formula: Formula) -> Formula {
+  match formula {
+    :fixed(_) | :fact(_) => formula
+    :amount_of(name) => if name == @figure { @piece } else { formula }
+    :plus(a, b) => :plus(@undone(a), @undone(b))
+    :minus(a, b) => :minus(@undone(a), @undone(b))
+    :times(a, b) => :times(@undone(a), @undone(b))
+    :divided(a, b, rounding) => :divided(@undone(a), @undone(b), rounding)
+    :lesser(a, b) => :lesser(@undone(a), @undone(b))
+    :greater(a, b) => :greater(@undone(a), @undone(b))
+  }
+}
+
+proof fn naming_is_undone(naming: Naming, formula: Formula) {
+  require not meaning.uses_amount(formula, naming.figure)
+  claim naming.undone(naming.in_formula(formula)) == formula
+}
+
+proof fn rows_stay_apart(naming: Naming, a: Row, b: Row) {
+  require not meaning.needs(a, naming.figure), not meaning.needs(b, naming.figure)
+  claim mixing.are_alike(naming.in_row(a), naming.in_row(b)) == mixing.are_alike(a, b)
+  claim (naming.in_row(a) == naming.in_row(b)) == (a == b)
+
+  naming_is_undone(naming, a.amount)
+  naming_is_undone(naming, b.amount)
+  if naming.in_row(a).requires == naming.in_row(b).requires {
+    prove a.requires.size == b.requires.size
+    prove every at, required in a.requires { required == b.requires[at] } by {
+      prove naming.in_requirement(required) == naming.in_requirement(b.requires[at])
+      naming_is_undone(naming, required.left)
+      naming_is_undone(naming, required.right)
+      naming_is_undone(naming, b.requires[at].left)
+      naming_is_undone(naming, b.requires[at].right)
+    }
+
+    prove a.requires == b.requires
+  }
+}
+
+proof fn rows_keep_their_names(naming: Naming, rows: [Row]) {
+  claim mixing.names(naming.in_rows(rows)) == mixing.names(rows)
+  claim every name: Text {
+    found = mixing.named(naming.in_rows(rows), name)
+    if mixing.named(rows, name) is some(row) { found == naming.in_row(row) } else { found is none }
+  }
+}
+
+proof fn the_same_are_unmatched(naming: Naming, own: [Row], other: [Row], like: Row) {
+  require naming.is_unread_in(own), not meaning.needs(like, naming.figure)
+  claim mixing.unmatched(naming.in_rows(own), naming.in_rows(other), naming.in_row(like))
+    == mixing.unmatched(own, other, like)
+
+  rows_keep_their_names(naming, other)
+  if own.last() is some(last) {
+    earlier = own[..own.size - 1]
+    the_same_are_unmatched(naming, earlier, other, like)
+    rows_stay_apart(naming, last, like)
+    prove own == earlier + [last]
+    prove naming.in_rows(own) == naming.in_rows(earlier) + [naming.in_row(last)]
+  }
+}
+
+proof fn renames_stay(naming: Naming, was: [Row], now: [Row]) {
+  require naming.is_unread_in(was), naming.is_unread_in(now)
+  claim every name: Text {
+    mixing.other_name(naming.in_rows(was), naming.in_rows(now), name)
+      == mixing.other_name(was, now, name)
+  } by {
+    rows_keep_their_names(naming, was)
+    if mixing.named(was, name) is some(row) {
+      the_same_are_unmatched(naming, was, now, row)
+      the_same_are_unmatched(naming, now, was, row)
+    }
+  }
+}
+
+proof fn old_rows_are_named(naming: Naming, was: [Row], now: [Row]) {
+  require naming.is_unread_in(was), naming.is_unread_in(now)
+  claim mixing.with_new_names(naming.in_rows(was), naming.in_rows(now))
+    == naming.in_rows(mixing.with_new_names(was, now))
+  claim naming.is_unread_in(mixing.with_new_names(was, now))
+
+  renames_stay(naming, was, now)
+  prove every at, row in mixing.with_new_names(was, now) { mixing.are_alike(row, was[at]) }
+}
+
+proof fn the_figure_is_not_renamed(naming: Naming) {
+  rows = [naming.only_row()]
+  claim every name: Text { mixing.other_name(rows, rows, name) is none } by {
+    mixing.renames_pair_off(rows, rows, name)
+  }
+}
+
+proof fn differences_stay(
+  naming: Naming,
+  before: Version,
+  after: Version,
+  named_before: Version,
+  named_after: Version,
+  change: Change,
+) {
+  require naming.turns(before, named_before), naming.turns(after, named_after)
+  claim mixing.differs(named_before, named_after, change) == mixing.differs(before, after, change)
+
+  if change is :row(section, _) | :rename(section, _, _) | :order(section) {
+    was = mixing.rows_of(before, section)
+    now = mixing.rows_of(after, section)
+    if section == naming.figure {
+      mixing.tables_have_their_parts(before)
+      mixing.tables_have_their_parts(after)
+      the_figure_is_not_renamed(naming)
+      prove was == [] and now == []
+      prove mixing.old_rows(named_before, named_after, section) == [naming.only_row()]
+      prove not mixing.differs(before, after, change)
+    } else {
+      renames_stay(naming, was, now)
+      old_rows_are_named(naming, was, now)
+      rows_keep_their_names(naming, mixing.with_new_names(was, now))
+      rows_keep_their_names(naming, now)
+      if change is :row(_, name)
+          and mixing.named(mixing.with_new_names(was, now), name) is some(a)
+          and mixing.named(now, name) is some(b) {
+        rows_stay_apart(naming, a, b)
+      }
+    }
+  }
+}
+
+// Mixing.
+
+proof fn mixed_rows_are_named(
+  naming: Naming,
+  before: Version,
+  after: Version,
+  named_before: Version,
+  named_after: Version,
+  happened: [Change],
+  section: Text,
+  order: [Text],
+) {
+  was = mixing.old_rows(before, after, section)
+  now = mixing.rows_of(after, section)
+
+  require mixing.old_rows(named_before, named_after, section) == naming.in_rows(was)
+  require mixing.rows_of(named_after, section) == naming.in_rows(now)
+  require mixing.keeps_its_rows(named_before, named_after, section)
+    == mixing.keeps_its_rows(before, after, section)
+  require naming.is_unread_in(was), naming.is_unread_in(now)
+
+  rows = mixing.rows_after(before, after, happened, section, order)
+  claim mixing.rows_after(named_before, named_after, happened, section, order)
+    == naming.in_rows(rows)
+  claim naming.is_unread_in(rows)
+
+  if order.last() is some(last) {
+    earlier = order[..order.size - 1]
+    mixed_rows_are_named(
+      naming, before, after, named_before, named_after, happened, section, earlier,
+    )
+    rows_keep_their_names(naming, was)
+    rows_keep_their_names(naming, now)
+    prove mixing.rows_of(named_before, section).size == mixing.rows_of(before, section).size
+  }
+}
+
+proof fn mixtures_are_named(
+  naming: Naming,
+  before: Version,
+  after: Version,
+  named_before: Version,
+  named_after: Version,
+  happened: [Change],
+) {
+  require naming.turns(before, named_before), naming.turns(after, named_after)
+
+  table = mixing.table_after(before, after, happened)
+  named = mixing.table_after(named_before, named_after, happened)
+  claim naming.turns_table(table, named)
+
+  prove every name: Text {
+    mixing.figure_names(named_before, named_after).has(name)
+      == (name == naming.figure or mixing.figure_names(before, after).has(name))
+  }
+
+  prove mixing.section_names(named_before, named_after) == mixing.section_names(before, after)
+  prove not table.names().has(naming.figure)
+  facts_stay(before, after, named_before, named_after, happened)
+  the_figure_is_not_renamed(naming)
+  mixing.unchanged_rows_stay(named_before, named_after, happened, naming.figure)
+  prove every name in table.names() {
+    named.rows_of(name) == naming.in_rows(table.rows_of(name))
+      and naming.is_unread_in(table.rows_of(name))
+  } by {
+    is_reordered = happened.has(:order(name))
+    order = mixing.lineup_of(before, after, name, is_reordered)
+    prove name != naming.figure and mixing.part_names(named_before, named_after).has(name)
+    old_rows_are_named(naming, mixing.rows_of(before, name), mixing.rows_of(after, name))
+    rows_keep_their_names(naming, mixing.old_rows(before, after, name))
+    rows_keep_their_names(naming, mixing.rows_of(after, name))
+    prove mixing.lineup_of(named_before, named_after, name, is_reordered) == order
+    mixed_rows_are_named(naming, before, after, named_before, named_after, happened, name, order)
+  }
+}
+
+proof fn facts_stay(
+  before: Version,
+  after: Version,
+  named_before: Version,
+  named_after: Version,
+  happened: [Change],
+) {
+  require identical(named_before.facts, before.facts), identical(named_after.facts, after.facts)
+  claim identical(
+    mixing.facts_after(named_before, named_after, happened),
+    mixing.facts_after(before, after, happened),
+  )
+}
