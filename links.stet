@@ -19,14 +19,15 @@ pub fn spread(own: [Mixture], links: [List<Size>]) -> List<Mixture> {
   var causes = copy own, pending = List.filled_by(own.size, place => Size(place))
   while pending.pop() is some(source) {
     decreases pending.size + lacking(causes)
-    invariant has_grown(causes, own) and every place in pending { place < own.size }
+
+    // A place goes back on the list whenever it gains a cause, so none is left to pass on at the
+    // end.
     invariant every place in 0..own.size {
       pending.has(place) or is_passed_on(causes, links, place)
     }
 
     spec left = pending.size + lacking(causes)
     for done, target in links[source] {
-      invariant has_grown(causes, own) and every place in pending { place < own.size }
       invariant pending.size + lacking(causes) <= left
       invariant every place in 0..own.size {
         place == source or pending.has(place) or is_passed_on(causes, links, place)
@@ -63,16 +64,6 @@ pub spec fn is_passed_on(causes: [Mixture], links: [List<Size>], source: Int) ->
   0 <= source < min(causes.size, links.size) and every target in links[source] {
     target < causes.size and causes[source] & causes[target] == causes[source]
   }
-}
-
-spec fn has_grown(causes: [Mixture], own: [Mixture]) -> Bool {
-  causes.size == own.size
-    and (every place, first in own { first & causes[place] == first })
-    and every count in 0..=shapley.max_causes {
-      if every first in own { first < 1 << count } {
-        every found in causes { found < 1 << count }
-      }
-    }
 }
 
 spec fn lacking(causes: [Mixture]) -> Int { causes.sum(found => (1 << shapley.max_causes) - found) }

@@ -401,7 +401,6 @@ pub proof fn parts_are_independent(
   }
 
   mixtures_read_no_others(before, after, one, inside)
-  mixtures_read_no_others(before, after, other, inside)
   meaning.amounts_carry_over(first, second, inside)
   meaning.amounts_carry_over(second, first, inside)
 }

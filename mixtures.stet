@@ -156,7 +156,6 @@ fn pick_rows(edit work: Workings, place: Size, rows: Set<Text>, edit picks: [Pic
   }
 
   for at, offer in section.offers {
-    invariant work.is_idle() and identical(work.sheet, sheet)
     invariant every m, pick in picks {
       if whole.has(m) {
         agrees(pick, verdict_among(sheet, section.offers[..at], m), rows)
@@ -171,8 +170,6 @@ fn pick_rows(edit work: Workings, place: Size, rows: Set<Text>, edit picks: [Pic
 
   prove every m: Mixture {
     verdict_among(sheet, section.offers, m) == sheet.verdict_in(m, place)
-  } by {
-    sheets.parts_have_their_places(sheet, place, m)
   }
 }
 
@@ -231,10 +228,6 @@ fn add_amounts(picks: [Pick?], depends_on: Mixture, edit totals: [i128]) {
   }
 
   for mixture in 0..totals.size {
-    invariant every m, total in totals {
-      total == (old totals)[m] + if m < mixture { picks[m & depends_on]?.amount else 0 } else { 0 }
-    }
-
     if picks[mixture & depends_on] is some(pick) { totals[mixture] += pick.amount }
   }
 }

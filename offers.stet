@@ -152,6 +152,7 @@ fn offer_row(comparison: Comparison, row: Row, region: Region, edit offers: List
         == (region.has(m) and meaning.all_hold(row.when[..at], comparison.facts_in(m)) == true)
     }
 
+    // The mixtures that a flaw has taken out of `matching` have an offer that fails them.
     invariant has_flaws(old offers, offers, comparison, row.when[..at], region)
 
     proof one_more_condition(comparison, row.when, at)
@@ -159,10 +160,6 @@ fn offer_row(comparison: Comparison, row: Row, region: Region, edit offers: List
     (unchanged, changed) = matching.split(fact.cause)
     with_old = where_holds(row, condition, fact.before, unchanged, edit offers)
     with_new = where_holds(row, condition, fact.after, changed, edit offers)
-    prove every m: Mixture {
-      (regions.is_in(with_old, m) or regions.is_in(with_new, m))
-        == (region.has(m) and meaning.all_hold(row.when[..at + 1], comparison.facts_in(m)) == true)
-    }
 
     prove has_flaws(old offers, offers, comparison, row.when[..at + 1], region)
     matching = match (with_old, with_new) {

@@ -19,10 +19,10 @@ type Reading {
   causes: Mixture,
   is_read: List<Bool>,  // By the rank of a mixture of those.
 
-  // The row that it uses, by the rank of a mixture of its own causes. It's empty if it has just
-  // one.
-  row_names: Set<Text>,
+  // The place in `row_names` of the row that it uses, by the rank of a mixture of its own causes.
+  // That's left empty for a figure with only one row to use.
   rows: List<Int?>,
+  row_names: Set<Text>,
 }
   claim @is_read.size == 1 << @causes.count_ones()
   claim every row in @rows { switches.is_place(row, @row_names) }
@@ -54,28 +54,18 @@ pub fn find_switches(
   is_watched = links.spread(switching, readers).map(leads_to_one => leads_to_one != 0)
   var readings = unread(sheet, readers, is_watched)
   for place in 0..sheet.parts.size {
-    invariant work.is_idle() and identical(work.sheet, sheet) and readings.size == sheet.parts.size
-
     section = sheet.parts.value_at(place)
     if section.is_figure or not is_watched[place] { continue }
     for mixture in Region.over(section.depends_on).mixtures() {
-      invariant work.is_idle()
-        and identical(work.sheet, sheet)
-        and readings.size == sheet.parts.size
-
       follow(edit work, place, mixture, section.depends_on, edit readings)
     }
   }
 
   for place in 0..sheet.parts.size {
-    invariant found.size == count
-
     reading = readings[place] else continue
     if reading.rows.is_empty() { continue }
     figure = sheet.parts.value_at(place)
     for cause in 0..count {
-      invariant found.size == count
-
       found[cause].append(reading.switches(sheet.parts.key_at(place), figure.depends_on, cause))
     }
   }
@@ -204,7 +194,6 @@ fn meets_all(edit work: Workings, row: Row, mixture: Mixture, edit reads: Set<Si
 
   for at, requirement in row.requires {
     invariant work.is_idle() and identical(work.sheet, (old work).sheet)
-    invariant work.sheet.have_amounts(reads, mixture)
     invariant meaning.all_are_met(row.requires[..at], facts, known) == true
 
     proof meaning.requirements_stop(row.requires, at + 1, facts, known)
@@ -234,10 +223,6 @@ fn Reading.note_read(edit self, mixture: Mixture, settled: Mixture) -> Bool {
   open = rank(@causes & ~settled, @causes)
   var is_news = false
   for others in Region.over(open).mixtures() {
-    invariant @is_read.size == (old @is_read).size and _rest.region == Region.over(open)
-    invariant @is_read.count_of(false) + (if is_news { 1 } else { 0 })
-      <= (old @is_read).count_of(false)
-
     if not @is_read[first | others] {
       @is_read[first | others] = true
       is_news = true

@@ -126,8 +126,6 @@ pub fn Version.amount(self) -> Int fails NoAmount {
 fn Version.check_names(self) fails NoAmount {
   claim succeeds == meaning.has_unique_names(self)
 
-  prove meaning.parts_of(self).map(part => part.name)
-    == @figures.map(part => part.name) + @sections.map(part => part.name)
   if first_repeat(names_of(@sections)) is some(name) { fail NoAmount.duplicate_section(name) }
 
   if not @figures.is_empty()

@@ -82,7 +82,6 @@ pub fn Sheet.of_version(version: Version) -> Sheet {
   var parts = Map<Str, Part>()
   for at in 0..version.figures.size + version.sections.size {
     invariant names_of(parts) == names[..at]
-    invariant every name, part in parts { part.is_of(:version(version), name) }
 
     is_figure = at < version.figures.size
     section = if is_figure {
@@ -108,8 +107,6 @@ pub fn readers(pairs: Pairs) -> List<List<Size>> {
 
   var found = List.filled(pairs.size, List<Size>())
   for place in 0..pairs.size {
-    invariant are_readers(found, pairs, place)
-
     amounts = pairs.value_at(place).inputs.amounts
     for name in amounts {
       invariant are_readers(found, pairs, place)

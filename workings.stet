@@ -128,7 +128,6 @@ pub fn Workings.try_offer(edit self, mixture: Mixture, place: Size, offer: Offer
   {
     if not @sheet.passes(mixture, offer) { return none }
     for at, requirement in offer.row.requires {
-      invariant identical(@sheet, old @sheet) and @path == old @path
       invariant meaning.all_are_met(requires[..at], facts, known) == true
 
       proof meaning.requirements_stay(requires[..at], facts, apart, known)
@@ -158,7 +157,6 @@ pub fn Workings.meets(edit self, mixture: Mixture, requirement: Requirement) -> 
   claim if fails { meaning.is_met(requirement, facts, apart) is none }
   claim if fails and (old self).is_idle() { meaning.is_met(requirement, facts, known) is none }
 
-  proof less_is_known(@sheet, @path, mixture)
   left = @value_of(mixture, requirement.left)
   requirement.relation.holds(left, @value_of(mixture, requirement.right))
 }
@@ -227,14 +225,12 @@ fn Workings.amount_of(edit self, mixture: Mixture, name: Text) -> Int fails Flaw
 
   @path.push(place)
   @is_on_path[place] = true
-  prove free(sheet, @path) == meaning.without(free(sheet, old @path), name)
   found = @first_match(mixture, place)
   @is_on_path[place] = false
   _ = @path.pop()
 
   if found is none and part.is_figure { fail NoAmount.no_matching_row(name) }
   amount = found else 0
-  prove sheet.known_in(causes).get(name) == amount
   @kept[place].grow_to(slot + 1, nothing_kept)
   @kept[place][slot] = Kept { causes, amount }
   amount

@@ -34,12 +34,9 @@ proof fn one_kind(
   }
 
   mixing.names_are_distinct(before)
-  mixing.names_are_distinct(after)
   mixing.tables_have_their_parts(before)
   mixing.tables_have_their_parts(after)
   mixing.part_names_are_distinct(before, after)
-  prove every section in was { meaning.parts_of(before).has(section) }
-  prove every section in now { meaning.parts_of(after).has(section) }
 }
 
 // What a pair holds, in the words that the claims use.
@@ -69,7 +66,6 @@ pub proof fn pairs_say_it_all(pairs: Pairs, before: Version, after: Version, nam
     prove pair.before.size == keys_of(pair.before).size
       and pair.after.size == keys_of(pair.after).size
     prove pair.before.size == mixing.rows_of(before, name).size
-    prove pair.after.size == mixing.rows_of(after, name).size
   }
 }
 
@@ -78,9 +74,6 @@ pub proof fn all_are_possible(before: Version, after: Version, section: Text, ro
   claim every change: Change {
     if mixing.bears_on(before, after, section, change) { rows.could_have(section, change) }
   }
-
-  prove every row in mixing.old_rows(before, after, section) { rows.before.has(row.name) }
-  prove every row in mixing.rows_of(after, section) { rows.after.has(row.name) }
 }
 
 proof fn pairs_have_the_differences(
@@ -97,13 +90,9 @@ proof fn pairs_have_the_differences(
   } by {
     was = mixing.rows_of(before, section)
     now = mixing.rows_of(after, section)
-    mixing.rows_have_unique_names(before, section)
-    mixing.rows_have_unique_names(after, section)
     if change is :rename(_, from, to) {
       mixing.renames_read_both_ways(was, now)
       keys_are_listed_once(pair.before)
-      prove (mixing.other_name(was, now, from) == to) == (mixing.other_name(now, was, to) == from)
-      prove mixing.other_name(was, now, from) != to or pair.before.has(to)
     }
   }
 }

@@ -134,7 +134,6 @@ pub proof fn idle_in_mixtures(w: Weighing, position: Int, other: Int) {
 
   claim shapley.never_matters(w.amounts, position)
 
-  prove w.counted.find(cause) == position
   prove every m in 0..w.amounts.size {
     shapley.contains(m, position) or w.amounts.get(shapley.flip(m, position)) == w.amounts[m]
   } by {
@@ -247,9 +246,6 @@ proof fn effect_is_settled(listing: Listing, cause: Int, done: [Int], steps: Int
       }
     } by {
       effect_is_settled(listing, cause, done + [next], steps - 1)
-      prove (done + [next]).find(cause) == done.find(cause)
-      if done.find(cause) is some(place) { prove (done + [next])[..place] == done[..place] }
-      prove listing.effect_in(done + [next], cause) == listing.effect_in(done, cause)
     }
 
     by_next_cause(count, done, steps)

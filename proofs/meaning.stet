@@ -32,7 +32,6 @@ pub proof fn only_read_facts_matter(rows: [Row], one: Facts, other: Facts, known
   if rows.last() is some(last) {
     only_read_facts_matter(rows[..rows.size - 1], one, other, known)
     prove every condition in last.when { reads(last, condition.fact) }
-    prove all_hold(last.when, one) == all_hold(last.when, other)
 
     requirements_agree(last.requires, one, other, known)
     formulas_agree(last.amount, one, other, known)
@@ -165,7 +164,6 @@ proof fn none_needs_what_is_unknown(table: Table, free: [Text], unknown: Text) {
     table.known_among(free).agrees_on(table.known_among(others), name)
   } by {
     one_is_worked_out(table, free, name)
-    one_is_worked_out(table, others, name)
     if others.has(name) {
       rest = without(free, name)
       fewer = without(others, name)
@@ -293,7 +291,6 @@ proof fn getting_to_nothing_fails(row: Row, other: Text, facts: Facts, known: Kn
   claim row_verdict(row, facts, known) is :flawed
 
   requirements_stay(row.requires, facts, known, more)
-  reading_nothing_fails(row.amount, facts, known, other)
   prove every at, required in row.requires {
     if all_are_met(row.requires[..at], facts, more) == true
         and (uses_amount(required.left, other) or uses_amount(required.right, other)) {
@@ -344,7 +341,6 @@ proof fn no_member_comes_first(table: Table, members: [Text], free: [Text]) {
   claim every name in members { table.known_among(free).get(name) is none }
 
   prove every name in members { table.known_among(free).get(name) is none } by {
-    one_is_worked_out(table, free, name)
     if free.has(name) {
       rest = without(free, name)
       no_member_comes_first(table, members, rest)

@@ -42,23 +42,12 @@ proof fn section_is_old(before: Version, after: Version, happened: [Change], sec
   if figure_names(before, after).has(section) and rows_of(before, section).size == 0 { return }
   rows = old_rows(before, after, section)
   order = lineup_of(before, after, section, false)
-  rows_have_unique_names(before, section)
-  rows_have_unique_names(after, section)
   new_names_are_distinct(rows_of(before, section), rows_of(after, section))
   names_do_not_matter(rows, rows_of(before, section), SpecMap.of(before.facts))
   lineups_keep_each_order(names(rows), names(rows_of(after, section)))
 
-  prove every name in order {
-    row_after(before, after, happened, section, name) == named(rows, name)
-  }
-
   rows_come_from(before, after, happened, section, order, rows)
   rows_by_their_names(rows, rows.size)
-  prove differs(before, after, :order(section)) or order == lineup_of(before, after, section, true)
-  prove mixed_rows(before, after, happened, section) == rows
-  prove every name: Text {
-    differs(before, after, :fact(name)) == (before.facts.get(name) != after.facts.get(name))
-  }
 
   facts_agree(rows, facts_after(before, after, happened), SpecMap.of(before.facts))
 }
@@ -71,8 +60,6 @@ proof fn section_is_new(before: Version, after: Version, happened: [Change], sec
   rows = rows_of(after, section)
   if figure_names(before, after).has(section) and rows.size == 0 { return }
   order = lineup_of(before, after, section, true)
-  rows_have_unique_names(before, section)
-  rows_have_unique_names(after, section)
   new_names_are_distinct(rows_of(before, section), rows)
   lineups_keep_each_order(names(old_rows(before, after, section)), names(rows))
 
@@ -83,8 +70,6 @@ proof fn section_is_new(before: Version, after: Version, happened: [Change], sec
   rows_come_from(before, after, happened, section, order, rows)
   rows_by_their_names(rows, rows.size)
   kept_rows_have_one_order(before, after, section)
-  prove differs(before, after, :order(section)) or order == lineup_of(before, after, section, false)
-  prove mixed_rows(before, after, happened, section) == rows
   prove every name: Text {
     if names_fact(before, after, section, name) { not cannot_matter(before, after, :fact(name)) }
   }
@@ -178,15 +163,11 @@ proof fn sections_add_up(before: Version, after: Version, happened: [Change], ve
   if meaning.amount(version) is none { return }
   (all, own) = (section_names(before, after), own_sections(version))
   (plain, mixed) = (meaning.table_of(version), table_after(before, after, happened))
-  tables_have_their_parts(version)
   prove plain.verdicts() == own.map(section => plain.verdict_of(section))
   sections_carry_over(before, after, happened, version)
 
   part_names_are_distinct(before, after)
-  prove every name in own { plain.verdict_of(name) is not :flawed }
-  prove own.map(name => plain.verdict_of(name)) == own.map(name => mixed.verdict_of(name))
   totals_agree(all, own, section => mixed.verdict_of(section))
-  sections_are_totaled(before, after, happened)
 }
 
 proof fn sections_carry_over(
@@ -247,9 +228,6 @@ pub proof fn names_are_distinct(version: Version) {
   claim own_figures(version).all_distinct(name => name),
     own_sections(version).all_distinct(name => name)
   claim every name in own_figures(version) { not own_sections(version).has(name) }
-
-  prove own_figures(version) + own_sections(version)
-    == meaning.parts_of(version).map(part => part.name)
 }
 
 pub proof fn part_names_are_distinct(before: Version, after: Version) {
@@ -260,7 +238,6 @@ pub proof fn part_names_are_distinct(before: Version, after: Version) {
   claim own_sections(before).all_distinct(name => name),
     own_sections(after).all_distinct(name => name)
 
-  names_are_distinct(before)
   names_are_distinct(after)
 }
 
@@ -373,11 +350,7 @@ proof fn rows_are_independent(
   rows = mixed_rows(before, after, one, section)
   kept_rows_have_one_order(before, after, section)
   same_rows(before, after, section, one, other, order)
-  prove rows == mixed_rows(before, after, other, section)
   mixed_rows_name_no_more(before, after, one, section)
-  prove every name: Text {
-    if names_fact(before, after, section, name) { one.has(:fact(name)) == other.has(:fact(name)) }
-  }
 
   facts_agree(rows, facts_after(before, after, one), facts_after(before, after, other))
 }

@@ -58,7 +58,6 @@ proof fn figures_come_first(comparison: Comparison, sheet: Sheet, place: Int) {
 
   sheets.parts_have_their_places(sheet, place, 0)
   mixing.part_names_are_distinct(comparison.before, comparison.after)
-  prove sheets.names_of(sheet.parts) == figures + sections
 }
 
 proof fn one_more_section(comparison: Comparison, sections: [Text], at: Int, m: Int, total: Int) {
@@ -94,8 +93,6 @@ proof fn one_flaw_is_enough(comparison: Comparison, m: Int, at: Int) {
   require 0 <= at < sections.size, comparison.verdict_in(m, sections[at]) is :flawed
 
   claim mixing.amount_after(comparison.before, comparison.after, comparison.changes_in(m)) is none
-
-  mixing.sections_are_totaled(comparison.before, comparison.after, comparison.changes_in(m))
 }
 
 proof fn totals_are_bounded(comparison: Comparison, sections: [Text], m: Int, total: Int) {

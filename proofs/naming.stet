@@ -29,8 +29,6 @@ proof fn requirements_are_still_met(
     earlier = requires[..requires.size - 1]
     requirements_are_still_met(naming, earlier, facts, known)
     formulas_keep_their_value(naming, last.left, facts, known)
-    formulas_keep_their_value(naming, last.right, facts, known)
-    prove named[..requires.size - 1] == earlier.map(required => naming.in_requirement(required))
   }
 }
 
@@ -42,7 +40,6 @@ proof fn rows_keep_their_verdict(naming: Naming, rows: [Row], facts: Facts, know
     rows_keep_their_verdict(naming, rows[..rows.size - 1], facts, known)
     requirements_are_still_met(naming, last.requires, facts, known)
     formulas_keep_their_value(naming, last.amount, facts, known)
-    prove naming.in_rows(rows)[..rows.size - 1] == naming.in_rows(rows[..rows.size - 1])
   }
 }
 
@@ -62,24 +59,12 @@ spec fn Naming.turns_table(self, table: Table, named: Table) -> Bool {
     }
 }
 
-proof fn the_figure_yields_the_piece(naming: Naming, table: Table, named: Table, known: Known) {
-  require naming.turns_table(table, named)
-  claim named.yield_given(naming.figure, known)
-    == meaning.value_of(naming.piece, table.facts, known)
-
-  rows = named.rows_of(naming.figure)
-  prove meaning.verdict(rows[..0], table.facts, known) is :no_match
-  prove meaning.verdict(rows, table.facts, known)
-    == meaning.row_verdict(naming.only_row(), table.facts, known)
-}
-
 proof fn no_amount_is_lost(naming: Naming, table: Table, named: Table) {
   require naming.turns_table(table, named)
   claim naming.is_known(table.facts, named.known())
   claim every name in table.names() { table.known().agrees_on(named.known(), name) }
 
   meaning.parts_yield_what_their_rows_say(named, naming.figure)
-  the_figure_yields_the_piece(naming, table, named, named.known())
   prove every name in table.names() {
     table.yield_given(name, named.known()) == named.known().get(name)
   } by {
@@ -108,7 +93,6 @@ proof fn no_amount_is_gained(naming: Naming, table: Table, named: Table) {
   known = naming.added_to(table)
   meaning.value_stays(naming.piece, table.facts, known, table.known())
   meaning.value_stays(naming.piece, table.facts, table.known(), known)
-  the_figure_yields_the_piece(naming, table, named, known)
   prove every name in table.names() { named.yield_given(name, known) == known.get(name) } by {
     meaning.parts_yield_what_their_rows_say(table, name)
     rows_keep_their_verdict(naming, table.rows_of(name), table.facts, known)
@@ -125,9 +109,6 @@ proof fn tables_keep_their_amount(naming: Naming, table: Table, named: Table) {
 
   no_amount_is_lost(naming, table, named)
   no_amount_is_gained(naming, table, named)
-  prove every name: Text {
-    name == naming.figure or named.known().get(name) == table.known().get(name)
-  }
 
   prove every name in table.names() { named.verdict_of(name) == table.verdict_of(name) } by {
     rows_keep_their_verdict(naming, table.rows_of(name), table.facts, named.known())
@@ -137,8 +118,6 @@ proof fn tables_keep_their_amount(naming: Naming, table: Table, named: Table) {
 
   sections = table.sections.map(part => part.name)
   prove every name in sections { table.names().has(name) }
-  prove table.verdicts() == sections.map(name => table.verdict_of(name))
-  prove named.verdicts() == sections.map(name => named.verdict_of(name))
   prove named.verdicts() == table.verdicts()
 }
 
@@ -168,19 +147,6 @@ proof fn rows_stay_apart(naming: Naming, a: Row, b: Row) {
   claim (naming.in_row(a) == naming.in_row(b)) == (a == b)
 
   naming_is_undone(naming, a.amount)
-  naming_is_undone(naming, b.amount)
-  if naming.in_row(a).requires == naming.in_row(b).requires {
-    prove a.requires.size == b.requires.size
-    prove every at, required in a.requires { required == b.requires[at] } by {
-      prove naming.in_requirement(required) == naming.in_requirement(b.requires[at])
-      naming_is_undone(naming, required.left)
-      naming_is_undone(naming, required.right)
-      naming_is_undone(naming, b.requires[at].left)
-      naming_is_undone(naming, b.requires[at].right)
-    }
-
-    prove a.requires == b.requires
-  }
 }
 
 proof fn rows_keep_their_names(naming: Naming, rows: [Row]) {
@@ -212,7 +178,6 @@ proof fn renames_stay(naming: Naming, was: [Row], now: [Row]) {
     mixing.other_name(naming.in_rows(was), naming.in_rows(now), name)
       == mixing.other_name(was, now, name)
   } by {
-    rows_keep_their_names(naming, was)
     if mixing.named(was, name) is some(row) {
       the_same_are_unmatched(naming, was, now, row)
       the_same_are_unmatched(naming, now, was, row)
@@ -227,14 +192,11 @@ proof fn old_rows_are_named(naming: Naming, was: [Row], now: [Row]) {
   claim naming.is_unread_in(mixing.with_new_names(was, now))
 
   renames_stay(naming, was, now)
-  prove every at, row in mixing.with_new_names(was, now) { mixing.are_alike(row, was[at]) }
 }
 
 proof fn the_figure_is_not_renamed(naming: Naming) {
   rows = [naming.only_row()]
-  claim every name: Text { mixing.other_name(rows, rows, name) is none } by {
-    mixing.renames_pair_off(rows, rows, name)
-  }
+  claim every name: Text { mixing.other_name(rows, rows, name) is none }
 }
 
 proof fn differences_stay(
@@ -255,9 +217,6 @@ proof fn differences_stay(
       mixing.tables_have_their_parts(before)
       mixing.tables_have_their_parts(after)
       the_figure_is_not_renamed(naming)
-      prove was == [] and now == []
-      prove mixing.old_rows(named_before, named_after, section) == [naming.only_row()]
-      prove not mixing.differs(before, after, change)
     } else {
       renames_stay(naming, was, now)
       old_rows_are_named(naming, was, now)
@@ -305,7 +264,6 @@ proof fn mixed_rows_are_named(
     )
     rows_keep_their_names(naming, was)
     rows_keep_their_names(naming, now)
-    prove mixing.rows_of(named_before, section).size == mixing.rows_of(before, section).size
   }
 }
 

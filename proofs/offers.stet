@@ -30,10 +30,7 @@ proof fn one_after_the_other(first: [Offer], second: [Offer]) {
     }
   }
 
-  if second.last() is some(last) {
-    one_after_the_other(first, second[..second.size - 1])
-    prove (first + second)[..first.size + second.size - 1] == first + second[..second.size - 1]
-  }
+  if second.last() is some(last) { one_after_the_other(first, second[..second.size - 1]) }
 }
 
 spec fn row_in(comparison: Comparison, m: Int, section: Text, name: Text) -> Row? {
@@ -96,8 +93,6 @@ proof fn one_more_row(
   require 0 <= at < order.size, are_offers_of(offers, comparison, section, order[..at], region)
   require adds_the_row(offers, later, comparison, section, order[at], region)
   claim are_offers_of(later, comparison, section, order[..at + 1], region)
-
-  prove order[..at + 1][..at] == order[..at]
 }
 
 // The later offers also fail the mixtures in which these conditions can't be evaluated.
@@ -134,7 +129,5 @@ proof fn one_more_condition(comparison: Comparison, when: [Condition], at: Int) 
   claim every m: Mixture {
     so_far = meaning.all_hold(when[..at + 1], comparison.facts_in(m))
     so_far == true or meaning.all_hold(when, comparison.facts_in(m)) == so_far
-  } by {
-    meaning.conditions_stop(when, at + 1, comparison.facts_in(m))
   }
 }

@@ -46,7 +46,6 @@ pub proof fn renames_pair_off(own: [Row], other: [Row], from: Text) {
   }
 
   if other_name(own, other, from) is some(to) and named(own, from) is some(a) {
-    unmatched_are_listed_once(own, other, a)
     unmatched_are_listed_once(other, own, a)
   }
 }
@@ -152,8 +151,6 @@ proof fn renaming_swaps_two_names(was: [Row], now: [Row], renamed: [Row], row: R
     }
   }
 
-  new_names_are_distinct(was, now)
-  rows_are_found_by_name(with_new_names(was, now))
   if was.find(row) is some(at) { prove with_new_names(was, now)[at] == row }
 }
 
@@ -170,7 +167,6 @@ proof fn the_rename_is_found(was: [Row], now: [Row], row: Row, name: Text) {
   added = unmatched(renamed, was, row)
   prove removed.has(row.name) and added.has(name)
   prove every other in removed { other == row.name }
-  prove every other in renamed { other.name == name or not are_alike(other, row) }
   prove every other in added { other == name }
 }
 
@@ -193,7 +189,6 @@ proof fn unlike_names_are_ignored(own: [Row], one: [Row], other: [Row], like: Ro
 
   if own.last() is some(last) {
     unlike_names_are_ignored(own[..own.size - 1], one, other, like)
-    prove own == own[..own.size - 1] + [last]
   }
 }
 
@@ -338,6 +333,5 @@ proof fn swapping_keeps_the_verdict(
   names_of_swapped_rows(rows_of(after, section), a, b)
   swapping_lineups(was, now, is_reordered, a, b)
   swapping_rows_after(before, after, renamed, happened, section, a, b, order)
-  prove identical(facts_after(before, renamed, happened), facts_after(before, after, happened))
   names_do_not_matter(rows, swapped_rows(rows, a, b), facts_after(before, after, happened))
 }

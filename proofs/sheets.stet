@@ -27,10 +27,7 @@ proof fn versions_offer_their_rows(version: Version, at: Int, part: Part) {
 
   section = meaning.parts_of(version)[at]
   table = meaning.table_of(version)
-  mixing.names_are_distinct(version)
-  mixing.tables_have_their_parts(version)
   prove table.rows_of(section.name) == section.rows
-  prove table.is_figure(section.name) == part.is_figure
   prove every m: Mixture {
     every known: Known {
       offers.verdict(part.offers, m, table.facts, known)
@@ -110,7 +107,6 @@ proof fn reading_brings_no_others(
     }
   }
 
-  prove mixing.read_no_others(before, after, inside)
   name = pairs.key_at(place)
   prove every m: Mixture {
     comparison.table_in(m & causes).known().get(name) == comparison.table_in(m).known().get(name)

@@ -21,7 +21,6 @@ proof fn paths_are_not_free(sheet: Sheet, path: [Size], name: Text) {
   claim free(sheet, path).has(name)
     == (sheet.parts.position(name) is some(place) and not path.has(place))
 
-  sheets.names_have_one_place(sheet, name)
   if path.size > 0 { paths_are_not_free(sheet, path[..path.size - 1], name) }
 }
 
