@@ -193,7 +193,7 @@ fn group_of_each(groups: [Group]) -> Map<Change, Text> fails GroupError {
     every change: Change { result.get(change) == owner(change, groups) }
   }
 
-  if rules.first_repeat(groups.map(group => group.name)) is some(name) {
+  if rules.first_repeat(groups.map(group => group.name[..])) is some(name) {
     fail GroupError.duplicate_name(name)
   }
 

@@ -140,22 +140,24 @@ fn Version.check_names(self) fails NoAmount {
 fn Section.check_names(self) fails NoAmount {
   claim succeeds == @rows.all_distinct(row => row.name)
 
-  if first_repeat(@rows.map(row => row.name)) is some(name) {
+  if first_repeat(@rows.map(row => row.name[..])) is some(name) {
     fail NoAmount.duplicate_row(@name, name)
   }
 }
 
-internal fn names_of(sections: [Section]) -> List<Text> { sections.map(section => section.name) }
+internal fn names_of(sections: [Section]) -> List<Str> { sections.map(section => section.name[..]) }
 
-internal fn first_repeat(names: [Text]) -> Text? {
+internal fn first_repeat(names: [Str]) -> Text? {
   claim (result is none) == names.all_distinct(name => name)
 
-  var seen = Set<Text>()
+  if names.size < 2 { return none }
+  var seen = Set<Str>()
+  seen.reserve(names.size)
   for at, name in names {
     invariant every other: Text { seen.has(other) == names[..at].has(other) }
 
     if seen.has(name) { return name }
-    seen.add(name)
+    seen.put(name)
   }
 
   none

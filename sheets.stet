@@ -80,6 +80,7 @@ pub fn Sheet.of_version(version: Version) -> Sheet {
   proof mixing.names_are_distinct(version)
   proof mixing.tables_have_their_parts(version)
   var parts = Map<Str, Part>()
+  parts.reserve(version.figures.size + version.sections.size)
   for at in 0..version.figures.size + version.sections.size {
     invariant names_of(parts) == names[..at]
 
