@@ -31,19 +31,63 @@ fn main() {
 fact 'km': 1353/2, or about 677
 row 'rate' of 'fare': 1173/2, or about 586
 ```
-[demo/main.stet](demo/main.stet) is a fuller example, with conditions, a group and a printed report.
+[demo/main.stet](demo/main.stet) is a fuller example, with conditions, figures, a group and a printed
+report.
 
 ## What you supply
 A `Version` is the facts and the table as they stood at one time. `version.amount()` evaluates one.
 - **Facts** are named numbers, texts and flags. Numbers are Ints, so count money in cents.
 - **The table** is a list of sections, whose amounts add up. A section yields the amount of its first
   row that matches, or 0 if none does.
-- **A row** matches if all of its conditions hold. Each checks one fact, by `equals`, `one_of`,
-  `none_of`, `below`, `at_most`, `at_least`, `above`, `given` or `missing`.
-- **A row's amount** is a formula of `fixed`, `fact`, `plus`, `minus`, `times`, `divided` (with a
-  rounding mode), `lesser` and `greater`.
+- **Figures** are prices, limits and worked-out quantities. A `Figure` has a name and rows, as a
+  section does, but isn't added to the amount.
+- **A row** matches if all of its conditions hold, and then all of its requirements. A `Condition` in
+  `when` checks one fact, by `equals`, `one_of`, `none_of`, `below`, `at_most`, `at_least`, `above`,
+  `given` or `missing`. A `Requirement` in `requires` compares two formulas, by `below`, `at_most`,
+  `equal`, `at_least` or `above`.
+- **A row's amount** is a formula of `fixed`, `fact`, `amount_of`, `plus`, `minus`, `times`, `divided`
+  (with a rounding mode), `lesser` and `greater`.
 
-The two versions are compared by name. A `Change` is one of these:
+### Figures, and sections that read each other
+`:amount_of(name)` reads what a section or a figure yields, wherever that's listed. So each price or
+subtotal is stated once, and its share goes there.
+
+```stet
+import acme/why_changed { Figure, Formula, Row, Section, Version }
+
+fn always(amount: Formula) -> List<Row> { [Row { name: "all", amount }] }
+
+fn bill(price: Int) -> Version {
+  vat = Formula.divided(:times(:amount_of("energy"), :fixed(20)), :fixed(100), :half_up)
+  Version {
+    facts: Map.of_pairs([("kwh", :number(100))]),
+    figures: [Figure { name: "price", rows: always(:fixed(price)) }],
+    sections: [
+      Section { name: "vat", rows: always(vat) },
+      Section { name: "energy", rows: always(:times(:fact("kwh"), :amount_of("price"))) },
+    ],
+  }
+}
+
+fn main() {
+  for share in why_changed.explain(bill(20), bill(30)).shares {
+    Console.print("{share.cause}: {share.exact}")
+  }
+}
+```
+```text
+row 'all' of 'price': 1200
+```
+- Sections and figures share one set of names, apart from the facts' names.
+- A figure is only worked out when something reads it, so you can pass your whole rate card. One that's
+  read needs a matching row, since a price of 0 would be a guess.
+- In a mixture of the versions, whatever is read comes from that mixture's facts and rows. A section
+  that only one version has yields 0 while it has no rows.
+- A figure that has rows in only one version keeps them in every mixture. They get zero, and the share
+  goes to the row that starts or stops reading it.
+
+### What counts as a change
+The two versions are compared by name. A `Change` is one of these, and its `section` may be a figure:
 
 | Change | What happened |
 |-|-|
@@ -53,9 +97,9 @@ The two versions are compared by name. A `Change` is one of these:
 | `:order(section)` | The rows that a section kept, renamed ones included, were reordered. |
 
 Within a section, a row that only the old version has and one that only the new version has are one
-row, renamed, if they have the same formula and the same conditions in the same order. Where several
-are alike, the first old one is paired with the first new one, and so on, and the rest are removed
-or added. The order of the facts and sections isn't a change.
+row, renamed, if they have the same formula, and the same conditions and requirements in the same
+order. Where several are alike, the first old one is paired with the first new one, and so on, and the
+rest are removed or added. The order of the facts, figures and sections isn't a change.
 
 A row that's renamed and also edited, or that moves to another section, is a removal and an addition.
 So are the rows of a renamed section. Those can get shares even if the amount stays the same, so put
@@ -72,7 +116,7 @@ A group takes a rename by listing it, or the row under either name, or both name
 | `shares`, `share_of(cause)` | A `Share` for each cause, with the `changes` that it covers. |
 | `share.exact` | The share, as a `Fraction` with a `numerator` and a `denominator`. |
 | `share.rounded` | The share in whole units. These add up too, so equal shares can end up one apart. |
-| `share.switches` | Each way that the cause moves a `section` `from` one row `to` another, and `how_often`, as a fraction of the orders. |
+| `share.switches` | Each way that the cause moves a `section` `from` one row `to` another, and `how_often`, as a fraction of the orders. A figure only switches in those where it's read both just before and just after the cause. |
 | `together()` | Each set of `causes` that has `dependents`, which move the amount (by `effect`) after all the rest of the set, and not after only part of it. |
 
 ## What's refused
@@ -81,22 +125,32 @@ A group takes a rename by listing it, or the row under either name, or both name
 | Refusal | What to do |
 |-|-|
 | `:too_many_causes` | More than 20 causes count, and it lists those. Group some. |
-| `:old_version`, `:new_version` | Mend that version. It repeats a name, or a row that's reached needs a fact that's missing or of another kind, divides by zero or overflows. |
-| `:mixture` | Both versions work, but not a mixture of them, as when a new row reads a fact that only the new version has. Group the two changes, supply the old value, or put a `given` condition first. |
+| `:old_version`, `:new_version` | Mend that version. It repeats a name, or no row matches in a figure that's read, or some sections or figures need each other in a circle. Or a row that's reached needs a fact that's missing or of another kind, reads an unknown name, divides by zero or overflows. |
+| `:changed_kind` | This name is a section in one version and a figure in the other. Rename one. |
+| `:mixture` | Both versions work, but not a mixture of them, as when a new row reads a fact that only the new version has, or an old row and a new one read each other. Group the two changes, supply the old value, or put a `given` condition first. |
 | `:bad_groups` | Two groups share a name or a change, or take the same rename. |
 
-A rename and a fact that no row names in either version can't matter, so they don't count toward the
-20, and nor does a group that has no other change. They're still listed, with zero, and there may be
-any number of them.
+These changes *can't matter*, so they don't count toward the 20, and nor does a group that has no
+other change. They're still listed, with zero, and there may be any number of them.
+- A rename.
+- A row of a figure that has rows in only one version.
+- A change to a figure that no section leads to, following the rows of both versions together.
+- A fact that no row names in either version, or that only such figures name.
 
 Each cause that counts doubles the work. With twenty causes, 1,000 rows took one or two seconds and
 50 MB, and 20,000 took half a minute. A section that depends on all twenty costs a third of a second,
 and another two seconds for each hundred facts that its formula adds up. Twenty causes among 100,000
 changed facts and 100,000 renames took under a second.
 
+What's read is kept, so reading it again is one lookup. With twenty causes, 950 sections that read one
+price took two seconds, and a rate card of 100,000 changed prices under one. A section or a figure
+that's read, and that depends on all twenty, keeps 16 MB, unless it's a figure that just one other
+figure reads. A chain of 100 such sections took 20 seconds and 1.8 GB, and one of 1,000 figures took
+45 seconds and 60 MB. A sum of 200 figures that each switch rows took 35 seconds.
+
 ## What's proved
-These are proved of `explain`, for any facts, tables and groups. They cover every cause that's listed,
-whether or not it counts toward the limit.
+These are proved of `explain`, for any facts, tables, figures and groups. They cover every cause that's
+listed, whether or not it counts toward the limit.
 - The old and new amounts are what the two tables yield.
 - Every difference between the versions is listed exactly once, under its group or else by itself,
   and nothing else is listed. That includes which rows are renames, and which group takes each.
@@ -105,44 +159,57 @@ whether or not it counts toward the limit.
 - The exact shares add up to the new amount minus the old one. So do the rounded shares, and each is
   less than one unit from its exact share.
 - A cause that never moves the amount gets zero, both exact and rounded.
-- A rename, a fact that no row names in either version, or a group of only those gets zero and has no
-  switches.
+- A change that can't matter, or a group of only those, gets zero and has no switches.
 - Giving an unedited row an unused name in the new version changes the amount in no mixture, so long
   as no other row of its section is just like it. That the other shares then stay the same is only
   tested.
+- Replacing a part of a formula everywhere by a new figure, whose one row always matches and is the
+  same in both versions, changes neither what differs nor the amount of any version or mixture. That
+  the explanation then stays the same, shares included, is only tested.
+- Sections and figures that each get as far as reading one of the others yield nothing, and a table
+  with such a section has no amount.
 - No mixture tries an added or removed row before a row that's above it in its own version.
 - Two causes that are interchangeable in every mixture get the same exact share.
 - Nothing is guessed. There's an explanation only if the table yields an amount in every mixture.
 - Nothing is refused needlessly. The version or mixture that a refusal names really has no amount,
-  or the groups really clash, or more than 20 causes really count, and it lists just those.
-- It always ends, and it doesn't panic unless it runs out of memory or stack.
+  or the name is really of both kinds, or the groups really clash, or more than 20 causes really
+  count, and it lists just those.
+- It always ends, and it doesn't panic unless it runs out of memory or stack. The same goes for
+  `version.amount()`.
 
 ### Where the proofs stop
 - A *mixture* is the facts and the table once only some of the causes have happened. The rules above
   count every mixture, even one that no real history would pass through. NOTES.md has the cases where
   that gives a share to a change that looks harmless.
-- What a table yields is defined in [meaning.stet](meaning.stet), a difference, a rename and a
-  mixture in [mixing.stet](mixing.stet), what a group takes in [causes.stet](causes.stet), and the
-  orders in [effects.stet](effects.stet). The code is proved to match those definitions. That they
-  say what's written above and in NOTES.md is only tested.
+- What a table yields is defined in [meaning.stet](meaning.stet), a difference, a rename, a
+  mixture and what can't matter in [mixing.stet](mixing.stet), what a group takes in
+  [causes.stet](causes.stet), and the orders in [effects.stet](effects.stet). The code is proved to
+  match those definitions. That they say what's written above and in NOTES.md is only tested.
 - Both the code and the definition of `divided` leave its rounding to std's `mul_div`, so the rounding
   modes are only tested here.
 - A formula takes stack for each level that it's nested, and has no limit on those. A test nests one
   100,000 deep in a native program's `main`. As JavaScript, 3,000 levels worked and 10,000 panicked,
   and a browser may hold fewer.
+- So does a chain of figures or sections that each read the next. A test has 30,000, and 100,000 were
+  too many. As JavaScript, 1,500 worked and 2,000 panicked.
 
-`stet add` reports three unproved guards. Two are on that stack depth. The other is on adding up the
-sections, which the claims show can't overflow. No rule relies on a check at run time.
+`stet add` reports nine unproved guards and a loop that may not end. The claims rule out all of those
+but running out of stack. No rule relies on a check at run time.
 
 ## What's only tested
 - Which shares are rounded up, and the order that shares and their changes are listed in.
-- The switches of the causes that count, and which causes matter only together.
+- The switches of the causes that count, including where a figure is read, and which causes matter
+  only together.
+- That reading something many times doesn't multiply the work.
 - That renaming an unedited row, in either version, leaves the other causes' shares as they were.
-- The row and the flaw that a refusal gives as its reason, its wording, and which refusal comes first.
+- The row, flaw, figure or circle that a refusal gives as its reason, its wording, and which refusal
+  comes first.
 - That a fraction is in its lowest terms, and `difference` and `share_of`.
 
-Generated versions, with every kind of fact, check and formula, and with rows that are renamed or
-alike, are compared with a slow model that builds each mixture. It walks through every order of up to
-five causes, and checks the shares of up to ten. A script checks each share of twenty causes, in two
-tables where no two shares are equal, and among 200,000 changes that can't matter.
-Examples cover the refusals' wording, repeated names, bad groups and the ends of Int's range.
+Generated versions, with every kind of fact, check and formula, with rows that are renamed or alike,
+and with figures and sections that read each other, are compared with a slow model that builds each
+mixture. It walks through every order of up to five causes, and checks the shares of up to ten, or
+eight where amounts are read. One script checks each share of twenty causes, in two tables where no
+two shares are equal, and among 200,000 changes that can't matter. Another runs figures that are many,
+deep or read from everywhere. Examples cover the refusals' wording, repeated names, bad groups and the
+ends of Int's range.
