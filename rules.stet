@@ -116,7 +116,9 @@ pub fn Version.amount(self) -> Int fails NoAmount {
     invariant work.is_idle() and identical(work.sheet, sheet)
 
     prove verdicts[at] == sheet.verdict_in(0, @figures.size + at)
-    total += work.first_match(0, @figures.size + at) else 0
+    proof sheets.parts_have_their_places(sheet, @figures.size + at, 0)
+    prove not sheet.parts.value_at(@figures.size + at).is_figure
+    total += work.amount_of(0, @figures.size + at)
   }
 
   Int.of(total) else fail NoAmount.total_overflow

@@ -72,6 +72,10 @@ pub fn Sheet.of_version(version: Version) -> Sheet {
   proved require meaning.has_unique_names(version)
   claim identical(result.source, :version(version))
   claim result.parts.size == version.figures.size + version.sections.size
+  claim every at in version.figures.size..result.parts.size {
+    not result.parts.value_at(at).is_figure
+  }
+
   claim every at, verdict in meaning.table_of(version).verdicts() {
     result.verdict_in(0, version.figures.size + at) == verdict
   }
@@ -83,6 +87,7 @@ pub fn Sheet.of_version(version: Version) -> Sheet {
   parts.reserve(version.figures.size + version.sections.size)
   for at in 0..version.figures.size + version.sections.size {
     invariant names_of(parts) == names[..at]
+    invariant every done in version.figures.size..parts.size { not parts.value_at(done).is_figure }
 
     is_figure = at < version.figures.size
     section = if is_figure {

@@ -5,7 +5,6 @@
 
 part proofs/workings
 
-import hint
 import ./meaning { Known, Verdict }
 import ./offers { Offer }
 import ./regions
@@ -70,7 +69,7 @@ pub fn Workings.new(sheet: Sheet) -> Workings {
 }
 
 // Returns what the first matching row of the part at this place yields, or none if no row matches.
-pub fn Workings.first_match(edit self, mixture: Mixture, place: Size) -> Int? fails NoAmount {
+fn Workings.first_match(edit self, mixture: Mixture, place: Size) -> Int? fails NoAmount {
   spec facts = (old @sheet).facts_in(mixture)
   spec known = (old @sheet).known_in(mixture)
   spec apart = known_off(old @sheet, old @path, mixture)
@@ -84,7 +83,6 @@ pub fn Workings.first_match(edit self, mixture: Mixture, place: Size) -> Int? fa
   }
 
   claim if fails { meaning.verdict(rows, facts, apart) is :flawed }
-  claim if fails and (old self).is_idle() { meaning.verdict(rows, facts, known) is :flawed }
 
   sheet = @sheet
   offered = sheet.parts.value_at(place).offers
@@ -179,7 +177,11 @@ fn Workings.value_of(edit self, mixture: Mixture, formula: Formula) -> Int fails
   amount: Int? = match formula {
     :fixed(number) => number
     :fact(name) => rules.number_of(name, @sheet.fact_in(mixture, name))
-    :amount_of(name) => @amount_of(mixture, name)
+    :amount_of(name) => {
+      proof sheets.names_have_one_place(@sheet, name)
+      proof paths_are_not_free(@sheet, @path, name)
+      @amount_of(mixture, @sheet.parts.position(name) else fail Flaw.unknown_name(name))
+    }
     :plus(a, b) => @value_of(mixture, a).checked_add(@value_of(mixture, b))
     :minus(a, b) => @value_of(mixture, a).checked_sub(@value_of(mixture, b))
     :times(a, b) => @value_of(mixture, a).checked_mul(@value_of(mixture, b))
@@ -196,8 +198,10 @@ fn Workings.value_of(edit self, mixture: Mixture, formula: Formula) -> Int fails
   amount else fail Flaw.overflow
 }
 
-// Reads the section or figure with this name.
-fn Workings.amount_of(edit self, mixture: Mixture, name: Text) -> Int fails Flaw | NoAmount {
+// Returns what the section or figure at this place yields.
+pub fn Workings.amount_of(edit self, mixture: Mixture, place: Size) -> Int fails NoAmount {
+  spec name = (old @sheet).name_at(place)
+  require place < @sheet.parts.size
   decreases (free(@sheet, @path).size, 0, 0)
   claim identical(@sheet, old @sheet)
   claim if succeeds {
@@ -205,17 +209,13 @@ fn Workings.amount_of(edit self, mixture: Mixture, name: Text) -> Int fails Flaw
   }
 
   claim if fails { known_off(old @sheet, old @path, mixture).get(name) is none }
-
-  hint.no_inline()  // Or else each level of a formula would take the stack that this needs.
+  claim if fails and (old self).is_idle() { @sheet.known_in(mixture).get(name) is none }
 
   sheet = @sheet
-  spec table = sheet.source.table_in(mixture)
-  spec apart = known_off(sheet, @path, mixture)
   proof sheets.names_have_one_place(sheet, name)
   proof paths_are_not_free(sheet, @path, name)
   proof less_is_known(sheet, @path, mixture)
-  proof meaning.one_is_worked_out(table, free(sheet, @path), name)
-  place = sheet.parts.position(name) else fail Flaw.unknown_name(name)
+  proof meaning.one_is_worked_out(sheet.source.table_in(mixture), free(sheet, @path), name)
   part = sheet.parts.value_at(place)
   proof sheets.parts_have_their_places(sheet, place, mixture)
   causes = mixture & part.depends_on
@@ -229,7 +229,7 @@ fn Workings.amount_of(edit self, mixture: Mixture, name: Text) -> Int fails Flaw
   @is_on_path[place] = false
   _ = @path.pop()
 
-  if found is none and part.is_figure { fail NoAmount.no_matching_row(name) }
+  if found is none and part.is_figure { fail NoAmount.no_matching_row(sheet.parts.key_at(place)) }
   amount = found else 0
   @kept[place].grow_to(slot + 1, nothing_kept)
   @kept[place][slot] = Kept { causes, amount }
