@@ -193,7 +193,6 @@ fn meets_all(edit work: Workings, row: Row, mixture: Mixture, edit reads: Set<Si
   claim if succeeds { work.is_idle() and work.sheet.have_amounts(reads, mixture) }
 
   for at, requirement in row.requires {
-    invariant work.is_idle() and identical(work.sheet, (old work).sheet)
     invariant meaning.all_are_met(row.requires[..at], facts, known) == true
 
     proof meaning.requirements_stop(row.requires, at + 1, facts, known)

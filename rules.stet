@@ -117,7 +117,6 @@ pub fn Version.amount(self) -> Int fails NoAmount {
 
     prove verdicts[at] == sheet.verdict_in(0, @figures.size + at)
     proof sheets.parts_have_their_places(sheet, @figures.size + at, 0)
-    prove not sheet.parts.value_at(@figures.size + at).is_figure
     total += work.amount_of(0, @figures.size + at)
   }
 

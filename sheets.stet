@@ -81,13 +81,11 @@ pub fn Sheet.of_version(version: Version) -> Sheet {
   }
 
   spec names = mixing.own_figures(version) + mixing.own_sections(version)
-  proof mixing.names_are_distinct(version)
   proof mixing.tables_have_their_parts(version)
   var parts = Map<Str, Part>()
   parts.reserve(version.figures.size + version.sections.size)
   for at in 0..version.figures.size + version.sections.size {
     invariant names_of(parts) == names[..at]
-    invariant every done in version.figures.size..parts.size { not parts.value_at(done).is_figure }
 
     is_figure = at < version.figures.size
     section = if is_figure {
@@ -115,7 +113,6 @@ pub fn readers(pairs: Pairs) -> List<List<Size>> {
   for place in 0..pairs.size {
     amounts = pairs.value_at(place).inputs.amounts
     for name in amounts {
-      invariant are_readers(found, pairs, place)
       invariant every other in 0..pairs.size {
         if amounts.has(pairs.key_at(other)) and not _rest.has(pairs.key_at(other)) {
           found[other].has(place)

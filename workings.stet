@@ -179,7 +179,6 @@ fn Workings.value_of(edit self, mixture: Mixture, formula: Formula) -> Int fails
     :fact(name) => rules.number_of(name, @sheet.fact_in(mixture, name))
     :amount_of(name) => {
       proof sheets.names_have_one_place(@sheet, name)
-      proof paths_are_not_free(@sheet, @path, name)
       @amount_of(mixture, @sheet.parts.position(name) else fail Flaw.unknown_name(name))
     }
     :plus(a, b) => @value_of(mixture, a).checked_add(@value_of(mixture, b))
@@ -212,7 +211,6 @@ pub fn Workings.amount_of(edit self, mixture: Mixture, place: Size) -> Int fails
   claim if fails and (old self).is_idle() { @sheet.known_in(mixture).get(name) is none }
 
   sheet = @sheet
-  proof sheets.names_have_one_place(sheet, name)
   proof paths_are_not_free(sheet, @path, name)
   proof less_is_known(sheet, @path, mixture)
   proof meaning.one_is_worked_out(sheet.source.table_in(mixture), free(sheet, @path), name)

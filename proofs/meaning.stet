@@ -186,7 +186,6 @@ pub proof fn parts_yield_what_their_rows_say(table: Table, name: Text) {
     == if table.names().has(name) { table.yield_given(name, table.known()) } else { none }
 
   others = table.known_among(without(table.names(), name))
-  one_is_worked_out(table, table.names(), name)
   more_are_known(table, without(table.names(), name), table.names())
   verdict_stays(table.rows_of(name), table.facts, others, table.known())
   if table.names().has(name) and table.known().get(name) is none {

@@ -297,14 +297,6 @@ proof fn mixed_rows_name_no_more(
 
   order = lineup_of(before, after, section, happened.has(:order(section)))
   same_rows(before, after, section, happened, happened, order)
-  prove every at, row in old_rows(before, after, section) {
-    every name: Text {
-      (not meaning.reads(row, name) or names_fact(before, after, section, name))
-        and (not meaning.needs(row, name) or names_amount(before, after, section, name))
-    }
-  } by {
-    prove are_alike(row, rows_of(before, section)[at])
-  }
 }
 
 proof fn mixtures_read_no_others(

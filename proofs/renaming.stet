@@ -150,8 +150,6 @@ proof fn renaming_swaps_two_names(was: [Row], now: [Row], renamed: [Row], row: R
       other_renames_are_untouched(was, now, row, name, other)
     }
   }
-
-  if was.find(row) is some(at) { prove with_new_names(was, now)[at] == row }
 }
 
 proof fn the_rename_is_found(was: [Row], now: [Row], row: Row, name: Text) {
