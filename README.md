@@ -190,8 +190,8 @@ listed, whether or not it counts toward the limit.
 - A formula takes stack for each level that it's nested, and has no limit on those. A test nests one
   100,000 deep in a native program's `main`. As JavaScript, 3,000 levels worked and 10,000 panicked,
   and a browser may hold fewer.
-- So does a chain of figures or sections that each read the next. A test has 30,000, and 100,000 were
-  too many. As JavaScript, 1,500 worked and 2,000 panicked.
+- So does a chain of figures or sections that each read the next. A test has 30,000, and 200,000 were
+  too many. As JavaScript, 750 worked and 1,000 panicked.
 
 `stet add` reports nine unproved guards and a loop that may not end. The claims rule out all of those
 but running out of stack. No rule relies on a check at run time.
