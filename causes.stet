@@ -3,7 +3,7 @@
 import ./changes { Change, Pairs }
 import ./leads
 import ./mixing
-import ./rules { Version }
+import ./rules { Inputs, Version }
 
 // Changes that are taken to happen together, and get one share. It may list changes that didn't
 // happen, so the same groups can be used for many comparisons. It takes a rename by listing that,
@@ -116,16 +116,17 @@ pub fn counted(
   before: Version,
   after: Version,
   pairs: Pairs,
+  led_to: Inputs,
+  kept: Set<Text>,
 ) -> List<Size> {
   proved require changes.are_paired(pairs, before, after)
   claim result.all_distinct(at => at) and every at in result { at < gathered.size }
   claim every at, entry in gathered { result.has(at) == mixing.counts(before, after, entry.value) }
 
-  led_to = leads.from_sections(before, after, pairs)
-  proof leads.it_tells_what_can_matter(before, after, pairs, led_to)
+  proof leads.it_tells_what_can_matter(before, after, pairs, led_to, kept)
   var places = List<Size>()
   for at, entry in gathered {
-    if entry.value.any(change => leads.can_matter(change, pairs, led_to)) { places.push(at) }
+    if entry.value.any(change => leads.can_matter(change, pairs, led_to, kept)) { places.push(at) }
   }
 
   places

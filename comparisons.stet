@@ -6,7 +6,7 @@ import ./mixing
 import ./rules { Row, Value, Version }
 import ./shapley { Mixture, Position, has_happened }
 
-// A fact's value in each version, and the cause that takes it from one to the other.
+// A fact's value before and after its cause has happened. One that's kept has the same in both.
 pub data Fact { before: Value?, after: Value?, cause: Position? }
 
 const unknown_fact = Fact { before: none, after: none, cause: none }
@@ -55,7 +55,12 @@ pub spec fn Comparison.facts_in(self, mixture: Int) -> Facts {
   mixing.facts_after(@before, @after, @changes_in(mixture))
 }
 
-pub fn Comparison.new(before: Version, after: Version, causes: [List<Change>]) -> Comparison {
+pub fn Comparison.new(
+  before: Version,
+  after: Version,
+  kept: Set<Text>,
+  causes: [List<Change>],
+) -> Comparison {
   require causes.size <= shapley.max_causes
   proved require mixing.are_comparable(before, after)
   proved require share_no_change(causes)
@@ -81,7 +86,12 @@ pub fn Comparison.new(before: Version, after: Version, causes: [List<Change>]) -
 
   facts = Map.of(before.facts.keys() + after.facts.keys(), name => {
     cause = positions.get(Change.fact(name))
-    (name, Fact { before: before.facts.get(name), after: after.facts.get(name), cause })
+    (was, now) = (before.facts.get(name), after.facts.get(name))
+    if kept.has(name) {
+      return (name, Fact { before: was else now, after: now else was, cause })
+    }
+
+    (name, Fact { before: was, after: now, cause })
   })
 
   Comparison { before, after, causes, positions, facts }

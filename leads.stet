@@ -70,10 +70,10 @@ pub fn from_sections(before: Version, after: Version, pairs: Pairs) -> Inputs {
   found
 }
 
-// `led_to` is what `from_sections` returns.
-pub fn can_matter(change: Change, pairs: Pairs, led_to: Inputs) -> Bool {
+// `led_to` is what `from_sections` returns, and `kept` has the facts that keep their value.
+pub fn can_matter(change: Change, pairs: Pairs, led_to: Inputs, kept: Set<Text>) -> Bool {
   match change {
-    :fact(name) => led_to.facts.has(name)
+    :fact(name) => led_to.facts.has(name) and not kept.has(name)
     :rename(_, _, _) => false
     :row(owner, _) | :order(owner) => {
       pairs.get(owner) is some(pair) and led_to.amounts.has(owner) and not pair.keeps_its_rows()
@@ -86,10 +86,11 @@ pub proof fn it_tells_what_can_matter(
   after: Version,
   pairs: Pairs,
   led_to: Inputs,
+  kept: Set<Text>,
 ) {
   require changes.are_paired(pairs, before, after), are_led_to(led_to, before, after)
   claim every change: Change {
-    can_matter(change, pairs, led_to) != mixing.cannot_matter(before, after, change)
+    can_matter(change, pairs, led_to, kept) != mixing.cannot_matter(before, after, change)
   } by {
     if change is :row(owner, _) | :order(owner) {
       changes.pairs_say_it_all(pairs, before, after, owner)

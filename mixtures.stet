@@ -27,9 +27,14 @@ pub data Outcomes {
 // A mixture for which the table yields no amount.
 pub data Undefined { mixture: Mixture, reason: NoAmount }
 
-// `causes` has the changes of each cause.
-pub fn evaluate(before: Version, after: Version, pairs: Pairs, causes: [List<Change>]) -> Outcomes
-    fails Undefined {
+// `kept` has the facts that keep their value, and `causes` has the changes of each cause.
+pub fn evaluate(
+  before: Version,
+  after: Version,
+  pairs: Pairs,
+  kept: Set<Text>,
+  causes: [List<Change>],
+) -> Outcomes fails Undefined {
   require causes.size <= shapley.max_causes
   proved require changes.are_paired(pairs, before, after)
   proved require comparisons.share_no_change(causes)
@@ -49,7 +54,7 @@ pub fn evaluate(before: Version, after: Version, pairs: Pairs, causes: [List<Cha
       and mixing.amount_after(before, after, mixing.changes_in(causes, undefined.mixture)) is none
   }
 
-  comparison = Comparison.new(before, after, causes)
+  comparison = Comparison.new(before, after, kept, causes)
   var totals = List.filled(1 << causes.size, i128(0))
   var picks: List<Pick?> = List.filled(1 << causes.size, none)
   var switched = List.filled(causes.size, List<Switch>())

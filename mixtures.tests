@@ -1,3 +1,5 @@
+import ./absences
+import ./leads
 import ./rules { Check, Condition, Row, Section, Value }
 
 fn version(facts: [(Str, Int)], rows: [Row]) -> Version {
@@ -17,7 +19,8 @@ fn only_if(fact: Str, check: Check, row: Row) -> Row {
 fn all_amounts(before: Version, after: Version) -> List<Int> {
   pairs = changes.paired(before, after)
   causes: List<List<Change>> = changes.between(before, after, pairs).map(change => [change])
-  evaluate(before, after, pairs, causes).amounts
+  kept = absences.kept_facts(before, after, leads.from_sections(before, after, pairs).amounts)
+  evaluate(before, after, pairs, kept, causes).amounts
 }
 
 test "facts and rows are mixed" {
@@ -39,16 +42,14 @@ test "a new order only matters where both rows match" {
   expect all_amounts(before, after) == [9, 1, 9, 9]
 }
 
-test "a new row can't read a new fact before it's there" {
+test "a new row can read a new fact in every mixture" {
   row = each(only_if("pets", :above(0), flat("pets", 4)), Row {
     name: "pets",
     amount: :fact("pets"),
   })
 
-  expect all_amounts(version([], []), version([("pets", 2)], [row])) fails Undefined {
-    mixture: 0b10,
-    reason: :flawed_row("fee", "pets", :missing_fact("pets")),
-  }
+  amount = if row.when.is_empty() { 2 } else { 4 }
+  expect all_amounts(version([], []), version([("pets", 2)], [row])) == [0, 0, amount, amount]
 }
 
 test "a row that no mixture reaches may lack its facts" {

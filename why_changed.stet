@@ -8,12 +8,14 @@ must only panic explicitly
 
 part proofs/explain
 
+import ./absences
 import ./causes
 import ./changes
 import ./comparisons
 import ./effects
 import ./explanation
 import ./fractions
+import ./leads
 import ./meaning
 import ./mixing
 import ./mixtures
@@ -185,13 +187,15 @@ pub fn explain(before: Version, after: Version, groups: [Group] = []) -> Explana
     fail Refusal.bad_groups(reason)
   }
 
-  counted = causes.counted(gathered, before, after, pairs)
+  led_to = leads.from_sections(before, after, pairs)
+  kept = absences.kept_facts(before, after, led_to.amounts)
+  counted = causes.counted(gathered, before, after, pairs, led_to, kept)
   named = counted.map(at => gathered[at].key)
   members = counted.map(at => gathered[at].value)
   proof causes_divide_the_changes(before, after, groups, gathered, counted)
   if counted.size > max_causes { fail Refusal.too_many_causes(named) }
 
-  outcomes = mixtures.evaluate(before, after, pairs, members) catch undefined {
+  outcomes = mixtures.evaluate(before, after, pairs, kept, members) catch undefined {
     blamed = shapley.members(undefined.mixture, named)
     proof blaming(before, after, groups, gathered, counted, undefined.mixture, blamed)
     fail Refusal.mixture(blamed, undefined.reason)

@@ -27,8 +27,9 @@ test "a group counts as one cause, however many changes it has" {
     == ["group 'pair': 45", "fact 'c': 45"]
 }
 
-test "a group keeps a new row with the new fact that it needs" {
-  before = version([], [])
+test "a group keeps a new row with the changed fact that it needs" {
+  var before = version([], [])
+  before.facts["pets"] = :text("no")
   after = version([("pets", 2)], [row("pets", [], :fact("pets"))])
   expect explain(before, after) fails :mixture([:change(:row("fee", "pets"))], _)
 

@@ -66,6 +66,7 @@ test "a group counts only if one of its changes that happened does" {
 
 test "a fact counts if either version names it, even in a row that's never reached" {
   var before = sum_of_facts(19, 0), after = sum_of_facts(19, 1)
+  before.facts["late"] = :number(0)
   after.facts["late"] = :number(1)
   edit owner = if each(true, false) { before } else { after }
   owner.sections[0].rows.push(row("unreached", ["late"], :fixed(1)))
@@ -103,6 +104,7 @@ test "a refusal leaves out unread figures, their facts, and the rows of a figure
   (a, b) = (row("a", [], :fact("unread")), row("b", [], of("idle")))
   before.figures = [Section { name: "idle", rows: [a, b] }]
   after.figures = [Section { name: "idle", rows: [b, a] }, just("new", :fact("late"))]
+  before.facts["late"] = :number(0)
   after.facts["late"] = :number(1)
   after.sections.push(just("extra", of("new")))
   expect explain(before, after) fails :too_many_causes(listed)

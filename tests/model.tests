@@ -113,10 +113,20 @@ fn led_to(before: Version, after: Version) -> List<Section> {
   found
 }
 
+// A fact that only one version has keeps its value, unless the other checks whether it's there.
+pub fn keeps_its_value(before: Version, after: Version, fact: Str) -> Bool {
+  if before.facts.has(fact) == after.facts.has(fact) { return false }
+  lacking = if before.facts.has(fact) { after } else { before }
+  conditions =
+    led_to(before, after).flat_map(part => rows_of(lacking, part.name)).flat_map(row => row.when)
+  not conditions.any(condition => condition.fact == fact and condition.check is :given | :missing)
+}
+
 // Whether a cause that has this change counts toward the limit.
 pub fn counts(before: Version, after: Version, change: Change) -> Bool {
   match change {
-    :fact(name) => named_by(led_to(before, after)).has(:fact(name))
+    :fact(name) =>
+      named_by(led_to(before, after)).has(:fact(name)) and not keeps_its_value(before, after, name)
     :rename(_, _, _) => false
     :row(owner, _) | :order(owner) => not is_one_sided_figure(before, after, owner)
       and led_to(before, after).any(part => part.name == owner)
@@ -133,7 +143,9 @@ pub fn ways_to_list(change: Change) -> List<Change> {
 pub fn mixed(before: Version, after: Version, happened: [Change]) -> Version {
   var facts = Map<Text, Value>()
   for name in before.facts.keys() + after.facts.keys() {
-    source = if happened.has(:fact(name)) { after } else { before }
+    is_kept = keeps_its_value(before, after, name)
+    is_new = if is_kept { after.facts.has(name) } else { happened.has(:fact(name)) }
+    source = if is_new { after } else { before }
     if source.facts.get(name) is some(value) { facts[name] = value }
   }
 

@@ -1,0 +1,155 @@
+// Facts that only one version has.
+
+import why_changed { Condition, Formula, Fraction, Group, Row, Section, Switch, Value, Version }
+import why_changed { Check, explain }
+import ./helpers { bill, just, of, refusal, row, summary }
+
+fn energy() -> Section { just("energy", :times(:fact("kwh"), :fixed(20))) }
+
+fn charging() -> Section { just("charging", :times(:fact("car"), :fixed(9))) }
+
+fn without_car() -> Version { bill([("kwh", 100)], [energy()]) }
+
+fn with_car() -> Version { bill([("kwh", 110), ("car", 40)], [energy(), charging()]) }
+
+test "a new charge on a new fact gets the share" {
+  explanation = explain(without_car(), with_car())
+  expect explanation.old_amount == 2000 and explanation.new_amount == 2560
+  expect summary(explanation)
+    == ["fact 'kwh': 200", "fact 'car': 0", "row 'all' of 'charging': 360"]
+  expect explanation.together().count() == 0
+  expect explanation.shares[1].switches == [] and explanation.orders == 2
+}
+
+test "so does a charge that's dropped along with its fact" {
+  explanation = explain(with_car(), without_car())
+  expect explanation.old_amount == 2560 and explanation.new_amount == 2000
+  expect summary(explanation)
+    == ["fact 'kwh': -200", "fact 'car': 0", "row 'all' of 'charging': -360"]
+}
+
+test "a new fact may still be put in a group" {
+  group = Group { name: "the car", changes: [:fact("car"), :row("charging", "all")] }
+  explanation = explain(without_car(), with_car(), [group])
+  expect summary(explanation) == ["fact 'kwh': 200", "group 'the car': 360"]
+  expect explanation.shares[1].changes == group.changes
+}
+
+test "it keeps its value in a group that its reader isn't in" {
+  group = Group { name: "use", changes: [:fact("kwh"), :fact("car")] }
+  expect summary(explain(without_car(), with_car(), [group]))
+    == ["group 'use': 200", "row 'all' of 'charging': 360"]
+}
+
+fn equals(fact: Str, text: Str) -> Condition { Condition { fact, check: :equals(:text(text)) } }
+
+fn on_plan(plan: Str, price: Int) -> Version {
+  amount = Formula.times(:fact("car"), of("price"))
+  night = Row { name: "night", when: [equals("plan", "car")], amount }
+  var found =
+    bill([], [Section { name: "charging", rows: [night] }], [just("price", :fixed(price))])
+  found.facts["plan"] = :text(plan)
+  found
+}
+
+test "the share goes to the fact that starts its being read" {
+  var after = on_plan("car", 11)
+  after.facts["car"] = :number(40)
+  explanation = explain(on_plan("basic", 9), after)
+  expect explanation.old_amount == 0 and explanation.new_amount == 440
+  expect summary(explanation) == ["fact 'plan': 400", "fact 'car': 0", "row 'all' of 'price': 40"]
+  expect explanation.shares[0].switches
+    == [Switch { section: "charging", from: none, to: "night", how_often: Fraction(1) }]
+}
+
+test "a row may go from a fact that's removed to one that's added" {
+  before = bill([("rooms", 4)], [just("water", :times(:fact("rooms"), :fixed(500)))])
+  after = bill([("litres", 1300)], [just("water", :times(:fact("litres"), :fixed(2)))])
+  explanation = explain(before, after)
+  expect explanation.old_amount == 2000 and explanation.new_amount == 2600
+  expect summary(explanation)
+    == ["fact 'rooms': 0", "fact 'litres': 0", "row 'all' of 'water': 600"]
+}
+
+test "new facts don't count toward the limit" {
+  var after = bill([], []), sum = Formula.fixed(0)
+  for at in 1..=30 {
+    after.facts["f{at}"] = :number(1)
+    sum = :plus(sum, :fact("f{at}"))
+  }
+
+  after.sections.push(just("fee", sum))
+  expect summary(explain(bill([], []), after))
+    == List.filled_by(30, at => "fact 'f{at + 1}': 0") + ["row 'all' of 'fee': 30"]
+}
+
+test "a text or a flag is kept as a number is" {
+  value = each(Value.text("A"), Value.flag(false))
+  when = [Condition { fact: "zone", check: :equals(value) }]
+  var zoned =
+    bill([], [Section { name: "fee", rows: [Row { name: "a", when, amount: :fixed(7) }] }])
+  zoned.facts["zone"] = value
+  expect summary(explain(bill([], []), zoned)) == ["fact 'zone': 0", "row 'a' of 'fee': 7"]
+  expect summary(explain(zoned, bill([], []))) == ["fact 'zone': 0", "row 'a' of 'fee': -7"]
+}
+
+test "a version that needs a fact that it lacks is still refused" {
+  (lacking, having) = (bill([], [charging()]), bill([("car", 40)], [charging()]))
+  reason = "row 'all' of 'charging' needs the fact 'car', which is missing"
+  expect refusal(lacking, having) == "in the old version, {reason}"
+  expect refusal(having, lacking) == "in the new version, {reason}"
+}
+
+test "so is a mixture that needs a fact that neither version has" {
+  when = [equals("plan", "car"), equals("zone", "A")]
+  night = Row { name: "night", when, amount: :times(:fact("car"), :fixed(9)) }
+  versions = [("basic", "A"), ("car", "B")].map(((plan, zone)) => Version {
+    facts: Map.of_pairs([("plan", :text(plan)), ("zone", :text(zone))]),
+    sections: [Section { name: "charging", rows: [night] }],
+  })
+
+  expect refusal(versions[0], versions[1])
+    == "after changing only fact 'plan', row 'night' of 'charging' needs the fact 'car', which is missing"
+}
+
+// A section that yields the amount if the fact passes the check.
+fn if_so(name: Str, fact: Str, check: Check, amount: Formula) -> Section {
+  Section { name, rows: [Row { name: "so", when: [Condition { fact, check }], amount }] }
+}
+
+fn fine() -> Section { if_so("fine", "permit", :missing, :fixed(50)) }
+
+test "a fact whose absence is charged for gets its share, so that the shares add up" {
+  (lacking, having) = (bill([], [fine()]), bill([("permit", 1)], [fine()]))
+  explanation = explain(lacking, having)
+  expect explanation.old_amount == 50 and explanation.new_amount == 0
+  expect summary(explanation) == ["fact 'permit': -50"]
+  expect explanation.shares[0].switches
+    == [Switch { section: "fine", from: "so", to: none, how_often: Fraction(1) }]
+  expect summary(explain(having, lacking)) == ["fact 'permit': 50"]
+}
+
+test "so does one that a figure checks for" {
+  var price = if_so("price", "offer", :given, :fact("offer"))
+  price.rows.push(row("else", [], :fixed(20)))
+  sections = [just("fee", of("price"))]
+  expect summary(explain(bill([], sections, [price]), bill([("offer", 15)], sections, [price])))
+    == ["fact 'offer': -5"]
+}
+
+test "the other new facts are still kept, even if an unread figure checks for them" {
+  figures = [if_so("unread", "car", :given, :fixed(1))]
+  before = bill([], [fine()], figures)
+  after = bill([("permit", 1), ("car", 40)], [fine(), charging()], figures)
+  expect summary(explain(before, after))
+    == ["fact 'permit': -50", "fact 'car': 0", "row 'all' of 'charging': 360"]
+}
+
+test "a fact is kept if only the version that has it checks for it" {
+  guarded = if_so("charging", "car", :given, :fact("car"))
+  (lacking, having) = (bill([], [fine()]), bill([("permit", 1), ("car", 40)], [fine(), guarded]))
+  expect summary(explain(lacking, having))
+    == ["fact 'permit': -50", "fact 'car': 0", "row 'so' of 'charging': 40"]
+  expect summary(explain(having, lacking))
+    == ["fact 'permit': 50", "fact 'car': 0", "row 'so' of 'charging': -40"]
+}
