@@ -17,7 +17,19 @@ fn lent_to(own: Version, other: Version, led_to: Set<Text>) -> Set<Text> {
   if lacked.is_empty() { return Set() }
 
   checked = checked_for(own, led_to)
-  Set.of(lacked.filter(name => not checked.has(name)))
+  unchecked = lacked.filter(name => not checked.has(name))
+  Set.of(if unchecked.size < lacked.size and is_moved_by(own, other) { unchecked } else { lacked })
+}
+
+// Whether `own` would yield another amount, or none, if it had the facts that only `other` has.
+fn is_moved_by(own: Version, other: Version) -> Bool {
+  var facts = copy other.facts
+  for name, value in own.facts { facts[name] = value }
+  amount_if_any(Version { ..own, facts }) != amount_if_any(own)
+}
+
+fn amount_if_any(version: Version) -> Int? {
+  version.amount() catch _ { return none }
 }
 
 // Returns the facts that are checked by `given` or `missing`, in the parts that are led to.

@@ -113,10 +113,22 @@ fn led_to(before: Version, after: Version) -> List<Section> {
   found
 }
 
-// A fact that only one version has keeps its value, unless the other checks whether it's there.
+// Whether a version's amount is lost or changed once it has the facts of both.
+fn is_moved(version: Version, before: Version, after: Version) -> Bool {
+  var filled = copy version
+  for entry in before.facts.entry_list() + after.facts.entry_list() {
+    if not filled.facts.has(entry.key) { filled.facts[entry.key] = entry.value }
+  }
+
+  (amount(filled) != amount(version)) catch _ { true }
+}
+
+// A fact that only one version has keeps its value, unless the other checks whether it's there,
+// and wouldn't yield the same with every fact.
 pub fn keeps_its_value(before: Version, after: Version, fact: Str) -> Bool {
   if before.facts.has(fact) == after.facts.has(fact) { return false }
   lacking = if before.facts.has(fact) { after } else { before }
+  if not is_moved(lacking, before, after) { return true }
   conditions =
     led_to(before, after).flat_map(part => rows_of(lacking, part.name)).flat_map(row => row.when)
   not conditions.any(condition => condition.fact == fact and condition.check is :given | :missing)

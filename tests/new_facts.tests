@@ -153,3 +153,44 @@ test "a fact is kept if only the version that has it checks for it" {
   expect summary(explain(having, lacking))
     == ["fact 'permit': 50", "fact 'car': 0", "row 'so' of 'charging': -40"]
 }
+
+test "a fact is kept if checking for it leaves the version's amount as it is" {
+  var before = on_plan("basic", 9), after = on_plan("car", 11)
+  at = each(0, 1)
+  before.sections[0].rows[0].when.insert(at, Condition { fact: "car", check: :given })
+  after.sections = before.sections
+  after.facts["car"] = :number(40)
+  expect summary(explain(before, after))
+    == ["fact 'plan': 400", "fact 'car': 0", "row 'all' of 'price': 40"]
+  expect summary(explain(after, before))
+    == ["fact 'plan': -400", "fact 'car': 0", "row 'all' of 'price': -40"]
+}
+
+test "each version is judged by itself" {
+  sections = [fine(), if_so("pets", "pets", :given, :fact("pets"))]
+  explanation = explain(bill([("pets", 0)], sections), bill([("permit", 1)], sections))
+  expect summary(explanation) == ["fact 'pets': 0", "fact 'permit': -50"]
+  expect explanation.shares[0].switches == [] and explanation.orders == 1
+}
+
+test "facts that only move the amount together share it evenly" {
+  var both = if_so("bonus", "a", :given, :fixed(10))
+  both.rows[0].when.push(Condition { fact: "b", check: :given })
+  expect summary(explain(bill([], [both]), bill([("a", 1), ("b", 1)], [both])))
+    == ["fact 'a': 5", "fact 'b': 5"]
+}
+
+test "facts whose checks cancel out are kept" {
+  sections = [fine(), if_so("pets", "pets", :given, :fixed(50))]
+  expect summary(explain(bill([], sections), bill([("permit", 1), ("pets", 1)], sections)))
+    == ["fact 'permit': 0", "fact 'pets': 0"]
+}
+
+test "a fact isn't kept if the version would have no amount with it" {
+  before = bill([], [if_so("fee", "n", :given, :divided(:fixed(6), :fact("n"), :down))])
+  after = bill([("n", 0)], [if_so("fee", "n", :given, :fixed(4))])
+  expect refusal(before, after) == "after changing only fact 'n', row 'so' of 'fee' divides by zero"
+
+  group = Group { name: "both", changes: [:fact("n"), :row("fee", "so")] }
+  expect summary(explain(before, after, [group])) == ["group 'both': 4"]
+}
