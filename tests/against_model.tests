@@ -150,6 +150,12 @@ test "so it is for tables that read their own amounts" (seed: u64) {
   for _ in 0..3 { check_all(drawing.linked_comparison(edit rng, 3)) }
 }
 
+test "so it is for versions that have different facts" (seed: u64) {
+  set_time_limit(120s)
+  var rng = random.new(seed)
+  check_all(drawing.uneven_comparison(edit rng))
+}
+
 // Counts the orders by the set that a cause comes after, since there are too many to walk through.
 fn totals_by_sets(drawn: Comparison, causes: [Cause]) -> List<i128> {
   amounts = Map.of(subsets(causes), set => (set, model.amount(after_only(drawn, set))))
@@ -273,4 +279,39 @@ test "so are most that read their own amounts, and some go in a circle only in a
 
   expect explained > 2000 and figure_switches > 100
   expect flaws.has("circle") and flaws.has("no matching row")
+}
+
+// The harm is judged from the versions alone, and not by the model's rule for which facts are kept.
+test "different facts never cost a version its amount, and only matter where they're checked for" {
+  set_time_limit(120s)
+  var rng = random.new(1), all_kept = 0, with_a_share = 0
+  for _ in 0..2000 {
+    Comparison { before, after, .. } = drawing.uneven_comparison(edit rng)
+    explanation = explain(before, after) catch refusal {
+      if refusal is :mixture(_, :flawed_row(_, _, :missing_fact(fact))) {
+        expect not before.facts.has(fact) and not after.facts.has(fact)
+          or checks_for(if before.facts.has(fact) { after } else { before }, fact)
+      }
+
+      continue
+    }
+
+    expect explanation.old_amount == model.amount(before)
+    expect explanation.new_amount == model.amount(after)
+    moving = ["x", "y", "z"].filter(fact => {
+      explanation.share_of(:change(:fact(fact)))?.exact != Fraction(0)
+    })
+
+    expect moving.all(fact => checks_for(if before.facts.has(fact) { after } else { before }, fact))
+    if moving.is_empty() { all_kept += 1 } else { with_a_share += 1 }
+  }
+
+  expect all_kept > 400 and with_a_share > 200
+}
+
+fn checks_for(version: Version, fact: Text) -> Bool {
+  conditions =
+    (version.figures + version.sections).flat_map(part => part.rows).flat_map(row => row.when)
+  conditions.has(Condition { fact, check: :given })
+    or conditions.has(Condition { fact, check: :missing })
 }

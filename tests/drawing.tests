@@ -58,6 +58,42 @@ pub fn linked_comparison(edit rng: Rng, most_alone: Int) -> Comparison {
   grouped(edit rng, before, after, most_alone)
 }
 
+// Has facts that only one version has, and rows in either or both that read or check for them.
+pub fn uneven_comparison(edit rng: Rng) -> Comparison {
+  Comparison { before, after, .. } = linked_comparison(edit rng, 1)
+  var both: List<Version> = [before, after]
+  for fact in ["x", "y", "z"] {
+    owner = rng.below(2)
+    both[owner].facts[fact] = :number(number(edit rng))
+    for at in 0..1 + rng.below(2) {
+      name = linked_names[rng.below(linked_names.size)]
+      is_checked = rng.below(2) == 0
+      row = row_on(edit rng, fact, "{fact}{at}", is_checked)
+      if rng.below(6) != 0 { put_first(edit both[owner], name, row) }
+      if rng.below(6) < if is_checked { 4 } else { 1 } {
+        put_first(edit both[1 - owner], name, row)
+      }
+    }
+  }
+
+  grouped(edit rng, both[0], both[1], 3)
+}
+
+// A row that reads the fact, or checks that it's given or missing.
+fn row_on(edit rng: Rng, fact: Text, name: Text, is_checked: Bool) -> Row {
+  var when = List.filled_by(rng.below(2), _ => condition(edit rng))
+  if not is_checked { return Row { name, when, amount: :fact(fact) } }
+
+  check: Check = if rng.below(2) == 0 { :given } else { :missing }
+  when.insert(rng.below(when.size + 1), Condition { fact, check })
+  Row { name, when, amount: if check is :given { :fact(fact) } else { :fixed(rng.below(5)) } }
+}
+
+fn put_first(edit version: Version, name: Text, row: Row) {
+  edit parts = if name.has('f') { version.figures } else { version.sections }
+  if edit parts.first_where(part => part.name == name) is some(part) { part.rows.insert(0, row) }
+}
+
 // Until the end, figures are drawn and altered as if they were sections.
 fn set_figures_apart(edit version: Version) {
   version.figures = version.sections.filter(section => section.name.has('f'))
