@@ -163,6 +163,43 @@ fn many_that_cannot_matter() {
   }
 }
 
+// Twenty causes that count, and a new charge on a great many new facts. The old version checks for
+// each of those, in a row that it never reaches.
+fn many_new_facts() {
+  names = List.filled_by(100_000, at => "new{at}")
+  [before, after] = arrays.map([0, 1], now => {
+    var facts = Map.of_pairs(List.filled_by(max_causes - 1, at => ("f{at}", Value.number(now))))
+    var sections = facts.keys().map(name => {
+      Section { name, rows: [Row { name: "rate", amount: :fact(name) }] }
+    })
+
+    when = names.map(fact => Condition { fact, check: :given })
+    unreached = Row { name: "unreached", when, amount: :fixed(1) }
+    sections.push(Section {
+      name: "idle",
+      rows: [Row { name: "first", amount: :fixed(0) }, unreached],
+    })
+
+    if now == 1 {
+      var amount = Formula.fixed(0)
+      for name in names {
+        facts[name] = :number(2)
+        amount = :plus(amount, :fact(name))
+      }
+
+      sections.push(Section { name: "charge", rows: [Row { name: "sum", amount }] })
+    }
+
+    Version { facts, sections }
+  })
+
+  start = Clock.monotonic()
+  shares = why_changed.explain(before, after).shares
+  Console.print("100,000 new facts: {Clock.monotonic() - start}")
+  expected = List.filled(max_causes - 1, i128(1)) + List.filled(names.size, i128(0)) + [200_000]
+  confirm("the charge gets what its facts add", shares.map(share => share.rounded) == expected)
+}
+
 // The stack is the one limit that no claim covers, and a long sum nests a level for each term.
 fn long_formula() {
   [before, after] = arrays.map([1, 3], value => {
@@ -187,5 +224,6 @@ fn main() {
   any_half()
   every_kind()
   many_that_cannot_matter()
+  many_new_facts()
   long_formula()
 }
