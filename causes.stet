@@ -1,5 +1,6 @@
 // Gathers changes into the causes that get a share each.
 
+import ./absences
 import ./changes { Change, Pairs }
 import ./leads
 import ./mixing
@@ -120,6 +121,7 @@ pub fn counted(
   kept: Set<Text>,
 ) -> List<Size> {
   proved require changes.are_paired(pairs, before, after)
+  proved require leads.are_led_to(led_to, before, after), absences.are_kept(kept, before, after)
   claim result.all_distinct(at => at) and every at in result { at < gathered.size }
   claim every at, entry in gathered { result.has(at) == mixing.counts(before, after, entry.value) }
 

@@ -1,5 +1,6 @@
 // Two versions, with the cause that each of their differences belongs to.
 
+import ./absences
 import ./changes { Change }
 import ./meaning { Facts }
 import ./mixing
@@ -27,8 +28,10 @@ pub type Comparison {
     @facts.has(name) == (@before.facts.has(name) or @after.facts.has(name))
   }
   claim every name, fact in @facts {
-    fact.before == @before.facts.get(name)
-      and fact.after == @after.facts.get(name)
+    (was, now) = (@before.facts.get(name), @after.facts.get(name))
+    is_kept = mixing.keeps_its_value(@before, @after, name)
+    fact.before == (if is_kept { was else now } else { was })
+      and fact.after == (if is_kept { now else was } else { now })
       and fact.cause == @positions.get(:fact(name))
   }
 
@@ -63,6 +66,7 @@ pub fn Comparison.new(
 ) -> Comparison {
   require causes.size <= shapley.max_causes
   proved require mixing.are_comparable(before, after)
+  proved require absences.are_kept(kept, before, after)
   proved require share_no_change(causes)
   claim identical(result.before, before)
     and identical(result.after, after)

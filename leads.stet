@@ -1,5 +1,6 @@
 // Finds the changes that can matter, by following what the sections lead to.
 
+import ./absences
 import ./changes { Change, Pairs }
 import ./mixing
 import ./rules { Inputs, Version }
@@ -10,7 +11,7 @@ pub spec fn are_led_to(found: Inputs, before: Version, after: Version) -> Bool {
     found.amounts.has(name) == mixing.is_led_to(before, after, name)
   })
     and every name: Text {
-      found.facts.has(name) != mixing.cannot_matter(before, after, :fact(name))
+      found.facts.has(name) == mixing.is_named(before, after, name)
     }
 }
 
@@ -66,7 +67,7 @@ pub fn from_sections(before: Version, after: Version, pairs: Pairs) -> Inputs {
     pending.append(pair.inputs.amounts.keys())
   }
 
-  proof mixing.no_route_leaves(before, after, found.amounts)
+  proof mixing.no_route_leaves(before, after, name => found.amounts.has(name))
   found
 }
 
@@ -89,6 +90,7 @@ pub proof fn it_tells_what_can_matter(
   kept: Set<Text>,
 ) {
   require changes.are_paired(pairs, before, after), are_led_to(led_to, before, after)
+  require absences.are_kept(kept, before, after)
   claim every change: Change {
     can_matter(change, pairs, led_to, kept) != mixing.cannot_matter(before, after, change)
   } by {

@@ -255,6 +255,13 @@ pub spec fn reads(row: Row, fact: Text) -> Bool {
     }
 }
 
+// Whether the row checks that this fact is given, or that it's missing.
+pub spec fn checks_for(row: Row, fact: Text) -> Bool {
+  any condition in row.when {
+    condition.fact == fact and condition.check is :given | :missing
+  }
+}
+
 pub spec fn uses_fact(formula: Formula, fact: Text) -> Bool {
   match formula {
     :fixed(_) | :amount_of(_) => false

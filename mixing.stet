@@ -115,6 +115,35 @@ pub spec fn keeps_its_rows(before: Version, after: Version, name: Text) -> Bool 
     and (rows_of(before, name).size == 0 or rows_of(after, name).size == 0)
 }
 
+// A fact that only one version has keeps its value in every mixture. The exception is one that the
+// other version checks for, if that wouldn't yield what it does with the facts that it lacks.
+pub spec fn keeps_its_value(before: Version, after: Version, fact: Text) -> Bool {
+  (lacking, having) = if before.facts.has(fact) { (after, before) } else { (before, after) }
+  before.facts.has(fact) != after.facts.has(fact)
+    and not (checks_for(before, after, lacking, fact) and is_moved_by(lacking, having))
+}
+
+// One of the version's own rows checks that the fact is given or missing, in a part that's led to.
+pub spec fn checks_for(before: Version, after: Version, version: Version, fact: Text) -> Bool {
+  opaque
+
+  any owner in part_names(before, after) {
+    is_led_to(before, after, owner)
+      and any row in rows_of(version, owner) { meaning.checks_for(row, fact) }
+  }
+}
+
+// `own` would yield something else if it had the facts that only `other` has.
+pub spec fn is_moved_by(own: Version, other: Version) -> Bool {
+  opaque
+
+  with_facts_of(own, other).amount() != meaning.table_of(own).amount()
+}
+
+pub spec fn with_facts_of(own: Version, other: Version) -> Table {
+  Table { ..meaning.table_of(own), facts: SpecMap.of(other.facts).union(SpecMap.of(own.facts)) }
+}
+
 // The order in which a mixture tries a section's rows, given their names in each version.
 pub spec fn lineup(was: [Text], now: [Text], is_reordered: Bool) -> [Text] {
   common = if is_reordered { kept(now, was) } else { kept(was, now) }
@@ -240,18 +269,56 @@ pub spec fn lineup_of(
 }
 
 pub spec fn facts_after(before: Version, after: Version, happened: [Change]) -> Facts {
+  opaque
+
   claim every name: Text {
     result.get(name)
-      == if happened.has(:fact(name)) { after.facts.get(name) } else { before.facts.get(name) }
+      == if is_as_new(before, after, happened, name) {
+        after.facts.get(name)
+      } else {
+        before.facts.get(name)
+      }
   }
 
-  last = happened.last() else return SpecMap.of(before.facts)
-  earlier = facts_after(before, after, happened[..happened.size - 1])
-  :fact(name) = last else return earlier
-  if after.facts.get(name) is some(value) {
-    earlier.with_entry(name, value)
+  replaced(SpecMap.of(before.facts), SpecMap.of(after.facts), new_facts(before, after, happened))
+}
+
+// The old facts, with those that have these names as they are in the new.
+spec fn replaced(was: Facts, now: Facts, names: [Text]) -> Facts {
+  was.filter((name, _) => not names.has(name)).union(now.filter((name, _) => names.has(name)))
+}
+
+spec fn new_facts(before: Version, after: Version, happened: [Change]) -> [Text] {
+  all = SpecMap.of(before.facts).keys() + SpecMap.of(after.facts).keys()
+  all.filter(name => is_as_new(before, after, happened, name))
+}
+
+// Whether the mixture takes this fact from the new version.
+pub spec fn is_as_new(before: Version, after: Version, happened: [Change], fact: Text) -> Bool {
+  if keeps_its_value(before, after, fact) {
+    after.facts.has(fact)
   } else {
-    earlier.without(name)
+    happened.has(:fact(fact))
+  }
+}
+
+// A mixture makes up no value, and has each fact that both versions have as its change says. It
+// only lacks a fact that one of them has if the other checks for that fact.
+pub proof fn mixtures_have_their_facts(
+  before: Version,
+  after: Version,
+  happened: [Change],
+  fact: Text,
+) {
+  (was, now) = (before.facts.get(fact), after.facts.get(fact))
+  mixed = table_after(before, after, happened).facts.get(fact)
+  claim mixed == was or mixed == now
+  claim if (was is none) == (now is none) {
+    mixed == if happened.has(:fact(fact)) { now } else { was }
+  }
+
+  claim if mixed is none and was != now {
+    checks_for(before, after, if was is none { before } else { after }, fact)
   }
 }
 
@@ -306,22 +373,22 @@ pub proof fn mixtures_run_from_old_to_new(before: Version, after: Version, happe
 
   if has_none(before, after, happened) {
     prove every section in led_to(before, after) {
-      is_as_in(before, after, happened, section, before)
+      is_as_in(before, after, happened, section, before, after)
     } by {
       section_is_old(before, after, happened, section)
     }
 
-    sections_add_up(before, after, happened, before)
+    sections_add_up(before, after, happened, before, after)
   }
 
   if has_all(before, after, happened) {
     prove every section in led_to(before, after) {
-      is_as_in(before, after, happened, section, after)
+      is_as_in(before, after, happened, section, after, before)
     } by {
       section_is_new(before, after, happened, section)
     }
 
-    sections_add_up(before, after, happened, after)
+    sections_add_up(before, after, happened, after, before)
   }
 }
 
@@ -353,11 +420,13 @@ pub spec fn changes_in(causes: [List<Change>], mixture: Int) -> [Change] {
 }
 
 // Whether the change is to the section, or to a fact that one of its rows names in either version.
+// What's the same in every mixture is left out.
 pub spec fn bears_on(before: Version, after: Version, section: Text, change: Change) -> Bool {
   rows = old_rows(before, after, section) + rows_of(after, section)
   is_mixed = not keeps_its_rows(before, after, section)
   match change {
-    :fact(name) => names_fact(before, after, section, name)
+    :fact(name) =>
+      names_fact(before, after, section, name) and not keeps_its_value(before, after, name)
     :row(owner, name) => owner == section and is_mixed and any row in rows { row.name == name }
     :rename(_, _, _) => false
     :order(owner) => owner == section and is_mixed
@@ -432,11 +501,16 @@ pub spec fn is_led_to(before: Version, after: Version, name: Text) -> Bool {
   any route: Route { route.leads_to(before, after, name) }
 }
 
+// A row names the fact, in a part that's led to.
+pub spec fn is_named(before: Version, after: Version, fact: Text) -> Bool {
+  any owner in part_names(before, after) {
+    is_led_to(before, after, owner) and names_fact(before, after, owner, fact)
+  }
+}
+
 pub spec fn cannot_matter(before: Version, after: Version, change: Change) -> Bool {
   match change {
-    :fact(name) => every owner in part_names(before, after) {
-      not (is_led_to(before, after, owner) and names_fact(before, after, owner, name))
-    }
+    :fact(name) => keeps_its_value(before, after, name) or not is_named(before, after, name)
     :rename(_, _, _) => true
     :row(owner, _) | :order(owner) => not part_names(before, after).has(owner)
       or not is_led_to(before, after, owner)
@@ -495,6 +569,7 @@ pub proof fn renaming_moves_no_amount(
 
   claim amount_after(before, renamed, happened) == amount_after(before, after, happened)
 
+  renaming_keeps_the_facts(before, after, renamed, happened)
   (first, second) = (table_after(before, renamed, happened), table_after(before, after, happened))
   prove every other in part_names(before, after) {
     first.is_like(second, other) and second.is_like(first, other)

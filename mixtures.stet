@@ -6,6 +6,7 @@
 
 part proofs/mixtures
 
+import ./absences
 import ./changes { Change, Pairs }
 import ./comparisons { Comparison }
 import ./meaning { Verdict }
@@ -37,6 +38,7 @@ pub fn evaluate(
 ) -> Outcomes fails Undefined {
   require causes.size <= shapley.max_causes
   proved require changes.are_paired(pairs, before, after)
+  proved require absences.are_kept(kept, before, after)
   proved require comparisons.share_no_change(causes)
   claim if succeeds {
     result.amounts.size == 1 << causes.size and result.switches.size == causes.size

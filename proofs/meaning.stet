@@ -64,6 +64,69 @@ proof fn formulas_agree(formula: Formula, one: Facts, other: Facts, known: Known
   claim value_of(formula, one, known) == value_of(formula, other, known)
 }
 
+// Having more facts changes no verdict but a flaw, so long as no row checks for them.
+
+pub proof fn unchecked_facts_change_nothing(rows: [Row], few: Facts, many: Facts, known: Known) {
+  require every row in rows {
+    every fact: Text {
+      if reads(row, fact) {
+        few.get(fact) == many.get(fact) or (few.get(fact) is none and not checks_for(row, fact))
+      }
+    }
+  }
+
+  claim verdict(rows, few, known) is :flawed
+    or verdict(rows, few, known) == verdict(rows, many, known)
+
+  if rows.last() is some(last) {
+    unchecked_facts_change_nothing(rows[..rows.size - 1], few, many, known)
+    prove every condition in last.when { reads(last, condition.fact) }
+
+    conditions_do_without(last.when, few, many)
+    requirements_do_without(last.requires, few, many, known)
+    formulas_do_without(last.amount, few, many, known)
+  }
+}
+
+proof fn conditions_do_without(when: [Condition], few: Facts, many: Facts) {
+  require every condition in when {
+    few.get(condition.fact) == many.get(condition.fact)
+      or (few.get(condition.fact) is none and condition.check is not :given | :missing)
+  }
+
+  claim all_hold(when, few) is none or all_hold(when, few) == all_hold(when, many)
+
+  if when.size > 0 { conditions_do_without(when[..when.size - 1], few, many) }
+}
+
+proof fn requirements_do_without(requires: [Requirement], few: Facts, many: Facts, known: Known) {
+  require every required in requires {
+    every fact: Text {
+      if uses_fact(required.left, fact) or uses_fact(required.right, fact) {
+        few.get(fact) is none or few.get(fact) == many.get(fact)
+      }
+    }
+  }
+
+  claim all_are_met(requires, few, known) is none
+    or all_are_met(requires, few, known) == all_are_met(requires, many, known)
+
+  if requires.last() is some(last) {
+    requirements_do_without(requires[..requires.size - 1], few, many, known)
+    formulas_do_without(last.left, few, many, known)
+    formulas_do_without(last.right, few, many, known)
+  }
+}
+
+proof fn formulas_do_without(formula: Formula, few: Facts, many: Facts, known: Known) {
+  require every fact: Text {
+    if uses_fact(formula, fact) { few.get(fact) is none or few.get(fact) == many.get(fact) }
+  }
+
+  claim value_of(formula, few, known) is none
+    or value_of(formula, few, known) == value_of(formula, many, known)
+}
+
 // Knowing more can give an amount where there was none, but can't change one.
 
 pub spec fn Known.agrees_on(self, more: Known, name: Text) -> Bool {
@@ -235,10 +298,12 @@ pub proof fn nothing_else_is_known(table: Table, inside: [Text], amounts: Known,
   }
 }
 
-// The part is in the other table too, and makes the same of whatever it reads.
+// The part is in the other table too, and makes the same of whatever it reads, where it makes
+// anything of it here.
 pub spec fn Table.is_like(self, other: Table, name: Text) -> Bool {
   other.names().has(name) and other.is_figure(name) == @is_figure(name) and every known: Known {
-    verdict(@rows_of(name), @facts, known) == verdict(other.rows_of(name), other.facts, known)
+    own = verdict(@rows_of(name), @facts, known)
+    own is :flawed or own == verdict(other.rows_of(name), other.facts, known)
   }
 }
 
@@ -276,6 +341,21 @@ pub proof fn amounts_carry_over(table: Table, other: Table, inside: [Text]) {
   } by {
     verdict_stays(table.rows_of(name), table.facts, table.known(), other.known())
   }
+}
+
+// Two tables have the same amount, if their parts are alike.
+pub proof fn amounts_agree(one: Table, other: Table) {
+  require one.names() == other.names()
+  require one.sections.map(part => part.name) == other.sections.map(part => part.name)
+  require every name in one.names() { one.is_like(other, name) and other.is_like(one, name) }
+  claim one.amount() == other.amount()
+
+  amounts_carry_over(one, other, one.names())
+  amounts_carry_over(other, one, one.names())
+  sections = one.sections.map(part => part.name)
+  prove every name in sections { one.names().has(name) }
+  prove every name in sections { one.verdict_of(name) == other.verdict_of(name) }
+  prove one.verdicts() == other.verdicts()
 }
 
 // Why a circle has no amount.

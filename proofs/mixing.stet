@@ -14,18 +14,44 @@ pub spec fn mixed_verdict(
   meaning.verdict(rows, facts_after(before, after, happened), known)
 }
 
-// The mixture has the section as the version does, unless that has it as a figure with no rows.
+// The version's table, with the facts that only `other` has if those leave its amount as it is.
+spec fn end_table(version: Version, other: Version) -> Table {
+  if is_moved_by(version, other) {
+    meaning.table_of(version)
+  } else {
+    with_facts_of(version, other)
+  }
+}
+
+proof fn ends_keep_their_amount(version: Version, other: Version) {
+  table = end_table(version, other)
+  claim table.amount() == meaning.table_of(version).amount()
+  claim table.names() == own_figures(version) + own_sections(version)
+  claim table.sections.map(part => part.name) == own_sections(version)
+  claim every name: Text { table.is_figure(name) == own_figures(version).has(name) }
+  claim every name: Text { table.rows_of(name) == rows_of(version, name) }
+  claim every name: Text { table.names().has(name) or rows_of(version, name) == [] }
+
+  prove table.amount() == meaning.table_of(version).amount() by {
+    unfold is_moved_by(version, other)
+  }
+
+  tables_have_their_parts(version)
+}
+
+// The mixture has the section as that table does, unless that has it as a figure with no rows.
 spec fn is_as_in(
   before: Version,
   after: Version,
   happened: [Change],
   section: Text,
   version: Version,
+  other: Version,
 ) -> Bool {
   rows = rows_of(version, section)
   (figure_names(before, after).has(section) and rows.size == 0) or every known: Known {
-    mixed_verdict(before, after, happened, section, known)
-      == meaning.verdict(rows, SpecMap.of(version.facts), known)
+    own = meaning.verdict(rows, end_table(version, other).facts, known)
+    own is :flawed or own == mixed_verdict(before, after, happened, section, known)
   }
 }
 
@@ -36,26 +62,33 @@ pub proof fn rows_have_unique_names(version: Version, section: Text) {
 
 proof fn section_is_old(before: Version, after: Version, happened: [Change], section: Text) {
   require meaning.has_unique_names(before), meaning.has_unique_names(after)
-  require has_none(before, after, happened)
-  claim is_as_in(before, after, happened, section, before)
+  require has_none(before, after, happened), led_to(before, after).has(section)
+  claim is_as_in(before, after, happened, section, before, after)
 
   if figure_names(before, after).has(section) and rows_of(before, section).size == 0 { return }
   rows = old_rows(before, after, section)
   order = lineup_of(before, after, section, false)
   new_names_are_distinct(rows_of(before, section), rows_of(after, section))
-  names_do_not_matter(rows, rows_of(before, section), SpecMap.of(before.facts))
+  names_do_not_matter(rows, rows_of(before, section), facts_after(before, after, happened))
   lineups_keep_each_order(names(rows), names(rows_of(after, section)))
 
   rows_come_from(before, after, happened, section, order, rows)
   rows_by_their_names(rows, rows.size)
 
-  facts_agree(rows, facts_after(before, after, happened), SpecMap.of(before.facts))
+  prove every fact: Text {
+    keeps_its_value(before, after, fact)
+      or facts_after(before, after, happened).get(fact) == before.facts.get(fact)
+  } by {
+    prove differs(before, after, :fact(fact)) == (before.facts.get(fact) != after.facts.get(fact))
+  }
+
+  kept_facts_change_nothing(before, after, happened, section, before, after)
 }
 
 proof fn section_is_new(before: Version, after: Version, happened: [Change], section: Text) {
   require meaning.has_unique_names(before), meaning.has_unique_names(after)
   require has_all(before, after, happened), led_to(before, after).has(section)
-  claim is_as_in(before, after, happened, section, after)
+  claim is_as_in(before, after, happened, section, after, before)
 
   rows = rows_of(after, section)
   if figure_names(before, after).has(section) and rows.size == 0 { return }
@@ -70,14 +103,65 @@ proof fn section_is_new(before: Version, after: Version, happened: [Change], sec
   rows_come_from(before, after, happened, section, order, rows)
   rows_by_their_names(rows, rows.size)
   kept_rows_have_one_order(before, after, section)
-  prove every name: Text {
-    if names_fact(before, after, section, name) { not cannot_matter(before, after, :fact(name)) }
+  prove every fact: Text {
+    if names_fact(before, after, section, fact) and not keeps_its_value(before, after, fact) {
+      facts_after(before, after, happened).get(fact) == after.facts.get(fact)
+    }
+  } by {
+    prove not cannot_matter(before, after, :fact(fact))
+    prove differs(before, after, :fact(fact)) == (before.facts.get(fact) != after.facts.get(fact))
   }
 
-  facts_agree(rows, facts_after(before, after, happened), SpecMap.of(after.facts))
+  kept_facts_change_nothing(before, after, happened, section, after, before)
 }
 
-proof fn facts_agree(rows: [Row], one: Facts, other: Facts) {
+spec fn are_the_two(before: Version, after: Version, version: Version, other: Version) -> Bool {
+  (identical(version, before) and identical(other, after))
+    or (identical(version, after) and identical(other, before))
+}
+
+// Either the table has all the facts that are kept, or its rows check for none of them.
+proof fn kept_facts_change_nothing(
+  before: Version,
+  after: Version,
+  happened: [Change],
+  section: Text,
+  version: Version,
+  other: Version,
+) {
+  rows = rows_of(version, section)
+  (own, mixed) = (end_table(version, other).facts, facts_after(before, after, happened))
+
+  require are_the_two(before, after, version, other), led_to(before, after).has(section)
+  require every fact: Text {
+    if names_fact(before, after, section, fact) and not keeps_its_value(before, after, fact) {
+      mixed.get(fact) == version.facts.get(fact)
+    }
+  }
+
+  claim every known: Known {
+    meaning.verdict(rows, own, known) is :flawed
+      or meaning.verdict(rows, own, known) == meaning.verdict(rows, mixed, known)
+  } by {
+    prove every row in rows {
+      every fact: Text {
+        if meaning.reads(row, fact) {
+          own.get(fact) == mixed.get(fact)
+            or (own.get(fact) is none and not meaning.checks_for(row, fact))
+        }
+      }
+    } by {
+      prove names_fact(before, after, section, fact)
+      prove if meaning.checks_for(row, fact) { checks_for(before, after, version, fact) } by {
+        unfold checks_for(before, after, version, fact)
+      }
+    }
+
+    meaning.unchecked_facts_change_nothing(rows, own, mixed, known)
+  }
+}
+
+pub proof fn facts_agree(rows: [Row], one: Facts, other: Facts) {
   require every row in rows {
     every fact: Text {
       if meaning.reads(row, fact) { one.get(fact) == other.get(fact) }
@@ -150,10 +234,16 @@ pub proof fn sections_are_totaled(before: Version, after: Version, happened: [Ch
 }
 
 // A version's sections may come in another order, and among others that it has no rows in.
-proof fn sections_add_up(before: Version, after: Version, happened: [Change], version: Version) {
-  require are_comparable(before, after), identical(version, before) or identical(version, after)
+proof fn sections_add_up(
+  before: Version,
+  after: Version,
+  happened: [Change],
+  version: Version,
+  other: Version,
+) {
+  require are_comparable(before, after), are_the_two(before, after, version, other)
   require every section in led_to(before, after) {
-    is_as_in(before, after, happened, section, version)
+    is_as_in(before, after, happened, section, version, other)
   }
 
   claim if meaning.amount(version) is some(amount) {
@@ -162,9 +252,10 @@ proof fn sections_add_up(before: Version, after: Version, happened: [Change], ve
 
   if meaning.amount(version) is none { return }
   (all, own) = (section_names(before, after), own_sections(version))
-  (plain, mixed) = (meaning.table_of(version), table_after(before, after, happened))
+  (plain, mixed) = (end_table(version, other), table_after(before, after, happened))
+  ends_keep_their_amount(version, other)
   prove plain.verdicts() == own.map(section => plain.verdict_of(section))
-  sections_carry_over(before, after, happened, version)
+  sections_carry_over(before, after, happened, version, other)
 
   part_names_are_distinct(before, after)
   totals_agree(all, own, section => mixed.verdict_of(section))
@@ -175,13 +266,14 @@ proof fn sections_carry_over(
   after: Version,
   happened: [Change],
   version: Version,
+  other: Version,
 ) {
-  require are_comparable(before, after), identical(version, before) or identical(version, after)
+  require are_comparable(before, after), are_the_two(before, after, version, other)
   require every section in led_to(before, after) {
-    is_as_in(before, after, happened, section, version)
+    is_as_in(before, after, happened, section, version, other)
   }
 
-  (plain, mixed) = (meaning.table_of(version), table_after(before, after, happened))
+  (plain, mixed) = (end_table(version, other), table_after(before, after, happened))
   claim every name in own_sections(version) {
     plain.verdict_of(name) is :flawed or plain.verdict_of(name) == mixed.verdict_of(name)
   }
@@ -191,7 +283,7 @@ proof fn sections_carry_over(
   }
 
   inside = led_to(before, after)
-  tables_have_their_parts(version)
+  ends_keep_their_amount(version, other)
   sections_lead_to_no_others(before, after)
   part_names_are_distinct(before, after)
   prove every name in plain.names() {
@@ -354,6 +446,8 @@ spec fn led_to(before: Version, after: Version) -> [Text] {
     result.has(name) == (part_names(before, after).has(name) and is_led_to(before, after, name))
   }
 
+  claim every name in result { name.size <= Size.max_items() }
+
   part_names(before, after).filter(name => is_led_to(before, after, name))
 }
 
@@ -389,24 +483,24 @@ proof fn sections_lead_to_no_others(before: Version, after: Version) {
 }
 
 // A set has all that's led to, if it has the sections and whatever its members read.
-pub proof fn no_route_leaves(before: Version, after: Version, found: Set<Text>) {
-  require every name in section_names(before, after) { found.has(name) }
+pub proof fn no_route_leaves(before: Version, after: Version, is_found: fn(Text) -> Bool) {
+  require every name in section_names(before, after) { is_found(name) }
   require every reader: Text {
     every name: Text {
-      if found.has(reader) and names_amount(before, after, reader, name) { found.has(name) }
+      if is_found(reader) and names_amount(before, after, reader, name) { is_found(name) }
     }
   }
 
   claim every name: Text {
-    if is_led_to(before, after, name) { found.has(name) }
+    if is_led_to(before, after, name) { is_found(name) }
   }
 
   prove every name: Text {
     every route: Route {
-      if route.leads_to(before, after, name) { found.has(name) }
+      if route.leads_to(before, after, name) { is_found(name) }
     }
   } by {
-    prove every at in 0..route.names.size { found.has(route.names[at]) }
+    prove every at in 0..route.names.size { is_found(route.names[at]) }
   }
 }
 
@@ -426,4 +520,27 @@ pub proof fn unchanged_rows_stay(
   lineups_keep_each_order(names(rows), names(rows))
   rows_come_from(before, after, happened, section, order, rows)
   rows_by_their_names(rows, rows.size)
+}
+
+// Two comparisons of the same facts mix them alike, if they keep the same ones.
+pub proof fn kept_facts_decide(
+  before: Version,
+  after: Version,
+  other_before: Version,
+  other_after: Version,
+  happened: [Change],
+) {
+  require identical(other_before.facts, before.facts), identical(other_after.facts, after.facts)
+  require every fact: Text {
+    keeps_its_value(other_before, other_after, fact) == keeps_its_value(before, after, fact)
+  }
+
+  claim identical(
+    facts_after(other_before, other_after, happened),
+    facts_after(before, after, happened),
+  ) by {
+    prove new_facts(other_before, other_after, happened) == new_facts(before, after, happened)
+    unfold facts_after(other_before, other_after, happened)
+    unfold facts_after(before, after, happened)
+  }
 }

@@ -288,7 +288,7 @@ proof fn mixtures_are_named(
 
   prove mixing.section_names(named_before, named_after) == mixing.section_names(before, after)
   prove not table.names().has(naming.figure)
-  facts_stay(before, after, named_before, named_after, happened)
+  facts_stay(naming, before, after, named_before, named_after, happened)
   the_figure_is_not_renamed(naming)
   mixing.unchanged_rows_stay(named_before, named_after, happened, naming.figure)
   prove every name in table.names() {
@@ -306,16 +306,220 @@ proof fn mixtures_are_named(
   }
 }
 
+// The same facts are kept.
+
+proof fn versions_are_moved_alike(
+  naming: Naming,
+  own: Version,
+  other: Version,
+  named_own: Version,
+  named_other: Version,
+) {
+  require naming.turns(own, named_own), identical(named_other.facts, other.facts)
+  claim mixing.is_moved_by(named_own, named_other) == mixing.is_moved_by(own, other) by {
+    mixing.tables_have_their_parts(own)
+    mixing.tables_have_their_parts(named_own)
+    tables_keep_their_amount(naming, meaning.table_of(own), meaning.table_of(named_own))
+    tables_keep_their_amount(
+      naming,
+      mixing.with_facts_of(own, other),
+      mixing.with_facts_of(named_own, named_other),
+    )
+
+    unfold mixing.is_moved_by(named_own, named_other)
+    unfold mixing.is_moved_by(own, other)
+  }
+}
+
 proof fn facts_stay(
+  naming: Naming,
   before: Version,
   after: Version,
   named_before: Version,
   named_after: Version,
   happened: [Change],
 ) {
-  require identical(named_before.facts, before.facts), identical(named_after.facts, after.facts)
+  require naming.turns(before, named_before), naming.turns(after, named_after)
   claim identical(
     mixing.facts_after(named_before, named_after, happened),
     mixing.facts_after(before, after, happened),
   )
+
+  versions_are_moved_alike(naming, before, after, named_before, named_after)
+  versions_are_moved_alike(naming, after, before, named_after, named_before)
+  the_same_are_checked_for(naming, before, after, named_before, named_after, before, named_before)
+  the_same_are_checked_for(naming, before, after, named_before, named_after, after, named_after)
+  mixing.kept_facts_decide(before, after, named_before, named_after, happened)
+}
+
+proof fn the_same_are_checked_for(
+  naming: Naming,
+  before: Version,
+  after: Version,
+  named_before: Version,
+  named_after: Version,
+  version: Version,
+  named: Version,
+) {
+  require naming.turns(before, named_before), naming.turns(after, named_after)
+  require naming.turns(version, named)
+  claim every fact: Text {
+    mixing.checks_for(named_before, named_after, named, fact)
+      == mixing.checks_for(before, after, version, fact)
+  } by {
+    the_same_are_led_to(naming, before, after, named_before, named_after)
+    mixing.tables_have_their_parts(version)
+    prove every owner: Text {
+      (any row in mixing.rows_of(named, owner) { meaning.checks_for(row, fact) })
+        == any row in mixing.rows_of(version, owner) { meaning.checks_for(row, fact) }
+    }
+
+    prove every owner: Text {
+      mixing.part_names(named_before, named_after).has(owner)
+        == (owner == naming.figure or mixing.part_names(before, after).has(owner))
+    }
+
+    unfold mixing.checks_for(named_before, named_after, named, fact)
+    unfold mixing.checks_for(before, after, version, fact)
+  }
+}
+
+// Leading. What a row read in the piece, it now reads by way of the figure.
+
+spec fn Naming.reads_through(self, formula: Formula, name: Text) -> Bool {
+  named = @in_formula(formula)
+  meaning.uses_amount(named, name)
+    or (meaning.uses_amount(named, @figure) and meaning.uses_amount(@piece, name))
+}
+
+proof fn formulas_read_the_same(naming: Naming, formula: Formula, name: Text) {
+  require not meaning.uses_amount(formula, naming.figure), name != naming.figure
+  claim meaning.uses_amount(formula, name) == naming.reads_through(formula, name)
+}
+
+proof fn rows_read_the_same(naming: Naming, row: Row, name: Text) {
+  require not meaning.needs(row, naming.figure), name != naming.figure
+
+  named = naming.in_row(row)
+  claim meaning.needs(row, name)
+    == (meaning.needs(named, name)
+      or (meaning.needs(named, naming.figure) and meaning.uses_amount(naming.piece, name)))
+
+  formulas_read_the_same(naming, row.amount, name)
+  prove every required in row.requires {
+    meaning.uses_amount(required.left, name) == naming.reads_through(required.left, name)
+      and meaning.uses_amount(required.right, name) == naming.reads_through(required.right, name)
+  } by {
+    formulas_read_the_same(naming, required.left, name)
+    formulas_read_the_same(naming, required.right, name)
+  }
+}
+
+proof fn parts_read_the_same(
+  naming: Naming,
+  before: Version,
+  after: Version,
+  named_before: Version,
+  named_after: Version,
+  reader: Text,
+  name: Text,
+) {
+  require naming.turns(before, named_before), naming.turns(after, named_after)
+  claim mixing.names_amount(named_before, named_after, naming.figure, name)
+    == meaning.uses_amount(naming.piece, name)
+  claim not mixing.names_amount(before, after, reader, naming.figure)
+  claim if reader != naming.figure and name != naming.figure {
+    mixing.names_amount(before, after, reader, name)
+      == (mixing.names_amount(named_before, named_after, reader, name)
+        or (mixing.names_amount(named_before, named_after, reader, naming.figure)
+          and meaning.uses_amount(naming.piece, name)))
+  }
+
+  if reader == naming.figure or name == naming.figure { return }
+  rows = mixing.rows_of(before, reader) + mixing.rows_of(after, reader)
+  prove mixing.rows_of(named_before, reader) + mixing.rows_of(named_after, reader)
+    == naming.in_rows(rows)
+  prove every row in rows {
+    named = naming.in_row(row)
+    meaning.needs(row, name)
+      == (meaning.needs(named, name)
+        or (meaning.needs(named, naming.figure) and meaning.uses_amount(naming.piece, name)))
+  } by {
+    rows_read_the_same(naming, row, name)
+  }
+}
+
+proof fn the_same_are_led_to(
+  naming: Naming,
+  before: Version,
+  after: Version,
+  named_before: Version,
+  named_after: Version,
+) {
+  require naming.turns(before, named_before), naming.turns(after, named_after)
+  claim every name: Text {
+    name == naming.figure
+      or mixing.is_led_to(named_before, named_after, name) == mixing.is_led_to(before, after, name)
+  }
+
+  figure = naming.figure
+  prove mixing.section_names(named_before, named_after) == mixing.section_names(before, after)
+  prove not mixing.section_names(before, after).has(figure)
+  mixing.sections_are_led_to(before, after)
+  mixing.sections_are_led_to(named_before, named_after)
+
+  prove every reader: Text {
+    every name: Text {
+      if reader != figure
+          and mixing.is_led_to(named_before, named_after, reader)
+          and mixing.names_amount(before, after, reader, name) {
+        name != figure and mixing.is_led_to(named_before, named_after, name)
+      }
+    }
+  } by {
+    parts_read_the_same(naming, before, after, named_before, named_after, reader, name)
+    if mixing.names_amount(named_before, named_after, reader, name) {
+      mixing.one_leads_to_the_next(named_before, named_after, reader, name)
+    } else {
+      mixing.one_leads_to_the_next(named_before, named_after, reader, figure)
+      mixing.one_leads_to_the_next(named_before, named_after, figure, name)
+    }
+  }
+
+  mixing.no_route_leaves(
+    before,
+    after,
+    name => name != figure and mixing.is_led_to(named_before, named_after, name),
+  )
+
+  prove every reader: Text {
+    every name: Text {
+      if naming.was_led_to(before, after, reader)
+          and mixing.names_amount(named_before, named_after, reader, name) {
+        naming.was_led_to(before, after, name)
+      }
+    }
+  } by {
+    parts_read_the_same(naming, before, after, named_before, named_after, reader, name)
+    if reader != figure and name != figure {
+      mixing.one_leads_to_the_next(before, after, reader, name)
+    } else if reader != figure {
+      prove every other: Text {
+        if meaning.uses_amount(naming.piece, other) { mixing.is_led_to(before, after, other) }
+      } by {
+        parts_read_the_same(naming, before, after, named_before, named_after, reader, other)
+        mixing.one_leads_to_the_next(before, after, reader, other)
+      }
+    }
+  }
+
+  mixing.no_route_leaves(named_before, named_after, name => naming.was_led_to(before, after, name))
+}
+
+// The name was led to before the naming. For the figure, all that its piece reads was.
+spec fn Naming.was_led_to(self, before: Version, after: Version, name: Text) -> Bool {
+  if name != @figure { return mixing.is_led_to(before, after, name) }
+  every other: Text {
+    if meaning.uses_amount(@piece, other) { mixing.is_led_to(before, after, other) }
+  }
 }

@@ -316,7 +316,8 @@ proof fn swapping_keeps_the_verdict(
   a: Text,
   b: Text,
 ) {
-  require is_swapped(before, after, renamed, section, a, b), identical(renamed.facts, after.facts)
+  require is_swapped(before, after, renamed, section, a, b)
+  require identical(facts_after(before, renamed, happened), facts_after(before, after, happened))
   claim every known: Known {
     mixed_verdict(before, renamed, happened, section, known)
       == mixed_verdict(before, after, happened, section, known)
@@ -332,4 +333,107 @@ proof fn swapping_keeps_the_verdict(
   swapping_lineups(was, now, is_reordered, a, b)
   swapping_rows_after(before, after, renamed, happened, section, a, b, order)
   names_do_not_matter(rows, swapped_rows(rows, a, b), facts_after(before, after, happened))
+}
+
+// Which facts are kept doesn't depend on the rows' names.
+
+// The two versions differ in nothing but the names of their rows.
+spec fn differ_in_names(renamed: Version, after: Version) -> Bool {
+  identical(renamed.facts, after.facts)
+    and own_sections(renamed) == own_sections(after)
+    and own_figures(renamed) == own_figures(after)
+    and every section: Text {
+      (one, other) = (rows_of(renamed, section), rows_of(after, section))
+      one.size == other.size and every at, row in one { are_alike(row, other[at]) }
+    }
+}
+
+proof fn renaming_keeps_the_amount(after: Version, renamed: Version, facts: Facts) {
+  require differ_in_names(renamed, after)
+
+  one = Table { ..meaning.table_of(renamed), facts }
+  other = Table { ..meaning.table_of(after), facts }
+  claim one.amount() == other.amount()
+
+  tables_have_their_parts(renamed)
+  tables_have_their_parts(after)
+  prove every name in one.names() { one.is_like(other, name) and other.is_like(one, name) } by {
+    prove one.rows_of(name) == meaning.table_of(renamed).rows_of(name)
+    prove other.rows_of(name) == meaning.table_of(after).rows_of(name)
+    names_do_not_matter(rows_of(renamed, name), rows_of(after, name), facts)
+  }
+
+  meaning.amounts_agree(one, other)
+}
+
+proof fn renaming_leads_to_the_same(before: Version, after: Version, renamed: Version) {
+  require differ_in_names(renamed, after)
+  claim every name: Text {
+    is_led_to(before, renamed, name) == is_led_to(before, after, name)
+  }
+
+  prove every reader: Text {
+    every name: Text {
+      names_amount(before, renamed, reader, name) == names_amount(before, after, reader, name)
+    }
+  } by {
+    (one, other) = (rows_of(renamed, reader), rows_of(after, reader))
+    prove every at, row in one { meaning.needs(row, name) == meaning.needs(other[at], name) }
+  }
+
+  prove every name: Text {
+    is_led_to(before, renamed, name) == is_led_to(before, after, name)
+  } by {
+    prove every route: Route {
+      route.leads_to(before, renamed, name) == route.leads_to(before, after, name)
+    }
+
+    unfold is_led_to(before, renamed, name)
+    unfold is_led_to(before, after, name)
+  }
+}
+
+proof fn renaming_keeps_the_facts(
+  before: Version,
+  after: Version,
+  renamed: Version,
+  happened: [Change],
+) {
+  require differ_in_names(renamed, after)
+  claim identical(facts_after(before, renamed, happened), facts_after(before, after, happened))
+
+  renaming_keeps_the_amount(after, renamed, SpecMap.of(after.facts))
+  renaming_keeps_the_amount(after, renamed, with_facts_of(after, before).facts)
+  prove is_moved_by(renamed, before) == is_moved_by(after, before) by {
+    unfold is_moved_by(renamed, before)
+    unfold is_moved_by(after, before)
+  }
+
+  prove is_moved_by(before, renamed) == is_moved_by(before, after) by {
+    unfold is_moved_by(before, renamed)
+    unfold is_moved_by(before, after)
+  }
+
+  renaming_leads_to_the_same(before, after, renamed)
+  prove every fact: Text {
+    checks_for(before, renamed, before, fact) == checks_for(before, after, before, fact)
+      and checks_for(before, renamed, renamed, fact) == checks_for(before, after, after, fact)
+  } by {
+    prove every owner: Text {
+      (any row in rows_of(renamed, owner) { meaning.checks_for(row, fact) })
+        == any row in rows_of(after, owner) { meaning.checks_for(row, fact) }
+    } by {
+      (one, other) = (rows_of(renamed, owner), rows_of(after, owner))
+      prove every at, row in one {
+        meaning.checks_for(row, fact) == meaning.checks_for(other[at], fact)
+      }
+    }
+
+    unfold checks_for(before, renamed, before, fact)
+    unfold checks_for(before, after, before, fact)
+    unfold checks_for(before, renamed, renamed, fact)
+    unfold checks_for(before, after, after, fact)
+  }
+
+  kept_facts_decide(before, after, before, renamed, happened)
 }
