@@ -93,11 +93,7 @@ fn add_checked(parts: [Section], led_to: Set<Text>, edit found: Set<Text>) {
     found.has(fact) == ((old found).has(fact) or is_checked_in(parts, led_to, fact))
   }
 
-  for at, part in parts {
-    invariant every fact: Text {
-      found.has(fact) == ((old found).has(fact) or is_checked_in(parts[..at], led_to, fact))
-    }
-
+  for part in parts {
     if led_to.has(part.name) { add_checked_by(part.rows, edit found) }
   }
 }
@@ -107,12 +103,7 @@ fn add_checked_by(rows: [Row], edit found: Set<Text>) {
     found.has(fact) == ((old found).has(fact) or any row in rows { meaning.checks_for(row, fact) })
   }
 
-  for at, row in rows {
-    invariant every fact: Text {
-      found.has(fact)
-        == ((old found).has(fact) or any done in rows[..at] { meaning.checks_for(done, fact) })
-    }
-
+  for row in rows {
     checks = row.when.filter(condition => condition.check is :given | :missing)
     found.extend(checks.map(condition => condition.fact))
   }

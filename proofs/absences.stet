@@ -19,13 +19,10 @@ proof fn checks_are_found(before: Version, after: Version, version: Version, led
     is_checked(version, led_to, fact) == mixing.checks_for(before, after, version, fact)
   } by {
     parts = meaning.parts_of(version)
-    prove is_checked(version, led_to, fact) == is_checked_in(parts, led_to, fact)
     prove every part in parts {
       mixing.part_names(before, after).has(part.name)
         and mixing.rows_of(version, part.name) == part.rows
     }
-
-    unfold mixing.checks_for(before, after, version, fact)
   }
 }
 
@@ -43,6 +40,5 @@ proof fn filling_tells(own: Version, other: Version, filled: Version) {
     }
 
     meaning.amounts_agree(one, two)
-    unfold mixing.is_moved_by(own, other)
   }
 }

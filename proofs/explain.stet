@@ -182,8 +182,5 @@ proof fn blaming(
 proof fn absent_facts_are_kept(before: Version, after: Version) {
   claim every fact: Text {
     if is_simply_absent(fact, before, after) { mixing.keeps_its_value(before, after, fact) }
-  } by {
-    unfold mixing.checks_for(before, after, before, fact)
-    unfold mixing.checks_for(before, after, after, fact)
   }
 }

@@ -80,7 +80,6 @@ pub proof fn unchecked_facts_change_nothing(rows: [Row], few: Facts, many: Facts
 
   if rows.last() is some(last) {
     unchecked_facts_change_nothing(rows[..rows.size - 1], few, many, known)
-    prove every condition in last.when { reads(last, condition.fact) }
 
     conditions_do_without(last.when, few, many)
     requirements_do_without(last.requires, few, many, known)
@@ -285,7 +284,6 @@ pub proof fn nothing_else_is_known(table: Table, inside: [Text], amounts: Known,
   claim every name in inside { table.known_among(free).agrees_on(amounts, name) }
 
   prove every name in inside { table.known_among(free).agrees_on(amounts, name) } by {
-    one_is_worked_out(table, free, name)
     if free.has(name) {
       nothing_else_is_known(table, inside, amounts, without(free, name))
       verdict_stays(
@@ -354,8 +352,6 @@ pub proof fn amounts_agree(one: Table, other: Table) {
   amounts_carry_over(other, one, one.names())
   sections = one.sections.map(part => part.name)
   prove every name in sections { one.names().has(name) }
-  prove every name in sections { one.verdict_of(name) == other.verdict_of(name) }
-  prove one.verdicts() == other.verdicts()
 }
 
 // Why a circle has no amount.

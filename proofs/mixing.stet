@@ -32,10 +32,6 @@ proof fn ends_keep_their_amount(version: Version, other: Version) {
   claim every name: Text { table.rows_of(name) == rows_of(version, name) }
   claim every name: Text { table.names().has(name) or rows_of(version, name) == [] }
 
-  prove table.amount() == meaning.table_of(version).amount() by {
-    unfold is_moved_by(version, other)
-  }
-
   tables_have_their_parts(version)
 }
 
@@ -75,13 +71,6 @@ proof fn section_is_old(before: Version, after: Version, happened: [Change], sec
   rows_come_from(before, after, happened, section, order, rows)
   rows_by_their_names(rows, rows.size)
 
-  prove every fact: Text {
-    keeps_its_value(before, after, fact)
-      or facts_after(before, after, happened).get(fact) == before.facts.get(fact)
-  } by {
-    prove differs(before, after, :fact(fact)) == (before.facts.get(fact) != after.facts.get(fact))
-  }
-
   kept_facts_change_nothing(before, after, happened, section, before, after)
 }
 
@@ -109,7 +98,6 @@ proof fn section_is_new(before: Version, after: Version, happened: [Change], sec
     }
   } by {
     prove not cannot_matter(before, after, :fact(fact))
-    prove differs(before, after, :fact(fact)) == (before.facts.get(fact) != after.facts.get(fact))
   }
 
   kept_facts_change_nothing(before, after, happened, section, after, before)
@@ -151,10 +139,7 @@ proof fn kept_facts_change_nothing(
         }
       }
     } by {
-      prove names_fact(before, after, section, fact)
-      prove if meaning.checks_for(row, fact) { checks_for(before, after, version, fact) } by {
-        unfold checks_for(before, after, version, fact)
-      }
+      prove if meaning.checks_for(row, fact) { checks_for(before, after, version, fact) }
     }
 
     meaning.unchecked_facts_change_nothing(rows, own, mixed, known)
@@ -179,9 +164,6 @@ proof fn kept_rows_have_one_order(before: Version, after: Version, section: Text
   claim if keeps_its_rows(before, after, section) {
     lineup_of(before, after, section, true) == lineup_of(before, after, section, false)
   }
-
-  (was, now) = (names(old_rows(before, after, section)), names(rows_of(after, section)))
-  if keeps_its_rows(before, after, section) { prove kept(was, now) == [] and kept(now, was) == [] }
 }
 
 spec fn looked_up(rows: [Row], order: [Text]) -> [Row] {
@@ -288,10 +270,6 @@ proof fn sections_carry_over(
   part_names_are_distinct(before, after)
   prove every name in plain.names() {
     part_names(before, after).has(name) and plain.is_figure(name) == mixed.is_figure(name)
-  }
-
-  prove every name in inside {
-    not plain.names().has(name) or plain.is_empty_figure(name) or plain.is_like(mixed, name)
   }
 
   prove every reader in inside {
@@ -540,7 +518,5 @@ pub proof fn kept_facts_decide(
     facts_after(before, after, happened),
   ) by {
     prove new_facts(other_before, other_after, happened) == new_facts(before, after, happened)
-    unfold facts_after(other_before, other_after, happened)
-    unfold facts_after(before, after, happened)
   }
 }

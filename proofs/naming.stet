@@ -289,7 +289,6 @@ proof fn mixtures_are_named(
   prove mixing.section_names(named_before, named_after) == mixing.section_names(before, after)
   prove not table.names().has(naming.figure)
   facts_stay(naming, before, after, named_before, named_after, happened)
-  the_figure_is_not_renamed(naming)
   mixing.unchanged_rows_stay(named_before, named_after, happened, naming.figure)
   prove every name in table.names() {
     named.rows_of(name) == naming.in_rows(table.rows_of(name))
@@ -325,9 +324,6 @@ proof fn versions_are_moved_alike(
       mixing.with_facts_of(own, other),
       mixing.with_facts_of(named_own, named_other),
     )
-
-    unfold mixing.is_moved_by(named_own, named_other)
-    unfold mixing.is_moved_by(own, other)
   }
 }
 
@@ -409,9 +405,6 @@ proof fn rows_read_the_same(naming: Naming, row: Row, name: Text) {
   prove every required in row.requires {
     meaning.uses_amount(required.left, name) == naming.reads_through(required.left, name)
       and meaning.uses_amount(required.right, name) == naming.reads_through(required.right, name)
-  } by {
-    formulas_read_the_same(naming, required.left, name)
-    formulas_read_the_same(naming, required.right, name)
   }
 }
 
@@ -464,9 +457,7 @@ proof fn the_same_are_led_to(
 
   figure = naming.figure
   prove mixing.section_names(named_before, named_after) == mixing.section_names(before, after)
-  prove not mixing.section_names(before, after).has(figure)
   mixing.sections_are_led_to(before, after)
-  mixing.sections_are_led_to(named_before, named_after)
 
   prove every reader: Text {
     every name: Text {
@@ -481,6 +472,7 @@ proof fn the_same_are_led_to(
     if mixing.names_amount(named_before, named_after, reader, name) {
       mixing.one_leads_to_the_next(named_before, named_after, reader, name)
     } else {
+      // The name is read in the piece, so the route goes by way of the figure.
       mixing.one_leads_to_the_next(named_before, named_after, reader, figure)
       mixing.one_leads_to_the_next(named_before, named_after, figure, name)
     }
@@ -500,15 +492,11 @@ proof fn the_same_are_led_to(
       }
     }
   } by {
-    parts_read_the_same(naming, before, after, named_before, named_after, reader, name)
-    if reader != figure and name != figure {
-      mixing.one_leads_to_the_next(before, after, reader, name)
-    } else if reader != figure {
+    if reader != figure and name == figure {
       prove every other: Text {
         if meaning.uses_amount(naming.piece, other) { mixing.is_led_to(before, after, other) }
       } by {
         parts_read_the_same(naming, before, after, named_before, named_after, reader, other)
-        mixing.one_leads_to_the_next(before, after, reader, other)
       }
     }
   }

@@ -372,24 +372,12 @@ proof fn renaming_leads_to_the_same(before: Version, after: Version, renamed: Ve
     is_led_to(before, renamed, name) == is_led_to(before, after, name)
   }
 
-  prove every reader: Text {
-    every name: Text {
-      names_amount(before, renamed, reader, name) == names_amount(before, after, reader, name)
-    }
-  } by {
-    (one, other) = (rows_of(renamed, reader), rows_of(after, reader))
-    prove every at, row in one { meaning.needs(row, name) == meaning.needs(other[at], name) }
-  }
-
   prove every name: Text {
     is_led_to(before, renamed, name) == is_led_to(before, after, name)
   } by {
     prove every route: Route {
       route.leads_to(before, renamed, name) == route.leads_to(before, after, name)
     }
-
-    unfold is_led_to(before, renamed, name)
-    unfold is_led_to(before, after, name)
   }
 }
 
@@ -404,15 +392,8 @@ proof fn renaming_keeps_the_facts(
 
   renaming_keeps_the_amount(after, renamed, SpecMap.of(after.facts))
   renaming_keeps_the_amount(after, renamed, with_facts_of(after, before).facts)
-  prove is_moved_by(renamed, before) == is_moved_by(after, before) by {
-    unfold is_moved_by(renamed, before)
-    unfold is_moved_by(after, before)
-  }
 
-  prove is_moved_by(before, renamed) == is_moved_by(before, after) by {
-    unfold is_moved_by(before, renamed)
-    unfold is_moved_by(before, after)
-  }
+  prove is_moved_by(before, renamed) == is_moved_by(before, after)
 
   renaming_leads_to_the_same(before, after, renamed)
   prove every fact: Text {
@@ -422,17 +403,7 @@ proof fn renaming_keeps_the_facts(
     prove every owner: Text {
       (any row in rows_of(renamed, owner) { meaning.checks_for(row, fact) })
         == any row in rows_of(after, owner) { meaning.checks_for(row, fact) }
-    } by {
-      (one, other) = (rows_of(renamed, owner), rows_of(after, owner))
-      prove every at, row in one {
-        meaning.checks_for(row, fact) == meaning.checks_for(other[at], fact)
-      }
     }
-
-    unfold checks_for(before, renamed, before, fact)
-    unfold checks_for(before, after, before, fact)
-    unfold checks_for(before, renamed, renamed, fact)
-    unfold checks_for(before, after, after, fact)
   }
 
   kept_facts_decide(before, after, before, renamed, happened)
