@@ -86,6 +86,18 @@ row 'all' of 'price': 1200
 - A figure that has rows in only one version keeps them in every mixture. They get zero, and the share
   goes to the row that starts or stops reading it.
 
+### Facts that only one version has
+A fact that's added or removed keeps its value in every mixture of the versions, so a new charge can
+come with a new fact. The fact is still listed, and may be put in a group. By itself it gets zero, and
+the share goes to the change that starts or stops its being read. A version that needs a fact that it
+lacks is still refused.
+
+There's one exception, so that the shares still add up. A version's amount can depend on a fact's
+being absent, as with a fine for when "permit" is `missing`. If a version would yield another amount,
+or none, with the facts that only the other has, then those that its own rows check by `given` or
+`missing` aren't kept. Each of those arrives or leaves with its change, counts toward the limit, and
+gets its share.
+
 ### What counts as a change
 The two versions are compared by name. A `Change` is one of these, and its `section` may be a figure:
 
@@ -127,12 +139,13 @@ A group takes a rename by listing it, or the row under either name, or both name
 | `:too_many_causes` | More than 20 causes count, and it lists those. Group some. |
 | `:old_version`, `:new_version` | Mend that version. It repeats a name, or no row matches in a figure that's read, or some sections or figures need each other in a circle. Or a row that's reached needs a fact that's missing or of another kind, reads an unknown name, divides by zero or overflows. |
 | `:changed_kind` | This name is a section in one version and a figure in the other. Rename one. |
-| `:mixture` | Both versions work, but not a mixture of them, as when a new row reads a fact that only the new version has, or an old row and a new one read each other. Group the two changes, supply the old value, or put a `given` condition first. |
+| `:mixture` | Both versions work, but not a mixture of them, as when it reaches a row that needs a fact that neither version has, an old row divides by a fact that's now 0, or an old row and a new one read each other. Group the changes that have to happen together. For a missing fact, you can also supply it in either version, or put a `given` condition first. A fact that one version has is only ever missing under the exception above, and then you can group it with the row that needs it. |
 | `:bad_groups` | Two groups share a name or a change, or take the same rename. |
 
 These changes *can't matter*, so they don't count toward the 20, and nor does a group that has no
 other change. They're still listed, with zero, and there may be any number of them.
 - A rename.
+- A fact that only one version has, and that keeps its value.
 - A row of a figure that has rows in only one version.
 - A change to a figure that no section leads to, following the rows of both versions together.
 - A fact that no row names in either version, or that only such figures name.
@@ -140,7 +153,7 @@ other change. They're still listed, with zero, and there may be any number of th
 Each cause that counts doubles the work. With twenty causes, 1,000 rows took one or two seconds and
 50 MB, and 20,000 took half a minute. A section that depends on all twenty costs a third of a second,
 and another two seconds for each hundred facts that its formula adds up. Twenty causes among 100,000
-changed facts and 100,000 renames took under a second.
+changed facts and 100,000 renames took under a second, and so did twenty among 100,000 new facts.
 
 What's read is kept, so reading it again is one lookup. With twenty causes, 950 sections that read one
 price took two seconds, and a rate card of 100,000 changed prices under one. A section or a figure
@@ -160,6 +173,10 @@ listed, whether or not it counts toward the limit.
   less than one unit from its exact share.
 - A cause that never moves the amount gets zero, both exact and rounded.
 - A change that can't matter, or a group of only those, gets zero and has no switches.
+- So does a fact that only one version has, by itself, if no row of the other checks for it by `given`
+  or `missing`, or if the other would yield the same with the facts that it lacks.
+- A mixture has no value for a fact but the old or the new. It only lacks a fact that one version has
+  if the other checks for it, and a fact that both have follows its change.
 - Giving an unedited row an unused name in the new version changes the amount in no mixture, so long
   as no other row of its section is just like it. That the other shares then stay the same is only
   tested.
@@ -182,9 +199,10 @@ listed, whether or not it counts toward the limit.
   count every mixture, even one that no real history would pass through. NOTES.md has the cases where
   that gives a share to a change that looks harmless.
 - What a table yields is defined in [meaning.stet](meaning.stet), a difference, a rename, a
-  mixture and what can't matter in [mixing.stet](mixing.stet), what a group takes in
-  [causes.stet](causes.stet), and the orders in [effects.stet](effects.stet). The code is proved to
-  match those definitions. That they say what's written above and in NOTES.md is only tested.
+  mixture, which facts are kept and what can't matter in [mixing.stet](mixing.stet), what a group
+  takes in [causes.stet](causes.stet), and the orders in [effects.stet](effects.stet). The code is
+  proved to match those definitions. That they say what's written above and in NOTES.md is only
+  tested.
 - Both the code and the definition of `divided` leave its rounding to std's `mul_div`, so the rounding
   modes are only tested here.
 - A formula takes stack for each level that it's nested, and has no limit on those. A test nests one
@@ -206,10 +224,10 @@ but running out of stack. No rule relies on a check at run time.
   comes first.
 - That a fraction is in its lowest terms, and `difference` and `share_of`.
 
-Generated versions, with every kind of fact, check and formula, with rows that are renamed or alike,
-and with figures and sections that read each other, are compared with a slow model that builds each
-mixture. It walks through every order of up to five causes, and checks the shares of up to ten, or
-eight where amounts are read. One script checks each share of twenty causes, in two tables where no
-two shares are equal, and among 200,000 changes that can't matter. Another runs figures that are many,
-deep or read from everywhere. Examples cover the refusals' wording, repeated names, bad groups and the
-ends of Int's range.
+Generated versions, with every kind of fact, check and formula, with facts that only one of them has,
+with rows that are renamed or alike, and with figures and sections that read each other, are compared
+with a slow model that builds each mixture. It walks through every order of up to five causes, and
+checks the shares of up to ten, or eight where amounts are read. One script checks each share of twenty
+causes, in two tables where no two shares are equal, among 200,000 changes that can't matter, and among
+100,000 new facts. Another runs figures that are many, deep or read from everywhere. Examples cover the
+refusals' wording, repeated names, bad groups and the ends of Int's range.

@@ -148,7 +148,7 @@ pub fn explain(before: Version, after: Version, groups: [Group] = []) -> Explana
     }
   }
 
-  // A fact that only one version has gets zero by itself, unless the other has something at stake.
+  // A fact that only one version has gets zero by itself, unless the other's amount is at stake.
   claim if succeeds {
     every share in result.shares {
       if share.changes is [:fact(name)] and is_simply_absent(name, before, after) {
