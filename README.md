@@ -163,7 +163,10 @@ figure reads. A chain of 100 such sections took 20 seconds and 1.8 GB, and one o
 
 ## What's proved
 These are proved of `explain`, for any facts, tables, figures and groups. They cover every cause that's
-listed, whether or not it counts toward the limit.
+listed, whether or not it counts toward the limit. A *mixture* is the facts and the table once only
+some of the causes have happened.
+
+**The shares**
 - The old and new amounts are what the two tables yield.
 - Every difference between the versions is listed exactly once, under its group or else by itself,
   and nothing else is listed. That includes which rows are renames, and which group takes each.
@@ -171,33 +174,41 @@ listed, whether or not it counts toward the limit.
   the causes.
 - The exact shares add up to the new amount minus the old one. So do the rounded shares, and each is
   less than one unit from its exact share.
-- A cause that never moves the amount gets zero, both exact and rounded.
-- A change that can't matter, or a group of only those, gets zero and has no switches.
-- So does a fact that only one version has, by itself, if no row of the other checks for it by `given`
-  or `missing`, or if the other would yield the same with the facts that it lacks.
-- A mixture has no value for a fact but the old or the new. It only lacks a fact that one version has
-  if the other checks for it, and a fact that both have follows its change.
-- Giving an unedited row an unused name in the new version changes the amount in no mixture, so long
-  as no other row of its section is just like it. That the other shares then stay the same is only
-  tested.
-- Replacing a part of a formula everywhere by a new figure, whose one row always matches and is the
-  same in both versions, changes neither what differs nor the amount of any version or mixture. That
-  the explanation then stays the same, shares included, is only tested.
-- Sections and figures that each get as far as reading one of the others yield nothing, and a table
-  with such a section has no amount.
-- No mixture tries an added or removed row before a row that's above it in its own version.
+- A cause that moves the amount in no mixture gets zero, both exact and rounded.
 - Two causes that are interchangeable in every mixture get the same exact share.
+- A change that can't matter, as listed above, gets zero and has no switches. So does a group of only
+  those.
+- An added or removed fact, by itself, gets zero and has no switches, unless it comes under the
+  exception for `given` and `missing` above. That exception looks only at the whole amount. So if one
+  new fact ends a fine of 50 and another starts a charge of 50, both get zero.
+
+**The mixtures**
+- A fact that both versions have keeps its old value until its change happens, and then has the new one.
+- A fact that only one version has never takes another value. It can only be absent if the version
+  that lacks it checks for it by `given` or `missing`.
+- An added or removed row is never tried before a row that's above it in its own version.
+- Giving an unedited row an unused name in the new version changes no mixture's amount, so long as no
+  other row of its section is just like it.
+- Moving a part of a formula into a new figure changes neither the list of changes nor any version's
+  or mixture's amount. The figure has to replace that part everywhere, and have one row that always
+  matches and is the same in both versions.
+
+**The refusals**
 - Nothing is guessed. There's an explanation only if the table yields an amount in every mixture.
-- Nothing is refused needlessly. The version or mixture that a refusal names really has no amount,
-  or the name is really of both kinds, or the groups really clash, or more than 20 causes really
-  count, and it lists just those.
-- It always ends, and it doesn't panic unless it runs out of memory or stack. The same goes for
-  `version.amount()`.
+- A circle is never given a value. If working out a section runs into one, the table has no amount.
+- Every refusal is for one of the faults listed above. The version or mixture that it names has no
+  amount, or the name is both a section and a figure, or the groups clash, or more than 20 causes
+  count. In that last case, it lists just those causes.
+- `explain` and `version.amount()` always end, and don't panic unless they run out of memory or stack.
 
 ### Where the proofs stop
-- A *mixture* is the facts and the table once only some of the causes have happened. The rules above
-  count every mixture, even one that no real history would pass through. NOTES.md has the cases where
-  that gives a share to a change that looks harmless.
+- The rules count every mixture, even one that no real history would pass through. So editing a row
+  that neither version uses can get a share, or a refusal, if some mixture uses that row.
+- A change can count toward the 20 even though it never moves the amount, as with the price of a
+  product that this customer doesn't have. So a refusal may be for causes that would all get zero.
+- For a renamed row or a part that's moved into a figure, the proofs cover the amounts. That the other
+  shares then stay the same is only tested.
+- Nothing is proved about how much time or memory it takes.
 - What a table yields is defined in [meaning.stet](meaning.stet), a difference, a rename, a
   mixture, which facts are kept and what can't matter in [mixing.stet](mixing.stet), what a group
   takes in [causes.stet](causes.stet), and the orders in [effects.stet](effects.stet). The code is
