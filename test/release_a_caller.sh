@@ -1,5 +1,5 @@
 #!/bin/sh
-# Releases README.md's first example in a new project, as a user would.
+# Releases each example in a new project, as a user would.
 set -eu
 
 package=$PWD
@@ -15,13 +15,27 @@ block() {
   ' "$package/README.md"
 }
 
+# A caller that claims nothing must have nothing to prove. It would search for the package's proofs
+# without proofs/found/, which takes minutes and may not find them. So a function with a
+# `proved require` is `internal`, since a caller proves that again for one that's `pub`.
+release() {
+  stet prove
+  stet release
+  grep '^claims: [0-9]*, not proved here' out/main.report
+  out/main > printed.txt
+}
+
 cd "$caller"
 stet new . tool
 rm -r src/rules.stet src/main.tests test
 stet add "$package" acme/why_changed
 
-block stet 1 > src/main.stet
-stet prove
-stet release
-out/main > printed.txt
-block text 1 | diff - printed.txt
+for example in 1 2; do
+  block stet $example > src/main.stet
+  release
+  block text $example | diff - printed.txt
+done
+
+sed 's|^import why_changed|import acme/why_changed|' "$package/demo/main.stet" > src/main.stet
+release
+grep '^From 108.00 to 470.00:' printed.txt
