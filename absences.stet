@@ -13,7 +13,7 @@ pub spec fn are_kept(kept: Set<Text>, before: Version, after: Version) -> Bool {
 }
 
 // `led_to` has the names that the sections lead to.
-pub fn kept_facts(before: Version, after: Version, led_to: Set<Text>) -> Set<Text> {
+internal fn kept_facts(before: Version, after: Version, led_to: Set<Text>) -> Set<Text> {
   proved require meaning.has_unique_names(before), meaning.has_unique_names(after)
   proved require every name: Text { led_to.has(name) == mixing.is_led_to(before, after, name) }
   claim are_kept(result, before, after)

@@ -97,7 +97,7 @@ pub spec fn are_causes(
 }
 
 // Lists the causes of the differences between two versions, each with its changes.
-pub fn between(
+internal fn between(
   before: Version,
   after: Version,
   pairs: Pairs,
@@ -112,7 +112,7 @@ pub fn between(
 
 // Returns the places of the causes that count toward the limit. The others have nothing but changes
 // that can't matter, so they don't have to be weighed.
-pub fn counted(
+internal fn counted(
   gathered: [MapEntry<Cause, List<Change>>],
   before: Version,
   after: Version,

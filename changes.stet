@@ -131,7 +131,7 @@ fn first_shared(own: [Section], others: [Section]) -> Text? {
 }
 
 // Lists the changed facts, then each figure's changes and then each section's.
-pub fn between(before: Version, after: Version, pairs: Pairs) -> List<Change> {
+internal fn between(before: Version, after: Version, pairs: Pairs) -> List<Change> {
   proved require are_paired(pairs, before, after)
   claim every change: Change {
     result.count_of(change) == if mixing.differs(before, after, change) { 1 } else { 0 }
@@ -229,7 +229,7 @@ fn SectionPair.changes(self, section: Text) -> List<Change> {
   found
 }
 
-pub fn paired(before: Version, after: Version) -> Pairs {
+internal fn paired(before: Version, after: Version) -> Pairs {
   proved require mixing.are_comparable(before, after)
   claim are_paired(result, before, after)
 

@@ -58,7 +58,7 @@ pub spec fn Comparison.facts_in(self, mixture: Int) -> Facts {
   mixing.facts_after(@before, @after, @changes_in(mixture))
 }
 
-pub fn Comparison.new(
+internal fn Comparison.new(
   before: Version,
   after: Version,
   kept: Set<Text>,

@@ -77,7 +77,7 @@ pub fn Explanation.together(self) -> TogetherSets { together.unpack(@together_se
 
 // Divides the difference among the causes at the `counted` places, given the amount for each
 // mixture of those. The rest get zero.
-pub fn divide(
+internal fn divide(
   gathered: [MapEntry<Cause, List<Change>>],
   counted: [Size],
   outcomes: Outcomes,

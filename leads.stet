@@ -17,7 +17,7 @@ pub spec fn are_led_to(found: Inputs, before: Version, after: Version) -> Bool {
 
 // Returns the sections, and all that they might read, directly or through others. It follows the
 // rows of both versions together, since a mixture can.
-pub fn from_sections(before: Version, after: Version, pairs: Pairs) -> Inputs {
+internal fn from_sections(before: Version, after: Version, pairs: Pairs) -> Inputs {
   proved require changes.are_paired(pairs, before, after)
   claim are_led_to(result, before, after)
 

@@ -4,7 +4,7 @@ import ./shapley { Mixture }
 
 // Gives each place its own causes, and those of every place that links to it, directly or through
 // others. The links may go in circles.
-pub fn spread(own: [Mixture], links: [List<Size>]) -> List<Mixture> {
+internal fn spread(own: [Mixture], links: [List<Size>]) -> List<Mixture> {
   require links.size == own.size
   proved require are_within(links, own.size)
   claim result.size == own.size

@@ -29,7 +29,7 @@ pub data Outcomes {
 pub data Undefined { mixture: Mixture, reason: NoAmount }
 
 // `kept` has the facts that keep their value, and `causes` has the changes of each cause.
-pub fn evaluate(
+internal fn evaluate(
   before: Version,
   after: Version,
   pairs: Pairs,

@@ -42,7 +42,7 @@ pub spec fn verdict(offers: [Offer], mixture: Int, facts: Facts, known: Known) -
 }
 
 // Returns the offers that give each mixture its own rows of a section, in its own order.
-pub fn of_mixtures(comparison: Comparison, section: Text, rows: SectionPair) -> List<Offer> {
+internal fn of_mixtures(comparison: Comparison, section: Text, rows: SectionPair) -> List<Offer> {
   from rows
   proved require rows.is_of(comparison.before, comparison.after, section)
   claim every m: Mixture {

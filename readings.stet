@@ -28,7 +28,7 @@ type Reading {
   claim every row in @rows { switches.is_place(row, @row_names) }
 
 // Returns each cause's switches of figures.
-pub fn find_switches(
+internal fn find_switches(
   edit work: Workings,
   readers: [List<Size>],
   count: Count,

@@ -19,7 +19,7 @@ spec fn is_by_name(rows: Map<Text, Row>) -> Bool {
 }
 
 // Returns the new name of each renamed row, by its old one.
-pub fn between(before: Map<Text, Row>, after: Map<Text, Row>) -> Map<Text, Text> {
+internal fn between(before: Map<Text, Row>, after: Map<Text, Row>) -> Map<Text, Text> {
   spec was = rows_in(before)
   spec now = rows_in(after)
   proved require is_by_name(before), is_by_name(after)

@@ -6,7 +6,7 @@ import ./fractions { Denominator }
 
 // Rounds each numerator over the denominator, by the largest remainder method. They're all rounded
 // down, and the units that are left go to those that lost the most, with ties going to the first.
-pub fn apportion(numerators: [i128], denominator: Denominator) -> List<i128> {
+internal fn apportion(numerators: [i128], denominator: Denominator) -> List<i128> {
   proved require numerators.sum() % denominator == 0
   claim result.size == numerators.size and result.sum() * denominator == numerators.sum()
   claim every at, rounded in result {

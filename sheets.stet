@@ -68,7 +68,7 @@ pub spec fn Sheet.verdict_in(self, mixture: Int, place: Int) -> Verdict {
   @source.table_in(mixture).verdict_of(@name_at(place))
 }
 
-pub fn Sheet.of_version(version: Version) -> Sheet {
+internal fn Sheet.of_version(version: Version) -> Sheet {
   proved require meaning.has_unique_names(version)
   claim identical(result.source, :version(version))
   claim result.parts.size == version.figures.size + version.sections.size
@@ -139,7 +139,11 @@ pub spec fn are_readers(readers: [List<Size>], pairs: Pairs, count: Int) -> Bool
     }
 }
 
-pub fn Sheet.of_mixtures(comparison: Comparison, pairs: Pairs, readers: [List<Size>]) -> Sheet {
+internal fn Sheet.of_mixtures(
+  comparison: Comparison,
+  pairs: Pairs,
+  readers: [List<Size>],
+) -> Sheet {
   from comparison, pairs
   proved require changes.are_paired(pairs, comparison.before, comparison.after)
   proved require are_readers(readers, pairs, pairs.size)

@@ -23,7 +23,7 @@ pub data Switch {
 
 // Returns the switches that a cause makes in a section, given its pick for each mixture of the
 // causes that it depends on.
-pub fn in_section(
+internal fn in_section(
   section: Str,
   row_names: Set<Text>,
   depends_on: Mixture,
@@ -43,7 +43,7 @@ pub fn in_section(
 
 // Counts the orders in which one of the `causes` makes each switch. `rows_in` gives the places of
 // the rows in use in two mixtures.
-pub fn tally(
+internal fn tally(
   section: Str,
   row_names: Set<Text>,
   causes: Mixture,
