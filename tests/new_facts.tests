@@ -1,7 +1,7 @@
 // Facts that only one version has.
 
 import why_changed { Condition, Formula, Fraction, Group, Row, Section, Switch, Value, Version }
-import why_changed { Check, explain }
+import why_changed { Check, Requirement, explain }
 import ./helpers { bill, just, of, refusal, row, summary }
 
 fn energy() -> Section { just("energy", :times(:fact("kwh"), :fixed(20))) }
@@ -119,6 +119,10 @@ fn if_so(name: Str, fact: Str, check: Check, amount: Formula) -> Section {
 
 fn fine() -> Section { if_so("fine", "permit", :missing, :fixed(50)) }
 
+fn always(section: Str, from: Text?, to: Text?) -> Switch {
+  Switch { section, from, to, how_often: Fraction(1) }
+}
+
 test "a fact whose absence is charged for gets its share, so that the shares add up" {
   (lacking, having) = (bill([], [fine()]), bill([("permit", 1)], [fine()]))
   explanation = explain(lacking, having)
@@ -154,36 +158,49 @@ test "a fact is kept if only the version that has it checks for it" {
     == ["fact 'permit': 50", "fact 'car': 0", "row 'so' of 'charging': -40"]
 }
 
-test "a fact is kept if checking for it leaves the version's amount as it is" {
+test "a fact is kept if the version that lacks it never comes to its check" {
   var before = on_plan("basic", 9), after = on_plan("car", 11)
-  at = each(0, 1)
-  before.sections[0].rows[0].when.insert(at, Condition { fact: "car", check: :given })
+  before.sections[0].rows[0].when.push(Condition { fact: "car", check: :given })
   after.sections = before.sections
   after.facts["car"] = :number(40)
   expect summary(explain(before, after))
     == ["fact 'plan': 400", "fact 'car': 0", "row 'all' of 'price': 40"]
   expect summary(explain(after, before))
     == ["fact 'plan': -400", "fact 'car': 0", "row 'all' of 'price': -40"]
+
+  before.sections[0].rows[0].when.reverse()
+  after.sections = before.sections
+  expect summary(explain(before, after))
+    == ["fact 'plan': 620/3", "fact 'car': 620/3", "row 'all' of 'price': 80/3"]
+  expect summary(explain(after, before))
+    == ["fact 'plan': -620/3", "fact 'car': -620/3", "row 'all' of 'price': -80/3"]
 }
 
 test "each version is judged by itself" {
-  sections = [fine(), if_so("pets", "pets", :given, :fact("pets"))]
-  explanation = explain(bill([("pets", 0)], sections), bill([("permit", 1)], sections))
-  expect summary(explanation) == ["fact 'pets': 0", "fact 'permit': -50"]
-  expect explanation.shares[0].switches == [] and explanation.orders == 1
+  pets = if_so("pets", "pets", :given, :fact("pets"))
+  (before, after) = (bill([("pets", 0)], [fine(), pets]), bill([("permit", 1)], [fine()]))
+  explanation = explain(before, after)
+  expect summary(explanation) == ["fact 'pets': 0", "fact 'permit': -50", "row 'so' of 'pets': 0"]
+  expect explanation.shares[0].switches == [] and explanation.orders == 2
+
+  checked = explain(before, Version { ..after, sections: before.sections })
+  expect summary(checked) == ["fact 'pets': 0", "fact 'permit': -50"]
+  expect checked.shares[0].switches == [always("pets", "so", none)] and checked.orders == 2
 }
 
-test "facts that only move the amount together share it evenly" {
+test "of two facts that a row checks for, only the one that's come to gets the share" {
   var both = if_so("bonus", "a", :given, :fixed(10))
   both.rows[0].when.push(Condition { fact: "b", check: :given })
   expect summary(explain(bill([], [both]), bill([("a", 1), ("b", 1)], [both])))
-    == ["fact 'a': 5", "fact 'b': 5"]
+    == ["fact 'a': 10", "fact 'b': 0"]
 }
 
-test "facts whose checks cancel out are kept" {
-  sections = [fine(), if_so("pets", "pets", :given, :fixed(50))]
-  expect summary(explain(bill([], sections), bill([("permit", 1), ("pets", 1)], sections)))
-    == ["fact 'permit': 0", "fact 'pets': 0"]
+test "if another row comes to the second, they share it evenly" {
+  var both = if_so("bonus", "a", :given, :fixed(10))
+  both.rows[0].when.push(Condition { fact: "b", check: :given })
+  sections = [both, if_so("other", "b", :missing, :fixed(0))]
+  expect summary(explain(bill([], sections), bill([("a", 1), ("b", 1)], sections)))
+    == ["fact 'a': 5", "fact 'b': 5"]
 }
 
 test "a fact isn't kept if the version would have no amount with it" {
@@ -193,4 +210,71 @@ test "a fact isn't kept if the version would have no amount with it" {
 
   group = Group { name: "both", changes: [:fact("n"), :row("fee", "so")] }
   expect summary(explain(before, after, [group])) == ["group 'both': 4"]
+}
+
+test "a permit gets its share, even if the old amount happened not to need it" {
+  var parking = if_so("parking", "permit", :given, :fact("hours"))
+  parking.rows.push(row("visitor", [], :times(:fact("hours"), :fixed(3))))
+  lacking = bill([("hours", 0)], [parking])
+  having = bill([("hours", 100), ("permit", 1)], [parking])
+  explanation = explain(lacking, having)
+  expect explanation.old_amount == 0 and explanation.new_amount == 100
+  expect summary(explanation) == ["fact 'hours': 200", "fact 'permit': -100"]
+  expect explanation.shares[1].switches == [always("parking", "visitor", "so")]
+  expect summary(explain(having, lacking)) == ["fact 'hours': -200", "fact 'permit': 100"]
+}
+
+test "so do facts whose checks cancel out" {
+  sections = [fine(), if_so("dog", "dog", :given, :fixed(50))]
+  explanation = explain(bill([], sections), bill([("permit", 1), ("dog", 1)], sections))
+  expect explanation.old_amount == 50 and explanation.new_amount == 50
+  expect summary(explanation) == ["fact 'permit': -50", "fact 'dog': 50"]
+  expect explanation.shares.map(share => share.switches)
+    == [[always("fine", "so", none)], [always("dog", none, "so")]]
+}
+
+test "a fine doesn't get an unrelated new charge refused" {
+  var rebate = if_so("rebate", "car", :given, :fixed(-100))
+  is_checked_first = each(false, true)
+  rebate.rows[0].when.insert(if is_checked_first { 1 } else { 0 }, equals("plan", "green"))
+  var before = bill([], [fine(), rebate])
+  var after = bill([("permit", 1), ("car", 40)], [fine(), rebate, charging()])
+  before.facts["plan"] = :text("basic")
+  after.facts["plan"] = :text("basic")
+
+  explanation = explain(before, after)
+  expect explanation.old_amount == 50 and explanation.new_amount == 360
+  expect summary(explanation)
+    == ["fact 'permit': -50", "fact 'car': 0", "row 'all' of 'charging': 360"]
+  expect explanation.orders == if is_checked_first { 6 } else { 2 }
+}
+
+test "a formula or another check reads a fact's one value, even where it isn't given" {
+  var parking = Row { name: "p", when: [equals("zone", "A")], amount: :fact("permit") }
+  if each(false, true) {
+    parking.when.push(Condition { fact: "permit", check: :at_least(5) })
+  }
+
+  sections = [fine(), Section { name: "parking", rows: [parking] }]
+  var before = bill([], sections), after = bill([("permit", 5)], sections)
+  before.facts["zone"] = :text("B")
+  after.facts["zone"] = :text("A")
+
+  explanation = explain(before, after)
+  expect explanation.old_amount == 50 and explanation.new_amount == 5
+  expect summary(explanation) == ["fact 'zone': 5", "fact 'permit': -50"]
+  expect summary(explain(after, before)) == ["fact 'permit': 50", "fact 'zone': -5"]
+}
+
+test "a check is only come to in a figure that's read, above the row that matches" {
+  var price = if_so("price", "offer", :given, :fixed(1))
+  price.rows.push(row("else", [], :fixed(20)))
+  price.rows.insert(0, row("flat", ["flat"], :fixed(9)))
+  (reads, is_flat) = (each(0, 1), each(0, 1))
+  requires = [Requirement { left: of("price"), relation: :above, right: :fixed(50) }]
+  sections = [Section { name: "fee", rows: [Row { ..row("r", ["reads"], :fixed(0)), requires }] }]
+  facts: List<(Str, Int)> = [("reads", reads), ("flat", is_flat)]
+  before = bill(facts + [("n", 1)], sections + [just("n", :fact("n"))], [price])
+  after = bill(facts + [("n", 2), ("offer", 1)], before.sections, [price])
+  expect explain(before, after).orders == if reads == 1 and is_flat == 0 { 2 } else { 1 }
 }
