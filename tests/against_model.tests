@@ -290,7 +290,6 @@ test "different facts never cost a version its amount, and only matter where the
     explanation = explain(before, after) catch refusal {
       if refusal is :mixture(_, :flawed_row(_, _, :missing_fact(fact))) {
         expect not before.facts.has(fact) and not after.facts.has(fact)
-          or checks_for(if before.facts.has(fact) { after } else { before }, fact)
       }
 
       continue
@@ -307,6 +306,44 @@ test "different facts never cost a version its amount, and only matter where the
   }
 
   expect all_kept > 400 and with_a_share > 200
+}
+
+test "whether an added or removed fact counts depends only on the version that lacks it" {
+  set_time_limit(120s)
+  var rng = random.new(1), counting = 0
+  for _ in 0..1000 {
+    Comparison { before, after, .. } = drawing.uneven_comparison(edit rng)
+    if model.differences(before, after).size > 8 { continue }
+    explanation = explain(before, after) catch _ { continue }
+    var count = 0
+    for share in explanation.shares {
+      change = share.changes[0]
+      if change is :fact(fact) and before.facts.has(fact) != after.facts.has(fact) {
+        if counts_by_itself(if before.facts.has(fact) { after } else { before }, fact) {
+          count += 1
+          counting += 1
+        }
+      } else if model.counts(before, after, change) {
+        count += 1
+      }
+    }
+
+    expect explanation.orders == model.factorial(count)
+  }
+
+  expect counting > 100
+}
+
+// Whether the fact counts when it's added to the version, beside one other cause that moves
+// nothing.
+fn counts_by_itself(lacking: Version, fact: Text) -> Bool {
+  var having = copy lacking
+  having.facts[fact] = :number(1)
+  having.sections.push(Section { name: "nothing", rows: [Row { name: "all", amount: :fixed(0) }] })
+
+  // Only one that counts can be refused.
+  explanation = explain(lacking, having) catch _ { return true }
+  explanation.orders == 2
 }
 
 fn checks_for(version: Version, fact: Text) -> Bool {

@@ -2,7 +2,7 @@
 // each mixture as a version of its own, and walks through every order.
 
 import why_changed { Change, Condition, Flaw, Formula, NoAmount, Row, Section, Value, Version }
-import why_changed { Requirement }
+import why_changed { Check, Requirement }
 
 fn rows_of(version: Version, section: Str) -> List<Row> {
   if version.figures.first_where(found => found.name == section) is some(figure) {
@@ -113,32 +113,47 @@ fn led_to(before: Version, after: Version) -> List<Section> {
   found
 }
 
-// Whether a version's amount is lost or changed once it has the facts of both.
-fn is_moved(version: Version, before: Version, after: Version) -> Bool {
-  var filled = copy version
-  for entry in before.facts.entry_list() + after.facts.entry_list() {
-    if not filled.facts.has(entry.key) { filled.facts[entry.key] = entry.value }
-  }
-
-  (amount(filled) != amount(version)) catch _ { true }
+// The version with something else in place of each `given` or `missing` check on the fact.
+fn with_checks(version: Version, fact: Str, replacement: fn(Check) -> Condition) -> Version {
+  var found = copy version
+  replace_checks(edit found.figures, fact, replacement)
+  replace_checks(edit found.sections, fact, replacement)
+  found
 }
 
-// A fact that only one version has keeps its value, unless the other checks whether it's there,
-// and wouldn't yield the same with every fact.
-pub fn keeps_its_value(before: Version, after: Version, fact: Str) -> Bool {
-  if before.facts.has(fact) == after.facts.has(fact) { return false }
-  lacking = if before.facts.has(fact) { after } else { before }
-  if not is_moved(lacking, before, after) { return true }
-  conditions =
-    led_to(before, after).flat_map(part => rows_of(lacking, part.name)).flat_map(row => row.when)
-  not conditions.any(condition => condition.fact == fact and condition.check is :given | :missing)
+fn replace_checks(edit parts: [Section], fact: Str, replacement: fn(Check) -> Condition) {
+  for edit part in parts {
+    for edit row in part.rows {
+      for edit condition in row.when {
+        if condition.fact == fact and condition.check is :given | :missing {
+          condition = replacement(condition.check)
+        }
+      }
+    }
+  }
+}
+
+// A version comes to a check on a fact that it lacks if it has no amount with a trap in its place.
+pub fn comes_to_a_check(lacking: Version, fact: Str) -> Bool {
+  trapped = with_checks(lacking, fact, _ => Condition { fact, check: :above(0) })
+  _ = amount(trapped) catch _ { return true }
+  false
+}
+
+// A fact that only one version has is given in every mixture, unless the other comes to a check.
+fn is_kept(before: Version, after: Version, fact: Str) -> Bool {
+  before.facts.has(fact) != after.facts.has(fact)
+    and not comes_to_a_check(if before.facts.has(fact) { after } else { before }, fact)
 }
 
 // Whether a cause that has this change counts toward the limit.
 pub fn counts(before: Version, after: Version, change: Change) -> Bool {
   match change {
-    :fact(name) =>
-      named_by(led_to(before, after)).has(:fact(name)) and not keeps_its_value(before, after, name)
+    :fact(name) => if before.facts.has(name) and after.facts.has(name) {
+      named_by(led_to(before, after)).has(:fact(name))
+    } else {
+      not is_kept(before, after, name)
+    }
     :rename(_, _, _) => false
     :row(owner, _) | :order(owner) => not is_one_sided_figure(before, after, owner)
       and led_to(before, after).any(part => part.name == owner)
@@ -153,12 +168,11 @@ pub fn ways_to_list(change: Change) -> List<Change> {
 
 // The version in which just these changes have happened.
 pub fn mixed(before: Version, after: Version, happened: [Change]) -> Version {
-  var facts = Map<Text, Value>()
+  var facts = Map<Text, Value>(), not_given = List<Text>()
   for name in before.facts.keys() + after.facts.keys() {
-    is_kept = keeps_its_value(before, after, name)
-    is_new = if is_kept { after.facts.has(name) } else { happened.has(:fact(name)) }
-    source = if is_new { after } else { before }
-    if source.facts.get(name) is some(value) { facts[name] = value }
+    (source, other) = if happened.has(:fact(name)) { (after, before) } else { (before, after) }
+    facts[name] = source.facts.get(name) else other.facts[name]
+    if not source.facts.has(name) and not is_kept(before, after, name) { not_given.push(name) }
   }
 
   sections = section_names(before, after).keys().map(name => {
@@ -168,11 +182,16 @@ pub fn mixed(before: Version, after: Version, happened: [Change]) -> Version {
 
   figures = figure_names(before, after).keys().map(name => {
     (was, now) = (old_rows(before, after, name), rows_of(after, name))
-    is_kept = is_one_sided_figure(before, after, name)
-    Section { name, rows: if is_kept { was + now } else { mixed_rows(name, was, now, happened) } }
+    is_mixed = not is_one_sided_figure(before, after, name)
+    Section { name, rows: if is_mixed { mixed_rows(name, was, now, happened) } else { was + now } }
   })
 
-  Version { facts, sections, figures }
+  var version = Version { facts, sections, figures }
+  for name in not_given {
+    version = with_checks(version, name, check => Condition { fact: "no such fact", check })
+  }
+
+  version
 }
 
 fn mixed_rows(section: Str, was: [Row], now: [Row], happened: [Change]) -> List<Row> {
