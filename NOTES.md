@@ -1,11 +1,7 @@
 # Notes
 
 ## Open questions about the spec
-- What should a fact that only one version has get, if the other checks for it by `given` or
-  `missing`? Say both charge 50 while "permit" is missing, and only the new one has a permit. If it
-  were kept in every mixture, none would yield the old 50, and no share would have the -50. Rules 1
-  and 5 come first, so there the fact arrives or leaves with its change, counts, and gets a share.
-  That's only done where the version's amount is at stake, as the other rules below say.
+None.
 
 ## Rules that must always hold
 1. The shares add up exactly to the new amount minus the old one.
@@ -20,13 +16,16 @@
 8. Giving an unedited row an unused name changes no other cause's exact share, so long as no other
    row of its section or figure is just like it.
 9. A change that can't matter is listed, gets zero, and never takes an explanation over the limit.
-   That's a rename, a fact that keeps its value, a row of a figure that has rows in only one version,
+   That's a rename, a fact that's kept, a row of a figure that has rows in only one version,
    a change to a figure that no section leads to, or a fact that's named by no other row than such a
    figure's. Leading follows the rows of both versions together.
 10. Naming a part of a formula changes no amount and no share. That is, replacing it everywhere by a
     new figure, whose one row always matches and is the same in both versions.
 11. Working out always ends. A circle is refused, and never given a value.
 12. A version that needs a fact that it lacks is refused, even if the other version has that fact.
+    A mixture is only refused for a missing fact if neither version has it.
+13. Whether an added or removed fact counts depends only on the version that lacks it. It counts if
+    working that out comes to a `given` or `missing` check on it, and otherwise it's kept.
 
 ## Other rules that a user would notice
 - A table is a list of sections that add up. In each one, the first row that matches yields an amount.
@@ -34,12 +33,9 @@
   What's said below of a section's rows goes for a figure's too.
 - In a mixture, whatever is read comes from that mixture's facts and rows. A section that only one
   version has yields 0 while it has no rows. A figure that has rows in only one keeps them.
-- A fact that only one version has keeps its value in every mixture, even if it's in a group. The
-  share goes to the change that starts or stops its being read.
-- The exception is a version that would yield another amount, or none, if it were given all the facts
-  that only the other has. Of those facts, each that its own rows check by `given` or `missing` arrives
-  or leaves with its change, and the rest are still kept. Figures that no section leads to are ignored.
-  Only the whole amount is compared, so facts whose checks cancel out are kept, and get zero.
+- A kept fact is given in every mixture, even if it's in a group.
+- If a row checks that two new facts are both `given`, the old version only comes to the first. So unless
+  another row comes to the second, that's kept, and the first gets the whole share.
 - A name that's a section in one version and a figure in the other is refused, even if it has no rows.
   That's checked after the two versions and before the groups, and the refusal gives the first such
   name among the old version's figures and then its sections.

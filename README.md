@@ -87,16 +87,20 @@ row 'all' of 'price': 1200
   goes to the row that starts or stops reading it.
 
 ### Facts that only one version has
-A fact that's added or removed keeps its value in every mixture of the versions, so a new charge can
-come with a new fact. The fact is still listed, and may be put in a group. By itself it gets zero, and
-the share goes to the change that starts or stops its being read. A version that needs a fact that it
-lacks is still refused.
+A fact that's added or removed has one value, and a formula or a check that reads it gets that value in
+every mixture of the versions. So a new charge can come with a new fact. A version that needs a fact
+that it lacks is still refused.
 
-There's one exception, so that the shares still add up. A version's amount can depend on a fact's
-being absent, as with a fine for when "permit" is `missing`. If a version would yield another amount,
-or none, with the facts that only the other has, then those that its own rows check by `given` or
-`missing` aren't kept. Each of those arrives or leaves with its change, counts toward the limit, and
-gets its share.
+Only `given` and `missing` can tell that such a fact has come or gone. To see whether they do, work out
+the version that lacks the fact, by itself and in the usual order.
+- If that never comes to a `given` or `missing` check on the fact, the fact is *kept*. It's given in
+  every mixture, gets zero, and doesn't count toward the limit. The share goes to the change that starts
+  or stops its being read. The fact is still listed, and may be put in a group.
+- If it does come to such a check, as with a fine for when "permit" is `missing`, the fact counts,
+  whatever the amounts are. In a mixture, every `given` and `missing` check on it follows its change.
+
+A version doesn't come to a check that's after a condition that didn't hold, below the row that matched,
+or in a figure that isn't read.
 
 ### What counts as a change
 The two versions are compared by name. A `Change` is one of these, and its `section` may be a figure:
@@ -139,13 +143,13 @@ A group takes a rename by listing it, or the row under either name, or both name
 | `:too_many_causes` | More than 20 causes count, and it lists those. Group some. |
 | `:old_version`, `:new_version` | Mend that version. It repeats a name, or no row matches in a figure that's read, or some sections or figures need each other in a circle. Or a row that's reached needs a fact that's missing or of another kind, reads an unknown name, divides by zero or overflows. |
 | `:changed_kind` | This name is a section in one version and a figure in the other. Rename one. |
-| `:mixture` | Both versions work, but not a mixture of them, as when it reaches a row that needs a fact that neither version has, an old row divides by a fact that's now 0, or an old row and a new one read each other. Group the changes that have to happen together. For a missing fact, you can also supply it in either version, or put a `given` condition first. A fact that one version has is only ever missing under the exception above, and then you can group it with the row that needs it. |
+| `:mixture` | Both versions work, but not a mixture of them, as when it reaches a row that needs a fact that neither version has, an old row divides by a fact that's now 0, or an old row and a new one read each other. It names the causes that had happened. Group one of those with the change that it can't do without, such as the fact that's now 0 with the edit to the row that divided by it. For a missing fact, you can also supply it in either version, or start the row's conditions with `given` in both. |
 | `:bad_groups` | Two groups share a name or a change, or take the same rename. |
 
 These changes *can't matter*, so they don't count toward the 20, and nor does a group that has no
 other change. They're still listed, with zero, and there may be any number of them.
 - A rename.
-- A fact that only one version has, and that keeps its value.
+- A fact that only one version has, and that's kept.
 - A row of a figure that has rows in only one version.
 - A change to a figure that no section leads to, following the rows of both versions together.
 - A fact that no row names in either version, or that only such figures name.
@@ -178,14 +182,13 @@ some of the causes have happened.
 - Two causes that are interchangeable in every mixture get the same exact share.
 - A change that can't matter, as listed above, gets zero and has no switches. So does a group of only
   those.
-- An added or removed fact, by itself, gets zero and has no switches, unless it comes under the
-  exception for `given` and `missing` above. That exception looks only at the whole amount. So if one
-  new fact ends a fine of 50 and another starts a charge of 50, both get zero.
+- An added or removed fact counts just if the version that lacks it comes to a `given` or `missing`
+  check on it. If not, it gets zero by itself, and has no switches.
 
 **The mixtures**
 - A fact that both versions have keeps its old value until its change happens, and then has the new one.
-- A fact that only one version has never takes another value. It can only be absent if the version
-  that lacks it checks for it by `given` or `missing`.
+- A fact that only one version has can be read in every mixture, and never takes another value. A
+  `given` check always finds it, unless the version that lacks it comes to such a check.
 - An added or removed row is never tried before a row that's above it in its own version.
 - Giving an unedited row an unused name in the new version changes no mixture's amount, so long as no
   other row of its section is just like it.
@@ -209,7 +212,7 @@ some of the causes have happened.
 - For a renamed row or a part that's moved into a figure, the proofs cover the amounts. That the other
   shares then stay the same is only tested.
 - Nothing is proved about how much time or memory it takes.
-- What a table yields is defined in [meaning.stet](meaning.stet), a difference, a rename, a
+- What a table yields and which checks it comes to are defined in [meaning.stet](meaning.stet), a difference, a rename, a
   mixture, which facts are kept and what can't matter in [mixing.stet](mixing.stet), what a group
   takes in [causes.stet](causes.stet), and the orders in [effects.stet](effects.stet). The code is
   proved to match those definitions. That they say what's written above and in NOTES.md is only

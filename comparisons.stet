@@ -4,13 +4,29 @@ import ./absences
 import ./changes { Change }
 import ./meaning { Facts }
 import ./mixing
-import ./rules { Row, Value, Version }
+import ./rules { Check, Row, Value, Version }
 import ./shapley { Mixture, Position, has_happened }
 
-// A fact's value before and after its cause has happened. One that's kept has the same in both.
-pub data Fact { before: Value?, after: Value?, cause: Position? }
+// A fact's value before and after its cause has happened. If only one version has the fact, both
+// are that version's value, and it's withheld on the other side unless it's kept.
+pub data Fact {
+  before: Value?,
+  after: Value?,
+  cause: Position?,
+  is_withheld_before: Bool = false,
+  is_withheld_after: Bool = false,
+}
 
 const unknown_fact = Fact { before: none, after: none, cause: none }
+
+// Only `given` and `missing` notice that a fact is withheld.
+pub fn Fact.seen_by(self, check: Check, has_changed: Bool) -> read Value? {
+  from self
+
+  is_withheld = if has_changed { @is_withheld_after } else { @is_withheld_before }
+  if is_withheld and check is :given | :missing { return none }
+  if has_changed { @after } else { @before }
+}
 
 pub type Comparison {
   pub readonly before: read Version,
@@ -29,9 +45,11 @@ pub type Comparison {
   }
   claim every name, fact in @facts {
     (was, now) = (@before.facts.get(name), @after.facts.get(name))
-    is_kept = mixing.keeps_its_value(@before, @after, name)
-    fact.before == (if is_kept { was else now } else { was })
-      and fact.after == (if is_kept { now else was } else { now })
+    is_kept = mixing.is_kept(@before, @after, name)
+    fact.before == (was else now)
+      and fact.after == (now else was)
+      and fact.is_withheld_before == (was is none and not is_kept)
+      and fact.is_withheld_after == (now is none and not is_kept)
       and fact.cause == @positions.get(:fact(name))
   }
 
@@ -91,11 +109,15 @@ internal fn Comparison.new(
   facts = Map.of(before.facts.keys() + after.facts.keys(), name => {
     cause = positions.get(Change.fact(name))
     (was, now) = (before.facts.get(name), after.facts.get(name))
-    if kept.has(name) {
-      return (name, Fact { before: was else now, after: now else was, cause })
+    fact = Fact {
+      before: was else now,
+      after: now else was,
+      cause,
+      is_withheld_before: was is none and not kept.has(name),
+      is_withheld_after: now is none and not kept.has(name),
     }
 
-    (name, Fact { before: was, after: now, cause })
+    (name, fact)
   })
 
   Comparison { before, after, causes, positions, facts }
@@ -115,6 +137,18 @@ pub fn Comparison.fact(self, name: Str) -> read Fact {
     @facts_in(m).get(name)
       == if has_happened(m, result.cause) { result.after } else { result.before }
   }
+
+  claim every m: Mixture {
+    is_withheld = if has_happened(m, result.cause) {
+      result.is_withheld_after
+    } else {
+      result.is_withheld_before
+    }
+
+    @facts_in(m).is_given(name) == (result.before is not none and not is_withheld)
+  }
+
+  claim (result.before is none) == (result.after is none)
 
   prove every m: Mixture {
     @changes_in(m).has(:fact(name)) == has_happened(m, @positions.get(:fact(name)))

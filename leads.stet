@@ -71,7 +71,7 @@ internal fn from_sections(before: Version, after: Version, pairs: Pairs) -> Inpu
   found
 }
 
-// `led_to` is what `from_sections` returns, and `kept` has the facts that keep their value.
+// `led_to` is what `from_sections` returns, and `kept` has the facts that are kept.
 pub fn can_matter(change: Change, pairs: Pairs, led_to: Inputs, kept: Set<Text>) -> Bool {
   match change {
     :fact(name) => led_to.facts.has(name) and not kept.has(name)

@@ -1,11 +1,26 @@
 // What a table yields, said plainly for the claims to use. None of this is run, and it calls none
 // of the code that it judges. Throughout, none means that there's no answer.
 
-part proofs/meaning
+part proofs/meaning, proofs/reaching
 
 import ./rules { Check, Condition, Formula, Relation, Requirement, Row, Section, Value, Version }
 
-pub type Facts = SpecMap<Text, Value>
+// Only a mixture withholds facts. Those can be read, but aren't there for `given` and `missing`.
+pub spec data Facts { values: SpecMap<Text, Value>, withheld: List<Text> }
+
+pub spec fn Facts.get(self, name: Text) -> Value? { @values.get(name) }
+
+pub spec fn Facts.is_given(self, name: Text) -> Bool {
+  @get(name) is not none and not @withheld.has(name)
+}
+
+pub spec fn Facts.seen_by(self, condition: Condition) -> Value? {
+  if condition.check is :given | :missing and not @is_given(condition.fact) {
+    none
+  } else {
+    @get(condition.fact)
+  }
+}
 
 // What the names that a formula may read are known to yield.
 pub spec data Known { yields: List<Yield> }
@@ -50,7 +65,7 @@ pub spec fn passes(value: Value?, check: Check) -> Bool? {
 pub spec fn all_hold(when: [Condition], facts: Facts) -> Bool? {
   last = when.last() else return true
   earlier = all_hold(when[..when.size - 1], facts)
-  if earlier == true { passes(facts.get(last.fact), last.check) } else { earlier }
+  if earlier == true { passes(facts.seen_by(last), last.check) } else { earlier }
 }
 
 pub spec fn fitting(exact: Int) -> Int? {
@@ -200,7 +215,7 @@ pub spec fn Table.amount(self) -> Int? { total(@verdicts()) }
 
 pub spec fn table_of(version: Version) -> Table {
   Table {
-    facts: SpecMap.of(version.facts),
+    facts: Facts { values: SpecMap.of(version.facts), withheld: [] },
     figures: version.figures.map(figure => Part { name: figure.name, rows: figure.rows }),
     sections: version.sections.map(section => Part { name: section.name, rows: section.rows }),
   }
@@ -211,22 +226,69 @@ pub spec fn amount(version: Version) -> Int? {
 }
 
 // Trying the row gets as far as a formula that reads `other`.
-spec fn gets_to(row: Row, other: Text, facts: Facts, known: Known) -> Bool {
+pub spec fn gets_to(row: Row, other: Text, facts: Facts, known: Known) -> Bool {
   in_amount = all_are_met(row.requires, facts, known) == true and uses_amount(row.amount, other)
-  in_requirement = any at, required in row.requires {
-    all_are_met(row.requires[..at], facts, known) == true
-      and (uses_amount(required.left, other) or uses_amount(required.right, other))
+  in_requirement = any at in 0..row.requires.size {
+    gets_to_at(row.requires, at, other, facts, known)
   }
 
   all_hold(row.when, facts) == true and (in_requirement or in_amount)
 }
 
-// So does working out the part, since no row above that one matches.
-spec fn Table.gets_to(self, name: Text, other: Text) -> Bool {
-  rows = @rows_of(name)
-  any at, row in rows {
-    verdict(rows[..at], @facts, @known()) is :no_match and gets_to(row, other, @facts, @known())
-  }
+pub spec fn gets_to_at(
+  requires: [Requirement],
+  at: Int,
+  other: Text,
+  facts: Facts,
+  known: Known,
+) -> Bool {
+  0 <= at < requires.size
+    and all_are_met(requires[..at], facts, known) == true
+    and (uses_amount(requires[at].left, other) or uses_amount(requires[at].right, other))
+}
+
+// Trying the conditions gets as far as a `given` or `missing` check on the fact.
+pub spec fn come_to_a_check(when: [Condition], fact: Text, facts: Facts) -> Bool {
+  last = when.last() else return false
+  earlier = when[..when.size - 1]
+  come_to_a_check(earlier, fact, facts)
+    or (all_hold(earlier, facts) == true and last.fact == fact and last.check is :given | :missing)
+}
+
+// Working out the part tries its row at this place, since no row above that one matches.
+pub spec fn Table.tries(self, name: Text, at: Int) -> Bool {
+  0 <= at < @rows_of(name).size and verdict(@rows_of(name)[..at], @facts, @known()) is :no_match
+}
+
+pub spec fn Table.gets_to(self, name: Text, other: Text) -> Bool {
+  any at, row in @rows_of(name) { @tries(name, at) and gets_to(row, other, @facts, @known()) }
+}
+
+pub spec fn Table.checks_in(self, name: Text, fact: Text) -> Bool {
+  any at, row in @rows_of(name) { @tries(name, at) and come_to_a_check(row.when, fact, @facts) }
+}
+
+// Names, of which the first is a section's and each is read by the one before it.
+pub spec data Route { names: List<Text> }
+  where every name in names { name.size <= Size.max_items() }
+
+pub spec fn Table.takes(self, route: Route, name: Text) -> Bool {
+  route.names.size > 0
+    and @sections.map(part => part.name).has(route.names[0])
+    and (every at in 1..route.names.size { @gets_to(route.names[at - 1], route.names[at]) })
+    and route.names[route.names.size - 1] == name
+}
+
+// It's a section, or working one out gets to it.
+pub spec fn Table.works_out(self, name: Text) -> Bool {
+  opaque
+
+  any route: Route { @takes(route, name) }
+}
+
+// Working out the table comes to a `given` or `missing` check on the fact.
+pub spec fn Table.comes_to_a_check(self, fact: Text) -> Bool {
+  any name in @names() { @works_out(name) and @checks_in(name, fact) }
 }
 
 // A circle is never given a value, even if some numbers would satisfy all of its rows.
@@ -253,13 +315,6 @@ pub spec fn reads(row: Row, fact: Text) -> Bool {
     or any required in row.requires {
       uses_fact(required.left, fact) or uses_fact(required.right, fact)
     }
-}
-
-// Whether the row checks that this fact is given, or that it's missing.
-pub spec fn checks_for(row: Row, fact: Text) -> Bool {
-  any condition in row.when {
-    condition.fact == fact and condition.check is :given | :missing
-  }
 }
 
 pub spec fn uses_fact(formula: Formula, fact: Text) -> Bool {

@@ -5,7 +5,7 @@
 part proofs/lineups, proofs/mixing, proofs/renaming
 
 import ./changes { Change }
-import ./meaning { Facts, Known, Part, Table, Verdict }
+import ./meaning { Facts, Known, Part, Route, Table, Verdict }
 import ./rules { Row, Version }
 import ./shapley
 
@@ -115,33 +115,17 @@ pub spec fn keeps_its_rows(before: Version, after: Version, name: Text) -> Bool 
     and (rows_of(before, name).size == 0 or rows_of(after, name).size == 0)
 }
 
-// A fact that only one version has keeps its value in every mixture. The exception is one that the
-// other version checks for, if that wouldn't yield what it does with the facts that it lacks.
-pub spec fn keeps_its_value(before: Version, after: Version, fact: Text) -> Bool {
-  (lacking, having) = if before.facts.has(fact) { (after, before) } else { (before, after) }
+// A fact that only one version has is kept, and so given in every mixture, unless working out the
+// other version comes to a `given` or `missing` check on it.
+pub spec fn is_kept(before: Version, after: Version, fact: Text) -> Bool {
   before.facts.has(fact) != after.facts.has(fact)
-    and not (checks_for(before, after, lacking, fact) and is_moved_by(lacking, having))
+    and not comes_to_a_check(if before.facts.has(fact) { after } else { before }, fact)
 }
 
-// One of the version's own rows checks that the fact is given or missing, in a part that's led to.
-pub spec fn checks_for(before: Version, after: Version, version: Version, fact: Text) -> Bool {
+pub spec fn comes_to_a_check(version: Version, fact: Text) -> Bool {
   opaque
 
-  any owner in part_names(before, after) {
-    is_led_to(before, after, owner)
-      and any row in rows_of(version, owner) { meaning.checks_for(row, fact) }
-  }
-}
-
-// `own` would yield something else if it had the facts that only `other` has.
-pub spec fn is_moved_by(own: Version, other: Version) -> Bool {
-  opaque
-
-  with_facts_of(own, other).amount() != meaning.table_of(own).amount()
-}
-
-pub spec fn with_facts_of(own: Version, other: Version) -> Table {
-  Table { ..meaning.table_of(own), facts: SpecMap.of(other.facts).union(SpecMap.of(own.facts)) }
+  meaning.table_of(version).comes_to_a_check(fact)
 }
 
 // The order in which a mixture tries a section's rows, given their names in each version.
@@ -268,42 +252,37 @@ pub spec fn lineup_of(
   lineup(names(old_rows(before, after, section)), names(rows_of(after, section)), is_reordered)
 }
 
+// A fact that only one version has can always be read, whether or not it's given.
 pub spec fn facts_after(before: Version, after: Version, happened: [Change]) -> Facts {
   opaque
 
   claim every name: Text {
-    result.get(name)
-      == if is_as_new(before, after, happened, name) {
-        after.facts.get(name)
-      } else {
-        before.facts.get(name)
-      }
+    (was, now) = (before.facts.get(name), after.facts.get(name))
+    result.get(name) == if happened.has(:fact(name)) { now else was } else { was else now }
   }
 
-  replaced(SpecMap.of(before.facts), SpecMap.of(after.facts), new_facts(before, after, happened))
+  claim every name: Text {
+    result.is_given(name) == is_given(before, after, happened, name)
+  }
+
+  (was, now) = (SpecMap.of(before.facts), SpecMap.of(after.facts))
+  values = now.union(was).union(now.filter((name, _) => happened.has(:fact(name))))
+  Facts { values, withheld: withheld(before, after, happened) }
 }
 
-// The old facts, with those that have these names as they are in the new.
-spec fn replaced(was: Facts, now: Facts, names: [Text]) -> Facts {
-  was.filter((name, _) => not names.has(name)).union(now.filter((name, _) => names.has(name)))
-}
-
-spec fn new_facts(before: Version, after: Version, happened: [Change]) -> [Text] {
+spec fn withheld(before: Version, after: Version, happened: [Change]) -> [Text] {
   all = SpecMap.of(before.facts).keys() + SpecMap.of(after.facts).keys()
-  all.filter(name => is_as_new(before, after, happened, name))
+  all.filter(name => not is_given(before, after, happened, name))
 }
 
-// Whether the mixture takes this fact from the new version.
-pub spec fn is_as_new(before: Version, after: Version, happened: [Change], fact: Text) -> Bool {
-  if keeps_its_value(before, after, fact) {
-    after.facts.has(fact)
-  } else {
-    happened.has(:fact(fact))
-  }
+// Whether a `given` check finds the fact in a mixture.
+pub spec fn is_given(before: Version, after: Version, happened: [Change], fact: Text) -> Bool {
+  is_kept(before, after, fact)
+    or if happened.has(:fact(fact)) { after.facts.has(fact) } else { before.facts.has(fact) }
 }
 
 // A mixture makes up no value, and has each fact that both versions have as its change says. It
-// only lacks a fact that one of them has if the other checks for that fact.
+// only has no value to read if neither version has one.
 pub proof fn mixtures_have_their_facts(
   before: Version,
   after: Version,
@@ -311,15 +290,27 @@ pub proof fn mixtures_have_their_facts(
   fact: Text,
 ) {
   (was, now) = (before.facts.get(fact), after.facts.get(fact))
-  mixed = table_after(before, after, happened).facts.get(fact)
+  facts = table_after(before, after, happened).facts
+  mixed = facts.get(fact)
   claim mixed == was or mixed == now
   claim if (was is none) == (now is none) {
     mixed == if happened.has(:fact(fact)) { now } else { was }
   }
 
-  claim if mixed is none and was != now {
-    checks_for(before, after, if was is none { before } else { after }, fact)
+  claim if mixed is none { was is none and now is none }
+  claim if mixed is not none and not facts.is_given(fact) {
+    was is none and comes_to_a_check(before, fact) or now is none and comes_to_a_check(after, fact)
   }
+}
+
+// Whether a fact that only one version has can matter is up to the version that lacks it.
+pub proof fn facts_count_if_they_are_checked(before: Version, after: Version, fact: Text) {
+  require before.facts.has(fact) != after.facts.has(fact)
+
+  lacking = if before.facts.has(fact) { after } else { before }
+  claim counts(before, after, [:fact(fact)]) == comes_to_a_check(lacking, fact)
+
+  checked_facts_are_named(before, after, lacking, fact)
 }
 
 // The rows with these names, leaving out those that have been removed or are yet to be added.
@@ -425,8 +416,7 @@ pub spec fn bears_on(before: Version, after: Version, section: Text, change: Cha
   rows = old_rows(before, after, section) + rows_of(after, section)
   is_mixed = not keeps_its_rows(before, after, section)
   match change {
-    :fact(name) =>
-      names_fact(before, after, section, name) and not keeps_its_value(before, after, name)
+    :fact(name) => names_fact(before, after, section, name) and not is_kept(before, after, name)
     :row(owner, name) => owner == section and is_mixed and any row in rows { row.name == name }
     :rename(_, _, _) => false
     :order(owner) => owner == section and is_mixed
@@ -484,21 +474,19 @@ pub spec fn names_amount(before: Version, after: Version, section: Text, name: T
   any row in rows_of(before, section) + rows_of(after, section) { meaning.needs(row, name) }
 }
 
-// Names, of which the first is a section's and each reads the next.
-pub spec data Route { names: List<Text> }
-
-pub spec fn Route.leads_to(self, before: Version, after: Version, name: Text) -> Bool {
-  @names.size > 0
-    and section_names(before, after).has(@names[0])
-    and (every at in 1..@names.size { names_amount(before, after, @names[at - 1], @names[at]) })
-    and @names[@names.size - 1] == name
+pub spec fn leads_to(route: Route, before: Version, after: Version, name: Text) -> Bool {
+  stops = route.names
+  stops.size > 0
+    and section_names(before, after).has(stops[0])
+    and (every at in 1..stops.size { names_amount(before, after, stops[at - 1], stops[at]) })
+    and stops[stops.size - 1] == name
 }
 
 // It's a section, or one leads to it by the rows of both versions together.
 pub spec fn is_led_to(before: Version, after: Version, name: Text) -> Bool {
   opaque
 
-  any route: Route { route.leads_to(before, after, name) }
+  any route: Route { leads_to(route, before, after, name) }
 }
 
 // A row names the fact, in a part that's led to.
@@ -510,7 +498,7 @@ pub spec fn is_named(before: Version, after: Version, fact: Text) -> Bool {
 
 pub spec fn cannot_matter(before: Version, after: Version, change: Change) -> Bool {
   match change {
-    :fact(name) => keeps_its_value(before, after, name) or not is_named(before, after, name)
+    :fact(name) => is_kept(before, after, name) or not is_named(before, after, name)
     :rename(_, _, _) => true
     :row(owner, _) | :order(owner) => not part_names(before, after).has(owner)
       or not is_led_to(before, after, owner)

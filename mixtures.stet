@@ -28,7 +28,7 @@ pub data Outcomes {
 // A mixture for which the table yields no amount.
 pub data Undefined { mixture: Mixture, reason: NoAmount }
 
-// `kept` has the facts that keep their value, and `causes` has the changes of each cause.
+// `kept` has the facts that are given in every mixture, and `causes` has the changes of each cause.
 internal fn evaluate(
   before: Version,
   after: Version,

@@ -1,5 +1,4 @@
 import ./absences
-import ./leads
 import ./rules { Check, Condition, Row, Section, Value }
 
 fn version(facts: [(Str, Int)], rows: [Row]) -> Version {
@@ -19,7 +18,7 @@ fn only_if(fact: Str, check: Check, row: Row) -> Row {
 fn all_amounts(before: Version, after: Version) -> List<Int> {
   pairs = changes.paired(before, after)
   causes: List<List<Change>> = changes.between(before, after, pairs).map(change => [change])
-  kept = absences.kept_facts(before, after, leads.from_sections(before, after, pairs).amounts)
+  kept = absences.kept_facts(before, after)
   evaluate(before, after, pairs, kept, causes).amounts
 }
 

@@ -158,8 +158,20 @@ fn offer_row(comparison: Comparison, row: Row, region: Region, edit offers: List
     proof one_more_condition(comparison, row.when, at)
     fact = comparison.fact(condition.fact)
     (unchanged, changed) = matching.split(fact.cause)
-    with_old = where_holds(row, condition, fact.before, unchanged, edit offers)
-    with_new = where_holds(row, condition, fact.after, changed, edit offers)
+    with_old = where_holds(
+      row,
+      condition,
+      fact.seen_by(condition.check, has_changed: false),
+      unchanged,
+      edit offers,
+    )
+    with_new = where_holds(
+      row,
+      condition,
+      fact.seen_by(condition.check, has_changed: true),
+      changed,
+      edit offers,
+    )
 
     prove has_flaws(old offers, offers, comparison, row.when[..at + 1], region)
     matching = match (with_old, with_new) {
@@ -177,7 +189,7 @@ fn offer_row(comparison: Comparison, row: Row, region: Region, edit offers: List
 fn where_holds(
   row: Row,
   condition: Condition,
-  value: Value?,
+  value: read Value?,
   region: Region?,
   edit offers: List<Offer>,
 ) -> Region? {

@@ -123,6 +123,14 @@ pub fn Version.amount(self) -> Int fails NoAmount {
   Int.of(total) else fail NoAmount.total_overflow
 }
 
+// The figures come before the sections.
+internal fn Version.part_at(self, place: Size) -> read Section {
+  require place < @figures.size + @sections.size
+  claim result == meaning.parts_of(self)[place]
+
+  if place < @figures.size { @figures[place] } else { @sections[place - @figures.size] }
+}
+
 // Two versions are compared by the names of their sections, figures and rows, so those are unique.
 fn Version.check_names(self) fails NoAmount {
   claim succeeds == meaning.has_unique_names(self)
@@ -268,7 +276,7 @@ fn Inputs.add_row(edit self, row: Row) {
   @add_formula(row.amount)
 }
 
-fn Inputs.add_formula(edit self, formula: Formula) {
+internal fn Inputs.add_formula(edit self, formula: Formula) {
   claim every name: Text {
     @facts.has(name) == ((old @facts).has(name) or meaning.uses_fact(formula, name))
   }

@@ -9,7 +9,7 @@ import ./meaning { Facts, Known, Table, Verdict }
 import ./mixing
 import ./offers { Offer }
 import ./regions { Region }
-import ./rules { Flaw, Formula, Row, Value, Version }
+import ./rules { Condition, Flaw, Formula, Row, Value, Version }
 import ./shapley { Mixture }
 
 // A version is the same in every mixture.
@@ -88,12 +88,7 @@ internal fn Sheet.of_version(version: Version) -> Sheet {
     invariant names_of(parts) == names[..at]
 
     is_figure = at < version.figures.size
-    section = if is_figure {
-      version.figures[at]
-    } else {
-      version.sections[at - version.figures.size]
-    }
-
+    section = version.part_at(at)
     offered = section.rows.map(row => Offer { row, region: Region.everywhere(), is_checked: false })
     part = Part { is_figure, offers: offered, depends_on: 0 }
     prove section == meaning.parts_of(version)[at] and section.name == names[at]
@@ -215,6 +210,19 @@ pub fn Sheet.fact_in(self, mixture: Mixture, name: Str) -> read Value? {
   }
 }
 
+pub fn Sheet.seen_by(self, mixture: Mixture, condition: Condition) -> read Value? {
+  from self
+  claim result == @facts_in(mixture).seen_by(condition)
+
+  match @source {
+    :version(version) => version.facts.get(condition.fact)
+    :mixtures(comparison) => {
+      fact = comparison.fact(condition.fact)
+      fact.seen_by(condition.check, shapley.has_happened(mixture, fact.cause))
+    }
+  }
+}
+
 // Says whether the conditions of an offer's row hold, in a mixture that it's offered to.
 pub fn Sheet.passes(self, mixture: Mixture, offer: Offer) -> Bool fails Flaw {
   spec hold = meaning.all_hold(offer.row.when, @facts_in(mixture))
@@ -225,7 +233,7 @@ pub fn Sheet.passes(self, mixture: Mixture, offer: Offer) -> Bool fails Flaw {
     invariant meaning.all_hold(offer.row.when[..at], @facts_in(mixture)) == true
 
     proof meaning.conditions_stop(offer.row.when, at + 1, @facts_in(mixture))
-    if not condition.holds(@fact_in(mixture, condition.fact)) { return false }
+    if not condition.holds(@seen_by(mixture, condition)) { return false }
   }
 
   true

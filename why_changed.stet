@@ -148,10 +148,10 @@ pub fn explain(before: Version, after: Version, groups: [Group] = []) -> Explana
     }
   }
 
-  // A fact that only one version has gets zero by itself, unless the other's amount is at stake.
+  // A fact that only one version has gets zero by itself, unless the other comes to a check on it.
   claim if succeeds {
     every share in result.shares {
-      if share.changes is [:fact(name)] and is_simply_absent(name, before, after) {
+      if share.changes is [:fact(name)] and mixing.is_kept(before, after, name) {
         share.is_zero() and share.switches == []
       }
     }
@@ -197,7 +197,7 @@ pub fn explain(before: Version, after: Version, groups: [Group] = []) -> Explana
   }
 
   led_to = leads.from_sections(before, after, pairs)
-  kept = absences.kept_facts(before, after, led_to.amounts)
+  kept = absences.kept_facts(before, after)
   counted = causes.counted(gathered, before, after, pairs, led_to, kept)
   named = counted.map(at => gathered[at].key)
   members = counted.map(at => gathered[at].value)
@@ -222,7 +222,6 @@ pub fn explain(before: Version, after: Version, groups: [Group] = []) -> Explana
   prove weighing.is_sound()
   proof shares_are_fair(weighing, explained)
   proof counted_once(before, after, explained.shares, counted)
-  proof absent_facts_are_kept(before, after)
   proof effects.no_amount_is_missing(weighing)
   proof effects.orders_are_counted(counted.size)
   explained
@@ -230,19 +229,6 @@ pub fn explain(before: Version, after: Version, groups: [Group] = []) -> Explana
 
 spec fn listing(before: Version, after: Version, explained: Explanation) -> effects.Listing {
   effects.Listing { before, after, causes: explained.changes_by_cause() }
-}
-
-// Just one version lacks the fact. Either none of its rows checks for that, or it would yield the
-// same with the facts that it lacks.
-spec fn is_simply_absent(fact: Text, before: Version, after: Version) -> Bool {
-  (lacking, having) = if before.facts.has(fact) { (after, before) } else { (before, after) }
-  is_unchecked = every part in meaning.parts_of(lacking) {
-    every row in part.rows { not meaning.checks_for(row, fact) }
-  }
-
-  having.facts.has(fact)
-    and not lacking.facts.has(fact)
-    and (is_unchecked or not mixing.is_moved_by(lacking, having))
 }
 
 // Whether the versions differ by this change, and it belongs to one of these causes.

@@ -178,9 +178,3 @@ proof fn blaming(
     mixing.mixtures_agree(before, after, happened, mixing.changes_in(members, m))
   }
 }
-
-proof fn absent_facts_are_kept(before: Version, after: Version) {
-  claim every fact: Text {
-    if is_simply_absent(fact, before, after) { mixing.keeps_its_value(before, after, fact) }
-  }
-}

@@ -20,10 +20,14 @@ pub proof fn requirements_stop(requires: [Requirement], tried: Int, facts: Facts
 
 // Rows depend on nothing but what they name.
 
+pub spec fn Facts.agree_on(self, other: Facts, fact: Text) -> Bool {
+  @get(fact) == other.get(fact) and @is_given(fact) == other.is_given(fact)
+}
+
 pub proof fn only_read_facts_matter(rows: [Row], one: Facts, other: Facts, known: Known) {
   require every row in rows {
     every fact: Text {
-      if reads(row, fact) { one.get(fact) == other.get(fact) }
+      if reads(row, fact) { one.agree_on(other, fact) }
     }
   }
 
@@ -32,10 +36,17 @@ pub proof fn only_read_facts_matter(rows: [Row], one: Facts, other: Facts, known
   if rows.last() is some(last) {
     only_read_facts_matter(rows[..rows.size - 1], one, other, known)
     prove every condition in last.when { reads(last, condition.fact) }
-
+    conditions_agree(last.when, one, other)
     requirements_agree(last.requires, one, other, known)
     formulas_agree(last.amount, one, other, known)
   }
+}
+
+proof fn conditions_agree(when: [Condition], one: Facts, other: Facts) {
+  require every condition in when { one.agree_on(other, condition.fact) }
+  claim all_hold(when, one) == all_hold(when, other)
+
+  if when.size > 0 { conditions_agree(when[..when.size - 1], one, other) }
 }
 
 proof fn requirements_agree(requires: [Requirement], one: Facts, other: Facts, known: Known) {
@@ -62,68 +73,6 @@ proof fn formulas_agree(formula: Formula, one: Facts, other: Facts, known: Known
   }
 
   claim value_of(formula, one, known) == value_of(formula, other, known)
-}
-
-// Having more facts changes no verdict but a flaw, so long as no row checks for them.
-
-pub proof fn unchecked_facts_change_nothing(rows: [Row], few: Facts, many: Facts, known: Known) {
-  require every row in rows {
-    every fact: Text {
-      if reads(row, fact) {
-        few.get(fact) == many.get(fact) or (few.get(fact) is none and not checks_for(row, fact))
-      }
-    }
-  }
-
-  claim verdict(rows, few, known) is :flawed
-    or verdict(rows, few, known) == verdict(rows, many, known)
-
-  if rows.last() is some(last) {
-    unchecked_facts_change_nothing(rows[..rows.size - 1], few, many, known)
-
-    conditions_do_without(last.when, few, many)
-    requirements_do_without(last.requires, few, many, known)
-    formulas_do_without(last.amount, few, many, known)
-  }
-}
-
-proof fn conditions_do_without(when: [Condition], few: Facts, many: Facts) {
-  require every condition in when {
-    few.get(condition.fact) == many.get(condition.fact)
-      or (few.get(condition.fact) is none and condition.check is not :given | :missing)
-  }
-
-  claim all_hold(when, few) is none or all_hold(when, few) == all_hold(when, many)
-
-  if when.size > 0 { conditions_do_without(when[..when.size - 1], few, many) }
-}
-
-proof fn requirements_do_without(requires: [Requirement], few: Facts, many: Facts, known: Known) {
-  require every required in requires {
-    every fact: Text {
-      if uses_fact(required.left, fact) or uses_fact(required.right, fact) {
-        few.get(fact) is none or few.get(fact) == many.get(fact)
-      }
-    }
-  }
-
-  claim all_are_met(requires, few, known) is none
-    or all_are_met(requires, few, known) == all_are_met(requires, many, known)
-
-  if requires.last() is some(last) {
-    requirements_do_without(requires[..requires.size - 1], few, many, known)
-    formulas_do_without(last.left, few, many, known)
-    formulas_do_without(last.right, few, many, known)
-  }
-}
-
-proof fn formulas_do_without(formula: Formula, few: Facts, many: Facts, known: Known) {
-  require every fact: Text {
-    if uses_fact(formula, fact) { few.get(fact) is none or few.get(fact) == many.get(fact) }
-  }
-
-  claim value_of(formula, few, known) is none
-    or value_of(formula, few, known) == value_of(formula, many, known)
 }
 
 // Knowing more can give an amount where there was none, but can't change one.
@@ -341,19 +290,6 @@ pub proof fn amounts_carry_over(table: Table, other: Table, inside: [Text]) {
   }
 }
 
-// Two tables have the same amount, if their parts are alike.
-pub proof fn amounts_agree(one: Table, other: Table) {
-  require one.names() == other.names()
-  require one.sections.map(part => part.name) == other.sections.map(part => part.name)
-  require every name in one.names() { one.is_like(other, name) and other.is_like(one, name) }
-  claim one.amount() == other.amount()
-
-  amounts_carry_over(one, other, one.names())
-  amounts_carry_over(other, one, one.names())
-  sections = one.sections.map(part => part.name)
-  prove every name in sections { one.names().has(name) }
-}
-
 // Why a circle has no amount.
 
 proof fn reading_nothing_fails(formula: Formula, facts: Facts, known: Known, other: Text) {
@@ -367,8 +303,7 @@ proof fn getting_to_nothing_fails(row: Row, other: Text, facts: Facts, known: Kn
 
   requirements_stay(row.requires, facts, known, more)
   prove every at, required in row.requires {
-    if all_are_met(row.requires[..at], facts, more) == true
-        and (uses_amount(required.left, other) or uses_amount(required.right, other)) {
+    if gets_to_at(row.requires, at, other, facts, more) {
       all_are_met(row.requires, facts, known) is none
     }
   } by {

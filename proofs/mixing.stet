@@ -14,18 +14,15 @@ pub spec fn mixed_verdict(
   meaning.verdict(rows, facts_after(before, after, happened), known)
 }
 
-// The version's table, with the facts that only `other` has if those leave its amount as it is.
+// The version's table, with the facts of the mixture at its end.
 spec fn end_table(version: Version, other: Version) -> Table {
-  if is_moved_by(version, other) {
-    meaning.table_of(version)
-  } else {
-    with_facts_of(version, other)
-  }
+  Table { ..meaning.table_of(version), facts: facts_after(version, other, []) }
 }
 
 proof fn ends_keep_their_amount(version: Version, other: Version) {
   table = end_table(version, other)
-  claim table.amount() == meaning.table_of(version).amount()
+  claim meaning.table_of(version).amount() is none
+    or table.amount() == meaning.table_of(version).amount()
   claim table.names() == own_figures(version) + own_sections(version)
   claim table.sections.map(part => part.name) == own_sections(version)
   claim every name: Text { table.is_figure(name) == own_figures(version).has(name) }
@@ -33,6 +30,14 @@ proof fn ends_keep_their_amount(version: Version, other: Version) {
   claim every name: Text { table.names().has(name) or rows_of(version, name) == [] }
 
   tables_have_their_parts(version)
+  own = meaning.table_of(version)
+  prove every fact: Text {
+    if own.comes_to_a_check(fact) { own.facts.is_given(fact) == table.facts.is_given(fact) }
+  } by {
+    prove comes_to_a_check(version, fact)
+  }
+
+  meaning.more_facts_keep_the_amount(own, table.facts)
 }
 
 // The mixture has the section as that table does, unless that has it as a figure with no rows.
@@ -71,7 +76,12 @@ proof fn section_is_old(before: Version, after: Version, happened: [Change], sec
   rows_come_from(before, after, happened, section, order, rows)
   rows_by_their_names(rows, rows.size)
 
-  kept_facts_change_nothing(before, after, happened, section, before, after)
+  (own, mixed) = (end_table(before, after).facts, facts_after(before, after, happened))
+  prove every fact: Text { own.agree_on(mixed, fact) } by {
+    prove differs(before, after, :fact(fact)) == (before.facts.get(fact) != after.facts.get(fact))
+  }
+
+  facts_agree(rows_of(before, section), own, mixed)
 }
 
 proof fn section_is_new(before: Version, after: Version, happened: [Change], section: Text) {
@@ -92,15 +102,16 @@ proof fn section_is_new(before: Version, after: Version, happened: [Change], sec
   rows_come_from(before, after, happened, section, order, rows)
   rows_by_their_names(rows, rows.size)
   kept_rows_have_one_order(before, after, section)
+  (own, mixed) = (end_table(after, before).facts, facts_after(before, after, happened))
   prove every fact: Text {
-    if names_fact(before, after, section, fact) and not keeps_its_value(before, after, fact) {
-      facts_after(before, after, happened).get(fact) == after.facts.get(fact)
-    }
+    if names_fact(before, after, section, fact) { own.agree_on(mixed, fact) }
   } by {
-    prove not cannot_matter(before, after, :fact(fact))
+    prove is_kept(after, before, fact) == is_kept(before, after, fact)
+    prove is_kept(before, after, fact) or not cannot_matter(before, after, :fact(fact))
+    prove differs(before, after, :fact(fact)) == (before.facts.get(fact) != after.facts.get(fact))
   }
 
-  kept_facts_change_nothing(before, after, happened, section, after, before)
+  facts_agree(rows, own, mixed)
 }
 
 spec fn are_the_two(before: Version, after: Version, version: Version, other: Version) -> Bool {
@@ -108,48 +119,10 @@ spec fn are_the_two(before: Version, after: Version, version: Version, other: Ve
     or (identical(version, after) and identical(other, before))
 }
 
-// Either the table has all the facts that are kept, or its rows check for none of them.
-proof fn kept_facts_change_nothing(
-  before: Version,
-  after: Version,
-  happened: [Change],
-  section: Text,
-  version: Version,
-  other: Version,
-) {
-  rows = rows_of(version, section)
-  (own, mixed) = (end_table(version, other).facts, facts_after(before, after, happened))
-
-  require are_the_two(before, after, version, other), led_to(before, after).has(section)
-  require every fact: Text {
-    if names_fact(before, after, section, fact) and not keeps_its_value(before, after, fact) {
-      mixed.get(fact) == version.facts.get(fact)
-    }
-  }
-
-  claim every known: Known {
-    meaning.verdict(rows, own, known) is :flawed
-      or meaning.verdict(rows, own, known) == meaning.verdict(rows, mixed, known)
-  } by {
-    prove every row in rows {
-      every fact: Text {
-        if meaning.reads(row, fact) {
-          own.get(fact) == mixed.get(fact)
-            or (own.get(fact) is none and not meaning.checks_for(row, fact))
-        }
-      }
-    } by {
-      prove if meaning.checks_for(row, fact) { checks_for(before, after, version, fact) }
-    }
-
-    meaning.unchecked_facts_change_nothing(rows, own, mixed, known)
-  }
-}
-
 pub proof fn facts_agree(rows: [Row], one: Facts, other: Facts) {
   require every row in rows {
     every fact: Text {
-      if meaning.reads(row, fact) { one.get(fact) == other.get(fact) }
+      if meaning.reads(row, fact) { one.agree_on(other, fact) }
     }
   }
 
@@ -431,7 +404,7 @@ spec fn led_to(before: Version, after: Version) -> [Text] {
 
 pub proof fn sections_are_led_to(before: Version, after: Version) {
   claim every name in section_names(before, after) { is_led_to(before, after, name) } by {
-    prove Route { names: [name] }.leads_to(before, after, name)
+    prove leads_to(Route { names: [name] }, before, after, name)
   }
 }
 
@@ -440,9 +413,9 @@ pub proof fn one_leads_to_the_next(before: Version, after: Version, reader: Text
   claim is_led_to(before, after, name)
 
   prove every route: Route {
-    if route.leads_to(before, after, reader) { is_led_to(before, after, name) }
+    if leads_to(route, before, after, reader) { is_led_to(before, after, name) }
   } by {
-    prove Route { names: route.names + [name] }.leads_to(before, after, name)
+    prove leads_to(Route { names: route.names + [name] }, before, after, name)
   }
 }
 
@@ -475,10 +448,43 @@ pub proof fn no_route_leaves(before: Version, after: Version, is_found: fn(Text)
 
   prove every name: Text {
     every route: Route {
-      if route.leads_to(before, after, name) { is_found(name) }
+      if leads_to(route, before, after, name) { is_found(name) }
     }
   } by {
     prove every at in 0..route.names.size { is_found(route.names[at]) }
+  }
+}
+
+// Whatever a version works out is led to, so a fact that it checks there is named.
+proof fn checked_facts_are_named(before: Version, after: Version, version: Version, fact: Text) {
+  require identical(version, before) or identical(version, after)
+  claim if comes_to_a_check(version, fact) { is_named(before, after, fact) }
+
+  table = meaning.table_of(version)
+  tables_have_their_parts(version)
+  sections_are_led_to(before, after)
+  prove every reader: Text {
+    every name: Text {
+      if is_led_to(before, after, reader) and table.gets_to(reader, name) {
+        is_led_to(before, after, name)
+      }
+    }
+  } by {
+    prove any row in rows_of(version, reader) { meaning.needs(row, name) }
+    one_leads_to_the_next(before, after, reader, name)
+  }
+
+  meaning.no_more_is_worked_out(table, name => is_led_to(before, after, name))
+  prove every name in table.names() {
+    if table.checks_in(name, fact) {
+      part_names(before, after).has(name) and names_fact(before, after, name, fact)
+    }
+  } by {
+    prove every row in table.rows_of(name) {
+      if meaning.come_to_a_check(row.when, fact, table.facts) { meaning.reads(row, fact) }
+    } by {
+      meaning.checks_are_named(row.when, fact, table.facts)
+    }
   }
 }
 
@@ -510,13 +516,17 @@ pub proof fn kept_facts_decide(
 ) {
   require identical(other_before.facts, before.facts), identical(other_after.facts, after.facts)
   require every fact: Text {
-    keeps_its_value(other_before, other_after, fact) == keeps_its_value(before, after, fact)
+    is_kept(other_before, other_after, fact) == is_kept(before, after, fact)
   }
 
   claim identical(
     facts_after(other_before, other_after, happened),
     facts_after(before, after, happened),
   ) by {
-    prove new_facts(other_before, other_after, happened) == new_facts(before, after, happened)
+    prove every fact: Text {
+      is_given(other_before, other_after, happened, fact) == is_given(before, after, happened, fact)
+    }
+
+    prove withheld(other_before, other_after, happened) == withheld(before, after, happened)
   }
 }

@@ -307,26 +307,6 @@ proof fn mixtures_are_named(
 
 // The same facts are kept.
 
-proof fn versions_are_moved_alike(
-  naming: Naming,
-  own: Version,
-  other: Version,
-  named_own: Version,
-  named_other: Version,
-) {
-  require naming.turns(own, named_own), identical(named_other.facts, other.facts)
-  claim mixing.is_moved_by(named_own, named_other) == mixing.is_moved_by(own, other) by {
-    mixing.tables_have_their_parts(own)
-    mixing.tables_have_their_parts(named_own)
-    tables_keep_their_amount(naming, meaning.table_of(own), meaning.table_of(named_own))
-    tables_keep_their_amount(
-      naming,
-      mixing.with_facts_of(own, other),
-      mixing.with_facts_of(named_own, named_other),
-    )
-  }
-}
-
 proof fn facts_stay(
   naming: Naming,
   before: Version,
@@ -341,46 +321,32 @@ proof fn facts_stay(
     mixing.facts_after(before, after, happened),
   )
 
-  versions_are_moved_alike(naming, before, after, named_before, named_after)
-  versions_are_moved_alike(naming, after, before, named_after, named_before)
-  the_same_are_checked_for(naming, before, after, named_before, named_after, before, named_before)
-  the_same_are_checked_for(naming, before, after, named_before, named_after, after, named_after)
+  the_same_are_checked(naming, before, named_before)
+  the_same_are_checked(naming, after, named_after)
   mixing.kept_facts_decide(before, after, named_before, named_after, happened)
 }
 
-proof fn the_same_are_checked_for(
-  naming: Naming,
-  before: Version,
-  after: Version,
-  named_before: Version,
-  named_after: Version,
-  version: Version,
-  named: Version,
-) {
-  require naming.turns(before, named_before), naming.turns(after, named_after)
-  require naming.turns(version, named)
+proof fn the_same_are_checked(naming: Naming, version: Version, named_version: Version) {
+  require naming.turns(version, named_version)
   claim every fact: Text {
-    mixing.checks_for(named_before, named_after, named, fact)
-      == mixing.checks_for(before, after, version, fact)
+    mixing.comes_to_a_check(named_version, fact) == mixing.comes_to_a_check(version, fact)
   } by {
-    the_same_are_led_to(naming, before, after, named_before, named_after)
+    (table, named) = (meaning.table_of(version), meaning.table_of(named_version))
     mixing.tables_have_their_parts(version)
-    prove every owner: Text {
-      (any row in mixing.rows_of(named, owner) { meaning.checks_for(row, fact) })
-        == any row in mixing.rows_of(version, owner) { meaning.checks_for(row, fact) }
+    mixing.tables_have_their_parts(named_version)
+    the_same_are_worked_out(naming, table, named)
+    prove not named.checks_in(naming.figure, fact)
+    prove every name in table.names() {
+      named.checks_in(name, fact) == table.checks_in(name, fact)
+    } by {
+      parts_get_as_far(naming, table, named, name)
     }
 
-    prove every owner: Text {
-      mixing.part_names(named_before, named_after).has(owner)
-        == (owner == naming.figure or mixing.part_names(before, after).has(owner))
-    }
-
-    unfold mixing.checks_for(named_before, named_after, named, fact)
-    unfold mixing.checks_for(before, after, version, fact)
+    prove named.comes_to_a_check(fact) == table.comes_to_a_check(fact)
   }
 }
 
-// Leading. What a row read in the piece, it now reads by way of the figure.
+// What a row read in the piece, it now reads by way of the figure.
 
 spec fn Naming.reads_through(self, formula: Formula, name: Text) -> Bool {
   named = @in_formula(formula)
@@ -393,121 +359,143 @@ proof fn formulas_read_the_same(naming: Naming, formula: Formula, name: Text) {
   claim meaning.uses_amount(formula, name) == naming.reads_through(formula, name)
 }
 
-proof fn rows_read_the_same(naming: Naming, row: Row, name: Text) {
-  require not meaning.needs(row, naming.figure), name != naming.figure
+spec fn Naming.gets_through(self, row: Row, name: Text, facts: Facts, known: Known) -> Bool {
+  meaning.gets_to(@in_row(row), name, facts, known)
+    or (meaning.gets_to(@in_row(row), @figure, facts, known) and meaning.uses_amount(@piece, name))
+}
 
-  named = naming.in_row(row)
-  claim meaning.needs(row, name)
-    == (meaning.needs(named, name)
-      or (meaning.needs(named, naming.figure) and meaning.uses_amount(naming.piece, name)))
+proof fn rows_read_the_same(naming: Naming, row: Row, name: Text, facts: Facts, known: Known) {
+  require not meaning.needs(row, naming.figure),
+    name != naming.figure,
+    naming.is_known(facts, known)
+  claim meaning.gets_to(row, name, facts, known) == naming.gets_through(row, name, facts, known)
 
+  named = naming.in_row(row).requires
   formulas_read_the_same(naming, row.amount, name)
-  prove every required in row.requires {
-    meaning.uses_amount(required.left, name) == naming.reads_through(required.left, name)
-      and meaning.uses_amount(required.right, name) == naming.reads_through(required.right, name)
-  }
-}
-
-proof fn parts_read_the_same(
-  naming: Naming,
-  before: Version,
-  after: Version,
-  named_before: Version,
-  named_after: Version,
-  reader: Text,
-  name: Text,
-) {
-  require naming.turns(before, named_before), naming.turns(after, named_after)
-  claim mixing.names_amount(named_before, named_after, naming.figure, name)
-    == meaning.uses_amount(naming.piece, name)
-  claim not mixing.names_amount(before, after, reader, naming.figure)
-  claim if reader != naming.figure and name != naming.figure {
-    mixing.names_amount(before, after, reader, name)
-      == (mixing.names_amount(named_before, named_after, reader, name)
-        or (mixing.names_amount(named_before, named_after, reader, naming.figure)
+  requirements_are_still_met(naming, row.requires, facts, known)
+  prove every at in 0..row.requires.size {
+    meaning.gets_to_at(row.requires, at, name, facts, known)
+      == (meaning.gets_to_at(named, at, name, facts, known)
+        or (meaning.gets_to_at(named, at, naming.figure, facts, known)
           and meaning.uses_amount(naming.piece, name)))
-  }
-
-  if reader == naming.figure or name == naming.figure { return }
-  rows = mixing.rows_of(before, reader) + mixing.rows_of(after, reader)
-  prove mixing.rows_of(named_before, reader) + mixing.rows_of(named_after, reader)
-    == naming.in_rows(rows)
-  prove every row in rows {
-    named = naming.in_row(row)
-    meaning.needs(row, name)
-      == (meaning.needs(named, name)
-        or (meaning.needs(named, naming.figure) and meaning.uses_amount(naming.piece, name)))
   } by {
-    rows_read_the_same(naming, row, name)
+    formulas_read_the_same(naming, row.requires[at].left, name)
+    formulas_read_the_same(naming, row.requires[at].right, name)
+    requirements_are_still_met(naming, row.requires[..at], facts, known)
+    prove named[..at] == row.requires[..at].map(required => naming.in_requirement(required))
   }
 }
 
-proof fn the_same_are_led_to(
-  naming: Naming,
-  before: Version,
-  after: Version,
-  named_before: Version,
-  named_after: Version,
-) {
-  require naming.turns(before, named_before), naming.turns(after, named_after)
+proof fn parts_get_as_far(naming: Naming, table: Table, named: Table, reader: Text) {
+  require naming.turns_table(table, named), table.names().has(reader)
+  claim every fact: Text {
+    named.checks_in(reader, fact) == table.checks_in(reader, fact)
+  }
+
+  claim not table.gets_to(reader, naming.figure)
   claim every name: Text {
     name == naming.figure
-      or mixing.is_led_to(named_before, named_after, name) == mixing.is_led_to(before, after, name)
+      or table.gets_to(reader, name)
+        == (named.gets_to(reader, name)
+          or (named.gets_to(reader, naming.figure) and meaning.uses_amount(naming.piece, name)))
+  }
+
+  no_amount_is_lost(naming, table, named)
+  no_amount_is_gained(naming, table, named)
+  prove every name: Text {
+    name == naming.figure or named.known().get(name) == table.known().get(name)
+  }
+
+  rows = table.rows_of(reader)
+  prove every at, row in rows {
+    named.tries(reader, at) == table.tries(reader, at) and every name: Text {
+      name == naming.figure
+        or meaning.gets_to(row, name, table.facts, table.known())
+          == naming.gets_through(row, name, table.facts, named.known())
+    }
+  } by {
+    meaning.rows_get_as_far(rows, at, table.facts, table.known(), named.known())
+    rows_keep_their_verdict(naming, rows[..at], table.facts, named.known())
+    prove naming.in_rows(rows)[..at] == naming.in_rows(rows[..at])
+    prove every name: Text {
+      name == naming.figure
+        or meaning.gets_to(row, name, table.facts, named.known())
+          == naming.gets_through(row, name, table.facts, named.known())
+    } by {
+      if name != naming.figure {
+        rows_read_the_same(naming, row, name, table.facts, named.known())
+      }
+    }
+  }
+
+  prove every at, row in rows { named.rows_of(reader)[at] == naming.in_row(row) }
+}
+
+proof fn the_figure_reads_the_piece(naming: Naming, table: Table, named: Table) {
+  require naming.turns_table(table, named)
+  claim every name: Text {
+    named.gets_to(naming.figure, name) == meaning.uses_amount(naming.piece, name)
+  }
+
+  prove named.tries(naming.figure, 0)
+}
+
+proof fn the_same_are_worked_out(naming: Naming, table: Table, named: Table) {
+  require naming.turns_table(table, named)
+  claim every name: Text {
+    name == naming.figure or named.works_out(name) == table.works_out(name)
   }
 
   figure = naming.figure
-  prove mixing.section_names(named_before, named_after) == mixing.section_names(before, after)
-  mixing.sections_are_led_to(before, after)
+  meaning.sections_are_worked_out(table)
+  meaning.sections_are_worked_out(named)
+  the_figure_reads_the_piece(naming, table, named)
+  prove every name in table.sections.map(part => part.name) { table.names().has(name) }
 
   prove every reader: Text {
     every name: Text {
-      if reader != figure
-          and mixing.is_led_to(named_before, named_after, reader)
-          and mixing.names_amount(before, after, reader, name) {
-        name != figure and mixing.is_led_to(named_before, named_after, name)
+      if reader != figure and named.works_out(reader) and table.gets_to(reader, name) {
+        name != figure and named.works_out(name)
       }
     }
   } by {
-    parts_read_the_same(naming, before, after, named_before, named_after, reader, name)
-    if mixing.names_amount(named_before, named_after, reader, name) {
-      mixing.one_leads_to_the_next(named_before, named_after, reader, name)
+    parts_get_as_far(naming, table, named, reader)
+    if named.gets_to(reader, name) {
+      meaning.one_gets_to_the_next(named, reader, name)
     } else {
       // The name is read in the piece, so the route goes by way of the figure.
-      mixing.one_leads_to_the_next(named_before, named_after, reader, figure)
-      mixing.one_leads_to_the_next(named_before, named_after, figure, name)
+      meaning.one_gets_to_the_next(named, reader, figure)
+      meaning.one_gets_to_the_next(named, figure, name)
     }
   }
 
-  mixing.no_route_leaves(
-    before,
-    after,
-    name => name != figure and mixing.is_led_to(named_before, named_after, name),
-  )
+  meaning.no_more_is_worked_out(table, name => name != figure and named.works_out(name))
 
   prove every reader: Text {
     every name: Text {
-      if naming.was_led_to(before, after, reader)
-          and mixing.names_amount(named_before, named_after, reader, name) {
-        naming.was_led_to(before, after, name)
+      if naming.was_worked_out(table, reader) and named.gets_to(reader, name) {
+        naming.was_worked_out(table, name)
       }
     }
   } by {
-    if reader != figure and name == figure {
+    if reader != figure {
+      prove named.names().has(reader)
+      parts_get_as_far(naming, table, named, reader)
       prove every other: Text {
-        if meaning.uses_amount(naming.piece, other) { mixing.is_led_to(before, after, other) }
+        if table.gets_to(reader, other) { table.works_out(other) }
       } by {
-        parts_read_the_same(naming, before, after, named_before, named_after, reader, other)
+        meaning.one_gets_to_the_next(table, reader, other)
       }
     }
   }
 
-  mixing.no_route_leaves(named_before, named_after, name => naming.was_led_to(before, after, name))
+  meaning.no_more_is_worked_out(named, name => naming.was_worked_out(table, name))
 }
 
-// The name was led to before the naming. For the figure, all that its piece reads was.
-spec fn Naming.was_led_to(self, before: Version, after: Version, name: Text) -> Bool {
-  if name != @figure { return mixing.is_led_to(before, after, name) }
+// The name was worked out before the naming. For the figure, all that its piece reads was.
+spec fn Naming.was_worked_out(self, table: Table, name: Text) -> Bool {
+  if name != @figure { return table.works_out(name) }
   every other: Text {
-    if meaning.uses_amount(@piece, other) { mixing.is_led_to(before, after, other) }
+    if meaning.uses_amount(@piece, other) { table.works_out(other) }
   }
 }

@@ -120,7 +120,7 @@ proof fn one_more_condition(comparison: Comparison, when: [Condition], at: Int) 
     earlier = meaning.all_hold(when[..at], facts)
     meaning.all_hold(when[..at + 1], facts)
       == if earlier == true {
-        meaning.passes(facts.get(when[at].fact), when[at].check)
+        meaning.passes(facts.seen_by(when[at]), when[at].check)
       } else {
         earlier
       }

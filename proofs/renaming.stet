@@ -348,36 +348,42 @@ spec fn differ_in_names(renamed: Version, after: Version) -> Bool {
     }
 }
 
-proof fn renaming_keeps_the_amount(after: Version, renamed: Version, facts: Facts) {
+proof fn renaming_keeps_what_is_known(after: Version, renamed: Version) {
   require differ_in_names(renamed, after)
 
-  one = Table { ..meaning.table_of(renamed), facts }
-  other = Table { ..meaning.table_of(after), facts }
-  claim one.amount() == other.amount()
+  (one, other) = (meaning.table_of(renamed), meaning.table_of(after))
+  claim every name: Text { one.known().get(name) == other.known().get(name) }
 
   tables_have_their_parts(renamed)
   tables_have_their_parts(after)
   prove every name in one.names() { one.is_like(other, name) and other.is_like(one, name) } by {
-    prove one.rows_of(name) == meaning.table_of(renamed).rows_of(name)
-    prove other.rows_of(name) == meaning.table_of(after).rows_of(name)
-    names_do_not_matter(rows_of(renamed, name), rows_of(after, name), facts)
+    names_do_not_matter(rows_of(renamed, name), rows_of(after, name), one.facts)
   }
 
-  meaning.amounts_agree(one, other)
+  meaning.amounts_carry_over(one, other, one.names())
+  meaning.amounts_carry_over(other, one, one.names())
 }
 
-proof fn renaming_leads_to_the_same(before: Version, after: Version, renamed: Version) {
+proof fn renamed_rows_get_as_far(after: Version, renamed: Version, name: Text) {
   require differ_in_names(renamed, after)
-  claim every name: Text {
-    is_led_to(before, renamed, name) == is_led_to(before, after, name)
-  }
 
-  prove every name: Text {
-    is_led_to(before, renamed, name) == is_led_to(before, after, name)
-  } by {
-    prove every route: Route {
-      route.leads_to(before, renamed, name) == route.leads_to(before, after, name)
+  (one, other) = (meaning.table_of(renamed), meaning.table_of(after))
+  claim every next: Text { one.gets_to(name, next) == other.gets_to(name, next) }
+  claim every fact: Text { one.checks_in(name, fact) == other.checks_in(name, fact) }
+
+  tables_have_their_parts(renamed)
+  tables_have_their_parts(after)
+  renaming_keeps_what_is_known(after, renamed)
+  (ours, theirs) = (one.rows_of(name), other.rows_of(name))
+  prove ours.size == theirs.size and every at, row in ours { are_alike(row, theirs[at]) }
+  prove every at, row in ours {
+    one.tries(name, at) == other.tries(name, at) and every next: Text {
+      meaning.gets_to(row, next, one.facts, one.known())
+        == meaning.gets_to(theirs[at], next, other.facts, other.known())
     }
+  } by {
+    meaning.rows_get_as_far(theirs, at, one.facts, one.known(), other.known())
+    names_do_not_matter(ours[..at], theirs[..at], one.facts)
   }
 }
 
@@ -390,20 +396,24 @@ proof fn renaming_keeps_the_facts(
   require differ_in_names(renamed, after)
   claim identical(facts_after(before, renamed, happened), facts_after(before, after, happened))
 
-  renaming_keeps_the_amount(after, renamed, SpecMap.of(after.facts))
-  renaming_keeps_the_amount(after, renamed, with_facts_of(after, before).facts)
-
-  prove is_moved_by(before, renamed) == is_moved_by(before, after)
-
-  renaming_leads_to_the_same(before, after, renamed)
-  prove every fact: Text {
-    checks_for(before, renamed, before, fact) == checks_for(before, after, before, fact)
-      and checks_for(before, renamed, renamed, fact) == checks_for(before, after, after, fact)
+  (one, other) = (meaning.table_of(renamed), meaning.table_of(after))
+  tables_have_their_parts(renamed)
+  tables_have_their_parts(after)
+  prove every name: Text {
+    (every next: Text { one.gets_to(name, next) == other.gets_to(name, next) })
+      and every fact: Text { one.checks_in(name, fact) == other.checks_in(name, fact) }
   } by {
-    prove every owner: Text {
-      (any row in rows_of(renamed, owner) { meaning.checks_for(row, fact) })
-        == any row in rows_of(after, owner) { meaning.checks_for(row, fact) }
-    }
+    renamed_rows_get_as_far(after, renamed, name)
+  }
+
+  prove every name: Text { one.works_out(name) == other.works_out(name) } by {
+    prove every route: Route { one.takes(route, name) == other.takes(route, name) }
+  }
+
+  prove every fact: Text {
+    comes_to_a_check(renamed, fact) == comes_to_a_check(after, fact)
+  } by {
+    prove one.comes_to_a_check(fact) == other.comes_to_a_check(fact)
   }
 
   kept_facts_decide(before, after, before, renamed, happened)

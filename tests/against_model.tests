@@ -288,10 +288,8 @@ test "different facts never cost a version its amount, and only matter where the
   for _ in 0..2000 {
     Comparison { before, after, .. } = drawing.uneven_comparison(edit rng)
     explanation = explain(before, after) catch refusal {
-      if refusal is :mixture(_, :flawed_row(_, _, :missing_fact(fact))) {
-        expect not before.facts.has(fact) and not after.facts.has(fact)
-      }
-
+      expect not (refusal is :mixture(_, :flawed_row(_, _, :missing_fact(fact)))
+        and (before.facts.has(fact) or after.facts.has(fact)))
       continue
     }
 

@@ -110,6 +110,20 @@ test "so is a mixture that needs a fact that neither version has" {
 
   expect refusal(versions[0], versions[1])
     == "after changing only fact 'plan', row 'night' of 'charging' needs the fact 'car', which is missing"
+
+  // Each piece of README.md's advice gets it explained.
+  move = Group { name: "move", changes: [:fact("plan"), :fact("zone")] }
+  expect refusal(versions[0], versions[1], [move]) == "not refused"
+
+  var supplied = copy versions, guarded = copy versions
+  supplied[each(0, 1)].facts["car"] = :number(40)
+  expect refusal(supplied[0], supplied[1]) == "not refused"
+
+  for edit version in guarded {
+    version.sections[0].rows[0].when.insert(0, Condition { fact: "car", check: :given })
+  }
+
+  expect refusal(guarded[0], guarded[1]) == "not refused"
 }
 
 // A section that yields the amount if the fact passes the check.
@@ -203,7 +217,7 @@ test "if another row comes to the second, they share it evenly" {
     == ["fact 'a': 5", "fact 'b': 5"]
 }
 
-test "a fact isn't kept if the version would have no amount with it" {
+test "a mixture that only has no amount once a fact is given is refused" {
   before = bill([], [if_so("fee", "n", :given, :divided(:fixed(6), :fact("n"), :down))])
   after = bill([("n", 0)], [if_so("fee", "n", :given, :fixed(4))])
   expect refusal(before, after) == "after changing only fact 'n', row 'so' of 'fee' divides by zero"
