@@ -1,0 +1,111 @@
+// Checks that a large table costs no more than a few small ones with as many causes.
+
+import unix { Process }
+import why_changed { Explanation, Figure, Formula, Fraction, Relation, Requirement, Row, Section }
+import why_changed { Value, Version }
+
+data Wrong { check: Text }
+
+fn confirm(check: Str, holds: Bool) {
+  if not holds { fail Wrong { check } }
+}
+
+// A fact that goes from one number to another.
+data Move { fact: Text, from: Int, to: Int }
+
+// Two versions with the same rows.
+data Tariff { facts: List<Move>, sections: List<Section>, figures: List<Figure> = [] }
+
+fn Tariff.version(self, is_new: Bool) -> Version {
+  facts =
+    Map.of(@facts, move => (move.fact, Value.number(if is_new { move.to } else { move.from })))
+  Version { facts, sections: @sections, figures: @figures }
+}
+
+// This leaves out the time that other programs take, such as the other scripts.
+fn processor_time() -> Duration {
+  :ok(user, system, _) = Process.resource_usage() else panic("the usage can be read")
+  Duration.from_ms((user + system) / 1000)
+}
+
+fn Tariff.timed(self) -> (Explanation, Duration) {
+  (before, after) = (@version(is_new: false), @version(is_new: true))
+  start = processor_time()
+  explanation = why_changed.explain(before, after)
+  (explanation, processor_time() - start)
+}
+
+fn Tariff.explain_within(self, shape: Str, limit: Duration) -> Explanation {
+  (explanation, time) = @timed()
+  Console.print("{shape}: {time}")
+  confirm("{shape} takes under {limit}", time < limit)
+  explanation
+}
+
+fn just(name: Str, amount: Formula) -> Section {
+  Section { name, rows: [Row { name: "all", amount }] }
+}
+
+fn doubling(count: Size) -> List<Move> {
+  List.filled_by(count, at => Move { fact: "f{at}", from: 1, to: 2 })
+}
+
+fn sum_of(prefix: Str, count: Size) -> Formula {
+  var sum = Formula.fact("{prefix}0")
+  for at in 1..count { sum = :plus(sum, :fact("{prefix}{at}")) }
+  sum
+}
+
+// Ten times what it takes on this machine to explain one row that adds up this many causes.
+fn time_limit(causes: Size) -> Duration {
+  Tariff { facts: doubling(causes), sections: [just("fee", sum_of("f", causes))] }.timed().1 * 10
+}
+
+fn band(at: Int, left: Formula, relation: Relation, limit: Int, amount: Formula) -> Row {
+  Row { name: "r{at}", requires: [Requirement { left, relation, right: :fixed(limit) }], amount }
+}
+
+fn confirm_amounts(shape: Str, explanation: Explanation, from: Int, to: Int) {
+  confirm("{shape}: the amounts", (explanation.old_amount, explanation.new_amount) == (from, to))
+}
+
+fn confirm_shares(shape: Str, explanation: Explanation, shares: [Fraction]) {
+  confirm("{shape}: the shares", explanation.shares.map(share => share.exact) == shares)
+}
+
+fn weight_bands(limit: Duration) {
+  shape = "5,000 weight bands"
+  rows = List.filled_by(5000, at => {
+    band(at + 1, :fact("weight"), :at_most, at + 1, :times(sum_of("f", 20), :fixed(at + 1)))
+  })
+
+  facts = doubling(20) + [Move { fact: "weight", from: 5000, to: 5000 }]
+  explanation =
+    Tariff { facts, sections: [Section { name: "fee", rows }] }.explain_within(shape, limit)
+  confirm_amounts(shape, explanation, 100_000, 200_000)
+  confirm_shares(shape, explanation, List.filled(20, Fraction(5000)))
+}
+
+fn tax_table(limit: Duration) {
+  shape = "a tax table of 2,000 rows"
+  rows = List.filled_by(2000, at => {
+    band(at + 1, :amount_of("income"), :below, 50 * (at + 1), :fixed(10 * (at + 1)))
+  })
+
+  var tariff = Tariff {
+    facts: List.filled_by(20, at => Move { fact: "f{at}", from: 4000, to: 4001 + at }),
+    sections: [Section { name: "tax", rows }],
+    figures: [just("income", sum_of("f", 20))],
+  }
+
+  explanation = tariff.explain_within(shape, limit)
+  confirm_amounts(shape, explanation, 16_010, 16_050)
+  tariff.sections[0].rows = rows[1589..1610]
+  confirm("{shape} is explained as its rows 1,590 to 1,610 are", explanation == tariff.timed().0)
+}
+
+fn main() {
+  limit = time_limit(20)
+  weight_bands(limit)
+  tax_table(limit)
+}
