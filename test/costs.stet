@@ -2,7 +2,7 @@
 
 import unix { Process }
 import why_changed { Explanation, Figure, Formula, Fraction, Relation, Requirement, Row, Section }
-import why_changed { Value, Version }
+import why_changed { Condition, Value, Version }
 
 data Wrong { check: Text }
 
@@ -104,7 +104,83 @@ fn tax_table(limit: Duration) {
   confirm("{shape} is explained as its rows 1,590 to 1,610 are", explanation == tariff.timed().0)
 }
 
+// What the bands compare with their limits. Each is between 2,000 and about 2,500.
+type Subject = fixed_fact | changed_fact | three_facts | figure | switching_figure | every_cause
+
+// What else the rows have.
+type Extra = nothing | conditions | lower_limit | later_requirement | earlier_row | switching_price
+
+fn is_changed(fact: Text) -> Condition { Condition { fact, check: :above(1) } }
+
+fn two_prices(name: Str, fact: Text, high: Formula, low: Formula) -> Figure {
+  rows = [
+    Row { name: "high", when: [is_changed(fact)], amount: high },
+    Row { name: "low", amount: low },
+  ]
+  Figure { name, rows }
+}
+
+fn banded(subject: Subject, extra: Extra, is_figure: Bool, causes: Size) -> Tariff {
+  weight = Formula.plus(:times(:fact("f0"), :fixed(500)), :fixed(1500))
+  left: Formula = match subject {
+    :fixed_fact => :fact("fixed")
+    :changed_fact => copy weight
+    :three_facts => :plus(:times(sum_of("f", 3), :fixed(170)), :fixed(1490))
+    :figure => :amount_of("weight")
+    :switching_figure => :amount_of("switching")
+    :every_cause => :plus(:amount_of("sum"), :fixed(2000))
+  }
+
+  is_large = Requirement { left: :amount_of("sum"), relation: :above, right: :fixed(causes + 2) }
+  var rows = List.filled_by(4000, at => {
+    var row = band(at, left, :at_most, at, :times(:amount_of("sum"), :fixed(at)))
+    match extra {
+      :nothing | :earlier_row => {}
+      :conditions => row.when.push(is_changed("f{at % 4}"))
+      :lower_limit =>
+        row.requires.insert(0, Requirement { left, relation: :at_least, right: :fixed(at) })
+      :later_requirement => if at % 100 != 0 { row.requires.push(is_large) }
+      :switching_price => row.amount = :plus(row.amount, :amount_of("switching"))
+    }
+
+    row
+  })
+
+  if extra is :earlier_row {
+    rows.insert(0, Row { name: "large", requires: [is_large], amount: :fixed(1) })
+  }
+
+  rows.push(Row { name: "else", amount: :fixed(0) })
+  bands = Section { name: "bands", rows }
+  figures: List<Figure> = [
+    just("sum", sum_of("f", causes)),
+    just("weight", weight),
+    two_prices("switching", "f1", :fixed(2500), :fixed(2000)),
+  ]
+
+  Tariff {
+    facts: doubling(causes) + [Move { fact: "fixed", from: 2000, to: 2000 }],
+    sections: [if is_figure { just("fee", :amount_of("bands")) } else { bands }],
+    figures: if is_figure { figures + [bands] } else { figures },
+  }
+}
+
+// Rows that no mixture uses cost next to nothing, however the bands are written.
+fn every_kind_of_band(causes: Size) {
+  limit = time_limit(causes)
+  for subject in Subject.all {
+    for extra in Extra.all {
+      for is_figure in [false, true] {
+        shape =
+          "bands of {subject} with {extra}, in a {if is_figure { "figure" } else { "section" }}"
+        _ = banded(subject, extra, is_figure, causes).explain_within(shape, limit)
+      }
+    }
+  }
+}
+
 fn main() {
+  every_kind_of_band(17)
   limit = time_limit(20)
   weight_bands(limit)
   tax_table(limit)
