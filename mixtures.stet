@@ -17,6 +17,7 @@ import ./regions { Region }
 import ./rules { NoAmount, Version }
 import ./shapley { Mixture, Position }
 import ./sheets { Part, Sheet }
+import ./sifting
 import ./switches { Pick, Switch }
 import ./workings { Workings }
 
@@ -61,7 +62,9 @@ internal fn evaluate(
   var picks: List<Pick?> = List.filled(1 << causes.size, none)
   var switched = List.filled(causes.size, List<Switch>())
   readers = sheets.readers(pairs)
-  sheet = Sheet.of_mixtures(comparison, pairs, readers)
+  unsifted = Sheet.of_mixtures(comparison, pairs, readers)
+  is_watched = readings.watched(unsifted, readers)
+  sheet = sifting.sift(unsifted, is_watched)
   var work = Workings(sheet)
   spec names = mixing.section_names(before, after)
   spec first = mixing.figure_names(before, after).size
@@ -128,7 +131,7 @@ internal fn evaluate(
     prove is_total_of(comparison, names, m, totals[m])
   }
 
-  var all_switches = readings.find_switches(edit work, readers, causes.size)
+  var all_switches = readings.find_switches(edit work, readers, is_watched, causes.size)
   for cause in 0..causes.size { all_switches[cause].extend(switched[cause]) }
   Outcomes { amounts, switches: all_switches }
 }

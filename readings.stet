@@ -27,13 +27,28 @@ type Reading {
   claim @is_read.size == 1 << @causes.count_ones()
   claim every row in @rows { switches.is_place(row, @row_names) }
 
+// Says of each part whether it's a figure that can switch, or might lead to one.
+internal fn watched(sheet: Sheet, readers: [List<Size>]) -> List<Bool> {
+  require readers.size == sheet.parts.size
+  proved require links.are_within(readers, sheet.parts.size)
+  claim result.size == sheet.parts.size
+
+  switching: List<Mixture> = List.filled_by(sheet.parts.size, place => {
+    if can_switch(sheet.parts.value_at(place)) { 1 } else { 0 }
+  })
+
+  links.spread(switching, readers).map(leads_to_one => leads_to_one != 0)
+}
+
 // Returns each cause's switches of figures.
 internal fn find_switches(
   edit work: Workings,
   readers: [List<Size>],
+  is_watched: [Bool],
   count: Count,
 ) -> List<List<Switch>> {
   spec parts = (old work).sheet.parts
+  require is_watched.size == work.sheet.parts.size
   proved require work.is_idle(), readers.size == parts.size, links.are_within(readers, parts.size)
   proved require every place in 0..parts.size {
     parts.value_at(place).depends_on < 1 << count and every m in 0..1 << count {
@@ -45,13 +60,8 @@ internal fn find_switches(
 
   sheet = work.sheet
   var found = List.filled(count, List<Switch>())
-  switching: List<Mixture> = List.filled_by(sheet.parts.size, place => {
-    if can_switch(sheet.parts.value_at(place)) { 1 } else { 0 }
-  })
+  if not is_watched.has(true) { return found }
 
-  if not switching.has(1) { return found }
-
-  is_watched = links.spread(switching, readers).map(leads_to_one => leads_to_one != 0)
   var readings = unread(sheet, readers, is_watched)
   for place in 0..sheet.parts.size {
     section = sheet.parts.value_at(place)
@@ -197,8 +207,7 @@ fn meets_all(edit work: Workings, row: Row, mixture: Mixture, edit reads: Set<Si
 
     proof meaning.requirements_stop(row.requires, at + 1, facts, known)
     is_met = work.meets(mixture, requirement)
-    work.sheet.add_reads(requirement.left, edit reads)
-    work.sheet.add_reads(requirement.right, edit reads)
+    work.sheet.add_compared(requirement, edit reads)
     if not is_met { return false }
   }
 

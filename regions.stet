@@ -30,6 +30,47 @@ pub fn Region.over(causes: Mixture) -> Region { Region { happened: 0, undecided:
 
 pub fn Region.everywhere() -> Region { Region.over((1 << max_causes) - 1) }
 
+// The causes that all of its mixtures agree on.
+pub fn Region.decided(self) -> Mixture { ((1 << max_causes) - 1) & ~@undecided }
+
+// Whether one of its mixtures has just `chosen` of these causes.
+pub fn Region.allows(self, chosen: Mixture, causes: Mixture) -> Bool {
+  claim every m: Mixture {
+    if m & causes == chosen and @has(m) { result }
+  }
+
+  claim every m: Mixture {
+    if m & causes == chosen and result and @decided() & causes == @decided() { @has(m) }
+  }
+
+  chosen & ~@undecided == @happened & causes
+}
+
+// Narrows the region by each of the causes that these mixtures of them all have, or all lack.
+pub fn Region.around(self, chosen: [Mixture], causes: Mixture) -> Region? {
+  claim every m: Mixture {
+    if is_in(result, m) { @has(m) } else { not (@has(m) and chosen.has(m & causes)) }
+  }
+
+  first = try chosen.first()
+  var narrowed = self
+  for cause in 0..max_causes {
+    invariant every m: Mixture {
+      if narrowed.has(m) { @has(m) } else { not (@has(m) and chosen.has(m & causes)) }
+    }
+
+    if not has(causes, cause) or chosen.any(other => has(other, cause) != has(first, cause)) {
+      continue
+    }
+
+    prove every m: Mixture { has(m & causes, cause) == has(m, cause) }
+    (without, within) = narrowed.split(cause)
+    narrowed = try if has(first, cause) { within } else { without }
+  }
+
+  narrowed
+}
+
 // Returns the part that has no other causes than these, or none if that's empty.
 pub fn Region.within(self, causes: Mixture) -> Region? {
   claim every m: Mixture { is_in(result, m) == (@has(m) and m & causes == m) }

@@ -29,3 +29,19 @@ test "the mixtures of some causes are ranked in order, whatever else they have" 
     expect rank(mixture, causes) == at and rank(mixture | ~causes, causes) == at
   }
 }
+
+test "a region keeps the chosen mixtures when it's narrowed around them" (
+  few: Small,
+  all: List<Small>,
+) {
+  chosen = all.map(mixture => Mixture(mixture & few))
+  kept = listed(Region.over(31).around(chosen, few))
+  for cause in 0..5 {
+    sides = Set.of(kept.map(mixture => has(mixture, cause)))
+    expect chosen.is_empty()
+      or not has(few, cause)
+      or sides == Set.of(chosen.map(mixture => has(mixture, cause)))
+  }
+
+  expect listed(Region.over(31)).all(mixture => kept.has(mixture) or not chosen.has(mixture & few))
+}

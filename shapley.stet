@@ -25,6 +25,17 @@ pub fn has_happened(mixture: Mixture, cause: Position?) -> Bool {
   cause is some(position) and has(mixture, position)
 }
 
+// The causes that are in one or the other.
+pub fn either(one: Mixture, other: Mixture) -> Mixture {
+  claim every m: Mixture {
+    every n: Mixture {
+      (m & result == n & result) == (m & one == n & one and m & other == n & other)
+    }
+  }
+
+  one | other
+}
+
 // Adds the cause to the mixture, or takes it out if it's there.
 pub fn toggled(mixture: Mixture, cause: Position) -> Mixture { mixture ^ (1 << cause) }
 

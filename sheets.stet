@@ -9,8 +9,8 @@ import ./meaning { Facts, Known, Table, Verdict }
 import ./mixing
 import ./offers { Offer }
 import ./regions { Region }
-import ./rules { Condition, Flaw, Formula, Row, Value, Version }
-import ./shapley { Mixture }
+import ./rules { Condition, Flaw, Formula, Requirement, Row, Value, Version }
+import ./shapley { Mixture, either }
 
 // A version is the same in every mixture.
 pub type Source = version(read Version) | mixtures(read Comparison)
@@ -51,11 +51,20 @@ pub spec fn Part.is_of(self, source: Source, name: Text) -> Bool {
     @is_figure == table.is_figure(name)
       and alike.known().get(name) == table.known().get(name)
       and alike.verdict_of(name) == table.verdict_of(name)
-      and every known: Known {
-        offers.verdict(@offers, m, table.facts, known)
-          == meaning.verdict(table.rows_of(name), table.facts, known)
-      }
+      and stand_for(@offers, m, table, name)
   }
+}
+
+// The offers come to the same as the part's rows. With fewer amounts to read, they only fail if the
+// rows do.
+pub spec fn stand_for(offered: [Offer], m: Int, table: Table, name: Text) -> Bool {
+  offers.verdict(offered, m, table.facts, table.known()) == table.verdict_of(name)
+    and every less: Known {
+      if less.is_within(table.known())
+          and offers.verdict(offered, m, table.facts, less) is :flawed {
+        meaning.verdict(table.rows_of(name), table.facts, less) is :flawed
+      }
+    }
 }
 
 pub spec fn Sheet.facts_in(self, mixture: Int) -> Facts { @source.table_in(mixture).facts }
@@ -200,6 +209,69 @@ fn causes_of_each(comparison: Comparison, pairs: Pairs, readers: [List<Size>]) -
   all
 }
 
+// They differ in nothing but their offers.
+pub spec fn Sheet.has_the_parts_of(self, other: Sheet) -> Bool {
+  identical(@source, other.source)
+    and @parts.size == other.parts.size
+    and every place in 0..@parts.size {
+      @parts.value_at(place).depends_on == other.parts.value_at(place).depends_on
+    }
+}
+
+internal fn Sheet.set_offers(edit self, place: Size, take offered: List<Offer>) {
+  require place < @parts.size
+  proved require every m: Mixture { stand_for(offered, m, @source.table_in(m), @name_at(place)) }
+  claim @has_the_parts_of(old self)
+
+  @parts.value_at(place).offers = offered
+}
+
+pub spec fn Sheet.value_in(self, mixture: Int, formula: Formula) -> Int? {
+  meaning.value_of(formula, @facts_in(mixture), @known_in(mixture))
+}
+
+pub spec fn Sheet.is_met_in(self, mixture: Int, requirement: Requirement) -> Bool? {
+  meaning.is_met(requirement, @facts_in(mixture), @known_in(mixture))
+}
+
+// Returns the causes that a formula's value may depend on.
+pub fn Sheet.causes_of(self, formula: Formula) -> Mixture {
+  claim every m: Mixture {
+    every n: Mixture {
+      if m & result == n & result { @value_in(m, formula) == @value_in(n, formula) }
+    }
+  }
+
+  match formula {
+    :fixed(_) => 0
+    :fact(name) => {
+      :mixtures(comparison) = @source else return 0
+      if comparison.fact(name).cause is some(cause) { 1 << cause } else { 0 }
+    }
+    :amount_of(name) => {
+      proof names_have_one_place(self, name)
+      @parts.get(name)?.depends_on else 0
+    }
+    :plus(a, b)
+      | :minus(a, b)
+      | :times(a, b)
+      | :divided(a, b, _)
+      | :lesser(a, b)
+      | :greater(a, b) => either(@causes_of(a), @causes_of(b))
+  }
+}
+
+// The same for whether a requirement is met.
+pub fn Sheet.causes_compared(self, requirement: Requirement) -> Mixture {
+  claim every m: Mixture {
+    every n: Mixture {
+      if m & result == n & result { @is_met_in(m, requirement) == @is_met_in(n, requirement) }
+    }
+  }
+
+  either(@causes_of(requirement.left), @causes_of(requirement.right))
+}
+
 pub fn Sheet.fact_in(self, mixture: Mixture, name: Str) -> read Value? {
   from self
   claim result == @facts_in(mixture).get(name)
@@ -249,8 +321,15 @@ pub spec fn Sheet.have_amounts(self, places: Set<Size>, mixture: Int) -> Bool {
   }
 }
 
+pub spec fn Sheet.has_places(self, places: Set<Size>) -> Bool {
+  every place: Size {
+    if places.has(place) { place < @parts.size }
+  }
+}
+
 // Adds the places of the parts that a formula reads.
 pub fn Sheet.add_reads(self, formula: Formula, edit places: Set<Size>) {
+  claim if @has_places(old places) { @has_places(places) }
   claim every m: Mixture {
     has_value = meaning.value_of(formula, @facts_in(m), @known_in(m)) is not none
     if has_value and @have_amounts(old places, m) { @have_amounts(places, m) }
@@ -269,6 +348,19 @@ pub fn Sheet.add_reads(self, formula: Formula, edit places: Set<Size>) {
       @add_reads(b, edit places)
     }
   }
+}
+
+// The same for both sides of a requirement.
+pub fn Sheet.add_compared(self, requirement: Requirement, edit places: Set<Size>) {
+  claim if @has_places(old places) { @has_places(places) }
+  claim every m: Mixture {
+    if @is_met_in(m, requirement) is not none and @have_amounts(old places, m) {
+      @have_amounts(places, m)
+    }
+  }
+
+  @add_reads(requirement.left, edit places)
+  @add_reads(requirement.right, edit places)
 }
 
 // Returns each of the offers' rows once. Switches tell rows apart by their places in this.

@@ -159,6 +159,37 @@ pub fn Workings.meets(edit self, mixture: Mixture, requirement: Requirement) -> 
   requirement.relation.holds(left, @value_of(mixture, requirement.right))
 }
 
+// Returns none if the formula has no value in this mixture, which may be one that never gets to it.
+internal fn Workings.try_formula(edit self, mixture: Mixture, formula: Formula) -> Int? {
+  proved require @is_idle()
+  claim @is_idle() and identical(@sheet, old @sheet)
+  claim result == @sheet.value_in(mixture, formula)
+
+  proof less_is_known(@sheet, @path, mixture)
+  @value_of(mixture, formula) catch _ {
+    while @path.pop() is some(place) {
+      invariant every other, is_on in @is_on_path { not is_on or @path.has(other) }
+
+      @is_on_path[place] = false
+    }
+
+    return none
+  }
+}
+
+internal fn Workings.try_requirement(
+  edit self,
+  mixture: Mixture,
+  requirement: Requirement,
+) -> Bool? {
+  proved require @is_idle()
+  claim @is_idle() and identical(@sheet, old @sheet)
+  claim result == @sheet.is_met_in(mixture, requirement)
+
+  left = try @try_formula(mixture, requirement.left)
+  requirement.relation.holds(left, try @try_formula(mixture, requirement.right))
+}
+
 // Fails with a `Flaw` for the formula's own fault, and with `NoAmount` for that of what it reads.
 fn Workings.value_of(edit self, mixture: Mixture, formula: Formula) -> Int fails Flaw | NoAmount {
   spec facts = (old @sheet).facts_in(mixture)

@@ -156,10 +156,7 @@ pub proof fn parts_have_their_places(sheet: Sheet, place: Int, m: Mixture) {
   claim sheet.known_in(m & part.depends_on).get(name) == sheet.known_in(m).get(name)
   claim sheet.verdict_in(m & part.depends_on, place) == sheet.verdict_in(m, place)
   claim sheet.known_in(m).get(name) == table.yield_given(name, sheet.known_in(m))
-  claim every known: Known {
-    offers.verdict(part.offers, m, table.facts, known)
-      == meaning.verdict(table.rows_of(name), table.facts, known)
-  }
+  claim stand_for(part.offers, m, table, name)
 
   prove name == sheet.parts.key_at(place) and part.is_of(sheet.source, name)
   meaning.parts_yield_what_their_rows_say(table, name)

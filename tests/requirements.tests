@@ -1,7 +1,7 @@
 // Rows that compare two formulas.
 
-import why_changed { Formula, Relation, Requirement, Row, explain }
-import ./helpers { row, summary, version }
+import why_changed { Formula, Fraction, Relation, Requirement, Row, Section, Switch, explain }
+import ./helpers { bill, of, refusal, row, summary, version }
 
 fn compared(fact: Str, relation: Relation, right: Formula) -> Requirement {
   Requirement { left: :fact(fact), relation, right }
@@ -55,4 +55,41 @@ test "editing a requirement edits the row, and a rename needs the same ones" {
     == ["row 'a' of 'fee' renamed 'b': 0"]
   expect summary(explain(before, version([("x", 7)], [only_if("b", [high, low])])))
     == ["row 'a' of 'fee': 0", "row 'b' of 'fee': 0"]
+}
+
+test "a figure switches even if it's only read by requirements that are never met" {
+  limit = Section {
+    name: "limit",
+    rows: [row("high", ["x"], :fixed(9)), row("low", [], :fixed(5))],
+  }
+
+  never_met = Requirement { left: of("limit"), relation: :above, right: :fixed(100) }
+  rows = [
+    Row { ..row("a", ["y"], :fixed(1)), requires: [never_met] },
+    only_if("b", [compared("z", :above, :fixed(0)), never_met]),
+    only_if("c", [compared("z", :above, :fixed(0)), never_met]),
+    row("else", [], :fact("n")),
+  ]
+
+  versions = [0, 1].map(now => {
+    bill([("x", now), ("y", now), ("z", now), ("n", now)], [Section { name: "fee", rows }], [limit])
+  })
+
+  // It's read once either y or z has changed.
+  expect explain(versions[0], versions[1]).shares[0].switches
+    == [Switch { section: "limit", from: "low", to: "high", how_often: Fraction(2, 3) }]
+}
+
+test "a requirement that can't be evaluated only fails a mixture that gets to it" {
+  divides = compared("y", :below, :divided(:fixed(9), :minus(:fact("x"), :fact("y")), :down))
+  rows = [row("first", ["stop"], :fact("n")), only_if("r", [divides])]
+  stop = each(0, 1)
+  before = version([("x", 1), ("y", 2), ("n", 0), ("stop", stop)], rows)
+  after = version([("x", 2), ("y", 3), ("n", 1), ("stop", stop)], rows)
+  expect refusal(before, after)
+    == if stop == 1 {
+      "not refused"
+    } else {
+      "after changing only fact 'x', row 'r' of 'fee' divides by zero"
+    }
 }
