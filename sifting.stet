@@ -2,8 +2,9 @@
 //
 // Conditions have already narrowed each offer's region. Requirements may read other amounts, so
 // they're settled here, once there's a sheet to run. One that depends on a few causes is tried once
-// for each mixture of those, and not for each of a million. Whatever isn't settled is left to be
-// tried as usual, so no amount or refusal changes.
+// for each mixture of those, and not for each of a million. One that depends on more may be settled
+// by its spans. Whatever isn't settled is left to be tried as usual, so no amount or refusal
+// changes.
 
 part proofs/sifting
 
@@ -13,10 +14,11 @@ import ./regions { Region }
 import ./rules { Requirement }
 import ./shapley { Mixture }
 import ./sheets { Part, Sheet }
-import ./workings { Workings }
+import ./trials { Trials }
 
-// A part's offers are tried in every mixture of up to this many causes, which is a thousand.
-const most_causes = 10
+// Measuring a span may take a million mixtures, even for a figure that's only read in a few. So
+// that's left for parts with at least this many offers, where it can save many times as much.
+const many_offers = 32
 
 // Returns the same table, with only the offers that may be needed. Each figure that `is_watched` is
 // still read in the same mixtures.
@@ -25,7 +27,7 @@ internal fn sift(sheet: Sheet, is_watched: [Bool]) -> Sheet {
   require is_watched.size == sheet.parts.size
   claim result.has_the_parts_of(sheet)
 
-  var work = Workings(sheet), sifted = copy sheet, places = Set<Size>()
+  var trial = Trials(sheet), sifted = copy sheet, places = Set<Size>()
   for place in 0..sheet.parts.size {
     if not sheet.parts.value_at(place).is_figure { places.add(place) }
   }
@@ -34,17 +36,17 @@ internal fn sift(sheet: Sheet, is_watched: [Bool]) -> Sheet {
   var done = 0
   while done < places.size {
     decreases (1 << 48) - done
-    invariant work.is_idle() and identical(work.sheet, sheet) and sifted.has_the_parts_of(sheet)
+    invariant identical(trial.sheet, sheet) and sifted.has_the_parts_of(sheet)
     invariant sheet.has_places(places)
 
     place = places.key_at(done)
     done += 1
     part = sheet.parts.value_at(place)
-    few = few_causes(sheet, part)
+    few = choose_causes(sheet, part)
 
     // If it has no other causes, sifting it would be as much work as running it.
     if few != part.depends_on and part.offers.any(offer => not offer.row.requires.is_empty()) {
-      left = sift_offers(edit work, part.offers, few, is_watched)
+      left = sift_offers(edit trial, part.offers, few, is_watched)
       proof sifted_parts_are_the_same(sheet, place, left)
       sifted.set_offers(place, left)
     }
@@ -60,7 +62,7 @@ internal fn sift(sheet: Sheet, is_watched: [Bool]) -> Sheet {
 
 // Chooses the causes to try in every mixture: those of as many requirements as there's room for,
 // and then of conditions.
-fn few_causes(sheet: Sheet, part: Part) -> Mixture {
+fn choose_causes(sheet: Sheet, part: Part) -> Mixture {
   var few: Mixture = 0
   for offer in part.offers {
     for requirement in offer.row.requires { few = joined(few, sheet.causes_compared(requirement)) }
@@ -71,7 +73,7 @@ fn few_causes(sheet: Sheet, part: Part) -> Mixture {
 }
 
 fn joined(few: Mixture, more: Mixture) -> Mixture {
-  if (few | more).count_ones() <= most_causes { few | more } else { few }
+  if (few | more).count_ones() <= trials.few_causes { few | more } else { few }
 }
 
 // What's known of an offer in all the mixtures that have just these of the few causes.
@@ -81,16 +83,15 @@ data Case { happened: Mixture, matches: Bool? }
 type Noted = Set<(Size, Mixture, Mixture)>
 
 fn sift_offers(
-  edit work: Workings,
+  edit trial: Trials,
   offered: [Offer],
   few: Mixture,
   is_watched: [Bool],
 ) -> List<Offer> {
   from offered
-  spec sheet = (old work).sheet
-  require is_watched.size == work.sheet.parts.size
-  proved require work.is_idle()
-  claim work.is_idle() and identical(work.sheet, sheet)
+  spec sheet = (old trial).sheet
+  require is_watched.size == trial.sheet.parts.size
+  claim identical(trial.sheet, sheet)
   claim every m: Mixture { are_as_good(sheet, result, offered, m) }
 
   // The mixtures of the few causes that aren't sure to have stopped at an earlier offer.
@@ -101,23 +102,25 @@ fn sift_offers(
     open.add(happened)
   }
 
+  may_measure = offered.size >= many_offers
   var left = List<Offer>(), noted = Noted()
   for at, offer in offered {
-    invariant work.is_idle() and identical(work.sheet, sheet)
+    invariant identical(trial.sheet, sheet)
     invariant every m: Mixture { are_as_good(sheet, left, offered[..at], m) }
     invariant every m: Mixture { open.has(m & few) or has_stopped(sheet, offered[..at], m) }
 
     reaching = open.keys().filter(happened => offer.region.allows(happened, few))
-    cases = try_cases(edit work, offer, reaching, few, is_watched, edit noted)
+    cases = try_cases(edit trial, offer, reaching, few, may_measure, is_watched, edit noted)
     possible = cases.filter(case => case.matches != false).map(case => case.happened)
     narrowed = offer.region.around(possible, few)
     spec earlier = left
     if narrowed is some(region) { left.push(Offer { ..offer, region }) }
     prove every m: Mixture { are_as_good(sheet, left, offered[..at + 1], m) } by {
-      prove regions.is_in(narrowed, m)
-        or not offer.region.has(m)
-        or has_stopped(sheet, offered[..at], m)
-        or verdict_of(sheet, offer, m) is :no_match
+      if offer.region.has(m) and open.has(m & few) {
+        prove reaching.has(m & few)
+        the_rest_do_not_match(sheet, offer, reaching, cases, few, m)
+      }
+
       one_more_is_sifted(sheet, earlier, left, offered, at, narrowed, m)
     }
 
@@ -137,17 +140,17 @@ fn sift_offers(
 
 // Tries the offer's requirements in order, for each of these mixtures of the few causes.
 fn try_cases(
-  edit work: Workings,
+  edit trial: Trials,
   offer: Offer,
   reaching: [Mixture],
   few: Mixture,
+  may_measure: Bool,
   is_watched: [Bool],
   edit noted: Noted,
 ) -> List<Case> {
-  spec sheet = (old work).sheet
-  require is_watched.size == work.sheet.parts.size
-  proved require work.is_idle()
-  claim work.is_idle() and identical(work.sheet, sheet)
+  spec sheet = (old trial).sheet
+  require is_watched.size == trial.sheet.parts.size
+  claim identical(trial.sheet, sheet)
   claim result.size == reaching.size and every at, case in result {
     case.happened == reaching[at] and case.is_right(sheet, offer, offer.row.requires, few)
   }
@@ -156,17 +159,21 @@ fn try_cases(
   var cases =
     reaching.map(happened => Case { happened, matches: if offer.is_checked { true } else { none } })
   for done, requirement in offer.row.requires {
-    invariant work.is_idle() and identical(work.sheet, sheet)
+    invariant identical(trial.sheet, sheet)
     invariant cases.size == reaching.size and every at, case in cases {
       case.happened == reaching[at] and case.is_right(sheet, offer, offer.row.requires[..done], few)
     }
 
-    causes = work.sheet.causes_compared(requirement)
     is_everywhere = cases.all(case => case.matches == true)
     is_needed =
-      reads_more(work.sheet, requirement, offer.region, is_everywhere, is_watched, edit noted)
+      reads_more(trial.sheet, requirement, offer.region, is_everywhere, is_watched, edit noted)
+    causes = trial.sheet.causes_compared(requirement)
+    is_by_case = causes & few == causes and not is_needed
+    is_by_span =
+      may_measure and not is_by_case and not is_needed and cases.any(case => case.matches == true)
+    throughout = if is_by_span { trial.settle(requirement) } else { none }
     for at in 0..cases.size {
-      invariant work.is_idle() and identical(work.sheet, sheet)
+      invariant identical(trial.sheet, sheet)
       invariant cases.size == reaching.size and every other, case in cases {
         tried = if other < at { done + 1 } else { done }
         case.happened == reaching[other]
@@ -175,11 +182,10 @@ fn try_cases(
 
       spec earlier = cases[at]
       if cases[at].matches == true {
-        is_settled = causes & few == causes and not is_needed
-        cases[at].matches = if is_settled {
-          work.try_requirement(cases[at].happened, requirement)
+        cases[at].matches = if is_by_case {
+          trial.is_met(cases[at].happened, requirement)
         } else {
-          none
+          throughout
         }
       }
 

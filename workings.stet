@@ -177,19 +177,6 @@ internal fn Workings.try_formula(edit self, mixture: Mixture, formula: Formula) 
   }
 }
 
-internal fn Workings.try_requirement(
-  edit self,
-  mixture: Mixture,
-  requirement: Requirement,
-) -> Bool? {
-  proved require @is_idle()
-  claim @is_idle() and identical(@sheet, old @sheet)
-  claim result == @sheet.is_met_in(mixture, requirement)
-
-  left = try @try_formula(mixture, requirement.left)
-  requirement.relation.holds(left, try @try_formula(mixture, requirement.right))
-}
-
 // Fails with a `Flaw` for the formula's own fault, and with `NoAmount` for that of what it reads.
 fn Workings.value_of(edit self, mixture: Mixture, formula: Formula) -> Int fails Flaw | NoAmount {
   spec facts = (old @sheet).facts_in(mixture)

@@ -62,6 +62,29 @@ proof fn one_more_is_tried(
   prove requires[..done + 1][..done] == requires[..done]
 }
 
+proof fn the_rest_do_not_match(
+  sheet: Sheet,
+  offer: Offer,
+  reaching: [Mixture],
+  cases: [Case],
+  few: Mixture,
+  m: Mixture,
+) {
+  require reaching.has(m & few), cases.size == reaching.size
+  require every at, case in cases {
+    case.happened == reaching[at] and case.is_right(sheet, offer, offer.row.requires, few)
+  }
+
+  possible = cases.filter(case => case.matches != false).map(case => case.happened)
+  claim possible.has(m & few) or verdict_of(sheet, offer, m) is :no_match
+
+  if reaching.find(m & few) is some(at) {
+    prove cases[at].happened == m & few
+      and cases[at].is_right(sheet, offer, offer.row.requires, few)
+    prove cases[at].matches == false or possible.has(m & few)
+  }
+}
+
 proof fn one_more_may_stop(sheet: Sheet, offered: [Offer], at: Int) {
   require 0 <= at < offered.size
   claim every m: Mixture {

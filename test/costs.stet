@@ -139,7 +139,7 @@ fn banded(subject: Subject, extra: Extra, is_figure: Bool, causes: Size) -> Tari
       :conditions => row.when.push(is_changed("f{at % 4}"))
       :lower_limit =>
         row.requires.insert(0, Requirement { left, relation: :at_least, right: :fixed(at) })
-      :later_requirement => if at % 100 != 0 { row.requires.push(is_large) }
+      :later_requirement => if at % 10 != 0 { row.requires.push(is_large) }
       :switching_price => row.amount = :plus(row.amount, :amount_of("switching"))
     }
 
