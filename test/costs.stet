@@ -2,7 +2,7 @@
 
 import unix { Process }
 import why_changed { Explanation, Figure, Formula, Fraction, Relation, Requirement, Row, Section }
-import why_changed { Condition, Value, Version }
+import why_changed { Condition, Switch, Value, Version }
 
 data Wrong { check: Text }
 
@@ -73,6 +73,12 @@ fn confirm_shares(shape: Str, explanation: Explanation, shares: [Fraction]) {
   confirm("{shape}: the shares", explanation.shares.map(share => share.exact) == shares)
 }
 
+// The first cause makes this switch in every order, and no other.
+fn confirm_switch(shape: Str, explanation: Explanation, section: Text, from: Text, to: Text) {
+  switch = Switch { section, from, to, how_often: Fraction(1) }
+  confirm("{shape}: the switch", explanation.shares[0].switches == [switch])
+}
+
 fn weight_bands(limit: Duration) {
   shape = "5,000 weight bands"
   rows = List.filled_by(5000, at => {
@@ -104,6 +110,74 @@ fn tax_table(limit: Duration) {
   confirm("{shape} is explained as its rows 1,590 to 1,610 are", explanation == tariff.timed().0)
 }
 
+// "h0" goes from 0 to 1 and the other readings stay 1. The fee is the price times nineteen facts.
+fn priced(readings: Size, figures: [Figure]) -> Tariff {
+  Tariff {
+    facts: List.filled_by(readings, at => Move { fact: "h{at}", from: min(at, 1), to: 1 })
+      + doubling(19),
+    sections: [just("fee", :times(:amount_of("price"), sum_of("f", 19)))],
+    figures: copy figures,
+  }
+}
+
+fn two_rows(name: Str, fact: Text, above: Int, high: Formula, low: Formula) -> Figure {
+  when = [Condition { fact, check: :above(above) }]
+  Figure {
+    name,
+    rows: [Row { name: "high", when, amount: high }, Row { name: "low", amount: low }],
+  }
+}
+
+fn band_on_readings(limit: Duration) {
+  shape = "a price band on a year's readings"
+  rows = [
+    band(0, :amount_of("use"), :at_least, 8760, :fixed(30)),
+    Row { name: "low", amount: :fixed(20) },
+  ]
+  figures = [just("use", sum_of("h", 8760)), Figure { name: "price", rows }]
+  explanation = priced(8760, figures).explain_within(shape, limit)
+  confirm_amounts(shape, explanation, 380, 1140)
+  confirm_shares(shape, explanation, [Fraction(285)] + List.filled(19, Fraction(25)))
+  confirm_switch(shape, explanation, "price", "low", "r0")
+}
+
+fn price_with_many_rows(limit: Duration) {
+  shape = "a price with 10,000 rows"
+  rows = List.filled_by(
+    10_000,
+    at => band(at, :plus(:fact("h0"), :fixed(9998)), :at_most, at, :fixed(at)),
+  )
+  explanation = priced(8760, [Figure { name: "price", rows }]).explain_within(shape, limit)
+  confirm_amounts(shape, explanation, 189_962, 379_962)
+  confirm_shares(shape, explanation, [Fraction(57, 2)] + List.filled(19, Fraction(19_997, 2)))
+  confirm_switch(shape, explanation, "price", "r9998", "r9999")
+}
+
+fn price_with_long_rows(limit: Duration) {
+  shape = "a price whose rows add up a year's readings"
+  price = two_rows("price", "h0", 0, sum_of("h", 8760), sum_of("h", 8760))
+  explanation = priced(8760, [price]).explain_within(shape, limit)
+  confirm_amounts(shape, explanation, 166_421, 332_880)
+  confirm_shares(shape, explanation, [Fraction(57, 2)] + List.filled(19, Fraction(17_519, 2)))
+  confirm_switch(shape, explanation, "price", "low", "high")
+}
+
+fn prices_for_many_sections(limit: Duration) {
+  shape = "950 sections that read twenty prices"
+  figures = List.filled_by(20, at => two_rows("p{at}", "f0", 1, :fixed(3), :fixed(2)))
+  sections = List.filled_by(950, at => {
+    var amount = Formula.fact("f{at % 20}")
+    for figure in figures { amount = :plus(amount, :amount_of(figure.name)) }
+    just("s{at}", amount)
+  })
+
+  explanation = Tariff { facts: doubling(20), sections, figures }.explain_within(shape, limit)
+  confirm_amounts(shape, explanation, 38_950, 58_900)
+  shares = [Fraction(19_048)] + List.filled(9, Fraction(48)) + List.filled(10, Fraction(47))
+  confirm_shares(shape, explanation, shares)
+  confirm("{shape}: each price switches", explanation.shares[0].switches.size == 20)
+}
+
 // What the bands compare with their limits. Each is between 2,000 and about 2,500.
 type Subject = fixed_fact | changed_fact | three_facts | figure | switching_figure | every_cause
 
@@ -111,14 +185,6 @@ type Subject = fixed_fact | changed_fact | three_facts | figure | switching_figu
 type Extra = nothing | conditions | lower_limit | later_requirement | earlier_row | switching_price
 
 fn is_changed(fact: Text) -> Condition { Condition { fact, check: :above(1) } }
-
-fn two_prices(name: Str, fact: Text, high: Formula, low: Formula) -> Figure {
-  rows = [
-    Row { name: "high", when: [is_changed(fact)], amount: high },
-    Row { name: "low", amount: low },
-  ]
-  Figure { name, rows }
-}
 
 fn banded(subject: Subject, extra: Extra, is_figure: Bool, causes: Size) -> Tariff {
   weight = Formula.plus(:times(:fact("f0"), :fixed(500)), :fixed(1500))
@@ -155,7 +221,7 @@ fn banded(subject: Subject, extra: Extra, is_figure: Bool, causes: Size) -> Tari
   figures: List<Figure> = [
     just("sum", sum_of("f", causes)),
     just("weight", weight),
-    two_prices("switching", "f1", :fixed(2500), :fixed(2000)),
+    two_rows("switching", "f1", 1, :fixed(2500), :fixed(2000)),
   ]
 
   Tariff {
@@ -184,4 +250,8 @@ fn main() {
   limit = time_limit(20)
   weight_bands(limit)
   tax_table(limit)
+  band_on_readings(limit)
+  price_with_many_rows(limit)
+  price_with_long_rows(limit)
+  prices_for_many_sections(limit)
 }
