@@ -245,7 +245,71 @@ fn every_kind_of_band(causes: Size) {
   }
 }
 
+// What makes a price that depends on "f0" alone costly to work out.
+type Price = many_rows | long_rows | long_requirement | reads_a_long_price
+
+// What decides whether it's read.
+type Reader = always | one_condition | every_cause | many_sections | another_figure
+
+fn read_by(price: Price, reader: Reader, causes: Size) -> Tariff {
+  long = sum_of("h", 5000)
+  (high, low) = (Formula.fixed(30), Row { name: "low", amount: :fixed(20) })
+  var figures: List<Figure> = match price {
+    :many_rows => {
+      rows =
+        List.filled_by(5000, at => band(at, :plus(:fact("f0"), :fixed(4990)), :at_most, at, high))
+      [Figure { name: "price", rows }]
+    }
+    :long_rows => [two_rows("price", "f0", 1, long, long)]
+    :long_requirement => [
+      just("use", :plus(long, :fact("f0"))),
+      Figure { name: "price", rows: [band(0, :amount_of("use"), :above, 5001, high), low] },
+    ]
+    :reads_a_long_price => [
+      just("price", :amount_of("base")),
+      two_rows("base", "f0", 1, long, long),
+    ]
+  }
+
+  sum = sum_of("f", causes)
+  fee = Row { name: "fee", amount: :times(:amount_of("price"), sum) }
+  only_large = band(0, sum, :above, causes + 3, fee.amount)
+  sections: List<Section> = match reader {
+    :always => [Section { name: "fee", rows: [fee] }]
+    :one_condition => [Section { name: "fee", rows: [Row { ..fee, when: [is_changed("f1")] }] }]
+    :every_cause => [Section { name: "fee", rows: [only_large] }]
+    :many_sections => List.filled_by(300, at => {
+      when = [is_changed("f{at % causes}"), is_changed("f{at / causes % causes}")]
+      Section { name: "s{at}", rows: [Row { name: "used", when, amount: :amount_of("price") }] }
+    })
+    :another_figure => {
+      figures.push(Figure { name: "charge", rows: [only_large, low] })
+      [just("fee", :amount_of("charge"))]
+    }
+  }
+
+  facts = doubling(causes) + List.filled_by(5000, at => Move { fact: "h{at}", from: 1, to: 1 })
+  Tariff { facts, sections, figures }
+}
+
+// A figure is worked out once for each mixture of its own causes, whatever reads it.
+fn every_kind_of_reading(causes: Size) {
+  limit = time_limit(causes)
+  for price in Price.all {
+    for reader in Reader.all {
+      shape = "a price with {price}, read by {reader}"
+      explanation = read_by(price, reader, causes).explain_within(shape, limit)
+      switches = explanation.shares[0].switches
+      confirm(
+        "{shape} switches",
+        switches.any(switch => switch.section == "price" or switch.section == "base"),
+      )
+    }
+  }
+}
+
 fn main() {
+  every_kind_of_reading(17)
   every_kind_of_band(17)
   limit = time_limit(20)
   weight_bands(limit)
