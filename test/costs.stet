@@ -308,7 +308,37 @@ fn every_kind_of_reading(causes: Size) {
   }
 }
 
+fn peak_megabytes() -> Int {
+  :ok(_, _, bytes) = Process.resource_usage() else panic("the usage can be read")
+  bytes / 1_000_000
+}
+
+// "price" reads the figure "p{i}" when the product is i, and the product is 7.
+fn rate_card(price: fn(Text) -> Figure) -> Tariff {
+  rows = List.filled_by(10_000, at => {
+    when = [Condition { fact: "product", check: :equals(:number(at)) }]
+    Row { name: "r{at}", when, amount: :amount_of("p{at}") }
+  })
+
+  var tariff =
+    priced(1, [Figure { name: "price", rows }] + List.filled_by(10_000, at => price("p{at}")))
+  tariff.facts.push(Move { fact: "product", from: 7, to: 7 })
+  tariff
+}
+
+// Only the peak of the whole run can be read, so this has to come first.
+fn unread_prices() {
+  shape = "10,000 prices of two rows"
+  explanation = rate_card(name => two_rows(name, "h0", 0, :fixed(30), :fixed(20))).timed().0
+  Console.print("{shape}: {peak_megabytes()} MB")
+  confirm("{shape} take under 100 MB", peak_megabytes() < 100)
+  confirm_amounts(shape, explanation, 380, 1140)
+  confirm_shares(shape, explanation, [Fraction(285)] + List.filled(19, Fraction(25)))
+  confirm_switch(shape, explanation, "p7", "low", "high")
+}
+
 fn main() {
+  unread_prices()
   every_kind_of_reading(17)
   every_kind_of_band(17)
   limit = time_limit(20)
