@@ -326,7 +326,6 @@ fn rate_card(price: fn(Text) -> Figure) -> Tariff {
   tariff
 }
 
-// Only the peak of the whole run can be read, so this has to come first.
 fn unread_prices() {
   shape = "10,000 prices of two rows"
   explanation = rate_card(name => two_rows(name, "h0", 0, :fixed(30), :fixed(20))).timed().0
@@ -337,8 +336,42 @@ fn unread_prices() {
   confirm_switch(shape, explanation, "p7", "low", "high")
 }
 
+// What an unread price would depend on, or lead to, if it were read.
+type Unread = requirement | every_cause | another_price | many_bands
+
+// A price that's never read takes only the room for its rows, whatever is in them and whatever else
+// decides the row of its reader.
+fn every_kind_of_unread_price() {
+  for unread in Unread.all {
+    var tariff = rate_card(name => just(name, :fixed(20)))
+    sum = Formula.amount_of("sum")
+    low = Row { name: "low", amount: :fixed(20) }
+    for edit figure in tariff.figures[100..] {
+      figure.rows = match unread {
+        :requirement => [band(0, :fact("h0"), :above, 0, :fixed(30)), low]
+        :every_cause => [band(0, :amount_of("sum"), :above, 30, :amount_of("sum")), low]
+        :another_price => [Row { name: "all", amount: :amount_of("base") }]
+        :many_bands => if figure.name.ends_with("00") {
+          List.filled_by(50, at => band(at, :plus(sum, :fact(figure.name)), :below, at, sum))
+        } else {
+          [low]
+        }
+      }
+    }
+
+    tariff.figures[0].rows.insert(0, band(-1, sum, :above, 30, :fixed(25)))
+    tariff.figures.push(just("sum", :plus(:fact("h0"), sum_of("f", 19))))
+    tariff.figures.push(two_rows("base", "h0", 0, :fixed(30), :fixed(20)))
+    _ = tariff.timed()
+    Console.print("unread prices with {unread}: {peak_megabytes()} MB")
+    confirm("unread prices with {unread} take under 200 MB", peak_megabytes() < 200)
+  }
+}
+
 fn main() {
+  // Only the peak of the whole run can be read, so these have to come first.
   unread_prices()
+  every_kind_of_unread_price()
   every_kind_of_reading(17)
   every_kind_of_band(17)
   limit = time_limit(20)
