@@ -131,7 +131,7 @@ internal fn evaluate(
     prove is_total_of(comparison, names, m, totals[m])
   }
 
-  var all_switches = readings.find_switches(edit work, readers, is_watched, causes.size)
+  var all_switches = readings.find_switches(work, readers, is_watched, causes.size)
   for cause in 0..causes.size { all_switches[cause].extend(switched[cause]) }
   Outcomes { amounts, switches: all_switches }
 }

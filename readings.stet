@@ -1,31 +1,17 @@
 // Finds the mixtures in which each figure is read, and from those, the figures' switches.
 //
 // Working out the amounts doesn't show that, since what's been kept for one mixture isn't worked
-// out again for the next. So this goes back over the rows that lead to a figure that can switch.
+// out again for the next. So this goes back over the rows that lead to a figure that can switch, a
+// region of mixtures at a time.
 
+import ./choices { Choices }
 import ./links
-import ./meaning
-import ./offers
-import ./regions { Region, rank }
-import ./rules { Flaw, NoAmount, Row }
+import ./mixture_sets { MixtureSet }
+import ./regions { Region }
 import ./shapley { Count, Mixture, Position }
 import ./sheets { Part, Sheet }
 import ./switches { Switch }
 import ./workings { Workings }
-
-// What's been found of a figure that can switch, or that leads to one.
-type Reading {
-  // Whether it's read depends on these causes, which are those of the sections that lead to it.
-  causes: Mixture,
-  is_read: List<Bool>,  // By the rank of a mixture of those.
-
-  // The place in `row_names` of the row that it uses, by the rank of a mixture of its own causes.
-  // That's left empty for a figure with only one row to use.
-  rows: List<Int?>,
-  row_names: Set<Text>,
-}
-  claim @is_read.size == 1 << @causes.count_ones()
-  claim every row in @rows { switches.is_place(row, @row_names) }
 
 // Says of each part whether it's a figure that can switch, or might lead to one.
 internal fn watched(sheet: Sheet, readers: [List<Size>]) -> List<Bool> {
@@ -42,7 +28,7 @@ internal fn watched(sheet: Sheet, readers: [List<Size>]) -> List<Bool> {
 
 // Returns each cause's switches of figures.
 internal fn find_switches(
-  edit work: Workings,
+  take work: Workings,
   readers: [List<Size>],
   is_watched: [Bool],
   count: Count,
@@ -62,21 +48,25 @@ internal fn find_switches(
   var found = List.filled(count, List<Switch>())
   if not is_watched.has(true) { return found }
 
-  var readings = unread(sheet, readers, is_watched)
+  var chosen = Choices(work, is_watched)
+  var readings = unread(chosen.decided_by, sheet, readers)
   for place in 0..sheet.parts.size {
-    section = sheet.parts.value_at(place)
-    if section.is_figure or not is_watched[place] { continue }
-    for mixture in Region.over(section.depends_on).mixtures() {
-      follow(edit work, place, mixture, section.depends_on, edit readings)
+    invariant identical(chosen.sheet, sheet)
+    invariant readings.size == sheet.parts.size
+
+    if sheet.parts.value_at(place).is_figure or not is_watched[place] { continue }
+    prove every m: Mixture { sheet.has_amount(place, m) } by {
+      sheets.parts_have_their_places(sheet, place, m)
+      prove sheet.has_amount(place, m & sheet.parts.value_at(place).depends_on)
     }
+
+    follow(edit chosen, place, Region.everywhere(), edit readings)
   }
 
-  for place in 0..sheet.parts.size {
-    reading = readings[place] else continue
-    if reading.rows.is_empty() { continue }
-    figure = sheet.parts.value_at(place)
+  for place, is_read in readings {
+    if is_read.is_empty() or not can_switch(sheet.parts.value_at(place)) { continue }
     for cause in 0..count {
-      found[cause].append(reading.switches(sheet.parts.key_at(place), figure.depends_on, cause))
+      found[cause].append(in_figure(chosen, place, is_read, cause))
     }
   }
 
@@ -87,174 +77,79 @@ fn can_switch(part: Part) -> Bool {
   part.is_figure and part.depends_on != 0 and part.row_names().size > 1
 }
 
-// Returns a reading, with nothing found yet, at the place of each watched figure.
-fn unread(sheet: Sheet, readers: [List<Size>], is_watched: [Bool]) -> List<Reading?> {
-  require readers.size == sheet.parts.size, is_watched.size == sheet.parts.size
+// Returns an empty set for the mixtures in which each part is read. A figure's set goes by the
+// causes that decide its own row, and the rows of all that lead to it.
+fn unread(decided_by: [Mixture], sheet: Sheet, readers: [List<Size>]) -> List<MixtureSet> {
+  require readers.size == sheet.parts.size, decided_by.size == sheet.parts.size
   proved require links.are_within(readers, sheet.parts.size)
   claim result.size == sheet.parts.size
 
-  var own = List.filled(sheet.parts.size, Mixture(0))
   var figures_read = List.filled(sheet.parts.size, List<Size>())
   for place in 0..sheet.parts.size {
-    invariant figures_read.size == own.size and links.are_within(figures_read, own.size)
+    invariant figures_read.size == readers.size and links.are_within(figures_read, readers.size)
 
-    part = sheet.parts.value_at(place)
-    if not part.is_figure {
-      own[place] = part.depends_on
-    } else if is_watched[place] {
-      for reader in readers[place] { figures_read[reader].push(place) }
-    }
+    if not sheet.parts.value_at(place).is_figure { continue }
+    for reader in readers[place] { figures_read[reader].push(place) }
   }
 
-  causes = links.spread(own, figures_read)
-  List.filled_by(sheet.parts.size, place => {
-    part = sheet.parts.value_at(place)
-    if part.is_figure and causes[place] != 0 { some(Reading(part, causes[place])) } else { none }
-  })
+  links.spread(decided_by, figures_read).map(causes => MixtureSet(causes))
 }
 
-fn Reading.new(figure: Part, causes: Mixture) -> Reading {
-  Reading {
-    causes,
-    is_read: List.filled(1 << causes.count_ones(), false),
-    row_names: figure.row_names(),
-    rows: [],
-  }
-}
-
-// The part at this place is worked out in every mixture that agrees with this one on the `settled`
-// causes, and reads the same in all of them. This notes that, and goes on to the figures it reads.
-fn follow(
-  edit work: Workings,
-  place: Size,
-  mixture: Mixture,
-  settled: Mixture,
-  edit readings: [Reading?],
-) {
+// The part at this place is worked out throughout the region. This notes where it reads each
+// watched figure, and goes on to those.
+fn follow(edit chosen: Choices, place: Size, region: Region, edit readings: [MixtureSet]) {
+  spec sheet = (old chosen).sheet
   decreases left_to_read(readings)
-  proved require work.is_idle(), work.sheet.has_amount(place, mixture)
-  proved require readings.size == work.sheet.parts.size
-  claim work.is_idle() and identical(work.sheet, (old work).sheet)
+  proved require place < chosen.sheet.parts.size, readings.size == chosen.sheet.parts.size
+  proved require every m: Mixture {
+    if region.has(m) { chosen.sheet.has_amount(place, m) }
+  }
+
+  claim identical(chosen.sheet, sheet)
+  claim chosen.decided_by == (old chosen).decided_by
   claim left_to_read(readings) <= left_to_read(old readings)
   claim terminates
 
-  sheet = work.sheet
-  var reads = Set<Size>()
-  row = row_in_use(edit work, place, mixture, edit reads) catch _ { never }
-  if edit readings[place] is some(reading) and row is some(name) {
-    reading.note_row(rank(mixture, sheet.parts.value_at(place).depends_on), name)
-  }
-
-  for other in reads {
-    invariant work.is_idle() and identical(work.sheet, sheet)
+  causes = chosen.decided_by[place]
+  for happened in Region.over(region.undecided & causes).mixtures() {
+    invariant identical(chosen.sheet, sheet)
+    invariant chosen.decided_by == (old chosen).decided_by
     invariant left_to_read(readings) <= left_to_read(old readings)
 
-    prove sheet.has_amount(other, mixture)
-    is_news = edit readings[other] is some(reading) and reading.note_read(mixture, settled)
+    alike = region.with_just(happened, causes)
+    reads = chosen.reads(place, alike.happened)
+    for other in reads {
+      invariant identical(chosen.sheet, sheet)
+      invariant chosen.decided_by == (old chosen).decided_by
+      invariant left_to_read(readings) <= left_to_read(old readings)
 
-    // allow(deep-input): it goes as deep as the caller's table does, which README.md warns of.
-    if is_news { follow(edit work, other, mixture, settled, edit readings) }
+      prove other < sheet.parts.size and every m: Mixture {
+        if alike.has(m) { sheet.has_amount(other, m) }
+      }
+
+      // allow(deep-input): it goes as deep as the caller's table does, which README.md warns of.
+      if readings[other].add(alike) { follow(edit chosen, other, alike, edit readings) }
+    }
   }
 }
 
-spec fn left_to_read(readings: [Reading?]) -> Int {
+spec fn left_to_read(readings: [MixtureSet]) -> Int {
   claim result >= 0
 
-  readings.sum(reading => if reading is some(found) { found.is_read.count_of(false) } else { 0 })
+  readings.sum(is_read => is_read.room())
 }
 
-// Returns the name of the part's first row that matches, and adds the places of all that it reads.
-fn row_in_use(edit work: Workings, place: Size, mixture: Mixture, edit reads: Set<Size>) -> Text?
-    fails Flaw | NoAmount {
-  proved require work.is_idle(), work.sheet.has_amount(place, mixture)
-  proved require work.sheet.have_amounts(reads, mixture)
-  claim succeeds and work.is_idle() and identical(work.sheet, (old work).sheet)
-  claim work.sheet.have_amounts(reads, mixture)
+// Returns the switches that a cause makes in the figure at this place.
+fn in_figure(chosen: Choices, place: Size, is_read: MixtureSet, cause: Position) -> List<Switch> {
+  require place < chosen.sheet.parts.size
 
-  sheet = work.sheet
-  offered = sheet.parts.value_at(place).offers
-  spec facts = sheet.facts_in(mixture)
-  spec known = sheet.known_in(mixture)
-  proof sheets.parts_have_their_places(sheet, place, mixture)
-  prove offers.verdict(offered, mixture, facts, known) is not :flawed
-  for at, offer in offered {
-    invariant work.is_idle() and identical(work.sheet, sheet) and sheet.have_amounts(reads, mixture)
-    invariant offers.verdict(offered[..at], mixture, facts, known) is :no_match
-
-    proof offers.offers_stop(offered, at + 1, mixture, facts, known)
-    if not offer.region.includes(mixture) or not sheet.passes(mixture, offer) { continue }
-    if meets_all(edit work, offer.row, mixture, edit reads) {
-      sheet.add_reads(offer.row.amount, edit reads)
-      return offer.row.name
-    }
-  }
-
-  none
-}
-
-// Says whether the row's requirements are met, and adds the places that those it tried have read.
-fn meets_all(edit work: Workings, row: Row, mixture: Mixture, edit reads: Set<Size>) -> Bool
-    fails Flaw | NoAmount {
-  spec facts = (old work).sheet.facts_in(mixture)
-  spec known = (old work).sheet.known_in(mixture)
-  proved require work.is_idle(), work.sheet.have_amounts(reads, mixture)
-  claim identical(work.sheet, (old work).sheet)
-  claim meaning.all_are_met(row.requires, facts, known) == if succeeds { result } else { none }
-  claim if succeeds { work.is_idle() and work.sheet.have_amounts(reads, mixture) }
-
-  for at, requirement in row.requires {
-    invariant meaning.all_are_met(row.requires[..at], facts, known) == true
-
-    proof meaning.requirements_stop(row.requires, at + 1, facts, known)
-    is_met = work.meets(mixture, requirement)
-    work.sheet.add_compared(requirement, edit reads)
-    if not is_met { return false }
-  }
-
-  true
-}
-
-fn Reading.note_row(edit self, slot: Mixture, name: Text) {
-  claim @is_read == old @is_read
-
-  if @row_names.size < 2 { return }
-  @rows.grow_to(slot + 1, none)
-  @rows[slot] = @row_names.position(name)
-}
-
-// Notes that the figure is read wherever the `settled` causes are as in this mixture. Returns false
-// if that was all known.
-fn Reading.note_read(edit self, mixture: Mixture, settled: Mixture) -> Bool {
-  claim @is_read.count_of(false) + (if result { 1 } else { 0 }) <= (old @is_read).count_of(false)
-
-  first = rank(mixture, @causes)
-  open = rank(@causes & ~settled, @causes)
-  var is_news = false
-  for others in Region.over(open).mixtures() {
-    if not @is_read[first | others] {
-      @is_read[first | others] = true
-      is_news = true
-    }
-  }
-
-  is_news
-}
-
-// Returns the switches that a cause makes in the figure, which depends on its `own` causes.
-fn Reading.switches(self, figure: Str, own: Mixture, cause: Position) -> List<Switch> {
-  if not shapley.has(own & @causes, cause) { return [] }
-  switches.tally(figure, @row_names, @causes, cause, (earlier, later) => {
-    if @row_in(earlier, own) is some(from) and @row_in(later, own) is some(to) {
-      (from, to)
+  if not shapley.has(chosen.decided_by[place] & is_read.causes, cause) { return [] }
+  name = chosen.sheet.parts.key_at(place)
+  switches.tally(name, chosen.row_names, is_read.causes, cause, (earlier, later) => {
+    if is_read.has(earlier) and is_read.has(later) {
+      (chosen.row_in(place, earlier), chosen.row_in(place, later))
     } else {
       (none, none)
     }
   })
-}
-
-// Returns the place of the row in use, or none if the figure isn't read.
-fn Reading.row_in(self, mixture: Mixture, own: Mixture) -> Int? {
-  claim switches.is_place(result, @row_names)
-
-  if @is_read[rank(mixture, @causes)] { try @rows.get(rank(mixture, own)) } else { none }
 }

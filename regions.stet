@@ -31,7 +31,15 @@ pub fn Region.over(causes: Mixture) -> Region { Region { happened: 0, undecided:
 pub fn Region.everywhere() -> Region { Region.over((1 << max_causes) - 1) }
 
 // The causes that all of its mixtures agree on.
-pub fn Region.decided(self) -> Mixture { ((1 << max_causes) - 1) & ~@undecided }
+pub fn Region.decided(self) -> Mixture {
+  claim every m: Mixture {
+    every n: Mixture {
+      if m & result == n & result { @has(m) == @has(n) }
+    }
+  }
+
+  ((1 << max_causes) - 1) & ~@undecided
+}
 
 // Whether one of its mixtures has just `chosen` of these causes.
 pub fn Region.allows(self, chosen: Mixture, causes: Mixture) -> Bool {
@@ -69,6 +77,15 @@ pub fn Region.around(self, chosen: [Mixture], causes: Mixture) -> Region? {
   }
 
   narrowed
+}
+
+// Returns the part where just `chosen` of these causes have happened, of those that are undecided.
+pub fn Region.with_just(self, chosen: Mixture, causes: Mixture) -> Region {
+  claim every m: Mixture {
+    if result.has(m) { @has(m) and m & causes == result.happened & causes }
+  }
+
+  Region { happened: @happened | (chosen & causes & @undecided), undecided: @undecided & ~causes }
 }
 
 // Returns the part that has no other causes than these, or none if that's empty.
@@ -110,6 +127,7 @@ pub fn Region.split(self, cause: Position?) -> (Region?, Region?) {
 pub fn rank(mixture: Mixture, causes: Mixture) -> Mixture {
   claim result < 1 << causes.count_ones()
 
+  if causes & (causes + 1) == 0 { return mixture & causes }  // There are no gaps.
   var found = 0
   for cause in reverse 0..causes.bit_width() {
     invariant 0 <= found < 1 << (causes >> cause).count_ones()

@@ -244,10 +244,7 @@ pub fn Sheet.causes_of(self, formula: Formula) -> Mixture {
 
   match formula {
     :fixed(_) => 0
-    :fact(name) => {
-      :mixtures(comparison) = @source else return 0
-      if comparison.fact(name).cause is some(cause) { 1 << cause } else { 0 }
-    }
+    :fact(name) => @causes_of_fact(name)
     :amount_of(name) => {
       proof names_have_one_place(self, name)
       @parts.get(name)?.depends_on else 0
@@ -259,6 +256,44 @@ pub fn Sheet.causes_of(self, formula: Formula) -> Mixture {
       | :lesser(a, b)
       | :greater(a, b) => either(@causes_of(a), @causes_of(b))
   }
+}
+
+fn Sheet.causes_of_fact(self, name: Str) -> Mixture {
+  claim every m: Mixture {
+    every n: Mixture {
+      if m & result == n & result { @facts_in(m).agree_on(@facts_in(n), name) }
+    }
+  }
+
+  :mixtures(comparison) = @source else return 0
+  if comparison.fact(name).cause is some(cause) { 1 << cause } else { 0 }
+}
+
+// The same for whether some conditions hold.
+pub fn Sheet.causes_checked(self, when: [Condition]) -> Mixture {
+  claim every m: Mixture {
+    every n: Mixture {
+      if m & result == n & result {
+        meaning.all_hold(when, @facts_in(m)) == meaning.all_hold(when, @facts_in(n))
+      }
+    }
+  }
+
+  var causes: Mixture = 0
+  for at, condition in when {
+    invariant every m: Mixture {
+      every n: Mixture {
+        if m & causes == n & causes {
+          meaning.all_hold(when[..at], @facts_in(m)) == meaning.all_hold(when[..at], @facts_in(n))
+        }
+      }
+    }
+
+    prove when[..at + 1][..at] == when[..at]
+    causes = either(causes, @causes_of_fact(condition.fact))
+  }
+
+  causes
 }
 
 // The same for whether a requirement is met.

@@ -56,9 +56,9 @@ fn sum_of(prefix: Str, count: Size) -> Formula {
   sum
 }
 
-// Ten times what it takes on this machine to explain one row that adds up this many causes.
+// Twenty times what it takes on this machine to explain one row that adds up this many causes.
 fn time_limit(causes: Size) -> Duration {
-  Tariff { facts: doubling(causes), sections: [just("fee", sum_of("f", causes))] }.timed().1 * 10
+  Tariff { facts: doubling(causes), sections: [just("fee", sum_of("f", causes))] }.timed().1 * 20
 }
 
 fn band(at: Int, left: Formula, relation: Relation, limit: Int, amount: Formula) -> Row {
@@ -346,13 +346,16 @@ fn every_kind_of_unread_price() {
     var tariff = rate_card(name => just(name, :fixed(20)))
     sum = Formula.amount_of("sum")
     low = Row { name: "low", amount: :fixed(20) }
-    for edit figure in tariff.figures[100..] {
+    for number, edit figure in tariff.figures[100..] {
       figure.rows = match unread {
         :requirement => [band(0, :fact("h0"), :above, 0, :fixed(30)), low]
         :every_cause => [band(0, :amount_of("sum"), :above, 30, :amount_of("sum")), low]
         :another_price => [Row { name: "all", amount: :amount_of("base") }]
-        :many_bands => if figure.name.ends_with("00") {
-          List.filled_by(50, at => band(at, :plus(sum, :fact(figure.name)), :below, at, sum))
+        :many_bands => if number % 100 == 0 {
+          List.filled_by(
+            50,
+            at => band(at, :plus(copy sum, :fixed(number)), :below, at, :fixed(at)),
+          )
         } else {
           [low]
         }

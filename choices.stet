@@ -1,0 +1,260 @@
+// Finds the row that a part uses in a mixture, and the watched figures that it reads there.
+//
+// That's the same in all mixtures that agree on the causes of its conditions and requirements. So a
+// figure's rows are gone through once for each mixture of those, however often it's read.
+
+part proofs/choices
+
+import ./meaning
+import ./offers { Offer }
+import ./regions { rank }
+import ./rules { Flaw, NoAmount, Row }
+import ./shapley { Mixture, either }
+import ./sheets { Sheet }
+import ./switches
+import ./workings { Workings }
+
+// The row is given by its place in `row_names`, and the figures by theirs in the sheet.
+data Choice { row: Int?, reads: List<Size> }
+
+// A part's choice, by its place in `found`, when these have happened of the causes that decide it.
+data Kept { causes: Int, choice: Size }
+
+const nothing_kept = Kept { causes: -1, choice: 0 }
+
+pub type Choices {
+  pub readonly sheet: read Sheet,
+  pub readonly decided_by: List<Mixture>,  // By part.
+  pub readonly row_names: Set<Text>,
+  work: Workings,
+  is_watched: [Bool],
+  found: Set<Choice>,
+  kept: List<List<Kept>>,  // By figure, and then by the rank of a mixture.
+}
+  claim @decided_by.size == @sheet.parts.size and @is_watched.size == @sheet.parts.size
+  claim @kept.size == @sheet.parts.size and @work.is_idle() and identical(@work.sheet, @sheet)
+  claim every place, causes in @decided_by {
+    decide(causes, @sheet, @sheet.parts.value_at(place).offers)
+  }
+  claim every choice in @found.keys() { switches.is_place(choice.row, @row_names) }
+
+  // Whatever a part is found to read has an amount, wherever the part has one.
+  claim every place, slots in @kept {
+    every kept in slots {
+      kept.causes < 0
+        or (kept.choice < @found.size
+          and can_read(
+            @found.keys()[kept.choice].reads,
+            @sheet,
+            place,
+            kept.causes,
+            @decided_by[place],
+          ))
+    }
+  }
+
+// These have amounts wherever the part has one, and just `happened` of the `causes` have happened.
+pub spec fn can_read(
+  reads: [Size],
+  sheet: Sheet,
+  place: Int,
+  happened: Int,
+  causes: Mixture,
+) -> Bool {
+  every other in reads {
+    other < sheet.parts.size and every m: Mixture {
+      if m & causes == happened and sheet.has_amount(place, m) { sheet.has_amount(other, m) }
+    }
+  }
+}
+
+internal fn Choices.new(take work: Workings, is_watched: [Bool]) -> Choices {
+  require is_watched.size == work.sheet.parts.size
+  proved require work.is_idle()
+  claim identical(result.sheet, (old work).sheet)
+
+  sheet = work.sheet
+  Choices {
+    sheet,
+    decided_by: List.filled_by(
+      sheet.parts.size,
+      place => deciding(sheet, sheet.parts.value_at(place).offers),
+    ),
+    row_names: Set(),
+    work,
+    is_watched,
+    found: Set(),
+    kept: List.filled(sheet.parts.size, List<Kept>()),
+  }
+}
+
+// Returns the causes that decide which of the offers matches first.
+fn deciding(sheet: Sheet, offered: [Offer]) -> Mixture {
+  claim decide(result, sheet, offered)
+
+  var causes: Mixture = 0
+  for at, offer in offered {
+    invariant decide(causes, sheet, offered[..at])
+
+    causes = either(causes, deciding_one(sheet, offer))
+  }
+
+  causes
+}
+
+fn deciding_one(sheet: Sheet, offer: Offer) -> Mixture {
+  claim every m: Mixture {
+    every n: Mixture {
+      if m & result == n & result { is_alike(offer, sheet, m, n) }
+    }
+  }
+
+  var causes: Mixture = 0
+  for at, requirement in offer.row.requires {
+    invariant every m: Mixture {
+      every n: Mixture {
+        if m & causes == n & causes {
+          every done in offer.row.requires[..at] {
+            sheet.is_met_in(m, done) == sheet.is_met_in(n, done)
+          }
+        }
+      }
+    }
+
+    causes = either(causes, sheet.causes_compared(requirement))
+  }
+
+  checked = if offer.is_checked { 0 } else { sheet.causes_checked(offer.row.when) }
+  either(either(causes, checked), offer.region.decided())
+}
+
+// Returns the places of the watched figures that the part reads in this mixture.
+internal fn Choices.reads(edit self, place: Size, mixture: Mixture) -> List<Size> {
+  proved require @sheet.has_amount(place, mixture)
+  claim identical(@sheet, old @sheet) and @decided_by == old @decided_by
+  claim can_read(result, @sheet, place, mixture & @decided_by[place], @decided_by[place])
+
+  causes = mixture & @decided_by[place]
+  slot = rank(mixture, @decided_by[place])
+  if @kept[place].get(slot) is some(kept) and kept.causes == causes {
+    return @found.key_at(kept.choice).reads
+  }
+
+  var all = Set<Size>()
+  name = row_in_use(edit @work, place, mixture, proof_only(@decided_by[place]), edit all) catch _ {
+    never
+  }
+
+  reads = all.keys().filter(other => @is_watched[other] and @sheet.parts.value_at(other).is_figure)
+  prove can_read(reads, @sheet, place, causes, @decided_by[place])
+
+  // A section is only asked about each mixture once.
+  if not @sheet.parts.value_at(place).is_figure { return reads }
+  row: Int? = if name is some(text) { place_in(edit @row_names, text) } else { none }
+  choice = place_in(edit @found, Choice { row, reads })
+  @kept[place].grow_to(slot + 1, nothing_kept)
+  @kept[place][slot] = Kept { causes, choice }
+  reads
+}
+
+// Adds the item if it's new.
+fn place_in<T: Key + Copy + Owned>(edit set: Set<T>, take item: T) -> Size {
+  claim result < set.size and set.key_at(result) == item and (old set).size <= set.size
+  claim every at in 0..set.size {
+    if at < (old set).size { set.key_at(at) == (old set).key_at(at) } else { at == result }
+  }
+
+  if set.position(item) is some(at) { return at }
+  set.put(item)
+  set.size - 1
+}
+
+// Returns the place in `row_names` of the row that a figure uses, if `reads` has been asked.
+pub fn Choices.row_in(self, place: Size, mixture: Mixture) -> Int? {
+  require place < @sheet.parts.size
+  claim switches.is_place(result, @row_names)
+
+  kept = try @kept[place].get(rank(mixture, @decided_by[place]))
+  if kept.causes < 0 { none } else { @found.key_at(kept.choice).row }
+}
+
+// Returns the name of the part's first row that matches, and adds the places of all that it reads.
+fn row_in_use(
+  edit work: Workings,
+  place: Size,
+  mixture: Mixture,
+  causes: ProofOnly<Mixture>,
+  edit reads: Set<Size>,
+) -> Text? fails Flaw | NoAmount {
+  spec start = (old work).sheet
+  proved require work.is_idle(), work.sheet.has_amount(place, mixture), reads.size == 0
+  proved require decide(causes, work.sheet, work.sheet.parts.value_at(place).offers)
+  claim succeeds and work.is_idle() and identical(work.sheet, start) and start.has_places(reads)
+  claim every n: Mixture {
+    if n & causes == mixture & causes and start.has_amount(place, n) {
+      start.have_amounts(reads, n)
+    }
+  }
+
+  sheet = work.sheet
+  offered = sheet.parts.value_at(place).offers
+  for at, offer in offered {
+    invariant work.is_idle() and identical(work.sheet, sheet) and sheet.has_places(reads)
+    invariant every n: Mixture {
+      if n & causes == mixture & causes and sheet.has_amount(place, n) {
+        sheet.have_amounts(reads, n)
+          and offers.verdict(offered[..at], n, sheet.facts_in(n), sheet.known_in(n)) is :no_match
+      }
+    }
+
+    proof one_more_is_tried(sheet, place, at)
+    prove every n: Mixture {
+      if n & causes == mixture & causes { is_alike(offer, sheet, mixture, n) }
+    }
+
+    if not offer.region.includes(mixture) or not sheet.passes(mixture, offer) { continue }
+    if meets_all(edit work, offer.row, mixture, edit reads) {
+      sheet.add_reads(offer.row.amount, edit reads)
+      return offer.row.name
+    }
+  }
+
+  none
+}
+
+// Says whether the row's requirements are met, and adds the places that those it tried have read.
+fn meets_all(edit work: Workings, row: Row, mixture: Mixture, edit reads: Set<Size>) -> Bool
+    fails Flaw | NoAmount {
+  spec sheet = (old work).sheet
+  spec facts = sheet.facts_in(mixture)
+  spec known = sheet.known_in(mixture)
+  proved require work.is_idle(), work.sheet.has_places(reads)
+  claim identical(work.sheet, sheet) and sheet.has_places(reads)
+  claim meaning.all_are_met(row.requires, facts, known) == if succeeds { result } else { none }
+  claim if succeeds {
+    work.is_idle() and every n: Mixture {
+      if are_met_alike(row, sheet, mixture, n) and sheet.have_amounts(old reads, n) {
+        sheet.have_amounts(reads, n)
+          and meaning.all_are_met(row.requires, sheet.facts_in(n), sheet.known_in(n)) == result
+      }
+    }
+  }
+
+  proof requirements_are_met_alike(row, sheet, mixture, row.requires.size)
+  for at, requirement in row.requires {
+    invariant work.is_idle() and identical(work.sheet, sheet) and sheet.has_places(reads)
+    invariant meaning.all_are_met(row.requires[..at], facts, known) == true
+    invariant every n: Mixture {
+      if are_met_alike(row, sheet, mixture, n) and sheet.have_amounts(old reads, n) {
+        sheet.have_amounts(reads, n)
+      }
+    }
+
+    proof meaning.requirements_stop(row.requires, at + 1, facts, known)
+    is_met = work.meets(mixture, requirement)
+    work.sheet.add_compared(requirement, edit reads)
+    if not is_met { return false }
+  }
+
+  true
+}
