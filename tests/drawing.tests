@@ -79,6 +79,49 @@ pub fn uneven_comparison(edit rng: Rng) -> Comparison {
   grouped(edit rng, both[0], both[1], 3)
 }
 
+// Has twelve facts that change, and long runs of bands on sums of them or on figures that switch.
+pub fn banded_comparison(edit rng: Rng) -> Comparison {
+  var before = Version { facts: Map(), sections: [] }
+  before.sections.push(banded(edit rng, "s0", 40, ["f0", "f1", "f2"]))
+  before.figures.push(banded(edit rng, "f0", 40, ["f1", "f2"]))
+  before.figures.push(banded(edit rng, "f1", 3, ["f2"]))
+  before.figures.push(banded(edit rng, "f2", 3, []))
+  for at in 0..12 { before.facts["n{at}"] = :number(rng.below(2)) }
+
+  var after = copy before
+  for at in 0..12 { after.facts["n{at}"] = :number(2 + rng.below(2)) }
+  if rng.below(3) == 0 { rng.shuffle(edit after.sections[0].rows[..5]) }
+  if rng.below(3) == 0 { after.figures[0].rows[rng.below(5)].amount = :fixed(7) }
+  Comparison { before, after, groups: [] }
+}
+
+fn banded(edit rng: Rng, name: Text, size: Size, readable: [Text]) -> Section {
+  subjects = List.filled_by(1 + rng.below(3), _ => subject(edit rng, readable))
+  rows = List.filled_by(size, at => {
+    var requires = List<Requirement>(), when = List<Condition>()
+    if rng.below(5) == 0 { when.push(Condition { fact: "n{rng.below(12)}", check: :above(1) }) }
+    while requires.is_empty() or rng.below(4) == 0 {
+      left = subjects[rng.below(subjects.size)]
+      relation: Relation = if rng.below(8) != 0 { :below } else { Relation.all[rng.below(5)] }
+      requires.push(Requirement { left, relation, right: :fixed((at * 40 + rng.below(80)) / size - 8) })
+    }
+
+    amount = if rng.below(4) == 0 { subject(edit rng, readable) } else { Formula.fixed(at) }
+    Row { name: "r{at}", when, requires, amount }
+  })
+
+  Section { name, rows: rows + [Row { name: "else", amount: :fixed(rng.below(30)) }] }
+}
+
+// A figure, or the sum of a few facts or of nearly all. Now and then it may divide by zero.
+fn subject(edit rng: Rng, readable: [Text]) -> Formula {
+  if rng.choice(readable) is some(name) and rng.below(2) == 0 { return :amount_of(name) }
+  var sum = Formula.fixed(rng.below(5))
+  (first, size) = (rng.below(12), if rng.below(2) == 0 { rng.below(4) } else { 11 })
+  for at in first..first + size { sum = :plus(sum, :fact("n{at % 12}")) }
+  if rng.below(12) == 0 { :divided(:fixed(40), :minus(sum, :fixed(9)), :down) } else { sum }
+}
+
 // A row that reads the fact, or checks that it's given or missing.
 fn row_on(edit rng: Rng, fact: Text, name: Text, is_checked: Bool) -> Row {
   var when = List.filled_by(rng.below(2), _ => condition(edit rng))
