@@ -99,11 +99,18 @@ fn banded(edit rng: Rng, name: Text, size: Size, readable: [Text]) -> Section {
   subjects = List.filled_by(1 + rng.below(3), _ => subject(edit rng, readable))
   rows = List.filled_by(size, at => {
     var requires = List<Requirement>(), when = List<Condition>()
-    if rng.below(5) == 0 { when.push(Condition { fact: "n{rng.below(12)}", check: :above(1) }) }
+    if rng.below(5) == 0 {
+      when.push(Condition { fact: "n{rng.below(12)}", check: :above(1) })
+    }
+
     while requires.is_empty() or rng.below(4) == 0 {
       left = subjects[rng.below(subjects.size)]
       relation: Relation = if rng.below(8) != 0 { :below } else { Relation.all[rng.below(5)] }
-      requires.push(Requirement { left, relation, right: :fixed((at * 40 + rng.below(80)) / size - 8) })
+      requires.push(Requirement {
+        left,
+        relation,
+        right: :fixed((at * 40 + rng.below(80)) / size - 8),
+      })
     }
 
     amount = if rng.below(4) == 0 { subject(edit rng, readable) } else { Formula.fixed(at) }
