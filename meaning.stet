@@ -199,6 +199,8 @@ pub spec fn Table.known_among(self, free: [Text]) -> Known {
 pub spec fn without(names: [Text], name: Text) -> [Text] {
   claim if names.has(name) { result.size < names.size }
   claim every other: Text { result.has(other) == (names.has(other) and other != name) }
+  claim every other in result { names.has(other) and other != name }
+  claim every other in names { other == name or result.has(other) }
 
   names.filter(other => other != name)
 }

@@ -224,13 +224,22 @@ spec fn part_after(before: Version, after: Version, happened: [Change], name: Te
   Part { name, rows: mixed_rows(before, after, happened, name) }
 }
 
+// A proof's text has no limit on its size, but a change's has.
+pub spec fn is_edited(happened: [Change], section: Text, row: Text) -> Bool {
+  max(section.size, row.size) <= Size.max_items() and happened.has(:row(section, row))
+}
+
+pub spec fn has_new_order(happened: [Change], section: Text) -> Bool {
+  section.size <= Size.max_items() and happened.has(:order(section))
+}
+
 pub spec fn mixed_rows(
   before: Version,
   after: Version,
   happened: [Change],
   section: Text,
 ) -> [Row] {
-  order = lineup_of(before, after, section, happened.has(:order(section)))
+  order = lineup_of(before, after, section, has_new_order(happened, section))
   rows_after(before, after, happened, section, order)
 }
 
@@ -340,7 +349,7 @@ pub spec fn row_after(
   is_new = if keeps_its_rows(before, after, section) {
     rows_of(before, section).size == 0
   } else {
-    happened.has(:row(section, name))
+    is_edited(happened, section, name)
   }
 
   if is_new {

@@ -166,6 +166,12 @@ pub Mixtures is Iterator {
 
     chosen = @chosen
     undecided = @region.undecided
+
+    // A caller's proof needs this step.
+    prove every m: Mixture {
+      m & ~undecided != @region.happened or m <= @region.happened + undecided
+    }
+
     if chosen > undecided { return none }
 
     // This counts upward in just the undecided bits, by carrying across the others.

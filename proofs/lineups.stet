@@ -3,7 +3,9 @@
 part of mixing
 
 spec fn are_the_kept(common: [Text], was: [Text], now: [Text]) -> Bool {
-  every name: Text { common.has(name) == (was.has(name) and now.has(name)) }
+  (every name in common { was.has(name) and now.has(name) })
+    and (every name in was { common.has(name) or not now.has(name) })
+    and every name in now { common.has(name) or not was.has(name) }
 }
 
 // Like `woven`, with the rows of only one version.
@@ -21,7 +23,26 @@ proof fn weaving_keeps_both(common: [Text], count: Int, was: [Text], now: [Text]
 
   fillers_belong_to_one(common, count, was, now)
   fillers_belong_to_one(common, count, now, was)
-  if count > 0 { weaving_keeps_both(common, count - 1, was, now) }
+
+  // Without these steps it takes a long search, which a caller's proof may give up on.
+  one_gap_is_kept(common, count, was, now, was)
+  one_gap_is_kept(common, count, was, now, now)
+  if count > 0 {
+    weaving_keeps_both(common, count - 1, was, now)
+    prove was.has(common[count - 1]) and now.has(common[count - 1])
+  }
+}
+
+proof fn one_gap_is_kept(common: [Text], count: Int, was: [Text], now: [Text], own: [Text]) {
+  require 0 <= count <= common.size
+
+  in_gap = kept(fillers(now, common, count), own) + kept(fillers(was, common, count), own)
+  claim kept(woven(common, count, was, now), own)
+    == if count == 0 {
+      in_gap
+    } else {
+      kept(woven(common, count - 1, was, now), own) + kept([common[count - 1]], own) + in_gap
+    }
 }
 
 proof fn fillers_belong_to_one(common: [Text], gap: Int, own: [Text], other: [Text]) {

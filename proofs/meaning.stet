@@ -153,6 +153,7 @@ pub proof fn more_are_known(table: Table, few: [Text], many: [Text]) {
     one_is_worked_out(table, many, name)
     if few.has(name) {
       (fewer, more) = (without(few, name), without(many, name))
+      prove every other in fewer { many.has(other) and other != name }  // For a caller's proof.
       more_are_known(table, fewer, more)
       verdict_stays(
         table.rows_of(name),

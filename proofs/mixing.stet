@@ -338,7 +338,7 @@ proof fn mixed_rows_name_no_more(
     }
   }
 
-  order = lineup_of(before, after, section, happened.has(:order(section)))
+  order = lineup_of(before, after, section, has_new_order(happened, section))
   same_rows(before, after, section, happened, happened, order)
 }
 
@@ -381,7 +381,7 @@ proof fn rows_are_independent(
       == mixed_verdict(before, after, other, section, known)
   }
 
-  order = lineup_of(before, after, section, one.has(:order(section)))
+  order = lineup_of(before, after, section, has_new_order(one, section))
   rows = mixed_rows(before, after, one, section)
   kept_rows_have_one_order(before, after, section)
   same_rows(before, after, section, one, other, order)
@@ -410,6 +410,7 @@ pub proof fn sections_are_led_to(before: Version, after: Version) {
 
 pub proof fn one_leads_to_the_next(before: Version, after: Version, reader: Text, name: Text) {
   require is_led_to(before, after, reader), names_amount(before, after, reader, name)
+  require name.size <= Size.max_items()
   claim is_led_to(before, after, name)
 
   prove every route: Route {
@@ -500,7 +501,7 @@ pub proof fn unchanged_rows_stay(
 
   claim mixed_rows(before, after, happened, section) == rows
 
-  order = lineup_of(before, after, section, happened.has(:order(section)))
+  order = lineup_of(before, after, section, has_new_order(happened, section))
   lineups_keep_each_order(names(rows), names(rows))
   rows_come_from(before, after, happened, section, order, rows)
   rows_by_their_names(rows, rows.size)

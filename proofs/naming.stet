@@ -294,7 +294,7 @@ proof fn mixtures_are_named(
     named.rows_of(name) == naming.in_rows(table.rows_of(name))
       and naming.is_unread_in(table.rows_of(name))
   } by {
-    is_reordered = happened.has(:order(name))
+    is_reordered = mixing.has_new_order(happened, name)
     order = mixing.lineup_of(before, after, name, is_reordered)
     prove name != naming.figure and mixing.part_names(named_before, named_after).has(name)
     old_rows_are_named(naming, mixing.rows_of(before, name), mixing.rows_of(after, name))

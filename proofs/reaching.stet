@@ -10,6 +10,7 @@ pub proof fn sections_are_worked_out(table: Table) {
 
 pub proof fn one_gets_to_the_next(table: Table, reader: Text, name: Text) {
   require table.works_out(reader), table.gets_to(reader, name)
+  require name.size <= Size.max_items()
   claim table.works_out(name)
 
   prove every route: Route {

@@ -325,7 +325,7 @@ proof fn swapping_keeps_the_verdict(
 
   was = names(old_rows(before, after, section))
   now = names(rows_of(after, section))
-  is_reordered = happened.has(:order(section))
+  is_reordered = has_new_order(happened, section)
   order = lineup(was, now, is_reordered)
   rows = rows_after(before, after, happened, section, order)
   names_of_swapped_rows(old_rows(before, after, section), a, b)
