@@ -19,6 +19,7 @@ import ./shapley { Mixture, Position }
 import ./sheets { Part, Sheet }
 import ./sifting
 import ./switches { Pick, Switch }
+import ./trials { Trials }
 import ./workings { Workings }
 
 pub data Outcomes {
@@ -64,8 +65,17 @@ internal fn evaluate(
   readers = sheets.readers(pairs)
   unsifted = Sheet.of_mixtures(comparison, pairs, readers)
   is_watched = readings.watched(unsifted, readers)
-  sheet = sifting.sift(unsifted, is_watched)
-  var work = Workings(sheet)
+  var trial = Trials(unsifted)
+  sheet = sifting.sift(unsifted, edit trial, List.filled(is_watched.size, false))
+
+  // The figures' switches need more offers than the amounts do: those that read a figure in vain.
+  followed: Sheet? = if is_watched.has(true) {
+    sifting.sift(unsifted, edit trial, is_watched)
+  } else {
+    none
+  }
+
+  var work = trial.into_workings(sheet)
   spec names = mixing.section_names(before, after)
   spec first = mixing.figure_names(before, after).size
   proof changes.keys_are_listed_once(pairs)
@@ -131,7 +141,12 @@ internal fn evaluate(
     prove is_total_of(comparison, names, m, totals[m])
   }
 
-  var all_switches = readings.find_switches(work, readers, is_watched, causes.size)
+  var all_switches = if followed is some(fuller) {
+    readings.find_switches(work.moved_to(fuller), readers, is_watched, causes.size)
+  } else {
+    List.filled(causes.size, List<Switch>())
+  }
+
   for cause in 0..causes.size { all_switches[cause].extend(switched[cause]) }
   Outcomes { amounts, switches: all_switches }
 }

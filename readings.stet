@@ -46,8 +46,6 @@ internal fn find_switches(
 
   sheet = work.sheet
   var found = List.filled(count, List<Switch>())
-  if not is_watched.has(true) { return found }
-
   var chosen = Choices(work, is_watched)
   var readings = unread(chosen.decided_by, sheet, readers)
   for place in 0..sheet.parts.size {

@@ -213,8 +213,10 @@ fn causes_of_each(comparison: Comparison, pairs: Pairs, readers: [List<Size>]) -
 pub spec fn Sheet.has_the_parts_of(self, other: Sheet) -> Bool {
   identical(@source, other.source)
     and @parts.size == other.parts.size
+    and names_of(@parts) == names_of(other.parts)
     and every place in 0..@parts.size {
-      @parts.value_at(place).depends_on == other.parts.value_at(place).depends_on
+      (own, theirs) = (@parts.value_at(place), other.parts.value_at(place))
+      own.is_figure == theirs.is_figure and own.depends_on == theirs.depends_on
     }
 }
 

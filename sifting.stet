@@ -22,12 +22,13 @@ const many_offers = 32
 
 // Returns the same table, with only the offers that may be needed. Each figure that `is_watched` is
 // still read in the same mixtures.
-internal fn sift(sheet: Sheet, is_watched: [Bool]) -> Sheet {
+internal fn sift(sheet: Sheet, edit trial: Trials, is_watched: [Bool]) -> Sheet {
   from sheet
   require is_watched.size == sheet.parts.size
-  claim result.has_the_parts_of(sheet)
+  proved require identical(trial.sheet, sheet)
+  claim result.has_the_parts_of(sheet) and identical(trial.sheet, sheet)
 
-  var trial = Trials(sheet), sifted = copy sheet, places = Set<Size>()
+  var sifted = copy sheet, places = Set<Size>()
   for place in 0..sheet.parts.size {
     if not sheet.parts.value_at(place).is_figure { places.add(place) }
   }

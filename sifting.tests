@@ -24,7 +24,8 @@ test "sifting leaves out most of a long table, and none of its figures' switches
     readers = sheets.readers(pairs)
     sheet = Sheet.of_mixtures(comparison, pairs, readers)
     is_watched = readings.watched(sheet, readers)
-    sifted = sift(sheet, is_watched)
+    var trial = Trials(sheet)
+    sifted = sift(sheet, edit trial, is_watched)
     switches = readings.find_switches(Workings(sheet), readers, is_watched, causes.size)
     expect readings.find_switches(Workings(sifted), readers, is_watched, causes.size) == switches
 

@@ -41,6 +41,15 @@ pub fn Trials.new(sheet: Sheet) -> Trials {
   Trials { sheet, work: Workings(sheet), asked: Set(), measured: Map() }
 }
 
+// What's been worked out for the trials needn't be worked out again.
+internal fn Trials.into_workings(take self, sheet: Sheet) -> Workings {
+  from sheet
+  proved require sheet.has_the_parts_of(@sheet)
+  claim identical(result.sheet, sheet) and result.is_idle()
+
+  @work.moved_to(sheet)
+}
+
 // Says whether the requirement is met in this mixture, or returns none if it can't be evaluated.
 pub fn Trials.is_met(edit self, mixture: Mixture, requirement: Requirement) -> Bool? {
   claim identical(@sheet, old @sheet) and result == @sheet.is_met_in(mixture, requirement)

@@ -68,6 +68,15 @@ pub fn Workings.new(sheet: Sheet) -> Workings {
   }
 }
 
+// Goes on with other offers for the same table, and all that's been kept so far.
+internal fn Workings.moved_to(take self, sheet: Sheet) -> Workings {
+  from sheet
+  proved require @is_idle(), sheet.has_the_parts_of(@sheet)
+  claim identical(result.sheet, sheet) and result.is_idle()
+
+  Workings { sheet, kept: @kept, path: @path, is_on_path: @is_on_path }
+}
+
 // Returns what the first matching row of the part at this place yields, or none if no row matches.
 fn Workings.first_match(edit self, mixture: Mixture, place: Size) -> Int? fails NoAmount {
   spec facts = (old @sheet).facts_in(mixture)

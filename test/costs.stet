@@ -178,6 +178,25 @@ fn prices_for_many_sections(limit: Duration) {
   confirm("{shape}: each price switches", explanation.shares[0].switches.size == 20)
 }
 
+// Each limit is read, and so has a switch, even where its band is never used.
+fn limits_that_switch(limit: Duration) {
+  shape = "1,000 bands whose limits switch"
+  rows = List.filled_by(1000, at => {
+    requires = [Requirement { left: :fixed(900), relation: :at_most, right: :amount_of("p{at}") }]
+    Row { name: "r{at}", requires, amount: sum_of("f", 20) }
+  })
+
+  figures = List.filled_by(1000, at => two_rows("p{at}", "f0", 1, :fixed(at + 1), :fixed(at)))
+  tariff = Tariff { facts: doubling(20), sections: [Section { name: "fee", rows }], figures }
+  explanation = tariff.explain_within(shape, limit)
+  confirm_shares(shape, explanation, List.filled(20, Fraction(1)))
+  switched = List.filled_by(900, at => "p{at}") + ["fee"]
+  confirm(
+    "{shape}: the switches",
+    explanation.shares[0].switches.map(switch => switch.section) == switched,
+  )
+}
+
 // What the bands compare with their limits. Each is between 2,000 and about 2,500.
 type Subject = fixed_fact | changed_fact | three_facts | figure | switching_figure | every_cause
 
@@ -384,4 +403,5 @@ fn main() {
   price_with_many_rows(limit)
   price_with_long_rows(limit)
   prices_for_many_sections(limit)
+  limits_that_switch(limit)
 }
