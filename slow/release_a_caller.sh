@@ -1,8 +1,9 @@
 #!/bin/sh
-# Releases each example in a new project, as a user would.
+# Releases each example in a new project, as a user would. Adding the package takes minutes after it
+# has changed, so run this by hand.
 set -eu
 
-package=$PWD
+package=$(cd "$(dirname "$0")/.." && pwd)
 caller=$(mktemp -d)
 trap 'rm -rf "$caller"' EXIT
 
@@ -15,9 +16,7 @@ block() {
   ' "$package/README.md"
 }
 
-# A caller that claims nothing must have nothing to prove. It would search for the package's proofs
-# without proofs/found/, which takes minutes and may not find them. So a function with a
-# `proved require` is `internal`, since a caller proves that again for one that's `pub`.
+# A caller that claims nothing must have nothing to prove.
 release() {
   stet prove
   stet release
