@@ -5,7 +5,7 @@ its Shapley value: its effect, averaged over every order in which the changes co
 
 Add it to your project with `stet add PATH/TO/THIS/FOLDER acme/why_changed`, with a scope of your own
 in place of `acme`. It uses no ports, so it needs no grants. Adding it checks the proof that its guards
-hold, which can take a minute or two the first time.
+hold, which takes about four minutes the first time. Your program can then be released as usual.
 
 ```stet
 import acme/why_changed { Row, Section, Version }
@@ -154,16 +154,43 @@ other change. They're still listed, with zero, and there may be any number of th
 - A change to a figure that no section leads to, following the rows of both versions together.
 - A fact that no row names in either version, or that only such figures name.
 
-Each cause that counts doubles the work. With twenty causes, 1,000 rows took one or two seconds and
-50 MB, and 20,000 took half a minute. A section that depends on all twenty costs a third of a second,
-and another two seconds for each hundred facts that its formula adds up. Twenty causes among 100,000
-changed facts and 100,000 renames took under a second, and so did twenty among 100,000 new facts.
+## Time and memory
+Each cause that counts doubles the work. These were measured with twenty, on a machine whose speed
+varied twofold. The least that twenty causes took was just under a second and 35 MB.
 
-What's read is kept, so reading it again is one lookup. With twenty causes, 950 sections that read one
-price took two seconds, and a rate card of 100,000 changed prices under one. A section or a figure
-that's read, and that depends on all twenty, keeps 16 MB, unless it's a figure that just one other
-figure reads. A chain of 100 such sections took 20 seconds and 1.8 GB, and one of 1,000 figures took
-45 seconds and 60 MB. A sum of 200 figures that each switch rows took 35 seconds.
+| The table | Took |
+|-|-|
+| 1,000 rows with conditions, and 20,000 | 1 s and 45 MB, and 8 s and 90 MB |
+| 5,000 weight bands, as requirements on one fact | 1 s |
+| A tax table of 2,000 rows on an income that depends on all twenty, of which five are used | 1 to 2 s |
+| The same, with 200 rows that are all used, and with 2,000 | 3 s, and 30 s |
+| 200 rows that each compare a different formula on all twenty | 6 s |
+| 1,000 sections that each depend on three causes | 1 to 2 s |
+| 950 sections that each read twenty prices of two rows | 2 to 4 s |
+| A price on one cause that has 10,000 rows, or adds up 8,760 facts | 1 s |
+| A rate card of 10,000 prices with two rows each, of which one is read, and of 100,000 | 1 s and 85 MB, and 2 s and 480 MB |
+| A sum of 200 figures that each switch rows | 10 s and 40 MB |
+| The same, in a row whose requirement depends on all twenty | 25 s and 60 MB |
+| A chain of 100 sections that depend on all twenty | 15 s and 1.9 GB |
+| A chain of 1,000 such figures | 55 s and 60 MB |
+| Twenty causes among 100,000 changed facts and 100,000 renames, or 100,000 new facts or changed prices | 1 s |
+
+- **Each section** costs one or two milliseconds, even if no change touches it. One that depends on all
+  twenty causes costs a third of a second, and one or two more for each hundred facts that it adds up.
+- **A row that no mixture uses** costs next to nothing, if that can be told ahead. It nearly always can
+  where the requirements of its section or figure depend on up to ten causes in all. With more, it can
+  where there are at least 32 rows, they compare the same formula with their limits, and this row's
+  limit is outside that formula's least and greatest values.
+- **Any other row with requirements** is tried in each mixture that gets to it. For a million mixtures
+  that's about 30 ms, and more for a long formula.
+- **A figure** is worked out once for each mixture of its own causes, and reading it again is one
+  lookup. A section or a figure that's read, and that depends on all twenty, keeps 16 MB, unless it's a
+  figure that just one other figure reads. One that's never read takes only the room for its rows,
+  unless it's worked out ahead to rule out a row.
+- **Finding a figure's switches** goes by the causes of the conditions and requirements that lead to
+  it, and of its own. If that's all twenty, it takes about a tenth of a second and 130 KB for each
+  figure that's read, and 16 MB if its own row depends on them all. A row that's the first to compare a
+  figure that can switch is then tried in each mixture too.
 
 ## What's proved
 These are proved of `explain`, for any facts, tables, figures and groups. They cover every cause that's
@@ -212,11 +239,11 @@ some of the causes have happened.
 - For a renamed row or a part that's moved into a figure, the proofs cover the amounts. That the other
   shares then stay the same is only tested.
 - Nothing is proved about how much time or memory it takes.
-- What a table yields and which checks it comes to are defined in [meaning.stet](meaning.stet), a difference, a rename, a
-  mixture, which facts are kept and what can't matter in [mixing.stet](mixing.stet), what a group
-  takes in [causes.stet](causes.stet), and the orders in [effects.stet](effects.stet). The code is
-  proved to match those definitions. That they say what's written above and in NOTES.md is only
-  tested.
+- What a table yields and which checks it comes to are defined in [meaning.stet](meaning.stet), a
+  difference, a rename, a mixture, which facts are kept and what can't matter in
+  [mixing.stet](mixing.stet), what a group takes in [causes.stet](causes.stet), and the orders in
+  [effects.stet](effects.stet). The code is proved to match those definitions. That they say what's
+  written above and in NOTES.md is only tested.
 - Both the code and the definition of `divided` leave its rounding to std's `mul_div`, so the rounding
   modes are only tested here.
 - A formula takes stack for each level that it's nested, and has no limit on those. A test nests one
@@ -224,15 +251,19 @@ some of the causes have happened.
   and a browser may hold fewer.
 - So does a chain of figures or sections that each read the next. A test has 30,000, and 200,000 were
   too many. As JavaScript, 750 worked and 1,000 panicked.
+- A program with a claim of its own about an explanation proves the package's claims again, which takes
+  a few minutes. It can't yet prove that its call of `explain` never panics or always ends, though
+  that's proved here.
 
-`stet add` reports nine unproved guards and a loop that may not end. The claims rule out all of those
+`stet add` reports ten unproved guards and a loop that may not end. The claims rule out all of those
 but running out of stack. No rule relies on a check at run time.
 
 ## What's only tested
 - Which shares are rounded up, and the order that shares and their changes are listed in.
 - The switches of the causes that count, including where a figure is read, and which causes matter
   only together.
-- That reading something many times doesn't multiply the work.
+- That reading something many times, or having rows that no mixture uses, doesn't multiply the work.
+- That a program that uses the package can be released. The scripts in slow/ try that, by hand.
 - That renaming an unedited row, in either version, leaves the other causes' shares as they were.
 - The row, flaw, figure or circle that a refusal gives as its reason, its wording, and which refusal
   comes first.
@@ -243,5 +274,6 @@ with rows that are renamed or alike, and with figures and sections that read eac
 with a slow model that builds each mixture. It walks through every order of up to five causes, and
 checks the shares of up to ten, or eight where amounts are read. One script checks each share of twenty
 causes, in two tables where no two shares are equal, among 200,000 changes that can't matter, and among
-100,000 new facts. Another runs figures that are many, deep or read from everywhere. Examples cover the
+100,000 new facts. Another runs figures that are many, deep or read from everywhere, and a third limits
+the time or the memory of a hundred tables with bands, prices and rate cards. Examples cover the
 refusals' wording, repeated names, bad groups and the ends of Int's range.
