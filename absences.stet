@@ -105,7 +105,6 @@ fn try_rows(edit work: Workings, name: Text, rows: [Row], edit checked: Set<Text
 
   var inputs = Inputs {}
   for at, row in rows {
-    invariant work.is_idle() and identical(work.sheet, (old work).sheet)
     invariant meaning.verdict(rows[..at], table.facts, table.known()) is :no_match
     invariant every fact: Text {
       checked.has(fact)
@@ -173,8 +172,6 @@ fn try_formulas(edit work: Workings, row: Row, edit inputs: Inputs) -> Bool fail
   }
 
   for at, requirement in row.requires {
-    invariant work.is_idle() and identical(work.sheet, (old work).sheet)
-    invariant meaning.all_are_met(row.requires[..at], facts, known) == true
     invariant every other: Text {
       inputs.amounts.has(other)
         == ((old inputs).amounts.has(other)

@@ -199,7 +199,6 @@ fn row_in_use(
   sheet = work.sheet
   offered = sheet.parts.value_at(place).offers
   for at, offer in offered {
-    invariant work.is_idle() and identical(work.sheet, sheet) and sheet.has_places(reads)
     invariant every n: Mixture {
       if n & causes == mixture & causes and sheet.has_amount(place, n) {
         sheet.have_amounts(reads, n)
@@ -242,7 +241,6 @@ fn meets_all(edit work: Workings, row: Row, mixture: Mixture, edit reads: Set<Si
 
   proof requirements_are_met_alike(row, sheet, mixture, row.requires.size)
   for at, requirement in row.requires {
-    invariant work.is_idle() and identical(work.sheet, sheet) and sheet.has_places(reads)
     invariant meaning.all_are_met(row.requires[..at], facts, known) == true
     invariant every n: Mixture {
       if are_met_alike(row, sheet, mixture, n) and sheet.have_amounts(old reads, n) {

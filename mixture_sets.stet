@@ -45,16 +45,12 @@ pub fn MixtureSet.add(edit self, region: Region) -> Bool {
   var bits: u64 = 0
   for chosen in Region.over(open & 63).mixtures() { bits |= u64(1) << ((first | chosen) & 63) }
 
-  spec room = room_in(@words)
   var is_news = false
   for chosen in Region.over(open >> 6).mixtures() {
-    invariant room_in(@words) + (if is_news { 1 } else { 0 }) <= room
-
     at = (first >> 6) | chosen
     proof places_are_within(first, open, chosen, @causes.count_ones())
     joined = @words[at] | bits
     if joined != @words[at] {
-      prove joined > @words[at]
       @words[at] = joined
       is_news = true
     }
@@ -68,5 +64,5 @@ proof fn places_are_within(first: Mixture, open: Mixture, chosen: Mixture, count
     first < 1 << count,
     open < 1 << count,
     chosen <= open >> 6
-  claim (first >> 6) | chosen <= ((1 << count) - 1) >> 6 by { cases count }
+  claim (first >> 6) | chosen <= ((1 << count) - 1) >> 6
 }

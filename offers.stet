@@ -75,7 +75,6 @@ fn of_lineup(
   var offers = List<Offer>()
   whole = region else return offers
   lineup = rows.lineup(is_reordered)
-  prove lineup == order
   for at, name in lineup {
     invariant are_offers_of(offers, comparison, section, lineup[..at], region)
 

@@ -49,9 +49,6 @@ internal fn find_switches(
   var chosen = Choices(work, is_watched)
   var readings = unread(chosen.decided_by, sheet, readers)
   for place in 0..sheet.parts.size {
-    invariant identical(chosen.sheet, sheet)
-    invariant readings.size == sheet.parts.size
-
     if sheet.parts.value_at(place).is_figure or not is_watched[place] { continue }
     prove every m: Mixture { sheet.has_amount(place, m) } by {
       sheets.parts_have_their_places(sheet, place, m)
@@ -110,20 +107,10 @@ fn follow(edit chosen: Choices, place: Size, region: Region, edit readings: [Mix
 
   causes = chosen.decided_by[place]
   for happened in Region.over(region.undecided & causes).mixtures() {
-    invariant identical(chosen.sheet, sheet)
-    invariant chosen.decided_by == (old chosen).decided_by
-    invariant left_to_read(readings) <= left_to_read(old readings)
-
     alike = region.with_just(happened, causes)
     reads = chosen.reads(place, alike.happened)
     for other in reads {
-      invariant identical(chosen.sheet, sheet)
-      invariant chosen.decided_by == (old chosen).decided_by
       invariant left_to_read(readings) <= left_to_read(old readings)
-
-      prove other < sheet.parts.size and every m: Mixture {
-        if alike.has(m) { sheet.has_amount(other, m) }
-      }
 
       // allow(deep-input): it goes as deep as the caller's table does, which README.md warns of.
       if readings[other].add(alike) { follow(edit chosen, other, alike, edit readings) }

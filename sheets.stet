@@ -282,18 +282,7 @@ pub fn Sheet.causes_checked(self, when: [Condition]) -> Mixture {
   }
 
   var causes: Mixture = 0
-  for at, condition in when {
-    invariant every m: Mixture {
-      every n: Mixture {
-        if m & causes == n & causes {
-          meaning.all_hold(when[..at], @facts_in(m)) == meaning.all_hold(when[..at], @facts_in(n))
-        }
-      }
-    }
-
-    prove when[..at + 1][..at] == when[..at]
-    causes = either(causes, @causes_of_fact(condition.fact))
-  }
+  for condition in when { causes = either(causes, @causes_of_fact(condition.fact)) }
 
   causes
 }

@@ -37,7 +37,6 @@ internal fn sift(sheet: Sheet, edit trial: Trials, is_watched: [Bool]) -> Sheet 
   var done = 0
   while done < places.size {
     decreases (1 << 48) - done
-    invariant identical(trial.sheet, sheet) and sifted.has_the_parts_of(sheet)
     invariant sheet.has_places(places)
 
     place = places.key_at(done)
@@ -160,7 +159,6 @@ fn try_cases(
   var cases =
     reaching.map(happened => Case { happened, matches: if offer.is_checked { true } else { none } })
   for done, requirement in offer.row.requires {
-    invariant identical(trial.sheet, sheet)
     invariant cases.size == reaching.size and every at, case in cases {
       case.happened == reaching[at] and case.is_right(sheet, offer, offer.row.requires[..done], few)
     }
@@ -174,7 +172,6 @@ fn try_cases(
       may_measure and not is_by_case and not is_needed and cases.any(case => case.matches == true)
     throughout = if is_by_span { trial.settle(requirement) } else { none }
     for at in 0..cases.size {
-      invariant identical(trial.sheet, sheet)
       invariant cases.size == reaching.size and every other, case in cases {
         tried = if other < at { done + 1 } else { done }
         case.happened == reaching[other]

@@ -89,7 +89,6 @@ fn measure(edit work: Workings, formula: Formula) -> Span? {
   causes = work.sheet.causes_of(formula)
   var span = Span { low: Int.max_value(), high: Int.min_value() }
   for mixture in Region.over(causes).mixtures() {
-    invariant work.is_idle() and identical(work.sheet, sheet)
     invariant every m: Mixture {
       _rest.has(m & causes)
         or (sheet.value_in(m & causes, formula) is some(value) and span.low <= value <= span.high)

@@ -174,7 +174,6 @@ internal fn Workings.try_formula(edit self, mixture: Mixture, formula: Formula) 
   claim @is_idle() and identical(@sheet, old @sheet)
   claim result == @sheet.value_in(mixture, formula)
 
-  proof less_is_known(@sheet, @path, mixture)
   @value_of(mixture, formula) catch _ {
     while @path.pop() is some(place) {
       invariant every other, is_on in @is_on_path { not is_on or @path.has(other) }

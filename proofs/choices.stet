@@ -44,7 +44,6 @@ proof fn one_more_is_tried(sheet: Sheet, place: Int, at: Int) {
   } by {
     sheets.parts_have_their_places(sheet, place, n)
     offers.offers_stop(offered, at + 1, n, sheet.facts_in(n), sheet.known_in(n))
-    prove offered[..at + 1][..at] == offered[..at]
   }
 }
 
@@ -57,8 +56,5 @@ proof fn requirements_are_met_alike(row: Row, sheet: Sheet, m: Mixture, end: Int
     }
   }
 
-  if end > 0 {
-    requirements_are_met_alike(row, sheet, m, end - 1)
-    prove row.requires[..end][..end - 1] == row.requires[..end - 1]
-  }
+  if end > 0 { requirements_are_met_alike(row, sheet, m, end - 1) }
 }

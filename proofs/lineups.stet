@@ -29,7 +29,7 @@ proof fn weaving_keeps_both(common: [Text], count: Int, was: [Text], now: [Text]
   one_gap_is_kept(common, count, was, now, now)
   if count > 0 {
     weaving_keeps_both(common, count - 1, was, now)
-    prove was.has(common[count - 1]) and now.has(common[count - 1])
+    prove was.has(common[count - 1]) and now.has(common[count - 1])  // So both keep it.
   }
 }
 

@@ -36,17 +36,9 @@ pub proof fn only_read_facts_matter(rows: [Row], one: Facts, other: Facts, known
   if rows.last() is some(last) {
     only_read_facts_matter(rows[..rows.size - 1], one, other, known)
     prove every condition in last.when { reads(last, condition.fact) }
-    conditions_agree(last.when, one, other)
     requirements_agree(last.requires, one, other, known)
     formulas_agree(last.amount, one, other, known)
   }
-}
-
-proof fn conditions_agree(when: [Condition], one: Facts, other: Facts) {
-  require every condition in when { one.agree_on(other, condition.fact) }
-  claim all_hold(when, one) == all_hold(when, other)
-
-  if when.size > 0 { conditions_agree(when[..when.size - 1], one, other) }
 }
 
 proof fn requirements_agree(requires: [Requirement], one: Facts, other: Facts, known: Known) {
@@ -149,8 +141,6 @@ pub proof fn more_are_known(table: Table, few: [Text], many: [Text]) {
   prove every name: Text {
     table.known_among(few).agrees_on(table.known_among(many), name)
   } by {
-    one_is_worked_out(table, few, name)
-    one_is_worked_out(table, many, name)
     if few.has(name) {
       (fewer, more) = (without(few, name), without(many, name))
       prove every other in fewer { many.has(other) and other != name }  // For a caller's proof.
@@ -175,7 +165,6 @@ proof fn none_needs_what_is_unknown(table: Table, free: [Text], unknown: Text) {
   prove every name: Text {
     table.known_among(free).agrees_on(table.known_among(others), name)
   } by {
-    one_is_worked_out(table, free, name)
     if others.has(name) {
       rest = without(free, name)
       fewer = without(others, name)
@@ -311,7 +300,6 @@ proof fn getting_to_nothing_fails(row: Row, other: Text, facts: Facts, known: Kn
     requirements_stay(row.requires[..at], facts, known, more)
     requirements_stop(row.requires, at + 1, facts, known)
     reading_nothing_fails(required.left, facts, known, other)
-    reading_nothing_fails(required.right, facts, known, other)
   }
 }
 

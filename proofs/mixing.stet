@@ -77,9 +77,7 @@ proof fn section_is_old(before: Version, after: Version, happened: [Change], sec
   rows_by_their_names(rows, rows.size)
 
   (own, mixed) = (end_table(before, after).facts, facts_after(before, after, happened))
-  prove every fact: Text { own.agree_on(mixed, fact) } by {
-    prove differs(before, after, :fact(fact)) == (before.facts.get(fact) != after.facts.get(fact))
-  }
+  prove every fact: Text { own.agree_on(mixed, fact) }
 
   facts_agree(rows_of(before, section), own, mixed)
 }
@@ -447,6 +445,7 @@ pub proof fn no_route_leaves(before: Version, after: Version, is_found: fn(Text)
     if is_led_to(before, after, name) { is_found(name) }
   }
 
+  // Each stop on a route is found, since the one before it is.
   prove every name: Text {
     every route: Route {
       if leads_to(route, before, after, name) { is_found(name) }
@@ -471,7 +470,6 @@ proof fn checked_facts_are_named(before: Version, after: Version, version: Versi
       }
     }
   } by {
-    prove any row in rows_of(version, reader) { meaning.needs(row, name) }
     one_leads_to_the_next(before, after, reader, name)
   }
 

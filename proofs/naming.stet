@@ -381,7 +381,6 @@ proof fn rows_read_the_same(naming: Naming, row: Row, name: Text, facts: Facts, 
   } by {
     formulas_read_the_same(naming, row.requires[at].left, name)
     formulas_read_the_same(naming, row.requires[at].right, name)
-    requirements_are_still_met(naming, row.requires[..at], facts, known)
     prove named[..at] == row.requires[..at].map(required => naming.in_requirement(required))
   }
 }
@@ -436,8 +435,6 @@ proof fn the_figure_reads_the_piece(naming: Naming, table: Table, named: Table) 
   claim every name: Text {
     named.gets_to(naming.figure, name) == meaning.uses_amount(naming.piece, name)
   }
-
-  prove named.tries(naming.figure, 0)
 }
 
 proof fn the_same_are_worked_out(naming: Naming, table: Table, named: Table) {
@@ -448,9 +445,7 @@ proof fn the_same_are_worked_out(naming: Naming, table: Table, named: Table) {
 
   figure = naming.figure
   meaning.sections_are_worked_out(table)
-  meaning.sections_are_worked_out(named)
   the_figure_reads_the_piece(naming, table, named)
-  prove every name in table.sections.map(part => part.name) { table.names().has(name) }
 
   prove every reader: Text {
     every name: Text {
@@ -465,7 +460,7 @@ proof fn the_same_are_worked_out(naming: Naming, table: Table, named: Table) {
     } else {
       // The name is read in the piece, so the route goes by way of the figure.
       meaning.one_gets_to_the_next(named, reader, figure)
-      meaning.one_gets_to_the_next(named, figure, name)
+      meaning.one_gets_to_the_next(named, figure, name)  // And the figure reads the piece.
     }
   }
 
@@ -475,16 +470,6 @@ proof fn the_same_are_worked_out(naming: Naming, table: Table, named: Table) {
     every name: Text {
       if naming.was_worked_out(table, reader) and named.gets_to(reader, name) {
         naming.was_worked_out(table, name)
-      }
-    }
-  } by {
-    if reader != figure {
-      prove named.names().has(reader)
-      parts_get_as_far(naming, table, named, reader)
-      prove every other: Text {
-        if table.gets_to(reader, other) { table.works_out(other) }
-      } by {
-        meaning.one_gets_to_the_next(table, reader, other)
       }
     }
   }

@@ -68,7 +68,6 @@ pub proof fn what_is_worked_out_has_an_amount(table: Table) {
     if table.works_out(name) { table.has_verdict(name) }
   }
 
-  prove every name in table.sections.map(part => part.name) { table.has_verdict(name) }
   prove every reader: Text {
     every name: Text {
       if table.has_verdict(reader) and table.gets_to(reader, name) { table.has_verdict(name) }
@@ -85,10 +84,7 @@ proof fn what_is_read_has_an_amount(table: Table, reader: Text, name: Text) {
   claim table.has_verdict(name)
 
   parts_yield_what_their_rows_say(table, name)
-  if table.known().get(name) is none {
-    prove any other in [name] { table.gets_to(reader, other) }
-    members_are_flawed(table, [name], reader, table.known())
-  }
+  if table.known().get(name) is none { members_are_flawed(table, [name], reader, table.known()) }
 }
 
 // Once a condition hasn't held, no more checks are come to.
@@ -100,10 +96,7 @@ pub proof fn checks_stop(when: [Condition], tried: Int, facts: Facts) {
     }
   }
 
-  if tried < when.size {
-    checks_stop(when[..when.size - 1], tried, facts)
-    prove when[..when.size - 1][..tried] == when[..tried]
-  }
+  if tried < when.size { checks_stop(when[..when.size - 1], tried, facts) }
 }
 
 // Nor are any more requirements, once one hasn't been met.
@@ -118,9 +111,6 @@ pub proof fn one_more_is_required(requires: [Requirement], at: Int, facts: Facts
   claim every later in at + 1..requires.size {
     is_met(requires[at], facts, known) == true
       or all_are_met(requires[..later], facts, known) != true
-  } by {
-    requirements_stop(requires[..later], at + 1, facts, known)
-    prove requires[..later][..at + 1] == requires[..at + 1]
   }
 }
 
@@ -132,10 +122,7 @@ pub proof fn one_more_is_tried(table: Table, name: Text, at: Int) {
 
   own = row_verdict(rows[at], table.facts, table.known())
   claim own is not :flawed and verdict(rows[..at + 1], table.facts, table.known()) == own
-  claim every later in at + 1..rows.size { own is :no_match or not table.tries(name, later) } by {
-    rows_stop(rows[..later], at + 1, table.facts, table.known())
-    prove rows[..later][..at + 1] == rows[..at + 1]
-  }
+  claim every later in at + 1..rows.size { own is :no_match or not table.tries(name, later) }
 
   rows_stop(rows, at + 1, table.facts, table.known())
 }
@@ -171,8 +158,6 @@ pub proof fn rows_get_as_far(rows: [Row], at: Int, facts: Facts, one: Known, oth
     requirements_stay(requires[..end], facts, one, other)
     requirements_stay(requires[..end], facts, other, one)
   }
-
-  prove requires[..requires.size] == requires
 }
 
 // Having more facts changes no amount, so long as the checks that are come to don't find them.
@@ -193,13 +178,10 @@ pub proof fn more_facts_keep_the_amount(table: Table, more: Facts) {
   if table.amount() is none { return }
   sections = table.sections.map(part => part.name)
   sections_are_worked_out(table)
-  what_is_worked_out_has_an_amount(table)
   parts_do_without(table, more, table.names())
   prove every name in sections { table.verdict_of(name) == other.verdict_of(name) } by {
     a_part_does_without(table, more, name, table.known(), other.known())
   }
-
-  prove table.verdicts() == other.verdicts()
 }
 
 spec fn Table.does_without(self, more: Facts) -> Bool {
@@ -216,7 +198,6 @@ proof fn parts_do_without(table: Table, more: Facts, free: [Text]) {
   claim every name: Text {
     if table.works_out(name) { table.known_among(free).agrees_on(other.known(), name) }
   } by {
-    one_is_worked_out(table, free, name)
     if free.has(name) {
       rest = without(free, name)
       parts_do_without(table, more, rest)
@@ -250,10 +231,9 @@ proof fn a_part_does_without(table: Table, more: Facts, name: Text, less: Known,
       one_gets_to_the_next(table, name, other)
     }
 
+    // The row is tried, so the table comes to each of the checks that it does.
     prove every fact: Text {
       if come_to_a_check(row.when, fact, table.facts) { table.comes_to_a_check(fact) }
-    } by {
-      prove table.checks_in(name, fact)
     }
 
     a_row_does_without(row, table, more, less, known)
@@ -284,7 +264,6 @@ proof fn rows_do_without(
   if end > 0 {
     rows_do_without(rows, end - 1, table, more, less, known)
     verdict_stays(rows[..end - 1], table.facts, less, table.known())
-    prove rows[..end][..end - 1] == rows[..end - 1]
   }
 }
 
@@ -306,7 +285,6 @@ proof fn a_row_does_without(row: Row, table: Table, more: Facts, less: Known, kn
   conditions_do_without(row.when, table.facts, more)
   if all_hold(row.when, table.facts) != true { return }
   requirements_do_without(row.requires, row.requires.size, table, more, less, known)
-  prove row.requires[..row.requires.size] == row.requires
   requirements_stay(row.requires, table.facts, less, table.known())
   if all_are_met(row.requires, table.facts, less) == true {
     formulas_do_without(row.amount, table.facts, more, less, known)
@@ -321,12 +299,7 @@ proof fn conditions_do_without(when: [Condition], few: Facts, more: Facts) {
 
   claim all_hold(when, few) is none or all_hold(when, few) == all_hold(when, more)
 
-  if when.last() is some(last) {
-    conditions_do_without(when[..when.size - 1], few, more)
-    if all_hold(when[..when.size - 1], few) == true and last.check is :given | :missing {
-      prove come_to_a_check(when, last.fact, few)
-    }
-  }
+  if when.last() is some(last) { conditions_do_without(when[..when.size - 1], few, more) }
 }
 
 proof fn requirements_do_without(
@@ -353,16 +326,7 @@ proof fn requirements_do_without(
     (earlier, last) = (requires[..end - 1], requires[end - 1])
     requirements_do_without(requires, end - 1, table, more, less, known)
     requirements_stay(earlier, table.facts, less, table.known())
-    prove requires[..end][..end - 1] == earlier
     if all_are_met(earlier, table.facts, less) == true {
-      prove every other: Text {
-        if uses_amount(last.left, other) or uses_amount(last.right, other) {
-          less.agrees_on(known, other)
-        }
-      } by {
-        prove gets_to_at(requires, end - 1, other, table.facts, table.known())
-      }
-
       formulas_do_without(last.left, table.facts, more, less, known)
       formulas_do_without(last.right, table.facts, more, less, known)
     }

@@ -58,8 +58,6 @@ proof fn one_more_is_tried(
   }
 
   claim later.is_right(sheet, offer, requires[..done + 1], few)
-
-  prove requires[..done + 1][..done] == requires[..done]
 }
 
 proof fn the_rest_do_not_match(
@@ -81,7 +79,6 @@ proof fn the_rest_do_not_match(
   if reaching.find(m & few) is some(at) {
     prove cases[at].happened == m & few
       and cases[at].is_right(sheet, offer, offer.row.requires, few)
-    prove cases[at].matches == false or possible.has(m & few)
   }
 }
 
@@ -92,8 +89,6 @@ proof fn one_more_may_stop(sheet: Sheet, offered: [Offer], at: Int) {
       == (has_stopped(sheet, offered[..at], m)
         or (offered[at].region.has(m) and verdict_of(sheet, offered[at], m) is not :no_match))
   }
-
-  prove offered[..at + 1][..at] == offered[..at]
 }
 
 proof fn one_more_is_sifted(
@@ -126,23 +121,12 @@ proof fn one_more_is_sifted(
   claim are_as_good(sheet, left, offered[..at + 1], m)
 
   (facts, known) = (sheet.facts_in(m), sheet.known_in(m))
-  prove offered[..at + 1][..at] == offered[..at]
-  prove every any_known: Known {
-    so_far = offers.verdict(earlier, m, facts, any_known)
-    offers.verdict(left, m, facts, any_known)
-      == if so_far is :no_match and regions.is_in(narrowed, m) {
-        offer.verdict(facts, any_known)
-      } else {
-        so_far
-      }
-  }
 
   prove every less: Known {
     if less.is_within(known) and offers.verdict(offered[..at + 1], m, facts, less) is not :flawed {
       offers.verdict(left, m, facts, less) == offers.verdict(offered[..at + 1], m, facts, less)
     }
   } by {
-    offers.offers_stay(offer, facts, less, known)
     verdicts_stay(offered[..at], m, facts, less, known)
   }
 }
@@ -167,8 +151,5 @@ proof fn sifted_parts_are_the_same(sheet: Sheet, place: Int, left: [Offer]) {
 
   claim every m: Mixture {
     sheets.stand_for(left, m, sheet.source.table_in(m), sheet.name_at(place))
-  } by {
-    sheets.parts_have_their_places(sheet, place, m)
-    prove are_as_good(sheet, left, part.offers, m)
   }
 }
