@@ -1,5 +1,5 @@
-import why_changed { Change, Group, explain }
-import ./helpers { refusal, row, sum_of_facts, summary, version }
+import why_changed { Change, Condition, Figure, Fraction, Group, Row, Switch, Version, explain }
+import ./helpers { bill, just, of, refusal, row, sum_of_facts, summary, version }
 
 fn facts(from: Size, to: Size) -> List<Change> {
   List.filled_by(to - from, at => Change.fact("f{from + at}"))
@@ -54,4 +54,46 @@ test "groups can't overlap or share a name" {
     == "fact 'f1' is in two groups"
   expect refusal(same, same, [first, Group { name: "a", changes: facts(2, 3) }])
     == "two groups are named 'a'"
+}
+
+// The fee is kwh times a price that has these rows.
+fn priced(kwh: Int, rows: [Row]) -> Version {
+  fee = just("fee", :times(:fact("kwh"), of("price")))
+  bill([("kwh", kwh)], [fee], [Figure { name: "price", rows: copy rows }])
+}
+
+test "a figure's replaced row is refused until it's grouped with the new one" {
+  before = priced(100, [row("2026", [], :fixed(20))])
+  after = priced(100, [row("2027", [], :fixed(30))])
+  expect refusal(before, after)
+    == "after changing only row '2026' of 'price', no row of 'price' matches"
+
+  group = Group { name: "new year", changes: [:row("price", "2026"), :row("price", "2027")] }
+  explanation = explain(before, after, [group])
+  expect explanation.old_amount == 2000 and explanation.new_amount == 3000
+  expect summary(explanation) == ["group 'new year': 1000"]
+  expect explanation.shares[0].switches
+    == [Switch { section: "price", from: "2026", to: "2027", how_often: Fraction(1) }]
+}
+
+fn with_threshold(limit: Int) -> Version {
+  low = Condition { fact: "kwh", check: :below(limit) }
+  high = Condition { fact: "kwh", check: :at_least(limit) }
+  priced(110, [
+    Row { name: "low", when: [low], amount: :fixed(20) },
+    Row { name: "high", when: [high], amount: :fixed(30) },
+  ])
+}
+
+test "so is a threshold that two of its rows both state" {
+  (before, after) = (with_threshold(100), with_threshold(120))
+  expect refusal(before, after)
+    == "after changing only row 'high' of 'price', no row of 'price' matches"
+
+  group = Group { name: "threshold", changes: [:row("price", "low"), :row("price", "high")] }
+  explanation = explain(before, after, [group])
+  expect explanation.old_amount == 3300 and explanation.new_amount == 2200
+  expect summary(explanation) == ["group 'threshold': -1100"]
+  expect explanation.shares[0].switches
+    == [Switch { section: "price", from: "high", to: "low", how_often: Fraction(1) }]
 }

@@ -1,6 +1,8 @@
 // Which causes count toward the limit.
 
-import why_changed { Cause, Change, Formula, Group, Row, Section, Value, Version, explain }
+import why_changed {
+  Cause, Change, Condition, Formula, Group, Row, Section, Value, Version, explain,
+}
 import ./helpers { bill, just, of, refusal, row, sum_of_facts, summary, version }
 
 test "a thousand facts that no row names are listed in their places, with zero" {
@@ -109,4 +111,25 @@ test "a refusal leaves out unread figures, their facts, and the rows of a figure
   after.sections.push(just("extra", of("new")))
   expect explain(before, after) fails :too_many_causes(listed)
     and listed == facts(19) + [:change(:fact("late")), :change(:row("extra", "all"))]
+}
+
+test "the price of a product that isn't chosen still counts, until it's grouped" {
+  rows = List.filled_by(21, at => {
+    when = [Condition { fact: "product", check: :equals(:number(at)) }]
+    Row { name: "r{at}", when, amount: of("p{at}") }
+  })
+
+  cards = [1, 2].map(price => {
+    figures = List.filled_by(21, at => just("p{at}", :fixed(price)))
+    bill([("product", 7)], [Section { name: "fee", rows }], figures)
+  })
+
+  expect refusal(cards[0], cards[1])
+    == "21 causes are too many to weigh exactly, so group them into at most 20"
+
+  var changes = List.filled_by(21, at => Change.row("p{at}", "all"))
+  changes.retain(change => change != :row("p7", "all"))
+  explanation = explain(cards[0], cards[1], [Group { name: "others", changes }])
+  expect explanation.old_amount == 1 and explanation.new_amount == 2
+  expect summary(explanation) == ["group 'others': 0", "row 'all' of 'p7': 1"]
 }

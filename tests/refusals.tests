@@ -1,5 +1,5 @@
-import why_changed { Version }
-import ./helpers { refusal, row, sum_of_facts, version }
+import why_changed { Formula, Section, Version }
+import ./helpers { bill, just, of, refusal, row, sum_of_facts, version }
 
 test "a flaw in a version is put into words" {
   good = version([], [])
@@ -24,4 +24,33 @@ test "a mixture that overflows is named by its causes" {
   after = version([("side", 2)], [square, flat])
   expect refusal(before, after)
     == "after changing only order of 'fee', row 'square' of 'fee' works out a number that doesn't fit in an Int"
+}
+
+test "a circle starts with the member that its version lists first, or a mixture's changes would" {
+  (a, b) = (just("a", :fixed(1)), just("b", :fixed(1)))
+  (a_reads_b, b_reads_a) = (just("a", of("b")), just("b", of("a")))
+  (plain, circular) = (bill([], [a, b]), bill([], [b_reads_a, a_reads_b]))
+  expect refusal(plain, circular) == "in the new version, 'b' and 'a' need each other"
+  expect refusal(circular, plain) == "in the old version, 'b' and 'a' need each other"
+  expect refusal(bill([], [a_reads_b, b]), bill([], [b_reads_a, a]))
+    == "after changing only row 'all' of 'b', 'a' and 'b' need each other"
+
+  // A version's figures come before its sections.
+  expect refusal(bill([], [a_reads_b], [b_reads_a]), plain)
+    == "in the old version, 'b' and 'a' need each other"
+}
+
+test "of two names that change kind, the old version's figure is given, even without rows" {
+  (x, y) = (Section { name: "x", rows: [] }, Section { name: "y", rows: [] })
+  (before, after) = (bill([], [x], [y]), bill([], [y], [x]))
+  expect refusal(before, after) == "'y' is a section in one version and a figure in the other"
+  expect refusal(after, before) == "'x' is a section in one version and a figure in the other"
+}
+
+test "a mixture's refusal names each cause that had happened" {
+  divisor = Formula.minus(:plus(:fact("a"), :fact("b")), :plus(:fixed(2), :fact("c")))
+  rows = [row("all", [], :divided(:fixed(6), divisor, :down))]
+  versions = [0, 1].map(now => version([("a", now), ("b", now), ("c", now)], rows))
+  expect refusal(versions[0], versions[1])
+    == "after changing only fact 'a' and fact 'b', row 'all' of 'fee' divides by zero"
 }

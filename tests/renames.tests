@@ -113,6 +113,8 @@ test "rows that are alike are paired in order, and the rest are removed or added
 test "a row that's renamed and also edited is removed and added" {
   expect summary_of([flat("standard", 10)], [flat("basic", 30)])
     == ["row 'standard' of 'fee': -5", "row 'basic' of 'fee': 25"]
+  expect summary_of([flat("basic", 30)], [flat("standard", 10)])
+    == ["row 'basic' of 'fee': -15", "row 'standard' of 'fee': -5"]
   expect summary_of([row("ab", ["a", "b"], :fixed(10))], [row("ba", ["b", "a"], :fixed(10))])
     == ["row 'ab' of 'fee': -5", "row 'ba' of 'fee': 5"]
 }

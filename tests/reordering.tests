@@ -1,7 +1,7 @@
 // Where a mixture tries an added or removed row, when the rows around it were reordered too.
 
 import random { Rng }
-import why_changed { Formula, Fraction, Row, Section, Version, explain }
+import why_changed { Formula, Fraction, Row, Section, Switch, Together, Version, explain }
 import ./drawing
 import ./helpers { refusal, row, summary, version }
 
@@ -27,6 +27,20 @@ test "a fallback that's added or removed at the bottom gets zero if a row above 
 test "such a fallback may lack its facts" {
   extended = fees(is_swapped: true, fallback: Formula.fact("income"))
   expect refusal(fees(is_swapped: false), extended) == "not refused"
+}
+
+test "an added row gives way where the old order has no place for it" {
+  (a, b) = (row("a", [], :fixed(10)), row("b", ["x"], :fixed(20)))
+  before = version([("x", 0)], [a, b])
+  explanation = explain(before, version([("x", 0)], [b, row("new", [], :fixed(50)), a]))
+  expect explanation.old_amount == 10 and explanation.new_amount == 50
+  expect summary(explanation) == ["row 'new' of 'fee': 20", "order of 'fee': 20"]
+
+  switch = Switch { section: "fee", from: "a", to: "new", how_often: Fraction(1, 2) }
+  expect explanation.shares.all(share => share.switches == [switch])
+
+  causes = explanation.shares.map(share => share.cause)
+  expect explanation.together().list() == [Together { causes, dependents: causes, effect: 40 }]
 }
 
 // Puts the row anywhere in the section s0, as long as that's below any row named "floor".
