@@ -12,6 +12,7 @@ import ./rules { Flaw, NoAmount, Row }
 import ./shapley { Mixture, either }
 import ./sheets { Sheet }
 import ./switches
+import ./watches { Watch }
 import ./workings { Workings }
 
 // The row is given by its place in `row_names`, and the figures by theirs in the sheet.
@@ -27,11 +28,11 @@ pub type Choices {
   pub readonly decided_by: List<Mixture>,  // By part.
   pub readonly row_names: Set<Text>,
   work: Workings,
-  is_watched: [Bool],
+  watch: read Watch,
   found: Set<Choice>,
   kept: List<List<Kept>>,  // By figure, and then by the rank of a mixture.
 }
-  claim @decided_by.size == @sheet.parts.size and @is_watched.size == @sheet.parts.size
+  claim @decided_by.size == @sheet.parts.size and @watch.sheet.parts.size == @sheet.parts.size
   claim @kept.size == @sheet.parts.size and @work.is_idle() and identical(@work.sheet, @sheet)
   claim every place, causes in @decided_by {
     decide(causes, @sheet, @sheet.parts.value_at(place).offers)
@@ -68,8 +69,8 @@ pub spec fn can_read(
   }
 }
 
-internal fn Choices.new(take work: Workings, is_watched: [Bool]) -> Choices {
-  require is_watched.size == work.sheet.parts.size
+internal fn Choices.new(take work: Workings, watch: Watch) -> Choices {
+  require watch.sheet.parts.size == work.sheet.parts.size
   proved require work.is_idle()
   claim identical(result.sheet, (old work).sheet)
 
@@ -82,7 +83,7 @@ internal fn Choices.new(take work: Workings, is_watched: [Bool]) -> Choices {
     ),
     row_names: Set(),
     work,
-    is_watched,
+    watch,
     found: Set(),
     kept: List.filled(sheet.parts.size, List<Kept>()),
   }
@@ -145,7 +146,7 @@ internal fn Choices.reads(edit self, place: Size, mixture: Mixture) -> List<Size
     never
   }
 
-  reads = all.keys().filter(other => @is_watched[other] and @sheet.parts.value_at(other).is_figure)
+  reads = all.keys().filter(other => @watch.has(other))
   prove can_read(reads, @sheet, place, causes, @decided_by[place])
 
   // A section is only asked about each mixture once.

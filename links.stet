@@ -2,6 +2,32 @@
 
 import ./shapley { Mixture }
 
+// Says of each place whether it's a start, or one links to it, directly or through others.
+internal fn reached(is_start: [Bool], links: [List<Size>]) -> List<Bool> {
+  proved require links.size == is_start.size, are_within(links, is_start.size)
+  claim result.size == is_start.size
+
+  var is_reached = copy is_start, pending = List<Size>()
+  for place in 0..is_start.size {
+    if is_start[place] { pending.push(place) }
+  }
+
+  while pending.pop() is some(source) {
+    decreases pending.size + is_reached.count(is_done => not is_done)
+
+    spec left = pending.size + is_reached.count(is_done => not is_done)
+    for target in links[source] {
+      invariant pending.size + is_reached.count(is_done => not is_done) <= left
+
+      if is_reached[target] { continue }
+      is_reached[target] = true
+      pending.push(target)
+    }
+  }
+
+  is_reached
+}
+
 // Gives each place its own causes, and those of every place that links to it, directly or through
 // others. The links may go in circles.
 internal fn spread(own: [Mixture], links: [List<Size>]) -> List<Mixture> {

@@ -12,7 +12,7 @@ import ./comparisons { Comparison }
 import ./meaning { Verdict }
 import ./mixing
 import ./offers { Offer }
-import ./readings
+import ./readings { Search }
 import ./regions { Region }
 import ./rules { NoAmount, Version }
 import ./shapley { Mixture, Position }
@@ -59,23 +59,15 @@ internal fn evaluate(
   }
 
   comparison = Comparison.new(before, after, kept, causes)
+  readers = sheets.readers(pairs)
+  unsifted = Sheet.of_mixtures(comparison, pairs, readers)
+  var trial = Trials(unsifted)
+  sheet = sifting.sift(unsifted, edit trial)
+  search = Search.prepare(unsifted, readers, edit trial)
+  var work = trial.into_workings(sheet)
   var totals = List.filled(1 << causes.size, i128(0))
   var picks: List<Pick?> = List.filled(1 << causes.size, none)
   var switched = List.filled(causes.size, List<Switch>())
-  readers = sheets.readers(pairs)
-  unsifted = Sheet.of_mixtures(comparison, pairs, readers)
-  is_watched = readings.watched(unsifted, readers)
-  var trial = Trials(unsifted)
-  sheet = sifting.sift(unsifted, edit trial, List.filled(is_watched.size, false))
-
-  // The figures' switches need more offers than the amounts do: those that read a figure in vain.
-  followed: Sheet? = if is_watched.has(true) {
-    sifting.sift(unsifted, edit trial, is_watched)
-  } else {
-    none
-  }
-
-  var work = trial.into_workings(sheet)
   spec names = mixing.section_names(before, after)
   spec first = mixing.figure_names(before, after).size
   proof changes.keys_are_listed_once(pairs)
@@ -141,8 +133,8 @@ internal fn evaluate(
     prove is_total_of(comparison, names, m, totals[m])
   }
 
-  var all_switches = if followed is some(fuller) {
-    readings.find_switches(work.moved_to(fuller), readers, is_watched, causes.size)
+  var all_switches = if search is some(prepared) {
+    prepared.find_switches(work, causes.size)
   } else {
     List.filled(causes.size, List<Switch>())
   }

@@ -9,47 +9,54 @@ import ./links
 import ./mixture_sets { MixtureSet }
 import ./regions { Region }
 import ./shapley { Count, Mixture, Position }
-import ./sheets { Part, Sheet }
+import ./sheets { Sheet }
+import ./sifting
 import ./switches { Switch }
+import ./trials { Trials }
+import ./watches { Watch, can_switch }
 import ./workings { Workings }
 
-// Says of each part whether it's a figure that can switch, or might lead to one.
-internal fn watched(sheet: Sheet, readers: [List<Size>]) -> List<Bool> {
-  require readers.size == sheet.parts.size
-  proved require links.are_within(readers, sheet.parts.size)
-  claim result.size == sheet.parts.size
+// All that's needed to find the figures' switches, once it's known that each mixture has an amount.
+pub type Search {
+  // It may have more offers than the amounts need: those that read a watched figure in vain.
+  pub readonly sheet: Sheet,
+  watch: Watch,
+  readers: [List<Size>],
+}
+  claim @watch.sheet.parts.size == @sheet.parts.size and @readers.size == @sheet.parts.size
+  claim links.are_within(@readers, @sheet.parts.size)
 
-  switching: List<Mixture> = List.filled_by(sheet.parts.size, place => {
-    if can_switch(sheet.parts.value_at(place)) { 1 } else { 0 }
-  })
+// Returns none if no figure can switch.
+internal fn Search.prepare(sheet: Sheet, readers: [List<Size>], edit trial: Trials) -> Search? {
+  from sheet, readers
+  proved require identical(trial.sheet, sheet)
+  proved require readers.size == sheet.parts.size, links.are_within(readers, sheet.parts.size)
+  claim identical(trial.sheet, sheet)
+  claim if result is some(search) { search.sheet.has_the_parts_of(sheet) }
 
-  links.spread(switching, readers).map(leads_to_one => leads_to_one != 0)
+  watch = try Watch.over(sheet, readers)
+  sifted = sifting.sift(sheet, edit trial, watch)
+  Search { sheet: sifted, watch, readers }
 }
 
 // Returns each cause's switches of figures.
-internal fn find_switches(
-  take work: Workings,
-  readers: [List<Size>],
-  is_watched: [Bool],
-  count: Count,
-) -> List<List<Switch>> {
-  spec parts = (old work).sheet.parts
-  require is_watched.size == work.sheet.parts.size
-  proved require work.is_idle(), readers.size == parts.size, links.are_within(readers, parts.size)
+internal fn Search.find_switches(self, take work: Workings, count: Count) -> List<List<Switch>> {
+  spec parts = @sheet.parts
+  proved require work.is_idle(), @sheet.has_the_parts_of(work.sheet)
   proved require every place in 0..parts.size {
     parts.value_at(place).depends_on < 1 << count and every m in 0..1 << count {
-      parts.value_at(place).is_figure or work.sheet.has_amount(place, m)
+      parts.value_at(place).is_figure or @sheet.has_amount(place, m)
     }
   }
 
   claim result.size == count
 
-  sheet = work.sheet
+  sheet = @sheet
   var found = List.filled(count, List<Switch>())
-  var chosen = Choices(work, is_watched)
-  var readings = unread(chosen.decided_by, sheet, readers)
+  var chosen = Choices(work.moved_to(sheet), @watch)
+  var readings = unread(chosen.decided_by, sheet, @readers)
   for place in 0..sheet.parts.size {
-    if sheet.parts.value_at(place).is_figure or not is_watched[place] { continue }
+    if sheet.parts.value_at(place).is_figure or not @watch.leads_to_a_switch[place] { continue }
     prove every m: Mixture { sheet.has_amount(place, m) } by {
       sheets.parts_have_their_places(sheet, place, m)
       prove sheet.has_amount(place, m & sheet.parts.value_at(place).depends_on)
@@ -66,10 +73,6 @@ internal fn find_switches(
   }
 
   found
-}
-
-fn can_switch(part: Part) -> Bool {
-  part.is_figure and part.depends_on != 0 and part.row_names().size > 1
 }
 
 // Returns an empty set for the mixtures in which each part is read. A figure's set goes by the

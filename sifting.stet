@@ -15,16 +15,16 @@ import ./rules { Requirement }
 import ./shapley { Mixture }
 import ./sheets { Part, Sheet }
 import ./trials { Trials }
+import ./watches { Sightings, Watch }
 
 // Measuring a span may take a million mixtures, even for a figure that's only read in a few. So
 // that's left for parts with at least this many offers, where it can save many times as much.
 const many_offers = 32
 
-// Returns the same table, with only the offers that may be needed. Each figure that `is_watched` is
-// still read in the same mixtures.
-internal fn sift(sheet: Sheet, edit trial: Trials, is_watched: [Bool]) -> Sheet {
+// Returns the same table, with only the offers that its amounts may need. Given a watch, it also
+// leaves those that make a difference to where a watched figure is read.
+internal fn sift(sheet: Sheet, edit trial: Trials, watch: read Watch? = none) -> Sheet {
   from sheet
-  require is_watched.size == sheet.parts.size
   proved require identical(trial.sheet, sheet)
   claim result.has_the_parts_of(sheet) and identical(trial.sheet, sheet)
 
@@ -46,7 +46,7 @@ internal fn sift(sheet: Sheet, edit trial: Trials, is_watched: [Bool]) -> Sheet 
 
     // If it has no other causes, sifting it would be as much work as running it.
     if few != part.depends_on and part.offers.any(offer => not offer.row.requires.is_empty()) {
-      left = sift_offers(edit trial, part.offers, few, is_watched)
+      left = sift_offers(edit trial, part.offers, few, watch)
       proof sifted_parts_are_the_same(sheet, place, left)
       sifted.set_offers(place, left)
     }
@@ -79,18 +79,19 @@ fn joined(few: Mixture, more: Mixture) -> Mixture {
 // What's known of an offer in all the mixtures that have just these of the few causes.
 data Case { happened: Mixture, matches: Bool? }
 
-// The watched figures that the offers so far read, each with a region where that's sure to happen.
-type Noted = Set<(Size, Mixture, Mixture)>
+// What's still known if there are more requirements, which haven't been tried.
+fn Case.left_open(self) -> Case {
+  if @matches == true { Case { ..self, matches: none } } else { self }
+}
 
 fn sift_offers(
   edit trial: Trials,
   offered: [Offer],
   few: Mixture,
-  is_watched: [Bool],
+  watch: read Watch?,
 ) -> List<Offer> {
   from offered
   spec sheet = (old trial).sheet
-  require is_watched.size == trial.sheet.parts.size
   claim identical(trial.sheet, sheet)
   claim every m: Mixture { are_as_good(sheet, result, offered, m) }
 
@@ -103,14 +104,26 @@ fn sift_offers(
   }
 
   may_measure = offered.size >= many_offers
-  var left = List<Offer>(), noted = Noted()
+  var sightings: Sightings? = if watch is some(found) { Sightings(found) } else { none }
+  var left = List<Offer>()
   for at, offer in offered {
     invariant identical(trial.sheet, sheet)
     invariant every m: Mixture { are_as_good(sheet, left, offered[..at], m) }
     invariant every m: Mixture { open.has(m & few) or has_stopped(sheet, offered[..at], m) }
 
     reaching = open.keys().filter(happened => offer.region.allows(happened, few))
-    cases = try_cases(edit trial, offer, reaching, few, may_measure, is_watched, edit noted)
+    reader = sightings?.first_to_read_more(offer)
+    end = reader else offer.row.requires.size
+    var cases = try_cases(edit trial, offer, end, reaching, few, may_measure)
+
+    // That requirement has to be tried even where it won't be met, or a figure would lose switches.
+    if reader is not none and edit sightings is some(seen) {
+      if cases.all(case => case.matches == true) { seen.add(offer.row.requires[end], offer.region) }
+      spec tried = cases
+      cases = cases.map(case => case.left_open())
+      proof the_rest_are_left_open(sheet, offer, end, few, tried)
+    }
+
     possible = cases.filter(case => case.matches != false).map(case => case.happened)
     narrowed = offer.region.around(possible, few)
     spec earlier = left
@@ -138,38 +151,34 @@ fn sift_offers(
   left
 }
 
-// Tries the offer's requirements in order, for each of these mixtures of the few causes.
+// Tries the offer's requirements up to `end` in order, for each of these mixtures of the few
+// causes.
 fn try_cases(
   edit trial: Trials,
   offer: Offer,
+  end: Size,
   reaching: [Mixture],
   few: Mixture,
   may_measure: Bool,
-  is_watched: [Bool],
-  edit noted: Noted,
 ) -> List<Case> {
   spec sheet = (old trial).sheet
-  require is_watched.size == trial.sheet.parts.size
+  require end <= offer.row.requires.size
   claim identical(trial.sheet, sheet)
   claim result.size == reaching.size and every at, case in result {
-    case.happened == reaching[at] and case.is_right(sheet, offer, offer.row.requires, few)
+    case.happened == reaching[at] and case.is_right(sheet, offer, offer.row.requires[..end], few)
   }
 
   // An offer that isn't checked fails the mixtures that get to it.
   var cases =
     reaching.map(happened => Case { happened, matches: if offer.is_checked { true } else { none } })
-  for done, requirement in offer.row.requires {
+  for done, requirement in offer.row.requires[..end] {
     invariant cases.size == reaching.size and every at, case in cases {
       case.happened == reaching[at] and case.is_right(sheet, offer, offer.row.requires[..done], few)
     }
 
-    is_everywhere = cases.all(case => case.matches == true)
-    is_needed =
-      reads_more(trial.sheet, requirement, offer.region, is_everywhere, is_watched, edit noted)
     causes = trial.sheet.causes_compared(requirement)
-    is_by_case = causes & few == causes and not is_needed
-    is_by_span =
-      may_measure and not is_by_case and not is_needed and cases.any(case => case.matches == true)
+    is_by_case = causes & few == causes
+    is_by_span = may_measure and not is_by_case and cases.any(case => case.matches == true)
     throughout = if is_by_span { trial.settle(requirement) } else { none }
     for at in 0..cases.size {
       invariant cases.size == reaching.size and every other, case in cases {
@@ -192,31 +201,4 @@ fn try_cases(
   }
 
   cases
-}
-
-// Says whether the requirement reads a watched figure that no earlier offer has read throughout the
-// region. Then it has to be tried, even where it won't be met, or the figure would lose switches.
-fn reads_more(
-  sheet: Sheet,
-  requirement: Requirement,
-  region: Region,
-  is_tried_everywhere: Bool,
-  is_watched: [Bool],
-  edit noted: Noted,
-) -> Bool {
-  require is_watched.size == sheet.parts.size
-
-  var places = Set<Size>(), is_more = false
-  sheet.add_compared(requirement, edit places)
-  for place in places {
-    reading = (place, region.happened, region.undecided)
-    if not is_watched[place] or not sheet.parts.value_at(place).is_figure or noted.has(reading) {
-      continue
-    }
-
-    is_more = true
-    if is_tried_everywhere { noted.add(reading) }
-  }
-
-  is_more
 }

@@ -60,6 +60,23 @@ proof fn one_more_is_tried(
   claim later.is_right(sheet, offer, requires[..done + 1], few)
 }
 
+proof fn the_rest_are_left_open(sheet: Sheet, offer: Offer, end: Int, few: Mixture, tried: [Case]) {
+  requires = offer.row.requires
+
+  require 0 <= end <= requires.size
+  require every case in tried { case.is_right(sheet, offer, requires[..end], few) }
+
+  claim every case in tried { case.left_open().is_right(sheet, offer, requires, few) }
+
+  prove every m: Mixture {
+    (facts, known) = (sheet.facts_in(m), sheet.known_in(m))
+    meaning.all_are_met(requires[..end], facts, known) != false
+      or meaning.all_are_met(requires, facts, known) == false
+  } by {
+    meaning.requirements_stop(requires, end, sheet.facts_in(m), sheet.known_in(m))
+  }
+}
+
 proof fn the_rest_do_not_match(
   sheet: Sheet,
   offer: Offer,

@@ -2,10 +2,8 @@ import random
 import ./absences
 import ./changes { Change }
 import ./comparisons { Comparison }
-import ./readings
 import ./tests/drawing
 import ./why_changed
-import ./workings { Workings }
 
 fn offer_count(sheet: Sheet) -> Int { sheet.parts.values().sum(part => part.offers.size) }
 
@@ -23,14 +21,13 @@ test "sifting leaves out most of a long table, and none of its figures' switches
     comparison = Comparison(before, after, absences.kept_facts(before, after), causes)
     readers = sheets.readers(pairs)
     sheet = Sheet.of_mixtures(comparison, pairs, readers)
-    is_watched = readings.watched(sheet, readers)
     var trial = Trials(sheet)
-    sifted = sift(sheet, edit trial, is_watched)
-    switches = readings.find_switches(Workings(sheet), readers, is_watched, causes.size)
-    expect readings.find_switches(Workings(sifted), readers, is_watched, causes.size) == switches
+    sifted = Search.prepare(sheet, readers, edit trial) else panic("a banded figure can switch")
+    switches = Search { ..sifted, sheet }.find_switches(Workings(sheet), causes.size)
+    expect sifted.find_switches(Workings(sheet), causes.size) == switches
 
     all += offer_count(sheet)
-    left += offer_count(sifted)
+    left += offer_count(sifted.sheet)
     if switches.any(found => not found.is_empty()) { with_switches += 1 }
   }
 
