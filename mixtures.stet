@@ -15,8 +15,8 @@ import ./offers { Offer }
 import ./readings { Search }
 import ./regions { Region }
 import ./rules { NoAmount, Version }
-import ./shapley { Mixture, Position }
-import ./sheets { Part, Sheet }
+import ./shapley { Mixture }
+import ./sheets { Sheet }
 import ./sifting
 import ./switches { Pick, Switch }
 import ./trials { Trials }
@@ -65,20 +65,56 @@ internal fn evaluate(
   sheet = sifting.sift(unsifted, edit trial)
   search = Search.prepare(unsifted, readers, edit trial)
   var work = trial.into_workings(sheet)
-  var totals = List.filled(1 << causes.size, i128(0))
-  var picks: List<Pick?> = List.filled(1 << causes.size, none)
-  var switched = List.filled(causes.size, List<Switch>())
-  spec names = mixing.section_names(before, after)
-  spec first = mixing.figure_names(before, after).size
-  proof changes.keys_are_listed_once(pairs)
-  for at in 0..sheet.parts.size {
-    invariant switched.size == causes.size and work.is_idle() and identical(work.sheet, sheet)
+
+  var outcomes = run_sections(comparison, edit work)
+  if search is some(prepared) {
+    outcomes.put_switches_first(prepared.find_switches(work, causes.size))
+  }
+
+  outcomes
+}
+
+fn Outcomes.put_switches_first(edit self, take first: List<List<Switch>>) {
+  require first.size == @switches.size
+  claim @switches.size == old @switches.size and @amounts == old @amounts
+
+  later = replace(edit @switches, first)
+  for cause, switches in take later { @switches[cause].append(switches) }
+}
+
+// Adds up the sections in each mixture, and finds their switches.
+fn run_sections(comparison: Comparison, edit work: Workings) -> Outcomes fails Undefined {
+  spec sheet = (old work).sheet
+  proved require work.is_idle(), identical(sheet.source, :mixtures(comparison))
+  proved require sheet.has_causes_below(comparison.causes.size)
+  claim identical(work.sheet, sheet)
+  claim if succeeds {
+    work.is_idle()
+      and result.amounts.size == 1 << comparison.causes.size
+      and result.switches.size == comparison.causes.size
+      and sheet.yields_every_section(comparison.causes.size)
+      and every m, amount in result.amounts { comparison.table_in(m).amount() == amount }
+  }
+
+  claim if fails undefined {
+    undefined.mixture < 1 << comparison.causes.size
+      and comparison.table_in(undefined.mixture).amount() is none
+  }
+
+  (parts, count) = (work.sheet.parts, comparison.causes.size)
+  var totals = List.filled(1 << count, i128(0))
+  var picks: List<Pick?> = List.filled(1 << count, none)
+  var switched = List.filled(count, List<Switch>())
+  spec names = mixing.section_names(comparison.before, comparison.after)
+  spec first = mixing.figure_names(comparison.before, comparison.after).size
+  for at in 0..parts.size {
+    invariant switched.size == count and work.is_idle() and identical(work.sheet, sheet)
     invariant every m, total in totals {
       is_total_of(comparison, names[..max(0, at - first)], m, total)
     }
 
     proof figures_come_first(comparison, sheet, at)
-    section = sheet.parts.value_at(at)
+    (name, section) = (parts.key_at(at), parts.value_at(at))
     if section.is_figure { continue }
     rows = section.row_names()
     pick_rows(edit work, at, rows, edit picks) catch undefined {
@@ -104,16 +140,24 @@ internal fn evaluate(
       one_more_section(comparison, names, at - first, m, earlier[m])
     }
 
-    for cause in 0..causes.size {
-      name = sheet.parts.key_at(at)
+    for cause in 0..count {
       switched[cause].append(switches.in_section(name, rows, section.depends_on, cause, picks))
     }
   }
 
-  prove every m, total in totals {
-    mixing.amount_after(before, after, mixing.changes_in(causes, m)) == meaning.fitting(total)
-  } by {
-    all_sections(comparison, m, total)
+  proof all_are_totaled(comparison, sheet, totals)
+  Outcomes { amounts: fitted(totals), switches: switched }
+}
+
+// Fails for the first mixture whose total doesn't fit in an Int.
+fn fitted(totals: [i128]) -> List<Int> fails Undefined {
+  require totals.size <= 1 << shapley.max_causes
+  claim if succeeds {
+    result.size == totals.size and every m, amount in result { amount == totals[m] }
+  }
+
+  claim if fails undefined {
+    undefined.mixture < totals.size and meaning.fitting(totals[undefined.mixture]) is none
   }
 
   var amounts = List<Int>()
@@ -123,24 +167,7 @@ internal fn evaluate(
     amounts.push(Int.of(total) else fail Undefined { mixture, reason: :total_overflow })
   }
 
-  prove every place in 0..sheet.parts.size {
-    every m in 0..1 << causes.size {
-      sheet.parts.value_at(place).is_figure or sheet.has_amount(place, m)
-    }
-  } by {
-    figures_come_first(comparison, sheet, place)
-    sheets.parts_have_their_places(sheet, place, m)
-    prove is_total_of(comparison, names, m, totals[m])
-  }
-
-  var all_switches = if search is some(prepared) {
-    prepared.find_switches(work, causes.size)
-  } else {
-    List.filled(causes.size, List<Switch>())
-  }
-
-  for cause in 0..causes.size { all_switches[cause].extend(switched[cause]) }
-  Outcomes { amounts, switches: all_switches }
+  amounts
 }
 
 // Sets `picks` for each mixture of the causes that the section depends on, and leaves the rest.

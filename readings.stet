@@ -41,14 +41,8 @@ internal fn Search.prepare(sheet: Sheet, readers: [List<Size>], edit trial: Tria
 
 // Returns each cause's switches of figures.
 internal fn Search.find_switches(self, take work: Workings, count: Count) -> List<List<Switch>> {
-  spec parts = @sheet.parts
   proved require work.is_idle(), @sheet.has_the_parts_of(work.sheet)
-  proved require every place in 0..parts.size {
-    parts.value_at(place).depends_on < 1 << count and every m in 0..1 << count {
-      parts.value_at(place).is_figure or @sheet.has_amount(place, m)
-    }
-  }
-
+  proved require @sheet.has_causes_below(count), @sheet.yields_every_section(count)
   claim result.size == count
 
   sheet = @sheet

@@ -152,7 +152,7 @@ internal fn Sheet.of_mixtures(
   proved require changes.are_paired(pairs, comparison.before, comparison.after)
   proved require are_readers(readers, pairs, pairs.size)
   claim identical(result.source, :mixtures(comparison)) and result.parts.size == pairs.size
-  claim every _, part in result.parts { part.depends_on < 1 << comparison.causes.size }
+  claim result.has_causes_below(comparison.causes.size)
 
   causes = causes_of_each(comparison, pairs, readers)
   var parts = Map<Str, Part>()
@@ -339,6 +339,18 @@ pub fn Sheet.passes(self, mixture: Mixture, offer: Offer) -> Bool fails Flaw {
 
 pub spec fn Sheet.has_amount(self, place: Int, mixture: Int) -> Bool {
   0 <= place < @parts.size and @known_in(mixture).get(@name_at(place)) is not none
+}
+
+pub spec fn Sheet.has_causes_below(self, count: Int) -> Bool {
+  0 <= count <= shapley.max_causes
+    and every place in 0..@parts.size { @parts.value_at(place).depends_on < 1 << count }
+}
+
+// Each section has an amount in each mixture of the first `count` causes.
+pub spec fn Sheet.yields_every_section(self, count: Int) -> Bool {
+  0 <= count <= shapley.max_causes and every place in 0..@parts.size {
+    every m in 0..1 << count { @parts.value_at(place).is_figure or @has_amount(place, m) }
+  }
 }
 
 pub spec fn Sheet.have_amounts(self, places: Set<Size>, mixture: Int) -> Bool {

@@ -74,17 +74,28 @@ spec fn is_total_of(comparison: Comparison, sections: [Text], m: Int, total: Int
   not verdicts.has(:flawed) and total == verdicts.sum(verdict => verdict.amount())
 }
 
-proof fn all_sections(comparison: Comparison, m: Int, total: Int) {
-  require is_total_of(
-    comparison,
-    mixing.section_names(comparison.before, comparison.after),
-    m,
-    total,
-  )
-  claim mixing.amount_after(comparison.before, comparison.after, comparison.changes_in(m))
-    == meaning.fitting(total)
+// What follows once every section has been added.
+proof fn all_are_totaled(comparison: Comparison, sheet: Sheet, totals: [i128]) {
+  names = mixing.section_names(comparison.before, comparison.after)
 
-  mixing.sections_are_totaled(comparison.before, comparison.after, comparison.changes_in(m))
+  require identical(sheet.source, :mixtures(comparison)), totals.size == 1 << comparison.causes.size
+  require every m, total in totals { is_total_of(comparison, names, m, total) }
+
+  claim every m, total in totals { comparison.table_in(m).amount() == meaning.fitting(total) } by {
+    mixing.sections_are_totaled(comparison.before, comparison.after, comparison.changes_in(m))
+  }
+
+  claim sheet.yields_every_section(comparison.causes.size)
+
+  prove every place in 0..sheet.parts.size {
+    every m in 0..1 << comparison.causes.size {
+      sheet.parts.value_at(place).is_figure or sheet.has_amount(place, m)
+    }
+  } by {
+    figures_come_first(comparison, sheet, place)
+    sheets.parts_have_their_places(sheet, place, m)
+    prove is_total_of(comparison, names, m, totals[m])
+  }
 }
 
 proof fn one_flaw_is_enough(comparison: Comparison, m: Int, at: Int) {
