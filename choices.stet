@@ -6,8 +6,8 @@
 part proofs/choices
 
 import ./meaning
+import ./memos { Memo, Slot }
 import ./offers { Offer }
-import ./regions { rank }
 import ./rules { Flaw, NoAmount, Row }
 import ./shapley { Mixture, either }
 import ./sheets { Sheet }
@@ -18,11 +18,6 @@ import ./workings { Workings }
 // The row is given by its place in `row_names`, and the figures by theirs in the sheet.
 data Choice { row: Int?, reads: List<Size> }
 
-// A part's choice, by its place in `found`, when these have happened of the causes that decide it.
-data Kept { causes: Int, choice: Size }
-
-const nothing_kept = Kept { causes: -1, choice: 0 }
-
 pub type Choices {
   pub readonly sheet: read Sheet,
   pub readonly decided_by: List<Mixture>,  // By part.
@@ -30,27 +25,28 @@ pub type Choices {
   work: Workings,
   watch: read Watch,
   found: Set<Choice>,
-  kept: List<List<Kept>>,  // By figure, and then by the rank of a mixture.
+  made: List<Memo<Size>>,  // Each figure's choices, by their places in `found`.
 }
   claim @decided_by.size == @sheet.parts.size and @watch.sheet.parts.size == @sheet.parts.size
-  claim @kept.size == @sheet.parts.size and @work.is_idle() and identical(@work.sheet, @sheet)
+  claim @made.size == @sheet.parts.size and @work.is_idle() and identical(@work.sheet, @sheet)
   claim every place, causes in @decided_by {
     decide(causes, @sheet, @sheet.parts.value_at(place).offers)
   }
   claim every choice in @found.keys() { switches.is_place(choice.row, @row_names) }
 
   // Whatever a part is found to read has an amount, wherever the part has one.
-  claim every place, slots in @kept {
-    every kept in slots {
-      kept.causes < 0
-        or (kept.choice < @found.size
+  claim every place, memo in @made {
+    every entry in memo.entries {
+      if entry is some(choice) {
+        choice.value < @found.size
           and can_read(
-            @found.keys()[kept.choice].reads,
+            @found.keys()[choice.value].reads,
             @sheet,
             place,
-            kept.causes,
+            choice.happened,
             @decided_by[place],
-          ))
+          )
+      }
     }
   }
 
@@ -85,7 +81,7 @@ internal fn Choices.new(take work: Workings, watch: Watch) -> Choices {
     work,
     watch,
     found: Set(),
-    kept: List.filled(sheet.parts.size, List<Kept>()),
+    made: List.filled(sheet.parts.size, Memo<Size>.new()),
   }
 }
 
@@ -135,11 +131,8 @@ internal fn Choices.reads(edit self, place: Size, mixture: Mixture) -> List<Size
   claim identical(@sheet, old @sheet) and @decided_by == old @decided_by
   claim can_read(result, @sheet, place, mixture & @decided_by[place], @decided_by[place])
 
-  causes = mixture & @decided_by[place]
-  slot = rank(mixture, @decided_by[place])
-  if @kept[place].get(slot) is some(kept) and kept.causes == causes {
-    return @found.key_at(kept.choice).reads
-  }
+  slot = Slot.of(mixture, @decided_by[place])
+  if @made[place].get(slot) is some(choice) { return @found.key_at(choice).reads }
 
   var all = Set<Size>()
   name = row_in_use(edit @work, place, mixture, proof_only(@decided_by[place]), edit all) catch _ {
@@ -147,14 +140,13 @@ internal fn Choices.reads(edit self, place: Size, mixture: Mixture) -> List<Size
   }
 
   reads = all.keys().filter(other => @watch.has(other))
-  prove can_read(reads, @sheet, place, causes, @decided_by[place])
+  prove can_read(reads, @sheet, place, slot.happened, @decided_by[place])
 
   // A section is only asked about each mixture once.
   if not @sheet.parts.value_at(place).is_figure { return reads }
   row: Int? = if name is some(text) { place_in(edit @row_names, text) } else { none }
   choice = place_in(edit @found, Choice { row, reads })
-  @kept[place].grow_to(slot + 1, nothing_kept)
-  @kept[place][slot] = Kept { causes, choice }
+  @made[place].put(slot, choice)
   reads
 }
 
@@ -175,8 +167,8 @@ pub fn Choices.row_in(self, place: Size, mixture: Mixture) -> Int? {
   require place < @sheet.parts.size
   claim switches.is_place(result, @row_names)
 
-  kept = try @kept[place].get(rank(mixture, @decided_by[place]))
-  if kept.causes < 0 { none } else { @found.key_at(kept.choice).row }
+  choice = try @made[place].get(Slot.of(mixture, @decided_by[place]))
+  @found.key_at(choice).row
 }
 
 // Returns the name of the part's first row that matches, and adds the places of all that it reads.

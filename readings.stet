@@ -1,6 +1,6 @@
 // Finds the mixtures in which each figure is read, and from those, the figures' switches.
 //
-// Working out the amounts doesn't show that, since what's been kept for one mixture isn't worked
+// Working out the amounts doesn't show that, since what's remembered from one mixture isn't worked
 // out again for the next. So this goes back over the rows that lead to a figure that can switch, a
 // region of mixtures at a time.
 

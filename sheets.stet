@@ -24,10 +24,10 @@ pub data Part {
   depends_on: Mixture,
 
   // A figure that only one other figure reads, with the same causes, is only asked for an amount
-  // again while that one is being worked out. So it needn't keep a list that may have a million.
+  // again while that one is being worked out. So it needn't remember what may be a million.
   // That isn't so if a section reads it, since a section goes through the mixtures once for each
   // row.
-  keeps_only_the_last: Bool = false,
+  remembers_only_the_last: Bool = false,
 }
 
 // The figures are listed before the sections.
@@ -166,11 +166,11 @@ internal fn Sheet.of_mixtures(
     name = pairs.key_at(place)
     rows = pairs.value_at(place)
     offered = offers.of_mixtures(comparison, name, rows)
-    keeps_only_the_last = rows.is_figure
+    remembers_only_the_last = rows.is_figure
       and readers[place] is [reader]
       and pairs.value_at(reader).is_figure
       and causes[reader] == depends_on
-    part = Part { is_figure: rows.is_figure, offers: offered, depends_on, keeps_only_the_last }
+    part = Part { is_figure: rows.is_figure, offers: offered, depends_on, remembers_only_the_last }
     prove name == changes.keys_of(pairs)[place] and not parts.has(name)
     proof mixtures_offer_their_rows(comparison, name, part)
     parts.put(name, part)

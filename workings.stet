@@ -1,41 +1,37 @@
 // Works out what a sheet's rows and formulas yield in a mixture.
 //
-// Whatever is read is worked out on demand, and kept for all the mixtures that agree on the causes
-// that it depends on. So reading it again costs one lookup.
+// Whatever is read is worked out on demand, and remembered for all the mixtures that agree on the
+// causes that it depends on. So reading it again costs one lookup.
 
 part proofs/workings
 
 import ./meaning { Known, Verdict }
+import ./memos { Entry, Memo, Slot }
 import ./offers { Offer }
-import ./regions
 import ./rules { Flaw, Formula, NoAmount, Requirement }
 import ./shapley { Mixture }
 import ./sheets { Sheet }
 
-// What a part yields when these are the ones that have happened, of the causes that it depends on.
-data Kept { causes: Int, amount: Int }
-
-const nothing_kept = Kept { causes: -1, amount: 0 }
-
 pub type Workings {
   pub readonly sheet: read Sheet,
-  kept: List<List<Kept>>,  // By part.
+  amounts: List<Memo<Int>>,  // By part.
 
   // The parts that are being worked out, each for the one before it.
   path: List<Size>,
   is_on_path: List<Bool>,
 }
-  claim @kept.size == @sheet.parts.size and @is_on_path.size == @sheet.parts.size
+  claim @amounts.size == @sheet.parts.size and @is_on_path.size == @sheet.parts.size
   claim every place in @path { place < @sheet.parts.size }
   claim every place, is_on in @is_on_path { is_on == @path.has(place) }
 
-  // What's kept is never wrong.
-  claim every place, slots in @kept {
-    every kept in slots { kept.is_right(@sheet, place) }
+  // What's remembered is never wrong.
+  claim every place, memo in @amounts {
+    every entry in memo.entries { is_right(entry, @sheet, place) }
   }
 
-spec fn Kept.is_right(self, sheet: Sheet, place: Int) -> Bool {
-  @causes < 0 or sheet.known_in(@causes).get(sheet.name_at(place)) == @amount
+spec fn is_right(entry: Entry<Int>?, sheet: Sheet, place: Int) -> Bool {
+  found = entry else return true
+  sheet.known_in(found.happened).get(sheet.name_at(place)) == found.value
 }
 
 // Nothing is being worked out.
@@ -62,19 +58,19 @@ pub fn Workings.new(sheet: Sheet) -> Workings {
 
   Workings {
     sheet,
-    kept: List.filled(sheet.parts.size, List<Kept>()),
+    amounts: List.filled(sheet.parts.size, Memo<Int>.new()),
     path: [],
     is_on_path: List.filled(sheet.parts.size, false),
   }
 }
 
-// Goes on with other offers for the same table, and all that's been kept so far.
+// Goes on with other offers for the same table, and all that's been remembered so far.
 internal fn Workings.moved_to(take self, sheet: Sheet) -> Workings {
   from sheet
   proved require @is_idle(), sheet.has_the_parts_of(@sheet)
   claim identical(result.sheet, sheet) and result.is_idle()
 
-  Workings { sheet, kept: @kept, path: @path, is_on_path: @is_on_path }
+  Workings { sheet, amounts: @amounts, path: @path, is_on_path: @is_on_path }
 }
 
 // Returns what the first matching row of the part at this place yields, or none if no row matches.
@@ -242,9 +238,13 @@ pub fn Workings.amount_of(edit self, mixture: Mixture, place: Size) -> Int fails
   proof meaning.one_is_worked_out(sheet.source.table_in(mixture), free(sheet, @path), name)
   part = sheet.parts.value_at(place)
   proof sheets.parts_have_their_places(sheet, place, mixture)
-  causes = mixture & part.depends_on
-  slot = if part.keeps_only_the_last { 0 } else { regions.rank(mixture, part.depends_on) }
-  if @kept[place].get(slot) is some(kept) and kept.causes == causes { return kept.amount }
+  slot = if part.remembers_only_the_last {
+    Slot.only(mixture, part.depends_on)
+  } else {
+    Slot.of(mixture, part.depends_on)
+  }
+
+  if @amounts[place].get(slot) is some(amount) { return amount }
   if @is_on_path[place] { fail NoAmount.circle(@circle_from(place)) }
 
   @path.push(place)
@@ -255,8 +255,7 @@ pub fn Workings.amount_of(edit self, mixture: Mixture, place: Size) -> Int fails
 
   if found is none and part.is_figure { fail NoAmount.no_matching_row(sheet.parts.key_at(place)) }
   amount = found else 0
-  @kept[place].grow_to(slot + 1, nothing_kept)
-  @kept[place][slot] = Kept { causes, amount }
+  @amounts[place].put(slot, amount)
   amount
 }
 

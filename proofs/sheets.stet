@@ -1,4 +1,4 @@
-// Why a sheet stands for its table, and a part can be kept for the causes that it depends on.
+// Why a sheet stands for its table, and a part can be remembered by the causes that it depends on.
 
 part of sheets
 
