@@ -141,20 +141,20 @@ fn try_conditions(sheet: Sheet, when: [Condition], edit checked: Set<Text>) -> B
     }
   }
 
-  for at, condition in when {
-    invariant meaning.all_hold(when[..at], facts) == true
+  failed = sheet.first_to_fail(0, when)
+  tried = if failed is some(at) { when[..=at] } else { when }
+  for at, condition in tried {
     invariant every fact: Text {
       checked.has(fact)
         == ((old checked).has(fact) or meaning.come_to_a_check(when[..at], fact, facts))
     }
 
-    proof meaning.conditions_stop(when, at + 1, facts)
-    proof meaning.checks_stop(when, at + 1, facts)
+    proof meaning.conditions_stop(tried[..tried.size - 1], at, facts)
     if condition.check is :given | :missing { checked.add(condition.fact) }
-    if not condition.holds(sheet.seen_by(0, condition)) { return false }
   }
 
-  true
+  proof meaning.checks_stop(when, tried.size, facts)
+  failed is none
 }
 
 // Says whether a row whose conditions hold matches, and adds the formulas that it gets to.

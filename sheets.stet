@@ -308,7 +308,7 @@ pub fn Sheet.fact_in(self, mixture: Mixture, name: Str) -> read Value? {
   }
 }
 
-pub fn Sheet.seen_by(self, mixture: Mixture, condition: Condition) -> read Value? {
+fn Sheet.seen_by(self, mixture: Mixture, condition: Condition) -> read Value? {
   from self
   claim result == @facts_in(mixture).seen_by(condition)
 
@@ -326,15 +326,27 @@ pub fn Sheet.passes(self, mixture: Mixture, offer: Offer) -> Bool fails Flaw {
   spec hold = meaning.all_hold(offer.row.when, @facts_in(mixture))
   claim (if offer.is_checked { true } else { hold }) == if succeeds { result } else { none }
 
-  if offer.is_checked { return true }
-  for at, condition in offer.row.when {
-    invariant meaning.all_hold(offer.row.when[..at], @facts_in(mixture)) == true
+  offer.is_checked or @first_to_fail(mixture, offer.row.when) is none
+}
 
-    proof meaning.conditions_stop(offer.row.when, at + 1, @facts_in(mixture))
-    if not condition.holds(@seen_by(mixture, condition)) { return false }
+// Tries the conditions in order, and returns the place of the first that doesn't hold.
+pub fn Sheet.first_to_fail(self, mixture: Mixture, when: [Condition]) -> Size? fails Flaw {
+  spec facts = @facts_in(mixture)
+  claim meaning.all_hold(when, facts) == if succeeds { result is none } else { none }
+  claim if succeeds and result is some(at) {
+    at < when.size
+      and meaning.all_hold(when[..at], facts) == true
+      and meaning.all_hold(when[..at + 1], facts) == false
   }
 
-  true
+  for at, condition in when {
+    invariant meaning.all_hold(when[..at], facts) == true
+
+    proof meaning.conditions_stop(when, at + 1, facts)
+    if not condition.holds(@seen_by(mixture, condition)) { return at }
+  }
+
+  none
 }
 
 pub spec fn Sheet.has_amount(self, place: Int, mixture: Int) -> Bool {
