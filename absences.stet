@@ -1,9 +1,12 @@
 // Finds the facts that only one version has, and that are kept: given in every mixture.
 
+part proofs/absences
+
 import ./meaning
 import ./mixing
-import ./rules { Condition, Flaw, Inputs, NoAmount, Row, Version }
+import ./rules { Condition, Flaw, Row, Version }
 import ./sheets { Sheet }
+import ./tracing
 import ./workings { Workings }
 
 pub spec fn are_kept(kept: Set<Text>, before: Version, after: Version) -> Bool {
@@ -41,69 +44,63 @@ fn lent_to(own: Version, other: Version) -> Set<Text> {
 // Works out the version, and returns the facts of the `given` and `missing` checks that it comes
 // to.
 fn checked_facts(version: Version) -> Set<Text> {
-  spec table = meaning.table_of(version)
   proved require meaning.amount(version) is not none
   claim every fact: Text { result.has(fact) == mixing.comes_to_a_check(version, fact) }
 
   sheet = Sheet.of_version(version)
-  var work = Workings(sheet), checked = Set<Text>(), done = Set<Text>()
-  var pending = version.sections.map(section => section.name)
-  proof mixing.tables_have_their_parts(version)
-  proof meaning.sections_are_worked_out(table)
-  proof meaning.what_is_worked_out_has_an_amount(table)
-  while pending.pop() is some(name) {
+  var work = Workings(sheet), checked = Set<Text>(), done = Set<Size>()
+  var pending = List.filled_by(version.sections.size, at => Size(version.figures.size + at))
+  proof sections_come_last(sheet, version)
+  prove every place in version.figures.size..sheet.parts.size {
+    pending[place - version.figures.size] == place
+  }
+
+  while pending.pop() is some(place) {
     decreases ((1 << 48) - done.size, pending.size)
     invariant work.is_idle() and identical(work.sheet, sheet)
-    invariant every other: Text {
-      if done.has(other) or pending.has(other) { table.works_out(other) }
+    invariant every other: Size {
+      if done.has(other) or pending.has(other) { is_worked_out(sheet, other) }
     }
 
-    invariant every other in mixing.own_sections(version) { done.has(other) or pending.has(other) }
-    invariant every reader: Text {
-      every other: Text {
-        if done.has(reader) and table.gets_to(reader, other) {
+    invariant every other in version.figures.size..sheet.parts.size {
+      done.has(other) or pending.has(other)
+    }
+
+    invariant every reader: Size {
+      every other in 0..sheet.parts.size {
+        if done.has(reader) and gets_to(sheet, reader, other) {
           done.has(other) or pending.has(other)
         }
       }
     }
 
-    invariant every fact: Text {
-      checked.has(fact)
-        == any part in table.names() { done.has(part) and table.checks_in(part, fact) }
-    }
+    invariant are_checked(checked, sheet, done)
 
-    prove table.works_out(name) and table.names().has(name)
-    prove every other: Text {
-      if table.gets_to(name, other) { table.works_out(other) }
-    } by {
-      meaning.one_gets_to_the_next(table, name, other)
-    }
-
-    if not done.add(name) { continue }
-    proof sheets.names_have_one_place(sheet, name)
-    rows = version.part_at(sheet.parts.position(name) else never).rows
-    prove rows == table.rows_of(name)
-    pending.append(try_rows(edit work, name, rows, edit checked).keys())
+    proof one_is_worked_out(sheet, version, place)
+    if not done.add(place) { continue }
+    rows = version.part_at(place).rows
+    pending.append(try_rows(edit work, place, rows, edit checked).keys())
   }
 
-  proof meaning.no_more_is_worked_out(table, name => done.has(name))
-  prove every fact: Text { checked.has(fact) == table.comes_to_a_check(fact) }
+  proof all_are_worked_out(sheet, version, done, checked)
   checked
 }
 
-// Tries a part's rows until one matches. Adds the facts that it checks, and returns the names that
-// it reads.
-fn try_rows(edit work: Workings, name: Text, rows: [Row], edit checked: Set<Text>) -> Set<Text> {
-  spec table = (old work).sheet.source.table_in(0)
+// Tries a part's rows until one matches. Adds the facts that it checks, and returns the places of
+// the parts that it reads.
+fn try_rows(edit work: Workings, place: Size, rows: [Row], edit checked: Set<Text>) -> Set<Size> {
+  spec sheet = (old work).sheet
+  spec table = sheet.source.table_in(0)
+  spec name = sheet.name_at(place)
   proved require work.is_idle(), rows == table.rows_of(name), table.verdict_of(name) is not :flawed
-  claim work.is_idle() and identical(work.sheet, (old work).sheet)
+  claim work.is_idle() and identical(work.sheet, sheet)
   claim every fact: Text {
     checked.has(fact) == ((old checked).has(fact) or table.checks_in(name, fact))
   }
 
-  claim every other: Text { result.has(other) == table.gets_to(name, other) }
+  claim every other: Size { result.has(other) == gets_to(sheet, place, other) }
 
-  var inputs = Inputs {}
+  var reads = Set<Size>()
   for at, row in rows {
     invariant meaning.verdict(rows[..at], table.facts, table.known()) is :no_match
     invariant every fact: Text {
@@ -113,22 +110,24 @@ fn try_rows(edit work: Workings, name: Text, rows: [Row], edit checked: Set<Text
         })
     }
 
-    invariant every other: Text {
-      inputs.amounts.has(other) == any above in 0..at {
-        table.tries(name, above) and meaning.gets_to(rows[above], other, table.facts, table.known())
-      }
+    invariant every other: Size {
+      reads.has(other)
+        == (other < sheet.parts.size and any above in 0..at {
+          table.tries(name, above)
+            and meaning.gets_to(rows[above], sheet.name_at(other), table.facts, table.known())
+        })
     }
 
     proof meaning.one_more_is_tried(table, name, at)
     matches = (try_conditions(work.sheet, row.when, edit checked)
-        and try_formulas(edit work, row, edit inputs)) catch _ {
+        and tracing.try_row(edit work, 0, row, edit reads)) catch _ {
       never
     }
 
     if matches { break }
   }
 
-  inputs.amounts
+  reads
 }
 
 // Says whether the conditions hold, and adds the facts of the checks that it comes to.
@@ -155,36 +154,4 @@ fn try_conditions(sheet: Sheet, when: [Condition], edit checked: Set<Text>) -> B
 
   proof meaning.checks_stop(when, tried.size, facts)
   failed is none
-}
-
-// Says whether a row whose conditions hold matches, and adds the formulas that it gets to.
-fn try_formulas(edit work: Workings, row: Row, edit inputs: Inputs) -> Bool fails Flaw | NoAmount {
-  spec facts = (old work).sheet.facts_in(0)
-  spec known = (old work).sheet.known_in(0)
-  proved require work.is_idle(), meaning.all_hold(row.when, facts) == true
-  claim identical(work.sheet, (old work).sheet)
-  claim meaning.all_are_met(row.requires, facts, known) == if succeeds { result } else { none }
-  claim if succeeds {
-    work.is_idle() and every other: Text {
-      inputs.amounts.has(other)
-        == ((old inputs).amounts.has(other) or meaning.gets_to(row, other, facts, known))
-    }
-  }
-
-  for at, requirement in row.requires {
-    invariant every other: Text {
-      inputs.amounts.has(other)
-        == ((old inputs).amounts.has(other)
-          or any done in 0..at { meaning.gets_to_at(row.requires, done, other, facts, known) })
-    }
-
-    proof meaning.requirements_stop(row.requires, at + 1, facts, known)
-    proof meaning.one_more_is_required(row.requires, at, facts, known)
-    inputs.add_formula(requirement.left)
-    inputs.add_formula(requirement.right)
-    if not work.meets(0, requirement) { return false }
-  }
-
-  inputs.add_formula(row.amount)
-  true
 }

@@ -12,6 +12,7 @@ import ./rules { Flaw, NoAmount, Row }
 import ./shapley { Mixture, either }
 import ./sheets { Sheet }
 import ./switches
+import ./tracing
 import ./watches { Watch }
 import ./workings { Workings }
 
@@ -205,47 +206,9 @@ fn row_in_use(
     }
 
     if not offer.region.includes(mixture) or not sheet.passes(mixture, offer) { continue }
-    if meets_all(edit work, offer.row, mixture, edit reads) {
-      sheet.add_reads(offer.row.amount, edit reads)
-      return offer.row.name
-    }
+    proof what_is_read_has_an_amount(offer.row, sheet, mixture)
+    if tracing.try_row(edit work, mixture, offer.row, edit reads) { return offer.row.name }
   }
 
   none
-}
-
-// Says whether the row's requirements are met, and adds the places that those it tried have read.
-fn meets_all(edit work: Workings, row: Row, mixture: Mixture, edit reads: Set<Size>) -> Bool
-    fails Flaw | NoAmount {
-  spec sheet = (old work).sheet
-  spec facts = sheet.facts_in(mixture)
-  spec known = sheet.known_in(mixture)
-  proved require work.is_idle(), work.sheet.has_places(reads)
-  claim identical(work.sheet, sheet) and sheet.has_places(reads)
-  claim meaning.all_are_met(row.requires, facts, known) == if succeeds { result } else { none }
-  claim if succeeds {
-    work.is_idle() and every n: Mixture {
-      if are_met_alike(row, sheet, mixture, n) and sheet.have_amounts(old reads, n) {
-        sheet.have_amounts(reads, n)
-          and meaning.all_are_met(row.requires, sheet.facts_in(n), sheet.known_in(n)) == result
-      }
-    }
-  }
-
-  proof requirements_are_met_alike(row, sheet, mixture, row.requires.size)
-  for at, requirement in row.requires {
-    invariant meaning.all_are_met(row.requires[..at], facts, known) == true
-    invariant every n: Mixture {
-      if are_met_alike(row, sheet, mixture, n) and sheet.have_amounts(old reads, n) {
-        sheet.have_amounts(reads, n)
-      }
-    }
-
-    proof meaning.requirements_stop(row.requires, at + 1, facts, known)
-    is_met = work.meets(mixture, requirement)
-    work.sheet.add_compared(requirement, edit reads)
-    if not is_met { return false }
-  }
-
-  true
 }

@@ -276,7 +276,7 @@ fn Inputs.add_row(edit self, row: Row) {
   @add_formula(row.amount)
 }
 
-internal fn Inputs.add_formula(edit self, formula: Formula) {
+fn Inputs.add_formula(edit self, formula: Formula) {
   claim every name: Text {
     @facts.has(name) == ((old @facts).has(name) or meaning.uses_fact(formula, name))
   }

@@ -379,15 +379,18 @@ pub spec fn Sheet.has_places(self, places: Set<Size>) -> Bool {
 
 // Adds the places of the parts that a formula reads.
 pub fn Sheet.add_reads(self, formula: Formula, edit places: Set<Size>) {
-  claim if @has_places(old places) { @has_places(places) }
-  claim every m: Mixture {
-    has_value = meaning.value_of(formula, @facts_in(m), @known_in(m)) is not none
-    if has_value and @have_amounts(old places, m) { @have_amounts(places, m) }
+  claim every place: Size {
+    places.has(place)
+      == ((old places).has(place)
+        or (place < @parts.size and meaning.uses_amount(formula, @name_at(place))))
   }
 
   match formula {
     :fixed(_) | :fact(_) => {}
-    :amount_of(name) => if @parts.position(name) is some(place) { places.add(place) }
+    :amount_of(name) => {
+      proof names_have_one_place(self, name)
+      if @parts.position(name) is some(place) { places.add(place) }
+    }
     :plus(a, b)
         | :minus(a, b)
         | :times(a, b)
@@ -402,13 +405,6 @@ pub fn Sheet.add_reads(self, formula: Formula, edit places: Set<Size>) {
 
 // The same for both sides of a requirement.
 pub fn Sheet.add_compared(self, requirement: Requirement, edit places: Set<Size>) {
-  claim if @has_places(old places) { @has_places(places) }
-  claim every m: Mixture {
-    if @is_met_in(m, requirement) is not none and @have_amounts(old places, m) {
-      @have_amounts(places, m)
-    }
-  }
-
   @add_reads(requirement.left, edit places)
   @add_reads(requirement.right, edit places)
 }

@@ -58,3 +58,51 @@ proof fn requirements_are_met_alike(row: Row, sheet: Sheet, m: Mixture, end: Int
 
   if end > 0 { requirements_are_met_alike(row, sheet, m, end - 1) }
 }
+
+// A row reads the same in mixtures that meet its requirements alike, and is flawed without that.
+proof fn what_is_read_has_an_amount(row: Row, sheet: Sheet, m: Mixture) {
+  claim every n: Mixture {
+    if are_met_alike(row, sheet, m, n) {
+      meaning.all_are_met(row.requires, sheet.facts_in(n), sheet.known_in(n))
+        == meaning.all_are_met(row.requires, sheet.facts_in(m), sheet.known_in(m))
+    }
+  } by {
+    requirements_are_met_alike(row, sheet, m, row.requires.size)
+  }
+
+  claim every n: Mixture {
+    every place: Size {
+      if are_met_alike(row, sheet, m, n)
+          and meaning.checked_verdict(row, sheet.facts_in(n), sheet.known_in(n)) is not :flawed
+          and tracing.gets_to(sheet, row, place, m) {
+        sheet.has_amount(place, n)
+      }
+    }
+  } by {
+    one_is_read_alike(row, sheet, place, m, n)
+  }
+}
+
+proof fn one_is_read_alike(row: Row, sheet: Sheet, place: Int, m: Mixture, n: Mixture) {
+  (facts, known) = (sheet.facts_in(n), sheet.known_in(n))
+
+  require are_met_alike(row, sheet, m, n), tracing.gets_to(sheet, row, place, m)
+
+  claim sheet.has_amount(place, n) or meaning.checked_verdict(row, facts, known) is :flawed
+
+  if sheet.has_amount(place, n) { return }
+  name = sheet.name_at(place)
+  requirements_are_met_alike(row, sheet, m, row.requires.size)
+  meaning.reading_nothing_fails(row.amount, facts, known, name)
+  prove every at in 0..row.requires.size {
+    if meaning.gets_to_at(row.requires, at, name, sheet.facts_in(m), sheet.known_in(m)) {
+      meaning.all_are_met(row.requires, facts, known) is none
+    }
+  } by {
+    requirements_are_met_alike(row, sheet, m, at)
+    meaning.reading_nothing_fails(row.requires[at].left, facts, known, name)
+    meaning.reading_nothing_fails(row.requires[at].right, facts, known, name)
+    meaning.one_more_is_required(row.requires, at, facts, known)
+    meaning.requirements_stop(row.requires, at + 1, facts, known)
+  }
+}

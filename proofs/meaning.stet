@@ -282,7 +282,7 @@ pub proof fn amounts_carry_over(table: Table, other: Table, inside: [Text]) {
 
 // Why a circle has no amount.
 
-proof fn reading_nothing_fails(formula: Formula, facts: Facts, known: Known, other: Text) {
+pub proof fn reading_nothing_fails(formula: Formula, facts: Facts, known: Known, other: Text) {
   require known.get(other) is none
   claim if uses_amount(formula, other) { value_of(formula, facts, known) is none }
 }
