@@ -12,7 +12,7 @@ pub type Change =
   | fact(Text)  // The fact with this name was changed, added or removed.
   | row(Text, Text)  // In this section, the row with this name was edited, added or removed.
   | rename(Text, Text, Text)  // In this section, an unedited row went from one name to another.
-  | order(Text)  // In this section, the rows that it kept, renamed or not, were reordered.
+  | order(Text)  // In this section, the rows of both versions, renamed or not, were reordered.
 
 Change is Shown {
   fn text(self) -> Text {
@@ -68,10 +68,10 @@ spec fn SectionPair.has_rows(self, was: [Row], now: [Row]) -> Bool {
 
 spec fn are_inputs_of(inputs: Inputs, rows: [Row]) -> Bool {
   (every name: Text {
-    inputs.facts.has(name) == any row in rows { meaning.reads(row, name) }
+    inputs.facts.has(name) == any row in rows { meaning.names_fact(row, name) }
   })
     and every name: Text {
-      inputs.amounts.has(name) == any row in rows { meaning.needs(row, name) }
+      inputs.amounts.has(name) == any row in rows { meaning.names_amount(row, name) }
     }
 }
 
@@ -101,7 +101,7 @@ fn SectionPair.new(was: [Row], now: [Row], is_figure: Bool = false) -> SectionPa
 
 // A figure that lacks rows in one version has the other's in every mixture, since it would have no
 // amount without them.
-pub fn SectionPair.keeps_its_rows(self) -> Bool {
+pub fn SectionPair.is_one_sided(self) -> Bool {
   @is_figure and (@before.is_empty() or @after.is_empty())
 }
 
@@ -180,8 +180,8 @@ spec fn SectionPair.has_change(self, section: Text, change: Change) -> Bool {
     :row(name, row) => name == section and @before.get(row) != @after.get(row)
     :rename(name, from, to) => name == section and @before.has(to) and @old_names.get(to) == from
     :order(name) => name == section
-      and mixing.kept(keys_of(@before), keys_of(@after))
-        != mixing.kept(keys_of(@after), keys_of(@before))
+      and mixing.in_both(keys_of(@before), keys_of(@after))
+        != mixing.in_both(keys_of(@after), keys_of(@before))
   }
 }
 
@@ -225,7 +225,7 @@ fn SectionPair.changes(self, section: Text) -> List<Change> {
   }
 
   found.append(additions)
-  if shared_keys(@before, @after) != shared_keys(@after, @before) { found.push(:order(section)) }
+  if keys_in_both(@before, @after) != keys_in_both(@after, @before) { found.push(:order(section)) }
   found
 }
 
@@ -315,8 +315,8 @@ fn differing_keys<T: Equal + Owned + Copy>(
 }
 
 // Returns the names that both have, in the order that `leading` has them.
-fn shared_keys(leading: Map<Text, Row>, other: Map<Text, Row>) -> List<Text> {
-  claim result == mixing.kept(keys_of(leading), keys_of(other))
+fn keys_in_both(leading: Map<Text, Row>, other: Map<Text, Row>) -> List<Text> {
+  claim result == mixing.in_both(keys_of(leading), keys_of(other))
 
   leading.keys().filter(name => other.has(name))
 }
@@ -331,7 +331,7 @@ pub fn SectionPair.lineup(self, is_reordered: Bool) -> List<Text> {
   spec now = keys_of(@after)
   claim result == mixing.lineup(was, now, is_reordered)
 
-  common = if is_reordered { shared_keys(@after, @before) } else { shared_keys(@before, @after) }
+  common = if is_reordered { keys_in_both(@after, @before) } else { keys_in_both(@before, @after) }
   proof keys_are_listed_once(@before)
   proof keys_are_listed_once(@after)
   added = fillers_by_gap(@after.keys(), common)

@@ -77,9 +77,9 @@ test "a lineup keeps its own version's order" (first: List<Letter>, second: List
   expect lineup(before, after, true).bytes.filter(letter => after.has(letter)) == after.bytes
 }
 
-// The letters above this one that `kept` has, in alphabetical order.
-fn kept_above(letters: Str, letter: u8, kept: Str) -> List<u8> {
-  letters.cut(letter).0.bytes.filter(above => kept.has(above)).sorted()
+// The letters above this one that `common` has, in alphabetical order.
+fn common_above(letters: Str, letter: u8, common: Str) -> List<u8> {
+  letters.cut(letter).0.bytes.filter(above => common.has(above)).sorted()
 }
 
 test "a row that comes or goes keeps its place among the others, if they leave it one" (
@@ -88,12 +88,12 @@ test "a row that comes or goes keeps its place among the others, if they leave i
 ) {
   own = spelled(first)
   other = spelled(second)
-  kept = other.bytes.filter(letter => own.has(letter))
+  common = other.bytes.filter(letter => own.has(letter))
   for letter in own.bytes {
-    above = kept_above(own, letter, other)
-    if other.has(letter) or kept[..above.size].sorted() != above { continue }
+    above = common_above(own, letter, other)
+    if other.has(letter) or common[..above.size].sorted() != above { continue }
     for mixed in [lineup(own, other, true), lineup(other, own, false)] {
-      expect kept_above(mixed, letter, kept.utf8_lossy()) == above
+      expect common_above(mixed, letter, common.utf8_lossy()) == above
     }
   }
 }

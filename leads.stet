@@ -77,7 +77,7 @@ pub fn can_matter(change: Change, pairs: Pairs, led_to: Inputs, kept: Set<Text>)
     :fact(name) => led_to.facts.has(name) and not kept.has(name)
     :rename(_, _, _) => false
     :row(owner, _) | :order(owner) => {
-      pairs.get(owner) is some(pair) and led_to.amounts.has(owner) and not pair.keeps_its_rows()
+      pairs.get(owner) is some(pair) and led_to.amounts.has(owner) and not pair.is_one_sided()
     }
   }
 }

@@ -311,7 +311,7 @@ pub proof fn circles_yield_nothing(table: Table, members: [Text]) {
 }
 
 // Whether the row names this fact, in a condition, a requirement or its amount.
-pub spec fn reads(row: Row, fact: Text) -> Bool {
+pub spec fn names_fact(row: Row, fact: Text) -> Bool {
   uses_fact(row.amount, fact)
     or (any condition in row.when { condition.fact == fact })
     or any required in row.requires {
@@ -333,7 +333,7 @@ pub spec fn uses_fact(formula: Formula, fact: Text) -> Bool {
 }
 
 // Whether the row names this amount, in a requirement or in its own amount.
-pub spec fn needs(row: Row, name: Text) -> Bool {
+pub spec fn names_amount(row: Row, name: Text) -> Bool {
   uses_amount(row.amount, name) or any required in row.requires {
     uses_amount(required.left, name) or uses_amount(required.right, name)
   }

@@ -26,7 +26,7 @@ pub spec fn names(rows: [Row]) -> [Text] {
 }
 
 // The names that both lists have, in the order that `leading` has them.
-pub spec fn kept(leading: [Text], other: [Text]) -> [Text] {
+pub spec fn in_both(leading: [Text], other: [Text]) -> [Text] {
   leading.filter(name => other.has(name))
 }
 
@@ -54,7 +54,7 @@ pub spec fn with_new_names(was: [Row], now: [Row]) -> [Row] {
   was.map(row => Row { ..row, name: other_name(was, now, row.name) else row.name })
 }
 
-// A section's old rows. A renamed one goes by its new name, and so is a row that the section kept.
+// A section's old rows. A renamed one goes by its new name, and so both versions have it.
 pub spec fn old_rows(before: Version, after: Version, section: Text) -> [Row] {
   with_new_names(rows_of(before, section), rows_of(after, section))
 }
@@ -69,7 +69,7 @@ pub spec fn differs(before: Version, after: Version, change: Change) -> Bool {
     :order(section) => {
       was = names(old_rows(before, after, section))
       now = names(rows_of(after, section))
-      kept(was, now) != kept(now, was)
+      in_both(was, now) != in_both(now, was)
     }
   }
 }
@@ -110,7 +110,7 @@ pub spec fn are_comparable(before: Version, after: Version) -> Bool {
 }
 
 // A figure that lacks rows in one version has the other's in every mixture.
-pub spec fn keeps_its_rows(before: Version, after: Version, name: Text) -> Bool {
+pub spec fn is_one_sided(before: Version, after: Version, name: Text) -> Bool {
   figure_names(before, after).has(name)
     and (rows_of(before, name).size == 0 or rows_of(after, name).size == 0)
 }
@@ -130,11 +130,11 @@ pub spec fn comes_to_a_check(version: Version, fact: Text) -> Bool {
 
 // The order in which a mixture tries a section's rows, given their names in each version.
 pub spec fn lineup(was: [Text], now: [Text], is_reordered: Bool) -> [Text] {
-  common = if is_reordered { kept(now, was) } else { kept(was, now) }
+  common = if is_reordered { in_both(now, was) } else { in_both(was, now) }
   woven(common, common.size, was, now)
 }
 
-// The first `count` kept rows, with the added rows and then the removed ones in each gap around
+// The first `count` common rows, with the added rows and then the removed ones in each gap around
 // them.
 pub spec fn woven(common: [Text], count: Int, was: [Text], now: [Text]) -> [Text] {
   decreases count
@@ -144,7 +144,7 @@ pub spec fn woven(common: [Text], count: Int, was: [Text], now: [Text]) -> [Text
   woven(common, count - 1, was, now) + [last] + in_gap
 }
 
-// The names that aren't kept, and that go in this gap. Gap 0 is before the first kept name.
+// The names that aren't common, and that go in this gap. Gap 0 is before the first common name.
 pub spec fn fillers(own: [Text], common: [Text], gap: Int) -> [Text] {
   claim every name in result { own.has(name) and not common.has(name) }
 
@@ -163,23 +163,23 @@ pub spec fn gap_below(above: [Text], common: [Text]) -> Int {
 // order.
 pub proof fn lineups_keep_each_order(was: [Text], now: [Text]) {
   require was.all_distinct(name => name), now.all_distinct(name => name)
-  claim kept(lineup(was, now, false), was) == was
-  claim kept(lineup(was, now, true), now) == now
+  claim in_both(lineup(was, now, false), was) == was
+  claim in_both(lineup(was, now, true), now) == now
 
-  weaving_keeps_both(kept(was, now), kept(was, now).size, was, now)
-  weaving_keeps_both(kept(now, was), kept(now, was).size, was, now)
+  weaving_keeps_both(in_both(was, now), in_both(was, now).size, was, now)
+  weaving_keeps_both(in_both(now, was), in_both(now, was).size, was, now)
   rebuilding_restores(was, now, was.size)
-  rebuilding_restores(now, was, now.size)  // The new order is kept for the same reason as the old.
+  rebuilding_restores(now, was, now.size)  // The new order holds for the same reason as the old.
 }
 
 // No mixture tries an added or removed row before one that's above it in its own version. So a row
-// that's kept out of use by another can't slip past it.
+// that's held out of use by another can't slip past it.
 pub proof fn no_row_overtakes(was: [Text], now: [Text], is_reordered: Bool) {
   require was.all_distinct(name => name), now.all_distinct(name => name)
   claim stay_below(lineup(was, now, is_reordered), now, was)
   claim stay_below(lineup(was, now, is_reordered), was, now)
 
-  common = if is_reordered { kept(now, was) } else { kept(was, now) }
+  common = if is_reordered { in_both(now, was) } else { in_both(was, now) }
   weaving_keeps_below(common, common.size, was, now)
 }
 
@@ -346,7 +346,7 @@ pub spec fn row_after(
   section: Text,
   name: Text,
 ) -> Row? {
-  is_new = if keeps_its_rows(before, after, section) {
+  is_new = if is_one_sided(before, after, section) {
     rows_of(before, section).size == 0
   } else {
     is_edited(happened, section, name)
@@ -423,7 +423,7 @@ pub spec fn changes_in(causes: [List<Change>], mixture: Int) -> [Change] {
 // What's the same in every mixture is left out.
 pub spec fn bears_on(before: Version, after: Version, section: Text, change: Change) -> Bool {
   rows = old_rows(before, after, section) + rows_of(after, section)
-  is_mixed = not keeps_its_rows(before, after, section)
+  is_mixed = not is_one_sided(before, after, section)
   match change {
     :fact(name) => names_fact(before, after, section, name) and not is_kept(before, after, name)
     :row(owner, name) => owner == section and is_mixed and any row in rows { row.name == name }
@@ -475,12 +475,12 @@ pub proof fn parts_are_independent(
 
 // Whether one of the section's rows names the fact, in either version.
 pub spec fn names_fact(before: Version, after: Version, section: Text, fact: Text) -> Bool {
-  any row in rows_of(before, section) + rows_of(after, section) { meaning.reads(row, fact) }
+  any row in rows_of(before, section) + rows_of(after, section) { meaning.names_fact(row, fact) }
 }
 
 // Whether one of the section's rows reads what `name` yields, in either version.
 pub spec fn names_amount(before: Version, after: Version, section: Text, name: Text) -> Bool {
-  any row in rows_of(before, section) + rows_of(after, section) { meaning.needs(row, name) }
+  any row in rows_of(before, section) + rows_of(after, section) { meaning.names_amount(row, name) }
 }
 
 pub spec fn leads_to(route: Route, before: Version, after: Version, name: Text) -> Bool {
@@ -511,7 +511,7 @@ pub spec fn cannot_matter(before: Version, after: Version, change: Change) -> Bo
     :rename(_, _, _) => true
     :row(owner, _) | :order(owner) => not part_names(before, after).has(owner)
       or not is_led_to(before, after, owner)
-      or keeps_its_rows(before, after, owner)
+      or is_one_sided(before, after, owner)
   }
 }
 

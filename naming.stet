@@ -38,7 +38,7 @@ spec fn Naming.in_row(self, row: Row) -> Row {
 spec fn Naming.in_rows(self, rows: [Row]) -> [Row] { rows.map(row => @in_row(row)) }
 
 spec fn Naming.is_unread_in(self, rows: [Row]) -> Bool {
-  every row in rows { not meaning.needs(row, @figure) }
+  every row in rows { not meaning.names_amount(row, @figure) }
 }
 
 // The figure's name is new to `version`, and `named` is that version with the figure added anywhere

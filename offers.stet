@@ -99,8 +99,8 @@ fn offer_versions(
   proved require rows.is_of(comparison.before, comparison.after, section)
   claim adds_the_row(old offers, offers, comparison, section, name, region)
 
-  prove rows.keeps_its_rows() == mixing.keeps_its_rows(comparison.before, comparison.after, section)
-  (unedited, edited): (Region?, Region?) = if rows.keeps_its_rows() {
+  prove rows.is_one_sided() == mixing.is_one_sided(comparison.before, comparison.after, section)
+  (unedited, edited): (Region?, Region?) = if rows.is_one_sided() {
     (region, region)
   } else {
     region.split(comparison.cause_of(:row(section, name)))

@@ -122,7 +122,7 @@ pub fn Region.split(self, cause: Position?) -> (Region?, Region?) {
   )
 }
 
-// Keeps just these causes of a mixture, and closes the gaps between them. That numbers the mixtures
+// Takes just these causes of a mixture, and closes the gaps between them. That numbers the mixtures
 // of the causes from 0, for a list that has no room for any others.
 pub fn rank(mixture: Mixture, causes: Mixture) -> Mixture {
   claim result < 1 << causes.count_ones()

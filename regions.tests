@@ -35,13 +35,13 @@ test "a region keeps the chosen mixtures when it's narrowed around them" (
   all: List<Small>,
 ) {
   chosen = all.map(mixture => Mixture(mixture & few))
-  kept = listed(Region.over(31).around(chosen, few))
+  left = listed(Region.over(31).around(chosen, few))
   for cause in 0..5 {
-    sides = Set.of(kept.map(mixture => has(mixture, cause)))
+    sides = Set.of(left.map(mixture => has(mixture, cause)))
     expect chosen.is_empty()
       or not has(few, cause)
       or sides == Set.of(chosen.map(mixture => has(mixture, cause)))
   }
 
-  expect listed(Region.over(31)).all(mixture => kept.has(mixture) or not chosen.has(mixture & few))
+  expect listed(Region.over(31)).all(mixture => left.has(mixture) or not chosen.has(mixture & few))
 }

@@ -225,11 +225,13 @@ pub data Inputs { facts: Set<Text> = Set(), amounts: Set<Text> = Set() }
 
 internal fn Inputs.add_rows(edit self, rows: [Row]) {
   claim every name: Text {
-    @facts.has(name) == ((old @facts).has(name) or any row in rows { meaning.reads(row, name) })
+    @facts.has(name)
+      == ((old @facts).has(name) or any row in rows { meaning.names_fact(row, name) })
   }
 
   claim every name: Text {
-    @amounts.has(name) == ((old @amounts).has(name) or any row in rows { meaning.needs(row, name) })
+    @amounts.has(name)
+      == ((old @amounts).has(name) or any row in rows { meaning.names_amount(row, name) })
   }
 
   for row in rows { @add_row(row) }
@@ -237,11 +239,11 @@ internal fn Inputs.add_rows(edit self, rows: [Row]) {
 
 fn Inputs.add_row(edit self, row: Row) {
   claim every name: Text {
-    @facts.has(name) == ((old @facts).has(name) or meaning.reads(row, name))
+    @facts.has(name) == ((old @facts).has(name) or meaning.names_fact(row, name))
   }
 
   claim every name: Text {
-    @amounts.has(name) == ((old @amounts).has(name) or meaning.needs(row, name))
+    @amounts.has(name) == ((old @amounts).has(name) or meaning.names_amount(row, name))
   }
 
   for at, condition in row.when {

@@ -55,7 +55,7 @@ pub proof fn pairs_say_it_all(pairs: Pairs, before: Version, after: Version, nam
 
   claim if pairs.get(name) is some(pair) {
     pair.is_figure == not mixing.section_names(before, after).has(name)
-      and pair.keeps_its_rows() == mixing.keeps_its_rows(before, after, name)
+      and pair.is_one_sided() == mixing.is_one_sided(before, after, name)
   }
 
   keys_are_listed_once(pairs)

@@ -2,7 +2,7 @@
 
 part of mixing
 
-spec fn are_the_kept(common: [Text], was: [Text], now: [Text]) -> Bool {
+spec fn are_in_both(common: [Text], was: [Text], now: [Text]) -> Bool {
   (every name in common { was.has(name) and now.has(name) })
     and (every name in was { common.has(name) or not now.has(name) })
     and every name in now { common.has(name) or not was.has(name) }
@@ -17,54 +17,54 @@ spec fn rebuilt(common: [Text], count: Int, own: [Text]) -> [Text] {
 }
 
 proof fn weaving_keeps_both(common: [Text], count: Int, was: [Text], now: [Text]) {
-  require are_the_kept(common, was, now), 0 <= count <= common.size
-  claim kept(woven(common, count, was, now), was) == rebuilt(common, count, was)
-  claim kept(woven(common, count, was, now), now) == rebuilt(common, count, now)
+  require are_in_both(common, was, now), 0 <= count <= common.size
+  claim in_both(woven(common, count, was, now), was) == rebuilt(common, count, was)
+  claim in_both(woven(common, count, was, now), now) == rebuilt(common, count, now)
 
   fillers_belong_to_one(common, count, was, now)
   fillers_belong_to_one(common, count, now, was)
 
   // Without these steps it takes a long search, which a caller's proof may give up on.
-  one_gap_is_kept(common, count, was, now, was)
-  one_gap_is_kept(common, count, was, now, now)
+  one_gap_is_filtered(common, count, was, now, was)
+  one_gap_is_filtered(common, count, was, now, now)
   if count > 0 {
     weaving_keeps_both(common, count - 1, was, now)
-    prove was.has(common[count - 1]) and now.has(common[count - 1])  // So both keep it.
+    prove was.has(common[count - 1]) and now.has(common[count - 1])  // So neither filter drops it.
   }
 }
 
-proof fn one_gap_is_kept(common: [Text], count: Int, was: [Text], now: [Text], own: [Text]) {
+proof fn one_gap_is_filtered(common: [Text], count: Int, was: [Text], now: [Text], own: [Text]) {
   require 0 <= count <= common.size
 
-  in_gap = kept(fillers(now, common, count), own) + kept(fillers(was, common, count), own)
-  claim kept(woven(common, count, was, now), own)
+  in_gap = in_both(fillers(now, common, count), own) + in_both(fillers(was, common, count), own)
+  claim in_both(woven(common, count, was, now), own)
     == if count == 0 {
       in_gap
     } else {
-      kept(woven(common, count - 1, was, now), own) + kept([common[count - 1]], own) + in_gap
+      in_both(woven(common, count - 1, was, now), own) + in_both([common[count - 1]], own) + in_gap
     }
 }
 
 proof fn fillers_belong_to_one(common: [Text], gap: Int, own: [Text], other: [Text]) {
-  require are_the_kept(common, own, other)
-  claim kept(fillers(own, common, gap), own) == fillers(own, common, gap)
-  claim kept(fillers(own, common, gap), other) == []
+  require are_in_both(common, own, other)
+  claim in_both(fillers(own, common, gap), own) == fillers(own, common, gap)
+  claim in_both(fillers(own, common, gap), other) == []
 }
 
 proof fn rebuilding_restores(own: [Text], other: [Text], end: Int) {
-  common = kept(own, other)
+  common = in_both(own, other)
 
   require own.all_distinct(name => name), 0 <= end <= own.size
 
-  claim rebuilt(common, kept(own[..end], other).size, own[..end]) == own[..end]
+  claim rebuilt(common, in_both(own[..end], other).size, own[..end]) == own[..end]
 
   if end > 0 {
     above = own[..end - 1]
     last = own[end - 1]
-    gap = kept(above, other).size
+    gap = in_both(above, other).size
     rebuilding_restores(own, other, end - 1)
-    gaps_count_the_kept(own, other, end - 1)
-    gaps_count_the_kept(own, other, end)
+    gaps_count_the_common(own, other, end - 1)
+    gaps_count_the_common(own, other, end)
     prove own[..end] == above + [last]
     if other.has(last) {
       prove common[gap] == last
@@ -82,14 +82,14 @@ pub proof fn one_more_above(own: [Text], at: Int, common: [Text]) {
     == max(gap_below(own[..at], common), (common.find(own[at]) else -1) + 1)
 }
 
-// In a version's own order, a row's gap is just the number of kept rows above it.
-proof fn gaps_count_the_kept(own: [Text], other: [Text], end: Int) {
+// In a version's own order, a row's gap is just the number of common rows above it.
+proof fn gaps_count_the_common(own: [Text], other: [Text], end: Int) {
   require own.all_distinct(name => name), 0 <= end <= own.size
-  claim kept(own, other) == kept(own[..end], other) + kept(own[end..], other)
-  claim gap_below(own[..end], kept(own, other)) == kept(own[..end], other).size
+  claim in_both(own, other) == in_both(own[..end], other) + in_both(own[end..], other)
+  claim gap_below(own[..end], in_both(own, other)) == in_both(own[..end], other).size
 
   prove own == own[..end] + own[end..]
-  prove every name in kept(own[end..], other) { not own[..end].has(name) }
+  prove every name in in_both(own[end..], other) { not own[..end].has(name) }
 }
 
 proof fn earlier_gaps_are_untouched(common: [Text], count: Int, above: [Text], last: Text) {
@@ -116,7 +116,7 @@ proof fn fillers_are_complete(own: [Text], common: [Text], gap: Int) {
   if own.size > 0 { fillers_are_complete(own[..own.size - 1], common, gap) }
 }
 
-// The order has the first `count` kept rows, and this version's rows for the first `gaps` gaps.
+// The order has the first `count` common rows, and this version's rows for the first `gaps` gaps.
 spec fn has_start(order: [Text], own: [Text], common: [Text], count: Int, gaps: Int) -> Bool {
   (every at, name in common { at >= count or order.has(name) }) and every at, name in own {
     common.has(name) or gap_below(own[..at], common) >= gaps or order.has(name)
@@ -146,15 +146,15 @@ proof fn weaving_adds_nothing(common: [Text], count: Int, was: [Text], now: [Tex
 pub proof fn lineups_agree(was: [Text], now: [Text], name: Text) {
   claim lineup(was, now, true).has(name) == lineup(was, now, false).has(name)
 
-  weaving_drops_nothing(kept(was, now), kept(was, now).size, was, now)
-  weaving_adds_nothing(kept(was, now), kept(was, now).size, was, now)
-  weaving_drops_nothing(kept(now, was), kept(now, was).size, was, now)
-  weaving_adds_nothing(kept(now, was), kept(now, was).size, was, now)
+  weaving_drops_nothing(in_both(was, now), in_both(was, now).size, was, now)
+  weaving_adds_nothing(in_both(was, now), in_both(was, now).size, was, now)
+  weaving_drops_nothing(in_both(now, was), in_both(now, was).size, was, now)
+  weaving_adds_nothing(in_both(now, was), in_both(now, was).size, was, now)
 }
 
 proof fn weaving_keeps_below(common: [Text], count: Int, was: [Text], now: [Text]) {
   require was.all_distinct(name => name), now.all_distinct(name => name)
-  require are_the_kept(common, was, now), 0 <= count <= common.size
+  require are_in_both(common, was, now), 0 <= count <= common.size
   claim stay_below(woven(common, count, was, now), now, was)
   claim stay_below(woven(common, count, was, now), was, now)
 

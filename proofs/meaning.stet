@@ -27,7 +27,7 @@ pub spec fn Facts.agree_on(self, other: Facts, fact: Text) -> Bool {
 pub proof fn only_read_facts_matter(rows: [Row], one: Facts, other: Facts, known: Known) {
   require every row in rows {
     every fact: Text {
-      if reads(row, fact) { one.agree_on(other, fact) }
+      if names_fact(row, fact) { one.agree_on(other, fact) }
     }
   }
 
@@ -35,7 +35,7 @@ pub proof fn only_read_facts_matter(rows: [Row], one: Facts, other: Facts, known
 
   if rows.last() is some(last) {
     only_read_facts_matter(rows[..rows.size - 1], one, other, known)
-    prove every condition in last.when { reads(last, condition.fact) }
+    prove every condition in last.when { names_fact(last, condition.fact) }
     requirements_agree(last.requires, one, other, known)
     formulas_agree(last.amount, one, other, known)
   }
@@ -108,7 +108,7 @@ pub proof fn requirements_stay(requires: [Requirement], facts: Facts, known: Kno
 pub proof fn verdict_stays(rows: [Row], facts: Facts, known: Known, more: Known) {
   require every row in rows {
     every name: Text {
-      if needs(row, name) { known.agrees_on(more, name) }
+      if names_amount(row, name) { known.agrees_on(more, name) }
     }
   }
 
@@ -200,7 +200,7 @@ pub spec fn Table.is_closed(self, inside: [Text]) -> Bool {
   every reader in inside {
     every row in @rows_of(reader) {
       every name: Text {
-        if needs(row, name) and @names().has(name) { inside.has(name) }
+        if names_amount(row, name) and @names().has(name) { inside.has(name) }
       }
     }
   }

@@ -99,7 +99,7 @@ proof fn section_is_new(before: Version, after: Version, happened: [Change], sec
 
   rows_come_from(before, after, happened, section, order, rows)
   rows_by_their_names(rows, rows.size)
-  kept_rows_have_one_order(before, after, section)
+  one_sided_rows_have_one_order(before, after, section)
   (own, mixed) = (end_table(after, before).facts, facts_after(before, after, happened))
   prove every fact: Text {
     if names_fact(before, after, section, fact) { own.agree_on(mixed, fact) }
@@ -120,7 +120,7 @@ spec fn are_the_two(before: Version, after: Version, version: Version, other: Ve
 pub proof fn facts_agree(rows: [Row], one: Facts, other: Facts) {
   require every row in rows {
     every fact: Text {
-      if meaning.reads(row, fact) { one.agree_on(other, fact) }
+      if meaning.names_fact(row, fact) { one.agree_on(other, fact) }
     }
   }
 
@@ -131,8 +131,8 @@ pub proof fn facts_agree(rows: [Row], one: Facts, other: Facts) {
   }
 }
 
-proof fn kept_rows_have_one_order(before: Version, after: Version, section: Text) {
-  claim if keeps_its_rows(before, after, section) {
+proof fn one_sided_rows_have_one_order(before: Version, after: Version, section: Text) {
+  claim if is_one_sided(before, after, section) {
     lineup_of(before, after, section, true) == lineup_of(before, after, section, false)
   }
 }
@@ -156,7 +156,7 @@ proof fn rows_come_from(
   }
 
   claim rows_after(before, after, happened, section, order)
-    == looked_up(rows, kept(order, names(rows)))
+    == looked_up(rows, in_both(order, names(rows)))
 
   if order.last() is some(last) {
     earlier = order[..order.size - 1]
@@ -246,7 +246,7 @@ proof fn sections_carry_over(
   prove every reader in inside {
     every row in plain.rows_of(reader) {
       every name: Text {
-        if meaning.needs(row, name) { names_amount(before, after, reader, name) }
+        if meaning.names_amount(row, name) { names_amount(before, after, reader, name) }
       }
     }
   }
@@ -331,8 +331,8 @@ proof fn mixed_rows_name_no_more(
 ) {
   claim every row in mixed_rows(before, after, happened, section) {
     every name: Text {
-      (not meaning.reads(row, name) or names_fact(before, after, section, name))
-        and (not meaning.needs(row, name) or names_amount(before, after, section, name))
+      (not meaning.names_fact(row, name) or names_fact(before, after, section, name))
+        and (not meaning.names_amount(row, name) or names_amount(before, after, section, name))
     }
   }
 
@@ -354,7 +354,7 @@ proof fn mixtures_read_no_others(
   prove every reader in inside {
     every row in table.rows_of(reader) {
       every name: Text {
-        if meaning.needs(row, name) { names_amount(before, after, reader, name) }
+        if meaning.names_amount(row, name) { names_amount(before, after, reader, name) }
       }
     }
   } by {
@@ -381,7 +381,7 @@ proof fn rows_are_independent(
 
   order = lineup_of(before, after, section, has_new_order(one, section))
   rows = mixed_rows(before, after, one, section)
-  kept_rows_have_one_order(before, after, section)
+  one_sided_rows_have_one_order(before, after, section)
   same_rows(before, after, section, one, other, order)
   mixed_rows_name_no_more(before, after, one, section)
 
@@ -480,7 +480,7 @@ proof fn checked_facts_are_named(before: Version, after: Version, version: Versi
     }
   } by {
     prove every row in table.rows_of(name) {
-      if meaning.come_to_a_check(row.when, fact, table.facts) { meaning.reads(row, fact) }
+      if meaning.come_to_a_check(row.when, fact, table.facts) { meaning.names_fact(row, fact) }
     } by {
       meaning.checks_are_named(row.when, fact, table.facts)
     }

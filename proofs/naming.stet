@@ -142,7 +142,7 @@ proof fn naming_is_undone(naming: Naming, formula: Formula) {
 }
 
 proof fn rows_stay_apart(naming: Naming, a: Row, b: Row) {
-  require not meaning.needs(a, naming.figure), not meaning.needs(b, naming.figure)
+  require not meaning.names_amount(a, naming.figure), not meaning.names_amount(b, naming.figure)
   claim mixing.are_alike(naming.in_row(a), naming.in_row(b)) == mixing.are_alike(a, b)
   claim (naming.in_row(a) == naming.in_row(b)) == (a == b)
 
@@ -158,7 +158,7 @@ proof fn rows_keep_their_names(naming: Naming, rows: [Row]) {
 }
 
 proof fn the_same_are_unmatched(naming: Naming, own: [Row], other: [Row], like: Row) {
-  require naming.is_unread_in(own), not meaning.needs(like, naming.figure)
+  require naming.is_unread_in(own), not meaning.names_amount(like, naming.figure)
   claim mixing.unmatched(naming.in_rows(own), naming.in_rows(other), naming.in_row(like))
     == mixing.unmatched(own, other, like)
 
@@ -248,8 +248,8 @@ proof fn mixed_rows_are_named(
 
   require mixing.old_rows(named_before, named_after, section) == naming.in_rows(was)
   require mixing.rows_of(named_after, section) == naming.in_rows(now)
-  require mixing.keeps_its_rows(named_before, named_after, section)
-    == mixing.keeps_its_rows(before, after, section)
+  require mixing.is_one_sided(named_before, named_after, section)
+    == mixing.is_one_sided(before, after, section)
   require naming.is_unread_in(was), naming.is_unread_in(now)
 
   rows = mixing.rows_after(before, after, happened, section, order)
@@ -365,7 +365,7 @@ spec fn Naming.gets_through(self, row: Row, name: Text, facts: Facts, known: Kno
 }
 
 proof fn rows_read_the_same(naming: Naming, row: Row, name: Text, facts: Facts, known: Known) {
-  require not meaning.needs(row, naming.figure),
+  require not meaning.names_amount(row, naming.figure),
     name != naming.figure,
     naming.is_known(facts, known)
   claim meaning.gets_to(row, name, facts, known) == naming.gets_through(row, name, facts, known)

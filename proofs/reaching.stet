@@ -140,7 +140,7 @@ pub proof fn rows_get_as_far(rows: [Row], at: Int, facts: Facts, one: Known, oth
   require 0 <= at < rows.size,
     every row in rows {
       every name: Text {
-        if needs(row, name) { one.get(name) == other.get(name) }
+        if names_amount(row, name) { one.get(name) == other.get(name) }
       }
     }
 

@@ -213,13 +213,13 @@ proof fn swapped_rows_are_found(rows: [Row], a: Text, b: Text, name: Text) {
   }
 }
 
-proof fn swapping_kept(leading: [Text], other: [Text], a: Text, b: Text) {
-  claim kept(swapped_names(leading, a, b), swapped_names(other, a, b))
-    == swapped_names(kept(leading, other), a, b)
+proof fn swapping_in_both(leading: [Text], other: [Text], a: Text, b: Text) {
+  claim in_both(swapped_names(leading, a, b), swapped_names(other, a, b))
+    == swapped_names(in_both(leading, other), a, b)
 
   if leading.last() is some(last) {
     earlier = leading[..leading.size - 1]
-    swapping_kept(earlier, other, a, b)
+    swapping_in_both(earlier, other, a, b)
   }
 }
 
@@ -258,9 +258,9 @@ proof fn swapping_lineups(was: [Text], now: [Text], is_reordered: Bool, a: Text,
   claim lineup(swapped_names(was, a, b), swapped_names(now, a, b), is_reordered)
     == swapped_names(lineup(was, now, is_reordered), a, b)
 
-  common = if is_reordered { kept(now, was) } else { kept(was, now) }
-  swapping_kept(was, now, a, b)
-  swapping_kept(now, was, a, b)
+  common = if is_reordered { in_both(now, was) } else { in_both(was, now) }
+  swapping_in_both(was, now, a, b)
+  swapping_in_both(now, was, a, b)
   swapping_woven(common, common.size, was, now, a, b)
 }
 
@@ -296,7 +296,7 @@ proof fn swapping_rows_after(
   claim rows_after(before, renamed, happened, section, swapped_names(order, a, b))
     == swapped_rows(rows_after(before, after, happened, section, order), a, b)
 
-  prove keeps_its_rows(before, renamed, section) == keeps_its_rows(before, after, section)
+  prove is_one_sided(before, renamed, section) == is_one_sided(before, after, section)
 
   if order.last() is some(last) {
     earlier = order[..order.size - 1]

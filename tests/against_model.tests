@@ -1,10 +1,10 @@
 import random
 import why_changed { Cause, Change, Explanation, Fraction, NoAmount, Refusal, Switch, Together }
 import why_changed { Condition, Row, Section, Version, explain }
-import ./drawing { Comparison }
+import ./drawing { Drawn }
 import ./model
 
-fn cause_of(drawn: Comparison, change: Change) -> Cause {
+fn cause_of(drawn: Drawn, change: Change) -> Cause {
   owner = drawn.groups.first_where(group => {
     model.ways_to_list(change).any(listed => group.changes.has(listed))
   }) else return :change(change)
@@ -13,12 +13,12 @@ fn cause_of(drawn: Comparison, change: Change) -> Cause {
 }
 
 // The version in which just these causes have happened.
-fn after_only(drawn: Comparison, causes: [Cause]) -> Version {
+fn after_only(drawn: Drawn, causes: [Cause]) -> Version {
   all = model.differences(drawn.before, drawn.after).keys()
   model.mixed(drawn.before, drawn.after, all.filter(change => causes.has(cause_of(drawn, change))))
 }
 
-fn check_changes(drawn: Comparison, explanation: Explanation) {
+fn check_changes(drawn: Drawn, explanation: Explanation) {
   all = model.differences(drawn.before, drawn.after).keys()
   causes = Set.of(all.map(change => cause_of(drawn, change))).keys()
   expect explanation.shares.map(share => share.cause) == causes
@@ -28,7 +28,7 @@ fn check_changes(drawn: Comparison, explanation: Explanation) {
   }
 }
 
-fn check_shares(drawn: Comparison, explanation: Explanation) {
+fn check_shares(drawn: Drawn, explanation: Explanation) {
   expect explanation.old_amount == model.amount(drawn.before)
   expect explanation.new_amount == model.amount(drawn.after)
 
@@ -45,7 +45,7 @@ fn check_shares(drawn: Comparison, explanation: Explanation) {
 }
 
 // The totals are over the orders of all the causes, even those that don't count toward the limit.
-fn check_totals(drawn: Comparison, explanation: Explanation, totals: [i128], orders: Int) {
+fn check_totals(drawn: Drawn, explanation: Explanation, totals: [i128], orders: Int) {
   count = explanation.shares.count(share => {
     share.changes.any(change => model.counts(drawn.before, drawn.after, change))
   })
@@ -56,7 +56,7 @@ fn check_totals(drawn: Comparison, explanation: Explanation, totals: [i128], ord
   expect explanation.shares.map(share => share.rounded) == model.rounded(totals, orders)
 }
 
-fn check_switches(drawn: Comparison, explanation: Explanation) {
+fn check_switches(drawn: Drawn, explanation: Explanation) {
   orders = model.all_orders(explanation.shares.size)
   var counts = List.filled(explanation.shares.size, Map<(Text, Text?, Text?), Int>())
   all = List.filled_by(explanation.shares.size, at => at)
@@ -91,12 +91,12 @@ fn subsets<T: Copy + Owned>(causes: [T]) -> List<List<T>> {
 }
 
 // What `last` does to the amount once the others in the set have happened.
-fn effect(drawn: Comparison, set: [Cause], last: Cause) -> i128 {
+fn effect(drawn: Drawn, set: [Cause], last: Cause) -> i128 {
   others = set.filter(cause => cause != last)
   model.amount(after_only(drawn, set)) - model.amount(after_only(drawn, others))
 }
 
-fn check_together(drawn: Comparison, explanation: Explanation) {
+fn check_together(drawn: Drawn, explanation: Explanation) {
   var expected = List<Together>()
   for set in subsets(explanation.shares.map(share => share.cause)) {
     parts = subsets(set).filter(part => part != set)
@@ -114,7 +114,7 @@ fn check_together(drawn: Comparison, explanation: Explanation) {
 }
 
 // The version or mixture that a refusal blames has no amount, for just the reason that it gives.
-fn check_refusal(drawn: Comparison, refusal: Refusal) {
+fn check_refusal(drawn: Drawn, refusal: Refusal) {
   (blamed, reason) = match refusal {
     :old_version(reason) => (drawn.before, reason)
     :new_version(reason) => (drawn.after, reason)
@@ -127,7 +127,7 @@ fn check_refusal(drawn: Comparison, refusal: Refusal) {
   if refusal is :mixture(_, _) { expect model.amount(drawn.after) succeeds }
 }
 
-fn check_all(drawn: Comparison) {
+fn check_all(drawn: Drawn) {
   explanation = explain(drawn.before, drawn.after, drawn.groups) catch refusal {
     return check_refusal(drawn, refusal)
   }
@@ -157,7 +157,7 @@ test "so it is for versions that have different facts" (seed: u64) {
 }
 
 // Counts the orders by the set that a cause comes after, since there are too many to walk through.
-fn totals_by_sets(drawn: Comparison, causes: [Cause]) -> List<i128> {
+fn totals_by_sets(drawn: Drawn, causes: [Cause]) -> List<i128> {
   amounts = Map.of(subsets(causes), set => (set, model.amount(after_only(drawn, set))))
   var totals = List.filled(causes.size, i128(0))
   for set, amount in amounts {
@@ -172,7 +172,7 @@ fn totals_by_sets(drawn: Comparison, causes: [Cause]) -> List<i128> {
   totals
 }
 
-fn check_by_sets(drawn: Comparison) {
+fn check_by_sets(drawn: Drawn) {
   explanation = explain(drawn.before, drawn.after, drawn.groups) catch refusal {
     return check_refusal(drawn, refusal)
   }
@@ -286,7 +286,7 @@ test "different facts never cost a version its amount, and only matter where the
   set_time_limit(120s)
   var rng = random.new(1), all_kept = 0, with_a_share = 0
   for _ in 0..2000 {
-    Comparison { before, after, .. } = drawing.uneven_comparison(edit rng)
+    Drawn { before, after, .. } = drawing.uneven_comparison(edit rng)
     explanation = explain(before, after) catch refusal {
       expect not (refusal is :mixture(_, :flawed_row(_, _, :missing_fact(fact)))
         and (before.facts.has(fact) or after.facts.has(fact)))
@@ -310,7 +310,7 @@ test "whether an added or removed fact counts depends only on the version that l
   set_time_limit(120s)
   var rng = random.new(1), counting = 0
   for _ in 0..1000 {
-    Comparison { before, after, .. } = drawing.uneven_comparison(edit rng)
+    Drawn { before, after, .. } = drawing.uneven_comparison(edit rng)
     if model.differences(before, after).size > 8 { continue }
     explanation = explain(before, after) catch _ { continue }
     var count = 0

@@ -15,24 +15,24 @@ const cities: List<Text> = ["Oslo", "oslo", "1"]
 const linked_names: List<Text> = ["s0", "s1", "f0", "f1", "s2", "f2"]
 const extremes: List<Int> = [Int.max_value(), Int.min_value(), 1 << 62, 1 << 32, -1]
 
-pub data Comparison { before: Version, after: Version, groups: List<Group> }
+pub data Drawn { before: Version, after: Version, groups: List<Group> }
 
 // At most three changes stay out of the groups, so that there are few orders to walk through.
-pub fn comparison(edit rng: Rng) -> Comparison {
+pub fn comparison(edit rng: Rng) -> Drawn {
   alterations = 1 + rng.below(7)
   (before, after) = versions(edit rng, alterations)
   grouped(edit rng, before, after, 3)
 }
 
 // Has up to ten causes, which is too many to walk through every order.
-pub fn busy_comparison(edit rng: Rng) -> Comparison {
+pub fn busy_comparison(edit rng: Rng) -> Drawn {
   alterations = 10 + rng.below(10)
   (before, after) = versions(edit rng, alterations)
   grouped(edit rng, before, after, 8)
 }
 
 // Its rows read other amounts, and now and then go in a circle or read an unknown name.
-pub fn linked_comparison(edit rng: Rng, most_alone: Int) -> Comparison {
+pub fn linked_comparison(edit rng: Rng, most_alone: Int) -> Drawn {
   var before = Version { facts: Map(), sections: [] }
   for name in fact_names { before.facts[name] = value_for(edit rng, name) }
   for at, name in linked_names {
@@ -59,8 +59,8 @@ pub fn linked_comparison(edit rng: Rng, most_alone: Int) -> Comparison {
 }
 
 // Has facts that only one version has, and rows in either or both that read or check for them.
-pub fn uneven_comparison(edit rng: Rng) -> Comparison {
-  Comparison { before, after, .. } = linked_comparison(edit rng, 1)
+pub fn uneven_comparison(edit rng: Rng) -> Drawn {
+  Drawn { before, after, .. } = linked_comparison(edit rng, 1)
   var both: List<Version> = [before, after]
   for fact in ["x", "y", "z"] {
     owner = rng.below(2)
@@ -80,7 +80,7 @@ pub fn uneven_comparison(edit rng: Rng) -> Comparison {
 }
 
 // Has twelve facts that change, and long runs of bands on sums of them or on figures that switch.
-pub fn banded_comparison(edit rng: Rng) -> Comparison {
+pub fn banded_comparison(edit rng: Rng) -> Drawn {
   var before = Version { facts: Map(), sections: [] }
   before.sections.push(banded(edit rng, "s0", 40, ["f0", "f1", "f2"]))
   before.figures.push(banded(edit rng, "f0", 40, ["f1", "f2"]))
@@ -92,7 +92,7 @@ pub fn banded_comparison(edit rng: Rng) -> Comparison {
   for at in 0..12 { after.facts["n{at}"] = :number(2 + rng.below(2)) }
   if rng.below(3) == 0 { rng.shuffle(edit after.sections[0].rows[..5]) }
   if rng.below(3) == 0 { after.figures[0].rows[rng.below(5)].amount = :fixed(7) }
-  Comparison { before, after, groups: [] }
+  Drawn { before, after, groups: [] }
 }
 
 fn banded(edit rng: Rng, name: Text, size: Size, readable: [Text]) -> Section {
@@ -181,7 +181,7 @@ fn versions(edit rng: Rng, alterations: Int) -> (Version, Version) {
   if rng.below(2) == 0 { (after, before) } else { (before, after) }
 }
 
-fn grouped(edit rng: Rng, before: Version, after: Version, most_alone: Int) -> Comparison {
+fn grouped(edit rng: Rng, before: Version, after: Version, most_alone: Int) -> Drawn {
   var happened = model.differences(before, after).keys()
   rng.shuffle(edit happened)
   var groups: List<Group> = [Group { name: "g", changes: [] }, Group { name: "h", changes: [] }]
@@ -192,7 +192,7 @@ fn grouped(edit rng: Rng, before: Version, after: Version, most_alone: Int) -> C
     groups[rng.below(2)].changes.extend(ways[..1 + rng.below(ways.size)])
   }
 
-  Comparison { before, after, groups }
+  Drawn { before, after, groups }
 }
 
 fn alter(edit rng: Rng, edit version: Version) {

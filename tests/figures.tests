@@ -51,7 +51,7 @@ fn unnamed_price() -> Version {
   bill([("kwh", 100)], [just("energy", :times(:fact("kwh"), :fixed(20)))])
 }
 
-test "a figure with rows in only one version keeps them, and the row that reads it gets the share" {
+test "a figure with rows in only one version always has them, and its reader gets the share" {
   var before = unnamed_price()
   if each(false, true) { before.figures.push(Figure { name: "price", rows: [] }) }
   after = bill([("kwh", 110)], [energy()], [just("price", :fixed(25))])

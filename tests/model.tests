@@ -195,11 +195,11 @@ pub fn mixed(before: Version, after: Version, happened: [Change]) -> Version {
 }
 
 fn mixed_rows(section: Str, was: [Row], now: [Row], happened: [Change]) -> List<Row> {
-  kept = was.filter(row => not happened.has(:row(section, row.name)))
+  unedited = was.filter(row => not happened.has(:row(section, row.name)))
   edited = now.filter(row => happened.has(:row(section, row.name)))
   is_reordered = happened.has(:order(section))
   common = if is_reordered { names_in_both(now, was) } else { names_in_both(was, now) }
-  (kept + edited).sorted_by(row => {
+  (unedited + edited).sorted_by(row => {
     if common.find(row.name) is some(place) { return (place, 0, 0) }
     (own, rank) = if named(now, row.name) is not none { (now, 1) } else { (was, 2) }
     at = own.find(row) else panic("the row came from one of the versions")

@@ -149,10 +149,10 @@ fn rename_some(edit rng: Rng, edit own: Version, other: Version) -> Int {
   for edit section in own.sections {
     others = (other.sections.first_where(found => found.name == section.name) else continue).rows
     both = section.rows + others
-    for edit kept in section.rows {
-      alike = both.count(found => Row { ..found, name: kept.name } == kept)
-      if others.has(kept) and alike == 2 and rng.below(2) == 0 {
-        kept.name = "unused {kept.name}"
+    for edit own_row in section.rows {
+      alike = both.count(found => Row { ..found, name: own_row.name } == own_row)
+      if others.has(own_row) and alike == 2 and rng.below(2) == 0 {
+        own_row.name = "unused {own_row.name}"
         count += 1
       }
     }
