@@ -35,8 +35,8 @@ GroupError is Shown {
 
 pub spec fn Group.takes(self, change: Change) -> Bool {
   @changes.has(change)
-    or (change is :rename(section, from, to)
-      and (@changes.has(:row(section, from)) or @changes.has(:row(section, to))))
+    or (change is :rename(part, from, to)
+      and (@changes.has(:row(part, from)) or @changes.has(:row(part, to))))
 }
 
 // The group that takes the change, or else the change by itself.
@@ -171,9 +171,9 @@ fn gather(happened: [Change], groups: [Group]) -> Map<Cause, List<Change>> fails
 
 // Returns the name of the group that takes a change, given the group that lists each one.
 fn taker(change: Change, owners: Map<Change, Text>) -> Text? fails GroupError {
-  :rename(section, from, to) = change else return owners.get(change)
+  :rename(part, from, to) = change else return owners.get(change)
   var found: Text? = none
-  for listed in [change, :row(section, from), :row(section, to)] {
+  for listed in [change, :row(part, from), :row(part, to)] {
     name = owners.get(listed) else continue
     if found is some(other) and other != name { fail GroupError.in_two_groups(change) }
     found = name

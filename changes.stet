@@ -7,27 +7,27 @@ import ./mixing
 import ./renames
 import ./rules { Inputs, Row, Section, Version }
 
-// The section that a change names may be a figure.
+// A part is a figure or a section.
 pub type Change =
   | fact(Text)  // The fact with this name was changed, added or removed.
-  | row(Text, Text)  // In this section, the row with this name was edited, added or removed.
-  | rename(Text, Text, Text)  // In this section, an unedited row went from one name to another.
-  | order(Text)  // In this section, the rows of both versions, renamed or not, were reordered.
+  | row(Text, Text)  // In this part, the row with this name was edited, added or removed.
+  | rename(Text, Text, Text)  // In this part, an unedited row went from one name to another.
+  | order(Text)  // In this part, the rows of both versions, renamed or not, were reordered.
 
 Change is Shown {
   fn text(self) -> Text {
     match self {
       :fact(name) => "fact '{name}'"
-      :row(section, name) => "row '{name}' of '{section}'"
-      :rename(section, from, to) => "row '{from}' of '{section}' renamed '{to}'"
-      :order(section) => "order of '{section}'"
+      :row(part, name) => "row '{name}' of '{part}'"
+      :rename(part, from, to) => "row '{from}' of '{part}' renamed '{to}'"
+      :order(part) => "order of '{part}'"
     }
   }
 }
 
-// A section's or figure's rows in each version, by name and in order. A version that lacks it has
-// no rows. A renamed row has its new name in both.
-pub data SectionPair {
+// A part's rows in each version, by name and in order. A version that lacks it has no rows. A
+// renamed row has its new name in both.
+pub data PartPair {
   is_figure: Bool,
   before: Map<Text, Row>,
   after: Map<Text, Row>,
@@ -36,7 +36,7 @@ pub data SectionPair {
 }
 
 // Each figure of either version, and then each section.
-pub type Pairs = Map<Text, SectionPair>
+pub type Pairs = Map<Text, PartPair>
 
 pub spec fn are_paired(pairs: Pairs, before: Version, after: Version) -> Bool {
   mixing.are_comparable(before, after)
@@ -54,12 +54,12 @@ pub spec fn is_index_of(map: Map<Text, Row>, rows: [Row]) -> Bool {
     and every name: Text { map.get(name) == mixing.named(rows, name) }
 }
 
-pub spec fn SectionPair.is_of(self, before: Version, after: Version, section: Text) -> Bool {
-  @is_figure == mixing.figure_names(before, after).has(section)
-    and @has_rows(mixing.rows_of(before, section), mixing.rows_of(after, section))
+pub spec fn PartPair.is_of(self, before: Version, after: Version, part: Text) -> Bool {
+  @is_figure == mixing.figure_names(before, after).has(part)
+    and @has_rows(mixing.rows_of(before, part), mixing.rows_of(after, part))
 }
 
-spec fn SectionPair.has_rows(self, was: [Row], now: [Row]) -> Bool {
+spec fn PartPair.has_rows(self, was: [Row], now: [Row]) -> Bool {
   is_index_of(@before, mixing.with_new_names(was, now))
     and is_index_of(@after, now)
     and are_inputs_of(@inputs, was + now)
@@ -75,7 +75,7 @@ spec fn are_inputs_of(inputs: Inputs, rows: [Row]) -> Bool {
     }
 }
 
-fn SectionPair.new(was: [Row], now: [Row], is_figure: Bool = false) -> SectionPair {
+fn PartPair.new(was: [Row], now: [Row], is_figure: Bool = false) -> PartPair {
   proved require was.all_distinct(row => row.name), now.all_distinct(row => row.name)
   claim result.has_rows(was, now) and result.is_figure == is_figure
 
@@ -96,12 +96,12 @@ fn SectionPair.new(was: [Row], now: [Row], is_figure: Bool = false) -> SectionPa
   var inputs = Inputs {}
   inputs.add_rows(was)
   inputs.add_rows(now)
-  SectionPair { is_figure, before, after, old_names, inputs }
+  PartPair { is_figure, before, after, old_names, inputs }
 }
 
 // A figure that lacks rows in one version has the other's in every mixture, since it would have no
 // amount without them.
-pub fn SectionPair.is_one_sided(self) -> Bool {
+pub fn PartPair.is_one_sided(self) -> Bool {
   @is_figure and (@before.is_empty() or @after.is_empty())
 }
 
@@ -117,8 +117,8 @@ pub fn first_to_change_kind(before: Version, after: Version) -> Text? {
 }
 
 fn first_shared(own: [Section], others: [Section]) -> Text? {
-  spec ours = own.map(section => section.name)
-  spec theirs = others.map(section => section.name)
+  spec ours = own.map(part => part.name)
+  spec theirs = others.map(part => part.name)
   claim if result is some(name) {
     ours.has(name) and theirs.has(name)
   } else {
@@ -127,7 +127,7 @@ fn first_shared(own: [Section], others: [Section]) -> Text? {
 
   if own.is_empty() { return none }
   taken = Set.of(rules.names_of(others))
-  own.first_where(section => taken.has(section.name))?.name
+  own.first_where(part => taken.has(part.name))?.name
 }
 
 // Lists the changed facts, then each figure's changes and then each section's.
@@ -156,7 +156,7 @@ internal fn between(before: Version, after: Version, pairs: Pairs) -> List<Chang
     }
   }
 
-  for section, pair in pairs {
+  for part, pair in pairs {
     invariant every change: Change {
       is_done = match change {
         :fact(_) => true
@@ -167,27 +167,27 @@ internal fn between(before: Version, after: Version, pairs: Pairs) -> List<Chang
         == if is_done and mixing.differs(before, after, change) { 1 } else { 0 }
     }
 
-    proof pairs_have_the_differences(before, after, section, pair)
-    found.append(pair.changes(section))
+    proof pairs_have_the_differences(before, after, part, pair)
+    found.append(pair.changes(part))
   }
 
   found
 }
 
-spec fn SectionPair.has_change(self, section: Text, change: Change) -> Bool {
+spec fn PartPair.has_change(self, part: Text, change: Change) -> Bool {
   match change {
     :fact(_) => false
-    :row(name, row) => name == section and @before.get(row) != @after.get(row)
-    :rename(name, from, to) => name == section and @before.has(to) and @old_names.get(to) == from
-    :order(name) => name == section
+    :row(name, row) => name == part and @before.get(row) != @after.get(row)
+    :rename(name, from, to) => name == part and @before.has(to) and @old_names.get(to) == from
+    :order(name) => name == part
       and mixing.in_both(keys_of(@before), keys_of(@after))
         != mixing.in_both(keys_of(@after), keys_of(@before))
   }
 }
 
-fn SectionPair.changes(self, section: Text) -> List<Change> {
+fn PartPair.changes(self, part: Text) -> List<Change> {
   claim every change: Change {
-    result.count_of(change) == if @has_change(section, change) { 1 } else { 0 }
+    result.count_of(change) == if @has_change(part, change) { 1 } else { 0 }
   }
 
   var found = List<Change>()
@@ -195,11 +195,11 @@ fn SectionPair.changes(self, section: Text) -> List<Change> {
     invariant every change: Change {
       is_listed = match change {
         :fact(_) | :order(_) => false
-        :row(owner, done) => owner == section
+        :row(owner, done) => owner == part
           and @before.has(done)
           and not _rest.has(done)
           and @before.get(done) != @after.get(done)
-        :rename(owner, from, done) => owner == section
+        :rename(owner, from, done) => owner == part
           and @before.has(done)
           and not _rest.has(done)
           and @old_names.get(done) == from
@@ -208,8 +208,8 @@ fn SectionPair.changes(self, section: Text) -> List<Change> {
       found.count_of(change) == if is_listed { 1 } else { 0 }
     }
 
-    if @old_names.get(name) is some(old_name) { found.push(:rename(section, old_name, name)) }
-    if @after.get(name) != row { found.push(:row(section, name)) }
+    if @old_names.get(name) is some(old_name) { found.push(:rename(part, old_name, name)) }
+    if @after.get(name) != row { found.push(:row(part, name)) }
   }
 
   proof keys_are_listed_once(@after)
@@ -218,14 +218,14 @@ fn SectionPair.changes(self, section: Text) -> List<Change> {
     added.count_of(name) == if @after.has(name) and not @before.has(name) { 1 } else { 0 }
   }
 
-  additions = added.map(name => Change.row(section, name))
+  additions = added.map(name => Change.row(part, name))
   prove every change: Change {
     additions.count_of(change)
-      == if change is :row(owner, name) and owner == section { added.count_of(name) } else { 0 }
+      == if change is :row(owner, name) and owner == part { added.count_of(name) } else { 0 }
   }
 
   found.append(additions)
-  if keys_in_both(@before, @after) != keys_in_both(@after, @before) { found.push(:order(section)) }
+  if keys_in_both(@before, @after) != keys_in_both(@after, @before) { found.push(:order(part)) }
   found
 }
 
@@ -233,7 +233,7 @@ internal fn paired(before: Version, after: Version) -> Pairs {
   proved require mixing.are_comparable(before, after)
   claim are_paired(result, before, after)
 
-  var pairs = Map<Text, SectionPair>()
+  var pairs = Map<Text, PartPair>()
   proof mixing.part_names_are_distinct(before, after)
   add_pairs(before, after, edit pairs, are_figures: true)
   add_pairs(before, after, edit pairs, are_figures: false)
@@ -258,8 +258,8 @@ fn add_pairs(before: Version, after: Version, edit pairs: Pairs, are_figures: Bo
 
   was: [Section] = if are_figures { before.figures } else { before.sections }
   now: [Section] = if are_figures { after.figures } else { after.sections }
-  spec old_names = was.map(section => section.name)
-  spec new_names = now.map(section => section.name)
+  spec old_names = was.map(part => part.name)
+  spec new_names = now.map(part => part.name)
   proof one_kind(before, after, was, now, are_figures)
 
   new_places = Map.of(List.filled_by(now.size, at => at), at => (now[at].name, at))
@@ -267,28 +267,26 @@ fn add_pairs(before: Version, after: Version, edit pairs: Pairs, are_figures: Bo
     mixing.rows_of(after, name) == if new_places.get(name) is some(at) { now[at].rows } else { [] }
   }
 
-  for done, section in was {
+  for done, part in was {
     invariant keys_of(pairs) == keys_of(old pairs) + old_names[..done]
     invariant every name, pair in pairs { pair.is_of(before, after, name) }
 
-    prove added.has(section.name) and not pairs.has(section.name)
-    rows: [Row] = if new_places.get(section.name) is some(at) { now[at].rows } else { [] }
-    prove rows == mixing.rows_of(after, section.name)
-    proof mixing.rows_have_unique_names(before, section.name)
-    proof mixing.rows_have_unique_names(after, section.name)
-    pairs[section.name] = SectionPair(section.rows, rows, are_figures)
+    prove added.has(part.name) and not pairs.has(part.name)
+    rows: [Row] = if new_places.get(part.name) is some(at) { now[at].rows } else { [] }
+    prove rows == mixing.rows_of(after, part.name)
+    proof mixing.rows_have_unique_names(before, part.name)
+    proof mixing.rows_have_unique_names(after, part.name)
+    pairs[part.name] = PartPair(part.rows, rows, are_figures)
   }
 
-  for done, section in now {
+  for done, part in now {
     invariant keys_of(pairs)
       == keys_of(old pairs) + old_names + new_names[..done].filter(name => not old_names.has(name))
     invariant every name, pair in pairs { pair.is_of(before, after, name) }
 
-    prove added.has(section.name) and pairs.has(section.name) == old_names.has(section.name)
-    proof mixing.rows_have_unique_names(after, section.name)
-    if not pairs.has(section.name) {
-      pairs[section.name] = SectionPair([], section.rows, are_figures)
-    }
+    prove added.has(part.name) and pairs.has(part.name) == old_names.has(part.name)
+    proof mixing.rows_have_unique_names(after, part.name)
+    if not pairs.has(part.name) { pairs[part.name] = PartPair([], part.rows, are_figures) }
   }
 }
 
@@ -326,7 +324,7 @@ fn keys_in_both(leading: Map<Text, Row>, other: Map<Text, Row>) -> List<Text> {
 // The rows that both versions have go in their old order or their new one. Any other row goes in
 // the first gap between those that's below all the rows above it in its own version. Where an added
 // row and a removed one compete for a gap, the added one goes first.
-pub fn SectionPair.lineup(self, is_reordered: Bool) -> List<Text> {
+pub fn PartPair.lineup(self, is_reordered: Bool) -> List<Text> {
   spec was = keys_of(@before)
   spec now = keys_of(@after)
   claim result == mixing.lineup(was, now, is_reordered)
@@ -372,23 +370,23 @@ fn fillers_by_gap(own: [Text], common: [Text]) -> List<List<Text>> {
   fillers
 }
 
-// Lists the changes that could affect the section directly: to its rows, their order and the facts
+// Lists the changes that could affect the part directly: to its rows, their order and the facts
 // that they name.
-pub fn SectionPair.possible_changes(self, section: Text) -> List<Change> {
+pub fn PartPair.possible_changes(self, part: Text) -> List<Change> {
   claim every change: Change {
-    if @could_have(section, change) { result.has(change) }
+    if @could_have(part, change) { result.has(change) }
   }
 
   @inputs.facts.keys().map(fact => Change.fact(fact))
-    + (@before.keys() + @after.keys()).map(row => Change.row(section, row))
-    + [Change.order(section)]
+    + (@before.keys() + @after.keys()).map(row => Change.row(part, row))
+    + [Change.order(part)]
 }
 
-pub spec fn SectionPair.could_have(self, section: Text, change: Change) -> Bool {
+pub spec fn PartPair.could_have(self, part: Text, change: Change) -> Bool {
   match change {
     :fact(name) => @inputs.facts.has(name)
-    :row(owner, name) => owner == section and (@before.has(name) or @after.has(name))
+    :row(owner, name) => owner == part and (@before.has(name) or @after.has(name))
     :rename(_, _, _) => false
-    :order(owner) => owner == section
+    :order(owner) => owner == part
   }
 }

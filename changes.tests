@@ -49,7 +49,7 @@ test "the order of the sections isn't a change" {
 }
 
 fn lineup(before: Str, after: Str, is_reordered: Bool) -> Text {
-  pair = SectionPair(version(before).sections[0].rows, version(after).sections[0].rows)
+  pair = PartPair(version(before).sections[0].rows, version(after).sections[0].rows)
   pair.lineup(is_reordered).join("")
 }
 

@@ -165,16 +165,16 @@ pub fn Comparison.fact_in(self, mixture: Mixture, name: Str) -> read Value? {
   if has_happened(mixture, fact.cause) { fact.after } else { fact.before }
 }
 
-pub spec fn Comparison.rows_in(self, mixture: Int, section: Text) -> [Row] {
-  mixing.mixed_rows(@before, @after, @changes_in(mixture), section)
+pub spec fn Comparison.rows_in(self, mixture: Int, part: Text) -> [Row] {
+  mixing.mixed_rows(@before, @after, @changes_in(mixture), part)
 }
 
 pub spec fn Comparison.table_in(self, mixture: Int) -> meaning.Table {
   mixing.table_after(@before, @after, @changes_in(mixture))
 }
 
-pub spec fn Comparison.verdict_in(self, mixture: Int, section: Text) -> meaning.Verdict {
-  @table_in(mixture).verdict_of(section)
+pub spec fn Comparison.verdict_in(self, mixture: Int, part: Text) -> meaning.Verdict {
+  @table_in(mixture).verdict_of(part)
 }
 
 // The change belongs to one of these causes, if to any.

@@ -1,4 +1,4 @@
-// Follows links between the places in a list, such as from each section to those that read it.
+// Follows links between the places in a list, such as from each part to those that read it.
 
 import ./shapley { Mixture }
 

@@ -1,6 +1,6 @@
 // What differs between two versions, and what a mixture of them yields, said plainly for the claims
-// to use. None of this is run, and it calls none of the code that it judges. Where a function takes
-// a `section`, that may name a figure too.
+// to use. None of this is run, and it calls none of the code that it judges. A `part` is the name
+// of a figure or a section.
 
 part proofs/lineups, proofs/mixing, proofs/renaming
 
@@ -9,8 +9,8 @@ import ./meaning { Facts, Known, Part, Route, Table, Verdict }
 import ./rules { Row, Version }
 import ./shapley
 
-pub spec fn rows_of(version: Version, section: Text) -> [Row] {
-  if meaning.parts_of(version).first_where(found => found.name == section) is some(found) {
+pub spec fn rows_of(version: Version, part: Text) -> [Row] {
+  if meaning.parts_of(version).first_where(found => found.name == part) is some(found) {
     found.rows
   } else {
     []
@@ -54,21 +54,20 @@ pub spec fn with_new_names(was: [Row], now: [Row]) -> [Row] {
   was.map(row => Row { ..row, name: other_name(was, now, row.name) else row.name })
 }
 
-// A section's old rows. A renamed one goes by its new name, and so both versions have it.
-pub spec fn old_rows(before: Version, after: Version, section: Text) -> [Row] {
-  with_new_names(rows_of(before, section), rows_of(after, section))
+// A part's old rows. A renamed one goes by its new name, and so both versions have it.
+pub spec fn old_rows(before: Version, after: Version, part: Text) -> [Row] {
+  with_new_names(rows_of(before, part), rows_of(after, part))
 }
 
 pub spec fn differs(before: Version, after: Version, change: Change) -> Bool {
   match change {
     :fact(name) => before.facts.get(name) != after.facts.get(name)
-    :row(section, name) =>
-      named(old_rows(before, after, section), name) != named(rows_of(after, section), name)
-    :rename(section, from, to) =>
-      other_name(rows_of(before, section), rows_of(after, section), from) == to
-    :order(section) => {
-      was = names(old_rows(before, after, section))
-      now = names(rows_of(after, section))
+    :row(part, name) =>
+      named(old_rows(before, after, part), name) != named(rows_of(after, part), name)
+    :rename(part, from, to) => other_name(rows_of(before, part), rows_of(after, part), from) == to
+    :order(part) => {
+      was = names(old_rows(before, after, part))
+      now = names(rows_of(after, part))
       in_both(was, now) != in_both(now, was)
     }
   }
@@ -128,7 +127,7 @@ pub spec fn comes_to_a_check(version: Version, fact: Text) -> Bool {
   meaning.table_of(version).comes_to_a_check(fact)
 }
 
-// The order in which a mixture tries a section's rows, given their names in each version.
+// The order in which a mixture tries a part's rows, given their names in each version.
 pub spec fn lineup(was: [Text], now: [Text], is_reordered: Bool) -> [Text] {
   common = if is_reordered { in_both(now, was) } else { in_both(was, now) }
   woven(common, common.size, was, now)
@@ -225,40 +224,30 @@ spec fn part_after(before: Version, after: Version, happened: [Change], name: Te
 }
 
 // A proof's text has no limit on its size, but a change's has.
-pub spec fn is_edited(happened: [Change], section: Text, row: Text) -> Bool {
-  max(section.size, row.size) <= Size.max_items() and happened.has(:row(section, row))
+pub spec fn is_edited(happened: [Change], part: Text, row: Text) -> Bool {
+  max(part.size, row.size) <= Size.max_items() and happened.has(:row(part, row))
 }
 
-pub spec fn has_new_order(happened: [Change], section: Text) -> Bool {
-  section.size <= Size.max_items() and happened.has(:order(section))
+pub spec fn has_new_order(happened: [Change], part: Text) -> Bool {
+  part.size <= Size.max_items() and happened.has(:order(part))
 }
 
-pub spec fn mixed_rows(
-  before: Version,
-  after: Version,
-  happened: [Change],
-  section: Text,
-) -> [Row] {
-  order = lineup_of(before, after, section, has_new_order(happened, section))
-  rows_after(before, after, happened, section, order)
+pub spec fn mixed_rows(before: Version, after: Version, happened: [Change], part: Text) -> [Row] {
+  order = lineup_of(before, after, part, has_new_order(happened, part))
+  rows_after(before, after, happened, part, order)
 }
 
 pub spec fn verdict_after(
   before: Version,
   after: Version,
   happened: [Change],
-  section: Text,
+  part: Text,
 ) -> Verdict {
-  table_after(before, after, happened).verdict_of(section)
+  table_after(before, after, happened).verdict_of(part)
 }
 
-pub spec fn lineup_of(
-  before: Version,
-  after: Version,
-  section: Text,
-  is_reordered: Bool,
-) -> [Text] {
-  lineup(names(old_rows(before, after, section)), names(rows_of(after, section)), is_reordered)
+pub spec fn lineup_of(before: Version, after: Version, part: Text, is_reordered: Bool) -> [Text] {
+  lineup(names(old_rows(before, after, part)), names(rows_of(after, part)), is_reordered)
 }
 
 // A fact that only one version has can always be read, whether or not it's given.
@@ -327,12 +316,12 @@ pub spec fn rows_after(
   before: Version,
   after: Version,
   happened: [Change],
-  section: Text,
+  part: Text,
   order: [Text],
 ) -> [Row] {
   last = order.last() else return []
-  earlier = rows_after(before, after, happened, section, order[..order.size - 1])
-  if row_after(before, after, happened, section, last) is some(row) {
+  earlier = rows_after(before, after, happened, part, order[..order.size - 1])
+  if row_after(before, after, happened, part, last) is some(row) {
     earlier + [row]
   } else {
     earlier
@@ -343,19 +332,19 @@ pub spec fn row_after(
   before: Version,
   after: Version,
   happened: [Change],
-  section: Text,
+  part: Text,
   name: Text,
 ) -> Row? {
-  is_new = if is_one_sided(before, after, section) {
-    rows_of(before, section).size == 0
+  is_new = if is_one_sided(before, after, part) {
+    rows_of(before, part).size == 0
   } else {
-    is_edited(happened, section, name)
+    is_edited(happened, part, name)
   }
 
   if is_new {
-    named(rows_of(after, section), name)
+    named(rows_of(after, part), name)
   } else {
-    named(old_rows(before, after, section), name)
+    named(old_rows(before, after, part), name)
   }
 }
 
@@ -372,20 +361,20 @@ pub proof fn mixtures_run_from_old_to_new(before: Version, after: Version, happe
   }
 
   if has_none(before, after, happened) {
-    prove every section in led_to(before, after) {
-      is_as_in(before, after, happened, section, before, after)
+    prove every part in led_to(before, after) {
+      is_as_in(before, after, happened, part, before, after)
     } by {
-      section_is_old(before, after, happened, section)
+      part_is_old(before, after, happened, part)
     }
 
     sections_add_up(before, after, happened, before, after)
   }
 
   if has_all(before, after, happened) {
-    prove every section in led_to(before, after) {
-      is_as_in(before, after, happened, section, after, before)
+    prove every part in led_to(before, after) {
+      is_as_in(before, after, happened, part, after, before)
     } by {
-      section_is_new(before, after, happened, section)
+      part_is_new(before, after, happened, part)
     }
 
     sections_add_up(before, after, happened, after, before)
@@ -419,16 +408,16 @@ pub spec fn changes_in(causes: [List<Change>], mixture: Int) -> [Change] {
   if shapley.contains(mixture, causes.size - 1) { earlier + last } else { earlier }
 }
 
-// Whether the change is to the section, or to a fact that one of its rows names in either version.
+// Whether the change is to the part, or to a fact that one of its rows names in either version.
 // What's the same in every mixture is left out.
-pub spec fn bears_on(before: Version, after: Version, section: Text, change: Change) -> Bool {
-  rows = old_rows(before, after, section) + rows_of(after, section)
-  is_mixed = not is_one_sided(before, after, section)
+pub spec fn bears_on(before: Version, after: Version, part: Text, change: Change) -> Bool {
+  rows = old_rows(before, after, part) + rows_of(after, part)
+  is_mixed = not is_one_sided(before, after, part)
   match change {
-    :fact(name) => names_fact(before, after, section, name) and not is_kept(before, after, name)
-    :row(owner, name) => owner == section and is_mixed and any row in rows { row.name == name }
+    :fact(name) => names_fact(before, after, part, name) and not is_kept(before, after, name)
+    :row(owner, name) => owner == part and is_mixed and any row in rows { row.name == name }
     :rename(_, _, _) => false
-    :order(owner) => owner == section and is_mixed
+    :order(owner) => owner == part and is_mixed
   }
 }
 
@@ -450,22 +439,20 @@ pub proof fn parts_are_independent(
   other: [Change],
 ) {
   require read_no_others(before, after, inside)
-  require every section in inside {
+  require every part in inside {
     every change: Change {
-      if bears_on(before, after, section, change) { one.has(change) == other.has(change) }
+      if bears_on(before, after, part, change) { one.has(change) == other.has(change) }
     }
   }
 
   (first, second) = (table_after(before, after, one), table_after(before, after, other))
-  claim every section in inside {
-    first.verdict_of(section) == second.verdict_of(section)
-      and first.known().get(section) == second.known().get(section)
+  claim every part in inside {
+    first.verdict_of(part) == second.verdict_of(part)
+      and first.known().get(part) == second.known().get(part)
   }
 
-  prove every section in inside {
-    first.is_like(second, section) and second.is_like(first, section)
-  } by {
-    rows_are_independent(before, after, section, one, other)
+  prove every part in inside { first.is_like(second, part) and second.is_like(first, part) } by {
+    rows_are_independent(before, after, part, one, other)
   }
 
   mixtures_read_no_others(before, after, one, inside)
@@ -473,14 +460,14 @@ pub proof fn parts_are_independent(
   meaning.amounts_carry_over(second, first, inside)
 }
 
-// Whether one of the section's rows names the fact, in either version.
-pub spec fn names_fact(before: Version, after: Version, section: Text, fact: Text) -> Bool {
-  any row in rows_of(before, section) + rows_of(after, section) { meaning.names_fact(row, fact) }
+// Whether one of the part's rows names the fact, in either version.
+pub spec fn names_fact(before: Version, after: Version, part: Text, fact: Text) -> Bool {
+  any row in rows_of(before, part) + rows_of(after, part) { meaning.names_fact(row, fact) }
 }
 
-// Whether one of the section's rows reads what `name` yields, in either version.
-pub spec fn names_amount(before: Version, after: Version, section: Text, name: Text) -> Bool {
-  any row in rows_of(before, section) + rows_of(after, section) { meaning.names_amount(row, name) }
+// Whether one of the part's rows reads what `name` yields, in either version.
+pub spec fn names_amount(before: Version, after: Version, part: Text, name: Text) -> Bool {
+  any row in rows_of(before, part) + rows_of(after, part) { meaning.names_amount(row, name) }
 }
 
 pub spec fn leads_to(route: Route, before: Version, after: Version, name: Text) -> Bool {
@@ -536,18 +523,18 @@ pub proof fn mixtures_agree(before: Version, after: Version, one: [Change], othe
 }
 
 // Giving an unedited row an unused name changes what the table yields in no mixture, so long as no
-// other row of its section is just like it. `renamed` is `after` with that one name changed.
+// other row of its part is just like it. `renamed` is `after` with that one name changed.
 pub proof fn renaming_moves_no_amount(
   before: Version,
   after: Version,
   renamed: Version,
-  section: Text,
+  part: Text,
   row: Row,
   name: Text,
   happened: [Change],
 ) {
-  was = rows_of(before, section)
-  now = rows_of(after, section)
+  was = rows_of(before, part)
+  now = rows_of(after, part)
 
   require meaning.has_unique_names(before), meaning.has_unique_names(after)
   require was.has(row), now.has(row)
@@ -558,10 +545,10 @@ pub proof fn renaming_moves_no_amount(
   require identical(renamed.facts, after.facts), own_sections(renamed) == own_sections(after)
   require own_figures(renamed) == own_figures(after)
   require every other: Text {
-    other == section or rows_of(renamed, other) == rows_of(after, other)
+    other == part or rows_of(renamed, other) == rows_of(after, other)
   }
 
-  require rows_of(renamed, section)
+  require rows_of(renamed, part)
     == now.map(other => if other == row { Row { ..row, name } } else { other })
 
   claim amount_after(before, renamed, happened) == amount_after(before, after, happened)
@@ -571,8 +558,8 @@ pub proof fn renaming_moves_no_amount(
   prove every other in part_names(before, after) {
     first.is_like(second, other) and second.is_like(first, other)
   } by {
-    if other == section {
-      renaming_swaps_two_names(was, now, rows_of(renamed, section), row, name)
+    if other == part {
+      renaming_swaps_two_names(was, now, rows_of(renamed, part), row, name)
       swapping_keeps_the_verdict(before, after, renamed, happened, other, row.name, name)
     } else {
       swapping_keeps_the_verdict(before, after, renamed, happened, other, name, name)

@@ -5,7 +5,7 @@
 
 part proofs/offers
 
-import ./changes { SectionPair }
+import ./changes { PartPair }
 import ./comparisons { Comparison }
 import ./meaning { Facts, Known, Verdict }
 import ./mixing
@@ -41,20 +41,20 @@ pub spec fn verdict(offers: [Offer], mixture: Int, facts: Facts, known: Known) -
   }
 }
 
-// Returns the offers that give each mixture its own rows of a section, in its own order.
-internal fn of_mixtures(comparison: Comparison, section: Text, rows: SectionPair) -> List<Offer> {
+// Returns the offers that give each mixture its own rows of a part, in its own order.
+internal fn of_mixtures(comparison: Comparison, part: Text, rows: PartPair) -> List<Offer> {
   from rows
-  proved require rows.is_of(comparison.before, comparison.after, section)
+  proved require rows.is_of(comparison.before, comparison.after, part)
   claim every m: Mixture {
     every known: Known {
       verdict(result, m, comparison.facts_in(m), known)
-        == meaning.verdict(comparison.rows_in(m, section), comparison.facts_in(m), known)
+        == meaning.verdict(comparison.rows_in(m, part), comparison.facts_in(m), known)
     }
   }
 
-  (in_old_order, in_new_order) = Region.everywhere().split(comparison.cause_of(:order(section)))
-  as_before = of_lineup(comparison, section, rows, in_old_order, is_reordered: false)
-  reordered = of_lineup(comparison, section, rows, in_new_order, is_reordered: true)
+  (in_old_order, in_new_order) = Region.everywhere().split(comparison.cause_of(:order(part)))
+  as_before = of_lineup(comparison, part, rows, in_old_order, is_reordered: false)
+  reordered = of_lineup(comparison, part, rows, in_new_order, is_reordered: true)
   proof one_after_the_other(as_before, reordered)
   as_before + reordered
 }
@@ -62,25 +62,25 @@ internal fn of_mixtures(comparison: Comparison, section: Text, rows: SectionPair
 // Offers each mixture in the region the version of each row that it has, if any.
 fn of_lineup(
   comparison: Comparison,
-  section: Text,
-  rows: SectionPair,
+  part: Text,
+  rows: PartPair,
   region: Region?,
   is_reordered: Bool,
 ) -> List<Offer> {
   from rows
-  spec order = mixing.lineup_of(comparison.before, comparison.after, section, is_reordered)
-  proved require rows.is_of(comparison.before, comparison.after, section)
-  claim are_offers_of(result, comparison, section, order, region)
+  spec order = mixing.lineup_of(comparison.before, comparison.after, part, is_reordered)
+  proved require rows.is_of(comparison.before, comparison.after, part)
+  claim are_offers_of(result, comparison, part, order, region)
 
   var offers = List<Offer>()
   whole = region else return offers
   lineup = rows.lineup(is_reordered)
   for at, name in lineup {
-    invariant are_offers_of(offers, comparison, section, lineup[..at], region)
+    invariant are_offers_of(offers, comparison, part, lineup[..at], region)
 
     spec earlier = offers
-    offer_versions(comparison, section, rows, name, whole, edit offers)
-    proof one_more_row(earlier, offers, comparison, section, lineup, at, whole)
+    offer_versions(comparison, part, rows, name, whole, edit offers)
+    proof one_more_row(earlier, offers, comparison, part, lineup, at, whole)
   }
 
   offers
@@ -89,27 +89,27 @@ fn of_lineup(
 // Offers the old version of a row where it hasn't been edited, and the new one where it has.
 fn offer_versions(
   comparison: Comparison,
-  section: Text,
-  rows: SectionPair,
+  part: Text,
+  rows: PartPair,
   name: Text,
   region: Region,
   edit offers: List<Offer>,
 ) {
   from rows
-  proved require rows.is_of(comparison.before, comparison.after, section)
-  claim adds_the_row(old offers, offers, comparison, section, name, region)
+  proved require rows.is_of(comparison.before, comparison.after, part)
+  claim adds_the_row(old offers, offers, comparison, part, name, region)
 
-  prove rows.is_one_sided() == mixing.is_one_sided(comparison.before, comparison.after, section)
+  prove rows.is_one_sided() == mixing.is_one_sided(comparison.before, comparison.after, part)
   (unedited, edited): (Region?, Region?) = if rows.is_one_sided() {
     (region, region)
   } else {
-    region.split(comparison.cause_of(:row(section, name)))
+    region.split(comparison.cause_of(:row(part, name)))
   }
 
   prove every m: Mixture {
-    row_in(comparison, m, section, name)
+    row_in(comparison, m, part, name)
       == if not region.has(m) {
-        row_in(comparison, m, section, name)
+        row_in(comparison, m, part, name)
       } else if regions.is_in(unedited, m) and rows.before.has(name) {
         rows.before.get(name)
       } else if regions.is_in(edited, m) {
@@ -119,12 +119,12 @@ fn offer_versions(
       }
   }
 
-  if unedited is some(part) and rows.before.get(name) is some(row) {
-    offer_row(comparison, row, part, edit offers)
+  if unedited is some(narrowed) and rows.before.get(name) is some(row) {
+    offer_row(comparison, row, narrowed, edit offers)
   }
 
-  if edited is some(part) and rows.after.get(name) is some(row) {
-    offer_row(comparison, row, part, edit offers)
+  if edited is some(narrowed) and rows.after.get(name) is some(row) {
+    offer_row(comparison, row, narrowed, edit offers)
   }
 }
 
@@ -175,7 +175,7 @@ fn offer_row(comparison: Comparison, row: Row, region: Region, edit offers: List
     prove has_flaws(old offers, offers, comparison, row.when[..at + 1], region)
     matching = match (with_old, with_new) {
       (some(_), some(_)) => matching
-      (some(part), none) | (none, some(part)) => part
+      (some(narrowed), none) | (none, some(narrowed)) => narrowed
       (none, none) => return
     }
   }
@@ -210,11 +210,11 @@ fn where_holds(
     }
   }
 
-  part = try region
+  tried = try region
   holds = condition.holds(value) catch _ {
-    offers.push(Offer { row, region: part, is_checked: false })
+    offers.push(Offer { row, region: tried, is_checked: false })
     return none
   }
 
-  if holds { part } else { none }
+  if holds { tried } else { none }
 }

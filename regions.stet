@@ -13,7 +13,7 @@ pub spec fn Region.has(self, mixture: Int) -> Bool {
 }
 
 pub spec fn is_in(region: Region?, mixture: Int) -> Bool {
-  region is some(part) and part.has(mixture)
+  region is some(found) and found.has(mixture)
 }
 
 pub fn Region.includes(self, mixture: Mixture) -> Bool {
@@ -79,7 +79,8 @@ pub fn Region.around(self, chosen: [Mixture], causes: Mixture) -> Region? {
   narrowed
 }
 
-// Returns the part where just `chosen` of these causes have happened, of those that are undecided.
+// Narrows the region to where just `chosen` of these causes have happened, of those that are
+// undecided.
 pub fn Region.with_just(self, chosen: Mixture, causes: Mixture) -> Region {
   claim every m: Mixture {
     if result.has(m) { @has(m) and m & causes == result.happened & causes }
@@ -88,17 +89,17 @@ pub fn Region.with_just(self, chosen: Mixture, causes: Mixture) -> Region {
   Region { happened: @happened | (chosen & causes & @undecided), undecided: @undecided & ~causes }
 }
 
-// Returns the part that has no other causes than these, or none if that's empty.
+// Narrows it to the mixtures that have no other causes than these, or returns none if none is left.
 pub fn Region.within(self, causes: Mixture) -> Region? {
   claim every m: Mixture { is_in(result, m) == (@has(m) and m & causes == m) }
-  claim if result is some(part) { part.largest() <= causes }
+  claim if result is some(narrowed) { narrowed.largest() <= causes }
 
   if @happened & causes != @happened { return none }
   Region { happened: @happened, undecided: @undecided & causes }
 }
 
-// Returns the part where a cause hasn't happened and the part where it has, with none for an empty
-// part. Something that didn't change has no cause, so it's as it was in the whole region.
+// Returns the side where a cause hasn't happened and the side where it has, with none for an empty
+// side. Something that didn't change has no cause, so it's as it was in the whole region.
 pub fn Region.split(self, cause: Position?) -> (Region?, Region?) {
   claim every m: Mixture {
     is_in(result.0, m) == (@has(m) and not shapley.has_happened(m, cause))
@@ -108,8 +109,8 @@ pub fn Region.split(self, cause: Position?) -> (Region?, Region?) {
     is_in(result.1, m) == (@has(m) and shapley.has_happened(m, cause))
   }
 
-  claim if result.0 is some(part) { part.largest() <= @largest() }
-  claim if result.1 is some(part) { part.largest() <= @largest() }
+  claim if result.0 is some(narrowed) { narrowed.largest() <= @largest() }
+  claim if result.1 is some(narrowed) { narrowed.largest() <= @largest() }
 
   position = cause else return (self, none)
   if has(@happened, position) { return (none, self) }

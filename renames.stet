@@ -1,4 +1,4 @@
-// Finds the rows of a section that only got another name.
+// Finds the rows of a part that only got another name.
 
 import ./mixing
 import ./rules { Condition, Formula, Requirement, Row }

@@ -91,8 +91,8 @@ NoAmount is Shown {
     match self {
       :duplicate_section(section) => "two sections are named '{section}'"
       :duplicate_name(name) => "a figure and another figure or section are named '{name}'"
-      :duplicate_row(section, row) => "two rows of '{section}' are named '{row}'"
-      :flawed_row(section, row, flaw) => "row '{row}' of '{section}' {flaw}"
+      :duplicate_row(part, row) => "two rows of '{part}' are named '{row}'"
+      :flawed_row(part, row, flaw) => "row '{row}' of '{part}' {flaw}"
       :no_matching_row(figure) => "no row of '{figure}' matches"
       :circle([only]) => "'{only}' needs itself"
       :circle(members) => "{members.map(name => "'{name}'").join(" and ")} need each other"
@@ -154,7 +154,7 @@ fn Section.check_names(self) fails NoAmount {
   }
 }
 
-internal fn names_of(sections: [Section]) -> List<Str> { sections.map(section => section.name[..]) }
+internal fn names_of(parts: [Section]) -> List<Str> { parts.map(part => part.name[..]) }
 
 internal fn first_repeat(names: [Str]) -> Text? {
   claim (result is none) == names.all_distinct(name => name)

@@ -97,13 +97,13 @@ internal fn Sheet.of_version(version: Version) -> Sheet {
     invariant names_of(parts) == names[..at]
 
     is_figure = at < version.figures.size
-    section = version.part_at(at)
-    offered = section.rows.map(row => Offer { row, region: Region.everywhere(), is_checked: false })
+    own = version.part_at(at)
+    offered = own.rows.map(row => Offer { row, region: Region.everywhere(), is_checked: false })
     part = Part { is_figure, offers: offered, depends_on: 0 }
-    prove section == meaning.parts_of(version)[at] and section.name == names[at]
+    prove own == meaning.parts_of(version)[at] and own.name == names[at]
     proof versions_offer_their_rows(version, at, part)
-    prove not parts.has(section.name)
-    parts.put(section.name, part)
+    prove not parts.has(own.name)
+    parts.put(own.name, part)
   }
 
   Sheet { source: :version(version), parts }

@@ -44,7 +44,7 @@ internal fn in_section(
 // Counts the orders in which one of the `causes` makes each switch. `rows_in` gives the places of
 // the rows in use in two mixtures.
 internal fn tally(
-  section: Str,
+  part: Str,
   row_names: Set<Text>,
   causes: Mixture,
   cause: Position,
@@ -84,7 +84,7 @@ internal fn tally(
   }
 
   orders.map(((from, to), switching) => Switch {
-    section,
+    section: part,
     from: from.map(row => Text(row_names.key_at(row))),
     to: to.map(row => Text(row_names.key_at(row))),
     how_often: Fraction(switching, shapley.orders(count)),

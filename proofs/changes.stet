@@ -22,11 +22,11 @@ proof fn one_kind(
   require was == if are_figures { before.figures } else { before.sections }
   require now == if are_figures { after.figures } else { after.sections }
 
-  old_names = was.map(section => section.name)
-  new_names = now.map(section => section.name)
+  old_names = was.map(part => part.name)
+  new_names = now.map(part => part.name)
   claim old_names.all_distinct(name => name), new_names.all_distinct(name => name)
-  claim every section in was { mixing.rows_of(before, section.name) == section.rows }
-  claim every section in now { mixing.rows_of(after, section.name) == section.rows }
+  claim every part in was { mixing.rows_of(before, part.name) == part.rows }
+  claim every part in now { mixing.rows_of(after, part.name) == part.rows }
   claim every name in old_names { new_names.has(name) or mixing.rows_of(after, name) == [] }
   claim every name in new_names { old_names.has(name) or mixing.rows_of(before, name) == [] }
   claim every name in old_names + new_names {
@@ -69,27 +69,22 @@ pub proof fn pairs_say_it_all(pairs: Pairs, before: Version, after: Version, nam
   }
 }
 
-pub proof fn all_are_possible(before: Version, after: Version, section: Text, rows: SectionPair) {
-  require rows.is_of(before, after, section)
+pub proof fn all_are_possible(before: Version, after: Version, part: Text, rows: PartPair) {
+  require rows.is_of(before, after, part)
   claim every change: Change {
-    if mixing.bears_on(before, after, section, change) { rows.could_have(section, change) }
+    if mixing.bears_on(before, after, part, change) { rows.could_have(part, change) }
   }
 }
 
-proof fn pairs_have_the_differences(
-  before: Version,
-  after: Version,
-  section: Text,
-  pair: SectionPair,
-) {
+proof fn pairs_have_the_differences(before: Version, after: Version, part: Text, pair: PartPair) {
   require meaning.has_unique_names(before), meaning.has_unique_names(after)
-  require pair.is_of(before, after, section)
+  require pair.is_of(before, after, part)
   claim every change: Change {
-    is_own = change is :row(name, _) | :rename(name, _, _) | :order(name) and name == section
-    pair.has_change(section, change) == (is_own and mixing.differs(before, after, change))
+    is_own = change is :row(name, _) | :rename(name, _, _) | :order(name) and name == part
+    pair.has_change(part, change) == (is_own and mixing.differs(before, after, change))
   } by {
-    was = mixing.rows_of(before, section)
-    now = mixing.rows_of(after, section)
+    was = mixing.rows_of(before, part)
+    now = mixing.rows_of(after, part)
     if change is :rename(_, from, to) {
       mixing.renames_read_both_ways(was, now)
       keys_are_listed_once(pair.before)

@@ -1,4 +1,4 @@
-// How the parts' claims add up to those of `explain`.
+// How the modules' claims add up to those of `explain`.
 
 part of why_changed
 

@@ -2,15 +2,15 @@
 
 part of mixing
 
-// What a mixture's rows of a section make of its facts, and of these amounts.
+// What a mixture's rows of a part make of its facts, and of these amounts.
 pub spec fn mixed_verdict(
   before: Version,
   after: Version,
   happened: [Change],
-  section: Text,
+  part: Text,
   known: Known,
 ) -> Verdict {
-  rows = mixed_rows(before, after, happened, section)
+  rows = mixed_rows(before, after, happened, part)
   meaning.verdict(rows, facts_after(before, after, happened), known)
 }
 
@@ -40,69 +40,69 @@ proof fn ends_keep_their_amount(version: Version, other: Version) {
   meaning.more_facts_keep_the_amount(own, table.facts)
 }
 
-// The mixture has the section as that table does, unless that has it as a figure with no rows.
+// The mixture has the part as that table does, unless that has it as a figure with no rows.
 spec fn is_as_in(
   before: Version,
   after: Version,
   happened: [Change],
-  section: Text,
+  part: Text,
   version: Version,
   other: Version,
 ) -> Bool {
-  rows = rows_of(version, section)
-  (figure_names(before, after).has(section) and rows.size == 0) or every known: Known {
+  rows = rows_of(version, part)
+  (figure_names(before, after).has(part) and rows.size == 0) or every known: Known {
     own = meaning.verdict(rows, end_table(version, other).facts, known)
-    own is :flawed or own == mixed_verdict(before, after, happened, section, known)
+    own is :flawed or own == mixed_verdict(before, after, happened, part, known)
   }
 }
 
-pub proof fn rows_have_unique_names(version: Version, section: Text) {
+pub proof fn rows_have_unique_names(version: Version, part: Text) {
   require meaning.has_unique_names(version)
-  claim rows_of(version, section).all_distinct(row => row.name)
+  claim rows_of(version, part).all_distinct(row => row.name)
 }
 
-proof fn section_is_old(before: Version, after: Version, happened: [Change], section: Text) {
+proof fn part_is_old(before: Version, after: Version, happened: [Change], part: Text) {
   require meaning.has_unique_names(before), meaning.has_unique_names(after)
-  require has_none(before, after, happened), led_to(before, after).has(section)
-  claim is_as_in(before, after, happened, section, before, after)
+  require has_none(before, after, happened), led_to(before, after).has(part)
+  claim is_as_in(before, after, happened, part, before, after)
 
-  if figure_names(before, after).has(section) and rows_of(before, section).size == 0 { return }
-  rows = old_rows(before, after, section)
-  order = lineup_of(before, after, section, false)
-  new_names_are_distinct(rows_of(before, section), rows_of(after, section))
-  names_do_not_matter(rows, rows_of(before, section), facts_after(before, after, happened))
-  lineups_keep_each_order(names(rows), names(rows_of(after, section)))
+  if figure_names(before, after).has(part) and rows_of(before, part).size == 0 { return }
+  rows = old_rows(before, after, part)
+  order = lineup_of(before, after, part, false)
+  new_names_are_distinct(rows_of(before, part), rows_of(after, part))
+  names_do_not_matter(rows, rows_of(before, part), facts_after(before, after, happened))
+  lineups_keep_each_order(names(rows), names(rows_of(after, part)))
 
-  rows_come_from(before, after, happened, section, order, rows)
+  rows_come_from(before, after, happened, part, order, rows)
   rows_by_their_names(rows, rows.size)
 
   (own, mixed) = (end_table(before, after).facts, facts_after(before, after, happened))
   prove every fact: Text { own.agree_on(mixed, fact) }
 
-  facts_agree(rows_of(before, section), own, mixed)
+  facts_agree(rows_of(before, part), own, mixed)
 }
 
-proof fn section_is_new(before: Version, after: Version, happened: [Change], section: Text) {
+proof fn part_is_new(before: Version, after: Version, happened: [Change], part: Text) {
   require meaning.has_unique_names(before), meaning.has_unique_names(after)
-  require has_all(before, after, happened), led_to(before, after).has(section)
-  claim is_as_in(before, after, happened, section, after, before)
+  require has_all(before, after, happened), led_to(before, after).has(part)
+  claim is_as_in(before, after, happened, part, after, before)
 
-  rows = rows_of(after, section)
-  if figure_names(before, after).has(section) and rows.size == 0 { return }
-  order = lineup_of(before, after, section, true)
-  new_names_are_distinct(rows_of(before, section), rows)
-  lineups_keep_each_order(names(old_rows(before, after, section)), names(rows))
+  rows = rows_of(after, part)
+  if figure_names(before, after).has(part) and rows.size == 0 { return }
+  order = lineup_of(before, after, part, true)
+  new_names_are_distinct(rows_of(before, part), rows)
+  lineups_keep_each_order(names(old_rows(before, after, part)), names(rows))
 
   prove every name in order {
-    row_after(before, after, happened, section, name) == named(rows, name)
+    row_after(before, after, happened, part, name) == named(rows, name)
   }
 
-  rows_come_from(before, after, happened, section, order, rows)
+  rows_come_from(before, after, happened, part, order, rows)
   rows_by_their_names(rows, rows.size)
-  one_sided_rows_have_one_order(before, after, section)
+  one_sided_rows_have_one_order(before, after, part)
   (own, mixed) = (end_table(after, before).facts, facts_after(before, after, happened))
   prove every fact: Text {
-    if names_fact(before, after, section, fact) { own.agree_on(mixed, fact) }
+    if names_fact(before, after, part, fact) { own.agree_on(mixed, fact) }
   } by {
     prove is_kept(after, before, fact) == is_kept(before, after, fact)
     prove is_kept(before, after, fact) or not cannot_matter(before, after, :fact(fact))
@@ -131,9 +131,9 @@ pub proof fn facts_agree(rows: [Row], one: Facts, other: Facts) {
   }
 }
 
-proof fn one_sided_rows_have_one_order(before: Version, after: Version, section: Text) {
-  claim if is_one_sided(before, after, section) {
-    lineup_of(before, after, section, true) == lineup_of(before, after, section, false)
+proof fn one_sided_rows_have_one_order(before: Version, after: Version, part: Text) {
+  claim if is_one_sided(before, after, part) {
+    lineup_of(before, after, part, true) == lineup_of(before, after, part, false)
   }
 }
 
@@ -147,20 +147,20 @@ proof fn rows_come_from(
   before: Version,
   after: Version,
   happened: [Change],
-  section: Text,
+  part: Text,
   order: [Text],
   rows: [Row],
 ) {
   require every name in order {
-    row_after(before, after, happened, section, name) == named(rows, name)
+    row_after(before, after, happened, part, name) == named(rows, name)
   }
 
-  claim rows_after(before, after, happened, section, order)
+  claim rows_after(before, after, happened, part, order)
     == looked_up(rows, in_both(order, names(rows)))
 
   if order.last() is some(last) {
     earlier = order[..order.size - 1]
-    rows_come_from(before, after, happened, section, earlier, rows)
+    rows_come_from(before, after, happened, part, earlier, rows)
     prove names(rows).has(last) == (named(rows, last) is not none)
   }
 }
@@ -195,8 +195,8 @@ proof fn sections_add_up(
   other: Version,
 ) {
   require are_comparable(before, after), are_the_two(before, after, version, other)
-  require every section in led_to(before, after) {
-    is_as_in(before, after, happened, section, version, other)
+  require every part in led_to(before, after) {
+    is_as_in(before, after, happened, part, version, other)
   }
 
   claim if meaning.amount(version) is some(amount) {
@@ -222,8 +222,8 @@ proof fn sections_carry_over(
   other: Version,
 ) {
   require are_comparable(before, after), are_the_two(before, after, version, other)
-  require every section in led_to(before, after) {
-    is_as_in(before, after, happened, section, version, other)
+  require every part in led_to(before, after) {
+    is_as_in(before, after, happened, part, version, other)
   }
 
   (plain, mixed) = (end_table(version, other), table_after(before, after, happened))
@@ -300,44 +300,39 @@ proof fn totals_agree(all: [Text], own: [Text], verdict: fn(Text) -> Verdict) {
 proof fn same_rows(
   before: Version,
   after: Version,
-  section: Text,
+  part: Text,
   one: [Change],
   other: [Change],
   order: [Text],
 ) {
   require every name in order {
-    row_after(before, after, one, section, name) == row_after(before, after, other, section, name)
+    row_after(before, after, one, part, name) == row_after(before, after, other, part, name)
   }
 
   claim identical(
-    rows_after(before, after, one, section, order),
-    rows_after(before, after, other, section, order),
+    rows_after(before, after, one, part, order),
+    rows_after(before, after, other, part, order),
   )
-  claim every row in rows_after(before, after, one, section, order) {
-    (old_rows(before, after, section) + rows_of(after, section)).has(row)
+  claim every row in rows_after(before, after, one, part, order) {
+    (old_rows(before, after, part) + rows_of(after, part)).has(row)
   }
 
   if order.size > 0 {
-    same_rows(before, after, section, one, other, order[..order.size - 1])
+    same_rows(before, after, part, one, other, order[..order.size - 1])
   }
 }
 
 // A mixture's rows name nothing that neither version's do.
-proof fn mixed_rows_name_no_more(
-  before: Version,
-  after: Version,
-  happened: [Change],
-  section: Text,
-) {
-  claim every row in mixed_rows(before, after, happened, section) {
+proof fn mixed_rows_name_no_more(before: Version, after: Version, happened: [Change], part: Text) {
+  claim every row in mixed_rows(before, after, happened, part) {
     every name: Text {
-      (not meaning.names_fact(row, name) or names_fact(before, after, section, name))
-        and (not meaning.names_amount(row, name) or names_amount(before, after, section, name))
+      (not meaning.names_fact(row, name) or names_fact(before, after, part, name))
+        and (not meaning.names_amount(row, name) or names_amount(before, after, part, name))
     }
   }
 
-  order = lineup_of(before, after, section, has_new_order(happened, section))
-  same_rows(before, after, section, happened, happened, order)
+  order = lineup_of(before, after, part, has_new_order(happened, part))
+  same_rows(before, after, part, happened, happened, order)
 }
 
 proof fn mixtures_read_no_others(
@@ -362,28 +357,28 @@ proof fn mixtures_read_no_others(
   }
 }
 
-// Given the same amounts to read, a section depends on no changes but those that bear on it.
+// Given the same amounts to read, a part depends on no changes but those that bear on it.
 proof fn rows_are_independent(
   before: Version,
   after: Version,
-  section: Text,
+  part: Text,
   one: [Change],
   other: [Change],
 ) {
   require every change: Change {
-    if bears_on(before, after, section, change) { one.has(change) == other.has(change) }
+    if bears_on(before, after, part, change) { one.has(change) == other.has(change) }
   }
 
   claim every known: Known {
-    mixed_verdict(before, after, one, section, known)
-      == mixed_verdict(before, after, other, section, known)
+    mixed_verdict(before, after, one, part, known)
+      == mixed_verdict(before, after, other, part, known)
   }
 
-  order = lineup_of(before, after, section, has_new_order(one, section))
-  rows = mixed_rows(before, after, one, section)
-  one_sided_rows_have_one_order(before, after, section)
-  same_rows(before, after, section, one, other, order)
-  mixed_rows_name_no_more(before, after, one, section)
+  order = lineup_of(before, after, part, has_new_order(one, part))
+  rows = mixed_rows(before, after, one, part)
+  one_sided_rows_have_one_order(before, after, part)
+  same_rows(before, after, part, one, other, order)
+  mixed_rows_name_no_more(before, after, one, part)
 
   facts_agree(rows, facts_after(before, after, one), facts_after(before, after, other))
 }
@@ -487,21 +482,16 @@ proof fn checked_facts_are_named(before: Version, after: Version, version: Versi
   }
 }
 
-pub proof fn unchanged_rows_stay(
-  before: Version,
-  after: Version,
-  happened: [Change],
-  section: Text,
-) {
-  rows = rows_of(after, section)
+pub proof fn unchanged_rows_stay(before: Version, after: Version, happened: [Change], part: Text) {
+  rows = rows_of(after, part)
 
-  require old_rows(before, after, section) == rows, rows.all_distinct(row => row.name)
+  require old_rows(before, after, part) == rows, rows.all_distinct(row => row.name)
 
-  claim mixed_rows(before, after, happened, section) == rows
+  claim mixed_rows(before, after, happened, part) == rows
 
-  order = lineup_of(before, after, section, has_new_order(happened, section))
+  order = lineup_of(before, after, part, has_new_order(happened, part))
   lineups_keep_each_order(names(rows), names(rows))
-  rows_come_from(before, after, happened, section, order, rows)
+  rows_come_from(before, after, happened, part, order, rows)
   rows_by_their_names(rows, rows.size)
 }
 

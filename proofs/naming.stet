@@ -210,10 +210,10 @@ proof fn differences_stay(
   require naming.turns(before, named_before), naming.turns(after, named_after)
   claim mixing.differs(named_before, named_after, change) == mixing.differs(before, after, change)
 
-  if change is :row(section, _) | :rename(section, _, _) | :order(section) {
-    was = mixing.rows_of(before, section)
-    now = mixing.rows_of(after, section)
-    if section == naming.figure {
+  if change is :row(part, _) | :rename(part, _, _) | :order(part) {
+    was = mixing.rows_of(before, part)
+    now = mixing.rows_of(after, part)
+    if part == naming.figure {
       mixing.tables_have_their_parts(before)
       mixing.tables_have_their_parts(after)
       the_figure_is_not_renamed(naming)
@@ -240,28 +240,25 @@ proof fn mixed_rows_are_named(
   named_before: Version,
   named_after: Version,
   happened: [Change],
-  section: Text,
+  part: Text,
   order: [Text],
 ) {
-  was = mixing.old_rows(before, after, section)
-  now = mixing.rows_of(after, section)
+  was = mixing.old_rows(before, after, part)
+  now = mixing.rows_of(after, part)
 
-  require mixing.old_rows(named_before, named_after, section) == naming.in_rows(was)
-  require mixing.rows_of(named_after, section) == naming.in_rows(now)
-  require mixing.is_one_sided(named_before, named_after, section)
-    == mixing.is_one_sided(before, after, section)
+  require mixing.old_rows(named_before, named_after, part) == naming.in_rows(was)
+  require mixing.rows_of(named_after, part) == naming.in_rows(now)
+  require mixing.is_one_sided(named_before, named_after, part)
+    == mixing.is_one_sided(before, after, part)
   require naming.is_unread_in(was), naming.is_unread_in(now)
 
-  rows = mixing.rows_after(before, after, happened, section, order)
-  claim mixing.rows_after(named_before, named_after, happened, section, order)
-    == naming.in_rows(rows)
+  rows = mixing.rows_after(before, after, happened, part, order)
+  claim mixing.rows_after(named_before, named_after, happened, part, order) == naming.in_rows(rows)
   claim naming.is_unread_in(rows)
 
   if order.last() is some(last) {
     earlier = order[..order.size - 1]
-    mixed_rows_are_named(
-      naming, before, after, named_before, named_after, happened, section, earlier,
-    )
+    mixed_rows_are_named(naming, before, after, named_before, named_after, happened, part, earlier)
     rows_keep_their_names(naming, was)
     rows_keep_their_names(naming, now)
   }

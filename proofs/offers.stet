@@ -33,22 +33,22 @@ proof fn one_after_the_other(first: [Offer], second: [Offer]) {
   if second.last() is some(last) { one_after_the_other(first, second[..second.size - 1]) }
 }
 
-spec fn row_in(comparison: Comparison, m: Int, section: Text, name: Text) -> Row? {
-  mixing.row_after(comparison.before, comparison.after, comparison.changes_in(m), section, name)
+spec fn row_in(comparison: Comparison, m: Int, part: Text, name: Text) -> Row? {
+  mixing.row_after(comparison.before, comparison.after, comparison.changes_in(m), part, name)
 }
 
 // In the region, they stand for each mixture's rows of these names. Elsewhere none matches.
 spec fn are_offers_of(
   offers: [Offer],
   comparison: Comparison,
-  section: Text,
+  part: Text,
   order: [Text],
   region: Region?,
 ) -> Bool {
   every m: Mixture {
     every known: Known {
       happened = comparison.changes_in(m)
-      rows = mixing.rows_after(comparison.before, comparison.after, happened, section, order)
+      rows = mixing.rows_after(comparison.before, comparison.after, happened, part, order)
       facts = comparison.facts_in(m)
       verdict(offers, m, facts, known)
         == if regions.is_in(region, m) { meaning.verdict(rows, facts, known) } else { :no_match }
@@ -61,7 +61,7 @@ spec fn adds_the_row(
   offers: [Offer],
   later: [Offer],
   comparison: Comparison,
-  section: Text,
+  part: Text,
   name: Text,
   region: Region,
 ) -> Bool {
@@ -72,7 +72,7 @@ spec fn adds_the_row(
       verdict(later, m, facts, known)
         == if earlier is :no_match
             and region.has(m)
-            and row_in(comparison, m, section, name) is some(row) {
+            and row_in(comparison, m, part, name) is some(row) {
               meaning.row_verdict(row, facts, known)
             } else {
               earlier
@@ -85,14 +85,14 @@ proof fn one_more_row(
   offers: [Offer],
   later: [Offer],
   comparison: Comparison,
-  section: Text,
+  part: Text,
   order: [Text],
   at: Int,
   region: Region,
 ) {
-  require 0 <= at < order.size, are_offers_of(offers, comparison, section, order[..at], region)
-  require adds_the_row(offers, later, comparison, section, order[at], region)
-  claim are_offers_of(later, comparison, section, order[..at + 1], region)
+  require 0 <= at < order.size, are_offers_of(offers, comparison, part, order[..at], region)
+  require adds_the_row(offers, later, comparison, part, order[at], region)
+  claim are_offers_of(later, comparison, part, order[..at + 1], region)
 }
 
 // The later offers also fail the mixtures in which these conditions can't be evaluated.

@@ -264,21 +264,21 @@ proof fn swapping_lineups(was: [Text], now: [Text], is_reordered: Bool, a: Text,
   swapping_woven(common, common.size, was, now, a, b)
 }
 
-// With `renamed` in place of `after`, the section has two names swapped, and neither is of an
+// With `renamed` in place of `after`, the part has two names swapped, and neither is of an
 // edited row.
 spec fn is_swapped(
   before: Version,
   after: Version,
   renamed: Version,
-  section: Text,
+  part: Text,
   a: Text,
   b: Text,
 ) -> Bool {
-  was = old_rows(before, after, section)
-  now = rows_of(after, section)
+  was = old_rows(before, after, part)
+  now = rows_of(after, part)
   figure_names(before, renamed) == figure_names(before, after)
-    and old_rows(before, renamed, section) == swapped_rows(was, a, b)
-    and rows_of(renamed, section) == swapped_rows(now, a, b)
+    and old_rows(before, renamed, part) == swapped_rows(was, a, b)
+    and rows_of(renamed, part) == swapped_rows(now, a, b)
     and (a == b or (named(was, a) == named(now, a) and named(was, b) == named(now, b)))
 }
 
@@ -287,22 +287,22 @@ proof fn swapping_rows_after(
   after: Version,
   renamed: Version,
   happened: [Change],
-  section: Text,
+  part: Text,
   a: Text,
   b: Text,
   order: [Text],
 ) {
-  require is_swapped(before, after, renamed, section, a, b)
-  claim rows_after(before, renamed, happened, section, swapped_names(order, a, b))
-    == swapped_rows(rows_after(before, after, happened, section, order), a, b)
+  require is_swapped(before, after, renamed, part, a, b)
+  claim rows_after(before, renamed, happened, part, swapped_names(order, a, b))
+    == swapped_rows(rows_after(before, after, happened, part, order), a, b)
 
-  prove is_one_sided(before, renamed, section) == is_one_sided(before, after, section)
+  prove is_one_sided(before, renamed, part) == is_one_sided(before, after, part)
 
   if order.last() is some(last) {
     earlier = order[..order.size - 1]
-    swapping_rows_after(before, after, renamed, happened, section, a, b, earlier)
-    swapped_rows_are_found(old_rows(before, after, section), a, b, last)
-    swapped_rows_are_found(rows_of(after, section), a, b, last)
+    swapping_rows_after(before, after, renamed, happened, part, a, b, earlier)
+    swapped_rows_are_found(old_rows(before, after, part), a, b, last)
+    swapped_rows_are_found(rows_of(after, part), a, b, last)
     prove swapped_names(order, a, b)[..order.size - 1] == swapped_names(earlier, a, b)
   }
 }
@@ -312,26 +312,26 @@ proof fn swapping_keeps_the_verdict(
   after: Version,
   renamed: Version,
   happened: [Change],
-  section: Text,
+  part: Text,
   a: Text,
   b: Text,
 ) {
-  require is_swapped(before, after, renamed, section, a, b)
+  require is_swapped(before, after, renamed, part, a, b)
   require identical(facts_after(before, renamed, happened), facts_after(before, after, happened))
   claim every known: Known {
-    mixed_verdict(before, renamed, happened, section, known)
-      == mixed_verdict(before, after, happened, section, known)
+    mixed_verdict(before, renamed, happened, part, known)
+      == mixed_verdict(before, after, happened, part, known)
   }
 
-  was = names(old_rows(before, after, section))
-  now = names(rows_of(after, section))
-  is_reordered = has_new_order(happened, section)
+  was = names(old_rows(before, after, part))
+  now = names(rows_of(after, part))
+  is_reordered = has_new_order(happened, part)
   order = lineup(was, now, is_reordered)
-  rows = rows_after(before, after, happened, section, order)
-  names_of_swapped_rows(old_rows(before, after, section), a, b)
-  names_of_swapped_rows(rows_of(after, section), a, b)
+  rows = rows_after(before, after, happened, part, order)
+  names_of_swapped_rows(old_rows(before, after, part), a, b)
+  names_of_swapped_rows(rows_of(after, part), a, b)
   swapping_lineups(was, now, is_reordered, a, b)
-  swapping_rows_after(before, after, renamed, happened, section, a, b, order)
+  swapping_rows_after(before, after, renamed, happened, part, a, b, order)
   names_do_not_matter(rows, swapped_rows(rows, a, b), facts_after(before, after, happened))
 }
 
@@ -342,8 +342,8 @@ spec fn differ_in_names(renamed: Version, after: Version) -> Bool {
   identical(renamed.facts, after.facts)
     and own_sections(renamed) == own_sections(after)
     and own_figures(renamed) == own_figures(after)
-    and every section: Text {
-      (one, other) = (rows_of(renamed, section), rows_of(after, section))
+    and every part: Text {
+      (one, other) = (rows_of(renamed, part), rows_of(after, part))
       one.size == other.size and every at, row in one { are_alike(row, other[at]) }
     }
 }

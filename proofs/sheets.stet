@@ -25,16 +25,16 @@ proof fn versions_offer_their_rows(version: Version, at: Int, part: Part) {
   require offer_everywhere(part.offers, meaning.parts_of(version)[at].rows)
   claim part.is_of(:version(version), meaning.parts_of(version)[at].name)
 
-  section = meaning.parts_of(version)[at]
+  own = meaning.parts_of(version)[at]
   table = meaning.table_of(version)
-  prove table.rows_of(section.name) == section.rows
+  prove table.rows_of(own.name) == own.rows
   prove every m: Mixture {
     every known: Known {
       offers.verdict(part.offers, m, table.facts, known)
-        == meaning.verdict(section.rows, table.facts, known)
+        == meaning.verdict(own.rows, table.facts, known)
     }
   } by {
-    offers_are_the_rows(part.offers, section.rows, m, table.facts)
+    offers_are_the_rows(part.offers, own.rows, m, table.facts)
   }
 }
 
@@ -115,13 +115,13 @@ proof fn reading_brings_no_others(
   } by {
     one = comparison.changes_in(m & causes)
     other = comparison.changes_in(m)
-    prove every section in inside {
+    prove every part in inside {
       every change: Change {
-        if mixing.bears_on(before, after, section, change) { one.has(change) == other.has(change) }
+        if mixing.bears_on(before, after, part, change) { one.has(change) == other.has(change) }
       }
     } by {
-      if pairs.position(section) is some(at) {
-        prove are_own(comparison, section, own[at])
+      if pairs.position(part) is some(at) {
+        prove are_own(comparison, part, own[at])
         comparisons.other_causes_are_ignored(comparison, own[at], causes, m)
       }
     }

@@ -25,8 +25,8 @@ pub proof fn totals_start_from_nothing(amounts: [Int], count: Count, cause: Posi
   }
 }
 
-spec fn is_within(part: Int, whole: Int) -> Bool {
-  0 <= part < 1 << max_causes and 0 <= whole < 1 << max_causes and part & whole == part
+spec fn is_within(subset: Int, whole: Int) -> Bool {
+  0 <= subset < 1 << max_causes and 0 <= whole < 1 << max_causes and subset & whole == subset
 }
 
 spec fn effect_after(amounts: [Int], mixture: Int, cause: Int) -> Int {

@@ -67,17 +67,15 @@ fn check_switches(drawn: Drawn, explanation: Explanation) {
   for order in orders {
     for step, at in order {
       later = in_use[order[..=step].sorted()]
-      for section, from in in_use[order[..step].sorted()] {
-        if later.get(section) is some(to) and from != to {
-          counts[at].increment((section, from, to))
-        }
+      for part, from in in_use[order[..step].sorted()] {
+        if later.get(part) is some(to) and from != to { counts[at].increment((part, from, to)) }
       }
     }
   }
 
   for at, share in explanation.shares {
-    expected = counts[at].map(((section, from, to), count) => {
-      Switch { section, from, to, how_often: Fraction(count, orders.size) }
+    expected = counts[at].map(((part, from, to), count) => {
+      Switch { section: part, from, to, how_often: Fraction(count, orders.size) }
     })
 
     expect share.switches.size == expected.size and expected.all(one => share.switches.has(one))
@@ -99,9 +97,9 @@ fn effect(drawn: Drawn, set: [Cause], last: Cause) -> i128 {
 fn check_together(drawn: Drawn, explanation: Explanation) {
   var expected = List<Together>()
   for set in subsets(explanation.shares.map(share => share.cause)) {
-    parts = subsets(set).filter(part => part != set)
+    smaller = subsets(set).filter(subset => subset != set)
     dependents = set.filter(cause => {
-      effect(drawn, set, cause) != 0 and parts.all(part => effect(drawn, part, cause) == 0)
+      effect(drawn, set, cause) != 0 and smaller.all(subset => effect(drawn, subset, cause) == 0)
     })
 
     if set.size < 2 or dependents.is_empty() { continue }

@@ -4,12 +4,10 @@
 import why_changed { Change, Condition, Flaw, Formula, NoAmount, Row, Section, Value, Version }
 import why_changed { Check, Requirement }
 
-fn rows_of(version: Version, section: Str) -> List<Row> {
-  if version.figures.first_where(found => found.name == section) is some(figure) {
-    return figure.rows
-  }
+fn rows_of(version: Version, part: Str) -> List<Row> {
+  if version.figures.first_where(found => found.name == part) is some(figure) { return figure.rows }
 
-  version.sections.filter(found => found.name == section).flat_map(found => found.rows)
+  version.sections.filter(found => found.name == part).flat_map(found => found.rows)
 }
 
 fn names(version: Version) -> List<Text> {
@@ -50,10 +48,10 @@ fn new_names(was: [Row], now: [Row]) -> Map<Text, Text> {
   found
 }
 
-// The section's old rows, each under the name that it has from then on.
-fn old_rows(before: Version, after: Version, section: Str) -> List<Row> {
-  renamed = new_names(rows_of(before, section), rows_of(after, section))
-  rows_of(before, section).map(row => Row { ..row, name: renamed.get(row.name) else row.name })
+// The part's old rows, each under the name that it has from then on.
+fn old_rows(before: Version, after: Version, part: Str) -> List<Row> {
+  renamed = new_names(rows_of(before, part), rows_of(after, part))
+  rows_of(before, part).map(row => Row { ..row, name: renamed.get(row.name) else row.name })
 }
 
 // Lists the facts, and then each figure's and section's rows and order, with old before new.
@@ -63,18 +61,18 @@ pub fn differences(before: Version, after: Version) -> Set<Change> {
     if before.facts.get(name) != after.facts.get(name) { found.add(:fact(name)) }
   }
 
-  for section in figure_names(before, after).union(section_names(before, after)) {
-    was = old_rows(before, after, section)
-    now = rows_of(after, section)
+  for part in figure_names(before, after).union(section_names(before, after)) {
+    was = old_rows(before, after, part)
+    now = rows_of(after, part)
     for at, row in was + now {
-      if rows_of(before, section).get(at) is some(original) and original.name != row.name {
-        found.add(:rename(section, original.name, row.name))
+      if rows_of(before, part).get(at) is some(original) and original.name != row.name {
+        found.add(:rename(part, original.name, row.name))
       }
 
-      if named(was, row.name) != named(now, row.name) { found.add(:row(section, row.name)) }
+      if named(was, row.name) != named(now, row.name) { found.add(:row(part, row.name)) }
     }
 
-    if names_in_both(was, now) != names_in_both(now, was) { found.add(:order(section)) }
+    if names_in_both(was, now) != names_in_both(now, was) { found.add(:order(part)) }
   }
 
   found
@@ -97,8 +95,8 @@ fn leaves(formula: Formula) -> List<Formula> {
 }
 
 // What the rows name, with a condition's fact written as a formula.
-fn named_by(sections: [Section]) -> List<Formula> {
-  sections.flat_map(section => section.rows).flat_map(row => {
+fn named_by(parts: [Section]) -> List<Formula> {
+  parts.flat_map(part => part.rows).flat_map(row => {
     formulas(row).flat_map(leaves) + row.when.map(condition => Formula.fact(condition.fact))
   })
 }
@@ -162,8 +160,8 @@ pub fn counts(before: Version, after: Version, change: Change) -> Bool {
 
 // A group takes the change if it lists any of these.
 pub fn ways_to_list(change: Change) -> List<Change> {
-  :rename(section, from, to) = change else return [change]
-  [change, :row(section, from), :row(section, to)]
+  :rename(part, from, to) = change else return [change]
+  [change, :row(part, from), :row(part, to)]
 }
 
 // The version in which just these changes have happened.
@@ -194,10 +192,10 @@ pub fn mixed(before: Version, after: Version, happened: [Change]) -> Version {
   version
 }
 
-fn mixed_rows(section: Str, was: [Row], now: [Row], happened: [Change]) -> List<Row> {
-  unedited = was.filter(row => not happened.has(:row(section, row.name)))
-  edited = now.filter(row => happened.has(:row(section, row.name)))
-  is_reordered = happened.has(:order(section))
+fn mixed_rows(part: Str, was: [Row], now: [Row], happened: [Change]) -> List<Row> {
+  unedited = was.filter(row => not happened.has(:row(part, row.name)))
+  edited = now.filter(row => happened.has(:row(part, row.name)))
+  is_reordered = happened.has(:order(part))
   common = if is_reordered { names_in_both(now, was) } else { names_in_both(was, now) }
   (unedited + edited).sorted_by(row => {
     if common.find(row.name) is some(place) { return (place, 0, 0) }
@@ -296,13 +294,13 @@ fn is_met(version: Version, requirement: Requirement, path: [Text]) -> Bool {
   }
 }
 
-fn row_in_use(version: Version, section: Text, path: [Text] = []) -> Row? {
-  rows_of(version, section).first_where(row => {
+fn row_in_use(version: Version, part: Text, path: [Text] = []) -> Row? {
+  rows_of(version, part).first_where(row => {
     (row.when.all(condition => holds(version, condition))
         and row.requires.all(
-          requirement => is_met(version, requirement, path + [section])
+          requirement => is_met(version, requirement, path + [part])
         )) catch Flaw(flaw) {
-      fail NoAmount.flawed_row(section, row.name, flaw)
+      fail NoAmount.flawed_row(part, row.name, flaw)
     }
   })
 }

@@ -1,4 +1,4 @@
-// Giving a part of a formula a name of its own.
+// Giving a piece of a formula a name of its own.
 
 import random
 import why_changed { Formula, Section, Version, explain }
@@ -57,7 +57,7 @@ fn with_name_for(piece: Formula, take version: Version) -> Version {
   version
 }
 
-test "naming a part of a formula changes nothing in an explanation" (seed: u64) {
+test "naming a piece of a formula changes nothing in an explanation" (seed: u64) {
   set_time_limit(120s)
   var rng = random.new(seed)
   for at in 0..10 {
