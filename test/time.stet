@@ -1,82 +1,20 @@
-// Checks that a large table costs no more than a few small ones with as many causes.
+// Checks that a large table takes no longer than a few small ones with as many causes.
+// support/checks.stet says which script a new case belongs in.
 
-import unix { Process }
-import why_changed { Explanation, Figure, Formula, Fraction, Relation, Requirement, Row, Section }
-import why_changed { Condition, Switch, Value, Version }
+import why_changed { Condition, Explanation, Figure, Formula, Fraction, Requirement, Row, Section }
+import ./support/checks { confirm, confirm_amounts, confirm_shares, confirm_switch }
+import ./support/tables { Move, Tariff, band, doubling, just, priced, sum_of, two_rows }
 
-data Wrong { check: Text }
-
-fn confirm(check: Str, holds: Bool) {
-  if not holds { fail Wrong { check } }
-}
-
-// A fact that goes from one number to another.
-data Move { fact: Text, from: Int, to: Int }
-
-// Two versions with the same rows.
-data Tariff { facts: List<Move>, sections: List<Section>, figures: List<Figure> = [] }
-
-fn Tariff.version(self, is_new: Bool) -> Version {
-  facts =
-    Map.of(@facts, move => (move.fact, Value.number(if is_new { move.to } else { move.from })))
-  Version { facts, sections: @sections, figures: @figures }
-}
-
-// This leaves out the time that other programs take, such as the other scripts.
-fn processor_time() -> Duration {
-  :ok(user, system, _) = Process.resource_usage() else panic("the usage can be read")
-  Duration.from_ms((user + system) / 1000)
-}
-
-fn Tariff.timed(self) -> (Explanation, Duration) {
-  (before, after) = (@version(is_new: false), @version(is_new: true))
-  start = processor_time()
-  explanation = why_changed.explain(before, after)
-  (explanation, processor_time() - start)
-}
-
-fn Tariff.explain_within(self, shape: Str, limit: Duration) -> Explanation {
-  (explanation, time) = @timed()
-  Console.print("{shape}: {time}")
+fn explain_within(shape: Str, limit: Duration, tariff: Tariff) -> Explanation {
+  (explanation, time) = tariff.timed(shape)
   confirm("{shape} takes under {limit}", time < limit)
   explanation
 }
 
-fn just(name: Str, amount: Formula) -> Section {
-  Section { name, rows: [Row { name: "all", amount }] }
-}
-
-fn doubling(count: Size) -> List<Move> {
-  List.filled_by(count, at => Move { fact: "f{at}", from: 1, to: 2 })
-}
-
-fn sum_of(prefix: Str, count: Size) -> Formula {
-  var sum = Formula.fact("{prefix}0")
-  for at in 1..count { sum = :plus(sum, :fact("{prefix}{at}")) }
-  sum
-}
-
 // Twenty times what it takes on this machine to explain one row that adds up this many causes.
 fn time_limit(causes: Size) -> Duration {
-  Tariff { facts: doubling(causes), sections: [just("fee", sum_of("f", causes))] }.timed().1 * 20
-}
-
-fn band(at: Int, left: Formula, relation: Relation, limit: Int, amount: Formula) -> Row {
-  Row { name: "r{at}", requires: [Requirement { left, relation, right: :fixed(limit) }], amount }
-}
-
-fn confirm_amounts(shape: Str, explanation: Explanation, from: Int, to: Int) {
-  confirm("{shape}: the amounts", (explanation.old_amount, explanation.new_amount) == (from, to))
-}
-
-fn confirm_shares(shape: Str, explanation: Explanation, shares: [Fraction]) {
-  confirm("{shape}: the shares", explanation.shares.map(share => share.exact) == shares)
-}
-
-// The first cause makes this switch in every order, and no other.
-fn confirm_switch(shape: Str, explanation: Explanation, section: Text, from: Text, to: Text) {
-  switch = Switch { section, from, to, how_often: Fraction(1) }
-  confirm("{shape}: the switch", explanation.shares[0].switches == [switch])
+  tariff = Tariff { facts: doubling(causes), sections: [just("fee", sum_of("f", causes))] }
+  tariff.timed("one row of {causes} causes").1 * 20
 }
 
 fn weight_bands(limit: Duration) {
@@ -86,8 +24,8 @@ fn weight_bands(limit: Duration) {
   })
 
   facts = doubling(20) + [Move { fact: "weight", from: 5000, to: 5000 }]
-  explanation =
-    Tariff { facts, sections: [Section { name: "fee", rows }] }.explain_within(shape, limit)
+  tariff = Tariff { facts, sections: [Section { name: "fee", rows }] }
+  explanation = explain_within(shape, limit, tariff)
   confirm_amounts(shape, explanation, 100_000, 200_000)
   confirm_shares(shape, explanation, List.filled(20, Fraction(5000)))
 }
@@ -104,28 +42,11 @@ fn tax_table(limit: Duration) {
     figures: [just("income", sum_of("f", 20))],
   }
 
-  explanation = tariff.explain_within(shape, limit)
+  explanation = explain_within(shape, limit, tariff)
   confirm_amounts(shape, explanation, 16_010, 16_050)
   tariff.sections[0].rows = rows[1589..1610]
-  confirm("{shape} is explained as its rows 1,590 to 1,610 are", explanation == tariff.timed().0)
-}
-
-// "h0" goes from 0 to 1 and the other readings stay 1. The fee is the price times nineteen facts.
-fn priced(readings: Size, figures: [Figure]) -> Tariff {
-  Tariff {
-    facts: List.filled_by(readings, at => Move { fact: "h{at}", from: min(at, 1), to: 1 })
-      + doubling(19),
-    sections: [just("fee", :times(:amount_of("price"), sum_of("f", 19)))],
-    figures: copy figures,
-  }
-}
-
-fn two_rows(name: Str, fact: Text, above: Int, high: Formula, low: Formula) -> Figure {
-  when = [Condition { fact, check: :above(above) }]
-  Figure {
-    name,
-    rows: [Row { name: "high", when, amount: high }, Row { name: "low", amount: low }],
-  }
+  (of_few_rows, _) = tariff.timed("its rows 1,590 to 1,610")
+  confirm("{shape} is explained as its rows 1,590 to 1,610 are", explanation == of_few_rows)
 }
 
 fn band_on_readings(limit: Duration) {
@@ -135,7 +56,7 @@ fn band_on_readings(limit: Duration) {
     Row { name: "low", amount: :fixed(20) },
   ]
   figures = [just("use", sum_of("h", 8760)), Figure { name: "price", rows }]
-  explanation = priced(8760, figures).explain_within(shape, limit)
+  explanation = explain_within(shape, limit, priced(8760, figures))
   confirm_amounts(shape, explanation, 380, 1140)
   confirm_shares(shape, explanation, [Fraction(285)] + List.filled(19, Fraction(25)))
   confirm_switch(shape, explanation, "price", "low", "r0")
@@ -147,7 +68,7 @@ fn price_with_many_rows(limit: Duration) {
     10_000,
     at => band(at, :plus(:fact("h0"), :fixed(9998)), :at_most, at, :fixed(at)),
   )
-  explanation = priced(8760, [Figure { name: "price", rows }]).explain_within(shape, limit)
+  explanation = explain_within(shape, limit, priced(8760, [Figure { name: "price", rows }]))
   confirm_amounts(shape, explanation, 189_962, 379_962)
   confirm_shares(shape, explanation, [Fraction(57, 2)] + List.filled(19, Fraction(19_997, 2)))
   confirm_switch(shape, explanation, "price", "r9998", "r9999")
@@ -156,7 +77,7 @@ fn price_with_many_rows(limit: Duration) {
 fn price_with_long_rows(limit: Duration) {
   shape = "a price whose rows add up a year's readings"
   price = two_rows("price", "h0", 0, sum_of("h", 8760), sum_of("h", 8760))
-  explanation = priced(8760, [price]).explain_within(shape, limit)
+  explanation = explain_within(shape, limit, priced(8760, [price]))
   confirm_amounts(shape, explanation, 166_421, 332_880)
   confirm_shares(shape, explanation, [Fraction(57, 2)] + List.filled(19, Fraction(17_519, 2)))
   confirm_switch(shape, explanation, "price", "low", "high")
@@ -171,7 +92,7 @@ fn prices_for_many_sections(limit: Duration) {
     just("s{at}", amount)
   })
 
-  explanation = Tariff { facts: doubling(20), sections, figures }.explain_within(shape, limit)
+  explanation = explain_within(shape, limit, Tariff { facts: doubling(20), sections, figures })
   confirm_amounts(shape, explanation, 38_950, 58_900)
   shares = [Fraction(19_048)] + List.filled(9, Fraction(48)) + List.filled(10, Fraction(47))
   confirm_shares(shape, explanation, shares)
@@ -188,7 +109,7 @@ fn limits_that_switch(limit: Duration) {
 
   figures = List.filled_by(1000, at => two_rows("p{at}", "f0", 1, :fixed(at + 1), :fixed(at)))
   tariff = Tariff { facts: doubling(20), sections: [Section { name: "fee", rows }], figures }
-  explanation = tariff.explain_within(shape, limit)
+  explanation = explain_within(shape, limit, tariff)
   confirm_shares(shape, explanation, List.filled(20, Fraction(1)))
   switched = List.filled_by(900, at => "p{at}") + ["fee"]
   confirm(
@@ -258,7 +179,7 @@ fn every_kind_of_band(causes: Size) {
       for is_figure in [false, true] {
         shape =
           "bands of {subject} with {extra}, in a {if is_figure { "figure" } else { "section" }}"
-        _ = banded(subject, extra, is_figure, causes).explain_within(shape, limit)
+        _ = explain_within(shape, limit, banded(subject, extra, is_figure, causes))
       }
     }
   }
@@ -317,7 +238,7 @@ fn every_kind_of_reading(causes: Size) {
   for price in Price.all {
     for reader in Reader.all {
       shape = "a price with {price}, read by {reader}"
-      explanation = read_by(price, reader, causes).explain_within(shape, limit)
+      explanation = explain_within(shape, limit, read_by(price, reader, causes))
       switches = explanation.shares[0].switches
       confirm(
         "{shape} switches",
@@ -327,73 +248,7 @@ fn every_kind_of_reading(causes: Size) {
   }
 }
 
-fn peak_megabytes() -> Int {
-  :ok(_, _, bytes) = Process.resource_usage() else panic("the usage can be read")
-  bytes / 1_000_000
-}
-
-// "price" reads the figure "p{i}" when the product is i, and the product is 7.
-fn rate_card(price: fn(Text) -> Figure) -> Tariff {
-  rows = List.filled_by(10_000, at => {
-    when = [Condition { fact: "product", check: :equals(:number(at)) }]
-    Row { name: "r{at}", when, amount: :amount_of("p{at}") }
-  })
-
-  var tariff =
-    priced(1, [Figure { name: "price", rows }] + List.filled_by(10_000, at => price("p{at}")))
-  tariff.facts.push(Move { fact: "product", from: 7, to: 7 })
-  tariff
-}
-
-fn unread_prices() {
-  shape = "10,000 prices of two rows"
-  explanation = rate_card(name => two_rows(name, "h0", 0, :fixed(30), :fixed(20))).timed().0
-  Console.print("{shape}: {peak_megabytes()} MB")
-  confirm("{shape} take under 100 MB", peak_megabytes() < 100)
-  confirm_amounts(shape, explanation, 380, 1140)
-  confirm_shares(shape, explanation, [Fraction(285)] + List.filled(19, Fraction(25)))
-  confirm_switch(shape, explanation, "p7", "low", "high")
-}
-
-// What an unread price would depend on, or lead to, if it were read.
-type Unread = requirement | every_cause | another_price | many_bands
-
-// A price that's never read takes only the room for its rows, whatever is in them and whatever else
-// decides the row of its reader.
-fn every_kind_of_unread_price() {
-  for unread in Unread.all {
-    var tariff = rate_card(name => just(name, :fixed(20)))
-    sum = Formula.amount_of("sum")
-    low = Row { name: "low", amount: :fixed(20) }
-    for number, edit figure in tariff.figures[100..] {
-      figure.rows = match unread {
-        :requirement => [band(0, :fact("h0"), :above, 0, :fixed(30)), low]
-        :every_cause => [band(0, :amount_of("sum"), :above, 30, :amount_of("sum")), low]
-        :another_price => [Row { name: "all", amount: :amount_of("base") }]
-        :many_bands => if number % 100 == 0 {
-          List.filled_by(
-            50,
-            at => band(at, :plus(copy sum, :fixed(number)), :below, at, :fixed(at)),
-          )
-        } else {
-          [low]
-        }
-      }
-    }
-
-    tariff.figures[0].rows.insert(0, band(-1, sum, :above, 30, :fixed(25)))
-    tariff.figures.push(just("sum", :plus(:fact("h0"), sum_of("f", 19))))
-    tariff.figures.push(two_rows("base", "h0", 0, :fixed(30), :fixed(20)))
-    _ = tariff.timed()
-    Console.print("unread prices with {unread}: {peak_megabytes()} MB")
-    confirm("unread prices with {unread} take under 200 MB", peak_megabytes() < 200)
-  }
-}
-
 fn main() {
-  // Only the peak of the whole run can be read, so these have to come first.
-  unread_prices()
-  every_kind_of_unread_price()
   every_kind_of_reading(17)
   every_kind_of_band(17)
   limit = time_limit(20)
