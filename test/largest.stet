@@ -1,25 +1,20 @@
-// Explains as many causes as are allowed, in tables whose shapes are costly in different ways.
+// Checks the answers for the largest tables: those with as many causes as are allowed, in shapes
+// that are costly in different ways, and those that are deep.
+// support/checks.stet says which script a new case belongs in.
 
 import arrays
-import why_changed { Condition, Explanation, Formula, Fraction, Row, Section, Value, Version }
-import why_changed { Cause, Change, Group, Switch, max_causes }
+import why_changed { Cause, Change, Condition, Explanation, Figure, Formula, Fraction, Group, Row }
+import why_changed { Section, Switch, Value, Version, max_causes }
+import ./support/checks { confirm, confirm_shares, timed }
+import ./support/tables { Tariff, band, just, moving, sum_of }
 
-data Wrong { check: Text }
-
-fn confirm(check: Str, holds: Bool) {
-  if not holds { fail Wrong { check } }
+// Twenty facts each go from 0 to 1.
+fn all_set(sections: [Section], figures: [Figure] = []) -> Tariff {
+  Tariff { facts: moving(max_causes, 0, 1), sections: copy sections, figures: copy figures }
 }
 
-// Every fact goes from 0 to 1.
-fn explain_all(shape: Str, sections: [Section]) -> Explanation {
-  [before, after] = arrays.map([0, 1], value => {
-    facts = Map.of_pairs(List.filled_by(max_causes, at => ("f{at}", Value.number(value))))
-    Version { facts, sections: copy sections }
-  })
-
-  start = Clock.monotonic()
-  explanation = why_changed.explain(before, after)
-  Console.print("{shape}: {Clock.monotonic() - start}")
+fn explain_all(shape: Str, sections: [Section], figures: [Figure] = []) -> Explanation {
+  (explanation, _) = all_set(sections, figures).timed(shape)
   confirm("{shape} has a share for each fact", explanation.shares.size == max_causes)
   explanation
 }
@@ -29,9 +24,9 @@ fn has(mixture: Int, cause: Int) -> Bool { (mixture >> cause) & 1 == 1 }
 // Works out the shares from the amount for each mixture, in which bit 0 stands for the first cause.
 // A cause is as likely to have one number of others before it as another, so its share is the mean
 // of its mean effects after each number.
-fn confirm_shares(shape: Str, explanation: Explanation, amount_in: fn(Int) -> Int) {
+fn shares_from(amount_in: fn(Int) -> Int) -> List<Fraction> {
   amounts = List.filled_by(1 << max_causes, mixture => amount_in(mixture))
-  for cause, share in explanation.shares {
+  shares = List.filled_by(max_causes, cause => {
     var effects = [i128(0); max_causes], sets = [0; max_causes]
     for earlier, amount in amounts {
       if has(earlier, cause) { continue }
@@ -42,11 +37,12 @@ fn confirm_shares(shape: Str, explanation: Explanation, amount_in: fn(Int) -> In
     common = 232_792_560  // This is a multiple of 20 times each of `sets`.
     var total = i128(0)
     for size in 0..max_causes { total += effects[size] * (common / max_causes / sets[size]) }
-    confirm("{shape}: {share.cause} has its own share", share.exact == Fraction(total, common))
-  }
+    Fraction(total, common)
+  })
 
-  shares = Set.of(explanation.shares.map(share => "{share.exact}"))
-  confirm("{shape}: no two shares could be swapped unnoticed", shares.size == max_causes)
+  distinct = Set.of(shares.map(share => "{share}"))
+  confirm("no two shares could be swapped unnoticed", distinct.size == max_causes)
+  shares
 }
 
 fn is_set(fact: Int) -> Condition { Condition { fact: "f{fact % max_causes}", check: :above(0) } }
@@ -63,25 +59,30 @@ fn many_sections() {
   confirm("each run matters only together", explanation.together().count() == max_causes)
 }
 
-// Every row matches somewhere, and the section depends on every fact.
-fn many_rows() {
-  needs = List.filled_by(1000, at => [at, at + 1 + at / 20 % 7, at + 8 + at / 140])
-  rows = List.filled_by(1000, at => {
+// Each of 1,000 rows needs three facts. Every row matches somewhere, and every fact is needed.
+const needs: List<[Int; 3]> =
+  List.filled_by(1000, at => [at, at + 1 + at / 20 % 7, at + 8 + at / 140])
+
+fn thousand_rows() -> List<Row> {
+  List.filled_by(needs.size, at => {
     Row { name: "r{at}", when: needs[at].map(is_set), amount: :fixed(at + 20) }
   })
+}
 
-  explanation = explain_all("1,000 rows", [Section { name: "s", rows }])
+fn many_rows() {
+  explanation = explain_all("1,000 rows", [Section { name: "s", rows: thousand_rows() }])
   confirm("the first row is used at last", explanation.shares.sum(share => share.rounded) == 20)
-  confirm_shares("1,000 rows", explanation, mixture => {
+  shares = shares_from(mixture => {
     row = needs.find_where(facts => facts.all(fact => has(mixture, fact % max_causes)))
     if row is some(at) { at + 20 } else { 0 }
   })
+
+  confirm_shares("1,000 rows", explanation, shares)
 }
 
 // Any ten of the facts are needed, which makes a great many sets that matter only together.
 fn any_half() {
-  var count = Formula.fixed(-9)
-  for at in 0..max_causes { count = :plus(count, :fact("f{at}")) }
+  count = Formula.plus(:fixed(-9), sum_of("f", max_causes))
   row = Row { name: "half", amount: :lesser(:greater(count, :fixed(0)), :fixed(1)) }
 
   explanation = explain_all("any ten of twenty", [Section { name: "s", rows: [row] }])
@@ -114,7 +115,7 @@ fn every_kind() {
     + [Change.row("bonus", "gone"), :row("bonus", "come"), :order("bonus")].map(Cause.change)
   confirm("the causes are in order", explanation.shares.map(share => share.cause) == causes)
 
-  confirm_shares("every kind of cause", explanation, mixture => {
+  shares = shares_from(mixture => {
     var total = 0
     for at in 0..10 {
       fact = if has(mixture, min(at % 8, 6)) { at % 8 + 1 } else { 0 }
@@ -128,6 +129,8 @@ fn every_kind() {
     if has(mixture, 6) { return total + 300 }
     if has(mixture, 17) { total } else { total + 50 }
   })
+
+  confirm_shares("every kind of cause", explanation, shares)
 
   // The new order puts "low" in place of "high" if it comes after f0 and the pair, and not after
   // both f3 and the added row (1/3 - 1/5). It never brings in "gone", which stays below them both.
@@ -147,9 +150,7 @@ fn many_that_cannot_matter() {
     Version { facts, sections: rates + [Section { name: "flat", rows }] }
   })
 
-  start = Clock.monotonic()
-  shares = why_changed.explain(before, after).shares
-  Console.print("100,000 facts and 100,000 renames: {Clock.monotonic() - start}")
+  shares = timed("100,000 facts and 100,000 renames", before, after).0.shares
   confirm("each fact and rename is listed", shares.size == 200_000)
   for at in 0..100_000 {
     (fact, rename) = (shares[at], shares[100_000 + at])
@@ -193,9 +194,7 @@ fn many_new_facts() {
     Version { facts, sections }
   })
 
-  start = Clock.monotonic()
-  shares = why_changed.explain(before, after).shares
-  Console.print("100,000 new facts: {Clock.monotonic() - start}")
+  shares = timed("100,000 new facts", before, after).0.shares
   expected = List.filled(max_causes - 1, i128(1)) + List.filled(names.size, i128(0)) + [200_000]
   confirm("the charge gets what its facts add", shares.map(share => share.rounded) == expected)
 }
@@ -218,6 +217,104 @@ fn long_formula() {
   confirm("so they do in a renamed row", rounded == [200_000, 0])
 }
 
+// Each section reads the price once its own fact is set, and f0 takes the price from 2 to 4.
+fn one_price_for_many_sections() {
+  rows = [
+    Row { name: "new", when: [is_set(0)], amount: :fixed(4) },
+    Row { name: "old", amount: :fixed(2) },
+  ]
+  sections = List.filled_by(950, at => {
+    row = Row { name: "used", when: [is_set(1 + at % 19)], amount: :amount_of("price") }
+    Section { name: "s{at}", rows: [row] }
+  })
+
+  shares =
+    explain_all("950 sections read one price", sections, [Figure { name: "price", rows }]).shares
+  confirm("the price's fact gets 950", shares[0].exact == Fraction(950))
+  confirm("the others get 150", shares[1..].all(share => share.exact == Fraction(150)))
+
+  // Nothing reads the price before f0 if that comes first.
+  switch = Switch { section: "price", from: "old", to: "new", how_often: Fraction(19, 20) }
+  confirm("the price switches in all other orders", shares[0].switches == [switch])
+}
+
+fn figure_with_many_rows() {
+  rows = thousand_rows() + [Row { name: "else", amount: :fixed(0) }]
+
+  plain = explain_all("1,001 rows of a section", [Section { name: "s", rows }])
+  named = explain_all(
+    "1,001 rows of a figure",
+    [just("fee", :amount_of("s"))],
+    [Figure { name: "s", rows }],
+  )
+  confirm("a figure has the shares and switches that a section would", named == plain)
+}
+
+// Each figure depends on all twenty facts, and is the one before it twice over.
+fn doubled_forty_times() {
+  figures = [just("d0", sum_of("f", max_causes))] + List.filled_by(40, at => {
+    just("d{at + 1}", :plus(:amount_of("d{at}"), :amount_of("d{at}")))
+  })
+
+  shares =
+    explain_all("40 doublings of twenty facts", [just("fee", :amount_of("d40"))], figures).shares
+  confirm("each fact gets 2^40", shares.all(share => share.exact == Fraction(1 << 40)))
+}
+
+// Each band compares the same sum with its own limit, and the first twenty never match.
+fn one_sum_for_many_bands() {
+  rows = List.filled_by(41, at => band(at, :amount_of("sum"), :at_least, 40 - at, :fixed(40 - at)))
+  sections = [Section { name: "s", rows }]
+  shares =
+    explain_all("41 bands of one sum", sections, [just("sum", sum_of("f", max_causes))]).shares
+  confirm("each fact gets 1", shares.all(share => share.exact == Fraction(1)))
+  confirm("each fact can enter any band", shares.all(share => share.switches.size == max_causes))
+}
+
+// Every price changes, and the sections read twenty of them.
+fn whole_rate_card() {
+  sections = List.filled_by(max_causes, at => just("s{at}", :amount_of("p{at * 5000}")))
+  cards = [1, 2].map(price => {
+    figures = List.filled_by(100_000, at => just("p{at}", :fixed(price)))
+    all_set(sections, figures).version(is_new: false)
+  })
+
+  shares = timed("100,000 changed prices", cards[0], cards[1]).0.shares
+  confirm("each price is listed", shares.size == 100_000)
+  for at, share in shares {
+    confirm("each price has its place", share.cause == :change(:row("p{at}", "all")))
+    confirm(
+      "only one that's read gets 1",
+      share.exact == Fraction(if at % 5000 == 0 { 1 } else { 0 }),
+    )
+  }
+}
+
+// Each figure reads the next, which takes stack, and the last one switches or closes a circle.
+fn long_chain(size: Size) {
+  var figures = List.filled_by(size, at => just("c{at}", :plus(:amount_of("c{at + 1}"), :fixed(1))))
+  rows = [
+    Row { name: "round", when: [is_set(1)], amount: :amount_of("c0") },
+    Row { name: "high", when: [is_set(0)], amount: :fixed(7) },
+    Row { name: "low", amount: :fixed(0) },
+  ]
+
+  figures.push(Figure { name: "c{size}", rows })
+  before = all_set([just("fee", :amount_of("c0"))], figures).version(is_new: false)
+  var after = copy before
+  after.facts["f0"] = :number(1)
+  (explanation, _) = timed("a chain of {size.with_commas()} figures", before, after)
+  confirm("the chain adds up", explanation.new_amount == size + 7)
+  confirm("its end switches", explanation.shares[0].switches.map(one => one.section) == ["c{size}"])
+
+  after.facts["f1"] = :number(1)
+  _ = after.amount() catch :circle(members) {
+    return confirm("the whole chain is in the circle", members.size == size + 1)
+  }
+
+  confirm("a circle is refused", false)
+}
+
 fn main() {
   many_sections()
   many_rows()
@@ -226,4 +323,10 @@ fn main() {
   many_that_cannot_matter()
   many_new_facts()
   long_formula()
+  one_price_for_many_sections()
+  figure_with_many_rows()
+  doubled_forty_times()
+  one_sum_for_many_bands()
+  whole_rate_card()
+  long_chain(30_000)
 }
