@@ -1,7 +1,7 @@
 import ./rules { Section, Value }
 
 // Each letter names a row. A capital letter is the same row with another amount.
-fn version(letters: Str) -> Version {
+fn lettered(letters: Str) -> Version {
   rows = letters.char_list().map(letter => {
     Row { name: "{letter.lower_ascii()}", amount: :fixed(Int(letter)) }
   })
@@ -14,7 +14,7 @@ fn differences(before: Version, after: Version) -> List<Change> {
 }
 
 fn row_changes(before: Str, after: Str) -> List<Change> {
-  differences(version(before), version(after))
+  differences(lettered(before), lettered(after))
 }
 
 test row_changes {
@@ -25,7 +25,7 @@ test row_changes {
   "abc", "CxAb" => [:row("s", "a"), :row("s", "c"), :row("s", "x"), :order("s")]
 }
 
-test "a fact counts if it was changed, added or removed, and not if it only moved" {
+test "a fact is a change if it was changed, added or removed, and not if it only moved" {
   one = Value.number(1)
   before: Map<Text, Value> = Map.of_pairs([("same", one), ("changed", one), ("removed", one)])
   after: Map<Text, Value> = Map.of_pairs([("added", one), ("changed", :text("1")), ("same", one)])
@@ -37,19 +37,19 @@ test "a fact counts if it was changed, added or removed, and not if it only move
 
 test "a section that comes or goes is a change to each of its rows" {
   empty = Version { facts: Map(), sections: [] }
-  expect differences(empty, version("ab")) == [:row("s", "a"), :row("s", "b")]
-  expect differences(version("ab"), empty) == [:row("s", "a"), :row("s", "b")]
+  expect differences(empty, lettered("ab")) == [:row("s", "a"), :row("s", "b")]
+  expect differences(lettered("ab"), empty) == [:row("s", "a"), :row("s", "b")]
 }
 
 test "the order of the sections isn't a change" {
-  first = version("ab").sections[0]
-  second = Section { ..version("AB").sections[0], name: "t" }
+  first = lettered("ab").sections[0]
+  second = Section { ..lettered("AB").sections[0], name: "t" }
   before = Version { facts: Map(), sections: [first, second] }
   expect differences(before, Version { facts: Map(), sections: [second, first] }) == []
 }
 
 fn lineup(before: Str, after: Str, is_reordered: Bool) -> Text {
-  pair = PartPair(version(before).sections[0].rows, version(after).sections[0].rows)
+  pair = PartPair(lettered(before).sections[0].rows, lettered(after).sections[0].rows)
   pair.lineup(is_reordered).join("")
 }
 

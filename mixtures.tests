@@ -1,14 +1,6 @@
 import ./absences
-import ./rules { Check, Condition, Row, Section, Value }
-
-fn version(facts: [(Str, Int)], rows: [Row]) -> Version {
-  Version {
-    facts: Map.of(facts, ((name, number)) => (Text(name), Value.number(number))),
-    sections: [Section { name: "fee", rows: copy rows }],
-  }
-}
-
-fn flat(name: Str, amount: Int) -> Row { Row { name, amount: :fixed(amount) } }
+import ./rules { Check, Condition, Row, Section }
+import ./tests/helpers { flat, version }
 
 fn only_if(fact: Str, check: Check, row: Row) -> Row {
   Row { ..row, when: [Condition { fact, check }] }

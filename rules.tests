@@ -1,10 +1,10 @@
-fn facts() -> Map<Text, Value> {
+fn visitor() -> Map<Text, Value> {
   Map.of_pairs([("age", Value.number(30)), ("city", :text("Oslo")), ("member", :flag(true))])
 }
 
 fn with_row(when: [Condition], amount: Formula) -> Version {
   rows: List<Row> = [Row { name: "only", when: copy when, amount }]
-  Version { facts: facts(), sections: [Section { name: "fee", rows }] }
+  Version { facts: visitor(), sections: [Section { name: "fee", rows }] }
 }
 
 fn matches(fact: Str, check: Check) -> Bool {
@@ -46,7 +46,7 @@ test yields {
   :greater(:fact("age"), :fixed(12))          => 30
 }
 
-test "the first row that matches counts in each section, and the sections add up" {
+test "the first row that matches is used in each section, and the sections add up" {
   young = Condition { fact: "age", check: :below(18) }
   member = Condition { fact: "member", check: :equals(:flag(true)) }
   ticket: List<Row> = [
@@ -61,8 +61,8 @@ test "the first row that matches counts in each section, and the sections add up
     Section { name: "booking", rows: [Row { name: "anyone", amount: :fixed(4000) }] },
   ]
 
-  expect Version { facts: facts(), sections }.amount() == 4020
-  expect Version { facts: facts(), sections: [] }.amount() == 0
+  expect Version { facts: visitor(), sections }.amount() == 4020
+  expect Version { facts: visitor(), sections: [] }.amount() == 0
 }
 
 test "a missing fact is refused, unless an earlier condition has ruled the row out" {

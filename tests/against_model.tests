@@ -269,7 +269,8 @@ test "so are most that read their own amounts, and some go in a circle only in a
     }
 
     explained += 1
-    if explanation.shares.any(share => share.switches.any(switch => switch.section.has('f'))) {
+    switches = explanation.shares.flat_map(share => share.switches)
+    if switches.any(switch => drawing.is_figure(switch.section)) {
       figure_switches += 1
       check_switches(drawn, explanation)
     }

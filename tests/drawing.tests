@@ -10,11 +10,15 @@ const fact_names: List<Text> = number_names + ["city", "member"]
 const row_names: List<Text> = ["p", "q", "r", "s", "t"]
 const cities: List<Text> = ["Oslo", "oslo", "1"]
 
-// Of a table that reads its own amounts. Each mostly reads those that come after it here. Those
-// with an f are figures.
+// Of a table that reads its own amounts. Each mostly reads those that come after it here.
 const linked_names: List<Text> = ["s0", "s1", "f0", "f1", "s2", "f2"]
 const extremes: List<Int> = [Int.max_value(), Int.min_value(), 1 << 62, 1 << 32, -1]
 
+// A figure is drawn as a section is, so only its name tells them apart. Each figure's has an f, as
+// in "f0" and "new f", and no section's does.
+pub fn is_figure(name: Str) -> Bool { name.has('f') }
+
+// Two versions, and the groups to explain them with.
 pub data Drawn { before: Version, after: Version, groups: List<Group> }
 
 // At most three changes stay out of the groups, so that there are few orders to walk through.
@@ -140,14 +144,14 @@ fn row_on(edit rng: Rng, fact: Text, name: Text, is_checked: Bool) -> Row {
 }
 
 fn put_first(edit version: Version, name: Text, row: Row) {
-  edit parts = if name.has('f') { version.figures } else { version.sections }
+  edit parts = if is_figure(name) { version.figures } else { version.sections }
   if edit parts.first_where(part => part.name == name) is some(part) { part.rows.insert(0, row) }
 }
 
 // Until the end, figures are drawn and altered as if they were sections.
 fn set_figures_apart(edit version: Version) {
-  version.figures = version.sections.filter(section => section.name.has('f'))
-  version.sections.retain(section => not section.name.has('f'))
+  version.figures = version.sections.filter(section => is_figure(section.name))
+  version.sections.retain(section => not is_figure(section.name))
 }
 
 fn set_linked_row(edit rng: Rng, edit version: Version) {

@@ -2,7 +2,7 @@
 
 import why_changed { Condition, Figure, Formula, Fraction, Group, Requirement, Row, Section }
 import why_changed { Switch, Version, explain }
-import ./helpers { bill, just, of, percent, refusal, row, summary }
+import ./helpers { always, bill, just, of, percent, refusal, row, summary }
 
 fn energy() -> Section { just("energy", :times(:fact("kwh"), of("price"))) }
 
@@ -43,8 +43,7 @@ test "a limit that two bands share is one change" {
   explanation = explain(aid(2000), aid(2200))
   expect explanation.old_amount == 200 and explanation.new_amount == 300
   expect summary(explanation) == ["row 'all' of 'limit': 100"]
-  expect explanation.shares[0].switches
-    == [Switch { section: "aid", from: "mid", to: "low", how_often: Fraction(1) }]
+  expect explanation.shares[0].switches == [always("aid", "mid", "low")]
 }
 
 fn unnamed_price() -> Version {
@@ -97,8 +96,7 @@ test "a figure's switches are listed like a section's" {
   prices = [("A", 20), ("B", 30)]
   explanation = explain(zoned("A", prices), zoned("B", prices))
   expect summary(explanation) == ["fact 'zone': 1000"]
-  expect explanation.shares[0].switches
-    == [Switch { section: "price", from: "A", to: "B", how_often: Fraction(1) }]
+  expect explanation.shares[0].switches == [always("price", "A", "B")]
 }
 
 test "a figure that's read needs a matching row, in each version and mixture" {

@@ -1,9 +1,5 @@
 import why_changed { Change, Condition, Figure, Fraction, Group, Row, Switch, Version, explain }
-import ./helpers { bill, just, of, refusal, row, sum_of_facts, summary, version }
-
-fn facts(from: Size, to: Size) -> List<Change> {
-  List.filled_by(to - from, at => Change.fact("f{from + at}"))
-}
+import ./helpers { always, bill, facts, just, of, refusal, row, sum_of_facts, summary, version }
 
 test "too many changes are refused until they're grouped" {
   before = sum_of_facts(100, 0)
@@ -72,8 +68,7 @@ test "a figure's replaced row is refused until it's grouped with the new one" {
   explanation = explain(before, after, [group])
   expect explanation.old_amount == 2000 and explanation.new_amount == 3000
   expect summary(explanation) == ["group 'new year': 1000"]
-  expect explanation.shares[0].switches
-    == [Switch { section: "price", from: "2026", to: "2027", how_often: Fraction(1) }]
+  expect explanation.shares[0].switches == [always("price", "2026", "2027")]
 }
 
 fn with_threshold(limit: Int) -> Version {
@@ -94,6 +89,5 @@ test "so is a threshold that two of its rows both state" {
   explanation = explain(before, after, [group])
   expect explanation.old_amount == 3300 and explanation.new_amount == 2200
   expect summary(explanation) == ["group 'threshold': -1100"]
-  expect explanation.shares[0].switches
-    == [Switch { section: "price", from: "high", to: "low", how_often: Fraction(1) }]
+  expect explanation.shares[0].switches == [always("price", "high", "low")]
 }

@@ -3,14 +3,14 @@
 import why_changed {
   Cause, Change, Condition, Formula, Group, Row, Section, Value, Version, explain,
 }
-import ./helpers { bill, just, of, refusal, row, sum_of_facts, summary, version }
+import ./helpers { bill, facts, just, of, refusal, row, sum_of_facts, summary, ungrouped, version }
 
 test "a thousand facts that no row names are listed in their places, with zero" {
   versions = [(100, 20, 0), (110, 25, 1)].map(((kwh, rate, other)) => {
-    var facts = Map.of_pairs([(Text("kwh"), Value.number(kwh))])
-    for at in 0..1000 { facts["f{at}"] = :number(other) }
+    var values = Map.of_pairs([(Text("kwh"), Value.number(kwh))])
+    for at in 0..1000 { values["f{at}"] = :number(other) }
     rows: List<Row> = [row("rate", [], :times(:fact("kwh"), :fixed(rate)))]
-    Version { facts, sections: [Section { name: "energy", rows }] }
+    Version { facts: values, sections: [Section { name: "energy", rows }] }
   })
 
   explanation = explain(versions[0], versions[1])
@@ -43,12 +43,10 @@ test "twenty causes leave room for a rename and an unread fact" {
       + ["row 'sum' of 'fee' renamed 'total': 0"]
 }
 
-fn facts(count: Size) -> List<Cause> { List.filled_by(count, at => Cause.change(:fact("f{at}"))) }
-
 test "a refusal counts and lists only the causes that count" {
   before = one_sum(21, 0, "sum")
   after = one_sum(21, 1, "total")
-  expect explain(before, after) fails :too_many_causes(listed) and listed == facts(21)
+  expect explain(before, after) fails :too_many_causes(listed) and listed == ungrouped(facts(0, 21))
   expect refusal(before, after)
     == "21 causes are too many to weigh exactly, so group them into at most 20"
 }
@@ -60,10 +58,10 @@ test "a group counts only if one of its changes that happened does" {
 
   idle: List<Change> = [:fact("unread"), :row("fee", "sum"), :fact("f21"), :order("fee")]
   expect explain(before, after, [Group { name: "g", changes: idle }]) fails :too_many_causes(listed)
-    and listed == facts(21)
+    and listed == ungrouped(facts(0, 21))
   expect explain(before, after, [
     Group { name: "g", changes: idle + [:fact("f20")] },
-  ]) fails :too_many_causes(listed) and listed == [Cause.group("g")] + facts(20)
+  ]) fails :too_many_causes(listed) and listed == [Cause.group("g")] + ungrouped(facts(0, 20))
 }
 
 test "a fact counts if either version names it, even in a row that's never reached" {
@@ -110,7 +108,7 @@ test "a refusal leaves out unread figures, their facts, and the rows of a figure
   after.facts["late"] = :number(1)
   after.sections.push(just("extra", of("new")))
   expect explain(before, after) fails :too_many_causes(listed)
-    and listed == facts(19) + [:change(:fact("late")), :change(:row("extra", "all"))]
+    and listed == ungrouped(facts(0, 19)) + [:change(:fact("late")), :change(:row("extra", "all"))]
 }
 
 test "the price of a product that isn't chosen still counts, until it's grouped" {

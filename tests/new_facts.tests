@@ -2,15 +2,15 @@
 
 import why_changed { Condition, Formula, Fraction, Group, Row, Section, Switch, Value, Version }
 import why_changed { Check, Requirement, explain }
-import ./helpers { bill, just, of, refusal, row, summary }
+import ./helpers { always, bill, just, of, refusal, row, summary }
 
-fn energy() -> Section { just("energy", :times(:fact("kwh"), :fixed(20))) }
+fn flat_rate() -> Section { just("energy", :times(:fact("kwh"), :fixed(20))) }
 
 fn charging() -> Section { just("charging", :times(:fact("car"), :fixed(9))) }
 
-fn without_car() -> Version { bill([("kwh", 100)], [energy()]) }
+fn without_car() -> Version { bill([("kwh", 100)], [flat_rate()]) }
 
-fn with_car() -> Version { bill([("kwh", 110), ("car", 40)], [energy(), charging()]) }
+fn with_car() -> Version { bill([("kwh", 110), ("car", 40)], [flat_rate(), charging()]) }
 
 test "a new charge on a new fact gets the share" {
   explanation = explain(without_car(), with_car())
@@ -58,8 +58,7 @@ test "the share goes to the fact that starts its being read" {
   explanation = explain(on_plan("basic", 9), after)
   expect explanation.old_amount == 0 and explanation.new_amount == 440
   expect summary(explanation) == ["fact 'plan': 400", "fact 'car': 0", "row 'all' of 'price': 40"]
-  expect explanation.shares[0].switches
-    == [Switch { section: "charging", from: none, to: "night", how_often: Fraction(1) }]
+  expect explanation.shares[0].switches == [always("charging", none, "night")]
 }
 
 test "a row may go from a fact that's removed to one that's added" {
@@ -133,17 +132,12 @@ fn if_so(name: Str, fact: Str, check: Check, amount: Formula) -> Section {
 
 fn fine() -> Section { if_so("fine", "permit", :missing, :fixed(50)) }
 
-fn always(section: Str, from: Text?, to: Text?) -> Switch {
-  Switch { section, from, to, how_often: Fraction(1) }
-}
-
 test "a fact whose absence is charged for gets its share, so that the shares add up" {
   (lacking, having) = (bill([], [fine()]), bill([("permit", 1)], [fine()]))
   explanation = explain(lacking, having)
   expect explanation.old_amount == 50 and explanation.new_amount == 0
   expect summary(explanation) == ["fact 'permit': -50"]
-  expect explanation.shares[0].switches
-    == [Switch { section: "fine", from: "so", to: none, how_often: Fraction(1) }]
+  expect explanation.shares[0].switches == [always("fine", "so", none)]
   expect summary(explain(having, lacking)) == ["fact 'permit': 50"]
 }
 

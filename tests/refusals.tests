@@ -1,10 +1,26 @@
-import why_changed { Formula, Section, Version }
-import ./helpers { bill, just, of, refusal, row, sum_of_facts, version }
+import why_changed { Formula, Section, Version, explain }
+import ./helpers { bill, flat, just, of, refusal, row, sum_of_facts, version }
+
+test "21 changes are too many" {
+  expect explain(sum_of_facts(21, 0), sum_of_facts(21, 1)) fails :too_many_causes(_)
+}
+
+test "a refusal says which version or mixture has no amount, and why" {
+  good = version([("a", 1), ("b", 0)], [row("ratio", [], :divided(:fixed(6), :fact("a"), :down))])
+  bad = version([], good.sections[0].rows)
+  other = version([("a", 0), ("b", 1)], [row("ratio", [], :divided(:fixed(6), :fact("b"), :down))])
+  expect refusal(bad, good)
+    == "in the old version, row 'ratio' of 'fee' needs the fact 'a', which is missing"
+  expect refusal(good, bad)
+    == "in the new version, row 'ratio' of 'fee' needs the fact 'a', which is missing"
+  expect refusal(good, other)
+    == "after changing only fact 'a', row 'ratio' of 'fee' divides by zero"
+}
 
 test "a flaw in a version is put into words" {
   good = version([], [])
-  flat = row("flat", [], :fixed(1))
-  expect refusal(good, version([], [flat, flat]))
+  one = flat("flat", 1)
+  expect refusal(good, version([], [one, one]))
     == "in the new version, two rows of 'fee' are named 'flat'"
   expect refusal(Version { ..good, sections: good.sections + good.sections }, good)
     == "in the old version, two sections are named 'fee'"
@@ -18,10 +34,10 @@ test "a flaw in a version is put into words" {
 }
 
 test "a mixture that overflows is named by its causes" {
-  flat = row("flat", [], :fixed(1))
+  one = flat("flat", 1)
   square = row("square", [], :times(:fact("side"), :fact("side")))
-  before = version([("side", 1 << 40)], [flat, square])
-  after = version([("side", 2)], [square, flat])
+  before = version([("side", 1 << 40)], [one, square])
+  after = version([("side", 2)], [square, one])
   expect refusal(before, after)
     == "after changing only order of 'fee', row 'square' of 'fee' works out a number that doesn't fit in an Int"
 }

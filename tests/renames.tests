@@ -3,9 +3,7 @@
 import random { Rng }
 import why_changed { Change, Condition, Formula, Fraction, Group, Row, Switch, Version, explain }
 import ./drawing
-import ./helpers { refusal, row, summary, version }
-
-fn flat(name: Str, amount: Int) -> Row { row(name, [], :fixed(amount)) }
+import ./helpers { always, flat, refusal, row, summary, version }
 
 fn senior(name: Str) -> Row {
   Row { name, when: [Condition { fact: "age", check: :at_least(65) }], amount: :fixed(10) }
@@ -67,11 +65,6 @@ test "a rename that didn't happen takes nothing, and clashes with nothing" {
     == ["row 'senior' of 'fee': -5", "group 'B': 25"]
 }
 
-// The one switch is made in every order.
-fn always(from: Str, to: Str) -> List<Switch> {
-  [Switch { section: "fee", from: Text(from), to: Text(to), how_often: Fraction(1) }]
-}
-
 test "a rename is listed where its old row was, and a switch calls it by its new name" {
   before = version([("age", 64)], [senior("senior"), flat("other", 1000)])
   after = version([("age", 65)], [senior("pensioner"), flat("other", 1200)])
@@ -83,7 +76,8 @@ test "a rename is listed where its old row was, and a switch calls it by its new
     "row 'other' of 'fee': 100",
   ]
 
-  expect explanation.shares.map(share => share.switches) == [always("other", "pensioner"), [], []]
+  expect explanation.shares.map(share => share.switches)
+    == [[always("fee", "other", "pensioner")], [], []]
 }
 
 test "moving a renamed row is a change of order" {
@@ -96,7 +90,8 @@ test "moving a renamed row is a change of order" {
   expect explanation.old_amount == 10 and explanation.new_amount == 40
   expect summary(explanation)
     == ["row 'senior' of 'fee' renamed 'pensioner': 0", "order of 'fee': 30"]
-  expect explanation.shares.map(share => share.switches) == [[], always("pensioner", "member")]
+  expect explanation.shares.map(share => share.switches)
+    == [[], [always("fee", "pensioner", "member")]]
 }
 
 fn summary_of(was: [Row], now: [Row]) -> List<Text> {

@@ -7,14 +7,14 @@ fn compared(fact: Str, relation: Relation, right: Formula) -> Requirement {
   Requirement { left: :fact(fact), relation, right }
 }
 
-fn only_if(name: Str, requires: [Requirement]) -> Row {
+fn requiring(name: Str, requires: [Requirement]) -> Row {
   Row { name, requires: copy requires, amount: :fixed(1) }
 }
 
 // Whether 1, 2 and 3 each stand in this relation to 2.
 fn matches(relation: Relation) -> List<Int> {
   [1, 2, 3].map(
-    x => version([("x", x)], [only_if("r", [compared("x", relation, :fixed(2))])]).amount()
+    x => version([("x", x)], [requiring("r", [compared("x", relation, :fixed(2))])]).amount()
   )
 }
 
@@ -29,10 +29,10 @@ test matches {
 test "requirements are tried in order, after the conditions, until one isn't met" {
   is_positive = compared("x", :above, :fixed(0))
   divides = compared("x", :below, :divided(:fixed(9), :fact("x"), :down))
-  expect version([("x", 0)], [only_if("r", [is_positive, divides])]).amount() == 0
+  expect version([("x", 0)], [requiring("r", [is_positive, divides])]).amount() == 0
   expect version([("x", 0)], [Row { ..row("r", ["x"], :fixed(1)), requires: [divides] }]).amount()
     == 0
-  expect version([("x", 0)], [only_if("r", [divides, is_positive])]).amount() fails :flawed_row(
+  expect version([("x", 0)], [requiring("r", [divides, is_positive])]).amount() fails :flawed_row(
     "fee",
     "r",
     :division_by_zero,
@@ -40,7 +40,7 @@ test "requirements are tried in order, after the conditions, until one isn't met
 }
 
 test "a fact that only a requirement names counts" {
-  rows = [only_if("r", [compared("x", :below, :fact("y"))])]
+  rows = [requiring("r", [compared("x", :below, :fact("y"))])]
   expect summary(explain(version([("x", 1), ("y", 1)], rows), version([("x", 0), ("y", 2)], rows)))
     == ["fact 'x': 1/2", "fact 'y': 1/2"]
 }
@@ -48,12 +48,12 @@ test "a fact that only a requirement names counts" {
 test "editing a requirement edits the row, and a rename needs the same ones" {
   low = compared("x", :below, :fixed(5))
   high = compared("x", :below, :fixed(9))
-  before = version([("x", 7)], [only_if("a", [low, high])])
-  expect summary(explain(before, version([("x", 7)], [only_if("a", [high])])))
+  before = version([("x", 7)], [requiring("a", [low, high])])
+  expect summary(explain(before, version([("x", 7)], [requiring("a", [high])])))
     == ["row 'a' of 'fee': 1"]
-  expect summary(explain(before, version([("x", 7)], [only_if("b", [low, high])])))
+  expect summary(explain(before, version([("x", 7)], [requiring("b", [low, high])])))
     == ["row 'a' of 'fee' renamed 'b': 0"]
-  expect summary(explain(before, version([("x", 7)], [only_if("b", [high, low])])))
+  expect summary(explain(before, version([("x", 7)], [requiring("b", [high, low])])))
     == ["row 'a' of 'fee': 0", "row 'b' of 'fee': 0"]
 }
 
@@ -66,8 +66,8 @@ test "a figure switches even if it's only read by requirements that are never me
   never_met = Requirement { left: of("limit"), relation: :above, right: :fixed(100) }
   rows = [
     Row { ..row("a", ["y"], :fixed(1)), requires: [never_met] },
-    only_if("b", [compared("z", :above, :fixed(0)), never_met]),
-    only_if("c", [compared("z", :above, :fixed(0)), never_met]),
+    requiring("b", [compared("z", :above, :fixed(0)), never_met]),
+    requiring("c", [compared("z", :above, :fixed(0)), never_met]),
     row("else", [], :fact("n")),
   ]
 
@@ -82,7 +82,7 @@ test "a figure switches even if it's only read by requirements that are never me
 
 test "a requirement that can't be evaluated only fails a mixture that gets to it" {
   divides = compared("y", :below, :divided(:fixed(9), :minus(:fact("x"), :fact("y")), :down))
-  rows = [row("first", ["stop"], :fact("n")), only_if("r", [divides])]
+  rows = [row("first", ["stop"], :fact("n")), requiring("r", [divides])]
   stop = each(0, 1)
   before = version([("x", 1), ("y", 2), ("n", 0), ("stop", stop)], rows)
   after = version([("x", 2), ("y", 3), ("n", 1), ("stop", stop)], rows)

@@ -52,19 +52,3 @@ test "the amounts can be as far apart as Ints go" {
   expect explanation.shares.all(share => share.exact == Fraction(swing, 2))
   expect explanation.shares.map(share => share.rounded) == [swing / 2, swing / 2 - 1]
 }
-
-test "21 changes are too many" {
-  expect explain(sum_of_facts(21, 0), sum_of_facts(21, 1)) fails :too_many_causes(_)
-}
-
-test "a refusal says which version or mixture has no amount, and why" {
-  good = version([("a", 1), ("b", 0)], [row("ratio", [], :divided(:fixed(6), :fact("a"), :down))])
-  bad = version([], good.sections[0].rows)
-  other = version([("a", 0), ("b", 1)], [row("ratio", [], :divided(:fixed(6), :fact("b"), :down))])
-  expect refusal(bad, good)
-    == "in the old version, row 'ratio' of 'fee' needs the fact 'a', which is missing"
-  expect refusal(good, bad)
-    == "in the new version, row 'ratio' of 'fee' needs the fact 'a', which is missing"
-  expect refusal(good, other)
-    == "after changing only fact 'a', row 'ratio' of 'fee' divides by zero"
-}
