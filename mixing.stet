@@ -237,15 +237,6 @@ pub spec fn mixed_rows(before: Version, after: Version, happened: [Change], part
   rows_after(before, after, happened, part, order)
 }
 
-pub spec fn verdict_after(
-  before: Version,
-  after: Version,
-  happened: [Change],
-  part: Text,
-) -> Verdict {
-  table_after(before, after, happened).verdict_of(part)
-}
-
 pub spec fn lineup_of(before: Version, after: Version, part: Text, is_reordered: Bool) -> [Text] {
   lineup(names(old_rows(before, after, part)), names(rows_of(after, part)), is_reordered)
 }

@@ -4,7 +4,6 @@
 // values of its sides decide it. Most of a tax table's bands are far from any mixture's income.
 
 import ./meaning
-import ./meaning
 import ./regions { Region }
 import ./rules { Formula, Relation, Requirement }
 import ./shapley { Mixture }

@@ -133,25 +133,6 @@ proof fn weaving_drops_nothing(common: [Text], count: Int, was: [Text], now: [Te
   if count > 0 { weaving_drops_nothing(common, count - 1, was, now) }
 }
 
-proof fn weaving_adds_nothing(common: [Text], count: Int, was: [Text], now: [Text]) {
-  require 0 <= count <= common.size
-  claim every name in woven(common, count, was, now) {
-    common.has(name) or was.has(name) or now.has(name)
-  }
-
-  if count > 0 { weaving_adds_nothing(common, count - 1, was, now) }
-}
-
-// Both lineups have the same rows, which are those of the two versions.
-pub proof fn lineups_agree(was: [Text], now: [Text], name: Text) {
-  claim lineup(was, now, true).has(name) == lineup(was, now, false).has(name)
-
-  weaving_drops_nothing(in_both(was, now), in_both(was, now).size, was, now)
-  weaving_adds_nothing(in_both(was, now), in_both(was, now).size, was, now)
-  weaving_drops_nothing(in_both(now, was), in_both(now, was).size, was, now)
-  weaving_adds_nothing(in_both(now, was), in_both(now, was).size, was, now)
-}
-
 proof fn weaving_keeps_below(common: [Text], count: Int, was: [Text], now: [Text]) {
   require was.all_distinct(name => name), now.all_distinct(name => name)
   require are_in_both(common, was, now), 0 <= count <= common.size

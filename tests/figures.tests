@@ -1,7 +1,7 @@
 // Prices, limits and worked-out quantities that are read by name.
 
-import why_changed { Condition, Figure, Formula, Fraction, Group, Requirement, Row, Section }
-import why_changed { Switch, Version, explain }
+import why_changed { Condition, Figure, Formula, Group, Requirement, Row, Section }
+import why_changed { Version, explain }
 import ./helpers { always, bill, just, of, percent, refusal, row, summary }
 
 fn energy() -> Section { just("energy", :times(:fact("kwh"), of("price"))) }

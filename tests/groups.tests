@@ -1,4 +1,4 @@
-import why_changed { Change, Condition, Figure, Fraction, Group, Row, Switch, Version, explain }
+import why_changed { Condition, Figure, Group, Row, Version, explain }
 import ./helpers { always, bill, facts, just, of, refusal, row, sum_of_facts, summary, version }
 
 test "too many changes are refused until they're grouped" {

@@ -1,6 +1,6 @@
 // Facts that only one version has.
 
-import why_changed { Condition, Formula, Fraction, Group, Row, Section, Switch, Value, Version }
+import why_changed { Condition, Formula, Group, Row, Section, Value, Version }
 import why_changed { Check, Requirement, explain }
 import ./helpers { always, bill, just, of, refusal, row, summary }
 

@@ -1,7 +1,7 @@
 // A row that keeps its contents under another name.
 
 import random { Rng }
-import why_changed { Change, Condition, Formula, Fraction, Group, Row, Switch, Version, explain }
+import why_changed { Change, Condition, Formula, Fraction, Group, Row, Version, explain }
 import ./drawing
 import ./helpers { always, flat, refusal, row, summary, version }
 

@@ -1,5 +1,5 @@
 import why_changed { Condition, Fraction, Row, explain }
-import ./helpers { refusal, row, sum_of_facts, summary, version }
+import ./helpers { row, sum_of_facts, summary, version }
 
 test "a distance and a rate split what they add together" {
   before = version([("km", 10)], [row("rate", [], :times(:fact("km"), :fixed(2)))])
