@@ -7,6 +7,7 @@ import ./mixing
 import ./rules { Condition, Flaw, Row, Version }
 import ./sheets { Sheet }
 import ./tracing
+import ./versions
 import ./workings { Workings }
 
 pub spec fn are_kept(kept: Set<Text>, before: Version, after: Version) -> Bool {
@@ -78,7 +79,7 @@ fn checked_facts(version: Version) -> Set<Text> {
 
     proof one_is_worked_out(sheet, version, place)
     if not done.add(place) { continue }
-    rows = version.part_at(place).rows
+    rows = versions.part_at(version, place).rows
     pending.append(try_rows(edit work, place, rows, edit checked).keys())
   }
 

@@ -2,9 +2,11 @@
 
 import ./absences
 import ./changes { Change, Pairs }
+import ./inputs { Inputs }
 import ./leads
 import ./mixing
-import ./rules { Inputs, Version }
+import ./rules { Version }
+import ./versions
 
 // Changes that are taken to happen together, and get one share. It may list changes that didn't
 // happen, so the same groups can be used for many comparisons. It takes a rename by listing that,
@@ -196,7 +198,7 @@ fn group_of_each(groups: [Group]) -> Map<Change, Text> fails GroupError {
     every change: Change { result.get(change) == owner(change, groups) }
   }
 
-  if rules.first_repeat(groups.map(group => group.name[..])) is some(name) {
+  if versions.first_repeat(groups.map(group => group.name[..])) is some(name) {
     fail GroupError.duplicate_name(name)
   }
 

@@ -2,10 +2,12 @@
 
 part proofs/changes
 
+import ./inputs { Inputs }
 import ./meaning
 import ./mixing
 import ./renames
-import ./rules { Inputs, Row, Section, Version }
+import ./rules { Row, Section, Version }
+import ./versions
 
 // A part is a figure or a section.
 pub type Change =
@@ -126,7 +128,7 @@ fn first_shared(own: [Section], others: [Section]) -> Text? {
   }
 
   if own.is_empty() { return none }
-  taken = Set.of(rules.names_of(others))
+  taken = Set.of(versions.names_of(others))
   own.first_where(part => taken.has(part.name))?.name
 }
 

@@ -2,8 +2,9 @@
 
 import ./absences
 import ./changes { Change, Pairs }
+import ./inputs { Inputs }
 import ./mixing
-import ./rules { Inputs, Version }
+import ./rules { Version }
 
 // Whether these are the names that the sections lead to, and the facts that their rows name.
 pub spec fn are_led_to(found: Inputs, before: Version, after: Version) -> Bool {

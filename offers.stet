@@ -7,6 +7,7 @@ part proofs/offers
 
 import ./changes { PartPair }
 import ./comparisons { Comparison }
+import ./matching
 import ./meaning { Facts, Known, Verdict }
 import ./mixing
 import ./regions { Region }
@@ -144,19 +145,19 @@ fn offer_row(comparison: Comparison, row: Row, region: Region, edit offers: List
     }
   }
 
-  var matching = region
+  var held = region
   for at, condition in row.when {
     invariant every m: Mixture {
-      matching.has(m)
+      held.has(m)
         == (region.has(m) and meaning.all_hold(row.when[..at], comparison.facts_in(m)) == true)
     }
 
-    // The mixtures that a flaw has taken out of `matching` have an offer that fails them.
+    // The mixtures that a flaw has taken out of `held` have an offer that fails them.
     invariant has_flaws(old offers, offers, comparison, row.when[..at], region)
 
     proof one_more_condition(comparison, row.when, at)
     fact = comparison.fact(condition.fact)
-    (unchanged, changed) = matching.split(fact.cause)
+    (unchanged, changed) = held.split(fact.cause)
     with_old = where_holds(
       row,
       condition,
@@ -173,14 +174,14 @@ fn offer_row(comparison: Comparison, row: Row, region: Region, edit offers: List
     )
 
     prove has_flaws(old offers, offers, comparison, row.when[..at + 1], region)
-    matching = match (with_old, with_new) {
-      (some(_), some(_)) => matching
+    held = match (with_old, with_new) {
+      (some(_), some(_)) => held
       (some(narrowed), none) | (none, some(narrowed)) => narrowed
       (none, none) => return
     }
   }
 
-  offers.push(Offer { row, region: matching, is_checked: true })
+  offers.push(Offer { row, region: held, is_checked: true })
 }
 
 // Returns the region if the condition holds for the value that its fact has there. If it can't be
@@ -211,7 +212,7 @@ fn where_holds(
   }
 
   tried = try region
-  holds = condition.holds(value) catch _ {
+  holds = matching.holds(condition, value) catch _ {
     offers.push(Offer { row, region: tried, is_checked: false })
     return none
   }

@@ -5,12 +5,14 @@ part proofs/sheets
 import ./changes { Change, Pairs }
 import ./comparisons { Comparison }
 import ./links
+import ./matching
 import ./meaning { Facts, Known, Table, Verdict }
 import ./mixing
 import ./offers { Offer }
 import ./regions { Region }
 import ./rules { Condition, Flaw, Formula, Requirement, Row, Value, Version }
 import ./shapley { Mixture, either }
+import ./versions
 
 // A version is the same in every mixture.
 pub type Source = version(read Version) | mixtures(read Comparison)
@@ -97,7 +99,7 @@ internal fn Sheet.of_version(version: Version) -> Sheet {
     invariant names_of(parts) == names[..at]
 
     is_figure = at < version.figures.size
-    own = version.part_at(at)
+    own = versions.part_at(version, at)
     offered = own.rows.map(row => Offer { row, region: Region.everywhere(), is_checked: false })
     part = Part { is_figure, offers: offered, depends_on: 0 }
     prove own == meaning.parts_of(version)[at] and own.name == names[at]
@@ -343,7 +345,7 @@ pub fn Sheet.first_to_fail(self, mixture: Mixture, when: [Condition]) -> Size? f
     invariant meaning.all_hold(when[..at], facts) == true
 
     proof meaning.conditions_stop(when, at + 1, facts)
-    if not condition.holds(@seen_by(mixture, condition)) { return at }
+    if not matching.holds(condition, @seen_by(mixture, condition)) { return at }
   }
 
   none

@@ -3,6 +3,7 @@
 // One with many causes can still be settled for all mixtures at once, where the least and greatest
 // values of its sides decide it. Most of a tax table's bands are far from any mixture's income.
 
+import ./matching
 import ./meaning
 import ./regions { Region }
 import ./rules { Formula, Relation, Requirement }
@@ -54,7 +55,7 @@ pub fn Trials.is_met(edit self, mixture: Mixture, requirement: Requirement) -> B
   claim identical(@sheet, old @sheet) and result == @sheet.is_met_in(mixture, requirement)
 
   left = try @work.try_formula(mixture, requirement.left)
-  requirement.relation.holds(left, try @work.try_formula(mixture, requirement.right))
+  matching.compare(left, requirement.relation, try @work.try_formula(mixture, requirement.right))
 }
 
 // Says whether the requirement is met, if that's found to be the same in every mixture.
@@ -110,9 +111,9 @@ fn holds_throughout(left: Span, relation: Relation, right: Span) -> Bool? {
     every b in right.low..=right.high { meaning.are_related(a, relation, b) == result }
   }
 
-  holds = relation.holds(left.low, right.high)
+  holds = matching.compare(left.low, relation, right.high)
   are_apart = left.high < right.low or right.high < left.low
-  if holds != relation.holds(left.high, right.low) { return none }
+  if holds != matching.compare(left.high, relation, right.low) { return none }
   if relation is :equal and not holds and not are_apart { return none }
   holds
 }

@@ -11,7 +11,7 @@ test "a relation is settled just where it's the same for all the values" (
     (Span { low: min(a, b), high: max(a, b) }, Span { low: min(c, d), high: max(c, d) })
   var found = Set<Bool>()
   for x in left.low..=left.high {
-    for y in right.low..=right.high { found.add(relation.holds(x, y)) }
+    for y in right.low..=right.high { found.add(matching.compare(x, relation, y)) }
   }
 
   expect holds_throughout(left, relation, right)

@@ -5,6 +5,7 @@
 
 part proofs/workings
 
+import ./matching
 import ./meaning { Known, Verdict }
 import ./memos { Entry, Memo, Slot }
 import ./offers { Offer }
@@ -161,7 +162,7 @@ pub fn Workings.meets(edit self, mixture: Mixture, requirement: Requirement) -> 
   claim if fails and (old self).is_idle() { meaning.is_met(requirement, facts, known) is none }
 
   left = @value_of(mixture, requirement.left)
-  requirement.relation.holds(left, @value_of(mixture, requirement.right))
+  matching.compare(left, requirement.relation, @value_of(mixture, requirement.right))
 }
 
 // Returns none if the formula has no value in this mixture, which may be one that never gets to it.
@@ -198,7 +199,7 @@ fn Workings.value_of(edit self, mixture: Mixture, formula: Formula) -> Int fails
   proof meaning.value_stays(formula, facts, apart, known)
   amount: Int? = match formula {
     :fixed(number) => number
-    :fact(name) => rules.number_of(name, @sheet.fact_in(mixture, name))
+    :fact(name) => matching.number_of(name, @sheet.fact_in(mixture, name))
     :amount_of(name) => {
       proof sheets.names_have_one_place(@sheet, name)
       @amount_of(mixture, @sheet.parts.position(name) else fail Flaw.unknown_name(name))
