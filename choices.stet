@@ -38,13 +38,13 @@ pub type Choices {
   // Whatever a part is found to read has an amount, wherever the part has one.
   claim every place, memo in @made {
     every entry in memo.entries {
-      if entry is some(choice) {
-        choice.value < @found.size
+      if entry.is_filled() {
+        entry.value < @found.size
           and can_read(
-            @found.keys()[choice.value].reads,
+            @found.keys()[entry.value].reads,
             @sheet,
             place,
-            choice.happened,
+            entry.happened,
             @decided_by[place],
           )
       }

@@ -7,7 +7,7 @@ part proofs/workings
 
 import ./matching
 import ./meaning { Known, Verdict }
-import ./memos { Entry, Memo, Slot }
+import ./memos { Memo, Slot }
 import ./offers { Offer }
 import ./rules { Flaw, Formula, NoAmount, Requirement }
 import ./shapley { Mixture }
@@ -27,13 +27,12 @@ pub type Workings {
 
   // What's remembered is never wrong.
   claim every place, memo in @amounts {
-    every entry in memo.entries { is_right(entry, @sheet, place) }
+    every entry in memo.entries {
+      if entry.is_filled() {
+        @sheet.known_in(entry.happened).get(@sheet.name_at(place)) == entry.value
+      }
+    }
   }
-
-spec fn is_right(entry: Entry<Int>?, sheet: Sheet, place: Int) -> Bool {
-  found = entry else return true
-  sheet.known_in(found.happened).get(sheet.name_at(place)) == found.value
-}
 
 // Nothing is being worked out.
 pub spec fn Workings.is_idle(self) -> Bool { @path.size == 0 }
