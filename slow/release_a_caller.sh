@@ -29,7 +29,7 @@ stet new . tool
 rm -r src/rules.stet src/main.tests test
 stet add "$package" acme/why_changed
 
-for example in 1 2; do
+for example in 1 2 3; do
   block stet $example > src/main.stet
   release
   block text $example | diff - printed.txt

@@ -171,7 +171,7 @@ fn banded(subject: Subject, extra: Extra, is_figure: Bool, causes: Size) -> Tari
   }
 }
 
-// Rows that no mixture uses cost next to nothing, however the bands are written.
+// Bands that no mixture uses cost next to nothing, however their requirements are written.
 fn every_kind_of_band(causes: Size) {
   limit = time_limit(causes)
   for subject in Subject.all {

@@ -107,6 +107,12 @@ test "a figure that's read needs a matching row, in each version and mixture" {
   expect zoned("A", []).amount() fails :no_matching_row("price")
 }
 
+test "a move to a new zone is explained once it's grouped with that zone's price" {
+  group = Group { name: "new zone", changes: [:fact("zone"), :row("price", "C")] }
+  expect summary(explain(zoned("A", [("A", 20)]), zoned("C", [("A", 20), ("C", 40)]), [group]))
+    == ["group 'new zone': 2000"]
+}
+
 test "a figure that isn't read is neither added nor worked out" {
   figures = [
     just("flat", :fixed(7)),

@@ -199,8 +199,11 @@ test "each version is judged by itself" {
 test "of two facts that a row checks for, only the one that's come to gets the share" {
   var both = if_so("bonus", "a", :given, :fixed(10))
   both.rows[0].when.push(Condition { fact: "b", check: :given })
-  expect summary(explain(bill([], [both]), bill([("a", 1), ("b", 1)], [both])))
-    == ["fact 'a': 10", "fact 'b': 0"]
+  (before, after) = (bill([], [both]), bill([("a", 1), ("b", 1)], [both]))
+  expect summary(explain(before, after)) == ["fact 'a': 10", "fact 'b': 0"]
+
+  group = Group { name: "both", changes: [:fact("a"), :fact("b")] }
+  expect summary(explain(before, after, [group])) == ["group 'both': 10"]
 }
 
 test "if another row comes to the second, they share it evenly" {
