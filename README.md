@@ -276,9 +276,9 @@ the version that lacks the fact, by itself and in the usual order.
 A version doesn't come to a check that's after a condition that didn't hold, below the row that matched,
 or in a figure that isn't read.
 
-So if one row checks that two new facts are both `given`, the old version only comes to the first. Unless
-another row comes to the second, the first gets the whole share and the second gets zero. Put them in a
-group to give them one share.
+So if one row checks that two new facts are both `given`, the old version only comes to the first.
+Unless another row comes to the second, the first gets the whole share and the second gets zero. Put
+them in a group to give them one share.
 
 ### What counts toward the limit
 These changes *can't matter*, so they don't count toward the 20, and nor does a group that has no

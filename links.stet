@@ -15,10 +15,7 @@ internal fn reached(is_start: [Bool], links: [List<Size>]) -> List<Bool> {
   while pending.pop() is some(source) {
     decreases pending.size + is_reached.count(is_done => not is_done)
 
-    spec left = pending.size + is_reached.count(is_done => not is_done)
     for target in links[source] {
-      invariant pending.size + is_reached.count(is_done => not is_done) <= left
-
       if is_reached[target] { continue }
       is_reached[target] = true
       pending.push(target)

@@ -162,8 +162,6 @@ fn fitted(totals: [i128]) -> List<Int> fails Undefined {
 
   var amounts = List<Int>()
   for mixture, total in totals {
-    invariant amounts.size == mixture and every m, amount in amounts { amount == totals[m] }
-
     amounts.push(Int.of(total) else fail Undefined { mixture, reason: :total_overflow })
   }
 

@@ -77,6 +77,7 @@ fn of_lineup(
   whole = region else return offers
   lineup = rows.lineup(is_reordered)
   for at, name in lineup {
+    // The offers so far stand for the rows so far.
     invariant are_offers_of(offers, comparison, part, lineup[..at], region)
 
     spec earlier = offers

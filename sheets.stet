@@ -389,10 +389,7 @@ pub fn Sheet.add_reads(self, formula: Formula, edit places: Set<Size>) {
 
   match formula {
     :fixed(_) | :fact(_) => {}
-    :amount_of(name) => {
-      proof names_have_one_place(self, name)
-      if @parts.position(name) is some(place) { places.add(place) }
-    }
+    :amount_of(name) => if @parts.position(name) is some(place) { places.add(place) }
     :plus(a, b)
         | :minus(a, b)
         | :times(a, b)

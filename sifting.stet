@@ -172,6 +172,7 @@ fn try_cases(
   var cases =
     reaching.map(happened => Case { happened, matches: if offer.is_checked { true } else { none } })
   for done, requirement in offer.row.requires[..end] {
+    // Each case is right about the requirements so far.
     invariant cases.size == reaching.size and every at, case in cases {
       case.happened == reaching[at] and case.is_right(sheet, offer, offer.row.requires[..done], few)
     }

@@ -37,7 +37,6 @@ internal fn try_row(edit work: Workings, mixture: Mixture, row: Row, edit reads:
   }
 
   for at, requirement in row.requires {
-    invariant meaning.all_are_met(row.requires[..at], facts, known) == true
     invariant every place: Size {
       reads.has(place)
         == ((old reads).has(place)

@@ -30,13 +30,9 @@ proof fn sections_come_last(sheet: Sheet, version: Version) {
     sheet.name_at(version.figures.size + at) == section.name
   }
 
-  claim every place in version.figures.size..sheet.parts.size { is_worked_out(sheet, place) } by {
-    prove sheet.name_at(place) == version.sections[place - version.figures.size].name
-  }
+  claim every place in version.figures.size..sheet.parts.size { is_worked_out(sheet, place) }
 
-  mixing.tables_have_their_parts(version)
   meaning.sections_are_worked_out(meaning.table_of(version))
-  prove sheets.names_of(sheet.parts) == sheet.source.table_in(0).names()
 }
 
 proof fn one_is_worked_out(sheet: Sheet, version: Version, place: Int) {
@@ -55,7 +51,6 @@ proof fn one_is_worked_out(sheet: Sheet, version: Version, place: Int) {
 
   mixing.tables_have_their_parts(version)
   meaning.what_is_worked_out_has_an_amount(table)
-  prove sheets.names_of(sheet.parts) == sheet.source.table_in(0).names()
   prove name == meaning.parts_of(version)[place].name
 }
 

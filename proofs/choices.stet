@@ -93,6 +93,8 @@ proof fn one_is_read_alike(row: Row, sheet: Sheet, place: Int, m: Mixture, n: Mi
   if sheet.has_amount(place, n) { return }
   name = sheet.name_at(place)
   requirements_are_met_alike(row, sheet, m, row.requires.size)
+
+  // Whichever formula reads the part has no value: the amount, or a side of a requirement.
   meaning.reading_nothing_fails(row.amount, facts, known, name)
   prove every at in 0..row.requires.size {
     if meaning.gets_to_at(row.requires, at, name, sheet.facts_in(m), sheet.known_in(m)) {
@@ -102,7 +104,6 @@ proof fn one_is_read_alike(row: Row, sheet: Sheet, place: Int, m: Mixture, n: Mi
     requirements_are_met_alike(row, sheet, m, at)
     meaning.reading_nothing_fails(row.requires[at].left, facts, known, name)
     meaning.reading_nothing_fails(row.requires[at].right, facts, known, name)
-    meaning.one_more_is_required(row.requires, at, facts, known)
     meaning.requirements_stop(row.requires, at + 1, facts, known)
   }
 }
