@@ -7,18 +7,21 @@ internal fn reached(is_start: [Bool], links: [List<Size>]) -> List<Bool> {
   proved require links.size == is_start.size, are_within(links, is_start.size)
   claim result.size == is_start.size
 
-  var is_reached = copy is_start, pending = List<Size>()
+  var is_reached = copy is_start, found = List<Size>()
   for place in 0..is_start.size {
-    if is_start[place] { pending.push(place) }
+    if is_start[place] { found.push(place) }
   }
 
-  while pending.pop() is some(source) {
-    decreases pending.size + is_reached.count(is_done => not is_done)
+  var done = 0
+  while done < found.size {
+    decreases (1 << 48) - done
 
+    source = found[done]
+    done += 1
     for target in links[source] {
       if is_reached[target] { continue }
       is_reached[target] = true
-      pending.push(target)
+      found.push(target)
     }
   }
 
