@@ -8,7 +8,7 @@ could have happened. So changes that interact are treated evenly, and the shares
 
 ## Getting started
 Add the package to your project with `stet add PATH/TO/THIS/FOLDER acme/why_changed`, using a scope of
-your own in place of `acme`. That checks its proofs, which takes about four minutes the first time. It
+your own in place of `acme`. That checks its proofs, which takes two to four minutes the first time. It
 uses no ports, so it needs no grants.
 
 Put this in your src/main.stet, and run it with `stet run`. A taxi ride went from 10 km to 13, while the
