@@ -269,7 +269,7 @@ Only `given` and `missing` can tell that such a fact has come or gone. To see wh
 the version that lacks the fact, by itself and in the usual order.
 - If that never comes to a `given` or `missing` check on the fact, the fact is *kept*. It's given in
   every mixture, gets zero, and doesn't count toward the limit. The share goes to the change that starts
-  or stops its being read. The fact is still listed, and is given in every mixture even in a group.
+  or stops its being read. The fact is still listed, and stays kept if you put it in a group.
 - If it does come to such a check, as with a fine for when "permit" is `missing`, the fact counts,
   whatever the amounts are. In a mixture, every `given` and `missing` check on it follows its change.
 
